@@ -1,15 +1,19 @@
 // Who is calling, and which rows they may reach. A statement takes each table from one of these
 // functions, and the library adds the owner's condition, so a handler can't forget it.
 
+import error
 import json { Json }
 import keys
 import sql { Row }
+import uuid { Uuid }
 import server/auth
 import server/db
 import server/http { SignedIn, Staff }
+import server/owned
 import server/row
 import server/row_ids { Id }
 import server/tables
+import server/verbs
 
 // ## Accounts
 
@@ -112,3 +116,59 @@ pub fn projects_of(caller: SignedIn<Text>) -> sql.Rows<Project> {
 fn account_id(caller: SignedIn<Text>) -> Int {
   caller.id.to_int() else panic("sign_in names a caller by their account's number")
 }
+
+// ## Callers of a project's routes
+
+data InProject { project: Uuid }  // This is the path's :project.
+
+// Fails with 404 for an outsider, and with 403 for a member in another role. In a change, it also
+// locks the project.
+fn admit_as(
+  roles: [ProjectRole],
+  caller: SignedIn<Text>,
+  path: InProject,
+  edit tx: db.Tx,
+) -> owned.TenantOf<ProjectTenant> {
+  (project, membership) = Memberships.admit_in(edit tx, caller.owner(), "{path.project}")
+  if not roles.has(membership.role) { fail error.forbidden() }
+  project
+}
+
+// Someone in any of the project's roles.
+pub check Member { project: owned.TenantOf<ProjectTenant>, account_id: Int }
+
+pub Member is verbs.Caller<Text> {
+  checks = ["member"]
+  fn admit(take by: SignedIn<Text>, given: InProject, edit tx: db.Tx) -> Member {
+    Member { project: admit_as(ProjectRole.all, by, given, edit tx), account_id: account_id(by) }
+  }
+}
+
+pub check Manager { project: owned.TenantOf<ProjectTenant> }
+
+pub Manager is verbs.Caller<Text> {
+  checks = ["member", "manager"]
+  fn admit(take by: SignedIn<Text>, given: InProject, edit tx: db.Tx) -> Manager {
+    Manager { project: admit_as([:manager], by, given, edit tx) }
+  }
+}
+
+data AccountName is Row { id: Int, name: Text }
+pub data NamedMember is Json, Row { account_id: Int, name: Text, role: ProjectRole }
+
+pub fn Member.members(self) -> sql.Rows<NamedMember> {
+  names: sql.Rows<AccountName> = Accounts.readable_of_members(Memberships.members_of(@project))
+  """
+    select membership.account_id, account.name, membership.role
+    from {Memberships.readable(@project)} join {names} account on account.id = membership.account_id
+    """
+}
+
+pub fn Member.leave(self) -> sql.Statement {
+  "delete from {Memberships.writable(@project)} where account_id = {@account_id}"
+}
+
+pub fn Manager.memberships(self) -> sql.Writable<Memberships> { Memberships.writable(@project) }
+
+// The project's other rows are deleted along with it.
+pub fn Manager.delete_project(self) -> sql.Statement { "delete from {Projects.writable(@project)}" }

@@ -1,5 +1,6 @@
 // The tables, as the migrations that make them.
 import server/db
+import server/db_rules
 import server/idempotency_sql
 
 pub type Migrations {}
@@ -36,6 +37,20 @@ pub Migrations is db.Schema {
           primary key (project_id, account_id));
         create index membership_by_account on membership (account_id, project_id)
         """,
+    ),
+    db_rules.always(
+      "project_has_manager",
+      "project",
+      "exists (select 1 from membership where project_id = project.id and role = 'manager')",
+      message: "A project has to keep at least one manager.",
+    ),
+
+    // This bounds the work of one manager's tally.
+    db_rules.always(
+      "projects_per_account",
+      "account",
+      "(select count(*) from membership where account_id = account.id) <= 500",
+      message: "An account can belong to at most 500 projects.",
     ),
   ]
 }

@@ -38,6 +38,16 @@ fn add_project(manager: Person, name: Str) -> Text {
   "/projects/{reply.text_at("id")}"
 }
 
+fn set_role(manager: Person, project: Str, person: Person, role: Str) -> Reply {
+  manager.client.put("{project}/members/{person.id}", json.object().text("role", role).finish())
+}
+
+fn add_member(manager: Person, project: Str, name: Str, role: Str) -> Person {
+  person = add_person(name)
+  expect set_role(manager, project, person, role).status() == 204
+  person
+}
+
 test "only staff hand out tokens, and a new token ends the last one" {
   with_server(() => {
     ann = add_person("ann")
@@ -58,5 +68,38 @@ test "whoever creates a project manages it, and nobody else sees it" {
     expect listed.text_at("items.0.role") == "manager"
     expect bo.client.get("/projects").int_at("items.size") == 0
     expect admin().get("/projects").int_at("items.size") == 0
+  })
+}
+
+test "only a manager changes who belongs to a project, but anyone may leave" {
+  with_server(() => {
+    ann = add_person("ann")
+    project = add_project(ann, "Valley road")
+    bo = add_member(ann, project, "bo", "team")
+    eve = add_member(ann, project, "eve", "evaluator")
+    expect bo.client.get("{project}/members").text_at("items.2.name") == "eve"
+    expect set_role(bo, project, bo, "manager").status() == 403
+    expect bo.client.delete("{project}/members/{eve.id}").status() == 403
+    expect bo.client.delete(project).status() == 403
+    expect ann.client.put("{project}/members/999", `{"role":"team"}`).status() == 409
+
+    expect ann.client.delete("{project}/members/{eve.id}").status() == 204
+    expect eve.client.get("{project}/members").status() == 404
+    expect bo.client.post("{project}/leave", "").status() == 204
+    expect ann.client.get("{project}/members").int_at("items.size") == 1
+    expect ann.client.delete(project).status() == 204
+    expect ann.client.get("/projects").int_at("items.size") == 0
+  })
+}
+
+test "when two managers leave at once, one has to stay" {
+  with_server(() => {
+    ann = add_person("ann")
+    project = add_project(ann, "Valley road")
+    expect set_role(ann, project, ann, "team").status() == 409
+
+    managers = [copy ann, add_member(ann, project, "bo", "manager")]
+    statuses = tasks.map_index(2, i => managers[i].client.post("{project}/leave", "").status())
+    expect statuses.sorted() == [204, 409]
   })
 }

@@ -4,11 +4,16 @@ import server/db { Page, Tx }
 import server/http { Created, SignedIn }
 import server/owned
 import server/verbs { Verbs }
-import ./access { Project }
+import ./access { Manager, Member, NamedMember, Project, ProjectRole }
 
 pub fn add_routes(edit router: http.Router<Text>) {
   router.change("POST /projects", create_project)
   router.read("GET /projects", list_projects)
+  router.change("DELETE /projects/:project", delete_project)
+  router.query("GET /projects/:project/members", list_members)
+  router.change("PUT /projects/:project/members/:account", set_member)
+  router.change("DELETE /projects/:project/members/:account", remove_member)
+  router.change("POST /projects/:project/leave", leave)
 }
 
 type Name = Text where 1 <= it.char_count() <= 200
@@ -21,3 +26,25 @@ fn create_project(caller: SignedIn<Text>, edit tx: Tx, new: NewProject) -> Creat
 fn list_projects(caller: SignedIn<Text>, paging: owned.Wanted<100>) -> Page<Project> {
   db.page<Project>(access.projects_of(caller), "name, id", paging.page())
 }
+
+fn delete_project(manager: Manager, edit tx: Tx) { tx.must_change(manager.delete_project()) }
+
+fn list_members(member: Member, edit tx: Tx, paging: owned.Wanted<100>) -> Page<NamedMember> {
+  tx.page<NamedMember>(member.members(), "account_id", paging.page())
+}
+
+data NewRole is Json { role: ProjectRole }
+
+// The database refuses an account that doesn't exist, and the loss of a project's last manager.
+fn set_member(manager: Manager, edit tx: Tx, account: Int, new: NewRole) {
+  tx.execute("""
+    insert into {manager.memberships()} (account_id, role) values ({account}, {new.role})
+    on conflict (project_id, account_id) do update set role = excluded.role
+    """)
+}
+
+fn remove_member(manager: Manager, edit tx: Tx, account: Int) {
+  tx.must_change("delete from {manager.memberships()} where account_id = {account}")
+}
+
+fn leave(member: Member, edit tx: Tx) { tx.must_change(member.leave()) }
