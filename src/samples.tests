@@ -1,0 +1,29 @@
+// What several files' tests share.
+import json
+import time { Date }
+import ./chain { Chain }
+
+// The spec's example. With the road on time, the outcomes are due on 31 January, 1 May and
+// 29 August 2025.
+pub const road_json: Str = `
+  {
+    "work": [
+      {"key": "road", "title": "Road paved", "unit": "km", "target": {"at_least": 40}, "due_on": "2025-01-01"}
+    ],
+    "outcomes": [
+      {"key": "travel", "title": "Travel time falls", "unit": "minutes", "target": {"at_most": 45}},
+      {"key": "traders", "title": "Traders come", "unit": "a week", "target": {"at_least": 12}},
+      {"key": "income", "title": "Incomes rise", "unit": "USD", "target": {"at_least": 900}}
+    ],
+    "assumptions": [{"key": "peace", "title": "The district stays safe"}],
+    "links": [
+      {"key": "faster", "kind": "road-to-access", "requires": ["road"], "leads_to": "travel", "delay_days": 30},
+      {"key": "trade", "kind": "access-to-trade", "requires": ["travel"], "leads_to": "traders", "delay_days": 90, "assumes": ["peace"]},
+      {"key": "earn", "kind": "trade-to-income", "requires": ["traders"], "leads_to": "income", "delay_days": 120}
+    ]
+  }
+  `
+
+pub fn road() -> Chain { json.decode<Chain>(road_json) }
+
+pub fn date(text: Str) -> Date { Date.read(text) else panic("a test's dates are valid") }
