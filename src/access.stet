@@ -14,6 +14,7 @@ import server/row
 import server/row_ids { Id }
 import server/tables
 import server/verbs
+import ./chain { Chain }
 
 // ## Accounts
 
@@ -125,22 +126,22 @@ data InProject { project: Uuid }  // This is the path's :project.
 // locks the project.
 fn admit_as(
   roles: [ProjectRole],
-  caller: SignedIn<Text>,
+  take caller: SignedIn<Text>,
   path: InProject,
   edit tx: db.Tx,
-) -> owned.TenantOf<ProjectTenant> {
+) -> Member {
   (project, membership) = Memberships.admit_in(edit tx, caller.owner(), "{path.project}")
   if not roles.has(membership.role) { fail error.forbidden() }
-  project
+  Member { project, caller }
 }
 
 // Someone in any of the project's roles.
-pub check Member { project: owned.TenantOf<ProjectTenant>, account_id: Int }
+pub check Member { project: owned.TenantOf<ProjectTenant>, caller: SignedIn<Text> }
 
 pub Member is verbs.Caller<Text> {
   checks = ["member"]
   fn admit(take by: SignedIn<Text>, given: InProject, edit tx: db.Tx) -> Member {
-    Member { project: admit_as(ProjectRole.all, by, given, edit tx), account_id: account_id(by) }
+    admit_as(ProjectRole.all, by, given, edit tx)
   }
 }
 
@@ -149,7 +150,7 @@ pub check Manager { project: owned.TenantOf<ProjectTenant> }
 pub Manager is verbs.Caller<Text> {
   checks = ["member", "manager"]
   fn admit(take by: SignedIn<Text>, given: InProject, edit tx: db.Tx) -> Manager {
-    Manager { project: admit_as([:manager], by, given, edit tx) }
+    Manager { project: admit_as([:manager], by, given, edit tx).project }
   }
 }
 
@@ -165,10 +166,41 @@ pub fn Member.members(self) -> sql.Rows<NamedMember> {
 }
 
 pub fn Member.leave(self) -> sql.Statement {
-  "delete from {Memberships.writable(@project)} where account_id = {@account_id}"
+  "delete from {Memberships.writable(@project)} where account_id = {account_id(@caller)}"
 }
 
 pub fn Manager.memberships(self) -> sql.Writable<Memberships> { Memberships.writable(@project) }
 
 // The project's other rows are deleted along with it.
 pub fn Manager.delete_project(self) -> sql.Statement { "delete from {Projects.writable(@project)}" }
+
+// ## Chains
+
+pub type Revisions {}
+
+Revisions is tables.OfAuthor {
+  Tenant = ProjectTenant
+  name = "chain_revision"
+  tenant_column = "project_id"
+  author_column = "author_id"
+}
+
+pub fn Member.revisions(self) -> sql.Rows<Revisions> { Revisions.readable(@project) }
+
+// Someone who may record the chain.
+pub check Planner { pub member: Member }
+
+pub Planner is verbs.Caller<Text> {
+  checks = ["member", "not_evaluator"]
+  fn admit(take by: SignedIn<Text>, given: InProject, edit tx: db.Tx) -> Planner {
+    Planner { member: admit_as([:manager, :team], by, given, edit tx) }
+  }
+}
+
+// This is the only write to the table, so a revision never changes.
+pub fn Planner.add_revision(self, revision: Int, content: Chain) -> sql.Statement {
+  """
+    insert into {Revisions.mine(@member.project, @member.caller.owner())} (revision, chain)
+    values ({revision}, {json.AsText(content)})
+    """
+}

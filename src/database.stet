@@ -52,5 +52,17 @@ pub Migrations is db.Schema {
       "(select count(*) from membership where account_id = account.id) <= 500",
       message: "An account can belong to at most 500 projects.",
     ),
+    db.step(
+      "create_chain_revision",
+      """
+        create table chain_revision (
+          project_id uuid not null references project on delete cascade,
+          revision integer not null,
+          author_id bigint not null references account,
+          recorded_at timestamptz not null default now(),
+          chain jsonb not null,
+          primary key (project_id, revision))
+        """,
+    ),
   ]
 }

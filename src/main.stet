@@ -14,10 +14,12 @@ import ./access { Role }
 import ./accounts
 import ./database
 import ./projects
+import ./revisions
 
 fn add_routes(edit router: http.Router<Text>) {
   accounts.add_routes(edit router)
   projects.add_routes(edit router)
+  revisions.add_routes(edit router)
   router.health("/healthz", () => true)
 }
 

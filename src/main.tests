@@ -7,6 +7,7 @@ import server/scenarios {
   Reply, TestClient, anonymous, as_user, becomes_true, day, kill, start, wait,
 }
 import server/test_db
+import ./samples { road, road_json }
 
 with scenarios
 
@@ -46,6 +47,10 @@ fn add_member(manager: Person, project: Str, name: Str, role: Str) -> Person {
   person = add_person(name)
   expect set_role(manager, project, person, role).status() == 204
   person
+}
+
+fn put_chain(author: Person, project: Str, chain_json: Str, replaces: Int = 0) -> Reply {
+  author.client.put("{project}/chain", "\{\"replaces\": {replaces}, \"chain\": {chain_json}}")
 }
 
 test "only staff hand out tokens, and a new token ends the last one" {
@@ -101,5 +106,46 @@ test "when two managers leave at once, one has to stay" {
     managers = [copy ann, add_member(ann, project, "bo", "manager")]
     statuses = tasks.map_index(2, i => managers[i].client.post("{project}/leave", "").status())
     expect statuses.sorted() == [204, 409]
+  })
+}
+
+test "a team revises its chain, and the earlier revisions are kept" {
+  with_server(() => {
+    ann = add_person("ann")
+    project = add_project(ann, "Valley road")
+    bo = add_member(ann, project, "bo", "team")
+    eve = add_member(ann, project, "eve", "evaluator")
+    expect eve.client.get("{project}/chain").status() == 404
+    expect put_chain(eve, project, road_json).status() == 403
+    expect put_chain(ann, project, road_json).int_at("revision") == 1
+    expect put_chain(bo, project, road_json.replace("900", "800"), 1).int_at("revision") == 2
+
+    latest = eve.client.get("{project}/chain")
+    expect latest.int_at("author_id") == bo.id
+    expect latest.json_at("chain.outcomes.2.target") == `{"at_least":800.0000}`
+    expect eve.client.get("{project}/chain?revision=1").json_at("chain") == json.encode(road())
+    expect eve.client.get("{project}/chain?revision=3").status() == 404
+  })
+}
+
+test "a chain with a loop is refused" {
+  with_server(() => {
+    ann = add_person("ann")
+    project = add_project(ann, "Valley road")
+    refusal = put_chain(ann, project, road_json.replace(`["traders"]`, `["income"]`))
+    expect refusal.status() == 400 and refusal.text_at("code") == "cycle"
+    expect refusal.text_at("field") == "chain.outcomes[2]"
+    expect ann.client.get("{project}/chain").status() == 404
+  })
+}
+
+test "when two people revise a chain at once, one is told to look again" {
+  with_server(() => {
+    ann = add_person("ann")
+    project = add_project(ann, "Valley road")
+    authors = [copy ann, add_member(ann, project, "bo", "team")]
+    replies = tasks.map_index(2, i => put_chain(authors[i], project, road_json))
+    expect replies.map(reply => reply.status()).sorted() == [200, 409]
+    expect replies.any(reply => reply.contains("stale_revision"))
   })
 }

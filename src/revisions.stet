@@ -1,0 +1,68 @@
+// A team records its chain whole. Each revision is kept, so a target that was moved can be seen.
+import error
+import json { Json }
+import sql { Row }
+import server/db { Tx }
+import server/http
+import server/verbs { Verbs }
+import ./access { Member, Planner }
+import ./chain { Chain }
+
+const max_revisions = 1000
+
+pub fn add_routes(edit router: http.Router<Text>) {
+  router.query("GET /projects/:project/chain", show_chain)
+  router.with(http.Options { max_body: 1 << 20 }, group => {
+    group.change("PUT /projects/:project/chain", revise_chain)
+  })
+}
+
+pub data Revision is Json { revision: Int, author_id: Int, recorded_at: Moment, chain: Chain }
+
+data RevisionRow is Row {
+  revision: Int,
+  author_id: Int,
+  recorded_at: Moment,
+  chain: json.AsText<Chain>,
+}
+
+// Returns the last of `rows`, which have to be one project's.
+pub fn latest(edit tx: Tx, rows: sql.Rows<access.Revisions>) -> Revision? {
+  found = try tx.one<RevisionRow>("select * from {rows} order by revision desc limit 1")
+  RevisionRow { revision, author_id, recorded_at, chain: stored } = take found
+  Revision { revision, author_id, recorded_at, chain: stored.value }
+}
+
+data Which is http.Query { revision: Int? = none }
+
+fn show_chain(member: Member, edit tx: Tx, which: Which) -> Revision {
+  var rows = member.revisions()
+  if which.revision is some(wanted) { rows = rows.where("revision = {wanted}") }
+  error.found(latest(edit tx, rows))
+}
+
+// `replaces` is the revision that the author began from, or 0 for a project's first chain.
+data NewRevision is Json { replaces: Int = 0, chain: Chain }
+data Saved is Json { revision: Int }
+
+fn revise_chain(planner: Planner, edit tx: Tx, new: NewRevision) -> Saved {
+  _ = new.chain.schedule() catch flaw {
+    fail error.with_field(
+      error.bad_request("{flaw.problem.message}", code: "{flaw.problem}"),
+      "chain.{flaw.field}",
+    )
+  }
+
+  current = latest(edit tx, planner.member.revisions())
+  last = current?.revision else 0
+  if new.replaces != last {
+    fail error.conflict("The chain is now at revision {last}.", code: "stale_revision")
+  }
+
+  if last >= max_revisions {
+    fail error.conflict("A chain can have at most {max_revisions} revisions.", code: "over_quota")
+  }
+
+  tx.execute(planner.add_revision(last + 1, new.chain))
+  Saved { revision: last + 1 }
+}
