@@ -204,3 +204,45 @@ pub fn Planner.add_revision(self, revision: Int, content: Chain) -> sql.Statemen
     values ({revision}, {json.AsText(content)})
     """
 }
+
+// ## Evidence
+
+pub type Evidence {}
+
+Evidence is tables.OfAuthor {
+  Tenant = ProjectTenant
+  name = "evidence"
+  tenant_column = "project_id"
+  author_column = "author_id"
+  fixed = ["subject", "observed_on", "value", "holds", "source", "recorded_at"]
+}
+
+pub Evidence is row_ids.Table {
+  Key = Int
+  fn column() -> row_ids.Column { Evidence.whole().ids_in("id") }
+}
+
+// This includes what has been withdrawn.
+pub fn Member.evidence(self) -> sql.Rows<Evidence> { Evidence.readable(@project) }
+
+pub check Evaluator { pub member: Member }
+
+pub Evaluator is verbs.Caller<Text> {
+  checks = ["member", "evaluator"]
+  fn admit(take by: SignedIn<Text>, given: InProject, edit tx: db.Tx) -> Evaluator {
+    Evaluator { member: admit_as([:evaluator], by, given, edit tx) }
+  }
+}
+
+pub fn Evaluator.own_evidence(self) -> sql.Writable<Evidence> {
+  Evidence.mine(@member.project, @member.caller.owner())
+}
+
+// An evaluator may withdraw another's entry, since its author may have left.
+pub fn Evaluator.withdraw(self, id: Id<Evidence>) -> sql.Statement {
+  """
+    update {Evidence.by_anyone(@member.project)}
+    set withdrawn_by = {account_id(@member.caller)}, withdrawn_at = now()
+    where id = {id} and withdrawn_at is null
+    """
+}

@@ -59,6 +59,18 @@ pub fn Target.is_met_by(self, value: Amount) -> Bool {
   }
 }
 
+// What a piece of evidence is about.
+pub type Subject = result(unit: Text) | assumption
+
+pub fn Chain.subject(self, key: Str) -> Subject? {
+  if @work.first_where(each => each.key == key) is some(work) { return :result(work.unit) }
+  if @outcomes.first_where(each => each.key == key) is some(outcome) {
+    return :result(outcome.unit)
+  }
+
+  if @assumptions.any(each => each.key == key) { :assumption } else { none }
+}
+
 pub table Problem   | message: Literal {
   repeated_key      | "This key is used twice."
   not_a_result      | "This isn't the key of any work or outcome."

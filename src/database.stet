@@ -64,5 +64,25 @@ pub Migrations is db.Schema {
           primary key (project_id, revision))
         """,
     ),
+    db.step(
+      "create_evidence",
+      """
+        create table evidence (
+          id bigserial primary key,
+          project_id uuid not null references project on delete cascade,
+          subject text not null,
+          observed_on date not null,
+          value numeric(19, 4),
+          holds boolean,
+          source text not null,
+          author_id bigint not null references account,
+          recorded_at timestamptz not null default now(),
+          withdrawn_by bigint,
+          withdrawn_at timestamptz,
+          constraint value_or_holds check ((value is null) <> (holds is null)),
+          constraint withdrawn_by_someone check ((withdrawn_by is null) = (withdrawn_at is null)));
+        create index evidence_by_project on evidence (project_id, id)
+        """,
+    ),
   ]
 }

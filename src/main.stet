@@ -13,6 +13,7 @@ import server/http
 import ./access { Role }
 import ./accounts
 import ./database
+import ./evidence
 import ./projects
 import ./revisions
 
@@ -20,6 +21,7 @@ fn add_routes(edit router: http.Router<Text>) {
   accounts.add_routes(edit router)
   projects.add_routes(edit router)
   revisions.add_routes(edit router)
+  evidence.add_routes(edit router)
   router.health("/healthz", () => true)
 }
 

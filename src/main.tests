@@ -3,9 +3,7 @@ import json
 import keys { FakeKeys }
 import tasks
 import server/db { Schema }
-import server/scenarios {
-  Reply, TestClient, anonymous, as_user, becomes_true, day, kill, start, wait,
-}
+import server/scenarios { Reply, TestClient, anonymous, as_user, kill, start, wait }
 import server/test_db
 import ./samples { road, road_json }
 
@@ -51,6 +49,34 @@ fn add_member(manager: Person, project: Str, name: Str, role: Str) -> Person {
 
 fn put_chain(author: Person, project: Str, chain_json: Str, replaces: Int = 0) -> Reply {
   author.client.put("{project}/chain", "\{\"replaces\": {replaces}, \"chain\": {chain_json}}")
+}
+
+// A project with the road's chain, and someone in each role.
+data Road { path: Text, manager: Person, team: Person, evaluator: Person }
+
+fn add_road(name: Str) -> Road {
+  manager = add_person(name)
+  path = add_project(manager, "{name}'s road")
+  team = add_member(manager, path, "{name}'s engineer", "team")
+  evaluator = add_member(manager, path, "{name}'s evaluator", "evaluator")
+  expect put_chain(team, path, road_json).status() == 200
+  Road { path, manager, team, evaluator }
+}
+
+fn entry(subject: Str, day: Str) -> json.Writer {
+  json.object().text("subject", subject).text("observed_on", day).text("source", "Field visit")
+}
+
+fn Road.measure(self, subject: Str, day: Str, value: Int) -> Reply {
+  @evaluator.client.post("{@path}/evidence", entry(subject, day).int("value", value).finish())
+}
+
+fn Road.check(self, subject: Str, day: Str, holds: Bool) -> Reply {
+  @evaluator.client.post("{@path}/evidence", entry(subject, day).put("holds", holds).finish())
+}
+
+fn Road.withdraw(self, id: Int) -> Reply {
+  @evaluator.client.post("{@path}/evidence/{id}/withdraw", "")
 }
 
 test "only staff hand out tokens, and a new token ends the last one" {
@@ -147,5 +173,80 @@ test "when two people revise a chain at once, one is told to look again" {
     replies = tasks.map_index(2, i => put_chain(authors[i], project, road_json))
     expect replies.map(reply => reply.status()).sorted() == [200, 409]
     expect replies.any(reply => reply.contains("stale_revision"))
+  })
+}
+
+test "only an evaluator adds or withdraws evidence, and what's withdrawn stays on record" {
+  with_server(() => {
+    project = add_road("ann")
+    id = project.measure("road", "2025-01-01", 40).int_at("id")
+    expect project.check("peace", "2025-01-01", true).status() == 201
+    for person in [copy project.manager, copy project.team] {
+      impostor = Road { ..copy project, evaluator: person }
+      expect impostor.measure("road", "2025-01-02", 40).status() == 403
+      expect impostor.withdraw(id).status() == 403
+    }
+
+    withdrawn = project.withdraw(id)
+    expect withdrawn.int_at("withdrawn_by") == project.evaluator.id
+    wait(1m)
+    expect project.withdraw(id).body == withdrawn.body
+    expect add_road("bo").withdraw(id).status() == 404
+
+    listed = project.team.client.get("{project.path}/evidence?subject=road")
+    expect listed.int_at("items.size") == 1 and listed.json_at("items.0") == withdrawn.body
+  })
+}
+
+// The clock starts on 2027-03-01.
+test "evidence has to fit its subject, and can't be from the future" {
+  with_server(() => {
+    project = add_road("ann")
+    expect project.measure("road", "2027-03-01", 40).status() == 201
+    expect project.measure("road", "2027-03-02", 40).text_at("field") == "observed_on"
+    expect project.measure("road", "0000-01-01", 40).status() == 400
+    expect project.measure("road", "2025-01-01", 1 << 60).text_at("field") == "value"
+    expect project.measure("faster", "2025-01-01", 40).text_at("field") == "subject"
+    expect project.measure("peace", "2025-01-01", 1).text_at("field") == "holds"
+    expect project.check("road", "2025-01-01", true).text_at("field") == "value"
+    expect project.team.client.get("{project.path}/evidence").int_at("items.size") == 1
+  })
+}
+
+test "a revision can't drop a measured result or change its unit" {
+  with_server(() => {
+    project = add_road("ann")
+    id = project.measure("road", "2025-01-01", 40).int_at("id")
+    in_miles = road_json.replace(`"km"`, `"miles"`)
+    for changed in [copy in_miles, road_json.replace(`"road"`, `"highway"`)] {
+      refusal = put_chain(project.team, project.path, changed, 1)
+      expect refusal.status() == 409 and refusal.text_at("field") == "road"
+    }
+
+    _ = project.withdraw(id)
+    expect put_chain(project.team, project.path, in_miles, 1).status() == 200
+  })
+}
+
+test "when a result is measured just as it's dropped, only one of them happens" {
+  with_server(() => {
+    project = add_road("ann")
+    renamed = road_json.replace(`"road"`, `"highway"`)
+    statuses = simulate(only: [], () => tasks.map_index(2, i => {
+      if i == 0 { return project.measure("road", "2025-01-01", 40).status() }
+      put_chain(project.team, project.path, renamed, 1).status()
+    }))
+
+    expect statuses == [201, 409] or statuses == [400, 200]
+  })
+}
+
+test "a retry doesn't record a measurement twice, even if a reply is lost" {
+  with_server(() => {
+    var project = add_road("ann")
+    project.evaluator.client = project.evaluator.client.with_header("idempotency-key", "k")
+    _ = simulate(only: [:lost_reply], () => project.measure("road", "2025-01-01", 40))
+    expect project.measure("road", "2025-01-01", 40).status() == 201
+    expect project.team.client.get("{project.path}/evidence").int_at("items.size") == 1
   })
 }

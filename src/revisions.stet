@@ -63,6 +63,27 @@ fn revise_chain(planner: Planner, edit tx: Tx, new: NewRevision) -> Saved {
     fail error.conflict("A chain can have at most {max_revisions} revisions.", code: "over_quota")
   }
 
+  if current is some(replaced) {
+    check_evidence_still_fits(edit tx, planner.member, replaced.chain, new.chain)
+  }
+
   tx.execute(planner.add_revision(last + 1, new.chain))
   Saved { revision: last + 1 }
+}
+
+// Evidence names its subject by key. So a key that has some can't be dropped, and nor can the unit
+// that it was measured in change.
+fn check_evidence_still_fits(edit tx: Tx, member: Member, before: Chain, after: Chain) {
+  subjects = tx.all<Text>(
+    "select distinct subject from {member.evidence()} where withdrawn_at is null order by subject"
+  )
+  if subjects.first_where(key => after.subject(key) != before.subject(key)) is some(key) {
+    fail error.with_field(
+      error.conflict(
+        "This key has evidence, so it has to stay, and keep its unit.",
+        code: "has_evidence",
+      ),
+      key,
+    )
+  }
 }

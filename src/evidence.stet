@@ -1,0 +1,97 @@
+// Evaluators measure results and check assumptions. A mistake is withdrawn, and stays on record.
+import error
+import json { Json }
+import sql { Row }
+import time { Date }
+import server/db { Page, Tx }
+import server/http { Created }
+import server/owned
+import server/row
+import server/row_ids { Id }
+import server/verbs { Verbs }
+import ./access { Evaluator, Evidence, Member }
+import ./chain { Amount, Key }
+import ./revisions
+
+const max_entries = 10_000
+
+pub fn add_routes(edit router: http.Router<Text>) {
+  router.change("POST /projects/:project/evidence", add_entry)
+  router.query("GET /projects/:project/evidence", list_entries)
+  router.change("POST /projects/:project/evidence/:id/withdraw", withdraw_entry)
+}
+
+type Source = Text where 1 <= it.char_count() <= 1000
+
+// A measurement of a result has a `value`, and a check of an assumption has `holds`.
+data NewEntry is Json {
+  subject: Key,
+  observed_on: Date,
+  value: Amount? = none,
+  holds: Bool? = none,
+  source: Source,
+}
+
+data Entry is Json, Row {
+  id: Id<Evidence>,
+  subject: Text,
+  observed_on: Date,
+  value: Amount?,
+  holds: Bool?,
+  source: Text,
+  author_id: Int,
+  recorded_at: Moment,
+  withdrawn_by: Int?,
+  withdrawn_at: Moment?,
+}
+
+fn invalid(field: Str, message: Literal) -> error.Error {
+  error.with_field(error.bad_request("{message}"), field)
+}
+
+fn add_entry(evaluator: Evaluator, edit tx: Tx, new: NewEntry) -> Created<Entry> {
+  if new.observed_on > time.date(Clock.now()) {
+    fail invalid("observed_on", "This day hasn't come yet, in UTC.")
+  }
+
+  current = revisions.latest(edit tx, evaluator.member.revisions())
+    else fail error.conflict("This project has no chain yet.", code: "no_chain")
+  match current.chain.subject(new.subject) {
+    some(:result(_)) => if new.value is none or new.holds is not none {
+      fail invalid("value", "A result takes a value, and not holds.")
+    }
+    some(:assumption) => if new.holds is none or new.value is not none {
+      fail invalid("holds", "An assumption takes holds, and not a value.")
+    }
+    none => fail invalid("subject", "This isn't the key of any work, outcome or assumption.")
+  }
+
+  count = row.required(tx.one<Int>("select count(*) from {evaluator.member.evidence()}"))
+  if count >= max_entries {
+    fail error.conflict("A project can have at most {max_entries} entries.", code: "over_quota")
+  }
+
+  Created(row.required(tx.execute_one<Entry>("""
+    insert into {evaluator.own_evidence()} (subject, observed_on, value, holds, source)
+    values ({new.subject}, {new.observed_on}, {new.value}, {new.holds}, {new.source})
+    returning *
+    """)))
+}
+
+data Filter is http.Query { subject: Key? = none }
+
+fn list_entries(
+  member: Member,
+  edit tx: Tx,
+  filter: Filter,
+  paging: owned.Wanted<100>,
+) -> Page<Entry> {
+  var rows = member.evidence()
+  if filter.subject is some(subject) { rows = rows.where("subject = {subject}") }
+  tx.page<Entry>(rows, "id", paging.page())
+}
+
+fn withdraw_entry(evaluator: Evaluator, edit tx: Tx, id: Id<Evidence>) -> Entry {
+  tx.execute(evaluator.withdraw(id))
+  error.found(tx.find<Entry>(evaluator.member.evidence(), id))
+}
