@@ -1,7 +1,9 @@
 // What several files' tests share.
 import json
 import time { Date }
-import ./chain { Chain }
+import ./chain { Amount, Chain }
+import ./facts { Facts, Measurement, Observations }
+import ./history { Reading }
 
 // The spec's example. With the road on time, the outcomes are due on 31 January, 1 May and
 // 29 August 2025.
@@ -27,3 +29,20 @@ pub const road_json: Str = `
 pub fn road() -> Chain { json.decode<Chain>(road_json) }
 
 pub fn date(text: Str) -> Date { Date.read(text) else panic("a test's dates are valid") }
+
+// A measurement or a check, with its subject and its day.
+pub type Seen = measured(Text, Text, Amount) | held(Text, Text) | broke(Text, Text)
+
+pub fn facts_of(chain: Chain, evidence: [Seen], as_of: Str = "2027-01-01") -> Facts {
+  var observed = Observations {}
+  for seen in evidence {
+    match seen {
+      :measured(key, on, value) => observed.measurements.get_or_insert(key, [])
+        .push(Measurement { day: date(on).day_number(), value })
+      :held(key, on) | :broke(key, on) => observed.checks.get_or_insert(key, [])
+        .push(Reading { day: date(on).day_number(), is_met: seen is :held(_, _) })
+    }
+  }
+
+  Facts(chain, observed, date(as_of).day_number())
+}

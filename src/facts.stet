@@ -1,0 +1,98 @@
+// A chain set against its evidence on one day: what each result's status is.
+import time { DayNumber }
+import ./chain { Amount, Chain, Link, Target }
+import ./history { History, Reading, Standing, is_met_since, is_seen, is_short_since }
+
+pub data Measurement { day: DayNumber, value: Amount }
+
+// A project's evidence, by the key of its subject.
+pub data Observations {
+  measurements: Map<Text, List<Measurement>> = Map(),
+  checks: Map<Text, List<Reading>> = Map(),
+}
+
+// `not_due` is short of its target, with time left.
+pub type Status = achieved | missed | not_due | unknown
+
+pub type Facts { pub readonly as_of: DayNumber, histories: Map<Text, History>, due: Map<Text, Int> }
+
+const no_history = History([])
+
+// Leaves out whatever was observed after `as_of`.
+pub fn Facts.new(chain: Chain, observed: Observations, as_of: DayNumber) -> Facts {
+  var facts = Facts { as_of, histories: Map(), due: Map() }
+  for work in chain.work { facts.add_result(work.key, work.target, observed) }
+  for outcome in chain.outcomes { facts.add_result(outcome.key, outcome.target, observed) }
+  for key, checks in observed.checks { facts.add_history(key, checks) }
+
+  planned = chain.schedule() catch _ { panic("a chain is checked before it's saved") }
+  for key, day in planned { facts.due[key] = day }
+
+  // Early delivery brings an outcome forward. Late delivery doesn't put it back, since an outcome
+  // that slipped is a disappointment to be explained.
+  for link in chain.links {
+    if facts.wait_ends(link) is some(day) {
+      facts.due[link.leads_to] = min(day, facts.due_day(link.leads_to))
+    }
+  }
+
+  facts
+}
+
+fn Facts.add_result(edit self, key: Str, target: Target, observed: Observations) {
+  measurements = observed.measurements.get(key) else return
+  @add_history(key, measurements.map(each => Reading {
+    day: each.day,
+    is_met: target.is_met_by(each.value),
+  }))
+}
+
+fn Facts.add_history(edit self, key: Str, readings: [Reading]) {
+  @histories[key] = History(readings.filter(reading => reading.day <= @as_of))
+}
+
+pub fn Facts.history(self, key: Str) -> read History { @histories.get(key) else no_history }
+pub fn Facts.standing(self, key: Str) -> Standing { @history(key).standing }
+pub spec fn Facts.readings(self, key: Str) -> [Reading] { @history(key).readings }
+
+pub fn Facts.due_day(self, result_key: Str) -> Int {
+  @due.get(result_key) else panic("every result is scheduled")
+}
+
+// Returns the day on which the link's waiting period ends, or none unless everything that it
+// requires is achieved. An assumption that broke and then recovered starts the wait again.
+pub fn Facts.wait_ends(self, link: Link) -> Int? {
+  claim (result is not none) == every key in link.requires { @standing(key) is :met(_) }
+  claim if result is some(end) {
+    every key in link.requires {
+      @standing(key) is :met(since) and since + link.delay_days <= end
+    }
+  }
+
+  if not link.requires.all(key => @standing(key) is :met(_)) { return none }
+  recovered = link.assumes.filter(key => @history(key).was_ever_short)
+  starts = (link.requires + recovered).filter_map(key => @met_since(key))
+  link.delay_days + (starts.max() else panic("a link requires at least one result"))
+}
+
+fn Facts.met_since(self, key: Str) -> DayNumber? {
+  if @standing(key) is :met(since) { since } else { none }
+}
+
+// A result that was short before it was due, as in a baseline survey, hasn't been missed.
+pub fn Facts.status(self, key: Str) -> Status {
+  claim if @readings(key).is_empty() { result is :unknown }
+  claim (result is :achieved)
+    == any reading in @readings(key) { is_met_since(@readings(key), reading.day) }
+  claim (result is :missed) == any reading in @readings(key) {
+    is_short_since(@readings(key), reading.day) and reading.day >= @due_day(key)
+  }
+
+  due = @due_day(key)
+  match @standing(key) {
+    :met(_) => :achieved
+    :short(on) if on >= due => :missed
+    :short(_) if @as_of < due => :not_due
+    :short(_) | :disputed(_) | :unmeasured => :unknown
+  }
+}
