@@ -1,0 +1,98 @@
+// What the evidence says about each link, and so which links may be blamed.
+import time { DayNumber }
+import ./chain { Link }
+import ./facts { Facts }
+import ./history { is_absent_on, is_met_since, is_seen, is_short_since }
+
+pub type Verdict =
+  | worked  // Its outcome and all that it requires are achieved.
+  | bypassed  // Its outcome came about without a result that it requires.
+  | failed  // It had all that it needed, and its outcome didn't follow. Only this is blame.
+  | assumption_broken  // Its outcome didn't follow, but something that it assumes didn't hold.
+  | blocked  // A result that it requires was missed.
+  | waiting  // A result that it requires isn't due, or its waiting period hasn't passed.
+  | unknown
+
+// The link's outcome was short on `day`, and by then each required result had been in place for the
+// whole of the waiting period.
+spec fn had_its_chance(facts: Facts, link: Link, day: Int) -> Bool {
+  is_short_since(facts.readings(link.leads_to), day) and every key in link.requires {
+    any seen in facts.readings(key) {
+      is_met_since(facts.readings(key), seen.day) and seen.day + link.delay_days <= day
+    }
+  }
+}
+
+pub fn verdict(facts: Facts, link: Link) -> Verdict {
+  // These say when a link is blamed.
+  claim (result is :failed)
+    == (facts.wait_ends(link) is some(end)
+      and end <= facts.as_of
+      and facts.standing(link.leads_to) is :short(on)
+      and end <= on
+      and every key in link.assumes { facts.standing(key) is :met(_) })
+
+  // These say, of the readings themselves, what must never happen.
+  claim if result is :failed {
+    any seen in facts.readings(link.leads_to) { had_its_chance(facts, link, seen.day) }
+  }
+
+  claim if result is :failed {
+    every key in link.assumes {
+      any seen in facts.readings(key) { is_met_since(facts.readings(key), seen.day) }
+    }
+  }
+
+  claim if facts.readings(link.leads_to).is_empty() { result is :unknown | :waiting | :blocked }
+  claim every key in link.requires {
+    if facts.readings(key).is_empty() { result is not :failed | :worked | :assumption_broken }
+  }
+
+  standing = facts.standing(link.leads_to)
+  if standing is :met(since) {
+    if link.requires.any(key => was_absent(facts, key, since)) { return :bypassed }
+    return if facts.wait_ends(link) is none { :unknown } else { :worked }
+  }
+
+  wait_ends = facts.wait_ends(link) else return verdict_before_start(facts, link)
+  if facts.as_of < wait_ends { return :waiting }
+  if not (standing is :short(on) and on >= wait_ends) { return :unknown }
+  if link.assumes.any(key => facts.standing(key) is :short(_)) { return :assumption_broken }
+  if link.assumes.all(key => facts.standing(key) is :met(_)) { :failed } else { :unknown }
+}
+
+fn verdict_before_start(facts: Facts, link: Link) -> Verdict {
+  if link.requires.any(key => facts.status(key) is :missed) { return :blocked }
+  if link.requires.any(key => facts.status(key) is :not_due) { :waiting } else { :unknown }
+}
+
+// Whether the evidence shows that this result can't account for a success first seen on `day`.
+// Either it was still absent then, or it was missed and has never been met.
+pub fn was_absent(facts: Facts, key: Str, day: DayNumber) -> Bool {
+  claim if result {
+    any seen in facts.readings(key) { not seen.is_met }
+      and every seen in facts.readings(key) { not seen.is_met or seen.day > day }
+  }
+
+  past = facts.history(key)
+  if past.absent_until is some(until) and until >= day { return true }
+  not past.was_ever_met and facts.status(key) is :missed
+}
+
+// Whether this outcome was achieved although none of the links to it can account for that.
+pub fn is_unexplained(facts: Facts, links: [Link], outcome: Str) -> Bool {
+  claim if result { facts.standing(outcome) is :met(_) }
+  claim if result and facts.standing(outcome) is :met(since) {
+    every link in links {
+      if link.leads_to == outcome {
+        any key in link.requires {
+          any seen in facts.readings(key) { not seen.is_met }
+            and every seen in facts.readings(key) { not seen.is_met or seen.day > since }
+        }
+      }
+    }
+  }
+
+  facts.standing(outcome) is :met(_)
+    and links.all(link => link.leads_to != outcome or verdict(facts, link) is :bypassed)
+}

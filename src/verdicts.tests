@@ -1,0 +1,84 @@
+import ./samples { Seen, facts_of, road }
+
+// The link from travel time to traders, which waits 90 days and assumes peace.
+fn trade_verdict(evidence: [Seen], as_of: Str = "2027-01-01") -> Verdict {
+  verdict(facts_of(road(), evidence, as_of), road().links[1])
+}
+
+fn travel(on: Str, is_met: Bool) -> Seen {
+  :measured("travel", on, if is_met { 45 } else { 46 })
+}
+
+fn traders(on: Str, is_met: Bool) -> Seen {
+  :measured("traders", on, if is_met { 12 } else { 11 })
+}
+
+fn peace() -> Seen { :held("peace", "2025-06-01") }
+
+test "a link is blamed from the day that its waiting period ends" {
+  faster = travel("2025-03-01", true)
+  expect trade_verdict([faster, peace(), traders("2025-05-30", false)]) == :failed
+  expect trade_verdict([faster, peace(), traders("2025-05-29", false)]) == :unknown
+  expect trade_verdict([faster, traders("2025-05-29", false)], as_of: "2025-05-29") == :waiting
+}
+
+test "a link isn't blamed if any piece of its evidence is missing or disputed" {
+  evidence: List<Seen> = [travel("2025-03-01", true), peace(), traders("2025-06-01", false)]
+  var incomplete = copy evidence
+  _ = incomplete.remove(each(0..3))
+  expect trade_verdict(incomplete) == :unknown
+
+  contrary = each(
+    travel("2025-03-01", false),
+    Seen.broke("peace", "2025-06-01"),
+    traders("2025-06-01", true),
+  )
+  expect trade_verdict(evidence + [contrary]) == :unknown
+}
+
+test "a broken assumption or a missed result takes the blame off a link" {
+  few = traders("2025-06-01", false)
+  expect trade_verdict([travel("2025-03-01", true), :broke("peace", "2025-04-01"), few])
+    == :assumption_broken
+  expect trade_verdict([travel("2025-03-01", false), peace(), few]) == :blocked
+  expect trade_verdict([travel("2025-01-01", false)], as_of: "2025-01-02") == :waiting
+}
+
+test "a link needs every one of its required results" {
+  var both = copy road().links[1]
+  both.requires = ["travel", "road"]
+  evidence: List<Seen> = [travel("2025-03-01", true), peace(), traders("2025-06-01", false)]
+  expect verdict(facts_of(road(), evidence), both) == :unknown
+  expect verdict(facts_of(road(), evidence + [:measured("road", "2025-03-03", 40)]), both)
+    == :failed
+  expect verdict(facts_of(road(), evidence + [:measured("road", "2025-03-04", 40)]), both)
+    == :unknown
+}
+
+test "a success bypasses a link only if a required result is known to have been absent" {
+  many = traders("2025-06-01", true)
+  expect trade_verdict([many, travel("2025-03-01", false)]) == :bypassed
+  expect trade_verdict([many, travel("2025-06-01", false), travel("2026-01-01", true)]) == :bypassed
+  expect trade_verdict([many, travel("2025-03-01", false), travel("2026-01-01", true)]) == :worked
+  expect trade_verdict([many]) == :unknown
+  expect trade_verdict([many, travel("2024-01-01", false)]) == :unknown  // That's only a baseline.
+  expect trade_verdict([many, travel("2025-03-01", true), travel("2026-01-01", false)]) == :unknown
+}
+
+test "a success isn't unexplained while another route might account for it" {
+  var links = road().links
+  evidence: List<Seen> = [traders("2025-06-01", true), travel("2025-03-01", false)]
+  expect is_unexplained(facts_of(road(), evidence), links, "traders")
+
+  links.push(Link {
+    key: "word",
+    kind: "word",
+    requires: ["road"],
+    leads_to: "traders",
+    delay_days: 0,
+  })
+
+  expect not is_unexplained(facts_of(road(), evidence), links, "traders")
+  unbuilt = facts_of(road(), evidence + [:measured("road", "2025-01-01", 0)])
+  expect is_unexplained(unbuilt, links, "traders")
+}
