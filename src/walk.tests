@@ -1,0 +1,72 @@
+import ./samples { Seen, facts_of, road }
+
+// Describes each disappointment in a line, such as "income: failed trade".
+fn walked(chain: Chain, evidence: [Seen], as_of: Str = "2027-01-01") -> List<Text> {
+  disappointments(chain, facts_of(chain, evidence, as_of)).map(found => {
+    parts = found.undelivered_work.map(key => "undelivered {key}")
+      + found.lapsed_work.map(key => "lapsed {key}")
+      + found.failed_links.map(key => "failed {key}")
+      + found.broken_assumptions.map(key => "broken {key}")
+      + found.waiting_links.map(key => "waiting {key}")
+      + found.evidence_needed.map(key => "needed {key}")
+    "{found.outcome}: {parts.join(", ")}"
+  })
+}
+
+fn paved() -> Seen { :measured("road", "2025-01-01", 40) }
+fn unpaved() -> Seen { :measured("road", "2025-06-01", 12) }
+fn fast() -> Seen { :measured("travel", "2025-03-01", 40) }
+fn slow() -> Seen { :measured("travel", "2026-01-01", 120) }
+fn few_traders() -> Seen { :measured("traders", "2026-01-01", 3) }
+fn poor() -> Seen { :measured("income", "2026-01-01", 600) }
+
+test "work that was never delivered takes no link down with it" {
+  expect walked(road(), [unpaved(), slow(), few_traders(), poor()])
+    == ["travel: undelivered road", "traders: undelivered road", "income: undelivered road"]
+}
+
+test "work that was delivered and then lost is told apart" {
+  expect walked(road(), [paved(), unpaved(), slow()]) == ["travel: lapsed road"]
+}
+
+test "only the first link that failed is blamed" {
+  expect walked(road(), [paved(), fast(), :held("peace", "2026-01-01"), few_traders(), poor()])
+    == ["traders: failed trade", "income: failed trade"]
+}
+
+test "an assumption is the cause if it broke, and is asked for if nobody checked it" {
+  expect walked(road(), [fast(), :broke("peace", "2025-04-01"), few_traders()])
+    == ["traders: broken peace"]
+  expect walked(road(), [fast(), few_traders()]) == ["traders: needed peace"]
+}
+
+test "the walk goes on through what's unknown, and stops at what's achieved" {
+  expect walked(road(), [unpaved(), poor()])
+    == ["income: undelivered road, needed travel, needed traders"]
+  expect walked(road(), [unpaved(), :measured("traders", "2025-06-01", 20), poor()])
+    == ["income: failed earn"]
+}
+
+test "after late work, a link gets its wait and then needs a new measurement" {
+  evidence: List<Seen> = [:measured("road", "2025-12-20", 40), slow()]
+  expect walked(road(), evidence, as_of: "2026-01-18") == ["travel: waiting faster"]
+  expect walked(road(), evidence, as_of: "2026-01-19") == ["travel: needed travel"]
+}
+
+test "a baseline survey disappoints nobody" {
+  expect walked(road(), [:measured("income", "2024-06-01", 600)]).is_empty()
+}
+
+test "each route to an outcome is followed" {
+  var chain = road()
+  chain.links.push(Link {
+    key: "wages",
+    kind: "road-to-jobs",
+    requires: ["road"],
+    leads_to: "income",
+    delay_days: 30,
+  })
+
+  expect walked(chain, [paved(), slow(), few_traders(), poor()])[2]
+    == "income: failed faster, failed wages"
+}
