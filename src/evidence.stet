@@ -11,6 +11,8 @@ import server/row_ids { Id }
 import server/verbs { Verbs }
 import ./access { Evaluator, Evidence, Member }
 import ./chain { Amount, Key }
+import ./facts { Measurement, Observations }
+import ./history { Reading }
 import ./revisions
 
 const max_entries = 10_000
@@ -49,13 +51,13 @@ fn invalid(field: Str, message: Literal) -> error.Error {
   error.with_field(error.bad_request("{message}"), field)
 }
 
-fn add_entry(evaluator: Evaluator, edit tx: Tx, new: NewEntry) -> Created<Entry> {
-  if new.observed_on > time.date(Clock.now()) {
-    fail invalid("observed_on", "This day hasn't come yet, in UTC.")
-  }
+pub fn check_not_future(field: Str, date: Date) {
+  if date > time.date(Clock.now()) { fail invalid(field, "This day hasn't come yet, in UTC.") }
+}
 
-  current = revisions.latest(edit tx, evaluator.member.revisions())
-    else fail error.conflict("This project has no chain yet.", code: "no_chain")
+fn add_entry(evaluator: Evaluator, edit tx: Tx, new: NewEntry) -> Created<Entry> {
+  check_not_future("observed_on", new.observed_on)
+  current = revisions.required(edit tx, evaluator.member.revisions())
   match current.chain.subject(new.subject) {
     some(:result(_)) => if new.value is none or new.holds is not none {
       fail invalid("value", "A result takes a value, and not holds.")
@@ -94,4 +96,25 @@ fn list_entries(
 fn withdraw_entry(evaluator: Evaluator, edit tx: Tx, id: Id<Evidence>) -> Entry {
   tx.execute(evaluator.withdraw(id))
   error.found(tx.find<Entry>(evaluator.member.evidence(), id))
+}
+
+data Observed is Row { subject: Text, observed_on: Date, value: Amount?, holds: Bool? }
+
+// Returns those of `rows` that haven't been withdrawn. They have to be one project's.
+pub fn observations(edit tx: Tx, rows: sql.Rows<Evidence>) -> Observations {
+  var found = Observations {}
+  entries = tx.all<Observed>(
+    "select subject, observed_on, value, holds from {rows} where withdrawn_at is null"
+  )
+  for entry in entries {
+    day = entry.observed_on.day_number()
+    if entry.value is some(value) {
+      found.measurements.get_or_insert(entry.subject, []).push(Measurement { day, value })
+    } else {
+      is_met = entry.holds else panic("the table requires a value or holds")
+      found.checks.get_or_insert(entry.subject, []).push(Reading { day, is_met })
+    }
+  }
+
+  found
 }

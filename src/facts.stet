@@ -75,7 +75,7 @@ pub fn Facts.wait_ends(self, link: Link) -> Int? {
   link.delay_days + (starts.max() else panic("a link requires at least one result"))
 }
 
-fn Facts.met_since(self, key: Str) -> DayNumber? {
+pub fn Facts.met_since(self, key: Str) -> DayNumber? {
   if @standing(key) is :met(since) { since } else { none }
 }
 

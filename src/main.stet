@@ -13,6 +13,7 @@ import server/http
 import ./access { Role }
 import ./accounts
 import ./database
+import ./diagnosis
 import ./evidence
 import ./projects
 import ./revisions
@@ -22,6 +23,7 @@ fn add_routes(edit router: http.Router<Text>) {
   projects.add_routes(edit router)
   revisions.add_routes(edit router)
   evidence.add_routes(edit router)
+  diagnosis.add_routes(edit router)
   router.health("/healthz", () => true)
 }
 

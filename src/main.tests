@@ -79,6 +79,20 @@ fn Road.withdraw(self, id: Int) -> Reply {
   @evaluator.client.post("{@path}/evidence/{id}/withdraw", "")
 }
 
+fn Road.diagnosis(self, query: Str = "") -> Reply { @team.client.get("{@path}/diagnosis{query}") }
+
+// The road is built and travel is faster, but no traders come, and so incomes stay low.
+fn Road.stall_at_trade(self) {
+  replies = [
+    @measure("road", "2025-01-01", 40),
+    @measure("travel", "2025-03-01", 40),
+    @check("peace", "2026-01-01", true),
+    @measure("traders", "2026-01-01", 3),
+    @measure("income", "2026-01-01", 600),
+  ]
+  expect replies.all(reply => reply.status() == 201)
+}
+
 test "only staff hand out tokens, and a new token ends the last one" {
   with_server(() => {
     ann = add_person("ann")
@@ -248,5 +262,65 @@ test "a retry doesn't record a measurement twice, even if a reply is lost" {
     _ = simulate(only: [:lost_reply], () => project.measure("road", "2025-01-01", 40))
     expect project.measure("road", "2025-01-01", 40).status() == 201
     expect project.team.client.get("{project.path}/evidence").int_at("items.size") == 1
+  })
+}
+
+test "a diagnosis names the first link that failed, even after a restart" {
+  with_server(() => {
+    project = add_road("ann")
+    project.stall_at_trade()
+    kill()
+    start([])
+
+    found = project.diagnosis()
+    expect found.text_at("as_of") == "2027-03-01" and found.int_at("disappointments.size") == 2
+    expect found.text_at("disappointments.1.outcome") == "income"
+    expect found.json_at("disappointments.1.failed_links") == `["trade"]`
+    expect found.json_at("unexplained_successes") == "[]"
+    expect found.text_at("results.1.achieved_since") == "2025-03-01"
+    expect found.text_at("results.3.status") == "missed"
+    expect found.text_at("results.3.due_on") == "2025-08-29"
+    expect found.text_at("assumptions.0.status") == "holds"
+    expect found.text_at("links.1.wait_ends_on") == "2025-05-30"
+    expect [0, 1, 2].map(i => found.text_at("links.{i}.verdict")) == ["worked", "failed", "blocked"]
+  })
+}
+
+test "a diagnosis can look back, but not ahead" {
+  with_server(() => {
+    project = add_road("ann")
+    project.stall_at_trade()
+    earlier = project.diagnosis("?as_of=2025-04-01")
+    expect earlier.json_at("disappointments") == "[]"
+    expect earlier.text_at("links.1.verdict") == "waiting"
+    expect project.diagnosis("?as_of=2027-03-02").text_at("field") == "as_of"
+    expect project.manager.client.get("{add_project(project.manager, "New")}/diagnosis")
+        .text_at("code")
+      == "no_chain"
+  })
+}
+
+test "a success is unexplained until the evidence against its cause is withdrawn" {
+  with_server(() => {
+    project = add_road("ann")
+    id = project.measure("road", "2025-06-01", 0).int_at("id")
+    _ = project.measure("travel", "2025-06-01", 40)
+    _ = project.measure("traders", "2026-01-01", 20)
+    expect project.diagnosis().json_at("unexplained_successes")
+      == `[{"outcome":"travel","without":["road"]}]`
+
+    _ = project.withdraw(id)
+    expect project.diagnosis().json_at("unexplained_successes") == "[]"
+    expect project.diagnosis().text_at("results.0.status") == "unknown"
+  })
+}
+
+test "evidence is judged by the chain's current targets" {
+  with_server(() => {
+    project = add_road("ann")
+    project.stall_at_trade()
+    _ = put_chain(project.team, project.path, road_json.replace("12}", "3}"), 1)
+    expect project.diagnosis().int_at("revision") == 2
+    expect project.diagnosis().text_at("links.1.verdict") == "worked"
   })
 }

@@ -33,6 +33,10 @@ pub fn latest(edit tx: Tx, rows: sql.Rows<access.Revisions>) -> Revision? {
   Revision { revision, author_id, recorded_at, chain: stored.value }
 }
 
+pub fn required(edit tx: Tx, rows: sql.Rows<access.Revisions>) -> Revision {
+  latest(edit tx, rows) else fail error.conflict("This project has no chain yet.", code: "no_chain")
+}
+
 data Which is http.Query { revision: Int? = none }
 
 fn show_chain(member: Member, edit tx: Tx, which: Which) -> Revision {

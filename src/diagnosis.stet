@@ -1,0 +1,116 @@
+// The report on where one project stalled.
+import json { Json }
+import time { Date, DayNumber }
+import server/db { Tx }
+import server/http
+import server/verbs { Verbs }
+import ./access { Member }
+import ./chain { Assumption, Chain, Link }
+import ./evidence
+import ./facts { Facts, Status }
+import ./revisions
+import ./verdicts { Verdict }
+import ./walk { Disappointment }
+
+pub fn add_routes(edit router: http.Router<Text>) {
+  router.query("GET /projects/:project/diagnosis", show_diagnosis)
+}
+
+// A report only uses the evidence that had been observed by its day, which is today unless it's
+// given.
+pub data AsOf is http.Query { as_of: Date? = none }
+
+pub fn AsOf.date(self) -> Date {
+  date = @as_of else return time.date(Clock.now())
+  evidence.check_not_future("as_of", date)
+  date
+}
+
+data Diagnosis is Json {
+  revision: Int,
+  as_of: Date,
+  disappointments: List<Disappointment>,
+  unexplained_successes: List<Success>,
+  results: List<ResultState>,
+  assumptions: List<AssumptionState>,
+  links: List<LinkState>,
+}
+
+// `without` has the required results that the evidence shows were absent.
+data Success { outcome: Text, without: List<Text> }
+
+data ResultState {
+  key: Text,
+  title: Text,
+  status: Status,
+  due_on: Date,
+  achieved_since: Date?,
+  short_on: Date?,
+  disputed_on: Date?,
+}
+
+type AssumptionStatus = holds | broken | unknown
+data AssumptionState { key: Text, title: Text, status: AssumptionStatus }
+data LinkState { key: Text, kind: Text, verdict: Verdict, wait_ends_on: Date? }
+
+fn show_diagnosis(member: Member, edit tx: Tx, when: AsOf) -> Diagnosis {
+  as_of = when.date()
+  current = revisions.required(edit tx, member.revisions())
+  chain = current.chain
+  facts = Facts(chain, evidence.observations(edit tx, member.evidence()), as_of.day_number())
+  Diagnosis {
+    revision: current.revision,
+    as_of,
+    disappointments: walk.disappointments(chain, facts),
+    unexplained_successes: chain.outcomes
+      .filter(outcome => verdicts.is_unexplained(facts, chain.links, outcome.key))
+      .map(outcome => success(chain, facts, outcome.key)),
+    results: chain.work.map(work => result_state(facts, work.key, work.title))
+      + chain.outcomes.map(outcome => result_state(facts, outcome.key, outcome.title)),
+    assumptions: chain.assumptions.map(assumption => assumption_state(facts, assumption)),
+    links: chain.links.map(link => link_state(facts, link)),
+  }
+}
+
+fn success(chain: Chain, facts: Facts, outcome: Str) -> Success {
+  since = facts.met_since(outcome) else panic("an unexplained success is achieved")
+  required = chain.links.filter(link => link.leads_to == outcome).flat_map(link => link.requires)
+  without = Set.of(required).keys().filter(key => verdicts.was_absent(facts, key, since))
+  Success { outcome, without }
+}
+
+fn result_state(facts: Facts, key: Str, title: Str) -> ResultState {
+  standing = facts.standing(key)
+  ResultState {
+    key,
+    title,
+    status: facts.status(key),
+    due_on: date_of(facts.due_day(key)),
+    achieved_since: if standing is :met(since) { date_of(since) } else { none },
+    short_on: if standing is :short(on) { date_of(on) } else { none },
+    disputed_on: if standing is :disputed(on) { date_of(on) } else { none },
+  }
+}
+
+fn assumption_state(facts: Facts, assumption: Assumption) -> AssumptionState {
+  status: AssumptionStatus = match facts.standing(assumption.key) {
+    :met(_) => :holds
+    :short(_) => :broken
+    :disputed(_) | :unmeasured => :unknown
+  }
+
+  AssumptionState { key: assumption.key, title: assumption.title, status }
+}
+
+fn link_state(facts: Facts, link: Link) -> LinkState {
+  LinkState {
+    key: link.key,
+    kind: link.kind,
+    verdict: verdicts.verdict(facts, link),
+    wait_ends_on: facts.wait_ends(link).map(day => date_of(day)),
+  }
+}
+
+fn date_of(day: Int) -> Date {
+  Date.from_day_number(DayNumber.of(day) else panic("a wait ends within a century of today"))
+}
