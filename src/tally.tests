@@ -1,0 +1,50 @@
+import ./chain { Chain }
+import ./samples { Seen, facts_of, road }
+
+// The road leads straight to each outcome, by three links of one kind.
+fn fan() -> Chain {
+  var chain = road()
+  for edit link in chain.links {
+    link.kind = "direct"
+    link.requires = ["road"]
+    link.assumes = []
+  }
+
+  chain
+}
+
+fn Tally.add(edit self, project: Str, chain: Chain, evidence: [Seen]) {
+  @add_project(project, facts_of(chain, evidence), chain.links)
+}
+
+fn paved() -> Seen { :measured("road", "2025-01-01", 40) }
+fn fast() -> Seen { :measured("travel", "2026-01-01", 40) }
+fn slow() -> Seen { :measured("travel", "2026-01-01", 120) }
+fn few_traders() -> Seen { :measured("traders", "2026-01-01", 3) }
+fn poor() -> Seen { :measured("income", "2026-01-01", 600) }
+
+test "a project counts once, however many of its links of a kind failed or worked" {
+  var tally = Tally()
+  tally.add("all failed", fan(), [paved(), slow(), few_traders(), poor()])
+  tally.add("mixed", fan(), [paved(), fast(), poor()])
+  tally.add("worked", fan(), [paved(), fast()])
+  tally.add("no evidence", fan(), [])
+  tally.add("never built", fan(), [:measured("road", "2025-01-01", 0), slow(), poor()])
+  expect tally.counts() == [
+    KindCount {
+      kind: "direct",
+      projects: 5,
+      failed: 2,
+      worked: 1,
+      undecided: 2,
+      failed_in: ["all failed", "mixed"],
+    },
+  ]
+}
+
+test "a project counts once, however many outcomes depended on the link" {
+  var tally = Tally()
+  tally.add("valley", road(), [paved(), slow(), few_traders(), poor()])
+  expect tally.counts().map(count => "{count.kind} {count.failed}")
+    == ["road-to-access 1", "access-to-trade 0", "trade-to-income 0"]
+}
