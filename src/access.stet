@@ -127,10 +127,10 @@ data InProject { project: Uuid }  // This is the path's :project.
 fn admit_as(
   roles: [ProjectRole],
   take caller: SignedIn<Text>,
-  path: InProject,
+  project_id: Str,
   edit tx: db.Tx,
 ) -> Member {
-  (project, membership) = Memberships.admit_in(edit tx, caller.owner(), "{path.project}")
+  (project, membership) = Memberships.admit_in(edit tx, caller.owner(), project_id)
   if not roles.has(membership.role) { fail error.forbidden() }
   Member { project, caller }
 }
@@ -141,8 +141,13 @@ pub check Member { project: owned.TenantOf<ProjectTenant>, caller: SignedIn<Text
 pub Member is verbs.Caller<Text> {
   checks = ["member"]
   fn admit(take by: SignedIn<Text>, given: InProject, edit tx: db.Tx) -> Member {
-    admit_as(ProjectRole.all, by, given, edit tx)
+    admit_as(ProjectRole.all, by, "{given.project}", edit tx)
   }
+}
+
+// This is for a route that covers several projects, and so has none in its path.
+pub fn member_of(edit tx: db.Tx, caller: SignedIn<Text>, project: Id<Projects>) -> Member {
+  admit_as(ProjectRole.all, caller, project.value, edit tx)
 }
 
 pub check Manager { project: owned.TenantOf<ProjectTenant> }
@@ -150,7 +155,7 @@ pub check Manager { project: owned.TenantOf<ProjectTenant> }
 pub Manager is verbs.Caller<Text> {
   checks = ["member", "manager"]
   fn admit(take by: SignedIn<Text>, given: InProject, edit tx: db.Tx) -> Manager {
-    Manager { project: admit_as([:manager], by, given, edit tx).project }
+    Manager { project: admit_as([:manager], by, "{given.project}", edit tx).project }
   }
 }
 
@@ -193,7 +198,7 @@ pub check Planner { pub member: Member }
 pub Planner is verbs.Caller<Text> {
   checks = ["member", "not_evaluator"]
   fn admit(take by: SignedIn<Text>, given: InProject, edit tx: db.Tx) -> Planner {
-    Planner { member: admit_as([:manager, :team], by, given, edit tx) }
+    Planner { member: admit_as([:manager, :team], by, "{given.project}", edit tx) }
   }
 }
 
@@ -230,7 +235,7 @@ pub check Evaluator { pub member: Member }
 pub Evaluator is verbs.Caller<Text> {
   checks = ["member", "evaluator"]
   fn admit(take by: SignedIn<Text>, given: InProject, edit tx: db.Tx) -> Evaluator {
-    Evaluator { member: admit_as([:evaluator], by, given, edit tx) }
+    Evaluator { member: admit_as([:evaluator], by, "{given.project}", edit tx) }
   }
 }
 

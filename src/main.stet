@@ -15,6 +15,7 @@ import ./accounts
 import ./database
 import ./diagnosis
 import ./evidence
+import ./portfolio
 import ./projects
 import ./revisions
 
@@ -24,6 +25,7 @@ fn add_routes(edit router: http.Router<Text>) {
   revisions.add_routes(edit router)
   evidence.add_routes(edit router)
   diagnosis.add_routes(edit router)
+  portfolio.add_routes(edit router)
   router.health("/healthz", () => true)
 }
 

@@ -324,3 +324,27 @@ test "evidence is judged by the chain's current targets" {
     expect project.diagnosis().text_at("links.1.verdict") == "worked"
   })
 }
+
+test "a manager's tally covers the projects that they manage, and no others" {
+  with_server(() => {
+    (own, shared_one, observed) = (add_road("ann"), add_road("bo"), add_road("cy"))
+    for project in [copy own, copy shared_one, copy observed] { project.stall_at_trade() }
+    ann = own.manager
+    _ = set_role(shared_one.manager, shared_one.path, ann, "manager")
+    _ = set_role(observed.manager, observed.path, ann, "team")
+    _ = add_project(ann, "No chain yet")
+
+    report = ann.client.get("/link-failures")
+    expect report.int_at("projects.size") == 2
+    expect report.text_at("kinds.0.kind") == "access-to-trade"
+    expect report.int_at("kinds.0.failed") == 2
+    expect "/projects/{report.text_at("kinds.0.failed_in.1")}" == shared_one.path
+    expect report.json_at("kinds.1")
+      == `{"kind":"road-to-access","projects":2,"failed":0,"worked":2,"undecided":0,"failed_in":[]}`
+
+    expect ann.client.get("/link-failures?as_of=2025-12-31").int_at("kinds.0.failed") == 0
+    expect own.team.client.get("/link-failures").json_at("kinds") == "[]"
+    expect ann.client.delete(shared_one.path).status() == 204
+    expect ann.client.get("/link-failures").int_at("kinds.0.failed") == 1
+  })
+}
