@@ -2,6 +2,7 @@
 import json
 import keys { FakeKeys }
 import tasks
+import server/access_test { Customer }
 import server/db { Schema }
 import server/scenarios { Reply, TestClient, anonymous, as_user, kill, start, wait }
 import server/test_db
@@ -347,4 +348,39 @@ test "a manager's tally covers the projects that they manage, and no others" {
     expect ann.client.delete(shared_one.path).status() == 204
     expect ann.client.get("/link-failures").int_at("kinds.0.failed") == 1
   })
+}
+
+fn set_up_project(name: Str) -> Customer {
+  project = add_road(name)
+  Road { path, manager, team, evaluator } = copy project
+  project.stall_at_trade()
+  _ = project.withdraw(project.measure("road", "2026-01-01", 0).int_at("id"))
+  spare = add_member(manager, path, "{name}'s spare", "manager")
+  _ = add_project(manager, "{name}'s well")
+  _ = put_chain(team, path, road_json.replace("Road paved", "{name}'s road paved"), 1)
+
+  managing = "DELETE /projects/:project /projects/:project/members/*"
+  Customer {
+    people: [manager.client, team.client, evaluator.client],
+    refused: [
+      (team.client, managing),
+      (evaluator.client, managing),
+      (evaluator.client, "PUT /projects/:project/*"),
+      (team.client, "PUT /projects/:project/members/*"),
+      (team.client, "POST /projects/:project/evidence/*"),
+      (manager.client, "POST /projects/:project/evidence/*"),
+    ],
+    leavers: [
+      (spare.client, manager.client.new_request("DELETE", "{path}/members/{spare.id}", "")),
+    ],
+  }
+}
+
+// This finds each route by itself, and fails if an outsider can see or change a project through it.
+test "each route keeps projects and roles apart" {
+  set_time_limit(5m)
+  access_test.run(with_server, set_up_project, [
+    :shared_input("PUT /projects/:project/members/:account", "account"),  // Anyone can be added.
+    :untested("/accounts/*"),  // Only staff can call these.
+  ])
 }
