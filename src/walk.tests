@@ -1,16 +1,23 @@
+import ./model
 import ./samples { Seen, facts_of, road }
+
+fn Disappointment.faults(self) -> List<Text> {
+  @undelivered_work.map(key => "undelivered {key}")
+    + @lapsed_work.map(key => "lapsed {key}")
+    + @failed_links.map(key => "failed {key}")
+    + @broken_assumptions.map(key => "broken {key}")
+}
+
+fn Disappointment.reasons(self) -> List<Text> {
+  @faults()
+    + @waiting_links.map(key => "waiting {key}")
+    + @evidence_needed.map(key => "needed {key}")
+}
 
 // Describes each disappointment in a line, such as "income: failed trade".
 fn walked(chain: Chain, evidence: [Seen], as_of: Str = "2027-01-01") -> List<Text> {
-  disappointments(chain, facts_of(chain, evidence, as_of)).map(found => {
-    parts = found.undelivered_work.map(key => "undelivered {key}")
-      + found.lapsed_work.map(key => "lapsed {key}")
-      + found.failed_links.map(key => "failed {key}")
-      + found.broken_assumptions.map(key => "broken {key}")
-      + found.waiting_links.map(key => "waiting {key}")
-      + found.evidence_needed.map(key => "needed {key}")
-    "{found.outcome}: {parts.join(", ")}"
-  })
+  disappointments(chain, facts_of(chain, evidence, as_of))
+    .map(found => "{found.outcome}: {found.reasons().join(", ")}")
 }
 
 fn paved() -> Seen { :measured("road", "2025-01-01", 40) }
@@ -69,4 +76,31 @@ test "each route to an outcome is followed" {
 
   expect walked(chain, [paved(), slow(), few_traders(), poor()])[2]
     == "income: failed faster, failed wages"
+}
+
+test "a plain model finds the same, and no disappointment is left without a reason" {
+  set_time_limit(120s)
+  var kinds_seen = Set<Text>()
+  for seed in 0..3000 {
+    plain = model.random_model(u64(seed))
+    chain = plain.chain
+    facts = Facts(chain, plain.observations(), plain.today)
+    found = disappointments(chain, facts)
+    outcomes = chain.outcomes.map(outcome => outcome.key)
+    expect found.map(each => each.outcome) == outcomes.filter(key => plain.is_missed(key))
+
+    for each in found {
+      var faults = Set<Text>()
+      plain.add_faults(each.outcome, edit faults)
+      expect each.faults().sorted() == faults.keys().sorted()
+      expect not each.reasons().is_empty()
+      for reason in each.reasons() { kinds_seen.add(reason.cut(' ').0) }
+    }
+
+    unexplained = outcomes.filter(key => verdicts.is_unexplained(facts, chain.links, key))
+    expect unexplained == outcomes.filter(key => plain.is_unexplained(key))
+    if not unexplained.is_empty() { kinds_seen.add("unexplained") }
+  }
+
+  expect kinds_seen.size == 7  // The random projects reach every kind of finding.
 }
