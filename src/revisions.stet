@@ -12,7 +12,7 @@ const max_revisions = 1000
 
 pub fn add_routes(edit router: http.Router<Text>) {
   router.query("GET /projects/:project/chain", show_chain)
-  router.with(http.Options { max_body: 1 << 20 }, group => {
+  router.with(http.Options { max_body: 2 << 20 }, group => {
     group.change("PUT /projects/:project/chain", revise_chain)
   })
 }

@@ -1,0 +1,152 @@
+#!/usr/bin/env python3
+"""Runs the built server on the largest chain and the most evidence that its limits allow.
+
+The argument says how many such projects one manager has. It needs PROGRAM, PORT, an empty database
+in DATABASE_URL, and psql, which copies rows that would be slow to post.
+"""
+import json
+import os
+import shutil
+import subprocess
+import sys
+import time
+import urllib.error
+import urllib.request
+
+PROJECTS = int(sys.argv[1]) if len(sys.argv) > 1 else 5
+ADMIN = "the-admin-token-of-this-script"
+PARTS, FAN_IN, ENTRIES = 200, 20, 10_000
+
+
+def call(token, method, path, body=None, status=200):
+    request = urllib.request.Request(
+        f"http://127.0.0.1:{os.environ['PORT']}{path}",
+        data=None if body is None else json.dumps(body, ensure_ascii=False).encode(),
+        headers={"authorization": f"Bearer {token}", "content-type": "application/json"},
+        method=method,
+    )
+    began = time.monotonic()
+    try:
+        reply = urllib.request.urlopen(request, timeout=120)
+    except urllib.error.HTTPError as refusal:
+        reply = refusal
+    text = reply.read()
+    print(f"{method} {path}: {reply.status}, {len(text)} bytes, {time.monotonic() - began:.2f} s")
+    assert reply.status == status, text[:500]
+    return json.loads(text) if text else None
+
+
+def sql(statement):
+    subprocess.run(["psql", "-qv", "ON_ERROR_STOP=1", os.environ["DATABASE_URL"], "-c", statement], check=True)
+
+
+def add_person(name):
+    account = call(ADMIN, "POST", "/accounts", {"name": name, "role": "member"}, 201)["id"]
+    return account, call(ADMIN, "POST", f"/accounts/{account}/token", status=201)["token"]
+
+
+def key(letter, number):
+    return f"{letter}{number}".rjust(64, "x")
+
+
+def largest_chain():
+    """Each outcome depends on the ones just before it, so the last one's walk reaches them all."""
+    title = "道" * 300
+    result = {"title": title, "unit": "u" * 60, "target": {"at_least": 1}}
+    links = []
+    for n in range(PARTS):
+        earlier = [key("o", m) for m in range(max(0, n - FAN_IN + 1), n)]
+        links.append({
+            "key": key("l", n),
+            "kind": key("k", n),
+            "requires": [key("w", n)] + earlier,
+            "leads_to": key("o", n),
+            "delay_days": 1,
+            "assumes": [key("a", (n + m) % PARTS) for m in range(FAN_IN)],
+        })
+    return {
+        "work": [{**result, "key": key("w", n), "due_on": "2020-01-01"} for n in range(PARTS)],
+        "outcomes": [{**result, "key": key("o", n)} for n in range(PARTS)],
+        "assumptions": [{"key": key("a", n), "title": title} for n in range(PARTS)],
+        "links": links,
+    }
+
+
+def fill_evidence(project, evaluator_id):
+    """Only the first piece of work is delivered, every assumption holds, and every outcome is short."""
+    sql(f"""
+        insert into evidence (project_id, subject, observed_on, value, holds, source, author_id)
+        select '{project}', lpad(letter || n % {PARTS}, 64, 'x'), date '2021-01-01' + n / {PARTS},
+          case when letter = 'a' then null when letter = 'w' and n % {PARTS} = 0 then 1 else 0 end,
+          case when letter = 'a' then true end, 'Survey', {evaluator_id}
+        from generate_series(0, {(ENTRIES - 1) // 3 - 1}) n, unnest(array['w', 'o', 'a']) letter""")
+
+
+def copy_project(project, manager_id):
+    """Each copy has kinds of link of its own, apart from the first, to make the longest tally."""
+    sql(f"""
+        insert into project (name) select n from generate_series(2, {PROJECTS}) n;
+        insert into membership select id, {manager_id}, 'manager' from project where id <> '{project}';
+        insert into chain_revision (project_id, revision, author_id, chain)
+        select id, 1, author_id, regexp_replace(chain::text, 'xxxk(?!0)', lpad(name, 3, 'x') || 'k', 'g')::jsonb
+        from project, chain_revision where id <> '{project}';
+        insert into evidence (project_id, subject, observed_on, value, holds, source, author_id)
+        select project.id, subject, observed_on, value, holds, source, author_id
+        from project, evidence where project.id <> '{project}' order by project.id;
+        analyze project, membership, chain_revision, evidence""")
+
+
+def run():
+    (manager_id, manager), (evaluator_id, evaluator) = add_person("ann"), add_person("eve")
+    project = call(manager, "POST", "/projects", {"name": "Largest"}, 201)["id"]
+    path = f"/projects/{project}"
+    call(manager, "PUT", f"{path}/members/{evaluator_id}", {"role": "evaluator"}, 204)
+    chain = largest_chain()
+    call(manager, "PUT", f"{path}/chain", {"chain": chain})
+    assert call(manager, "GET", f"{path}/chain")["chain"] == chain
+
+    fill_evidence(project, evaluator_id)
+    entry = {"subject": key("w", 0), "observed_on": "2022-01-01", "value": 1, "source": "s" * 1000}
+    call(evaluator, "POST", f"{path}/evidence", entry, 201)
+    assert call(evaluator, "POST", f"{path}/evidence", entry, 409)["code"] == "over_quota"
+    assert len(call(manager, "GET", f"{path}/evidence")["items"]) == 100
+    copy_project(project, manager_id)
+    call(manager, "PUT", f"{path}/chain", {"replaces": 1, "chain": chain})
+
+    last = call(manager, "GET", f"{path}/diagnosis")["disappointments"][-1]
+    assert last["failed_links"] == [key("l", 0)]
+    assert last["undelivered_work"] == [key("w", n) for n in range(1, PARTS)]
+
+    kinds = call(manager, "GET", "/link-failures")["kinds"]
+    assert (kinds[0]["kind"], kinds[0]["failed"], kinds[1]["failed"]) == (key("k", 0), PROJECTS, 0)
+    assert len(kinds) == 1 + PROJECTS * (PARTS - 1)
+
+    sql(f"update chain_revision set revision = 1000 where project_id = '{project}' and revision = 2")
+    refusal = call(manager, "PUT", f"{path}/chain", {"replaces": 1000, "chain": chain}, 409)
+    assert refusal["code"] == "over_quota"
+
+    sql(f"""
+        with added as (insert into project (name) select n from generate_series({PROJECTS + 1}, 500) n returning id)
+        insert into membership select id, {manager_id}, 'manager' from added""")
+    call(manager, "POST", "/projects", {"name": "One too many"}, 409)
+    call(manager, "DELETE", path, status=204)
+    call(manager, "POST", "/projects", {"name": "Room for one"}, 201)
+
+
+def wait_until_ready():
+    for _ in range(300):
+        try:
+            return urllib.request.urlopen(f"http://127.0.0.1:{os.environ['PORT']}/healthz")
+        except OSError:
+            time.sleep(0.1)
+    sys.exit("The server didn't start.")
+
+
+assert shutil.which("psql"), "This needs psql, which comes with Postgres."
+server = subprocess.Popen([os.environ["PROGRAM"]], env={**os.environ, "ADMIN_TOKEN": ADMIN})
+try:
+    wait_until_ready()
+    run()
+finally:
+    server.terminate()
+    server.wait()
