@@ -19,3 +19,28 @@
 5. A project counts once in a kind of link's failure tally, however many outcomes depended on it.
 6. Only a project's members see it, and only its evaluators add or withdraw its evidence.
 7. A change to a chain never loses evidence, or overwrites a revision that its author hadn't seen.
+
+## Other rules
+- An outcome is due when its quickest route should have produced it, by the work's dates and the
+  delays. Early delivery brings that forward, and late delivery doesn't put it back.
+- A result that relapses has to be achieved again, and the waiting periods after it start over. So
+  does a link's when one of its assumptions is seen to hold again after it broke.
+- Work that was delivered and later found short is reported as lapsed, and not as undelivered. Work
+  that never reached its target is undelivered, even if most of it was done.
+- A required result counts as absent from a success if it has been missed and never met, or if it
+  was seen short on or after the day of that success, without having been met before.
+- A project with several links of one kind counts as failed if any failed, or else as worked if any
+  worked. Kinds are matched by their exact key, so teams have to agree on those.
+- Days are in UTC. Evidence and `as_of` can't be later than today.
+- `as_of` picks evidence by the day that it was observed. It still uses the current chain, and leaves
+  out whatever has been withdrawn since.
+- A revision can't drop a key that has evidence, change its unit, or turn a result into an assumption
+  or back, until that evidence is withdrawn. It can change a target.
+- Any of a project's evaluators can withdraw any entry, for good. Evidence stays when its author
+  leaves.
+- A person has one role in a project. A manager can add any account without asking it, and so learn
+  its name. Staff get no role in a project, though they can issue any member's token.
+- A chain has at most 200 each of work, outcomes, assumptions and links. A link requires 1 to 20
+  results, assumes at most 20 things, and waits at most 36,500 days. Values have up to 4 decimals.
+- A project has at most 1,000 revisions and 10,000 entries of evidence, counting withdrawn ones. An
+  account belongs to at most 500 projects.
