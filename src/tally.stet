@@ -50,13 +50,21 @@ pub data KindCount is Json {
 
 // The kinds that have failed in the most projects come first.
 pub fn Tally.counts(self) -> List<KindCount> {
+  claim result.size == @by_kind.size
+  claim every count in result {
+    count.failed == count.failed_in.size and every project: Text {
+      count.failed_in.count(each => each == project)
+        == if @has_failed(count.kind, project) { 1 } else { 0 }
+    }
+  }
+
   var counts = @by_kind.map((kind, projects) => projects.count(kind))
   counts.sort_by(count => (-count.failed, count.kind[..]))
   counts
 }
 
 fn Projects.count(self, kind: Str) -> KindCount {
-  claim result.failed == @failed.size
+  claim result.kind == kind and result.failed == @failed.size == result.failed_in.size
   claim every project: Text {
     result.failed_in.count(each => each == project) == if @failed.has(project) { 1 } else { 0 }
   }
