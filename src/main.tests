@@ -127,7 +127,8 @@ test "only a manager changes who belongs to a project, but anyone may leave" {
     expect set_role(bo, project, bo, "manager").status() == 403
     expect bo.client.delete("{project}/members/{eve.id}").status() == 403
     expect bo.client.delete(project).status() == 403
-    expect ann.client.put("{project}/members/999", `{"role":"team"}`).status() == 409
+    stranger = ann.client.put("{project}/members/999", `{"role":"team"}`)
+    expect stranger.status() == 409 and stranger.text_at("code") == "no_such_account"
 
     expect ann.client.delete("{project}/members/{eve.id}").status() == 204
     expect eve.client.get("{project}/members").status() == 404

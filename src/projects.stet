@@ -1,4 +1,5 @@
 // Projects, and who belongs to each.
+import error
 import json { Json }
 import server/db { Page, Tx }
 import server/http { Created, SignedIn }
@@ -37,10 +38,13 @@ data NewRole is Json { role: ProjectRole }
 
 // The database refuses an account that doesn't exist, and the loss of a project's last manager.
 fn set_member(manager: Manager, edit tx: Tx, account: Int, new: NewRole) {
-  tx.execute("""
+  _ = tx.execute_one<Int>("""
     insert into {manager.memberships()} (account_id, role) values ({account}, {new.role})
     on conflict (project_id, account_id) do update set role = excluded.role
-    """)
+    returning account_id
+    """) catch error.Error { cause: :foreign_key(_), .. } {
+    fail error.conflict("There's no such account.", code: "no_such_account")
+  }
 }
 
 fn remove_member(manager: Manager, edit tx: Tx, account: Int) {
