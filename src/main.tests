@@ -26,8 +26,8 @@ fn admin() -> TestClient { with_token("admin", admin_token) }
 
 data Person { id: Int, client: TestClient }
 
-fn add_person(name: Str) -> Person {
-  body = json.object().text("name", name).text("role", "member").finish()
+fn add_person(name: Str, role: Str = "member") -> Person {
+  body = json.object().text("name", name).text("role", role).finish()
   id = admin().post("/accounts", body).int_at("id")
   Person { id, client: with_token(name, admin().post("/accounts/{id}/token", "").text_at("token")) }
 }
@@ -102,6 +102,37 @@ test "only staff hand out tokens, and a new token ends the last one" {
     expect ann.client.post("/accounts/{ann.id}/token", "").status() == 403
     expect admin().post("/accounts/{ann.id}/token", "").status() == 201
     expect ann.client.get("/projects").status() == 401
+  })
+}
+
+test "only staff add accounts" {
+  with_server(() => {
+    project = add_road("ann")
+    mal = json.object().text("name", "mal").text("role", each("member", "staff")).finish()
+    for person in [copy project.manager, copy project.team, copy project.evaluator] {
+      expect person.client.post("/accounts", mal).status() == 403
+    }
+
+    expect anonymous().post("/accounts", mal).status() == 401
+    expect admin().post("/accounts/{project.evaluator.id + 1}/token", "").status() == 404
+    expect admin().post("/accounts", mal).int_at("id") == project.evaluator.id + 1
+  })
+}
+
+test "staff whom the admin added can add accounts, and get no role in any project" {
+  with_server(() => {
+    project = add_road("ann")
+    sam = add_person("sam", role: "staff")
+    expect sam.client.post("/accounts", `{"name":"bo","role":"member"}`).status() == 201
+    for staff in [admin(), copy sam.client] {
+      for part in ["members", "chain", "evidence", "diagnosis"] {
+        expect staff.get("{project.path}/{part}").status() == 404
+      }
+
+      expect staff.put("{project.path}/members/{sam.id}", `{"role":"manager"}`).status() == 404
+      expect staff.delete(project.path).status() == 404
+      expect staff.get("/link-failures").json_at("projects") == "[]"
+    }
   })
 }
 
@@ -352,8 +383,13 @@ test "a manager's tally covers the projects that they manage, and no others" {
 }
 
 fn set_up_project(name: Str) -> Customer {
-  project = add_road(name)
+  // The test repeats the first request for a token, which signs that person out.
+  _ = add_person("{name}'s visitor")
+
+  // Another evaluator adds the evidence, so that this one is free to try saving the first chain.
+  var project = add_road(name)
   Road { path, manager, team, evaluator } = copy project
+  project.evaluator = add_member(manager, path, "{name}'s surveyor", "evaluator")
   project.stall_at_trade()
   _ = project.withdraw(project.measure("road", "2026-01-01", 0).int_at("id"))
   spare = add_member(manager, path, "{name}'s spare", "manager")
@@ -361,8 +397,15 @@ fn set_up_project(name: Str) -> Customer {
   _ = put_chain(team, path, road_json.replace("Road paved", "{name}'s road paved"), 1)
 
   managing = "DELETE /projects/:project /projects/:project/members/*"
+  id = path.trim_prefix("/projects/")
   Customer {
     people: [manager.client, team.client, evaluator.client],
+    staff: [admin()],
+    staff_only: ["/accounts/*"],
+    never_changes: [
+      ([team.client], "select * from evidence where project_id = {id}::uuid"),
+      ([evaluator.client], "select * from chain_revision where project_id = {id}::uuid"),
+    ],
     refused: [
       (team.client, managing),
       (evaluator.client, managing),
@@ -380,8 +423,7 @@ fn set_up_project(name: Str) -> Customer {
 // This finds each route by itself, and fails if an outsider can see or change a project through it.
 test "each route keeps projects and roles apart" {
   set_time_limit(5m)
-  access_test.run(with_server, set_up_project, [
+  access_test.run(with_server, set_up_project, read_rows: test_db.rows, except: [
     :shared_input("PUT /projects/:project/members/:account", "account"),  // Anyone can be added.
-    :untested("/accounts/*"),  // Only staff can call these.
   ])
 }
