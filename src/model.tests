@@ -1,27 +1,30 @@
 // A slow, plain reading of the rules in README.md, which shares no logic with the service.
 import random
 import time { Date, DayNumber }
-import ./chain { Assumption, Chain, Key, Link, Outcome, Work }
+import ./chain { Amount, Assumption, Chain, Key, Link, Outcome, Target, Work }
 import ./facts { Measurement, Observations }
 import ./history { Reading }
 
-pub data Entry { key: Text, day: DayNumber, is_good: Bool }
+// A measurement has a `value`, which is made to fit `is_good`. The model itself never reads that.
+pub data Entry { key: Text, day: DayNumber, is_good: Bool, value: Amount? }
 pub data Model { chain: Chain, entries: List<Entry>, today: DayNumber }
 
 // Few days and few keys, so that ties, disputes and shared causes are common.
 pub fn random_model(seed: u64) -> Model {
   var rng = random.new(seed)
   var chain = Chain { work: [], outcomes: [], links: [] }
-  var results = List<Key>()
+  var results = List<Key>(), targets = Map<Text, Target>()
   for key in ["w0", "w1"] {
     due_on = Date.from_day_number(rng.below(4))
-    chain.work.push(Work { key, title: key, unit: "km", target: :at_least(5), due_on })
+    targets[key] = random_target(edit rng)
+    chain.work.push(Work { key, title: key, unit: "km", target: targets[key], due_on })
     results.push(key)
   }
 
   for key in ["a0", "a1"] { chain.assumptions.push(Assumption { key, title: key }) }
   for key in ["o0", "o1", "o2", "o3"] {
-    chain.outcomes.push(Outcome { key, title: key, unit: "km", target: :at_least(5) })
+    targets[key] = random_target(edit rng)
+    chain.outcomes.push(Outcome { key, title: key, unit: "km", target: targets[key] })
     for route in 0..=rng.below(2) {
       requires = Set.of([0, 1].map(_ => copy results[rng.below(results.size)])).keys()
       assumes = chain.assumptions.filter(_ => rng.below(4) == 0).map(each => each.key)
@@ -44,21 +47,38 @@ pub fn random_model(seed: u64) -> Model {
   rng.shuffle(edit chain.links)
   keys = results + chain.assumptions.map(each => each.key)
   entries = List.filled_by(rng.below(30), _ => {
-    Entry { key: keys[rng.below(keys.size)], day: rng.below(12), is_good: rng.below(5) < 3 }
+    (key, is_good) = (copy keys[rng.below(keys.size)], rng.below(5) < 3)
+    value = targets.get(key).map(target => random_value(edit rng, target, is_good))
+    Entry { key, day: rng.below(12), is_good, value }
   })
 
   Model { chain, entries, today: 4 + rng.below(10) }
 }
 
+fn random_target(edit rng: random.Rng) -> Target {
+  amounts: [Amount; 3] = [-2.5, 0, 5]
+  amount = amounts[rng.below(3)]
+  if rng.below(2) == 0 { :at_least(amount) } else { :at_most(amount) }
+}
+
+// Most values are on their target, or as close to it as they can be.
+fn random_value(edit rng: random.Rng, target: Target, is_good: Bool) -> Amount {
+  margins: [Amount; 3] = if is_good { [0, 0.0001, 7] } else { [-0.0001, -0.0001, -7] }
+  margin = margins[rng.below(3)]
+  match target {
+    :at_least(least) => least + margin
+    :at_most(most) => most - margin
+  }
+}
+
 pub fn Model.observations(self) -> Observations {
   var observed = Observations {}
   for entry in @entries {
-    if entry.key.starts_with("a") {
+    if entry.value is some(value) {
+      observed.measurements.get_or_insert(entry.key, []).push(Measurement { day: entry.day, value })
+    } else {
       observed.checks.get_or_insert(entry.key, [])
         .push(Reading { day: entry.day, is_met: entry.is_good })
-    } else {
-      measurement = Measurement { day: entry.day, value: if entry.is_good { 5 } else { 4 } }
-      observed.measurements.get_or_insert(entry.key, []).push(measurement)
     }
   }
 
@@ -109,7 +129,7 @@ fn Model.planned(self, key: Str) -> Int {
   quickest
 }
 
-fn Model.wait_ends(self, link: Link) -> Int? {
+pub fn Model.wait_ends(self, link: Link) -> Int? {
   var start = 0
   for key in link.requires { start = max(start, try @diary(key).good_since) }
   for key in link.assumes {
@@ -129,34 +149,73 @@ fn Model.has_had_time(self, link: Link) -> Bool {
   @wait_ends(link) is some(end) and @diary(link.leads_to).bad_on is some(day) and day >= end
 }
 
-// Adds a line for each thing that's known to have gone wrong at `key` or before it.
-pub fn Model.add_faults(self, key: Str, edit faults: Set<Text>) {
+pub fn Model.due(self, key: Str) -> Int {
+  var day = @planned(key)
+  for link in @links_to(key) { day = min(day, @wait_ends(link) else continue) }
+  day
+}
+
+pub fn Model.status(self, key: Str) -> Text {
+  diary = @diary(key)
+  if diary.good_since is not none { return "achieved" }
+  if @is_missed(key) { return "missed" }
+  if diary.bad_on is not none and @today < @due(key) { "not_due" } else { "unknown" }
+}
+
+pub fn Model.assumption_status(self, key: Str) -> Text {
+  diary = @diary(key)
+  if diary.good_since is not none { return "holds" }
+  if diary.bad_on is not none { "broken" } else { "unknown" }
+}
+
+pub fn Model.verdict(self, link: Link) -> Text {
+  required = link.requires.map(key => @status(key))
+  assumed = link.assumes.map(key => @assumption_status(key))
+  if @diary(link.leads_to).good_since is some(since) {
+    if link.requires.any(key => @was_absent(key, since)) { return "bypassed" }
+    return if required.all(status => status == "achieved") { "worked" } else { "unknown" }
+  }
+
+  if @has_had_time(link) and assumed.all(status => status == "holds") { return "failed" }
+  if @has_had_time(link) and assumed.has("broken") { return "assumption_broken" }
+  if required.has("missed") { return "blocked" }
+  is_in_wait = @wait_ends(link) is some(end) and @today < end
+  if is_in_wait or required.has("not_due") { "waiting" } else { "unknown" }
+}
+
+// Adds a line for each thing that went wrong, is awaited or has to be checked, at `key` or before.
+pub fn Model.add_reasons(self, key: Str, edit reasons: Set<Text>) {
   diary = @diary(key)
   if diary.good_since is not none { return }
+  if @status(key) == "unknown" { reasons.add("needed {key}") }
   if key.starts_with("w") and @is_missed(key) {
-    faults.add(if diary.was_good { "lapsed {key}" } else { "undelivered {key}" })
+    reasons.add(if diary.was_good { "lapsed {key}" } else { "undelivered {key}" })
   }
 
   for link in @links_to(key) {
-    for required in link.requires { @add_faults(required, edit faults) }
-    if not @has_had_time(link) { continue }
-    if link.assumes.all(each => @diary(each).good_since is not none) {
-      faults.add("failed {link.key}")
-    }
+    for required in link.requires { @add_reasons(required, edit reasons) }
+    found = @verdict(link)
+    if found == "failed" or found == "waiting" { reasons.add("{found} {link.key}") }
 
+    lacks_evidence = found == "unknown" and @wait_ends(link) is not none
+    if lacks_evidence and not @has_had_time(link) { reasons.add("needed {key}") }
     for assumed in link.assumes {
-      if @diary(assumed).bad_on is not none { faults.add("broken {assumed}") }
+      status = @assumption_status(assumed)
+      if @has_had_time(link) and status == "broken" { reasons.add("broken {assumed}") }
+      if lacks_evidence and status == "unknown" { reasons.add("needed {assumed}") }
     }
   }
 }
 
 pub fn Model.is_unexplained(self, outcome: Str) -> Bool {
   since = @diary(outcome).good_since else return false
-  @links_to(outcome).all(link => link.requires.any(key => {
-    (@is_missed(key) and not @diary(key).was_good) or @entries.any(entry => {
-      entry.key == key
-        and since <= entry.day <= @today
-        and not Model { ..copy self, today: entry.day }.diary(key).was_good
-    })
-  }))
+  @links_to(outcome).all(link => link.requires.any(key => @was_absent(key, since)))
+}
+
+fn Model.was_absent(self, key: Str, since: Int) -> Bool {
+  (@is_missed(key) and not @diary(key).was_good) or @entries.any(entry => {
+    entry.key == key
+      and since <= entry.day <= @today
+      and not Model { ..copy self, today: entry.day }.diary(key).was_good
+  })
 }

@@ -1,3 +1,4 @@
+import ./model
 import ./samples { Seen, facts_of, road }
 
 // The link from travel time to traders, which waits 90 days and assumes peace.
@@ -81,4 +82,27 @@ test "a success isn't unexplained while another route might account for it" {
   expect not is_unexplained(facts_of(road(), evidence), links, "traders")
   unbuilt = facts_of(road(), evidence + [:measured("road", "2025-01-01", 0)])
   expect is_unexplained(unbuilt, links, "traders")
+}
+
+test "a plain model gives each result and each link the same days and the same judgment" {
+  set_time_limit(120s)
+  var statuses_seen = Set<Text>(), verdicts_seen = Set<Text>()
+  for seed in 0..3000 {
+    plain = model.random_model(u64(seed))
+    chain = plain.chain
+    facts = Facts(chain, plain.observations(), plain.today)
+    for key in chain.work.map(work => work.key) + chain.outcomes.map(outcome => outcome.key) {
+      expect facts.due_day(key) == plain.due(key)
+      expect facts.status(key).name == plain.status(key)
+      statuses_seen.add(plain.status(key))
+    }
+
+    for link in chain.links {
+      expect facts.wait_ends(link) == plain.wait_ends(link)
+      expect verdict(facts, link).name == plain.verdict(link)
+      verdicts_seen.add(plain.verdict(link))
+    }
+  }
+
+  expect statuses_seen.size == 4 and verdicts_seen.size == Verdict.all.size
 }

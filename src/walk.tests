@@ -1,15 +1,11 @@
 import ./model
 import ./samples { Seen, facts_of, road }
 
-fn Disappointment.faults(self) -> List<Text> {
+fn Disappointment.reasons(self) -> List<Text> {
   @undelivered_work.map(key => "undelivered {key}")
     + @lapsed_work.map(key => "lapsed {key}")
     + @failed_links.map(key => "failed {key}")
     + @broken_assumptions.map(key => "broken {key}")
-}
-
-fn Disappointment.reasons(self) -> List<Text> {
-  @faults()
     + @waiting_links.map(key => "waiting {key}")
     + @evidence_needed.map(key => "needed {key}")
 }
@@ -90,9 +86,9 @@ test "a plain model finds the same, and no disappointment is left without a reas
     expect found.map(each => each.outcome) == outcomes.filter(key => plain.is_missed(key))
 
     for each in found {
-      var faults = Set<Text>()
-      plain.add_faults(each.outcome, edit faults)
-      expect each.faults().sorted() == faults.keys().sorted()
+      var reasons = Set<Text>()
+      plain.add_reasons(each.outcome, edit reasons)
+      expect each.reasons().sorted() == reasons.keys().sorted()
       expect not each.reasons().is_empty()
       for reason in each.reasons() { kinds_seen.add(reason.cut(' ').0) }
     }
