@@ -62,6 +62,7 @@ pub fn Facts.due_day(self, result_key: Str) -> Int {
 // Returns the day on which the link's waiting period ends, or none unless everything that it
 // requires is achieved. An assumption that broke and then recovered starts the wait again.
 pub fn Facts.wait_ends(self, link: Link) -> Int? {
+  claim never panics
   claim (result is not none) == every key in link.requires { @standing(key) is :met(_) }
   claim if result is some(end) {
     every key in link.requires {
@@ -69,10 +70,39 @@ pub fn Facts.wait_ends(self, link: Link) -> Int? {
     }
   }
 
+  claim if result is some(end) {
+    every key in link.assumes {
+      if @history(key).was_ever_short and @standing(key) is :met(since) {
+        since + link.delay_days <= end
+      }
+    }
+  }
+
+  // It ends no later than those two bounds demand.
+  claim if result is some(end) {
+    (any key in link.requires { @is_met_from(key, end - link.delay_days) })
+      or any key in link.assumes {
+        @history(key).was_ever_short and @is_met_from(key, end - link.delay_days)
+      }
+  }
+
+  // If an assumption holds now, no day on which it was seen broken counts toward the wait.
+  claim if result is some(end) {
+    every key in link.assumes {
+      every seen in @readings(key) {
+        if @standing(key) is :met(_) and not seen.is_met { seen.day + link.delay_days < end }
+      }
+    }
+  }
+
   if not link.requires.all(key => @standing(key) is :met(_)) { return none }
   recovered = link.assumes.filter(key => @history(key).was_ever_short)
   starts = (link.requires + recovered).filter_map(key => @met_since(key))
   link.delay_days + (starts.max() else panic("a link requires at least one result"))
+}
+
+spec fn Facts.is_met_from(self, key: Str, day: Int) -> Bool {
+  @standing(key) is :met(since) and since == day
 }
 
 pub fn Facts.met_since(self, key: Str) -> DayNumber? {
