@@ -53,6 +53,9 @@ pub data Chain {
 pub Chain is Json { is_saved = true }
 
 pub fn Target.is_met_by(self, value: Amount) -> Bool {
+  claim if self is :at_least(least) { result == not (value < least) }
+  claim if self is :at_most(most) { result == not (value > most) }
+
   match self {
     :at_least(least) => value >= least
     :at_most(most) => value <= most
@@ -84,9 +87,24 @@ pub table Problem   | message: Literal {
 // `field` is a path in the chain's JSON, such as links[2].requires[0].
 pub data Flaw { problem: Problem, field: Text }
 
+// No two results or assumptions share a key, so evidence can only be about one of them.
+pub spec fn Chain.subjects_differ(self) -> Bool {
+  @work.all_distinct(work => work.key)
+    and @outcomes.all_distinct(outcome => outcome.key)
+    and (every work in @work {
+      every outcome in @outcomes { work.key != outcome.key }
+    })
+    and every assumption in @assumptions {
+      (every work in @work { work.key != assumption.key })
+        and every outcome in @outcomes { outcome.key != assumption.key }
+    }
+}
+
 // Returns the day on which each result is due if all of the work is on time. An outcome is due as
 // soon as its quickest link should have produced it. Fails with a Flaw if the chain makes no sense.
 pub fn Chain.schedule(self) -> Map<Text, DayNumber> {
+  claim if succeeds { @subjects_differ() }
+
   @check_keys_differ()
   @check_links()
 
@@ -109,6 +127,8 @@ fn Link.planned_day(self, due: Map<Text, DayNumber>) -> Int {
 }
 
 fn Chain.check_keys_differ(self) {
+  claim if succeeds { @subjects_differ() }
+
   var seen = Set<Text>()
   add_new_keys(edit seen, "work", @work.map(work => work.key))
   add_new_keys(edit seen, "outcomes", @outcomes.map(outcome => outcome.key))
@@ -117,6 +137,13 @@ fn Chain.check_keys_differ(self) {
 }
 
 fn add_new_keys(edit seen: Set<Text>, field: Str, keys: [Key]) {
+  claim if succeeds { keys.all_distinct(key => key) }
+  claim if succeeds {
+    every key in keys { seen.has(key) and not (old seen).has(key) }
+  }
+
+  claim every key in old seen { seen.has(key) }
+
   for index, key in keys {
     if not seen.add(key) {
       fail Flaw { problem: :repeated_key, field: "{field}[{index}]" }

@@ -11,44 +11,114 @@ pub data Observations {
   checks: Map<Text, List<Reading>> = Map(),
 }
 
+spec fn Observations.measured(self, key: Str) -> [Measurement] {
+  if @measurements.get(key) is some(found) { found } else { [] }
+}
+
+spec fn Observations.checked(self, key: Str) -> [Reading] {
+  if @checks.get(key) is some(found) { found } else { [] }
+}
+
 // `not_due` is short of its target, with time left.
 pub type Status = achieved | missed | not_due | unknown
 
 pub type Facts { pub readonly as_of: DayNumber, histories: Map<Text, History>, due: Map<Text, Int> }
+  // Nothing that was observed after `as_of` can bear on a report.
+  claim every _, past in @histories {
+    every seen in past.readings { seen.day <= @as_of }
+  }
 
 const no_history = History([])
 
+// A result's readings are its measurements up to `as_of`, each set against its target.
+spec fn Observations.readings(self, key: Str, target: Target, as_of: Int) -> [Reading] {
+  @measured(key)
+    .filter(each => each.day <= as_of)
+    .map(each => Reading { day: each.day, is_met: target.is_met_by(each.value) })
+}
+
 // Leaves out whatever was observed after `as_of`.
 pub fn Facts.new(chain: Chain, observed: Observations, as_of: DayNumber) -> Facts {
-  var facts = Facts { as_of, histories: Map(), due: Map() }
-  for work in chain.work { facts.add_result(work.key, work.target, observed) }
-  for outcome in chain.outcomes { facts.add_result(outcome.key, outcome.target, observed) }
-  for key, checks in observed.checks { facts.add_history(key, checks) }
-
-  planned = chain.schedule() catch _ { panic("a chain is checked before it's saved") }
-  for key, day in planned { facts.due[key] = day }
-
-  // Early delivery brings an outcome forward. Late delivery doesn't put it back, since an outcome
-  // that slipped is a disappointment to be explained.
-  for link in chain.links {
-    if facts.wait_ends(link) is some(day) {
-      facts.due[link.leads_to] = min(day, facts.due_day(link.leads_to))
-    }
+  claim result.as_of == as_of
+  claim every work in chain.work {
+    result.readings(work.key) == observed.readings(work.key, work.target, as_of)
   }
 
+  claim every outcome in chain.outcomes {
+    result.readings(outcome.key) == observed.readings(outcome.key, outcome.target, as_of)
+  }
+
+  claim every assumption in chain.assumptions {
+    result.readings(assumption.key)
+      == observed.checked(assumption.key).filter(check => check.day <= as_of)
+  }
+
+  planned = chain.schedule() catch _ { panic("a chain is checked before it's saved") }
+  var facts = Facts { as_of, histories: observed.histories(chain, as_of), due: Map() }
+  facts.due = facts.due_days(chain.links, planned)
   facts
 }
 
-fn Facts.add_result(edit self, key: Str, target: Target, observed: Observations) {
-  measurements = observed.measurements.get(key) else return
-  @add_history(key, measurements.map(each => Reading {
-    day: each.day,
-    is_met: target.is_met_by(each.value),
-  }))
+// Early delivery brings an outcome forward. Late delivery doesn't put it back, since an outcome
+// that slipped is a disappointment to be explained.
+fn Facts.due_days(self, links: [Link], planned: Map<Text, DayNumber>) -> Map<Text, Int> {
+  var due = Map<Text, Int>()
+  for key, day in planned { due[key] = day }
+  for link in links {
+    if @wait_ends(link) is some(day) { due[link.leads_to] = min(day, due[link.leads_to]) }
+  }
+
+  due
 }
 
-fn Facts.add_history(edit self, key: Str, readings: [Reading]) {
-  @histories[key] = History(readings.filter(reading => reading.day <= @as_of))
+fn Observations.histories(self, chain: Chain, as_of: DayNumber) -> Map<Text, History> {
+  proved require chain.subjects_differ()
+  claim every _, past in result {
+    every seen in past.readings { seen.day <= as_of }
+  }
+
+  claim every work in chain.work {
+    result.get(work.key) is some(past) and past.readings == @readings(work.key, work.target, as_of)
+  }
+
+  claim every outcome in chain.outcomes {
+    result.get(outcome.key) is some(past)
+      and past.readings == @readings(outcome.key, outcome.target, as_of)
+  }
+
+  claim every assumption in chain.assumptions {
+    result.get(assumption.key) is some(past)
+      and past.readings == @checked(assumption.key).filter(check => check.day <= as_of)
+  }
+
+  var histories = Map<Text, History>()
+  for work in chain.work {
+    histories[work.key] = @result_history(work.key, work.target, as_of)
+  }
+
+  for outcome in chain.outcomes {
+    histories[outcome.key] = @result_history(outcome.key, outcome.target, as_of)
+  }
+
+  for assumption in chain.assumptions {
+    histories[assumption.key] = @assumption_history(assumption.key, as_of)
+  }
+
+  histories
+}
+
+fn Observations.result_history(self, key: Str, target: Target, as_of: DayNumber) -> History {
+  claim result.readings == @readings(key, target, as_of)
+  claim every seen in result.readings { seen.day <= as_of }
+
+  by_then = (@measurements.get(key) else []).filter(each => each.day <= as_of)
+  History(by_then.map(each => Reading { day: each.day, is_met: target.is_met_by(each.value) }))
+}
+
+fn Observations.assumption_history(self, key: Str, as_of: DayNumber) -> History {
+  claim result.readings == @checked(key).filter(check => check.day <= as_of)
+
+  History((@checks.get(key) else []).filter(check => check.day <= as_of))
 }
 
 pub fn Facts.history(self, key: Str) -> read History { @histories.get(key) else no_history }
