@@ -100,10 +100,19 @@ pub spec fn Chain.subjects_differ(self) -> Bool {
     }
 }
 
+pub spec fn Chain.links_lead_to_outcomes(self) -> Bool {
+  every link in @links {
+    any outcome in @outcomes { outcome.key == link.leads_to }
+  }
+}
+
 // Returns the day on which each result is due if all of the work is on time. An outcome is due as
 // soon as its quickest link should have produced it. Fails with a Flaw if the chain makes no sense.
 pub fn Chain.schedule(self) -> Map<Text, DayNumber> {
-  claim if succeeds { @subjects_differ() }
+  claim if succeeds { @subjects_differ() and @links_lead_to_outcomes() }
+  claim if succeeds {
+    every work in @work { result.get(work.key) == some(work.due_on.day_number()) }
+  }
 
   @check_keys_differ()
   @check_links()
@@ -152,6 +161,8 @@ fn add_new_keys(edit seen: Set<Text>, field: Str, keys: [Key]) {
 }
 
 fn Chain.check_links(self) {
+  claim if succeeds { @links_lead_to_outcomes() }
+
   outcomes = Set.of(@outcomes.map(outcome => outcome.key))
   results = outcomes.union(Set.of(@work.map(work => work.key)))
   assumptions = Set.of(@assumptions.map(assumption => assumption.key))

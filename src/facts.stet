@@ -53,6 +53,14 @@ pub fn Facts.new(chain: Chain, observed: Observations, as_of: DayNumber) -> Fact
       == observed.checked(assumption.key).filter(check => check.day <= as_of)
   }
 
+  // Work is due on its own date, and an outcome by the end of any wait that leads to it.
+  claim every work in chain.work { result.due.get(work.key) == some(work.due_on.day_number()) }
+  claim every link in chain.links {
+    if result.wait_ends(link) is some(end) {
+      result.due.get(link.leads_to) is some(due) and due <= end
+    }
+  }
+
   planned = chain.schedule() catch _ { panic("a chain is checked before it's saved") }
   var facts = Facts { as_of, histories: observed.histories(chain, as_of), due: Map() }
   facts.due = facts.due_days(chain.links, planned)
@@ -62,6 +70,14 @@ pub fn Facts.new(chain: Chain, observed: Observations, as_of: DayNumber) -> Fact
 // Early delivery brings an outcome forward. Late delivery doesn't put it back, since an outcome
 // that slipped is a disappointment to be explained.
 fn Facts.due_days(self, links: [Link], planned: Map<Text, DayNumber>) -> Map<Text, Int> {
+  claim every key, day in planned {
+    if every link in links { link.leads_to != key } { result.get(key) == some(day) }
+  }
+
+  claim every link in links {
+    if @wait_ends(link) is some(end) { result.get(link.leads_to) is some(due) and due <= end }
+  }
+
   var due = Map<Text, Int>()
   for key, day in planned { due[key] = day }
   for link in links {
