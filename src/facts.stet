@@ -195,6 +195,14 @@ pub fn Facts.met_since(self, key: Str) -> DayNumber? {
   if @standing(key) is :met(since) { since } else { none }
 }
 
+pub spec fn Facts.is_missed(self, key: Str) -> Bool {
+  @standing(key) is :short(on) and @due.get(key) is some(due) and due <= on
+}
+
+pub spec fn Facts.has_time_left(self, key: Str) -> Bool {
+  @standing(key) is :short(_) and @due.get(key) is some(due) and @as_of < due
+}
+
 // A result that was short before it was due, as in a baseline survey, hasn't been missed.
 pub fn Facts.status(self, key: Str) -> Status {
   claim if @readings(key).is_empty() { result is :unknown }
@@ -203,6 +211,9 @@ pub fn Facts.status(self, key: Str) -> Status {
   claim (result is :missed) == any reading in @readings(key) {
     is_short_since(@readings(key), reading.day) and reading.day >= @due_day(key)
   }
+
+  claim (result is :missed) == @is_missed(key)
+  claim (result is :not_due) == @has_time_left(key)
 
   due = @due_day(key)
   match @standing(key) {

@@ -24,6 +24,9 @@ pub type History {
   claim @was_ever_met == any reading in @readings { reading.is_met }
   claim @was_ever_short == any reading in @readings { not reading.is_met }
   claim if @absent_until is some(day) { is_absent_on(@readings, day) }
+  claim every reading in @readings {
+    if is_absent_on(@readings, reading.day) { @absent_until is some(day) and reading.day <= day }
+  }
 
 pub spec fn is_seen(readings: [Reading], day: Int, is_met: Bool) -> Bool {
   any reading in readings { reading.day == day and reading.is_met == is_met }

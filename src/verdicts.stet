@@ -23,14 +23,55 @@ spec fn had_its_chance(facts: Facts, link: Link, day: Int) -> Bool {
   }
 }
 
+// All that the link requires is achieved, and its outcome was short after the wait.
+pub spec fn fell_short(facts: Facts, link: Link) -> Bool {
+  facts.wait_ends(link) is some(end) and facts.standing(link.leads_to) is :short(on) and end <= on
+}
+
+// The result can't account for a success that was first seen on `day`. Either it was still absent
+// then, or it was missed and has never been met.
+pub spec fn is_ruled_out(facts: Facts, key: Str, day: Int) -> Bool {
+  (any seen in facts.readings(key) {
+    seen.day >= day and is_absent_on(facts.readings(key), seen.day)
+  }) or (facts.is_missed(key) and every seen in facts.readings(key) { not seen.is_met })
+}
+
 pub fn verdict(facts: Facts, link: Link) -> Verdict {
-  // These say when a link is blamed.
+  // These say when each verdict is given. Any other link is unknown.
   claim (result is :failed)
     == (facts.wait_ends(link) is some(end)
       and end <= facts.as_of
       and facts.standing(link.leads_to) is :short(on)
       and end <= on
       and every key in link.assumes { facts.standing(key) is :met(_) })
+
+  claim (result is :assumption_broken)
+    == (fell_short(facts, link) and any key in link.assumes { facts.standing(key) is :short(_) })
+  claim (result is :bypassed)
+    == (facts.standing(link.leads_to) is :met(since)
+      and any key in link.requires { is_ruled_out(facts, key, since) })
+  claim (result is :worked)
+    == (facts.standing(link.leads_to) is :met(since) and every key in link.requires {
+      facts.standing(key) is :met(_) and not is_ruled_out(facts, key, since)
+    })
+
+  claim (result is :blocked)
+    == (facts.standing(link.leads_to) is not :met(_)
+      and any key in link.requires { facts.is_missed(key) })
+  claim (result is :waiting)
+    == (facts.standing(link.leads_to) is not :met(_)
+      and (every key in link.requires { not facts.is_missed(key) })
+      and ((any key in link.requires { facts.has_time_left(key) })
+        or (facts.wait_ends(link) is some(end) and facts.as_of < end)))
+
+  // A link can't escape blame once it has had its chance, if its assumptions have always held.
+  claim every short in facts.readings(link.leads_to) {
+    if had_its_chance(facts, link, short.day) and every key in link.assumes {
+      not facts.readings(key).is_empty() and every seen in facts.readings(key) { seen.is_met }
+    } {
+      result is :failed
+    }
+  }
 
   // These say, of the readings themselves, what must never happen.
   claim if result is :failed {
@@ -67,8 +108,8 @@ fn verdict_before_start(facts: Facts, link: Link) -> Verdict {
 }
 
 // Whether the evidence shows that this result can't account for a success first seen on `day`.
-// Either it was still absent then, or it was missed and has never been met.
 pub fn was_absent(facts: Facts, key: Str, day: DayNumber) -> Bool {
+  claim result == is_ruled_out(facts, key, day)
   claim if result {
     any seen in facts.readings(key) { not seen.is_met }
       and every seen in facts.readings(key) { not seen.is_met or seen.day > day }
@@ -79,8 +120,17 @@ pub fn was_absent(facts: Facts, key: Str, day: DayNumber) -> Bool {
   not past.was_ever_met and facts.status(key) is :missed
 }
 
-// Whether this outcome was achieved although none of the links to it can account for that.
+// The outcome is achieved, and each link to it requires a result that can't account for that.
+pub spec fn has_no_explanation(facts: Facts, links: [Link], outcome: Str) -> Bool {
+  facts.standing(outcome) is :met(since) and every link in links {
+    if link.leads_to == outcome {
+      any key in link.requires { is_ruled_out(facts, key, since) }
+    }
+  }
+}
+
 pub fn is_unexplained(facts: Facts, links: [Link], outcome: Str) -> Bool {
+  claim result == has_no_explanation(facts, links, outcome)
   claim if result { facts.standing(outcome) is :met(_) }
   claim if result and facts.standing(outcome) is :met(since) {
     every link in links {
