@@ -28,6 +28,21 @@ pub spec fn fell_short(facts: Facts, link: Link) -> Bool {
   facts.wait_ends(link) is some(end) and facts.standing(link.leads_to) is :short(on) and end <= on
 }
 
+pub spec fn is_blamed(facts: Facts, link: Link) -> Bool {
+  facts.wait_ends(link) is some(end)
+    and end <= facts.as_of
+    and facts.standing(link.leads_to) is :short(on)
+    and end <= on
+    and every key in link.assumes { facts.standing(key) is :met(_) }
+}
+
+pub spec fn is_waiting(facts: Facts, link: Link) -> Bool {
+  facts.standing(link.leads_to) is not :met(_)
+    and (every key in link.requires { not facts.is_missed(key) })
+    and ((any key in link.requires { facts.has_time_left(key) })
+      or (facts.wait_ends(link) is some(end) and facts.as_of < end))
+}
+
 // The result can't account for a success that was first seen on `day`. Either it was still absent
 // then, or it was missed and has never been met.
 pub spec fn is_ruled_out(facts: Facts, key: Str, day: Int) -> Bool {
@@ -38,13 +53,7 @@ pub spec fn is_ruled_out(facts: Facts, key: Str, day: Int) -> Bool {
 
 pub fn verdict(facts: Facts, link: Link) -> Verdict {
   // These say when each verdict is given. Any other link is unknown.
-  claim (result is :failed)
-    == (facts.wait_ends(link) is some(end)
-      and end <= facts.as_of
-      and facts.standing(link.leads_to) is :short(on)
-      and end <= on
-      and every key in link.assumes { facts.standing(key) is :met(_) })
-
+  claim (result is :failed) == is_blamed(facts, link)
   claim (result is :assumption_broken)
     == (fell_short(facts, link) and any key in link.assumes { facts.standing(key) is :short(_) })
   claim (result is :bypassed)
@@ -58,11 +67,7 @@ pub fn verdict(facts: Facts, link: Link) -> Verdict {
   claim (result is :blocked)
     == (facts.standing(link.leads_to) is not :met(_)
       and any key in link.requires { facts.is_missed(key) })
-  claim (result is :waiting)
-    == (facts.standing(link.leads_to) is not :met(_)
-      and (every key in link.requires { not facts.is_missed(key) })
-      and ((any key in link.requires { facts.has_time_left(key) })
-        or (facts.wait_ends(link) is some(end) and facts.as_of < end)))
+  claim (result is :waiting) == is_waiting(facts, link)
 
   // A link can't escape blame once it has had its chance, if its assumptions have always held.
   claim every short in facts.readings(link.leads_to) {

@@ -1,8 +1,8 @@
 // Walks back from each disappointing outcome to the first things that went wrong.
-import graph
 import json { Json }
 import ./chain { Chain, Link }
 import ./facts { Facts }
+import ./trails { Trails }
 import ./verdicts { verdict }
 
 // An outcome that was missed, and the keys of whatever stands behind that.
@@ -23,19 +23,10 @@ data Cause { finding: Finding, key: Text, at: Text }
 
 pub fn disappointments(chain: Chain, facts: Facts) -> List<Disappointment> {
   causes = causes_in(chain, facts)
-
-  // The walk stops at an achieved result, since nothing before that can be what's missing. It goes
-  // on through an unknown one, where an earlier failure is still worth knowing of.
-  var lacks = Map<Text, List<Text>>()
-  for link in chain.links {
-    for key in link.requires {
-      if facts.status(key) is not :achieved { lacks.get_or_insert(link.leads_to, []).push(key) }
-    }
-  }
-
+  trails = Trails(chain.links, facts)
   missed = chain.outcomes.filter(outcome => facts.status(outcome.key) is :missed)
   missed.map(outcome => {
-    behind = graph.reachable<Text>([outcome.key], key => lacks.get(key) else [])
+    behind = trails.behind(chain.links, facts, outcome.key)
     Disappointment {
       outcome: outcome.key,
       undelivered_work: keys_of(causes, :undelivered, behind),

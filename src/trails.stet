@@ -1,0 +1,116 @@
+// Finds the results that lie behind an outcome, by following its links back. A trail stops at an
+// achieved result, since nothing before that can be what's missing. It goes on through an unknown
+// one, where an earlier failure is still worth knowing of.
+import graph
+import ./chain { Link }
+import ./facts { Facts }
+
+// The link requires this result, and it isn't achieved.
+pub spec fn is_lacking(facts: Facts, link: Link, key: Str) -> Bool {
+  facts.standing(key) is not :met(_) and any required in link.requires { required == key }
+}
+
+// At most `steps` links lead from `key` to `outcome`, and each lacks the result before it.
+pub spec fn is_within(links: [Link], facts: Facts, outcome: Str, key: Str, steps: Int) -> Bool {
+  decreases steps
+
+  key == outcome
+    or (steps > 0 and any link in links {
+      is_lacking(facts, link, key) and is_within(links, facts, outcome, link.leads_to, steps - 1)
+    })
+}
+
+// An outcome lies behind itself, so that the links that lead straight to it are judged too.
+pub spec fn lies_behind(links: [Link], facts: Facts, outcome: Str, key: Str) -> Bool {
+  any steps: Int { is_within(links, facts, outcome, key, steps) }
+}
+
+// For each outcome, the results that its links lack.
+pub type Trails { lacks: Map<Text, List<Text>> }
+
+pub spec fn Trails.follows(self, links: [Link], facts: Facts) -> Bool {
+  every outcome: Text, key: Text {
+    (@lacks.get(outcome) is some(keys) and keys.has(key))
+      == any link in links { link.leads_to == outcome and is_lacking(facts, link, key) }
+  }
+}
+
+pub fn Trails.new(links: [Link], facts: Facts) -> Trails {
+  claim result.follows(links, facts)
+
+  var trails = Trails { lacks: Map() }
+  for at, link in links {
+    invariant trails.follows(links[..at], facts)
+
+    lacking = link.requires.filter(key => facts.standing(key) is not :met(_))
+    trails.lacks.get_or_insert(link.leads_to, []).append(lacking)
+  }
+
+  trails
+}
+
+// Only the claim uses `links` and `facts`, which have to be the ones that the trails were made
+// from.
+pub fn Trails.behind(self, links: [Link], facts: Facts, outcome: Str) -> Set<Text> {
+  proved require @follows(links, facts)
+  claim every key: Text { result.has(key) == lies_behind(links, facts, outcome, key) }
+
+  found = graph.reachable<Text>([outcome], key => @lacks.get(key) else [])
+  proof all_found_lie_behind(links, facts, outcome, found.keys(), found.size)
+  prove every key: Text, steps: Int {
+    if is_within(links, facts, outcome, key, steps) { found.has(key) }
+  } by {
+    all_behind_are_found(links, facts, outcome, found, steps)
+  }
+
+  found
+}
+
+// Each result was found from an earlier one, so the first `count` are within as many steps.
+proof fn all_found_lie_behind(
+  links: [Link],
+  facts: Facts,
+  outcome: Str,
+  found: [Text],
+  count: Int,
+) {
+  require 0 <= count <= found.size
+  require every at, key in found {
+    key == outcome or any link in links {
+      is_lacking(facts, link, key) and any earlier in 0..at { found[earlier] == link.leads_to }
+    }
+  }
+
+  claim every at in 0..count { is_within(links, facts, outcome, found[at], count) }
+  decreases count
+
+  if count > 0 {
+    all_found_lie_behind(links, facts, outcome, found, count - 1)
+  }
+}
+
+// No trail leaves a set that has all that its outcomes' links lack.
+proof fn all_behind_are_found(
+  links: [Link],
+  facts: Facts,
+  outcome: Str,
+  found: Set<Text>,
+  steps: Int,
+) {
+  require found.has(outcome)
+  require every link in links {
+    every key in link.requires {
+      if found.has(link.leads_to) and is_lacking(facts, link, key) { found.has(key) }
+    }
+  }
+
+  claim every key: Text {
+    if is_within(links, facts, outcome, key, steps) { found.has(key) }
+  }
+
+  decreases steps
+
+  if steps > 0 {
+    all_behind_are_found(links, facts, outcome, found, steps - 1)
+  }
+}
