@@ -1,9 +1,10 @@
 // Walks back from each disappointing outcome to the first things that went wrong.
 import json { Json }
-import ./chain { Chain, Link }
+import ./causes { Cause, Finding, causes_in, is_cause, lists_causes }
+import ./chain { Chain }
 import ./facts { Facts }
-import ./trails { Trails }
-import ./verdicts { verdict }
+import ./trails { Trails, lies_behind }
+import ./verdicts { is_blamed }
 
 // An outcome that was missed, and the keys of whatever stands behind that.
 pub data Disappointment is Json {
@@ -16,81 +17,137 @@ pub data Disappointment is Json {
   evidence_needed: List<Text>,
 }
 
-type Finding = undelivered | lapsed | failed | broken | waiting | needed
+// `keys` has just what's to be reported in this way, of all that lies behind the outcome, once
+// each.
+spec fn reports(keys: [Text], chain: Chain, facts: Facts, outcome: Str, finding: Finding) -> Bool {
+  keys.all_distinct(key => key) and every key: Text {
+    keys.has(key) == any at: Text {
+      is_cause(chain, facts, finding, key, at) and lies_behind(chain.links, facts, outcome, at)
+    }
+  }
+}
 
-// Something that holds up the result `at`, and so anything that depends on that.
-data Cause { finding: Finding, key: Text, at: Text }
+spec fn Disappointment.is_traced(self, chain: Chain, facts: Facts) -> Bool {
+  reports(@undelivered_work, chain, facts, @outcome, :undelivered)
+    and reports(@lapsed_work, chain, facts, @outcome, :lapsed)
+    and reports(@failed_links, chain, facts, @outcome, :failed)
+    and reports(@broken_assumptions, chain, facts, @outcome, :broken)
+    and reports(@waiting_links, chain, facts, @outcome, :waiting)
+    and reports(@evidence_needed, chain, facts, @outcome, :needed)
+}
+
+// A link is only named as failed if it was judged so, and lies behind this outcome. None of the
+// results that it requires is among the work that's reported as missing.
+spec fn Disappointment.blames_fairly(self, chain: Chain, facts: Facts) -> Bool {
+  every key in @failed_links {
+    any link in chain.links {
+      link.key == key
+        and is_blamed(facts, link)
+        and lies_behind(chain.links, facts, @outcome, link.leads_to)
+        and every required in link.requires {
+          not @undelivered_work.has(required) and not @lapsed_work.has(required)
+        }
+    }
+  }
+}
+
+// Work is called undelivered just when it lies behind this outcome, was missed and was never met.
+spec fn Disappointment.reports_undelivered_work(self, chain: Chain, facts: Facts) -> Bool {
+  every work in chain.work {
+    @undelivered_work.has(work.key)
+      == (lies_behind(chain.links, facts, @outcome, work.key)
+        and facts.is_missed(work.key)
+        and every seen in facts.readings(work.key) { not seen.is_met })
+  }
+}
 
 pub fn disappointments(chain: Chain, facts: Facts) -> List<Disappointment> {
+  claim every found in result {
+    facts.is_missed(found.outcome)
+      and any outcome in chain.outcomes { outcome.key == found.outcome }
+  }
+
+  claim every outcome in chain.outcomes {
+    if facts.is_missed(outcome.key) {
+      any found in result { found.outcome == outcome.key }
+    }
+  }
+
+  claim every found in result { found.is_traced(chain, facts) }
+  claim every found in result { found.blames_fairly(chain, facts) }
+  claim every found in result { found.reports_undelivered_work(chain, facts) }
+
   causes = causes_in(chain, facts)
   trails = Trails(chain.links, facts)
   missed = chain.outcomes.filter(outcome => facts.status(outcome.key) is :missed)
-  missed.map(outcome => {
-    behind = trails.behind(chain.links, facts, outcome.key)
-    Disappointment {
-      outcome: outcome.key,
-      undelivered_work: keys_of(causes, :undelivered, behind),
-      lapsed_work: keys_of(causes, :lapsed, behind),
-      failed_links: keys_of(causes, :failed, behind),
-      broken_assumptions: keys_of(causes, :broken, behind),
-      waiting_links: keys_of(causes, :waiting, behind),
-      evidence_needed: keys_of(causes, :needed, behind),
-    }
-  })
+  missed.map(outcome => trace_back(chain, facts, causes, trails, outcome.key))
+}
+
+fn trace_back(
+  chain: Chain,
+  facts: Facts,
+  causes: [Cause],
+  trails: Trails,
+  outcome: Str,
+) -> Disappointment {
+  proved require lists_causes(causes, chain, facts), trails.follows(chain.links, facts)
+  claim result.outcome == outcome and result.is_traced(chain, facts)
+  claim result.blames_fairly(chain, facts) and result.reports_undelivered_work(chain, facts)
+
+  behind = trails.behind(chain.links, facts, outcome)
+  found = Disappointment {
+    outcome,
+    undelivered_work: keys_of(causes, :undelivered, behind),
+    lapsed_work: keys_of(causes, :lapsed, behind),
+    failed_links: keys_of(causes, :failed, behind),
+    broken_assumptions: keys_of(causes, :broken, behind),
+    waiting_links: keys_of(causes, :waiting, behind),
+    evidence_needed: keys_of(causes, :needed, behind),
+  }
+
+  proof traced_blames_fairly(found, chain, facts)
+  proof traced_reports_undelivered_work(found, chain, facts)
+  found
 }
 
 fn keys_of(causes: [Cause], finding: Finding, behind: Set<Text>) -> List<Text> {
+  claim result.all_distinct(key => key)
+  claim every key: Text {
+    result.has(key) == any cause in causes {
+      cause.finding == finding and cause.key == key and behind.has(cause.at)
+    }
+  }
+
   var keys = Set<Text>()
-  for cause in causes {
+  for done, cause in causes {
+    invariant every key: Text {
+      keys.has(key) == any each in causes[..done] {
+        each.finding == finding and each.key == key and behind.has(each.at)
+      }
+    }
+
     if cause.finding == finding and behind.has(cause.at) { keys.add(cause.key) }
   }
 
   keys.keys()
 }
 
-fn causes_in(chain: Chain, facts: Facts) -> List<Cause> {
-  of_work = chain.work.filter_map(work => work_cause(facts, work.key))
-  of_outcomes = chain.outcomes
-    .filter(outcome => facts.status(outcome.key) is :unknown)
-    .map(outcome => Cause { finding: :needed, key: outcome.key, at: outcome.key })
-  of_work + of_outcomes + chain.links.flat_map(link => link_causes(facts, link))
-}
+proof fn traced_blames_fairly(found: Disappointment, chain: Chain, facts: Facts) {
+  require found.is_traced(chain, facts)
+  claim found.blames_fairly(chain, facts)
 
-fn work_cause(facts: Facts, key: Str) -> Cause? {
-  finding: Finding = match facts.status(key) {
-    :missed => if facts.history(key).was_ever_met { :lapsed } else { :undelivered }
-    :unknown => :needed
-    :achieved | :not_due => return none
-  }
-
-  Cause { finding, key, at: key }
-}
-
-fn link_causes(facts: Facts, link: Link) -> List<Cause> {
-  at = link.leads_to
-  match verdict(facts, link) {
-    :failed => [Cause { finding: :failed, key: link.key, at }]
-    :waiting => [Cause { finding: :waiting, key: link.key, at }]
-    :assumption_broken => link.assumes
-      .filter(key => facts.standing(key) is :short(_))
-      .map(key => Cause { finding: :broken, key, at })
-    :unknown => evidence_to_judge(facts, link).map(key => Cause { finding: :needed, key, at })
-    :worked | :bypassed | :blocked => []
+  prove every key in found.undelivered_work { facts.is_missed(key) }
+  prove every key in found.lapsed_work { facts.is_missed(key) }
+  prove every key in found.failed_links {
+    any link in chain.links {
+      link.key == key
+        and is_blamed(facts, link)
+        and lies_behind(chain.links, facts, found.outcome, link.leads_to)
+    }
   }
 }
 
-// What's still needed to judge a link whose required results are all achieved. If they aren't, the
-// walk goes on to them instead.
-fn evidence_to_judge(facts: Facts, link: Link) -> List<Text> {
-  wait_ends = facts.wait_ends(link) else return []
-  var keys = List<Text>()
-  if not (facts.standing(link.leads_to) is :short(on) and on >= wait_ends) {
-    keys.push(link.leads_to)
-  }
-
-  for key in link.assumes {
-    if facts.standing(key) is :unmeasured | :disputed(_) { keys.push(key) }
-  }
-
-  keys
+proof fn traced_reports_undelivered_work(found: Disappointment, chain: Chain, facts: Facts) {
+  require reports(found.undelivered_work, chain, facts, found.outcome, :undelivered)
+  claim found.reports_undelivered_work(chain, facts)
 }

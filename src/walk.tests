@@ -1,3 +1,4 @@
+import ./chain { Link }
 import ./model
 import ./samples { Seen, facts_of, road }
 
