@@ -8,15 +8,33 @@ import ./verdicts { Verdict, verdict }
 data Projects { using: Set<Text> = Set(), failed: Set<Text> = Set(), worked: Set<Text> = Set() }
 
 pub type Tally { by_kind: Map<Text, Projects> = Map() }
+  claim every _, projects in @by_kind { projects.is_consistent() }
+
+spec fn Projects.is_consistent(self) -> Bool {
+  not @using.is_empty()
+    and (every project in @failed { @using.has(project) })
+    and every project in @worked { @using.has(project) }
+}
 
 pub fn Tally.new() -> Tally {
   claim every kind: Text, project: Text { not result.has_failed(kind, project) }
+  claim every kind: Text, project: Text {
+    not result.has_used(kind, project) and not result.has_worked(kind, project)
+  }
 
   Tally {}
 }
 
 spec fn Tally.has_failed(self, kind: Str, project: Str) -> Bool {
   @by_kind.get(kind) is some(projects) and projects.failed.has(project)
+}
+
+spec fn Tally.has_worked(self, kind: Str, project: Str) -> Bool {
+  @by_kind.get(kind) is some(projects) and projects.worked.has(project)
+}
+
+spec fn Tally.has_used(self, kind: Str, project: Str) -> Bool {
+  @by_kind.get(kind) is some(projects) and projects.using.has(project)
 }
 
 pub fn Tally.add_project(edit self, project: Str, facts: Facts, links: [Link]) {
@@ -27,10 +45,32 @@ pub fn Tally.add_project(edit self, project: Str, facts: Facts, links: [Link]) {
           and any link in links { link.kind == kind and verdict(facts, link) is :failed }))
   }
 
+  claim every kind: Text, other: Text {
+    @has_worked(kind, other)
+      == ((old self).has_worked(kind, other)
+        or (other == project
+          and any link in links { link.kind == kind and verdict(facts, link) is :worked }))
+  }
+
+  claim every kind: Text, other: Text {
+    @has_used(kind, other)
+      == ((old self).has_used(kind, other)
+        or (other == project and any link in links { link.kind == kind }))
+  }
+
   for link in links { @add_link(project, link.kind, verdict(facts, link)) }
 }
 
 fn Tally.add_link(edit self, project: Str, kind: Str, found: Verdict) {
+  claim every each: Text, other: Text {
+    spec is_this = each == kind and other == project
+    @has_used(each, other) == ((old self).has_used(each, other) or is_this)
+      and @has_failed(each, other)
+        == ((old self).has_failed(each, other) or (is_this and found is :failed))
+      and @has_worked(each, other)
+        == ((old self).has_worked(each, other) or (is_this and found is :worked))
+  }
+
   edit projects = @by_kind.get_or_insert(kind, Projects {})
   projects.using.add(project)
   if found is :failed { projects.failed.add(project) }
@@ -48,6 +88,15 @@ pub data KindCount is Json {
   failed_in: List<Text>,
 }
 
+// Each number counts the projects that use the kind and stand in that way.
+spec fn Projects.is_counted_by(self, count: KindCount) -> Bool {
+  using = @using.keys()
+  count.projects == using.size
+    and count.failed == using.count(each => @failed.has(each))
+    and count.worked == using.count(each => @worked.has(each) and not @failed.has(each))
+    and count.undecided == using.count(each => not @worked.has(each) and not @failed.has(each))
+}
+
 // The kinds that have failed in the most projects come first.
 pub fn Tally.counts(self) -> List<KindCount> {
   claim result.size == @by_kind.size
@@ -58,18 +107,40 @@ pub fn Tally.counts(self) -> List<KindCount> {
     }
   }
 
+  // Each kind that some project uses is listed once, with its own projects' numbers.
+  claim result.all_distinct(count => count.kind)
+  claim every kind: Text {
+    (any count in result { count.kind == kind }) == any project: Text { @has_used(kind, project) }
+  }
+
+  claim every count in result {
+    @by_kind.get(count.kind) is some(projects) and projects.is_counted_by(count)
+  }
+
+  claim every count in result {
+    count.failed + count.worked + count.undecided == count.projects
+  }
+
+  claim every at in 1..result.size { result[at - 1].failed >= result[at].failed }
+
   var counts = @by_kind.map((kind, projects) => projects.count(kind))
+  prove every kind, projects in @by_kind { @has_used(kind, projects.using.keys()[0]) }
   counts.sort_by(count => (-count.failed, count.kind[..]))
   counts
 }
 
 fn Projects.count(self, kind: Str) -> KindCount {
+  claim if @is_consistent() { @is_counted_by(result) }
+  claim result.failed + result.worked + result.undecided == result.projects
   claim result.kind == kind and result.failed == @failed.size == result.failed_in.size
   claim every project: Text {
     result.failed_in.count(each => each == project) == if @failed.has(project) { 1 } else { 0 }
   }
 
-  worked = @worked.difference(@failed).size
+  only_worked = @worked.difference(@failed)
+  worked = only_worked.size
+  proof counts_subset(@using, @failed)
+  proof counts_subset(@using, only_worked)
   KindCount {
     kind,
     projects: @using.size,
@@ -77,5 +148,17 @@ fn Projects.count(self, kind: Str) -> KindCount {
     worked,
     undecided: @using.size - @failed.size - worked,
     failed_in: @failed.keys(),
+  }
+}
+
+proof fn counts_subset(whole: Set<Text>, part: Set<Text>) {
+  claim if every key in part { whole.has(key) } {
+    whole.keys().count(key => part.has(key)) == part.size
+  }
+
+  if every key in part { whole.has(key) } {
+    shared_keys = whole.keys().filter(key => part.has(key))
+    pigeonhole(shared_keys, key => key, part.keys())
+    pigeonhole(part.keys(), key => key, shared_keys)
   }
 }
