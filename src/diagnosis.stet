@@ -9,7 +9,7 @@ import ./chain { Assumption, Chain, Link }
 import ./evidence
 import ./facts { Facts, Status }
 import ./revisions
-import ./verdicts { Verdict }
+import ./verdicts { Verdict, has_no_explanation }
 import ./walk { Disappointment }
 
 pub fn add_routes(edit router: http.Router<Text>) {
@@ -62,9 +62,7 @@ fn show_diagnosis(member: Member, edit tx: Tx, when: AsOf) -> Diagnosis {
     revision: current.revision,
     as_of,
     disappointments: walk.disappointments(chain, facts),
-    unexplained_successes: chain.outcomes
-      .filter(outcome => verdicts.is_unexplained(facts, chain.links, outcome.key))
-      .map(outcome => success(chain, facts, outcome.key)),
+    unexplained_successes: unexplained_successes(chain, facts),
     results: chain.work.map(work => result_state(facts, work.key, work.title))
       + chain.outcomes.map(outcome => result_state(facts, outcome.key, outcome.title)),
     assumptions: chain.assumptions.map(assumption => assumption_state(facts, assumption)),
@@ -72,7 +70,22 @@ fn show_diagnosis(member: Member, edit tx: Tx, when: AsOf) -> Diagnosis {
   }
 }
 
+fn unexplained_successes(chain: Chain, facts: Facts) -> List<Success> {
+  claim every found in result { has_no_explanation(facts, chain.links, found.outcome) }
+  claim every outcome in chain.outcomes {
+    if has_no_explanation(facts, chain.links, outcome.key) {
+      any found in result { found.outcome == outcome.key }
+    }
+  }
+
+  chain.outcomes
+    .filter(outcome => verdicts.is_unexplained(facts, chain.links, outcome.key))
+    .map(outcome => success(chain, facts, outcome.key))
+}
+
 fn success(chain: Chain, facts: Facts, outcome: Str) -> Success {
+  claim result.outcome == outcome
+
   since = facts.met_since(outcome) else panic("an unexplained success is achieved")
   required = chain.links.filter(link => link.leads_to == outcome).flat_map(link => link.requires)
   without = Set.of(required).keys().filter(key => verdicts.was_absent(facts, key, since))

@@ -2,10 +2,12 @@
 import json
 import keys { FakeKeys }
 import tasks
+import time { Date }
 import server/access_test { Customer }
 import server/db { Schema }
 import server/scenarios { Reply, TestClient, anonymous, as_user, kill, start, wait }
 import server/test_db
+import ./model { Model }
 import ./samples { road, road_json }
 
 with scenarios
@@ -379,6 +381,126 @@ test "a manager's tally covers the projects that they manage, and no others" {
     expect own.team.client.get("/link-failures").json_at("kinds") == "[]"
     expect ann.client.delete(shared_one.path).status() == 204
     expect ann.client.get("/link-failures").int_at("kinds.0.failed") == 1
+  })
+}
+
+fn day_text(day: Int) -> Text { "{Date.from_day_number(day)}" }
+
+// Posts the model's evidence. Some entries are contradicted too, by one that's then withdrawn.
+fn Road.record(self, plain: Model) {
+  for at, seen in plain.entries {
+    body = entry(seen.key, day_text(seen.day))
+    sent = if seen.value is some(value) {
+      body.put("value", value)
+    } else {
+      body.put("holds", seen.is_good)
+    }
+
+    expect @evaluator.client.post("{@path}/evidence", sent.finish()).status() == 201
+    if at % 5 != 0 { continue }
+
+    mistakes = if seen.value is none {
+      [@check(seen.key, day_text(seen.day), not seen.is_good)].map(reply => reply.int_at("id"))
+    } else {
+      [-99, 99].map(value => @measure(seen.key, day_text(seen.day), value).int_at("id"))
+    }
+
+    for id in mistakes { expect @withdraw(id).status() == 200 }
+  }
+}
+
+fn texts_in(list: json.Node) -> List<Text> { list.items().map(item => item.text()) }
+
+fn expect_diagnosis(found: json.Node, plain: Model) {
+  outcomes = plain.chain.outcomes.map(outcome => outcome.key)
+  disappointments = found.at("disappointments").items().list()
+  expect disappointments.map(each => each.at("outcome").text())
+    == outcomes.filter(key => plain.is_missed(key))
+  lists = [
+    ("undelivered", "undelivered_work"),
+    ("lapsed", "lapsed_work"),
+    ("failed", "failed_links"),
+    ("broken", "broken_assumptions"),
+    ("waiting", "waiting_links"),
+    ("needed", "evidence_needed"),
+  ]
+  for each in disappointments {
+    var reasons = Set<Text>()
+    plain.add_reasons(each.at("outcome").text(), edit reasons)
+    listed = lists.flat_map(((word, field)) => texts_in(each.at(field)).map(key => "{word} {key}"))
+    expect listed.sorted() == reasons.keys().sorted()
+  }
+
+  expect found.at("unexplained_successes")
+      .items()
+      .map(each => (each.at("outcome").text(), texts_in(each.at("without")).sorted()))
+    == outcomes
+      .filter(key => plain.is_unexplained(key))
+      .map(key => (Text(key), plain.absent_from(key).keys().sorted()))
+
+  for at, key in plain.chain.work.map(work => work.key) + outcomes {
+    state = found.at("results").item(at)
+    expect state.at("key").text() == key and state.at("status").text() == plain.status(key)
+    expect state.at("due_on").text() == day_text(plain.due(key))
+  }
+
+  for at, assumption in plain.chain.assumptions {
+    expect found.at("assumptions").item(at).at("status").text()
+      == plain.assumption_status(assumption.key)
+  }
+
+  for at, link in plain.chain.links {
+    state = found.at("links").item(at)
+    expect state.at("key").text() == link.key and state.at("verdict").text() == plain.verdict(link)
+    expect state.at("wait_ends_on").opt_text() == plain.wait_ends(link).map(day => day_text(day))
+  }
+}
+
+fn expect_tally(found: json.Node, ids: [Text], models: [Model]) {
+  kinds = Set.of(models.flat_map(plain => plain.chain.links.map(link => link.kind)))
+  counts = found.at("kinds").items().list()
+  expect counts.map(count => count.at("kind").text()).sorted() == kinds.keys().sorted()
+  for count in counts {
+    places = models.map(plain => plain.tallied_as(count.at("kind").text()))
+    expect count.at("projects").int() == places.count(place => place is not none)
+    for column in ["failed", "worked", "undecided"] {
+      expect count.at(column).int() == places.count(place => place == column)
+    }
+
+    var failed_in = List<Text>()
+    for at, id in ids {
+      if places[at] == "failed" { failed_in.push(id) }
+    }
+
+    expect texts_in(count.at("failed_in")).sorted() == failed_in.sorted()
+  }
+}
+
+// This covers what the proofs leave out: loading the evidence, and putting answers into replies.
+test "the server's reports on random projects agree with a plain model" {
+  set_time_limit(120s)
+  with_server(() => {
+    (ann, eve) = (add_person("ann"), add_person("eve"))
+    models = List.filled_by(20, seed => model.random_model(u64(seed)))
+    projects = models.map(plain => {
+      path = add_project(ann, "Random")
+      expect set_role(ann, path, eve, "evaluator").status() == 204
+      expect put_chain(ann, path, json.encode(plain.chain)).status() == 200
+      project = Road { path, manager: ann, team: ann, evaluator: eve }
+      project.record(plain)
+      project
+    })
+
+    for today in [2, 7, 13] {
+      query = "?as_of={day_text(today)}"
+      then = models.map(plain => Model { ..copy plain, today })
+      for at, project in projects {
+        expect_diagnosis(json.parse(project.diagnosis(query).body).root(), then[at])
+      }
+
+      ids = projects.map(project => Text(project.path.trim_prefix("/projects/")))
+      expect_tally(json.parse(ann.client.get("/link-failures{query}").body).root(), ids, then)
+    }
   })
 }
 

@@ -32,7 +32,7 @@ pub fn random_model(seed: u64) -> Model {
       delay_days = rng.below(3)
       chain.links.push(Link {
         key: link_key,
-        kind: "k",
+        kind: if rng.below(4) == 0 { "rare" } else { "{key}-kind" },
         requires,
         leads_to: key,
         delay_days,
@@ -205,6 +205,26 @@ pub fn Model.add_reasons(self, key: Str, edit reasons: Set<Text>) {
       if lacks_evidence and status == "unknown" { reasons.add("needed {assumed}") }
     }
   }
+}
+
+// The results that an unexplained success came about without.
+pub fn Model.absent_from(self, outcome: Str) -> Set<Text> {
+  var absent = Set<Text>()
+  since = @diary(outcome).good_since else return absent
+  for link in @links_to(outcome) {
+    for key in link.requires {
+      if @was_absent(key, since) { absent.add(key) }
+    }
+  }
+
+  absent
+}
+
+// Where the project goes in a kind's tally, or none if it has no link of that kind.
+pub fn Model.tallied_as(self, kind: Str) -> Text? {
+  found = @chain.links.filter(link => link.kind == kind).map(link => @verdict(link))
+  if found.is_empty() { return none }
+  if found.has("failed") { "failed" } else if found.has("worked") { "worked" } else { "undecided" }
 }
 
 pub fn Model.is_unexplained(self, outcome: Str) -> Bool {
