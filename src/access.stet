@@ -222,11 +222,6 @@ Evidence is tables.OfAuthor {
   fixed = ["subject", "observed_on", "value", "holds", "source", "recorded_at"]
 }
 
-pub Evidence is row_ids.Table {
-  Key = Int
-  fn column() -> row_ids.Column { Evidence.whole().ids_in("id") }
-}
-
 // This includes what has been withdrawn.
 pub fn Member.evidence(self) -> sql.Rows<Evidence> { Evidence.readable(@project) }
 
@@ -244,7 +239,7 @@ pub fn Evaluator.own_evidence(self) -> sql.Writable<Evidence> {
 }
 
 // An evaluator may withdraw another's entry, since its author may have left.
-pub fn Evaluator.withdraw(self, id: Id<Evidence>) -> sql.Statement {
+pub fn Evaluator.withdraw(self, id: Int) -> sql.Statement {
   """
     update {Evidence.by_anyone(@member.project)}
     set withdrawn_by = {account_id(@member.caller)}, withdrawn_at = now()

@@ -84,5 +84,16 @@ pub Migrations is db.Schema {
         create index evidence_by_project on evidence (project_id, id)
         """,
     ),
+
+    // Each project numbers its own entries, since gaps in a shared count would show how much the
+    // others record. The column keeps its default for a build from before this step.
+    db.step(
+      "number_evidence_by_project",
+      """
+        alter table evidence drop constraint evidence_pkey;
+        alter table evidence add constraint evidence_pkey primary key (project_id, id);
+        drop index evidence_by_project
+        """,
+    ),
   ]
 }

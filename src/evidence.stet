@@ -7,7 +7,6 @@ import server/db { Page, Tx }
 import server/http { Created }
 import server/owned
 import server/row
-import server/row_ids { Id }
 import server/verbs { Verbs }
 import ./access { Evaluator, Evidence, Member }
 import ./chain { Amount, Key }
@@ -18,9 +17,9 @@ import ./revisions
 const max_entries = 10_000
 
 pub fn add_routes(edit router: http.Router<Text>) {
-  router.change("POST /projects/:project/evidence", add_entry)
+  router.change_then("POST /projects/:project/evidence", add_entry, show_added)
   router.query("GET /projects/:project/evidence", list_entries)
-  router.change("POST /projects/:project/evidence/:id/withdraw", withdraw_entry)
+  router.change_then("POST /projects/:project/evidence/:id/withdraw", withdraw_entry, show_entry)
 }
 
 type Source = Text where 1 <= it.char_count() <= 1000
@@ -35,7 +34,7 @@ data NewEntry is Json {
 }
 
 data Entry is Json, Row {
-  id: Id<Evidence>,
+  id: Int,
   subject: Text,
   observed_on: Date,
   value: Amount?,
@@ -55,7 +54,13 @@ pub fn check_not_future(field: Str, date: Date) {
   if date > time.date(Clock.now()) { fail invalid(field, "This day hasn't come yet, in UTC.") }
 }
 
-fn add_entry(evaluator: Evaluator, edit tx: Tx, new: NewEntry) -> Created<Entry> {
+// A change only gives its entry's id, and the reply is read afterward, for a retry too.
+type Changed = http.Noted<(), Int>
+
+data Recorded is Row { count: Int, last_id: Int? }
+
+// The project is locked, so no other entry can take the same id.
+fn add_entry(evaluator: Evaluator, edit tx: Tx, new: NewEntry) -> Changed {
   check_not_future("observed_on", new.observed_on)
   current = revisions.required(edit tx, evaluator.member.revisions())
   match current.chain.subject(new.subject) {
@@ -68,16 +73,29 @@ fn add_entry(evaluator: Evaluator, edit tx: Tx, new: NewEntry) -> Created<Entry>
     none => fail invalid("subject", "This isn't the key of any work, outcome or assumption.")
   }
 
-  count = row.required(tx.one<Int>("select count(*) from {evaluator.member.evidence()}"))
-  if count >= max_entries {
+  recorded = row.required(
+    tx.one<Recorded>(
+      "select count(*) as count, max(id) as last_id from {evaluator.member.evidence()}"
+    )
+  )
+  if recorded.count >= max_entries {
     fail error.conflict("A project can have at most {max_entries} entries.", code: "over_quota")
   }
 
-  Created(row.required(tx.execute_one<Entry>("""
-    insert into {evaluator.own_evidence()} (subject, observed_on, value, holds, source)
-    values ({new.subject}, {new.observed_on}, {new.value}, {new.holds}, {new.source})
-    returning *
-    """)))
+  id = (recorded.last_id else 0) + 1
+  tx.execute("""
+    insert into {evaluator.own_evidence()} (id, subject, observed_on, value, holds, source)
+    values ({id}, {new.subject}, {new.observed_on}, {new.value}, {new.holds}, {new.source})
+    """)
+  Changed { note: (), reply: id }
+}
+
+fn show_entry(evaluator: Evaluator, edit tx: Tx, id: Int) -> Entry? {
+  tx.one<Entry>("select * from {evaluator.member.evidence()} where id = {id}")
+}
+
+fn show_added(evaluator: Evaluator, edit tx: Tx, id: Int) -> Created<Entry>? {
+  Created(try show_entry(evaluator, edit tx, id))
 }
 
 data Filter is http.Query { subject: Key? = none }
@@ -93,9 +111,9 @@ fn list_entries(
   tx.page<Entry>(rows, "id", paging.page())
 }
 
-fn withdraw_entry(evaluator: Evaluator, edit tx: Tx, id: Id<Evidence>) -> Entry {
+fn withdraw_entry(evaluator: Evaluator, edit tx: Tx, id: Int) -> Changed {
   tx.execute(evaluator.withdraw(id))
-  error.found(tx.find<Entry>(evaluator.member.evidence(), id))
+  Changed { note: (), reply: error.found(show_entry(evaluator, edit tx, id)).id }
 }
 
 data Observed is Row { subject: Text, observed_on: Date, value: Amount?, holds: Bool? }

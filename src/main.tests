@@ -7,6 +7,7 @@ import server/access_test { Customer }
 import server/db { Schema }
 import server/scenarios { Reply, TestClient, anonymous, as_user, kill, start, wait }
 import server/test_db
+import server/two_worlds
 import ./model { Model }
 import ./samples { road, road_json }
 
@@ -244,6 +245,18 @@ test "only an evaluator adds or withdraws evidence, and what's withdrawn stays o
 
     listed = project.team.client.get("{project.path}/evidence?subject=road")
     expect listed.int_at("items.size") == 1 and listed.json_at("items.0") == withdrawn.body
+  })
+}
+
+test "each project numbers its own entries, even when several are added at once" {
+  with_server(() => {
+    projects = [add_road("ann"), add_road("bo")]
+    ids = tasks.map_index(6, i => projects[i % 2].measure("road", "2025-01-01", i).int_at("id"))
+    expect ids.sorted() == [1, 1, 2, 2, 3, 3]
+
+    expect projects[0].withdraw(3).int_at("withdrawn_by") == projects[0].evaluator.id
+    expect not projects[1].team.client.get("{projects[1].path}/evidence").contains("withdrawn_by")
+    expect projects[0].measure("road", "2025-01-02", 40).int_at("id") == 4
   })
 }
 
@@ -504,6 +517,28 @@ test "the server's reports on random projects agree with a plain model" {
   })
 }
 
+// Bo's project has the same keys and kinds of link as Ann's, and Eve evaluates both.
+test "neither staff nor another project's manager can tell that a project or its evidence exists" {
+  set_time_limit(10m)
+  two_worlds.run(with_server, worlds => {
+    (ann, other) = (add_person("ann"), add_road("bo"))
+    outsiders = [copy other.manager.client, admin()]
+    secret = worlds.secretly(owner: ann.client, outsiders, () => {
+      created = ann.client.post("/projects", `{"name":"Valley road"}`)
+      hidden = Road { ..copy other, path: "/projects/{created.text_at("id")}" }
+      expect set_role(ann, hidden.path, hidden.evaluator, "evaluator").status() == 204
+      expect put_chain(ann, hidden.path, road_json).status() == 200
+      hidden.stall_at_trade()
+      created
+    })
+
+    expect other.measure("road", "2025-01-01", 40).status() == 201
+    for outsider in outsiders {
+      expect outsider.post("/projects/{secret.text_at("id")}/leave", "").status() == 404
+    }
+  })
+}
+
 fn set_up_project(name: Str) -> Customer {
   // The test repeats the first request for a token, which signs that person out.
   _ = add_person("{name}'s visitor")
@@ -546,6 +581,7 @@ fn set_up_project(name: Str) -> Customer {
 test "each route keeps projects and roles apart" {
   set_time_limit(5m)
   access_test.run(with_server, set_up_project, read_rows: test_db.rows, except: [
-    :shared_input("PUT /projects/:project/members/:account", "account"),  // Anyone can be added.
+    :shared_input("PUT /projects/:project/members/:account", "account"),   // Anyone can be added.
+    :shared_input("POST /projects/:project/evidence/:id/withdraw", "id"),  // Each counts from 1.
   ])
 }
