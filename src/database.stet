@@ -95,5 +95,29 @@ pub Migrations is db.Schema {
         drop index evidence_by_project
         """,
     ),
+
+    // Revisions and evidence last as long as their project, whichever route or program writes.
+    db_rules.on_update("revision_is_final", "chain_revision", "false"),
+    db_rules.on_delete(
+      "revision_is_kept",
+      "chain_revision",
+      "not exists (select 1 from project where id = old.project_id)",
+    ),
+    db_rules.on_update(
+      "evidence_is_only_withdrawn",
+      "evidence",
+      """
+        old.withdrawn_at is null
+          and (new.id, new.project_id, new.subject, new.observed_on, new.value, new.holds,
+            new.source, new.author_id, new.recorded_at)
+          is not distinct from (old.id, old.project_id, old.subject, old.observed_on, old.value,
+            old.holds, old.source, old.author_id, old.recorded_at)
+        """,
+    ),
+    db_rules.on_delete(
+      "evidence_is_kept",
+      "evidence",
+      "not exists (select 1 from project where id = old.project_id)",
+    ),
   ]
 }

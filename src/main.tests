@@ -1,10 +1,11 @@
 // These tests run the real server beside an empty database, on a simulated network and clock.
 import json
 import keys { FakeKeys }
+import sql { Sql }
 import tasks
 import time { Date }
 import server/access_test { Customer }
-import server/db { Schema }
+import server/db { Db, Schema }
 import server/scenarios { Reply, TestClient, anonymous, as_user, kill, start, wait }
 import server/test_db
 import server/two_worlds
@@ -287,6 +288,35 @@ test "a revision can't drop a measured result or change its unit" {
 
     _ = project.withdraw(id)
     expect put_chain(project.team, project.path, in_miles, 1).status() == 200
+  })
+}
+
+// Sends a statement as another program could, and says why it was refused, or "" if it wasn't.
+fn refusal_of(statement: Sql) -> Text {
+  with Db = test_db.of_scene() {
+    _ = db.execute(db.unchecked(statement)) catch e { return "{e}" }
+  }
+
+  ""
+}
+
+test "the database keeps revisions and evidence as they are, until their project is deleted" {
+  with_server(() => {
+    project = add_road("ann")
+    _ = project.measure("road", "2025-01-01", 40)
+    _ = project.withdraw(project.check("peace", "2025-01-01", true).int_at("id"))
+    expect refusal_of("update chain_revision set revision = 2").contains("revision_is_final")
+    expect refusal_of("delete from chain_revision").contains("revision_is_kept")
+    expect refusal_of("delete from evidence where id = 2").contains("evidence_is_kept")
+    expect refusal_of("update evidence set value = 0 where id = 1").contains("only_withdrawn")
+    expect refusal_of("update evidence set withdrawn_by = null, withdrawn_at = null where id = 2")
+      .contains("only_withdrawn")
+    expect refusal_of("update evidence set withdrawn_by = 1, withdrawn_at = now() where id = 1")
+      == ""
+
+    expect project.manager.client.delete(project.path).status() == 204
+    expect test_db.rows("select id from evidence").is_empty()
+    expect test_db.rows("select revision from chain_revision").is_empty()
   })
 }
 

@@ -121,7 +121,10 @@ def run():
     assert (kinds[0]["kind"], kinds[0]["failed"], kinds[1]["failed"]) == (key("k", 0), PROJECTS, 0)
     assert len(kinds) == 1 + PROJECTS * (PARTS - 1)
 
-    sql(f"update chain_revision set revision = 1000 where project_id = '{project}' and revision = 2")
+    sql(f"""
+        insert into chain_revision (project_id, revision, author_id, chain)
+        select project_id, 1000, author_id, chain from chain_revision
+        where project_id = '{project}' and revision = 2""")
     refusal = call(manager, "PUT", f"{path}/chain", {"replaces": 1000, "chain": chain}, 409)
     assert refusal["code"] == "over_quota"
 
