@@ -7,5 +7,6 @@ limits src/main.stet
 
   // One file says which rows a statement can reach. Plain SQL can reach any.
   only src/access may use server/tables
+  only src/revisions may use src/access.Planner.add_revision
   nobody may use db.unchecked
   nobody may use other opt-outs

@@ -291,6 +291,44 @@ test "a revision can't drop a measured result or change its unit" {
   })
 }
 
+test "a revision can't turn what has evidence into something else" {
+  with_server(() => {
+    project = add_road("ann")
+    project.stall_at_trade()
+    unassumed = road_json.replace(`, "assumes": ["peace"]`, "")
+    changes = [
+      ("income", road_json.replace(`"USD"`, `"EUR"`)),
+      ("peace", unassumed.replace(`"peace"`, `"calm"`)),
+
+      // The road and the assumption swap their keys.
+      (
+        "peace",
+        road_json.replace(`"road"`, `"x"`).replace(`"peace"`, `"road"`).replace(`"x"`, `"peace"`),
+      ),
+    ]
+    for (key, changed) in changes {
+      refusal = put_chain(project.team, project.path, changed, 1)
+      expect refusal.text_at("code") == "has_evidence" and refusal.text_at("field") == key
+    }
+
+    expect put_chain(project.team, project.path, unassumed, 1).int_at("revision") == 2
+    expect project.team.client.get("{project.path}/evidence").int_at("items.size") == 5
+  })
+}
+
+test "a revision has to replace the current one, and no earlier or later one" {
+  with_server(() => {
+    project = add_road("ann")
+    expect put_chain(project.team, project.path, road_json, 1).int_at("revision") == 2
+    for replaces in [-1, 0, 1, 3, Int.max_value()] {
+      expect put_chain(project.team, project.path, road_json, replaces).text_at("code")
+        == "stale_revision"
+    }
+
+    expect project.team.client.get("{project.path}/chain").int_at("revision") == 2
+  })
+}
+
 // Sends a statement as another program could, and says why it was refused, or "" if it wasn't.
 fn refusal_of(statement: Sql) -> Text {
   with Db = test_db.of_scene() {

@@ -50,6 +50,23 @@ data NewRevision is Json { replaces: Int = 0, chain: Chain }
 data Saved is Json { revision: Int }
 
 fn revise_chain(planner: Planner, edit tx: Tx, new: NewRevision) -> Saved {
+  // A revision follows the one that its author began from, which was the latest when it was read.
+  claim before Planner.add_revision(_, revision, _) {
+    revision == new.replaces + 1
+      and last latest(_, _) returned stored
+      and new.replaces == (stored?.revision else 0)
+  }
+
+  // The chain that's saved has passed its own checks, and any later one fits the evidence too.
+  claim before Planner.add_revision(_, _, content) {
+    content == new.chain
+      and Chain.schedule(new.chain) returned _
+      and last latest(_, _) returned stored
+      and if stored is some(replaced) {
+        check_evidence_still_fits(before: replaced.chain, after: new.chain) returned _
+      }
+  }
+
   _ = new.chain.schedule() catch flaw {
     fail error.with_field(
       error.bad_request("{flaw.problem.message}", code: "{flaw.problem}"),
