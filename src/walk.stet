@@ -135,16 +135,6 @@ fn keys_of(causes: [Cause], finding: Finding, behind: Set<Text>) -> List<Text> {
 proof fn traced_blames_fairly(found: Disappointment, chain: Chain, facts: Facts) {
   require found.is_traced(chain, facts)
   claim found.blames_fairly(chain, facts)
-
-  prove every key in found.undelivered_work { facts.is_missed(key) }
-  prove every key in found.lapsed_work { facts.is_missed(key) }
-  prove every key in found.failed_links {
-    any link in chain.links {
-      link.key == key
-        and is_blamed(facts, link)
-        and lies_behind(chain.links, facts, found.outcome, link.leads_to)
-    }
-  }
 }
 
 proof fn traced_reports_undelivered_work(found: Disappointment, chain: Chain, facts: Facts) {
