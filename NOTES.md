@@ -8,6 +8,9 @@
   *measured* as achieved. If that was measured late, blame comes late too.
 - **Does evidence go out of date?** Here it doesn't: the latest stands until something newer replaces
   it. So a link is no longer blamed once a result that it requires is measured short again.
+- **Can a link be blamed when something further back went wrong?** Here it can, if the results that
+  it requires itself were achieved. So if travel got faster without the road, and still no traders
+  came, the link to traders is blamed, and the faster travel is an unexplained success.
 - **Which are a manager's projects?** Here, those in which they have the role of manager.
 
 ## Rules that must always hold
@@ -38,8 +41,11 @@
   or back, until that evidence is withdrawn. It can change a target.
 - Any of a project's evaluators can withdraw any entry, for good. Evidence stays when its author
   leaves.
+- A new entry's id is one more than the highest in its project, so it says nothing of other
+  projects. A retry of a write to evidence shows the entry as it is by then, which may be withdrawn.
 - A person has one role in a project. A manager can add any account without asking it, and so learn
-  its name. Staff get no role in a project, though they can issue any member's token.
+  its name, or that it already has 500 projects. Staff get no role in a project, though they can
+  issue any member's token.
 - A chain has at most 200 each of work, outcomes, assumptions and links. A link requires 1 to 20
   results, assumes at most 20 things, and waits at most 36,500 days. Values have up to 4 decimals.
 - A project has at most 1,000 revisions and 10,000 entries of evidence, counting withdrawn ones. An

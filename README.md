@@ -115,27 +115,69 @@ are separate routes to it. The latest day's evidence says how a result or an ass
 | `unknown` | The evidence doesn't say |
 
 The walk goes back from each disappointment through missed and unknown results, and stops at achieved
-ones. NOTES.md has the finer rules, the limits and the open questions.
+ones. Of all that it reaches, it lists:
+
+| List | What's in it |
+|-|-|
+| `undelivered_work`, `lapsed_work` | Missed work that was never seen to meet its target, or that once was |
+| `failed_links`, `waiting_links` | The links that are `failed`, or `waiting` |
+| `broken_assumptions` | The broken assumptions of each link that's `assumption_broken` |
+| `evidence_needed` | Each `unknown` result. For an `unknown` link whose wait is over, also its outcome unless that was short after the wait, and its unchecked or disputed assumptions |
+
+NOTES.md has the finer rules, the limits and the open questions.
 
 ## What's proved, and what's tested
 
-These are proved for any set of *readings*, each of which says that a target was or wasn't met, or
-that an assumption did or didn't hold, on some day:
-- A link is only judged `failed` if its outcome's latest reading is short, every result that it
-  requires had been met for the whole waiting period by then and hasn't been short since, and each
-  of its assumptions was last seen to hold.
-- A result with no readings is `unknown`. A link is never `failed` or `worked` if its outcome or a
-  required result has none.
-- A success is only called unexplained if each link to it requires a result that was seen short, and
-  had never been seen met by the day of that success.
-- A project is among a kind's failures exactly when one of its links of that kind failed, and it's
-  counted there once.
+The numbers are those of the rules in NOTES.md.
 
-The rest is only tested: loading the evidence and turning it into readings, the days that things are
-due, the walk and how it tells undelivered work from failed links, and putting the answers into
-replies. The walk is compared with a plain model on 3,000 random projects. Tests on a real database
-cover who may do what, simultaneous changes, retries, and that a revision loses no evidence. The
-database checks on each write that a project keeps a manager.
+### Proved
+
+These hold for any chain and any evidence, once those are loaded, in every call that doesn't panic.
+- **Evidence.** A result is judged by all of its own measurements up to `as_of`, each set against
+  its target, and an assumption by all of its own checks up to then. Nothing later counts.
+- **Status (2).** A result is `achieved`, `missed` or `not_due` exactly as the table above says, and
+  one with no measurement is `unknown`. Work is due on its own date, and an outcome no later than
+  the end of any wait that leads to it.
+- **Waits (1).** A wait ends exactly one delay after the last required result was achieved, or after
+  an assumption was seen to hold again, if that's later.
+- **Blame (1, 2).** A link is only `failed` if its outcome was last seen short, every result that it
+  requires had been met for the whole wait by then and hasn't been short since, and each assumption
+  was last seen to hold. It always is then, unless a recovered assumption put its wait back. Each of
+  the other verdicts has an exact condition too. A link is never `failed` or `worked` if its outcome
+  or a required result has no measurement.
+- **The walk (3).** The disappointments are the missed outcomes. Each of their six lists has all
+  that it should, once, and nothing else. So work that lies behind one, was missed and was never met
+  is always reported as undelivered. A link in `failed_links` was judged `failed`, lies behind that
+  outcome, and requires none of the undelivered or lapsed work.
+- **Successes (4).** An achieved outcome is listed as unexplained exactly when each link to it
+  requires a result that was absent. Such a result was seen short, and had never been seen met by
+  the day of that success.
+- **The tally (5).** Each kind that a counted project uses is listed once, most failures first. Each
+  project that uses it counts once: as `failed` if any of its links of that kind failed, or else as
+  `worked` if any worked, or else as `undecided`. The three add up to `projects`.
+- **Revisions (7).** A chain is only saved if it passed its checks, and `replaces` is the number of
+  the latest revision that was read. It gets the next number.
+
+### Checked by the database on each write
+
+A revision never changes, and an entry of evidence can only be withdrawn, once. Neither can be
+deleted while its project exists (7). A project keeps a manager, and an account has at most 500
+projects.
+
+### Only tested
+
+- **What feeds the proofs, and what uses their answers:** loading the chain and the evidence,
+  leaving out what's withdrawn, choosing a manager's projects, a success's `without`, and writing
+  replies. The server's diagnoses and tally are compared with a plain model on 20 random projects,
+  at three dates each.
+- **The exact day that an outcome is due,** which says when a short one is missed, and that every
+  disappointment is given some reason. These, the statuses, the verdicts and the walk are checked
+  against the model on 3,000 random projects.
+- **Who may do what (6).** Every route is tried by an outsider and by each role that it should
+  refuse. Another test compares what staff and another project's manager are sent with and without a
+  hidden project and its evidence. It doesn't compare how long a reply takes.
+- **Changes (7):** that a bad chain, or one that doesn't fit the evidence, fails its checks, and
+  that simultaneous changes and retries are safe.
 
 test/largest.py runs the largest project through the built server, and slow/portfolio.sh tallies 500
-of them, which took 10 seconds.
+of them, which has taken 10 to 25 seconds, depending on the machine.
