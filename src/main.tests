@@ -441,6 +441,21 @@ test "evidence is judged by the chain's current targets" {
   })
 }
 
+test "a link isn't counted as having worked on a survey from before the work was delivered" {
+  with_server(() => {
+    project = add_road("ann")
+    _ = project.measure("travel", "2020-01-01", 40)
+    _ = project.measure("road", "2025-01-01", 40)
+    expect project.diagnosis().text_at("links.0.verdict") == "unknown"
+    expect project.manager.client.get("/link-failures").json_at("kinds.1")
+      == `{"kind":"road-to-access","projects":1,"failed":0,"worked":0,"undecided":1,"failed_in":[]}`
+
+    _ = project.measure("travel", "2025-01-01", 40)
+    expect project.diagnosis().text_at("links.0.verdict") == "worked"
+    expect project.manager.client.get("/link-failures").int_at("kinds.1.worked") == 1
+  })
+}
+
 test "a manager's tally covers the projects that they manage, and no others" {
   with_server(() => {
     (own, shared_one, observed) = (add_road("ann"), add_road("bo"), add_road("cy"))
