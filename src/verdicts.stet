@@ -23,6 +23,15 @@ spec fn had_its_chance(facts: Facts, link: Link, day: Int) -> Bool {
   }
 }
 
+// The link's outcome was met on `day`, and by then each required result was in place.
+spec fn was_seen_working(facts: Facts, link: Link, day: Int) -> Bool {
+  is_met_since(facts.readings(link.leads_to), day) and every key in link.requires {
+    any seen in facts.readings(key) {
+      is_met_since(facts.readings(key), seen.day) and seen.day <= day
+    }
+  }
+}
+
 // All that the link requires is achieved, and its outcome was short after the wait.
 pub spec fn fell_short(facts: Facts, link: Link) -> Bool {
   facts.wait_ends(link) is some(end) and facts.standing(link.leads_to) is :short(on) and end <= on
@@ -87,6 +96,10 @@ pub fn verdict(facts: Facts, link: Link) -> Verdict {
     every key in link.assumes {
       any seen in facts.readings(key) { is_met_since(facts.readings(key), seen.day) }
     }
+  }
+
+  claim if result is :worked {
+    any seen in facts.readings(link.leads_to) { was_seen_working(facts, link, seen.day) }
   }
 
   claim if facts.readings(link.leads_to).is_empty() { result is :unknown | :waiting | :blocked }
