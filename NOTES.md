@@ -32,6 +32,8 @@
   that never reached its target is undelivered, even if most of it was done.
 - A required result counts as absent from a success if it has been missed and never met, or if it
   was seen short on or after the day of that success, without having been met before.
+- A link whose outcome was last measured before its required results were all achieved is unknown,
+  even if only by a day. It has worked once the outcome is measured as met again.
 - A project with several links of one kind counts as failed if any failed, or else as worked if any
   worked. Kinds are matched by their exact key, so teams have to agree on those.
 - Days are in UTC. Evidence and `as_of` can't be later than today.

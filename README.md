@@ -110,7 +110,7 @@ are separate routes to it. The latest day's evidence says how a result or an ass
 | `assumption_broken` | It would have failed, but one of its assumptions is broken |
 | `blocked` | Its outcome isn't achieved, and a result that it requires was missed |
 | `waiting` | Its outcome isn't achieved, and a required result or its own wait has time left |
-| `worked` | Its outcome and all that it requires are achieved |
+| `worked` | All that it requires is achieved, and so is its outcome, by a measurement from then or later |
 | `bypassed` | Its outcome came about while a required result was absent. If every link to an outcome is bypassed, that's an unexplained success |
 | `unknown` | The evidence doesn't say |
 
@@ -142,9 +142,11 @@ These hold for any chain and any evidence, once those are loaded, in every call 
   an assumption was seen to hold again, if that's later.
 - **Blame (1, 2).** A link is only `failed` if its outcome was last seen short, every result that it
   requires had been met for the whole wait by then and hasn't been short since, and each assumption
-  was last seen to hold. It always is then, unless a recovered assumption put its wait back. Each of
-  the other verdicts has an exact condition too. A link is never `failed` or `worked` if its outcome
-  or a required result has no measurement.
+  was last seen to hold. It always is then, unless a recovered assumption put its wait back.
+- **Credit (2).** A link has only `worked` if its outcome was seen met on a day when every result
+  that it requires had been met, and none of those has been short since. Each of the other verdicts
+  has an exact condition too. A link is never `failed` or `worked` if its outcome or a required
+  result has no measurement.
 - **The walk (3).** The disappointments are the missed outcomes. Each of their six lists has all
   that it should, once, and nothing else. So work that lies behind one, was missed and was never met
   is always reported as undelivered. A link in `failed_links` was judged `failed`, lies behind that

@@ -110,6 +110,7 @@ fn link_causes(facts: Facts, link: Link) -> List<Cause> {
   }
 
   at = link.leads_to
+  if facts.standing(at) is :met(_) { return [] }
   match verdict(facts, link) {
     :failed => [Cause { finding: :failed, key: link.key, at }]
     :waiting => [Cause { finding: :waiting, key: link.key, at }]

@@ -16,6 +16,7 @@ pub type History {
   pub readonly standing: Standing,
   pub readonly was_ever_met: Bool,
   pub readonly was_ever_short: Bool,
+  pub readonly last_met: DayNumber?,
 
   // The last day that it was seen short before it had ever been met.
   pub readonly absent_until: DayNumber?,
@@ -23,6 +24,10 @@ pub type History {
   claim describes(@standing, @readings)
   claim @was_ever_met == any reading in @readings { reading.is_met }
   claim @was_ever_short == any reading in @readings { not reading.is_met }
+  claim if @last_met is some(day) { is_seen(@readings, day, true) }
+  claim every reading in @readings {
+    if reading.is_met { @last_met is some(day) and reading.day <= day }
+  }
   claim if @absent_until is some(day) { is_absent_on(@readings, day) }
   claim every reading in @readings {
     if is_absent_on(@readings, reading.day) { @absent_until is some(day) and reading.day <= day }
@@ -71,6 +76,7 @@ pub fn History.new(take readings: List<Reading>) -> History {
     standing: standing_of(readings),
     was_ever_met: first_met is not none,
     was_ever_short: readings.any(reading => not reading.is_met),
+    last_met: last_day(readings, true, before: none),
     absent_until: last_day(readings, false, before: first_met),
     readings,
   }

@@ -149,6 +149,16 @@ fn Model.has_had_time(self, link: Link) -> Bool {
   @wait_ends(link) is some(end) and @diary(link.leads_to).bad_on is some(day) and day >= end
 }
 
+// On some day that the outcome was measured, all that the link requires stood as it does today.
+fn Model.was_seen_working(self, link: Link) -> Bool {
+  @entries.any(entry => {
+    entry.key == link.leads_to and entry.day <= @today and link.requires.all(key => {
+      then = Model { ..copy self, today: entry.day }.diary(key).good_since
+      then is not none and then == @diary(key).good_since
+    })
+  })
+}
+
 pub fn Model.due(self, key: Str) -> Int {
   var day = @planned(key)
   for link in @links_to(key) { day = min(day, @wait_ends(link) else continue) }
@@ -173,7 +183,7 @@ pub fn Model.verdict(self, link: Link) -> Text {
   assumed = link.assumes.map(key => @assumption_status(key))
   if @diary(link.leads_to).good_since is some(since) {
     if link.requires.any(key => @was_absent(key, since)) { return "bypassed" }
-    return if required.all(status => status == "achieved") { "worked" } else { "unknown" }
+    return if @was_seen_working(link) { "worked" } else { "unknown" }
   }
 
   if @has_had_time(link) and assumed.all(status => status == "holds") { return "failed" }

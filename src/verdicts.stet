@@ -5,7 +5,7 @@ import ./facts { Facts }
 import ./history { is_absent_on, is_met_since, is_seen, is_short_since }
 
 pub type Verdict =
-  | worked  // Its outcome and all that it requires are achieved.
+  | worked  // Its outcome was seen to be met once all that it requires was achieved.
   | bypassed  // Its outcome came about without a result that it requires.
   | failed  // It had all that it needed, and its outcome didn't follow. Only this is blame.
   | assumption_broken  // Its outcome didn't follow, but something that it assumes didn't hold.
@@ -70,7 +70,9 @@ pub fn verdict(facts: Facts, link: Link) -> Verdict {
       and any key in link.requires { is_ruled_out(facts, key, since) })
   claim (result is :worked)
     == (facts.standing(link.leads_to) is :met(since) and every key in link.requires {
-      facts.standing(key) is :met(_) and not is_ruled_out(facts, key, since)
+      facts.standing(key) is :met(start)
+        and not is_ruled_out(facts, key, since)
+        and any seen in facts.readings(link.leads_to) { seen.is_met and seen.day >= start }
     })
 
   claim (result is :blocked)
@@ -110,7 +112,7 @@ pub fn verdict(facts: Facts, link: Link) -> Verdict {
   standing = facts.standing(link.leads_to)
   if standing is :met(since) {
     if link.requires.any(key => was_absent(facts, key, since)) { return :bypassed }
-    return if facts.wait_ends(link) is none { :unknown } else { :worked }
+    return if was_met_after_causes(facts, link) { :worked } else { :unknown }
   }
 
   wait_ends = facts.wait_ends(link) else return verdict_before_start(facts, link)
@@ -118,6 +120,12 @@ pub fn verdict(facts: Facts, link: Link) -> Verdict {
   if not (standing is :short(on) and on >= wait_ends) { return :unknown }
   if link.assumes.any(key => facts.standing(key) is :short(_)) { return :assumption_broken }
   if link.assumes.all(key => facts.standing(key) is :met(_)) { :failed } else { :unknown }
+}
+
+// A measurement from before a required result was achieved says nothing of what that did.
+fn was_met_after_causes(facts: Facts, link: Link) -> Bool {
+  last_met = facts.history(link.leads_to).last_met else return false
+  link.requires.all(key => facts.standing(key) is :met(since) and since <= last_met)
 }
 
 fn verdict_before_start(facts: Facts, link: Link) -> Verdict {

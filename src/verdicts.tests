@@ -60,10 +60,26 @@ test "a success bypasses a link only if a required result is known to have been 
   many = traders("2025-06-01", true)
   expect trade_verdict([many, travel("2025-03-01", false)]) == :bypassed
   expect trade_verdict([many, travel("2025-06-01", false), travel("2026-01-01", true)]) == :bypassed
-  expect trade_verdict([many, travel("2025-03-01", false), travel("2026-01-01", true)]) == :worked
+  expect trade_verdict([many, travel("2025-03-01", false), travel("2026-01-01", true)]) == :unknown
   expect trade_verdict([many]) == :unknown
   expect trade_verdict([many, travel("2024-01-01", false)]) == :unknown  // That's only a baseline.
   expect trade_verdict([many, travel("2025-03-01", true), travel("2026-01-01", false)]) == :unknown
+}
+
+test "a link has only worked if its outcome was seen met once all that it requires was achieved" {
+  many = traders("2025-06-01", true)
+  expect trade_verdict([many, travel("2025-06-01", true)]) == :worked
+  expect trade_verdict([many, travel("2025-06-02", true)]) == :unknown
+  expect trade_verdict([many, travel("2025-06-02", true), traders("2025-06-02", true)]) == :worked
+
+  relapsed = [travel("2025-03-01", true), travel("2025-04-01", false), travel("2026-01-01", true)]
+  expect trade_verdict(relapsed + [many]) == :unknown
+  expect trade_verdict(relapsed + [many, traders("2026-01-01", true)]) == :worked
+
+  var both = copy road().links[1]
+  both.requires = ["travel", "road"]
+  evidence: List<Seen> = [many, travel("2025-03-01", true), :measured("road", "2025-06-02", 40)]
+  expect verdict(facts_of(road(), evidence), both) == :unknown
 }
 
 test "a success isn't unexplained while another route might account for it" {
