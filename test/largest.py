@@ -4,72 +4,12 @@
 The argument says how many such projects one manager has. It needs PROGRAM, PORT, an empty database
 in DATABASE_URL, and psql, which copies rows that would be slow to post.
 """
-import json
-import os
-import shutil
-import subprocess
 import sys
-import time
-import urllib.error
-import urllib.request
+
+from served import PARTS, add_person, call, key, largest_chain, serve, sql
 
 PROJECTS = int(sys.argv[1]) if len(sys.argv) > 1 else 5
-ADMIN = "the-admin-token-of-this-script"
-PARTS, FAN_IN, ENTRIES = 200, 20, 10_000
-
-
-def call(token, method, path, body=None, status=200):
-    request = urllib.request.Request(
-        f"http://127.0.0.1:{os.environ['PORT']}{path}",
-        data=None if body is None else json.dumps(body, ensure_ascii=False).encode(),
-        headers={"authorization": f"Bearer {token}", "content-type": "application/json"},
-        method=method,
-    )
-    began = time.monotonic()
-    try:
-        reply = urllib.request.urlopen(request, timeout=120)
-    except urllib.error.HTTPError as refusal:
-        reply = refusal
-    text = reply.read()
-    print(f"{method} {path}: {reply.status}, {len(text)} bytes, {time.monotonic() - began:.2f} s")
-    assert reply.status == status, text[:500]
-    return json.loads(text) if text else None
-
-
-def sql(statement):
-    subprocess.run(["psql", "-qv", "ON_ERROR_STOP=1", os.environ["DATABASE_URL"], "-c", statement], check=True)
-
-
-def add_person(name):
-    account = call(ADMIN, "POST", "/accounts", {"name": name, "role": "member"}, 201)["id"]
-    return account, call(ADMIN, "POST", f"/accounts/{account}/token", status=201)["token"]
-
-
-def key(letter, number):
-    return f"{letter}{number}".rjust(64, "x")
-
-
-def largest_chain():
-    """Each outcome depends on the ones just before it, so the last one's walk reaches them all."""
-    title = "道" * 300
-    result = {"title": title, "unit": "u" * 60, "target": {"at_least": 1}}
-    links = []
-    for n in range(PARTS):
-        earlier = [key("o", m) for m in range(max(0, n - FAN_IN + 1), n)]
-        links.append({
-            "key": key("l", n),
-            "kind": key("k", n),
-            "requires": [key("w", n)] + earlier,
-            "leads_to": key("o", n),
-            "delay_days": 1,
-            "assumes": [key("a", (n + m) % PARTS) for m in range(FAN_IN)],
-        })
-    return {
-        "work": [{**result, "key": key("w", n), "due_on": "2020-01-01"} for n in range(PARTS)],
-        "outcomes": [{**result, "key": key("o", n)} for n in range(PARTS)],
-        "assumptions": [{"key": key("a", n), "title": title} for n in range(PARTS)],
-        "links": links,
-    }
+ENTRIES = 10_000
 
 
 def fill_evidence(project, evaluator_id):
@@ -136,20 +76,4 @@ def run():
     call(manager, "POST", "/projects", {"name": "Room for one"}, 201)
 
 
-def wait_until_ready():
-    for _ in range(300):
-        try:
-            return urllib.request.urlopen(f"http://127.0.0.1:{os.environ['PORT']}/healthz")
-        except OSError:
-            time.sleep(0.1)
-    sys.exit("The server didn't start.")
-
-
-assert shutil.which("psql"), "This needs psql, which comes with Postgres."
-server = subprocess.Popen([os.environ["PROGRAM"]], env={**os.environ, "ADMIN_TOKEN": ADMIN})
-try:
-    wait_until_ready()
-    run()
-finally:
-    server.terminate()
-    server.wait()
+serve(run)

@@ -1,0 +1,86 @@
+"""What the scripts share: starting the built server, calling it, and the largest chain."""
+import json
+import os
+import shutil
+import subprocess
+import sys
+import time
+import urllib.error
+import urllib.request
+
+ADMIN = "the-admin-token-of-this-script"
+PARTS, FAN_IN = 200, 20
+
+
+def call(token, method, path, body=None, status=200):
+    request = urllib.request.Request(
+        f"http://127.0.0.1:{os.environ['PORT']}{path}",
+        data=None if body is None else json.dumps(body, ensure_ascii=False).encode(),
+        headers={"authorization": f"Bearer {token}", "content-type": "application/json"},
+        method=method,
+    )
+    began = time.monotonic()
+    try:
+        reply = urllib.request.urlopen(request, timeout=120)
+    except urllib.error.HTTPError as refusal:
+        reply = refusal
+    text = reply.read()
+    print(f"{method} {path}: {reply.status}, {len(text)} bytes, {time.monotonic() - began:.2f} s")
+    assert reply.status == status, text[:500]
+    return json.loads(text) if text else None
+
+
+def sql(statement):
+    subprocess.run(["psql", "-qv", "ON_ERROR_STOP=1", os.environ["DATABASE_URL"], "-c", statement], check=True)
+
+
+def add_person(name):
+    account = call(ADMIN, "POST", "/accounts", {"name": name, "role": "member"}, 201)["id"]
+    return account, call(ADMIN, "POST", f"/accounts/{account}/token", status=201)["token"]
+
+
+def key(letter, number):
+    return f"{letter}{number}".rjust(64, "x")
+
+
+def largest_chain():
+    """Each outcome depends on the ones just before it, so the last one's walk reaches them all."""
+    title = "道" * 300
+    result = {"title": title, "unit": "u" * 60, "target": {"at_least": 1}}
+    links = []
+    for n in range(PARTS):
+        earlier = [key("o", m) for m in range(max(0, n - FAN_IN + 1), n)]
+        links.append({
+            "key": key("l", n),
+            "kind": key("k", n),
+            "requires": [key("w", n)] + earlier,
+            "leads_to": key("o", n),
+            "delay_days": 1,
+            "assumes": [key("a", (n + m) % PARTS) for m in range(FAN_IN)],
+        })
+    return {
+        "work": [{**result, "key": key("w", n), "due_on": "2020-01-01"} for n in range(PARTS)],
+        "outcomes": [{**result, "key": key("o", n)} for n in range(PARTS)],
+        "assumptions": [{"key": key("a", n), "title": title} for n in range(PARTS)],
+        "links": links,
+    }
+
+
+def wait_until_ready():
+    for _ in range(300):
+        try:
+            return urllib.request.urlopen(f"http://127.0.0.1:{os.environ['PORT']}/healthz")
+        except OSError:
+            time.sleep(0.1)
+    sys.exit("The server didn't start.")
+
+
+def serve(script):
+    assert shutil.which("psql"), "This needs psql, which comes with Postgres."
+    server = subprocess.Popen([os.environ["PROGRAM"]], env={**os.environ, "ADMIN_TOKEN": ADMIN})
+    try:
+        wait_until_ready()
+        script()
+    finally:
+        server.terminate()
+        server.wait()
