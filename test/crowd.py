@@ -1,5 +1,8 @@
 #!/usr/bin/env python3
 """Asks the built server for many large reports at once, since only that has real limits on CPU time."""
+import http.client
+import os
+import select
 from concurrent.futures import ThreadPoolExecutor
 
 from served import PARTS, add_person, call, largest_chain, serve, sql
@@ -28,11 +31,40 @@ def at_once(managers, path):
         return list(threads.map(lambda manager: call(manager[1], "GET", path), managers))
 
 
+def send_unread(token, path):
+    connection = http.client.HTTPConnection("127.0.0.1", int(os.environ["PORT"]))
+    connection.request("GET", path, headers={"authorization": f"Bearer {token}"})
+    return connection
+
+
+def check_flood_holds_up_nobody(flooder, bystander):
+    """Someone else can tally and write while nearly all of one account's requests are still waiting."""
+    flood = [send_unread(flooder, "/link-failures") for _ in range(4 * MANAGERS)]
+    sockets = [connection.sock for connection in flood]
+    select.select(sockets, [], [], 120)  # By the first reply, the server has taken them all.
+    call(bystander, "GET", "/link-failures")
+    call(bystander, "POST", "/projects", {"name": "Meanwhile"}, 201)
+    answered = len(select.select(sockets, [], [], 0)[0])
+    for connection in flood:
+        connection.close()
+    assert answered < 8, f"The bystander waited behind {answered} requests of one account."
+
+
 def run():
     managers = [add_person(f"manager {n}") for n in range(MANAGERS)]
-    add_portfolio(managers)
-    for tally in at_once(managers, "/link-failures"):
-        assert [kind["undecided"] for kind in tally["kinds"]] == [PROJECTS] * PARTS
+    project = add_portfolio(managers)
+    tally = call(managers[0][1], "GET", "/link-failures")
+    assert [kind["undecided"] for kind in tally["kinds"]] == [PROJECTS] * PARTS
+
+    # Every read gives each of a crowd the answer that it gives to one caller. Fixing the day keeps
+    # that true over midnight.
+    parts = ["members", "chain", "evidence", "diagnosis?as_of=2025-01-01"]
+    for path in ["/projects", "/link-failures?as_of=2025-01-01"] + [f"{project}/{part}" for part in parts]:
+        alone = call(managers[0][1], "GET", path)
+        replies = at_once(managers, path)
+        assert all(reply == alone for reply in replies), path
+
+    check_flood_holds_up_nobody(managers[0][1], managers[1][1])
 
 
 serve(run)
