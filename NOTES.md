@@ -36,6 +36,8 @@
   even if only by a day. It has worked once the outcome is measured as met again.
 - A project with several links of one kind counts as failed if any failed, or else as worked if any
   worked. Kinds are matched by their exact key, so teams have to agree on those.
+- A server works on four tallies at once, and on one for each account. Others wait their turn, and
+  get 429 `busy` after a minute. A tally has three minutes in all.
 - Days are in UTC. Evidence and `as_of` can't be later than today.
 - `as_of` picks evidence by the day that it was observed. It still uses the current chain, and leaves
   out whatever has been withdrawn since.

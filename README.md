@@ -182,4 +182,5 @@ projects.
   that simultaneous changes and retries are safe.
 
 test/largest.py runs the largest project through the built server, and slow/portfolio.sh tallies 500
-of them, which has taken 10 to 25 seconds, depending on the machine.
+of them, which has taken 6 to 25 seconds, depending on the machine. test/crowd.py sends each read from
+16 managers at once, and checks that one account's many tallies hold up nobody else.

@@ -480,6 +480,15 @@ test "a manager's tally covers the projects that they manage, and no others" {
   })
 }
 
+test "a manager's tallies take turns, and each is answered" {
+  with_server(() => {
+    project = add_road("ann")
+    project.stall_at_trade()
+    replies = tasks.map_index(6, _ => project.manager.client.get("/link-failures"))
+    expect replies.all(reply => reply.int_at("kinds.0.failed") == 1)
+  })
+}
+
 fn day_text(day: Int) -> Text { "{Date.from_day_number(day)}" }
 
 // Posts the model's evidence. Some entries are contradicted too, by one that's then withdrawn.

@@ -1,8 +1,10 @@
 // The report on which kinds of link keep failing across a manager's projects.
+import error
 import json { Json }
 import time { Date }
 import server/db { Tx }
 import server/http { SignedIn }
+import server/slots
 import server/verbs { Verbs }
 import ./access { Project }
 import ./diagnosis { AsOf }
@@ -11,16 +13,30 @@ import ./facts { Facts }
 import ./revisions
 import ./tally { KindCount, Tally }
 
+// A tally can hold a connection for many seconds, so only a few run at once, and the rest wait.
+const max_running = 4
+const max_wait = 1m
+
 pub fn add_routes(edit router: http.Router<Text>) {
-  router.query("GET /link-failures", show_link_failures)
+  // With a time limit of its own, a request isn't stopped for the CPU time that it uses in all.
+  router.with(http.Options { time_limit: 3m }, group => {
+    group.read("GET /link-failures", show_link_failures)
+  })
 }
 
 // `projects` are those that were counted, which leaves out any that have no chain yet.
 data LinkFailures is Json { as_of: Date, kinds: List<KindCount>, projects: List<Project> }
 
-// This loads one project at a time, so that its memory doesn't grow with all of their evidence.
-fn show_link_failures(caller: SignedIn<Text>, edit tx: Tx, when: AsOf) -> LinkFailures {
+// A caller waits without a connection, and one account's tallies run one at a time.
+fn show_link_failures(caller: SignedIn<Text>, when: AsOf) -> LinkFailures {
   as_of = when.date()
+  slots.run_when_free("tally", () => max_running, max_wait, max_per_tenant: 1, () => {
+    db.snapshot(tx => link_failures(caller, edit tx, as_of))
+  }) else fail error.new(429, "Too many tallies are waiting. Try again later.", code: "busy")
+}
+
+// This loads one project at a time, so that its memory doesn't grow with all of their evidence.
+fn link_failures(caller: SignedIn<Text>, edit tx: Tx, as_of: Date) -> LinkFailures {
   managed = tx.all<Project>(
     "select * from {access.projects_of(caller)} project where role = 'manager' order by name, id"
   )
