@@ -7,10 +7,31 @@
 - **When does a waiting period start?** Here, on the day that the last required result was first
   *measured* as achieved. If that was measured late, blame comes late too.
 - **Does evidence go out of date?** Here it doesn't: the latest stands until something newer replaces
-  it. So a link is no longer blamed once a result that it requires is measured short again.
+  it. So one check of an assumption, ten years ago, is enough to blame a link. And a road that was
+  1 km short when it was due, and was never measured again, makes next year's faster travel an
+  unexplained success. The alternative is to call both unknown without newer evidence.
+- **Can something that went wrong afterward take the blame off a link?** Here it can. If a link
+  failed in 2025, and in 2026 its assumption breaks or its work lapses, that's reported as the cause
+  and the failure leaves the tally. The alternative is to judge the link as things stood on the day
+  that its outcome was measured.
 - **Can a link be blamed when something further back went wrong?** Here it can, if the results that
   it requires itself were achieved. So if travel got faster without the road, and still no traders
-  came, the link to traders is blamed, and the faster travel is an unexplained success.
+  came, the link to traders is blamed, and the faster travel is an unexplained success. That can
+  happen before any work is due, if travel met its target in a baseline survey. So rule 3 only reaches
+  as far as the next achieved result. The alternative, nearer to the spec's "everything before them
+  succeeded", is to withhold blame while anything further back is known to be short.
+- **Does a disputed measurement count as delivery?** Here it does, once the work is later missed. If
+  one day's evaluators saw 40 km and 0 km, and a later one saw 0 km, the road is lapsed, and can't
+  make a success unexplained, until the wrong entry is withdrawn. The alternative is undelivered.
+- **Should someone have to accept a place in a project?** Here they don't. So any account can learn
+  another's name, put made-up projects in their tally by making them a manager, or fill their 500
+  places so that they can't create a project. They can leave each one, or delete it if they're its
+  only manager, but can be added again. The alternative is an invitation.
+- **How is a member of staff dismissed?** Here, only by replacing their token. No route lists or
+  closes accounts, so any staff account that they added goes unnoticed. So does a token that they
+  issued for the admin's account, which works beside `ADMIN_TOKEN`, even after that's changed.
+- **How much may one account store?** Here, 500 projects of 1,000 revisions, each of up to about 1 MB.
+  There's no limit on its rate of requests.
 - **Which are a manager's projects?** Here, those in which they have the role of manager.
 
 ## Rules that must always hold
@@ -25,7 +46,8 @@
 
 ## Other rules
 - An outcome is due when its quickest route should have produced it, by the work's dates and the
-  delays. Early delivery brings that forward, and late delivery doesn't put it back.
+  delays. Late delivery doesn't put that back. A result that's achieved early brings forward only the
+  outcomes whose links require it, and not the ones after those.
 - A result that relapses has to be achieved again, and the waiting periods after it start over. So
   does a link's when one of its assumptions is seen to hold again after it broke.
 - Work that was delivered and later found short is reported as lapsed, and not as undelivered. Work

@@ -102,7 +102,7 @@ are separate routes to it. The latest day's evidence says how a result or an ass
 | `achieved` | It meets its target |
 | `missed` | It was short on or after the day that it was due. A missed outcome is a disappointment |
 | `not_due` | It's short, with time left |
-| `unknown` | It has no measurement, that day's disagree, or it hasn't been measured since it fell due |
+| `unknown` | It has no measurement, that day's disagree, or it was short and hasn't been measured since it fell due |
 
 | A link is | If |
 |-|-|
@@ -142,7 +142,8 @@ These hold for any chain and any evidence, once those are loaded, in every call 
   an assumption was seen to hold again, if that's later.
 - **Blame (1, 2).** A link is only `failed` if its outcome was last seen short, every result that it
   requires had been met for the whole wait by then and hasn't been short since, and each assumption
-  was last seen to hold. It always is then, unless a recovered assumption put its wait back.
+  was last seen to hold, however long ago. It always is then, unless a recovered assumption put its
+  wait back.
 - **Credit (2).** A link has only `worked` if its outcome was seen met on a day when every result
   that it requires had been met, and none of those has been short since. Each of the other verdicts
   has an exact condition too. A link is never `failed` or `worked` if its outcome or a required
@@ -153,7 +154,7 @@ These hold for any chain and any evidence, once those are loaded, in every call 
   outcome, and requires none of the undelivered or lapsed work.
 - **Successes (4).** An achieved outcome is listed as unexplained exactly when each link to it
   requires a result that was absent. Such a result was seen short, and had never been seen met by
-  the day of that success.
+  the day of that success. If it was missed, it may have been seen short only long before then.
 - **The tally (5).** Each kind that a counted project uses is listed once, most failures first. Each
   project that uses it counts once: as `failed` if any of its links of that kind failed, or else as
   `worked` if any worked, or else as `undecided`. The three add up to `projects`.
