@@ -14,6 +14,9 @@ managers which kinds of link keep failing. It keeps its data in Postgres 14 or l
 That serves http://127.0.0.1:8080 on a development database. To use your own, set `DATABASE_URL` and
 run `tmp/main`. `HOST` and `PORT` say where it listens, and `HOSTS` lists the names it answers to.
 
+Staff should give accounts only to trusted colleagues. Any account can add another to a project
+without asking, which can change their tally, and can store a great deal.
+
 ## An example
 
 The admin adds two people. Ann creates a project and records its chain, and Eve evaluates it.
