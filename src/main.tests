@@ -456,6 +456,53 @@ test "a link isn't counted as having worked on a survey from before the work was
   })
 }
 
+// Starts a project whose road is built and whose travel is faster, but where no traders come.
+fn add_road_without_traders(name: Str) -> Road {
+  project = add_road(name)
+  replies = [
+    project.measure("road", "2025-01-01", 41),
+    project.measure("travel", "2025-03-01", 40),
+    project.measure("traders", "2025-09-01", 3),
+  ]
+  expect replies.all(reply => reply.status() == 201)
+  project
+}
+
+const reason_lists: List<(Text, Text)> = [
+  ("undelivered", "undelivered_work"),
+  ("lapsed", "lapsed_work"),
+  ("failed", "failed_links"),
+  ("broken", "broken_assumptions"),
+  ("waiting", "waiting_links"),
+  ("needed", "evidence_needed"),
+]
+
+fn reasons_in(disappointment: json.Node) -> List<Text> {
+  reason_lists.flat_map(((word, field)) => {
+    texts_in(disappointment.at(field)).map(key => "{word} {key}")
+  })
+}
+
+// Describes each disappointment in a line, such as "traders: failed trade".
+fn Road.walked(self) -> List<Text> {
+  json.parse(@diagnosis().body)
+    .at("disappointments")
+    .items()
+    .map(each => "{each.at("outcome").text()}: {reasons_in(each).join(", ")}")
+}
+
+test "a check from before a link's required results were achieved doesn't decide it" {
+  with_server(() => {
+    project = add_road_without_traders("ann")
+    _ = project.check("peace", "2025-02-28", each(true, false))
+    expect project.diagnosis().text_at("links.1.verdict") == "unknown"
+    expect project.walked() == ["traders: needed peace"]
+
+    _ = project.check("peace", "2025-03-01", true)
+    expect project.diagnosis().text_at("links.1.verdict") == "failed"
+  })
+}
+
 test "a manager's tally covers the projects that they manage, and no others" {
   with_server(() => {
     (own, shared_one, observed) = (add_road("ann"), add_road("bo"), add_road("cy"))
@@ -521,19 +568,10 @@ fn expect_diagnosis(found: json.Node, plain: Model) {
   disappointments = found.at("disappointments").items().list()
   expect disappointments.map(each => each.at("outcome").text())
     == outcomes.filter(key => plain.is_missed(key))
-  lists = [
-    ("undelivered", "undelivered_work"),
-    ("lapsed", "lapsed_work"),
-    ("failed", "failed_links"),
-    ("broken", "broken_assumptions"),
-    ("waiting", "waiting_links"),
-    ("needed", "evidence_needed"),
-  ]
   for each in disappointments {
     var reasons = Set<Text>()
     plain.add_reasons(each.at("outcome").text(), edit reasons)
-    listed = lists.flat_map(((word, field)) => texts_in(each.at(field)).map(key => "{word} {key}"))
-    expect listed.sorted() == reasons.keys().sorted()
+    expect reasons_in(each).sorted() == reasons.keys().sorted()
   }
 
   expect found.at("unexplained_successes")
