@@ -23,9 +23,9 @@ spec fn had_its_chance(facts: Facts, link: Link, day: Int) -> Bool {
   }
 }
 
-// The link's outcome was met on `day`, and by then each required result was in place.
-spec fn was_seen_working(facts: Facts, link: Link, day: Int) -> Bool {
-  is_met_since(facts.readings(link.leads_to), day) and every key in link.requires {
+// By `day`, each required result was in place.
+spec fn was_under_way(facts: Facts, link: Link, day: Int) -> Bool {
+  every key in link.requires {
     any seen in facts.readings(key) {
       is_met_since(facts.readings(key), seen.day) and seen.day <= day
     }
@@ -96,12 +96,24 @@ pub fn verdict(facts: Facts, link: Link) -> Verdict {
 
   claim if result is :failed {
     every key in link.assumes {
-      any seen in facts.readings(key) { is_met_since(facts.readings(key), seen.day) }
+      any seen in facts.readings(key) {
+        is_met_since(facts.readings(key), seen.day) and was_under_way(facts, link, seen.day)
+      }
+    }
+  }
+
+  claim if result is :assumption_broken {
+    any key in link.assumes {
+      any seen in facts.readings(key) {
+        is_short_since(facts.readings(key), seen.day) and was_under_way(facts, link, seen.day)
+      }
     }
   }
 
   claim if result is :worked {
-    any seen in facts.readings(link.leads_to) { was_seen_working(facts, link, seen.day) }
+    any seen in facts.readings(link.leads_to) {
+      is_met_since(facts.readings(link.leads_to), seen.day) and was_under_way(facts, link, seen.day)
+    }
   }
 
   claim if facts.readings(link.leads_to).is_empty() { result is :unknown | :waiting | :blocked }
