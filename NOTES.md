@@ -2,7 +2,7 @@
 
 ## Open questions about the spec
 - **Does evidence go out of date?** Here it doesn't: the latest stands until something newer replaces
-  it. So one check of an assumption, ten years ago, is enough to blame a link. And a road that was
+  it. So a road that was
   1 km short when it was due, and was never measured again, makes next year's faster travel an
   unexplained success. The alternative is to call both unknown without newer evidence.
 - **Can something that went wrong afterward take the blame off a link?** Here it can. If a link
@@ -14,8 +14,8 @@
   issued for the admin's account, which works beside `ADMIN_TOKEN`, even after that's changed.
 
 ## Rules that must always hold
-1. No link is blamed unless all of its required results were achieved, and its outcome was still
-   short when measured after the waiting period.
+1. No link is blamed unless its required results were all achieved, each assumption was seen to hold
+   then or later, and its outcome was still short after the wait.
 2. Missing evidence stays unknown. It's never taken for a success or for a failure.
 3. Blame looks only at a link's own required results, whatever happened further back. So work that
    wasn't delivered is reported as that, and never as a failure of a link that requires it.
@@ -25,7 +25,9 @@
 7. A change to a chain never loses evidence, or overwrites a revision that its author hadn't seen.
 
 ## Other rules
-- An unchecked assumption leaves a link unknown, and the diagnosis asks for it as evidence.
+- An unchecked assumption leaves a link unknown, and the diagnosis asks for it as evidence. If its
+  latest check is from before the day that a link's required results were all achieved, it counts as
+  unchecked for that link, whether it held or not.
 - A wait starts from the first measurement that shows a result achieved. If that was taken late,
   blame comes late too.
 - A disputed measurement counts as delivery, until the wrong entry is withdrawn. So work that's

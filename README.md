@@ -99,6 +99,8 @@ safely with an `idempotency-key` header. An error is `{"error": …}`, often wit
 *Work* is what the project delivers itself, by a date. An *outcome* should follow through a *link*,
 within that link's delay, once all that the link requires is achieved. Several links to one outcome
 are separate routes to it. The latest day's evidence says how a result or an assumption stands.
+For a link, an assumption is unchecked until it's checked on or after the day that the link's required
+results were all achieved.
 
 | A result is | If |
 |-|-|
@@ -145,8 +147,8 @@ These hold for any chain and any evidence, once those are loaded, in every call 
   an assumption was seen to hold again, if that's later.
 - **Blame (1, 2).** A link is only `failed` if its outcome was last seen short, every result that it
   requires had been met for the whole wait by then and hasn't been short since, and each assumption
-  was last seen to hold, however long ago. It always is then, unless a recovered assumption put its
-  wait back.
+  was last seen to hold, with those results in place. It always is then, unless a recovered
+  assumption put its wait back.
 - **Credit (2).** A link has only `worked` if its outcome was seen met on a day when every result
   that it requires had been met, and none of those has been short since. Each of the other verdicts
   has an exact condition too. A link is never `failed` or `worked` if its outcome or a required

@@ -27,7 +27,7 @@ pub spec fn is_about_link(facts: Facts, finding: Finding, key: Str, link: Link) 
     :failed => key == link.key and is_blamed(facts, link)
     :waiting => key == link.key and is_waiting(facts, link)
     :broken =>
-      is_assumed(link, key) and facts.standing(key) is :short(_) and fell_short(facts, link)
+      is_assumed(link, key) and facts.assumed(link, key) is :short(_) and fell_short(facts, link)
     :needed => awaits_evidence(facts, link) and is_unsettled(facts, link, key)
     :undelivered | :lapsed => false
   }
@@ -40,7 +40,7 @@ pub spec fn is_assumed(link: Link, key: Str) -> Bool {
 // It's the link's outcome, and wasn't short after the wait, or an assumption with no clear answer.
 pub spec fn is_unsettled(facts: Facts, link: Link, key: Str) -> Bool {
   (key == link.leads_to and not fell_short(facts, link))
-    or (is_assumed(link, key) and facts.standing(key) is :unmeasured | :disputed(_))
+    or (is_assumed(link, key) and facts.assumed(link, key) is :unmeasured | :disputed(_))
 }
 
 // The link's wait is over and its outcome isn't achieved, but no broken assumption explains that.
@@ -49,7 +49,7 @@ pub spec fn awaits_evidence(facts: Facts, link: Link) -> Bool {
     and end <= facts.as_of
     and facts.standing(link.leads_to) is not :met(_)
     and not (fell_short(facts, link)
-      and any key in link.assumes { facts.standing(key) is :short(_) })
+      and any key in link.assumes { facts.assumed(link, key) is :short(_) })
 }
 
 pub spec fn is_cause(chain: Chain, facts: Facts, finding: Finding, key: Str, at: Str) -> Bool {
@@ -114,12 +114,20 @@ fn link_causes(facts: Facts, link: Link) -> List<Cause> {
   match verdict(facts, link) {
     :failed => [Cause { finding: :failed, key: link.key, at }]
     :waiting => [Cause { finding: :waiting, key: link.key, at }]
-    :assumption_broken => link.assumes
-      .filter(key => facts.standing(key) is :short(_))
-      .map(key => Cause { finding: :broken, key, at })
+    :assumption_broken =>
+      broken_assumptions(facts, link).map(key => Cause { finding: :broken, key, at })
     :unknown => evidence_to_judge(facts, link).map(key => Cause { finding: :needed, key, at })
     :worked | :bypassed | :blocked => []
   }
+}
+
+fn broken_assumptions(facts: Facts, link: Link) -> List<Text> {
+  claim every key: Text {
+    result.has(key) == (is_assumed(link, key) and facts.assumed(link, key) is :short(_))
+  }
+
+  start = facts.started_on(link) else return []
+  link.assumes.filter(key => facts.history(key).standing_from(start) is :short(_))
 }
 
 // What's still needed to judge a link whose required results are all achieved. If they aren't, the
@@ -129,6 +137,7 @@ fn evidence_to_judge(facts: Facts, link: Link) -> List<Text> {
     result.has(key) == (facts.wait_ends(link) is not none and is_unsettled(facts, link, key))
   }
 
+  start = facts.started_on(link) else return []
   wait_ends = facts.wait_ends(link) else return []
   var keys = List<Text>()
   if not (facts.standing(link.leads_to) is :short(on) and on >= wait_ends) {
@@ -136,7 +145,7 @@ fn evidence_to_judge(facts: Facts, link: Link) -> List<Text> {
   }
 
   for key in link.assumes {
-    if facts.standing(key) is :unmeasured | :disputed(_) { keys.push(key) }
+    if facts.history(key).standing_from(start) is :unmeasured | :disputed(_) { keys.push(key) }
   }
 
   keys

@@ -145,6 +145,24 @@ pub fn Facts.due_day(self, result_key: Str) -> Int {
   @due.get(result_key) else panic("every result is scheduled")
 }
 
+// Returns the day by which the link's required results were all achieved, or none unless they are.
+pub fn Facts.started_on(self, link: Link) -> DayNumber? {
+  claim never panics
+  claim (result is not none) == every key in link.requires { @standing(key) is :met(_) }
+  claim if result is some(start) {
+    (every key in link.requires { @standing(key) is :met(since) and since <= start })
+      and any key in link.requires { @is_met_from(key, start) }
+  }
+
+  if not link.requires.all(key => @standing(key) is :met(_)) { return none }
+  link.requires.filter_map(key => @met_since(key)).max()
+}
+
+// How an assumption stands for a link. A check from before the link started doesn't count.
+pub spec fn Facts.assumed(self, link: Link, key: Str) -> Standing {
+  if @started_on(link) is some(start) { @history(key).standing_from(start) } else { :unmeasured }
+}
+
 // Returns the day on which the link's waiting period ends, or none unless everything that it
 // requires is achieved. An assumption that broke and then recovered starts the wait again.
 pub fn Facts.wait_ends(self, link: Link) -> Int? {
@@ -181,10 +199,9 @@ pub fn Facts.wait_ends(self, link: Link) -> Int? {
     }
   }
 
-  if not link.requires.all(key => @standing(key) is :met(_)) { return none }
+  start = try @started_on(link)
   recovered = link.assumes.filter(key => @history(key).was_ever_short)
-  starts = (link.requires + recovered).filter_map(key => @met_since(key))
-  link.delay_days + (starts.max() else panic("a link requires at least one result"))
+  link.delay_days + max(start, recovered.filter_map(key => @met_since(key)).max() else start)
 }
 
 spec fn Facts.is_met_from(self, key: Str, day: Int) -> Bool {

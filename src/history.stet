@@ -82,6 +82,21 @@ pub fn History.new(take readings: List<Reading>) -> History {
   }
 }
 
+// How it stands if readings from before `start` don't count.
+pub fn History.standing_from(self, start: Int) -> Standing {
+  claim never panics
+  claim result
+    == if any reading in @readings { reading.day >= start } { @standing } else { :unmeasured }
+
+  is_recent = match @standing {
+    :met(_) => @last_met is some(day) and day >= start
+    :short(on) | :disputed(on) => on >= start
+    :unmeasured => false
+  }
+
+  if is_recent { @standing } else { :unmeasured }
+}
+
 fn standing_of(readings: [Reading]) -> Standing {
   claim describes(result, readings)
 

@@ -178,9 +178,21 @@ pub fn Model.assumption_status(self, key: Str) -> Text {
   if diary.bad_on is not none { "broken" } else { "unknown" }
 }
 
+// For a link, an assumption is unchecked unless somebody looked once all that it requires was
+// there.
+fn Model.assumption_for(self, link: Link, key: Str) -> Text {
+  is_checked = @entries.any(entry => {
+    entry.key == key and entry.day <= @today and link.requires.all(required => {
+      @diary(required).good_since is some(since) and since <= entry.day
+    })
+  })
+
+  if is_checked { @assumption_status(key) } else { "unknown" }
+}
+
 pub fn Model.verdict(self, link: Link) -> Text {
   required = link.requires.map(key => @status(key))
-  assumed = link.assumes.map(key => @assumption_status(key))
+  assumed = link.assumes.map(key => @assumption_for(link, key))
   if @diary(link.leads_to).good_since is some(since) {
     if link.requires.any(key => @was_absent(key, since)) { return "bypassed" }
     return if @was_seen_working(link) { "worked" } else { "unknown" }
@@ -210,7 +222,7 @@ pub fn Model.add_reasons(self, key: Str, edit reasons: Set<Text>) {
     lacks_evidence = found == "unknown" and @wait_ends(link) is not none
     if lacks_evidence and not @has_had_time(link) { reasons.add("needed {key}") }
     for assumed in link.assumes {
-      status = @assumption_status(assumed)
+      status = @assumption_for(link, assumed)
       if @has_had_time(link) and status == "broken" { reasons.add("broken {assumed}") }
       if lacks_evidence and status == "unknown" { reasons.add("needed {assumed}") }
     }

@@ -42,7 +42,7 @@ pub spec fn is_blamed(facts: Facts, link: Link) -> Bool {
     and end <= facts.as_of
     and facts.standing(link.leads_to) is :short(on)
     and end <= on
-    and every key in link.assumes { facts.standing(key) is :met(_) }
+    and every key in link.assumes { facts.assumed(link, key) is :met(_) }
 }
 
 pub spec fn is_waiting(facts: Facts, link: Link) -> Bool {
@@ -64,7 +64,8 @@ pub fn verdict(facts: Facts, link: Link) -> Verdict {
   // These say when each verdict is given. Any other link is unknown.
   claim (result is :failed) == is_blamed(facts, link)
   claim (result is :assumption_broken)
-    == (fell_short(facts, link) and any key in link.assumes { facts.standing(key) is :short(_) })
+    == (fell_short(facts, link)
+      and any key in link.assumes { facts.assumed(link, key) is :short(_) })
   claim (result is :bypassed)
     == (facts.standing(link.leads_to) is :met(since)
       and any key in link.requires { is_ruled_out(facts, key, since) })
@@ -80,10 +81,12 @@ pub fn verdict(facts: Facts, link: Link) -> Verdict {
       and any key in link.requires { facts.is_missed(key) })
   claim (result is :waiting) == is_waiting(facts, link)
 
-  // A link can't escape blame once it has had its chance, if its assumptions have always held.
+  // A link can't escape blame once it has had its chance, if its assumptions have always held, and
+  // each was checked once it was under way.
   claim every short in facts.readings(link.leads_to) {
     if had_its_chance(facts, link, short.day) and every key in link.assumes {
-      not facts.readings(key).is_empty() and every seen in facts.readings(key) { seen.is_met }
+      (any seen in facts.readings(key) { was_under_way(facts, link, seen.day) })
+        and every seen in facts.readings(key) { seen.is_met }
     } {
       result is :failed
     }
@@ -130,8 +133,10 @@ pub fn verdict(facts: Facts, link: Link) -> Verdict {
   wait_ends = facts.wait_ends(link) else return verdict_before_start(facts, link)
   if facts.as_of < wait_ends { return :waiting }
   if not (standing is :short(on) and on >= wait_ends) { return :unknown }
-  if link.assumes.any(key => facts.standing(key) is :short(_)) { return :assumption_broken }
-  if link.assumes.all(key => facts.standing(key) is :met(_)) { :failed } else { :unknown }
+  start = facts.started_on(link) else panic("a link that has a wait has started")
+  assumed = link.assumes.map(key => facts.history(key).standing_from(start))
+  if assumed.any(each => each is :short(_)) { return :assumption_broken }
+  if assumed.all(each => each is :met(_)) { :failed } else { :unknown }
 }
 
 // A measurement from before a required result was achieved says nothing of what that did.
