@@ -431,6 +431,22 @@ test "a success is unexplained until the evidence against its cause is withdrawn
   })
 }
 
+test "work that was last seen short long before a success doesn't make it unexplained" {
+  with_server(() => {
+    project = add_road("ann")
+    _ = project.measure("road", "2025-01-01", 35)
+    id = project.measure("travel", "2025-02-01", 40).int_at("id")
+    expect project.diagnosis().text_at("links.0.verdict") == "unknown"
+    expect project.diagnosis().json_at("unexplained_successes") == "[]"
+
+    _ = project.withdraw(id)
+    _ = project.measure("travel", "2025-01-31", 40)
+    expect project.diagnosis().text_at("links.0.verdict") == "bypassed"
+    expect project.diagnosis().json_at("unexplained_successes")
+      == `[{"outcome":"travel","without":["road"]}]`
+  })
+}
+
 test "evidence is judged by the chain's current targets" {
   with_server(() => {
     project = add_road("ann")
