@@ -60,6 +60,12 @@ pub spec fn is_ruled_out(facts: Facts, key: Str, day: Int) -> Bool {
   }) or (facts.is_missed(key) and every seen in facts.readings(key) { not seen.is_met })
 }
 
+// The result hadn't been met by `day`, and was seen short too late to have caused a success then.
+spec fn came_too_late(facts: Facts, link: Link, key: Str, day: Int) -> Bool {
+  (any seen in facts.readings(key) { not seen.is_met and seen.day + link.delay_days >= day })
+    and every seen in facts.readings(key) { not seen.is_met or seen.day > day }
+}
+
 pub fn verdict(facts: Facts, link: Link) -> Verdict {
   // These say when each verdict is given. Any other link is unknown.
   claim (result is :failed) == is_blamed(facts, link)
@@ -117,6 +123,11 @@ pub fn verdict(facts: Facts, link: Link) -> Verdict {
     any seen in facts.readings(link.leads_to) {
       is_met_since(facts.readings(link.leads_to), seen.day) and was_under_way(facts, link, seen.day)
     }
+  }
+
+  claim if result is :bypassed {
+    facts.standing(link.leads_to) is :met(since)
+      and any key in link.requires { came_too_late(facts, link, key, since) }
   }
 
   claim if facts.readings(link.leads_to).is_empty() { result is :unknown | :waiting | :blocked }
@@ -178,10 +189,7 @@ pub fn is_unexplained(facts: Facts, links: [Link], outcome: Str) -> Bool {
   claim if result and facts.standing(outcome) is :met(since) {
     every link in links {
       if link.leads_to == outcome {
-        any key in link.requires {
-          any seen in facts.readings(key) { not seen.is_met }
-            and every seen in facts.readings(key) { not seen.is_met or seen.day > since }
-        }
+        any key in link.requires { came_too_late(facts, link, key, since) }
       }
     }
   }
