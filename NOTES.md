@@ -1,10 +1,6 @@
 # Notes
 
 ## Open questions about the spec
-- **Does evidence go out of date?** Here it doesn't: the latest stands until something newer replaces
-  it. So a road that was
-  1 km short when it was due, and was never measured again, makes next year's faster travel an
-  unexplained success. The alternative is to call both unknown without newer evidence.
 - **Can something that went wrong afterward take the blame off a link?** Here it can. If a link
   failed in 2025, and in 2026 its assumption breaks or its work lapses, that's reported as the cause
   and the failure leaves the tally. The alternative is to judge the link as things stood on the day
@@ -39,8 +35,10 @@
   does a link's when one of its assumptions is seen to hold again after it broke.
 - Work that was delivered and later found short is reported as lapsed, and not as undelivered. Work
   that never reached its target is undelivered, even if most of it was done.
-- A required result counts as absent from a success if it has been missed and never met, or if it
-  was seen short on or after the day of that success, without having been met before.
+- A required result counts as absent from a success if it was seen short on or after the success's
+  `achieved_since`, without having been met before. One that was missed and never met also counts,
+  for a link, if it was last seen short no more than that link's delay before then.
+- Evidence doesn't otherwise expire. The latest stands until something newer replaces it.
 - A link whose outcome was last measured before its required results were all achieved is unknown,
   even if only by a day. It has worked once the outcome is measured as met again.
 - A project with several links of one kind counts as failed if any failed, or else as worked if any

@@ -158,8 +158,8 @@ These hold for any chain and any evidence, once those are loaded, in every call 
   is always reported as undelivered. A link in `failed_links` was judged `failed`, lies behind that
   outcome, and requires none of the undelivered or lapsed work.
 - **Successes (4).** An achieved outcome is listed as unexplained exactly when each link to it
-  requires a result that was absent. Such a result was seen short, and had never been seen met by
-  the day of that success. If it was missed, it may have been seen short only long before then.
+  requires a result that was absent. Such a result had never been seen met by the day of that
+  success, and was seen short no more than that link's delay before it, or later.
 - **The tally (5).** Each kind that a counted project uses is listed once, most failures first. Each
   project that uses it counts once: as `failed` if any of its links of that kind failed, or else as
   `worked` if any worked, or else as `undecided`. The three add up to `projects`.

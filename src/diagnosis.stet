@@ -87,9 +87,10 @@ fn success(chain: Chain, facts: Facts, outcome: Str) -> Success {
   claim result.outcome == outcome
 
   since = facts.met_since(outcome) else panic("an unexplained success is achieved")
-  required = chain.links.filter(link => link.leads_to == outcome).flat_map(link => link.requires)
-  without = Set.of(required).keys().filter(key => verdicts.was_absent(facts, key, since))
-  Success { outcome, without }
+  absent = chain.links
+    .filter(link => link.leads_to == outcome)
+    .flat_map(link => link.requires.filter(key => verdicts.was_absent(facts, link, key, since)))
+  Success { outcome, without: Set.of(absent).keys() }
 }
 
 fn result_state(facts: Facts, key: Str, title: Str) -> ResultState {

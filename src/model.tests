@@ -194,7 +194,7 @@ pub fn Model.verdict(self, link: Link) -> Text {
   required = link.requires.map(key => @status(key))
   assumed = link.assumes.map(key => @assumption_for(link, key))
   if @diary(link.leads_to).good_since is some(since) {
-    if link.requires.any(key => @was_absent(key, since)) { return "bypassed" }
+    if link.requires.any(key => @was_absent(link, key, since)) { return "bypassed" }
     return if @was_seen_working(link) { "worked" } else { "unknown" }
   }
 
@@ -235,7 +235,7 @@ pub fn Model.absent_from(self, outcome: Str) -> Set<Text> {
   since = @diary(outcome).good_since else return absent
   for link in @links_to(outcome) {
     for key in link.requires {
-      if @was_absent(key, since) { absent.add(key) }
+      if @was_absent(link, key, since) { absent.add(key) }
     }
   }
 
@@ -251,11 +251,12 @@ pub fn Model.tallied_as(self, kind: Str) -> Text? {
 
 pub fn Model.is_unexplained(self, outcome: Str) -> Bool {
   since = @diary(outcome).good_since else return false
-  @links_to(outcome).all(link => link.requires.any(key => @was_absent(key, since)))
+  @links_to(outcome).all(link => link.requires.any(key => @was_absent(link, key, since)))
 }
 
-fn Model.was_absent(self, key: Str, since: Int) -> Bool {
-  (@is_missed(key) and not @diary(key).was_good) or @entries.any(entry => {
+fn Model.was_absent(self, link: Link, key: Str, since: Int) -> Bool {
+  was_just_short = @diary(key).bad_on is some(day) and since - day <= link.delay_days
+  (@is_missed(key) and not @diary(key).was_good and was_just_short) or @entries.any(entry => {
     entry.key == key
       and since <= entry.day <= @today
       and not Model { ..copy self, today: entry.day }.diary(key).was_good

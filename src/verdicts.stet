@@ -53,11 +53,16 @@ pub spec fn is_waiting(facts: Facts, link: Link) -> Bool {
 }
 
 // The result can't account for a success that was first seen on `day`. Either it was still absent
-// then, or it was missed and has never been met.
-pub spec fn is_ruled_out(facts: Facts, key: Str, day: Int) -> Bool {
+// then, or it was missed, has never been met, and was last seen short within the link's delay of
+// it.
+pub spec fn is_ruled_out(facts: Facts, link: Link, key: Str, day: Int) -> Bool {
   (any seen in facts.readings(key) {
     seen.day >= day and is_absent_on(facts.readings(key), seen.day)
-  }) or (facts.is_missed(key) and every seen in facts.readings(key) { not seen.is_met })
+  })
+    or (facts.is_missed(key)
+      and (every seen in facts.readings(key) { not seen.is_met })
+      and facts.standing(key) is :short(on)
+      and day - on <= link.delay_days)
 }
 
 // The result hadn't been met by `day`, and was seen short too late to have caused a success then.
@@ -74,11 +79,11 @@ pub fn verdict(facts: Facts, link: Link) -> Verdict {
       and any key in link.assumes { facts.assumed(link, key) is :short(_) })
   claim (result is :bypassed)
     == (facts.standing(link.leads_to) is :met(since)
-      and any key in link.requires { is_ruled_out(facts, key, since) })
+      and any key in link.requires { is_ruled_out(facts, link, key, since) })
   claim (result is :worked)
     == (facts.standing(link.leads_to) is :met(since) and every key in link.requires {
       facts.standing(key) is :met(start)
-        and not is_ruled_out(facts, key, since)
+        and not is_ruled_out(facts, link, key, since)
         and any seen in facts.readings(link.leads_to) { seen.is_met and seen.day >= start }
     })
 
@@ -137,7 +142,7 @@ pub fn verdict(facts: Facts, link: Link) -> Verdict {
 
   standing = facts.standing(link.leads_to)
   if standing is :met(since) {
-    if link.requires.any(key => was_absent(facts, key, since)) { return :bypassed }
+    if link.requires.any(key => was_absent(facts, link, key, since)) { return :bypassed }
     return if was_met_after_causes(facts, link) { :worked } else { :unknown }
   }
 
@@ -161,24 +166,23 @@ fn verdict_before_start(facts: Facts, link: Link) -> Verdict {
   if link.requires.any(key => facts.status(key) is :not_due) { :waiting } else { :unknown }
 }
 
-// Whether the evidence shows that this result can't account for a success first seen on `day`.
-pub fn was_absent(facts: Facts, key: Str, day: DayNumber) -> Bool {
-  claim result == is_ruled_out(facts, key, day)
-  claim if result {
-    any seen in facts.readings(key) { not seen.is_met }
-      and every seen in facts.readings(key) { not seen.is_met or seen.day > day }
-  }
+// Whether the evidence shows that this result can't account, through the link, for a success first
+// seen on `day`.
+pub fn was_absent(facts: Facts, link: Link, key: Str, day: DayNumber) -> Bool {
+  claim result == is_ruled_out(facts, link, key, day)
+  claim if result { came_too_late(facts, link, key, day) }
 
   past = facts.history(key)
-  if past.absent_until is some(until) and until >= day { return true }
-  not past.was_ever_met and facts.status(key) is :missed
+  until = past.absent_until else return false
+  if until >= day { return true }
+  until + link.delay_days >= day and not past.was_ever_met and facts.status(key) is :missed
 }
 
 // The outcome is achieved, and each link to it requires a result that can't account for that.
 pub spec fn has_no_explanation(facts: Facts, links: [Link], outcome: Str) -> Bool {
   facts.standing(outcome) is :met(since) and every link in links {
     if link.leads_to == outcome {
-      any key in link.requires { is_ruled_out(facts, key, since) }
+      any key in link.requires { is_ruled_out(facts, link, key, since) }
     }
   }
 }

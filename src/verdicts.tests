@@ -58,7 +58,8 @@ test "a link needs every one of its required results" {
 
 test "a success bypasses a link only if a required result is known to have been absent" {
   many = traders("2025-06-01", true)
-  expect trade_verdict([many, travel("2025-03-01", false)]) == :bypassed
+  expect trade_verdict([many, travel("2025-03-03", false)]) == :bypassed
+  expect trade_verdict([many, travel("2025-03-02", false)]) == :unknown  // That's 91 days before.
   expect trade_verdict([many, travel("2025-06-01", false), travel("2026-01-01", true)]) == :bypassed
   expect trade_verdict([many, travel("2025-03-01", false), travel("2026-01-01", true)]) == :unknown
   expect trade_verdict([many]) == :unknown
@@ -84,7 +85,7 @@ test "a link has only worked if its outcome was seen met once all that it requir
 
 test "a success isn't unexplained while another route might account for it" {
   var links = road().links
-  evidence: List<Seen> = [traders("2025-06-01", true), travel("2025-03-01", false)]
+  evidence: List<Seen> = [traders("2025-06-01", true), travel("2025-03-03", false)]
   expect is_unexplained(facts_of(road(), evidence), links, "traders")
 
   links.push(Link {
@@ -96,7 +97,9 @@ test "a success isn't unexplained while another route might account for it" {
   })
 
   expect not is_unexplained(facts_of(road(), evidence), links, "traders")
-  unbuilt = facts_of(road(), evidence + [:measured("road", "2025-01-01", 0)])
+  once_unbuilt = facts_of(road(), evidence + [:measured("road", "2025-05-31", 0)])
+  expect not is_unexplained(once_unbuilt, links, "traders")
+  unbuilt = facts_of(road(), evidence + [:measured("road", "2025-06-01", 0)])
   expect is_unexplained(unbuilt, links, "traders")
 }
 
