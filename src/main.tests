@@ -519,6 +519,77 @@ test "a check from before a link's required results were achieved doesn't decide
   })
 }
 
+// A link's verdict and the end of its wait, such as "failed 2025-05-30".
+fn Road.judged(self, link: Int) -> Text {
+  found = @diagnosis()
+  "{found.text_at("links.{link}.verdict")} {found.text_at("links.{link}.wait_ends_on")}"
+}
+
+test "a link that failed stays so when its assumption breaks, until its outcome is measured again" {
+  with_server(() => {
+    project = add_road_without_traders("ann")
+    _ = project.check("peace", "2025-09-01", true)
+    _ = project.check("peace", "2026-06-01", false)
+    expect project.judged(1) == "failed 2025-05-30"
+    expect project.walked() == ["traders: failed trade"]
+    expect project.diagnosis().text_at("assumptions.0.status") == "broken"
+    tally = project.manager.client.get("/link-failures")
+    expect tally.text_at("kinds.0.kind") == "access-to-trade"
+      and tally.int_at("kinds.0.failed") == 1
+
+    _ = project.measure("traders", "2026-07-01", 3)
+    expect project.judged(1) == "assumption_broken 2025-05-30"
+  })
+}
+
+test "a link is decided on the first day that its assumption is checked" {
+  with_server(() => {
+    project = add_road_without_traders("ann")
+    _ = project.check("peace", "2025-09-03", true)
+    _ = project.check("peace", "2026-06-01", false)
+    expect project.diagnosis("?as_of=2025-09-02").text_at("links.1.verdict") == "unknown"
+    expect project.judged(1) == "failed 2025-05-30"
+  })
+}
+
+test "a broken assumption is still the cause after it recovers" {
+  with_server(() => {
+    project = add_road_without_traders("ann")
+    _ = project.check("peace", "2025-09-01", false)
+    _ = project.check("peace", "2026-06-01", true)
+    expect project.judged(1) == "assumption_broken 2025-05-30"
+    expect project.walked() == ["traders: broken peace"]
+    expect project.diagnosis().text_at("assumptions.0.status") == "holds"
+  })
+}
+
+test "a link that failed stays so when its road washes out, unless the delivery is withdrawn" {
+  with_server(() => {
+    project = add_road("ann")
+    id = project.measure("road", "2025-01-01", 41).int_at("id")
+    _ = project.measure("travel", "2025-03-01", 100)
+    _ = project.measure("road", "2026-06-01", 30)
+    expect project.judged(0) == "failed 2025-01-31"
+    expect project.diagnosis().text_at("results.0.status") == "missed"
+    expect project.walked() == ["travel: failed faster"]
+
+    _ = project.withdraw(id)
+    expect project.diagnosis().text_at("links.0.verdict") == "blocked"
+    expect project.walked() == ["travel: undelivered road"]
+  })
+}
+
+test "a link that worked stays so when its road washes out" {
+  with_server(() => {
+    project = add_road("ann")
+    _ = project.measure("road", "2025-01-01", 41)
+    _ = project.measure("travel", "2025-03-01", 40)
+    _ = project.measure("road", "2026-06-01", 30)
+    expect project.diagnosis().text_at("links.0.verdict") == "worked"
+    expect project.judged(0) == "worked 2025-01-31"
+  })
+}
+
 test "a manager's tally covers the projects that they manage, and no others" {
   with_server(() => {
     (own, shared_one, observed) = (add_road("ann"), add_road("bo"), add_road("cy"))
