@@ -155,6 +155,22 @@ pub fn verdict(facts: Facts, link: Link) -> Verdict {
   if assumed.all(each => each is :met(_)) { :failed } else { :unknown }
 }
 
+// A link that failed, worked or had a broken assumption keeps that verdict, whatever is observed on
+// later days, until its outcome is measured again. It keeps its wait and its assumptions' states.
+pub proof fn verdict_stands(earlier: Facts, later: Facts, link: Link) {
+  require earlier.as_of <= later.as_of
+  require every key: Text {
+    earlier.readings(key) == later.readings(key).filter(seen => seen.day <= earlier.as_of)
+  }
+
+  require every seen in later.readings(link.leads_to) { seen.day <= earlier.as_of }
+  claim if verdict(earlier, link) is :failed | :worked | :assumption_broken {
+    verdict(later, link) == verdict(earlier, link)
+      and later.wait_ends(link) == earlier.wait_ends(link)
+      and every key in link.assumes { later.assumed(link, key) == earlier.assumed(link, key) }
+  }
+}
+
 // A measurement from before a required result was achieved says nothing of what that did.
 fn was_met_after_causes(facts: Facts, link: Link) -> Bool {
   last_met = facts.history(link.leads_to).last_met else return false

@@ -125,3 +125,24 @@ test "a plain model gives each result and each link the same days and the same j
 
   expect statuses_seen.size == 4 and verdicts_seen.size == Verdict.all.size
 }
+
+test "from one day to the next, only a measurement of its outcome unsettles a link" {
+  set_time_limit(120s)
+  var verdicts_kept = Set<Text>()
+  for seed in 0..500 {
+    plain = model.random_model(u64(seed))
+    reports = List.filled_by(12, day => Facts(plain.chain, plain.observations(), day))
+    for day in 1..reports.size {
+      (earlier, later) = (reports[day - 1], reports[day])
+      for link in plain.chain.links {
+        found = verdict(earlier, link)
+        if found is not :failed | :worked | :assumption_broken { continue }
+        if plain.entries.any(entry => entry.key == link.leads_to and entry.day == day) { continue }
+        expect verdict(later, link) == found and later.wait_ends(link) == earlier.wait_ends(link)
+        verdicts_kept.add(found.name)
+      }
+    }
+  }
+
+  expect verdicts_kept.size == 3
+}
