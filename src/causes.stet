@@ -127,7 +127,7 @@ fn broken_assumptions(facts: Facts, link: Link) -> List<Text> {
   }
 
   start = facts.started_on(link) else return []
-  link.assumes.filter(key => facts.history(key).standing_from(start) is :short(_))
+  link.assumes.filter(key => facts.history(key).standing_from(start, facts.as_of) is :short(_))
 }
 
 // What's still needed to judge a link whose required results are all achieved. If they aren't, the
@@ -145,7 +145,9 @@ fn evidence_to_judge(facts: Facts, link: Link) -> List<Text> {
   }
 
   for key in link.assumes {
-    if facts.history(key).standing_from(start) is :unmeasured | :disputed(_) { keys.push(key) }
+    if facts.history(key).standing_from(start, facts.as_of) is :unmeasured | :disputed(_) {
+      keys.push(key)
+    }
   }
 
   keys

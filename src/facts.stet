@@ -160,7 +160,11 @@ pub fn Facts.started_on(self, link: Link) -> DayNumber? {
 
 // How an assumption stands for a link. A check from before the link started doesn't count.
 pub spec fn Facts.assumed(self, link: Link, key: Str) -> Standing {
-  if @started_on(link) is some(start) { @history(key).standing_from(start) } else { :unmeasured }
+  if @started_on(link) is some(start) {
+    @history(key).standing_from(start, @as_of)
+  } else {
+    :unmeasured
+  }
 }
 
 // Returns the day on which the link's waiting period ends, or none unless everything that it
@@ -176,9 +180,7 @@ pub fn Facts.wait_ends(self, link: Link) -> Int? {
 
   claim if result is some(end) {
     every key in link.assumes {
-      if @history(key).was_ever_short and @standing(key) is :met(since) {
-        since + link.delay_days <= end
-      }
+      if @history(key).recovered_on(@as_of) is some(since) { since + link.delay_days <= end }
     }
   }
 
@@ -186,7 +188,7 @@ pub fn Facts.wait_ends(self, link: Link) -> Int? {
   claim if result is some(end) {
     (any key in link.requires { @is_met_from(key, end - link.delay_days) })
       or any key in link.assumes {
-        @history(key).was_ever_short and @is_met_from(key, end - link.delay_days)
+        @history(key).recovered_on(@as_of) is some(since) and since + link.delay_days == end
       }
   }
 
@@ -200,8 +202,8 @@ pub fn Facts.wait_ends(self, link: Link) -> Int? {
   }
 
   start = try @started_on(link)
-  recovered = link.assumes.filter(key => @history(key).was_ever_short)
-  link.delay_days + max(start, recovered.filter_map(key => @met_since(key)).max() else start)
+  recoveries = link.assumes.filter_map(key => @history(key).recovered_on(@as_of))
+  link.delay_days + max(start, recoveries.max() else start)
 }
 
 spec fn Facts.is_met_from(self, key: Str, day: Int) -> Bool {

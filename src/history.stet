@@ -1,5 +1,6 @@
 // What the evidence about one result or one assumption adds up to.
 import time { DayNumber }
+import ./days { Days }
 
 // One measurement set against its target, or one check of an assumption.
 pub data Reading { day: DayNumber, is_met: Bool }
@@ -13,21 +14,17 @@ pub type Standing =
 
 pub type History {
   pub readonly readings: List<Reading>,
+  pub readonly met: Days,
+  pub readonly short: Days,
   pub readonly standing: Standing,
   pub readonly was_ever_met: Bool,
-  pub readonly was_ever_short: Bool,
-  pub readonly last_met: DayNumber?,
 
   // The last day that it was seen short before it had ever been met.
   pub readonly absent_until: DayNumber?,
 }
+  claim are_days_of(@met, @readings, true) and are_days_of(@short, @readings, false)
   claim describes(@standing, @readings)
   claim @was_ever_met == any reading in @readings { reading.is_met }
-  claim @was_ever_short == any reading in @readings { not reading.is_met }
-  claim if @last_met is some(day) { is_seen(@readings, day, true) }
-  claim every reading in @readings {
-    if reading.is_met { @last_met is some(day) and reading.day <= day }
-  }
   claim if @absent_until is some(day) { is_absent_on(@readings, day) }
   claim every reading in @readings {
     if is_absent_on(@readings, reading.day) { @absent_until is some(day) and reading.day <= day }
@@ -35,6 +32,11 @@ pub type History {
 
 pub spec fn is_seen(readings: [Reading], day: Int, is_met: Bool) -> Bool {
   any reading in readings { reading.day == day and reading.is_met == is_met }
+}
+
+spec fn are_days_of(days: Days, readings: [Reading], is_met: Bool) -> Bool {
+  (every day in days.all { is_seen(readings, day, is_met) })
+    and every reading in readings { reading.is_met != is_met or days.all.has(reading.day) }
 }
 
 // It was seen to be met on `day`, and hasn't been seen short then or since.
@@ -71,55 +73,78 @@ pub spec fn describes(standing: Standing, readings: [Reading]) -> Bool {
 pub fn History.new(take readings: List<Reading>) -> History {
   claim result.readings == old readings
 
-  first_met = first_day(readings, true, after: none)
+  (met, short) = (days_of(readings, true), days_of(readings, false))
+  first_met = met.all.first()
   History {
-    standing: standing_of(readings),
+    standing: standing_of(met, short, Int.max_value()),
     was_ever_met: first_met is not none,
-    was_ever_short: readings.any(reading => not reading.is_met),
-    last_met: last_day(readings, true, before: none),
-    absent_until: last_day(readings, false, before: first_met),
+    absent_until: if first_met is some(day) { short.last_by(day - 1) } else { short.all.last() },
     readings,
+    met,
+    short,
   }
 }
 
-// How it stands if readings from before `start` don't count.
-pub fn History.standing_from(self, start: Int) -> Standing {
+fn days_of(readings: [Reading], is_met: Bool) -> Days {
+  claim are_days_of(result, readings, is_met)
+
+  Days(readings.filter(reading => reading.is_met == is_met).map(reading => reading.day))
+}
+
+fn standing_of(met: Days, short: Days, day: Int) -> Standing {
+  last_short = short.last_by(day)
+  first_met = if last_short is some(on) { met.first_from(on + 1) } else { met.all.first() }
+  if first_met is some(since) and since <= day { return :met(since) }
+  on = last_short else return :unmeasured
+  if met.last_by(day) == some(on) { :disputed(on) } else { :short(on) }
+}
+
+pub spec fn History.seen_by(self, day: Int) -> [Reading] {
+  @readings.filter(reading => reading.day <= day)
+}
+
+// How it stood by the readings up to `day`.
+pub fn History.standing_on(self, day: Int) -> Standing {
+  claim never panics
+  claim describes(result, @seen_by(day))
+
+  standing_of(@met, @short, day)
+}
+
+// How it stood on `day`, if it's unmeasured until there's a reading from `start` or later.
+pub fn History.standing_from(self, start: Int, day: Int) -> Standing {
   claim never panics
   claim result
-    == if any reading in @readings { reading.day >= start } { @standing } else { :unmeasured }
+    == if any reading in @readings { start <= reading.day <= day } {
+      @standing_on(day)
+    } else {
+      :unmeasured
+    }
 
-  is_recent = match @standing {
-    :met(_) => @last_met is some(day) and day >= start
-    :short(on) | :disputed(on) => on >= start
-    :unmeasured => false
+  if @last_seen(day) is some(last) and last >= start { @standing_on(day) } else { :unmeasured }
+}
+
+// The last day up to `day` that has a reading.
+pub fn History.last_seen(self, day: Int) -> DayNumber? {
+  claim never panics
+  claim if result is some(last) {
+    last <= day and any reading in @readings { reading.day == last }
   }
 
-  if is_recent { @standing } else { :unmeasured }
-}
-
-fn standing_of(readings: [Reading]) -> Standing {
-  claim describes(result, readings)
-
-  last_short = last_day(readings, false, before: none)
-  if first_day(readings, true, after: last_short) is some(since) { return :met(since) }
-  on = last_short else return :unmeasured
-  if readings.any(reading => reading.is_met and reading.day == on) {
-    :disputed(on)
-  } else {
-    :short(on)
+  claim every reading in @readings {
+    if reading.day <= day { result is some(last) and reading.day <= last }
   }
+
+  met = @met.last_by(day) else return @short.last_by(day)
+  max(met, @short.last_by(day) else met)
 }
 
-fn first_day(readings: [Reading], is_met: Bool, after: DayNumber?) -> DayNumber? {
-  readings
-    .filter(reading => reading.is_met == is_met and not (after is some(day) and reading.day <= day))
-    .min_by(reading => reading.day)?.day
-}
+// If it was met on `day` after having been seen short, returns the day that it had been met since.
+pub fn History.recovered_on(self, day: Int) -> DayNumber? {
+  claim never panics
+  claim (result is not none)
+    == (@standing_on(day) is :met(_) and any reading in @seen_by(day) { not reading.is_met })
+  claim if result is some(since) { @standing_on(day) == :met(since) }
 
-fn last_day(readings: [Reading], is_met: Bool, before: DayNumber?) -> DayNumber? {
-  readings
-    .filter(
-      reading => reading.is_met == is_met and not (before is some(day) and reading.day >= day)
-    )
-    .max_by(reading => reading.day)?.day
+  if @standing_on(day) is :met(since) and @short.last_by(day) is not none { since } else { none }
 }

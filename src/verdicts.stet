@@ -150,7 +150,7 @@ pub fn verdict(facts: Facts, link: Link) -> Verdict {
   if facts.as_of < wait_ends { return :waiting }
   if not (standing is :short(on) and on >= wait_ends) { return :unknown }
   start = facts.started_on(link) else panic("a link that has a wait has started")
-  assumed = link.assumes.map(key => facts.history(key).standing_from(start))
+  assumed = link.assumes.map(key => facts.history(key).standing_from(start, facts.as_of))
   if assumed.any(each => each is :short(_)) { return :assumption_broken }
   if assumed.all(each => each is :met(_)) { :failed } else { :unknown }
 }
@@ -173,7 +173,7 @@ pub proof fn verdict_stands(earlier: Facts, later: Facts, link: Link) {
 
 // A measurement from before a required result was achieved says nothing of what that did.
 fn was_met_after_causes(facts: Facts, link: Link) -> Bool {
-  last_met = facts.history(link.leads_to).last_met else return false
+  last_met = facts.history(link.leads_to).met.all.last() else return false
   link.requires.all(key => facts.standing(key) is :met(since) and since <= last_met)
 }
 

@@ -1,0 +1,34 @@
+// A set of days, in which the nearest to a given day is quick to find.
+import time { DayNumber }
+
+pub type Days { pub readonly all: List<DayNumber> }
+  claim @all.is_sorted()
+
+pub fn Days.new(take days: List<DayNumber>) -> Days {
+  claim every day in old days { result.all.has(day) }
+  claim every day in result.all { (old days).has(day) }
+
+  days.sort()
+  days.dedup()
+  Days { all: days }
+}
+
+pub fn Days.first_from(self, start: Int) -> DayNumber? {
+  claim never panics
+  claim if result is some(first) { @all.has(first) and first >= start }
+  claim every day in @all {
+    if day >= start { result is some(first) and first <= day }
+  }
+
+  @all.get(@all.partition_point(day => day < start))
+}
+
+pub fn Days.last_by(self, end: Int) -> DayNumber? {
+  claim never panics
+  claim if result is some(last) { @all.has(last) and last <= end }
+  claim every day in @all {
+    if day <= end { result is some(last) and last >= day }
+  }
+
+  @all.get(@all.partition_point(day => day <= end) - 1)
+}
