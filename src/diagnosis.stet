@@ -86,7 +86,7 @@ fn unexplained_successes(chain: Chain, facts: Facts) -> List<Success> {
 fn success(chain: Chain, facts: Facts, outcome: Str) -> Success {
   claim result.outcome == outcome
 
-  since = facts.met_since(outcome) else panic("an unexplained success is achieved")
+  since = facts.standing(outcome).met_since() else panic("an unexplained success is achieved")
   absent = chain.links
     .filter(link => link.leads_to == outcome)
     .flat_map(link => link.requires.filter(key => verdicts.was_absent(facts, link, key, since)))

@@ -2,6 +2,7 @@
 import time { DayNumber }
 import ./chain { Amount, Chain, Link, Target }
 import ./history { History, Reading, Standing, is_met_since, is_seen, is_short_since }
+import ./waits { Histories }
 
 pub data Measurement { day: DayNumber, value: Amount }
 
@@ -22,13 +23,15 @@ spec fn Observations.checked(self, key: Str) -> [Reading] {
 // `not_due` is short of its target, with time left.
 pub type Status = achieved | missed | not_due | unknown
 
-pub type Facts { pub readonly as_of: DayNumber, histories: Map<Text, History>, due: Map<Text, Int> }
+pub type Facts {
+  pub readonly as_of: DayNumber,
+  pub readonly histories: Histories,
+  due: Map<Text, Int>,
+}
   // Nothing that was observed after `as_of` can bear on a report.
-  claim every _, past in @histories {
+  claim every _, past in @histories.by_key {
     every seen in past.readings { seen.day <= @as_of }
   }
-
-const no_history = History([])
 
 // A result's readings are its measurements up to `as_of`, each set against its target.
 spec fn Observations.readings(self, key: Str, target: Target, as_of: Int) -> [Reading] {
@@ -62,7 +65,8 @@ pub fn Facts.new(chain: Chain, observed: Observations, as_of: DayNumber) -> Fact
   }
 
   planned = chain.schedule() catch _ { panic("a chain is checked before it's saved") }
-  var facts = Facts { as_of, histories: observed.histories(chain, as_of), due: Map() }
+  histories = Histories { by_key: observed.histories(chain, as_of) }
+  var facts = Facts { as_of, histories, due: Map() }
   facts.due = facts.due_days(chain.links, planned)
   facts
 }
@@ -137,7 +141,7 @@ fn Observations.assumption_history(self, key: Str, as_of: DayNumber) -> History 
   History((@checks.get(key) else []).filter(check => check.day <= as_of))
 }
 
-pub fn Facts.history(self, key: Str) -> read History { @histories.get(key) else no_history }
+pub fn Facts.history(self, key: Str) -> read History { @histories.of(key) }
 pub fn Facts.standing(self, key: Str) -> Standing { @history(key).standing }
 pub spec fn Facts.readings(self, key: Str) -> [Reading] { @history(key).readings }
 
@@ -145,73 +149,11 @@ pub fn Facts.due_day(self, result_key: Str) -> Int {
   @due.get(result_key) else panic("every result is scheduled")
 }
 
-// Returns the day by which the link's required results were all achieved, or none unless they are.
-pub fn Facts.started_on(self, link: Link) -> DayNumber? {
-  claim never panics
-  claim (result is not none) == every key in link.requires { @standing(key) is :met(_) }
-  claim if result is some(start) {
-    (every key in link.requires { @standing(key) is :met(since) and since <= start })
-      and any key in link.requires { @is_met_from(key, start) }
-  }
+pub fn Facts.started_on(self, link: Link) -> DayNumber? { @histories.started_on(link, @as_of) }
+pub fn Facts.wait_ends(self, link: Link) -> Int? { @histories.wait_ends(link, @as_of) }
 
-  if not link.requires.all(key => @standing(key) is :met(_)) { return none }
-  link.requires.filter_map(key => @met_since(key)).max()
-}
-
-// How an assumption stands for a link. A check from before the link started doesn't count.
 pub spec fn Facts.assumed(self, link: Link, key: Str) -> Standing {
-  if @started_on(link) is some(start) {
-    @history(key).standing_from(start, @as_of)
-  } else {
-    :unmeasured
-  }
-}
-
-// Returns the day on which the link's waiting period ends, or none unless everything that it
-// requires is achieved. An assumption that broke and then recovered starts the wait again.
-pub fn Facts.wait_ends(self, link: Link) -> Int? {
-  claim never panics
-  claim (result is not none) == every key in link.requires { @standing(key) is :met(_) }
-  claim if result is some(end) {
-    every key in link.requires {
-      @standing(key) is :met(since) and since + link.delay_days <= end
-    }
-  }
-
-  claim if result is some(end) {
-    every key in link.assumes {
-      if @history(key).recovered_on(@as_of) is some(since) { since + link.delay_days <= end }
-    }
-  }
-
-  // It ends no later than those two bounds demand.
-  claim if result is some(end) {
-    (any key in link.requires { @is_met_from(key, end - link.delay_days) })
-      or any key in link.assumes {
-        @history(key).recovered_on(@as_of) is some(since) and since + link.delay_days == end
-      }
-  }
-
-  // If an assumption holds now, no day on which it was seen broken counts toward the wait.
-  claim if result is some(end) {
-    every key in link.assumes {
-      every seen in @readings(key) {
-        if @standing(key) is :met(_) and not seen.is_met { seen.day + link.delay_days < end }
-      }
-    }
-  }
-
-  start = try @started_on(link)
-  recoveries = link.assumes.filter_map(key => @history(key).recovered_on(@as_of))
-  link.delay_days + max(start, recoveries.max() else start)
-}
-
-spec fn Facts.is_met_from(self, key: Str, day: Int) -> Bool {
-  @standing(key) is :met(since) and since == day
-}
-
-pub fn Facts.met_since(self, key: Str) -> DayNumber? {
-  if @standing(key) is :met(since) { since } else { none }
+  @histories.assumed(link, key, @as_of)
 }
 
 pub spec fn Facts.is_missed(self, key: Str) -> Bool {

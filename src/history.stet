@@ -12,6 +12,10 @@ pub type Standing =
   | met(since: DayNumber)
   | short(on: DayNumber)
 
+pub fn Standing.met_since(self) -> DayNumber? {
+  if self is :met(since) { since } else { none }
+}
+
 pub type History {
   pub readonly readings: List<Reading>,
   pub readonly met: Days,
