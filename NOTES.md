@@ -1,10 +1,6 @@
 # Notes
 
 ## Open questions about the spec
-- **Can something that went wrong afterward take the blame off a link?** Here it can. If a link
-  failed in 2025, and in 2026 its assumption breaks or its work lapses, that's reported as the cause
-  and the failure leaves the tally. The alternative is to judge the link as things stood on the day
-  that its outcome was measured.
 - **How is a member of staff dismissed?** Here, only by replacing their token. No route lists or
   closes accounts, so any staff account that they added goes unnoticed. So does a token that they
   issued for the admin's account, which works beside `ADMIN_TOKEN`, even after that's changed.
@@ -19,6 +15,8 @@
 5. A project counts once in a kind of link's failure tally, however many outcomes depended on it.
 6. Only a project's members see it, and only its evaluators add or withdraw its evidence.
 7. A change to a chain never loses evidence, or overwrites a revision that its author hadn't seen.
+8. A link that failed, worked or had a broken assumption keeps that verdict, whatever is observed on
+   later days, until its outcome is measured again.
 
 ## Other rules
 - An unchecked assumption leaves a link unknown, and the diagnosis asks for it as evidence. If its
@@ -32,7 +30,10 @@
   delays. Late delivery doesn't put that back. A result that's achieved early brings forward only the
   outcomes whose links require it, and not the ones after those.
 - A result that relapses has to be achieved again, and the waiting periods after it start over. So
-  does a link's when one of its assumptions is seen to hold again after it broke.
+  does a link's when one of its assumptions is seen to hold again after it broke. Neither changes a
+  verdict that stands by rule 8.
+- Rule 8 goes by the day observed. So withdrawing an entry, adding one for an earlier day or revising
+  the chain can still change a verdict.
 - Work that was delivered and later found short is reported as lapsed, and not as undelivered. Work
   that never reached its target is undelivered, even if most of it was done.
 - A required result counts as absent from a success if it was seen short on or after the success's

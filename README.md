@@ -119,8 +119,13 @@ results were all achieved.
 | `bypassed` | Its outcome came about while a required result was absent. If every link to an outcome is bypassed, that's an unexplained success |
 | `unknown` | The evidence doesn't say |
 
-The walk goes back from each disappointment through missed and unknown results, and stops at achieved
-ones. Of all that it reaches, it lists:
+Once the evidence observed up to some day makes a link `failed`, `assumption_broken` or `worked`, that
+verdict stands until its outcome is measured again, in the tally too. It keeps that day's broken
+assumptions, and that day's `wait_ends_on`, which counts toward its outcome's due day. Results and
+assumptions still show how they stand now.
+
+The walk goes back from each disappointment through missed and unknown results. It stops at achieved
+ones, and at links that are `failed` or `assumption_broken`. Of all that it reaches, it lists:
 
 | List | What's in it |
 |-|-|

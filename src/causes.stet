@@ -1,7 +1,8 @@
 // Finds everything in a chain that holds up a result, whichever outcomes depend on that.
 import ./chain { Chain, Link }
+import ./decisions { fell_short }
 import ./facts { Facts }
-import ./verdicts { fell_short, is_blamed, is_waiting, verdict }
+import ./verdicts { is_blamed, is_excused, is_waiting, verdict }
 
 pub type Finding = undelivered | lapsed | failed | broken | waiting | needed
 
@@ -27,7 +28,7 @@ pub spec fn is_about_link(facts: Facts, finding: Finding, key: Str, link: Link) 
     :failed => key == link.key and is_blamed(facts, link)
     :waiting => key == link.key and is_waiting(facts, link)
     :broken =>
-      is_assumed(link, key) and facts.assumed(link, key) is :short(_) and fell_short(facts, link)
+      is_assumed(link, key) and facts.assumed(link, key) is :short(_) and is_excused(facts, link)
     :needed => awaits_evidence(facts, link) and is_unsettled(facts, link, key)
     :undelivered | :lapsed => false
   }
@@ -39,17 +40,16 @@ pub spec fn is_assumed(link: Link, key: Str) -> Bool {
 
 // It's the link's outcome, and wasn't short after the wait, or an assumption with no clear answer.
 pub spec fn is_unsettled(facts: Facts, link: Link, key: Str) -> Bool {
-  (key == link.leads_to and not fell_short(facts, link))
+  (key == link.leads_to and not fell_short(facts.histories, link, facts.day_of(link)))
     or (is_assumed(link, key) and facts.assumed(link, key) is :unmeasured | :disputed(_))
 }
 
 // The link's wait is over and its outcome isn't achieved, but no broken assumption explains that.
 pub spec fn awaits_evidence(facts: Facts, link: Link) -> Bool {
-  facts.wait_ends(link) is some(end)
+  facts.wait(link) is some(end)
     and end <= facts.as_of
     and facts.standing(link.leads_to) is not :met(_)
-    and not (fell_short(facts, link)
-      and any key in link.assumes { facts.assumed(link, key) is :short(_) })
+    and not is_excused(facts, link)
 }
 
 pub spec fn is_cause(chain: Chain, facts: Facts, finding: Finding, key: Str, at: Str) -> Bool {
@@ -126,28 +126,28 @@ fn broken_assumptions(facts: Facts, link: Link) -> List<Text> {
     result.has(key) == (is_assumed(link, key) and facts.assumed(link, key) is :short(_))
   }
 
-  start = facts.started_on(link) else return []
-  link.assumes.filter(key => facts.history(key).standing_from(start, facts.as_of) is :short(_))
+  day = facts.judged_on(link)
+  start = facts.histories.started_on(link, day) else return []
+  link.assumes.filter(key => facts.history(key).standing_from(start, day) is :short(_))
 }
 
 // What's still needed to judge a link whose required results are all achieved. If they aren't, the
 // walk goes on to them instead.
 fn evidence_to_judge(facts: Facts, link: Link) -> List<Text> {
   claim every key: Text {
-    result.has(key) == (facts.wait_ends(link) is not none and is_unsettled(facts, link, key))
+    result.has(key) == (facts.wait(link) is not none and is_unsettled(facts, link, key))
   }
 
-  start = facts.started_on(link) else return []
+  day = facts.judged_on(link)
+  start = facts.histories.started_on(link, day) else return []
   wait_ends = facts.wait_ends(link) else return []
   var keys = List<Text>()
-  if not (facts.standing(link.leads_to) is :short(on) and on >= wait_ends) {
+  if not (facts.histories.standing(link.leads_to, day) is :short(on) and on >= wait_ends) {
     keys.push(link.leads_to)
   }
 
   for key in link.assumes {
-    if facts.history(key).standing_from(start, facts.as_of) is :unmeasured | :disputed(_) {
-      keys.push(key)
-    }
+    if facts.history(key).standing_from(start, day) is :unmeasured | :disputed(_) { keys.push(key) }
   }
 
   keys

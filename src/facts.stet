@@ -1,6 +1,7 @@
 // A chain set against its evidence on one day: what each result's status is.
 import time { DayNumber }
 import ./chain { Amount, Chain, Link, Target }
+import ./decisions { is_judgment_day }
 import ./history { History, Reading, Standing, is_met_since, is_seen, is_short_since }
 import ./waits { Histories }
 
@@ -26,12 +27,12 @@ pub type Status = achieved | missed | not_due | unknown
 pub type Facts {
   pub readonly as_of: DayNumber,
   pub readonly histories: Histories,
+  judged: Map<Link, DayNumber>,
   due: Map<Text, Int>,
 }
   // Nothing that was observed after `as_of` can bear on a report.
-  claim every _, past in @histories.by_key {
-    every seen in past.readings { seen.day <= @as_of }
-  }
+  claim @histories.ends_by(@as_of)
+  claim every link, day in @judged { is_judgment_day(@histories, link, @as_of, day) }
 
 // A result's readings are its measurements up to `as_of`, each set against its target.
 spec fn Observations.readings(self, key: Str, target: Target, as_of: Int) -> [Reading] {
@@ -59,14 +60,13 @@ pub fn Facts.new(chain: Chain, observed: Observations, as_of: DayNumber) -> Fact
   // Work is due on its own date, and an outcome by the end of any wait that leads to it.
   claim every work in chain.work { result.due.get(work.key) == some(work.due_on.day_number()) }
   claim every link in chain.links {
-    if result.wait_ends(link) is some(end) {
-      result.due.get(link.leads_to) is some(due) and due <= end
-    }
+    if result.wait(link) is some(end) { result.due.get(link.leads_to) is some(due) and due <= end }
   }
 
   planned = chain.schedule() catch _ { panic("a chain is checked before it's saved") }
   histories = Histories { by_key: observed.histories(chain, as_of) }
-  var facts = Facts { as_of, histories, due: Map() }
+  judged = Map.of(chain.links, link => (copy link, decisions.judgment_day(histories, link, as_of)))
+  var facts = Facts { as_of, histories, judged, due: Map() }
   facts.due = facts.due_days(chain.links, planned)
   facts
 }
@@ -79,7 +79,7 @@ fn Facts.due_days(self, links: [Link], planned: Map<Text, DayNumber>) -> Map<Tex
   }
 
   claim every link in links {
-    if @wait_ends(link) is some(end) { result.get(link.leads_to) is some(due) and due <= end }
+    if @wait(link) is some(end) { result.get(link.leads_to) is some(due) and due <= end }
   }
 
   var due = Map<Text, Int>()
@@ -149,11 +149,22 @@ pub fn Facts.due_day(self, result_key: Str) -> Int {
   @due.get(result_key) else panic("every result is scheduled")
 }
 
-pub fn Facts.started_on(self, link: Link) -> DayNumber? { @histories.started_on(link, @as_of) }
-pub fn Facts.wait_ends(self, link: Link) -> Int? { @histories.wait_ends(link, @as_of) }
+// Returns the day whose evidence one of the chain's links is judged by. It's `as_of`, unless an
+// earlier day settled the link.
+pub fn Facts.judged_on(self, link: Link) -> DayNumber {
+  claim result == @day_of(link) and is_judgment_day(@histories, link, @as_of, result)
+
+  @judged.get(link) else panic("every link of the chain is judged")
+}
+
+pub fn Facts.wait_ends(self, link: Link) -> Int? { @histories.wait_ends(link, @judged_on(link)) }
+
+// These are for claims, which can't rely on a call that may panic.
+pub spec fn Facts.day_of(self, link: Link) -> Int { @judged.get(link) else @as_of }
+pub spec fn Facts.wait(self, link: Link) -> Int? { @histories.wait_ends(link, @day_of(link)) }
 
 pub spec fn Facts.assumed(self, link: Link, key: Str) -> Standing {
-  @histories.assumed(link, key, @as_of)
+  @histories.assumed(link, key, @day_of(link))
 }
 
 pub spec fn Facts.is_missed(self, key: Str) -> Bool {

@@ -129,7 +129,34 @@ fn Model.planned(self, key: Str) -> Int {
   quickest
 }
 
-pub fn Model.wait_ends(self, link: Link) -> Int? {
+// The model as it was on the first day that decided the link, since its outcome was last measured.
+// If no day did, it's today's.
+fn Model.when_judged(self, link: Link) -> Model {
+  var kept: Model? = none
+  for today in 0..=@today {
+    if @entries.any(entry => entry.key == link.leads_to and entry.day == today) { kept = none }
+    then = Model { ..copy self, today }
+    if kept is none and then.decision_today(link) is not none { kept = then }
+  }
+
+  kept else self
+}
+
+fn Model.decision_today(self, link: Link) -> Text? {
+  if @diary(link.leads_to).good_since is some(since) {
+    is_late = link.requires.any(key => @was_still_absent(key, since))
+    return if @was_seen_working(link) and not is_late { "worked" } else { none }
+  }
+
+  if not @has_had_time(link) { return none }
+  assumed = link.assumes.map(key => @assumption_for(link, key))
+  if assumed.all(status => status == "holds") { return "failed" }
+  if assumed.has("broken") { "assumption_broken" } else { none }
+}
+
+pub fn Model.wait_ends(self, link: Link) -> Int? { @when_judged(link).wait_ends_today(link) }
+
+fn Model.wait_ends_today(self, link: Link) -> Int? {
   var start = 0
   for key in link.requires { start = max(start, try @diary(key).good_since) }
   for key in link.assumes {
@@ -142,11 +169,11 @@ pub fn Model.wait_ends(self, link: Link) -> Int? {
 
 pub fn Model.is_missed(self, key: Str) -> Bool {
   day = @diary(key).bad_on else return false
-  day >= @planned(key) or @links_to(key).any(link => @has_had_time(link))
+  day >= @planned(key) or @links_to(key).any(link => @when_judged(link).has_had_time(link))
 }
 
 fn Model.has_had_time(self, link: Link) -> Bool {
-  @wait_ends(link) is some(end) and @diary(link.leads_to).bad_on is some(day) and day >= end
+  @wait_ends_today(link) is some(end) and @diary(link.leads_to).bad_on is some(day) and day >= end
 }
 
 // On some day that the outcome was measured, all that the link requires stood as it does today.
@@ -191,15 +218,16 @@ fn Model.assumption_for(self, link: Link, key: Str) -> Text {
 }
 
 pub fn Model.verdict(self, link: Link) -> Text {
-  required = link.requires.map(key => @status(key))
-  assumed = link.assumes.map(key => @assumption_for(link, key))
+  if @when_judged(link).decision_today(link) is some(decision) { return decision }
   if @diary(link.leads_to).good_since is some(since) {
-    if link.requires.any(key => @was_absent(link, key, since)) { return "bypassed" }
-    return if @was_seen_working(link) { "worked" } else { "unknown" }
+    return if link.requires.any(key => @was_absent(link, key, since)) {
+      "bypassed"
+    } else {
+      "unknown"
+    }
   }
 
-  if @has_had_time(link) and assumed.all(status => status == "holds") { return "failed" }
-  if @has_had_time(link) and assumed.has("broken") { return "assumption_broken" }
+  required = link.requires.map(key => @status(key))
   if required.has("missed") { return "blocked" }
   is_in_wait = @wait_ends(link) is some(end) and @today < end
   if is_in_wait or required.has("not_due") { "waiting" } else { "unknown" }
@@ -215,15 +243,18 @@ pub fn Model.add_reasons(self, key: Str, edit reasons: Set<Text>) {
   }
 
   for link in @links_to(key) {
-    for required in link.requires { @add_reasons(required, edit reasons) }
     found = @verdict(link)
+    if found != "failed" and found != "assumption_broken" {
+      for required in link.requires { @add_reasons(required, edit reasons) }
+    }
+
     if found == "failed" or found == "waiting" { reasons.add("{found} {link.key}") }
 
     lacks_evidence = found == "unknown" and @wait_ends(link) is not none
     if lacks_evidence and not @has_had_time(link) { reasons.add("needed {key}") }
     for assumed in link.assumes {
-      status = @assumption_for(link, assumed)
-      if @has_had_time(link) and status == "broken" { reasons.add("broken {assumed}") }
+      status = @when_judged(link).assumption_for(link, assumed)
+      if found == "assumption_broken" and status == "broken" { reasons.add("broken {assumed}") }
       if lacks_evidence and status == "unknown" { reasons.add("needed {assumed}") }
     }
   }
@@ -256,7 +287,11 @@ pub fn Model.is_unexplained(self, outcome: Str) -> Bool {
 
 fn Model.was_absent(self, link: Link, key: Str, since: Int) -> Bool {
   was_just_short = @diary(key).bad_on is some(day) and since - day <= link.delay_days
-  (@is_missed(key) and not @diary(key).was_good and was_just_short) or @entries.any(entry => {
+  (@is_missed(key) and not @diary(key).was_good and was_just_short) or @was_still_absent(key, since)
+}
+
+fn Model.was_still_absent(self, key: Str, since: Int) -> Bool {
+  @entries.any(entry => {
     entry.key == key
       and since <= entry.day <= @today
       and not Model { ..copy self, today: entry.day }.diary(key).was_good

@@ -1,13 +1,16 @@
 // Finds the results that lie behind an outcome, by following its links back. A trail stops at an
-// achieved result, since nothing before that can be what's missing. It goes on through an unknown
-// one, where an earlier failure is still worth knowing of.
+// achieved result, or a link that's at fault, since nothing before those can be what's missing. It
+// goes on through an unknown result, where an earlier failure is still worth knowing of.
 import graph
 import ./chain { Link }
 import ./facts { Facts }
+import ./verdicts { is_at_fault, verdict }
 
-// The link requires this result, and it isn't achieved.
+// The link requires this result, which isn't achieved, and the link isn't itself at fault.
 pub spec fn is_lacking(facts: Facts, link: Link, key: Str) -> Bool {
-  facts.standing(key) is not :met(_) and any required in link.requires { required == key }
+  not is_at_fault(facts, link)
+    and facts.standing(key) is not :met(_)
+    and any required in link.requires { required == key }
 }
 
 // At most `steps` links lead from `key` to `outcome`, and each lacks the result before it.
@@ -42,6 +45,7 @@ pub fn Trails.new(links: [Link], facts: Facts) -> Trails {
   for at, link in links {
     invariant trails.follows(links[..at], facts)
 
+    if verdict(facts, link) is :failed | :assumption_broken { continue }
     lacking = link.requires.filter(key => facts.standing(key) is not :met(_))
     trails.lacks.get_or_insert(link.leads_to, []).append(lacking)
   }

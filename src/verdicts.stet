@@ -1,8 +1,10 @@
 // What the evidence says about each link, and so which links may be blamed.
 import time { DayNumber }
 import ./chain { Link }
+import ./decisions { decision_on, had_failed, had_worked, was_absent_from, was_excused }
 import ./facts { Facts }
-import ./history { is_absent_on, is_met_since, is_seen, is_short_since }
+import ./history { is_met_since, is_short_since }
+import ./waits { Histories }
 
 pub type Verdict =
   | worked  // Its outcome was seen to be met once all that it requires was achieved.
@@ -13,52 +15,59 @@ pub type Verdict =
   | waiting  // A result that it requires isn't due, or its waiting period hasn't passed.
   | unknown
 
-// The link's outcome was short on `day`, and by then each required result had been in place for the
-// whole of the waiting period.
-spec fn had_its_chance(facts: Facts, link: Link, day: Int) -> Bool {
-  is_short_since(facts.readings(link.leads_to), day) and every key in link.requires {
-    any seen in facts.readings(key) {
-      is_met_since(facts.readings(key), seen.day) and seen.day + link.delay_days <= day
-    }
-  }
-}
-
-// By `day`, each required result was in place.
-spec fn was_under_way(facts: Facts, link: Link, day: Int) -> Bool {
+// By the evidence up to `by`, each required result had been in place since `day` or before.
+spec fn was_under_way(past: Histories, link: Link, day: Int, by: Int) -> Bool {
   every key in link.requires {
-    any seen in facts.readings(key) {
-      is_met_since(facts.readings(key), seen.day) and seen.day <= day
+    any seen in past.of(key).seen_by(by) {
+      is_met_since(past.of(key).seen_by(by), seen.day) and seen.day <= day
     }
   }
 }
 
-// All that the link requires is achieved, and its outcome was short after the wait.
-pub spec fn fell_short(facts: Facts, link: Link) -> Bool {
-  facts.wait_ends(link) is some(end) and facts.standing(link.leads_to) is :short(on) and end <= on
+// By the evidence up to `by`, the link's outcome was still short after each required result had
+// been in place for the whole of the waiting period.
+spec fn had_its_chance(past: Histories, link: Link, by: Int) -> Bool {
+  any seen in past.of(link.leads_to).seen_by(by) {
+    is_short_since(past.of(link.leads_to).seen_by(by), seen.day)
+      and was_under_way(past, link, seen.day - link.delay_days, by)
+  }
+}
+
+// By the evidence up to `by`, `key` was last seen met, or last seen short, with the link under way.
+spec fn was_found(past: Histories, link: Link, key: Str, is_met: Bool, by: Int) -> Bool {
+  readings = past.of(key).seen_by(by)
+  any seen in readings {
+    (if is_met { is_met_since(readings, seen.day) } else { is_short_since(readings, seen.day) })
+      and was_under_way(past, link, seen.day, by)
+  }
 }
 
 pub spec fn is_blamed(facts: Facts, link: Link) -> Bool {
-  facts.wait_ends(link) is some(end)
-    and end <= facts.as_of
-    and facts.standing(link.leads_to) is :short(on)
-    and end <= on
-    and every key in link.assumes { facts.assumed(link, key) is :met(_) }
+  had_failed(facts.histories, link, facts.day_of(link))
+}
+
+pub spec fn is_excused(facts: Facts, link: Link) -> Bool {
+  was_excused(facts.histories, link, facts.day_of(link))
+}
+
+// The link failed or had a broken assumption, so its required results weren't what was missing.
+pub spec fn is_at_fault(facts: Facts, link: Link) -> Bool {
+  is_blamed(facts, link) or is_excused(facts, link)
 }
 
 pub spec fn is_waiting(facts: Facts, link: Link) -> Bool {
   facts.standing(link.leads_to) is not :met(_)
+    and not is_at_fault(facts, link)
     and (every key in link.requires { not facts.is_missed(key) })
     and ((any key in link.requires { facts.has_time_left(key) })
-      or (facts.wait_ends(link) is some(end) and facts.as_of < end))
+      or (facts.wait(link) is some(end) and facts.as_of < end))
 }
 
 // The result can't account for a success that was first seen on `day`. Either it was still absent
 // then, or it was missed, has never been met, and was last seen short within the link's delay of
 // it.
 pub spec fn is_ruled_out(facts: Facts, link: Link, key: Str, day: Int) -> Bool {
-  (any seen in facts.readings(key) {
-    seen.day >= day and is_absent_on(facts.readings(key), seen.day)
-  })
+  was_absent_from(facts.histories, key, day)
     or (facts.is_missed(key)
       and (every seen in facts.readings(key) { not seen.is_met })
       and facts.standing(key) is :short(on)
@@ -74,62 +83,46 @@ spec fn came_too_late(facts: Facts, link: Link, key: Str, day: Int) -> Bool {
 pub fn verdict(facts: Facts, link: Link) -> Verdict {
   // These say when each verdict is given. Any other link is unknown.
   claim (result is :failed) == is_blamed(facts, link)
-  claim (result is :assumption_broken)
-    == (fell_short(facts, link)
-      and any key in link.assumes { facts.assumed(link, key) is :short(_) })
+  claim (result is :assumption_broken) == is_excused(facts, link)
+  claim (result is :worked) == had_worked(facts.histories, link, facts.day_of(link))
   claim (result is :bypassed)
     == (facts.standing(link.leads_to) is :met(since)
       and any key in link.requires { is_ruled_out(facts, link, key, since) })
-  claim (result is :worked)
-    == (facts.standing(link.leads_to) is :met(since) and every key in link.requires {
-      facts.standing(key) is :met(start)
-        and not is_ruled_out(facts, link, key, since)
-        and any seen in facts.readings(link.leads_to) { seen.is_met and seen.day >= start }
-    })
-
   claim (result is :blocked)
     == (facts.standing(link.leads_to) is not :met(_)
+      and not is_at_fault(facts, link)
       and any key in link.requires { facts.is_missed(key) })
   claim (result is :waiting) == is_waiting(facts, link)
 
-  // A link can't escape blame once it has had its chance, if its assumptions have always held, and
-  // each was checked once it was under way.
-  claim every short in facts.readings(link.leads_to) {
-    if had_its_chance(facts, link, short.day) and every key in link.assumes {
-      (any seen in facts.readings(key) { was_under_way(facts, link, seen.day) })
-        and every seen in facts.readings(key) { seen.is_met }
-    } {
+  // A link can't escape blame once it has had its chance, if by then its assumptions had always
+  // held and were checked, and its outcome hasn't been measured since.
+  spec past = facts.histories
+  claim every by: DayNumber {
+    if by <= facts.as_of
+        and had_its_chance(past, link, by)
+        and (every seen in facts.readings(link.leads_to) { seen.day <= by })
+        and every key in link.assumes {
+          was_found(past, link, key, true, by)
+            and every seen in past.of(key).seen_by(by) { seen.is_met }
+        } {
       result is :failed
     }
   }
 
-  // These say, of the readings themselves, what must never happen.
+  // These say, of the readings up to the day that it's judged on, what must never happen. None of
+  // its outcome's measurements is left out.
+  spec day = facts.day_of(link)
+  claim every seen in facts.readings(link.leads_to) { seen.day <= day }
+  claim if result is :failed { had_its_chance(past, link, day) }
   claim if result is :failed {
-    any seen in facts.readings(link.leads_to) { had_its_chance(facts, link, seen.day) }
-  }
-
-  claim if result is :failed {
-    every key in link.assumes {
-      any seen in facts.readings(key) {
-        is_met_since(facts.readings(key), seen.day) and was_under_way(facts, link, seen.day)
-      }
-    }
+    every key in link.assumes { was_found(past, link, key, true, day) }
   }
 
   claim if result is :assumption_broken {
-    any key in link.assumes {
-      any seen in facts.readings(key) {
-        is_short_since(facts.readings(key), seen.day) and was_under_way(facts, link, seen.day)
-      }
-    }
+    any key in link.assumes { was_found(past, link, key, false, day) }
   }
 
-  claim if result is :worked {
-    any seen in facts.readings(link.leads_to) {
-      is_met_since(facts.readings(link.leads_to), seen.day) and was_under_way(facts, link, seen.day)
-    }
-  }
-
+  claim if result is :worked { was_found(past, link, link.leads_to, true, day) }
   claim if result is :bypassed {
     facts.standing(link.leads_to) is :met(since)
       and any key in link.requires { came_too_late(facts, link, key, since) }
@@ -140,19 +133,12 @@ pub fn verdict(facts: Facts, link: Link) -> Verdict {
     if facts.readings(key).is_empty() { result is not :failed | :worked | :assumption_broken }
   }
 
-  standing = facts.standing(link.leads_to)
-  if standing is :met(since) {
-    if link.requires.any(key => was_absent(facts, link, key, since)) { return :bypassed }
-    return if was_met_after_causes(facts, link) { :worked } else { :unknown }
+  match decision_on(facts.histories, link, facts.judged_on(link)) {
+    some(:worked) => :worked
+    some(:failed) => :failed
+    some(:assumption_broken) => :assumption_broken
+    none => undecided_verdict(facts, link)
   }
-
-  wait_ends = facts.wait_ends(link) else return verdict_before_start(facts, link)
-  if facts.as_of < wait_ends { return :waiting }
-  if not (standing is :short(on) and on >= wait_ends) { return :unknown }
-  start = facts.started_on(link) else panic("a link that has a wait has started")
-  assumed = link.assumes.map(key => facts.history(key).standing_from(start, facts.as_of))
-  if assumed.any(each => each is :short(_)) { return :assumption_broken }
-  if assumed.all(each => each is :met(_)) { :failed } else { :unknown }
 }
 
 // A link that failed, worked or had a broken assumption keeps that verdict, whatever is observed on
@@ -171,13 +157,16 @@ pub proof fn verdict_stands(earlier: Facts, later: Facts, link: Link) {
   }
 }
 
-// A measurement from before a required result was achieved says nothing of what that did.
-fn was_met_after_causes(facts: Facts, link: Link) -> Bool {
-  last_met = facts.history(link.leads_to).met.all.last() else return false
-  link.requires.all(key => facts.standing(key) is :met(since) and since <= last_met)
-}
+fn undecided_verdict(facts: Facts, link: Link) -> Verdict {
+  if facts.standing(link.leads_to) is :met(since) {
+    is_bypassed = link.requires.any(key => was_absent(facts, link, key, since))
+    return if is_bypassed { :bypassed } else { :unknown }
+  }
 
-fn verdict_before_start(facts: Facts, link: Link) -> Verdict {
+  if facts.wait_ends(link) is some(end) {
+    return if facts.as_of < end { :waiting } else { :unknown }
+  }
+
   if link.requires.any(key => facts.status(key) is :missed) { return :blocked }
   if link.requires.any(key => facts.status(key) is :not_due) { :waiting } else { :unknown }
 }

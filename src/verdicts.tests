@@ -6,6 +6,13 @@ fn trade_verdict(evidence: [Seen], as_of: Str = "2027-01-01") -> Verdict {
   verdict(facts_of(road(), evidence, as_of), road().links[1])
 }
 
+// The same link, if it also required the road.
+fn joint_verdict(evidence: [Seen]) -> Verdict {
+  var chain = road()
+  chain.links[1].requires = ["travel", "road"]
+  verdict(facts_of(chain, evidence), chain.links[1])
+}
+
 fn travel(on: Str, is_met: Bool) -> Seen {
   :measured("travel", on, if is_met { 45 } else { 46 })
 }
@@ -46,14 +53,10 @@ test "a broken assumption or a missed result takes the blame off a link" {
 }
 
 test "a link needs every one of its required results" {
-  var both = copy road().links[1]
-  both.requires = ["travel", "road"]
   evidence: List<Seen> = [travel("2025-03-01", true), peace(), traders("2025-06-01", false)]
-  expect verdict(facts_of(road(), evidence), both) == :unknown
-  expect verdict(facts_of(road(), evidence + [:measured("road", "2025-03-03", 40)]), both)
-    == :failed
-  expect verdict(facts_of(road(), evidence + [:measured("road", "2025-03-04", 40)]), both)
-    == :unknown
+  expect joint_verdict(evidence) == :unknown
+  expect joint_verdict(evidence + [:measured("road", "2025-03-03", 40)]) == :failed
+  expect joint_verdict(evidence + [:measured("road", "2025-03-04", 40)]) == :unknown
 }
 
 test "a success bypasses a link only if a required result is known to have been absent" {
@@ -64,7 +67,7 @@ test "a success bypasses a link only if a required result is known to have been 
   expect trade_verdict([many, travel("2025-03-01", false), travel("2026-01-01", true)]) == :unknown
   expect trade_verdict([many]) == :unknown
   expect trade_verdict([many, travel("2024-01-01", false)]) == :unknown  // That's only a baseline.
-  expect trade_verdict([many, travel("2025-03-01", true), travel("2026-01-01", false)]) == :unknown
+  expect trade_verdict([many, travel("2025-03-01", true), travel("2026-01-01", false)]) == :worked
 }
 
 test "a link has only worked if its outcome was seen met once all that it requires was achieved" {
@@ -77,18 +80,16 @@ test "a link has only worked if its outcome was seen met once all that it requir
   expect trade_verdict(relapsed + [many]) == :unknown
   expect trade_verdict(relapsed + [many, traders("2026-01-01", true)]) == :worked
 
-  var both = copy road().links[1]
-  both.requires = ["travel", "road"]
   evidence: List<Seen> = [many, travel("2025-03-01", true), :measured("road", "2025-06-02", 40)]
-  expect verdict(facts_of(road(), evidence), both) == :unknown
+  expect joint_verdict(evidence) == :unknown
 }
 
 test "a success isn't unexplained while another route might account for it" {
-  var links = road().links
+  var chain = road()
   evidence: List<Seen> = [traders("2025-06-01", true), travel("2025-03-03", false)]
-  expect is_unexplained(facts_of(road(), evidence), links, "traders")
+  expect is_unexplained(facts_of(chain, evidence), chain.links, "traders")
 
-  links.push(Link {
+  chain.links.push(Link {
     key: "word",
     kind: "word",
     requires: ["road"],
@@ -96,11 +97,11 @@ test "a success isn't unexplained while another route might account for it" {
     delay_days: 0,
   })
 
-  expect not is_unexplained(facts_of(road(), evidence), links, "traders")
-  once_unbuilt = facts_of(road(), evidence + [:measured("road", "2025-05-31", 0)])
-  expect not is_unexplained(once_unbuilt, links, "traders")
-  unbuilt = facts_of(road(), evidence + [:measured("road", "2025-06-01", 0)])
-  expect is_unexplained(unbuilt, links, "traders")
+  expect not is_unexplained(facts_of(chain, evidence), chain.links, "traders")
+  once_unbuilt = facts_of(chain, evidence + [:measured("road", "2025-05-31", 0)])
+  expect not is_unexplained(once_unbuilt, chain.links, "traders")
+  unbuilt = facts_of(chain, evidence + [:measured("road", "2025-06-01", 0)])
+  expect is_unexplained(unbuilt, chain.links, "traders")
 }
 
 test "a plain model gives each result and each link the same days and the same judgment" {

@@ -11,6 +11,12 @@ const no_history = History([])
 pub fn Histories.of(self, key: Str) -> read History { @by_key.get(key) else no_history }
 pub fn Histories.standing(self, key: Str, day: Int) -> Standing { @of(key).standing_on(day) }
 
+pub spec fn Histories.ends_by(self, day: Int) -> Bool {
+  every _, past in @by_key {
+    every seen in past.readings { seen.day <= day }
+  }
+}
+
 // Returns the day by which the link's required results were all achieved, or none unless they all
 // still were on `day`.
 pub fn Histories.started_on(self, link: Link, day: Int) -> DayNumber? {

@@ -37,7 +37,7 @@ spec fn Disappointment.is_traced(self, chain: Chain, facts: Facts) -> Bool {
 }
 
 // A link is only named as failed if it was judged so, and lies behind this outcome. None of the
-// results that it requires is among the work that's reported as missing.
+// results that it requires is reported as undelivered, or as lapsed unless that was seen afterward.
 spec fn Disappointment.blames_fairly(self, chain: Chain, facts: Facts) -> Bool {
   every key in @failed_links {
     any link in chain.links {
@@ -45,7 +45,12 @@ spec fn Disappointment.blames_fairly(self, chain: Chain, facts: Facts) -> Bool {
         and is_blamed(facts, link)
         and lies_behind(chain.links, facts, @outcome, link.leads_to)
         and every required in link.requires {
-          not @undelivered_work.has(required) and not @lapsed_work.has(required)
+          not @undelivered_work.has(required)
+            and if @lapsed_work.has(required) {
+              any seen in facts.readings(required) {
+                not seen.is_met and seen.day > facts.day_of(link)
+              }
+            }
         }
     }
   }

@@ -1,6 +1,6 @@
-import ./chain { Link }
+import ./chain { Assumption, Link }
 import ./model
-import ./samples { Seen, facts_of, road }
+import ./samples { Seen, date, facts_of, road }
 
 fn Disappointment.reasons(self) -> List<Text> {
   @undelivered_work.map(key => "undelivered {key}")
@@ -73,6 +73,38 @@ test "each route to an outcome is followed" {
 
   expect walked(chain, [paved(), slow(), few_traders(), poor()])[2]
     == "income: failed faster, failed wages"
+}
+
+test "a failed link's wait still says when its outcome was due, after the work lapses" {
+  evidence: List<Seen> = [
+    :measured("road", "2024-06-01", 40),
+    :measured("travel", "2024-07-01", 120),
+    unpaved(),
+  ]
+  expect walked(road(), evidence) == ["travel: failed faster"]
+  expect facts_of(road(), evidence).due_day("travel") == date("2024-07-01").day_number()
+}
+
+test "only the assumptions that were broken when a link was decided are its cause" {
+  var chain = road()
+  chain.assumptions.push(Assumption { key: "fuel", title: "Fuel stays cheap" })
+  chain.links[1].assumes.push("fuel")
+  evidence: List<Seen> = [
+    fast(),
+    few_traders(),
+    :broke("peace", "2026-02-01"),
+    :broke("fuel", "2026-02-02"),
+  ]
+  expect walked(chain, evidence) == ["traders: broken peace"]
+}
+
+test "work that lapsed after one link failed is still reported for another that it blocks" {
+  var chain = road()
+  chain.links.push(Link { ..copy chain.links[0], key: "slowly", delay_days: 900 })
+  expect walked(chain, [paved(), slow(), :measured("road", "2026-01-02", 12)])
+    == ["travel: lapsed road, failed faster"]
+  expect walked(chain, [paved(), slow(), :measured("road", "2026-01-01", 12)])
+    == ["travel: lapsed road"]
 }
 
 test "a plain model finds the same, and no disappointment is left without a reason" {
