@@ -1,8 +1,9 @@
 // What the evidence up to a day decides about a link. The first decision since its outcome was last
 // measured is the one that stands.
 import time { DayNumber }
-import ./chain { Link }
+import ./chain { Chain, Link }
 import ./history { is_absent_on }
+import ./spells { Spell, are_spells_of, first_clear_break, spells_of }
 import ./waits { Histories }
 
 pub type Decision = worked | failed | assumption_broken
@@ -75,14 +76,49 @@ pub spec fn is_judgment_day(past: Histories, link: Link, as_of: Int, day: Int) -
   }
 }
 
-// Returns the day whose evidence the link is judged by.
-pub fn judgment_day(past: Histories, link: Link, as_of: DayNumber) -> DayNumber {
+// Returns the day whose evidence each link is judged by.
+pub fn judgment_days(chain: Chain, past: Histories, as_of: DayNumber) -> Map<Link, DayNumber> {
   proved require past.ends_by(as_of)
-  claim is_judgment_day(past, link, as_of, result)
+  claim every link, day in result { is_judgment_day(past, link, as_of, day) }
 
-  // After the last measurement, only a check of an assumption can settle a link.
-  measured = past.of(link.leads_to).last_seen(as_of) else return as_of
-  checked = link.assumes.flat_map(key => past.of(key).readings.map(check => check.day))
-  days = [measured] + checked.filter(day => day > measured).sorted()
-  days.first_where(day => decision_on(past, link, day) is not none) else as_of
+  spells = Map.of(chain.assumptions, each => (Text(each.key), spells_of(past.of(each.key))))
+  Map.of(chain.links, link => (copy link, settled_on(past, spells, link, as_of) else as_of))
+}
+
+type Spells = Map<Text, List<Spell>>
+
+// After the outcome's last measurement, only a check of an assumption can settle a link. There may
+// be thousands of those, so this finds the two days that could be the first, and tries just them.
+fn settled_on(past: Histories, spells: Spells, link: Link, as_of: DayNumber) -> DayNumber? {
+  proved require past.ends_by(as_of),
+    every key, found in spells { are_spells_of(found, past.of(key)) }
+  claim if result is some(first) { first <= as_of and is_settled_on(past, link, first) }
+  claim every day: DayNumber {
+    if is_settled_on(past, link, day) { result is some(first) and first <= day }
+  }
+
+  measured = try past.of(link.leads_to).last_seen(as_of)
+  start = try past.started_on(link, measured)
+  if decision_on(past, link, measured) is not none { return measured }
+  [all_held_by(past, link, start, measured), first_excuse(spells, link, start, measured)]
+    .filter_map(day => day)
+    .filter(day => decision_on(past, link, day) is not none)
+    .min()
+}
+
+// The first day from `measured` by which each assumption had been seen to hold since `start`.
+fn all_held_by(past: Histories, link: Link, start: DayNumber, measured: DayNumber) -> DayNumber? {
+  var day = measured
+  for key in link.assumes { day = max(day, try past.of(key).met.first_from(start)) }
+  day
+}
+
+// The first day from `measured` on which an assumption stood broken, by a check since `start`, and
+// none had recovered so late that it put the wait past `measured`.
+fn first_excuse(spells: Spells, link: Link, start: DayNumber, measured: DayNumber) -> DayNumber? {
+  telling = link.assumes.flat_map(key => spells[key].filter(spell => {
+    if spell.is_broken { spell.from >= start } else { spell.from + link.delay_days > measured }
+  }))
+
+  first_clear_break(telling, measured)
 }

@@ -65,7 +65,7 @@ pub fn Facts.new(chain: Chain, observed: Observations, as_of: DayNumber) -> Fact
 
   planned = chain.schedule() catch _ { panic("a chain is checked before it's saved") }
   histories = Histories { by_key: observed.histories(chain, as_of) }
-  judged = Map.of(chain.links, link => (copy link, decisions.judgment_day(histories, link, as_of)))
+  judged = decisions.judgment_days(chain, histories, as_of)
   var facts = Facts { as_of, histories, judged, due: Map() }
   facts.due = facts.due_days(chain.links, planned)
   facts

@@ -55,6 +55,20 @@ pub fn random_model(seed: u64) -> Model {
   Model { chain, entries, today: 4 + rng.below(10) }
 }
 
+// Every link assumes three things, which are checked often, and mostly after the last measurement.
+pub fn much_checked_model(seed: u64) -> Model {
+  var plain = random_model(seed), rng = random.new(~seed)
+  plain.chain.assumptions.push(Assumption { key: "a2", title: "a2" })
+  for edit link in plain.chain.links { link.assumes = ["a0", "a1", "a2"] }
+  for edit entry in plain.entries { entry.day /= 2 }
+  for _ in 0..rng.below(16) {
+    (key, day) = ("a{rng.below(3)}", 4 + rng.below(10))
+    plain.entries.push(Entry { key, day, is_good: rng.below(3) > 0, value: none })
+  }
+
+  Model { ..plain, today: 13 }
+}
+
 fn random_target(edit rng: random.Rng) -> Target {
   amounts: [Amount; 3] = [-2.5, 0, 5]
   amount = amounts[rng.below(3)]

@@ -147,3 +147,19 @@ test "from one day to the next, only a measurement of its outcome unsettles a li
 
   expect verdicts_kept.size == 3
 }
+
+test "the plain model agrees on links that are decided by a check after the last measurement" {
+  set_time_limit(120s)
+  var verdicts_seen = Set<Text>()
+  for seed in 0..2000 {
+    plain = model.much_checked_model(u64(seed))
+    facts = Facts(plain.chain, plain.observations(), plain.today)
+    for link in plain.chain.links {
+      expect verdict(facts, link).name == plain.verdict(link)
+      expect facts.wait_ends(link) == plain.wait_ends(link)
+      if 5 < facts.judged_on(link) < plain.today { verdicts_seen.add(plain.verdict(link)) }
+    }
+  }
+
+  expect verdicts_seen == Set.of(["failed", "assumption_broken"])
+}

@@ -31,7 +31,8 @@ def call(token, method, path, body=None, status=200):
 
 
 def sql(statement):
-    subprocess.run(["psql", "-qv", "ON_ERROR_STOP=1", os.environ["DATABASE_URL"], "-c", statement], check=True)
+    command = ["psql", "-1qv", "ON_ERROR_STOP=1", os.environ["DATABASE_URL"], "-f", "-"]
+    subprocess.run(command, input=statement, text=True, check=True)
 
 
 def add_person(name):
