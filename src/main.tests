@@ -98,6 +98,15 @@ fn Road.stall_at_trade(self) {
   expect replies.all(reply => reply.status() == 201)
 }
 
+// Sends a statement as another program could, and says why it was refused, or "" if it wasn't.
+fn refusal_of(statement: Sql) -> Text {
+  with Db = test_db.of_scene() {
+    _ = db.execute(db.unchecked(statement)) catch e { return "{e}" }
+  }
+
+  ""
+}
+
 test "only staff hand out tokens, and a new token ends the last one" {
   with_server(() => {
     ann = add_person("ann")
@@ -106,6 +115,33 @@ test "only staff hand out tokens, and a new token ends the last one" {
     expect ann.client.post("/accounts/{ann.id}/token", "").status() == 403
     expect admin().post("/accounts/{ann.id}/token", "").status() == 201
     expect ann.client.get("/projects").status() == 401
+  })
+}
+
+test "nobody can issue a token for the admin's account" {
+  with_server(() => {
+    sam = add_person("sam", role: "staff")
+    for staff in [copy sam.client, admin()] {
+      expect staff.post("/accounts/1/token", "").status() == 403
+    }
+
+    expect test_db.rows("select id from account where id = 1 and token_hash is not null").is_empty()
+  })
+}
+
+test "a token that an earlier build issued for the admin's account no longer works" {
+  with_server(() => {
+    (ann, sam) = (add_person("ann"), add_person("sam", role: "staff"))
+    expect sam.client.get("/projects").status() == 200
+
+    // Sam's token becomes the admin's.
+    expect refusal_of("""
+      with taken as (delete from account where id = {sam.id} returning token_hash)
+      update account set token_hash = (select token_hash from taken) where id = 1
+      """)
+      == ""
+    expect sam.client.get("/projects").status() == 401
+    expect admin().get("/projects").status() == 200 and ann.client.get("/projects").status() == 200
   })
 }
 
@@ -327,15 +363,6 @@ test "a revision has to replace the current one, and no earlier or later one" {
 
     expect project.team.client.get("{project.path}/chain").int_at("revision") == 2
   })
-}
-
-// Sends a statement as another program could, and says why it was refused, or "" if it wasn't.
-fn refusal_of(statement: Sql) -> Text {
-  with Db = test_db.of_scene() {
-    _ = db.execute(db.unchecked(statement)) catch e { return "{e}" }
-  }
-
-  ""
 }
 
 test "the database keeps revisions and evidence as they are, until their project is deleted" {
