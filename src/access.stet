@@ -39,10 +39,15 @@ pub fn sign_in(request: http.SignInRequest, admin_token: keys.Key) -> auth.SignI
     return auth.by_proof_lookup(proof, _ => :found(copy admin_id, Int(Role.staff)))
   }
 
-  auth.by_hash(request.bearer(), hash => {
-    owner = Accounts.whole().find_by_token<TokenOwner>("token_hash", hash) else return :unknown
-    :found("{owner.id}", Int(owner.role))
-  })
+  auth.by_hash(request.bearer(), hash => holder_of(hash))
+}
+
+fn holder_of(hash: [u8; 32]) -> auth.LookupResult<Text> {
+  // No stored token signs in as the admin, whatever is in the table.
+  claim if succeeds and result is :found(id, _) { id != admin_id }
+
+  owner = Accounts.whole().find_by_token<TokenOwner>("token_hash", hash) else return :unknown
+  :found("{owner.id}", Int(owner.role))
 }
 
 pub type Accounts {}
