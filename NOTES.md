@@ -2,8 +2,7 @@
 
 ## Open questions about the spec
 - **How is a member of staff dismissed?** Here, only by replacing their token. No route lists or
-  closes accounts, so any staff account that they added goes unnoticed. So does a token that they
-  issued for the admin's account, which works beside `ADMIN_TOKEN`, even after that's changed.
+  closes accounts, so any staff account that they added goes unnoticed.
 
 ## Rules that must always hold
 1. No link is blamed unless its required results were all achieved, each assumption was seen to hold
@@ -17,6 +16,7 @@
 7. A change to a chain never loses evidence, or overwrites a revision that its author hadn't seen.
 8. A link that failed, worked or had a broken assumption keeps that verdict, whatever is observed on
    later days, until its outcome is measured again.
+9. Only `ADMIN_TOKEN` signs in as the admin.
 
 ## Other rules
 - An unchecked assumption leaves a link unknown, and the diagnosis asks for it as evidence. If its

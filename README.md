@@ -77,7 +77,7 @@ Each takes a bearer token. A project's members are each a `manager`, on the `tea
 | Route | Who | What it does |
 |-|-|-|
 | `POST /accounts` | Staff | Adds an account, whose `role` is `member` or `staff` |
-| `POST /accounts/:id/token` | Staff | Issues its token, and ends the last one |
+| `POST /accounts/:id/token` | Staff | Issues its token, and ends the last one. The admin's account gets 403, since only `ADMIN_TOKEN` signs in as that |
 | `POST /projects`, `GET /projects` | Anyone | Creates a project to manage, or lists one's own |
 | `DELETE …` | Manager | Deletes the project, with its chain and evidence |
 | `GET …/members`, `POST …/leave` | Member | Lists the members, or leaves |

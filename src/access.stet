@@ -27,6 +27,8 @@ pub Role is Row
 // The first migration adds this account, which is staff.
 const admin_id: Str = "1"
 
+pub fn is_admin(account_id: Int) -> Bool { "{account_id}" == admin_id }
+
 data TokenOwner is Row { id: Int, role: Role }
 
 // The admin's token is a setting. Every other is stored, as its hash.
@@ -47,7 +49,7 @@ fn holder_of(hash: [u8; 32]) -> auth.LookupResult<Text> {
   claim if succeeds and result is :found(id, _) { id != admin_id }
 
   owner = Accounts.whole().find_by_token<TokenOwner>("token_hash", hash) else return :unknown
-  :found("{owner.id}", Int(owner.role))
+  if is_admin(owner.id) { :unknown } else { :found("{owner.id}", Int(owner.role)) }
 }
 
 pub type Accounts {}
