@@ -1,8 +1,7 @@
 # Notes
 
 ## Open questions about the spec
-- **How is a member of staff dismissed?** Here, only by replacing their token. No route lists or
-  closes accounts, so any staff account that they added goes unnoticed.
+None.
 
 ## Rules that must always hold
 1. No link is blamed unless its required results were all achieved, each assumption was seen to hold
@@ -57,6 +56,8 @@
   projects. A retry of a write to evidence shows the entry as it is by then, which may be withdrawn.
 - A person has one role in a project, and a manager's projects are those where they hold that role.
   Staff get no role in a project, though they can issue any member's token.
+- A member of staff is dismissed by replacing their token, since no route closes an account. Any token
+  that they issued for someone else works until it's replaced too.
 - Nobody has to accept a place. A manager can add any account, and so learn its name, add to its
   tally or fill its 500 places. It can leave, but can be added again.
 - A chain has at most 200 each of work, outcomes, assumptions and links. A link requires 1 to 20

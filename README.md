@@ -77,6 +77,7 @@ Each takes a bearer token. A project's members are each a `manager`, on the `tea
 | Route | Who | What it does |
 |-|-|-|
 | `POST /accounts` | Staff | Adds an account, whose `role` is `member` or `staff` |
+| `GET /accounts` | Staff | Lists every account's `id`, `name` and `role`, in order of id |
 | `POST /accounts/:id/token` | Staff | Issues its token, and ends the last one. The admin's account gets 403, since only `ADMIN_TOKEN` signs in as that |
 | `POST /projects`, `GET /projects` | Anyone | Creates a project to manage, or lists one's own |
 | `DELETE …` | Manager | Deletes the project, with its chain and evidence |
@@ -134,7 +135,7 @@ ones, and at links that are `failed` or `assumption_broken`. Of all that it reac
 | `broken_assumptions` | The broken assumptions of each link that's `assumption_broken` |
 | `evidence_needed` | Each `unknown` result. For an `unknown` link whose wait is over, also its outcome unless that was short after the wait, and its unchecked or disputed assumptions |
 
-NOTES.md has the finer rules, the limits and the open questions.
+NOTES.md has the finer rules and the limits.
 
 ## What's proved, and what's tested
 

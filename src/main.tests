@@ -159,6 +159,23 @@ test "only staff add accounts" {
   })
 }
 
+test "only staff list the accounts, in pages, with nothing about tokens or projects" {
+  with_server(() => {
+    (sam, ann) = (add_person("Sam", role: "staff"), add_person("Ann"))
+    _ = add_project(ann, "Valley road")
+    first = sam.client.get("/accounts?limit=2")
+    expect first.json_at("items")
+      == `[{"id":1,"name":"admin","role":"staff"},{"id":2,"name":"Sam","role":"staff"}]`
+
+    second = sam.client.get("/accounts?limit=2&after={first.text_at("next")}")
+    expect second.json_at("items") == `[{"id":3,"name":"Ann","role":"member"}]`
+    expect json.parse(second.body).at("next").opt_text() is none
+    expect admin().get("/accounts").int_at("items.size") == 3
+    expect ann.client.get("/accounts").status() == 403
+    expect anonymous().get("/accounts").status() == 401
+  })
+}
+
 test "staff whom the admin added can add accounts, and get no role in any project" {
   with_server(() => {
     project = add_road("ann")

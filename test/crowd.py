@@ -5,7 +5,7 @@ import os
 import select
 from concurrent.futures import ThreadPoolExecutor
 
-from served import PARTS, add_person, call, largest_chain, serve, sql
+from served import ADMIN, PARTS, add_person, call, largest_chain, serve, sql
 
 # One tally of these takes longer than a request's usual 250 ms. There are as many managers as the
 # server has connections to its database.
@@ -63,6 +63,9 @@ def run():
         alone = call(managers[0][1], "GET", path)
         replies = at_once(managers, path)
         assert all(reply == alone for reply in replies), path
+
+    accounts = call(ADMIN, "GET", "/accounts")
+    assert at_once([(1, ADMIN)] * MANAGERS, "/accounts") == [accounts] * MANAGERS
 
     check_flood_holds_up_nobody(managers[0][1], managers[1][1])
 
