@@ -2,6 +2,7 @@
 import ./chain { Chain, Link }
 import ./decisions { fell_short }
 import ./facts { Facts }
+import ./history { Standing }
 import ./verdicts { is_blamed, is_excused, is_waiting, verdict }
 
 pub type Finding = undelivered | lapsed | failed | broken | waiting | needed
@@ -121,14 +122,20 @@ fn link_causes(facts: Facts, link: Link) -> List<Cause> {
   }
 }
 
+// Those of the link's assumptions that stood in a certain way for it, on the day that it's judged
+// by.
+fn assumptions_where(facts: Facts, link: Link, is_wanted: fn(Standing) -> Bool) -> List<Text> {
+  day = facts.judged_on(link)
+  start = facts.histories.started_on(link, day) else return []
+  link.assumes.filter(key => is_wanted(facts.history(key).standing_from(start, day)))
+}
+
 fn broken_assumptions(facts: Facts, link: Link) -> List<Text> {
   claim every key: Text {
     result.has(key) == (is_assumed(link, key) and facts.assumed(link, key) is :short(_))
   }
 
-  day = facts.judged_on(link)
-  start = facts.histories.started_on(link, day) else return []
-  link.assumes.filter(key => facts.history(key).standing_from(start, day) is :short(_))
+  assumptions_where(facts, link, found => found is :short(_))
 }
 
 // What's still needed to judge a link whose required results are all achieved. If they aren't, the
@@ -138,17 +145,8 @@ fn evidence_to_judge(facts: Facts, link: Link) -> List<Text> {
     result.has(key) == (facts.wait(link) is not none and is_unsettled(facts, link, key))
   }
 
-  day = facts.judged_on(link)
-  start = facts.histories.started_on(link, day) else return []
   wait_ends = facts.wait_ends(link) else return []
-  var keys = List<Text>()
-  if not (facts.histories.standing(link.leads_to, day) is :short(on) and on >= wait_ends) {
-    keys.push(link.leads_to)
-  }
-
-  for key in link.assumes {
-    if facts.history(key).standing_from(start, day) is :unmeasured | :disputed(_) { keys.push(key) }
-  }
-
-  keys
+  unchecked = assumptions_where(facts, link, found => found is :unmeasured | :disputed(_))
+  outcome = facts.histories.standing(link.leads_to, facts.judged_on(link))
+  if outcome is :short(on) and on >= wait_ends { unchecked } else { [link.leads_to] + unchecked }
 }

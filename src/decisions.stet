@@ -1,9 +1,13 @@
 // What the evidence up to a day decides about a link. The first decision since its outcome was last
 // measured is the one that stands.
+part proofs/decisions
+
 import time { DayNumber }
 import ./chain { Chain, Link }
-import ./history { is_absent_on }
-import ./spells { Spell, are_spells_of, first_clear_break, spells_of }
+import ./history { History, is_absent_on }
+import ./spells {
+  Spell, are_spells_of, first_clear_break, has_break, has_recovery, is_covered, spells_of,
+}
 import ./waits { Histories }
 
 pub type Decision = worked | failed | assumption_broken
@@ -71,7 +75,7 @@ pub spec fn is_settled_on(past: Histories, link: Link, day: Int) -> Bool {
 
 // It's the first day that settles the link, or else `as_of`.
 pub spec fn is_judgment_day(past: Histories, link: Link, as_of: Int, day: Int) -> Bool {
-  day <= as_of and (day == as_of or is_settled_on(past, link, day)) and every earlier: Int {
+  day <= as_of and (day == as_of or is_settled_on(past, link, day)) and every earlier: DayNumber {
     if earlier < day { not is_settled_on(past, link, earlier) }
   }
 }
@@ -87,38 +91,99 @@ pub fn judgment_days(chain: Chain, past: Histories, as_of: DayNumber) -> Map<Lin
 
 type Spells = Map<Text, List<Spell>>
 
+spec fn are_all_spells(spells: Spells, past: Histories) -> Bool {
+  every key, found in spells { are_spells_of(found, past.of(key)) }
+}
+
 // After the outcome's last measurement, only a check of an assumption can settle a link. There may
 // be thousands of those, so this finds the two days that could be the first, and tries just them.
 fn settled_on(past: Histories, spells: Spells, link: Link, as_of: DayNumber) -> DayNumber? {
-  proved require past.ends_by(as_of),
-    every key, found in spells { are_spells_of(found, past.of(key)) }
+  proved require past.ends_by(as_of), are_all_spells(spells, past)
   claim if result is some(first) { first <= as_of and is_settled_on(past, link, first) }
   claim every day: DayNumber {
-    if is_settled_on(past, link, day) { result is some(first) and first <= day }
+    if day <= as_of and is_settled_on(past, link, day) { result is some(first) and first <= day }
   }
 
   measured = try past.of(link.leads_to).last_seen(as_of)
+  prove is_last_measured(past, link, measured)
+  prove every day: DayNumber {
+    if is_settled_on(past, link, day) {
+      day >= measured
+        and past.started_on(link, day) == past.started_on(link, measured)
+        and past.started_on(link, measured) is not none
+        and if had_worked(past, link, day) { had_worked(past, link, measured) }
+    }
+  } by {
+    started_by_measurement(past, link, measured, day)
+  }
+
   start = try past.started_on(link, measured)
   if decision_on(past, link, measured) is not none { return measured }
-  [all_held_by(past, link, start, measured), first_excuse(spells, link, start, measured)]
+  held = all_held_by(past, link, start, measured)
+  excused = first_excuse(past, spells, link, start, measured)
+  prove every day: DayNumber {
+    if day >= measured and had_failed(past, link, day) {
+      held is some(first) and measured <= first <= day and had_failed(past, link, first)
+    }
+  } by {
+    failed_once_all_held(past, link, start, measured, held, day)
+  }
+
+  prove every day: DayNumber {
+    if day >= measured and was_excused(past, link, day) {
+      excused is some(first) and measured <= first <= day and was_excused(past, link, first)
+    }
+  } by {
+    excused_from_first(past, link, start, measured, excused, day)
+  }
+
+  [held, excused]
     .filter_map(day => day)
-    .filter(day => decision_on(past, link, day) is not none)
+    .filter(day => day <= as_of and decision_on(past, link, day) is not none)
     .min()
 }
 
 // The first day from `measured` by which each assumption had been seen to hold since `start`.
 fn all_held_by(past: Histories, link: Link, start: DayNumber, measured: DayNumber) -> DayNumber? {
-  var day = measured
-  for key in link.assumes { day = max(day, try past.of(key).met.first_from(start)) }
-  day
+  claim is_first_all_held(past, link, start, measured, result)
+
+  firsts = link.assumes.map(key => past.of(key).met.first_from(start))
+  if firsts.has(none) { return none }
+  max(measured, firsts.filter_map(day => day).max() else measured)
 }
 
 // The first day from `measured` on which an assumption stood broken, by a check since `start`, and
 // none had recovered so late that it put the wait past `measured`.
-fn first_excuse(spells: Spells, link: Link, start: DayNumber, measured: DayNumber) -> DayNumber? {
-  telling = link.assumes.flat_map(key => spells[key].filter(spell => {
-    if spell.is_broken { spell.from >= start } else { spell.from + link.delay_days > measured }
-  }))
+fn first_excuse(
+  past: Histories,
+  spells: Spells,
+  link: Link,
+  start: DayNumber,
+  measured: DayNumber,
+) -> DayNumber? {
+  proved require are_all_spells(spells, past)
+  claim is_first_excuse(past, link, start, measured, result)
+
+  var telling = List<Spell>()
+  for at, key in link.assumes {
+    invariant every day: DayNumber {
+      is_covered(telling, true, day)
+        == any done in link.assumes[..at] { past.of(done).standing_from(start, day) is :short(_) }
+    }
+
+    invariant every day: DayNumber {
+      is_covered(telling, false, day)
+        == any done in link.assumes[..at] { restarts_wait(past, link, done, measured, day) }
+    }
+
+    found = spells[key].filter(spell => bears_on(spell, link, start, measured))
+    proof spells_tell(past, link, key, start, measured, spells[key])
+    telling.append(found)
+  }
 
   first_clear_break(telling, measured)
+}
+
+fn bears_on(spell: Spell, link: Link, start: DayNumber, measured: DayNumber) -> Bool {
+  if spell.is_broken { spell.from >= start } else { spell.from + link.delay_days > measured }
 }

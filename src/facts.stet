@@ -154,6 +154,9 @@ pub fn Facts.due_day(self, result_key: Str) -> Int {
 pub fn Facts.judged_on(self, link: Link) -> DayNumber {
   claim result == @day_of(link) and is_judgment_day(@histories, link, @as_of, result)
 
+  // No measurement of its outcome is left out.
+  claim every seen in @readings(link.leads_to) { seen.day <= result }
+
   @judged.get(link) else panic("every link of the chain is judged")
 }
 
@@ -165,6 +168,10 @@ pub spec fn Facts.wait(self, link: Link) -> Int? { @histories.wait_ends(link, @d
 
 pub spec fn Facts.assumed(self, link: Link, key: Str) -> Standing {
   @histories.assumed(link, key, @day_of(link))
+}
+
+pub proof fn stands_as_of(facts: Facts, key: Str) {
+  claim facts.histories.standing(key, facts.as_of) == facts.standing(key)
 }
 
 pub spec fn Facts.is_missed(self, key: Str) -> Bool {

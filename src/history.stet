@@ -152,3 +152,17 @@ pub fn History.recovered_on(self, day: Int) -> DayNumber? {
 
   if @standing_on(day) is :met(since) and @short.last_by(day) is not none { since } else { none }
 }
+
+// A result that had been met since some day stood the same way on each day from then.
+pub proof fn met_throughout(past: History, earlier: Int, day: Int) {
+  claim if past.standing_on(day) is :met(since) and since <= earlier <= day {
+    past.standing_on(earlier) == :met(since)
+  }
+}
+
+// Only the readings so far say how something stands.
+pub proof fn same_standing(one: History, day: Int, other: History, other_day: Int) {
+  require every seen in one.seen_by(day) { other.seen_by(other_day).has(seen) }
+  require every seen in other.seen_by(other_day) { one.seen_by(day).has(seen) }
+  claim one.standing_on(day) == other.standing_on(other_day)
+}

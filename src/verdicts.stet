@@ -1,9 +1,13 @@
 // What the evidence says about each link, and so which links may be blamed.
+part proofs/verdicts
+
 import time { DayNumber }
 import ./chain { Link }
-import ./decisions { decision_on, had_failed, had_worked, was_absent_from, was_excused }
-import ./facts { Facts }
-import ./history { is_met_since, is_short_since }
+import ./decisions {
+  decision_on, had_failed, had_worked, is_judgment_day, is_settled_on, was_absent_from, was_excused,
+}
+import ./facts { Facts, stands_as_of }
+import ./history { History, is_met_since, is_short_since }
 import ./waits { Histories }
 
 pub type Verdict =
@@ -40,6 +44,17 @@ spec fn was_found(past: Histories, link: Link, key: Str, is_met: Bool, by: Int) 
     (if is_met { is_met_since(readings, seen.day) } else { is_short_since(readings, seen.day) })
       and was_under_way(past, link, seen.day, by)
   }
+}
+
+// By the evidence up to `by`, the link had its chance, and its assumptions were checked and had
+// always held. Its outcome hasn't been measured since.
+spec fn earns_blame(past: Histories, link: Link, by: Int) -> Bool {
+  had_its_chance(past, link, by)
+    and (every seen in past.of(link.leads_to).readings { seen.day <= by })
+    and every key in link.assumes {
+      was_found(past, link, key, true, by)
+        and every seen in past.of(key).seen_by(by) { seen.is_met }
+    }
 }
 
 pub spec fn is_blamed(facts: Facts, link: Link) -> Bool {
@@ -94,25 +109,14 @@ pub fn verdict(facts: Facts, link: Link) -> Verdict {
       and any key in link.requires { facts.is_missed(key) })
   claim (result is :waiting) == is_waiting(facts, link)
 
-  // A link can't escape blame once it has had its chance, if by then its assumptions had always
-  // held and were checked, and its outcome hasn't been measured since.
+  // A link can't escape blame, whatever is seen after the day that it earned it.
   spec past = facts.histories
   claim every by: DayNumber {
-    if by <= facts.as_of
-        and had_its_chance(past, link, by)
-        and (every seen in facts.readings(link.leads_to) { seen.day <= by })
-        and every key in link.assumes {
-          was_found(past, link, key, true, by)
-            and every seen in past.of(key).seen_by(by) { seen.is_met }
-        } {
-      result is :failed
-    }
+    if by <= facts.as_of and earns_blame(past, link, by) { result is :failed }
   }
 
-  // These say, of the readings up to the day that it's judged on, what must never happen. None of
-  // its outcome's measurements is left out.
+  // These say, of the readings up to the day that it's judged on, what must never happen.
   spec day = facts.day_of(link)
-  claim every seen in facts.readings(link.leads_to) { seen.day <= day }
   claim if result is :failed { had_its_chance(past, link, day) }
   claim if result is :failed {
     every key in link.assumes { was_found(past, link, key, true, day) }
@@ -133,7 +137,11 @@ pub fn verdict(facts: Facts, link: Link) -> Verdict {
     if facts.readings(key).is_empty() { result is not :failed | :worked | :assumption_broken }
   }
 
-  match decision_on(facts.histories, link, facts.judged_on(link)) {
+  judged_on = facts.judged_on(link)
+  proof judged_as_it_stands(facts, link, judged_on)
+  proof decision_is_fair(past, link, judged_on)
+  proof blame_is_not_escaped(past, link, facts.as_of, judged_on)
+  match decision_on(facts.histories, link, judged_on) {
     some(:worked) => :worked
     some(:failed) => :failed
     some(:assumption_broken) => :assumption_broken
@@ -141,20 +149,32 @@ pub fn verdict(facts: Facts, link: Link) -> Verdict {
   }
 }
 
+// `earlier` has just those of `later`'s readings that were taken by `end`, in any order.
+spec fn extends(later: History, earlier: History, end: Int) -> Bool {
+  (every seen in earlier.readings { seen.day <= end and later.readings.has(seen) })
+    and every seen in later.readings { seen.day > end or earlier.readings.has(seen) }
+}
+
 // A link that failed, worked or had a broken assumption keeps that verdict, whatever is observed on
 // later days, until its outcome is measured again. It keeps its wait and its assumptions' states.
 pub proof fn verdict_stands(earlier: Facts, later: Facts, link: Link) {
   require earlier.as_of <= later.as_of
   require every key: Text {
-    earlier.readings(key) == later.readings(key).filter(seen => seen.day <= earlier.as_of)
+    extends(later.history(key), earlier.history(key), earlier.as_of)
   }
 
   require every seen in later.readings(link.leads_to) { seen.day <= earlier.as_of }
-  claim if verdict(earlier, link) is :failed | :worked | :assumption_broken {
-    verdict(later, link) == verdict(earlier, link)
-      and later.wait_ends(link) == earlier.wait_ends(link)
-      and every key in link.assumes { later.assumed(link, key) == earlier.assumed(link, key) }
+  claim if verdict(earlier, link) returns before {
+    if verdict(later, link) returns after {
+      if before is :failed | :worked | :assumption_broken {
+        after == before
+          and later.wait(link) == earlier.wait(link)
+          and every key in link.assumes { later.assumed(link, key) == earlier.assumed(link, key) }
+      }
+    }
   }
+
+  same_judgment(earlier, later, link)
 }
 
 fn undecided_verdict(facts: Facts, link: Link) -> Verdict {

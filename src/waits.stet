@@ -76,3 +76,16 @@ pub fn Histories.wait_ends(self, link: Link, day: Int) -> Int? {
   recoveries = link.assumes.filter_map(key => @of(key).recovered_on(day))
   link.delay_days + max(start, recoveries.max() else start)
 }
+
+// A link that had started stood the same way on each day from its start.
+pub proof fn started_throughout(past: Histories, link: Link, earlier: Int, day: Int) {
+  claim if past.started_on(link, day) is some(start) and start <= earlier <= day {
+    past.started_on(link, earlier) == some(start)
+  }
+
+  if past.started_on(link, day) is some(start) and start <= earlier <= day {
+    prove every key in link.requires { past.standing(key, earlier) == past.standing(key, day) } by {
+      history.met_throughout(past.of(key), earlier, day)
+    }
+  }
+}

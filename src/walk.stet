@@ -1,7 +1,7 @@
 // Walks back from each disappointing outcome to the first things that went wrong.
 import json { Json }
 import ./causes { Cause, Finding, causes_in, is_cause, lists_causes }
-import ./chain { Chain }
+import ./chain { Chain, Link }
 import ./facts { Facts }
 import ./trails { Trails, lies_behind }
 import ./verdicts { is_blamed }
@@ -140,9 +140,43 @@ fn keys_of(causes: [Cause], finding: Finding, behind: Set<Text>) -> List<Text> {
 proof fn traced_blames_fairly(found: Disappointment, chain: Chain, facts: Facts) {
   require found.is_traced(chain, facts)
   claim found.blames_fairly(chain, facts)
+
+  prove every link in chain.links {
+    if is_blamed(facts, link) {
+      every key in link.requires { was_delivered_by(facts, key, facts.day_of(link)) }
+    }
+  } by {
+    blamed_had_its_results(facts, link)
+  }
+
+  prove every key in found.undelivered_work {
+    every seen in facts.readings(key) { not seen.is_met }
+  }
+
+  prove every key in found.lapsed_work { facts.is_missed(key) }
 }
 
 proof fn traced_reports_undelivered_work(found: Disappointment, chain: Chain, facts: Facts) {
   require reports(found.undelivered_work, chain, facts, found.outcome, :undelivered)
   claim found.reports_undelivered_work(chain, facts)
+}
+
+// The result had been met, and if it's missed now, that was only seen after `day`.
+spec fn was_delivered_by(facts: Facts, key: Str, day: Int) -> Bool {
+  (any seen in facts.readings(key) { seen.is_met })
+    and if facts.is_missed(key) {
+      any seen in facts.readings(key) { not seen.is_met and seen.day > day }
+    }
+}
+
+proof fn blamed_had_its_results(facts: Facts, link: Link) {
+  claim if is_blamed(facts, link) {
+    every key in link.requires { was_delivered_by(facts, key, facts.day_of(link)) }
+  }
+
+  if is_blamed(facts, link) {
+    prove every key in link.requires {
+      facts.histories.standing(key, facts.day_of(link)) is :met(_)
+    }
+  }
 }
