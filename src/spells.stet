@@ -99,7 +99,8 @@ pub fn first_clear_break(take spells: List<Spell>, start: DayNumber) -> DayNumbe
   spells.sort_by_int(spell => spell.from)
   var day: Int = start, broken_until: Int = start
   for at, spell in spells {
-    invariant day >= start
+    // No day before `day` is the answer. Of the spells so far, the recoveries have ended by then,
+    // and the breaks last until `broken_until`.
     invariant every earlier: DayNumber {
       if start <= earlier < day { not is_clear_break(spells, earlier) }
     }

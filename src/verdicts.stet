@@ -67,6 +67,8 @@ pub spec fn is_excused(facts: Facts, link: Link) -> Bool {
 
 // The link failed or had a broken assumption, so its required results weren't what was missing.
 pub spec fn is_at_fault(facts: Facts, link: Link) -> Bool {
+  opaque
+
   is_blamed(facts, link) or is_excused(facts, link)
 }
 

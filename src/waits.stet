@@ -84,8 +84,6 @@ pub proof fn started_throughout(past: Histories, link: Link, earlier: Int, day: 
   }
 
   if past.started_on(link, day) is some(start) and start <= earlier <= day {
-    prove every key in link.requires { past.standing(key, earlier) == past.standing(key, day) } by {
-      history.met_throughout(past.of(key), earlier, day)
-    }
+    prove every key in link.requires { past.standing(key, earlier) == past.standing(key, day) }
   }
 }

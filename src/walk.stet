@@ -148,12 +148,6 @@ proof fn traced_blames_fairly(found: Disappointment, chain: Chain, facts: Facts)
   } by {
     blamed_had_its_results(facts, link)
   }
-
-  prove every key in found.undelivered_work {
-    every seen in facts.readings(key) { not seen.is_met }
-  }
-
-  prove every key in found.lapsed_work { facts.is_missed(key) }
 }
 
 proof fn traced_reports_undelivered_work(found: Disappointment, chain: Chain, facts: Facts) {

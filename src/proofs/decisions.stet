@@ -69,7 +69,6 @@ proof fn started_by_measurement(past: Histories, link: Link, measured: DayNumber
 
   if is_settled_on(past, link, day) {
     history.same_standing(past.of(link.leads_to), measured, past.of(link.leads_to), day)
-    prove past.started_on(link, day) is some(start) and start <= measured
     waits.started_throughout(past, link, measured, day)
   }
 }
@@ -92,7 +91,6 @@ proof fn fell_short_earlier(
 
   history.same_standing(past.of(link.leads_to), earlier, past.of(link.leads_to), day)
   prove past.standing(link.leads_to, day) == :short(measured)
-  prove past.started_on(link, day) is some(began) and began + link.delay_days <= measured
   waits.started_throughout(past, link, measured, day)
   waits.started_throughout(past, link, earlier, day)
 }
@@ -175,10 +173,6 @@ proof fn spells_tell(
 
   claim every day: DayNumber {
     is_covered(found, false, day) == restarts_wait(past, link, key, measured, day)
-  }
-
-  prove every day: DayNumber {
-    has_break(all, start, day) == (past.of(key).standing_from(start, day) is :short(_))
   }
 
   prove every day: DayNumber {

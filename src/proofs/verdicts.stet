@@ -29,14 +29,6 @@ proof fn under_way_from_start(past: Histories, link: Link, by: Int) {
     was_under_way(past, link, day, by)
       == (past.started_on(link, by) is some(start) and start <= day)
   }
-
-  prove every day: Int {
-    every key in link.requires {
-      (any seen in past.of(key).seen_by(by) {
-        is_met_since(past.of(key).seen_by(by), seen.day) and seen.day <= day
-      }) == (past.standing(key, by) is :met(since) and since <= day)
-    }
-  }
 }
 
 proof fn found_as_assumed(past: Histories, link: Link, key: Str, by: Int) {
@@ -103,10 +95,8 @@ proof fn failed_by_then(
 
   prove every key in link.assumes { past.of(key).recovered_on(by) is none }
   prove had_failed(past, link, by)
-  prove is_settled_on(past, link, by)
   prove day <= by and is_settled_on(past, link, day)
   history.same_standing(past.of(link.leads_to), day, past.of(link.leads_to), by)
-  prove not had_worked(past, link, day)
   prove every key in link.assumes { past.assumed(link, key, day) is not :short(_) }
 }
 
