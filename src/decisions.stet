@@ -105,38 +105,12 @@ fn settled_on(past: Histories, spells: Spells, link: Link, as_of: DayNumber) -> 
   }
 
   measured = try past.of(link.leads_to).last_seen(as_of)
-  prove is_last_measured(past, link, measured)
-  prove every day: DayNumber {
-    if is_settled_on(past, link, day) {
-      day >= measured
-        and past.started_on(link, day) == past.started_on(link, measured)
-        and past.started_on(link, measured) is not none
-        and if had_worked(past, link, day) { had_worked(past, link, measured) }
-    }
-  } by {
-    started_by_measurement(past, link, measured, day)
-  }
-
+  proof settled_only_if_started(past, link, measured)
   start = try past.started_on(link, measured)
   if decision_on(past, link, measured) is not none { return measured }
   held = all_held_by(past, link, start, measured)
   excused = first_excuse(past, spells, link, start, measured)
-  prove every day: DayNumber {
-    if day >= measured and had_failed(past, link, day) {
-      held is some(first) and measured <= first <= day and had_failed(past, link, first)
-    }
-  } by {
-    failed_once_all_held(past, link, start, measured, held, day)
-  }
-
-  prove every day: DayNumber {
-    if day >= measured and was_excused(past, link, day) {
-      excused is some(first) and measured <= first <= day and was_excused(past, link, first)
-    }
-  } by {
-    excused_from_first(past, link, start, measured, excused, day)
-  }
-
+  proof two_days_suffice(past, link, start, measured, held, excused)
   [held, excused]
     .filter_map(day => day)
     .filter(day => day <= as_of and decision_on(past, link, day) is not none)

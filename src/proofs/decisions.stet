@@ -56,8 +56,44 @@ spec fn is_first_all_held(
     }
 }
 
-// A link that's settled had started by its outcome's last measurement, and if it worked, did so
-// then.
+// A link that's settled had started by its outcome's last measurement.
+proof fn settled_only_if_started(past: Histories, link: Link, measured: DayNumber) {
+  require is_last_measured(past, link, measured)
+  claim every day: DayNumber {
+    if is_settled_on(past, link, day) {
+      day >= measured and past.started_on(link, measured) is not none
+    }
+  } by {
+    started_by_measurement(past, link, measured, day)
+  }
+}
+
+// Whichever day settles a link, `measured`, `held` or `excused` settled it by then.
+proof fn two_days_suffice(
+  past: Histories,
+  link: Link,
+  start: DayNumber,
+  measured: DayNumber,
+  held: DayNumber?,
+  excused: DayNumber?,
+) {
+  require is_last_measured(past, link, measured), past.started_on(link, measured) == some(start)
+  require is_first_all_held(past, link, start, measured, held)
+  require is_first_excuse(past, link, start, measured, excused)
+  claim every day: DayNumber {
+    if is_settled_on(past, link, day) {
+      had_worked(past, link, measured)
+        or (held is some(first) and measured <= first <= day and had_failed(past, link, first))
+        or (excused is some(first) and measured <= first <= day and was_excused(past, link, first))
+    }
+  } by {
+    started_by_measurement(past, link, measured, day)
+    failed_once_all_held(past, link, start, measured, held, day)
+    excused_from_first(past, link, start, measured, excused, day)
+  }
+}
+
+// If a link worked, it did so on the day of its outcome's last measurement.
 proof fn started_by_measurement(past: Histories, link: Link, measured: DayNumber, day: DayNumber) {
   require is_last_measured(past, link, measured)
   claim if is_settled_on(past, link, day) {
