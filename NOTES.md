@@ -31,14 +31,15 @@ None.
 - A result that relapses has to be achieved again, and the waiting periods after it start over. So
   does a link's when one of its assumptions is seen to hold again after it broke. Neither changes a
   verdict that stands by rule 8.
-- Rule 8 goes by the day observed. So withdrawing an entry, adding one for an earlier day or revising
-  the chain can still change a verdict.
+- Rule 8 goes by the day observed. So withdrawing an entry, adding one for an earlier day or
+  revising the chain can still change a verdict.
 - Work that was delivered and later found short is reported as lapsed, and not as undelivered. Work
   that never reached its target is undelivered, even if most of it was done.
 - A required result counts as absent from a success if it was seen short on or after the success's
   `achieved_since`, without having been met before. One that was missed and never met also counts,
   for a link, if it was last seen short no more than that link's delay before then.
-- Evidence doesn't otherwise expire. The latest stands until something newer replaces it.
+- Apart from such an old miss, and a check from before a link's results were achieved, evidence
+  doesn't expire. The latest stands until something newer replaces it.
 - A link whose outcome was last measured before its required results were all achieved is unknown,
   even if only by a day. It has worked once the outcome is measured as met again.
 - A project with several links of one kind counts as failed if any failed, or else as worked if any
@@ -56,8 +57,8 @@ None.
   projects. A retry of a write to evidence shows the entry as it is by then, which may be withdrawn.
 - A person has one role in a project, and a manager's projects are those where they hold that role.
   Staff get no role in a project, though they can issue any member's token.
-- A member of staff is dismissed by replacing their token, since no route closes an account. Any token
-  that they issued for someone else works until it's replaced too.
+- A member of staff is dismissed by replacing their token, since no route closes an account. Any
+  token that they issued for someone else works until it's replaced too.
 - Nobody has to accept a place. A manager can add any account, and so learn its name, add to its
   tally or fill its 500 places. It can leave, but can be added again.
 - A chain has at most 200 each of work, outcomes, assumptions and links. A link requires 1 to 20

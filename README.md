@@ -100,8 +100,8 @@ safely with an `idempotency-key` header. An error is `{"error": …}`, often wit
 *Work* is what the project delivers itself, by a date. An *outcome* should follow through a *link*,
 within that link's delay, once all that the link requires is achieved. Several links to one outcome
 are separate routes to it. The latest day's evidence says how a result or an assumption stands.
-For a link, an assumption is unchecked until it's checked on or after the day that the link's required
-results were all achieved.
+For a link, an assumption is unchecked until it's checked on or after the day that the link's
+required results were all achieved.
 
 | A result is | If |
 |-|-|
@@ -120,10 +120,10 @@ results were all achieved.
 | `bypassed` | Its outcome came about while a required result was absent. If every link to an outcome is bypassed, that's an unexplained success |
 | `unknown` | The evidence doesn't say |
 
-Once the evidence observed up to some day makes a link `failed`, `assumption_broken` or `worked`, that
-verdict stands until its outcome is measured again, in the tally too. It keeps that day's broken
-assumptions, and that day's `wait_ends_on`, which counts toward its outcome's due day. Results and
-assumptions still show how they stand now.
+Once the evidence observed up to some day makes a link `failed`, `assumption_broken` or `worked`,
+that verdict stands until its outcome is measured again, in the tally too. It keeps that day's
+broken assumptions, and that day's `wait_ends_on`, which counts toward its outcome's due day.
+Results and assumptions still show how they stand now.
 
 The walk goes back from each disappointment through missed and unknown results. It stops at achieved
 ones, and at links that are `failed` or `assumption_broken`. Of all that it reaches, it lists:
@@ -149,20 +149,27 @@ These hold for any chain and any evidence, once those are loaded, in every call 
 - **Status (2).** A result is `achieved`, `missed` or `not_due` exactly as the table above says, and
   one with no measurement is `unknown`. Work is due on its own date, and an outcome no later than
   the end of any wait that leads to it.
+- **A verdict stands (8).** A link is judged by the evidence up to the first day that decides it
+  since its outcome was last measured, or else up to `as_of`. If it's `failed`, `assumption_broken`
+  or `worked`, then a later report that only adds evidence from later days, and none about its
+  outcome, has the same verdict, wait and broken assumptions. The next three points go by that day's
+  evidence.
 - **Waits (1).** A wait ends exactly one delay after the last required result was achieved, or after
   an assumption was seen to hold again, if that's later.
 - **Blame (1, 2).** A link is only `failed` if its outcome was last seen short, every result that it
-  requires had been met for the whole wait by then and hasn't been short since, and each assumption
+  requires had been met for the whole wait by then and hadn't been short since, and each assumption
   was last seen to hold, with those results in place. It always is then, unless a recovered
-  assumption put its wait back.
+  assumption put its wait back. It's only `assumption_broken` if an assumption was last seen broken,
+  with those results in place.
 - **Credit (2).** A link has only `worked` if its outcome was seen met on a day when every result
-  that it requires had been met, and none of those has been short since. Each of the other verdicts
+  that it requires had been met, and none of those had been short since. Each of the other verdicts
   has an exact condition too. A link is never `failed` or `worked` if its outcome or a required
   result has no measurement.
 - **The walk (3).** The disappointments are the missed outcomes. Each of their six lists has all
   that it should, once, and nothing else. So work that lies behind one, was missed and was never met
   is always reported as undelivered. A link in `failed_links` was judged `failed`, lies behind that
-  outcome, and requires none of the undelivered or lapsed work.
+  outcome, and requires none of the undelivered work. If it requires lapsed work, that was seen
+  short after the day that decided the link.
 - **Successes (4).** An achieved outcome is listed as unexplained exactly when each link to it
   requires a result that was absent. Such a result had never been seen met by the day of that
   success, and was seen short no more than that link's delay before it, or later.
@@ -171,6 +178,8 @@ These hold for any chain and any evidence, once those are loaded, in every call 
   `worked` if any worked, or else as `undecided`. The three add up to `projects`.
 - **Revisions (7).** A chain is only saved if it passed its checks, and `replaces` is the number of
   the latest revision that was read. It gets the next number.
+- **The admin (9).** Looking up a stored token never gives the admin's account, whatever the
+  database holds.
 
 ### Checked by the database on each write
 
@@ -190,9 +199,13 @@ projects.
 - **Who may do what (6).** Every route is tried by an outsider and by each role that it should
   refuse. Another test compares what staff and another project's manager are sent with and without a
   hidden project and its evidence. It doesn't compare how long a reply takes.
+- **Accounts (9):** that no token is issued for the admin's account, that `ADMIN_TOKEN` and the
+  lookup are the only ways to sign in, and what `GET /accounts` shows, and to whom.
 - **Changes (7):** that a bad chain, or one that doesn't fit the evidence, fails its checks, and
   that simultaneous changes and retries are safe.
 
 test/largest.py runs the largest project through the built server, and slow/portfolio.sh tallies 500
-of them, which has taken 6 to 25 seconds, depending on the machine. test/crowd.py sends each read from
-16 managers at once, and checks that one account's many tallies hold up nobody else.
+of them, which has taken 6 to 25 seconds, depending on the machine. test/long_checks.py runs
+projects whose links stay undecided through 9,600 daily checks, which can take two or three times as
+long to tally. test/crowd.py sends each read from 16 callers at once, and checks that one account's
+many tallies hold up nobody else.
