@@ -1,7 +1,9 @@
 # Notes
 
 ## Open questions about the spec
-None.
+- Should a chain's body be allowed past 2 MiB? The ticket keeps the other limits, so it isn't. The
+  largest chain fits with 50 sites, but if its keys are long, it can't also give every site its own
+  target and date for everything. That gets 413.
 
 ## Rules that must always hold
 1. No link is blamed unless its required results were all achieved, each assumption was seen to hold
@@ -10,12 +12,17 @@ None.
 3. Blame looks only at a link's own required results, whatever happened further back. So work that
    wasn't delivered is reported as that, and never as a failure of a link that requires it.
 4. A success is only called unexplained if the evidence rules out every link that leads to it.
-5. A project counts once in a kind of link's failure tally, however many outcomes depended on it.
+5. A project counts once in a kind of link's failure tally, however many outcomes depended on it,
+   and however many of its sites failed.
 6. Only a project's members see it, and only its evaluators add or withdraw its evidence.
 7. A change to a chain never loses evidence, or overwrites a revision that its author hadn't seen.
 8. A link that failed, worked or had a broken assumption keeps that verdict, whatever is observed on
    later days, until its outcome is measured again.
 9. Only `ADMIN_TOKEN` signs in as the admin.
+10. One site's evidence, targets and dates never change what's said of another site, or of a
+    project-wide part.
+11. Rules 1 to 4 and 8 hold at each site. So a by-site link is only blamed where its required
+    results were all achieved and its wait had passed.
 
 ## Other rules
 - An unchecked assumption leaves a link unknown, and the diagnosis asks for it as evidence. If its
@@ -49,8 +56,13 @@ None.
 - Days are in UTC. Evidence and `as_of` can't be later than today.
 - `as_of` picks evidence by the day that it was observed. It still uses the current chain, and leaves
   out whatever has been withdrawn since.
-- A revision can't drop a key that has evidence, change its unit, or turn a result into an assumption
-  or back, until that evidence is withdrawn. It can change a target.
+- A revision can't drop a key or a site that has evidence, change such a key's unit or whether it's
+  by site, or turn a result into an assumption or back, until that evidence is withdrawn. The
+  refusal's `field` is that key or site. It can add sites, and change any target or date.
+- A chain's own dates get `too_late` even if every site replaces them. For a site's dates too, the
+  `field` is the outcome that would be late.
+- The evidence list's `site` needn't be in the current chain, so a dropped site's entries can still
+  be found. An empty `?site=` is the same as none, there and in the diagnosis.
 - Any of a project's evaluators can withdraw any entry, for good. Evidence stays when its author
   leaves.
 - A new entry's id is one more than the highest in its project, so it says nothing of other
@@ -63,6 +75,6 @@ None.
   tally or fill its 500 places. It can leave, but can be added again.
 - A chain has at most 200 each of work, outcomes, assumptions and links. A link requires 1 to 20
   results, assumes at most 20 things, and waits at most 36,500 days. Values have up to 4 decimals.
-- A project has at most 1,000 revisions and 10,000 entries of evidence, counting withdrawn ones. An
-  account belongs to at most 500 projects. Nothing else limits what it stores, or its rate of
-  requests.
+- A project has at most 1,000 revisions and 10,000 entries of evidence, counting withdrawn ones and
+  those of all its sites. An account belongs to at most 500 projects. Nothing else limits what it
+  stores, or its rate of requests.
