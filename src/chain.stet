@@ -16,11 +16,20 @@ pub type Delay = Int where 0 <= it <= 36_500
 pub type Target = at_least(Amount) | at_most(Amount)
 
 // A result is either work, which the project delivers itself, or an outcome, which links lead to.
-pub data Work { key: Key, title: Title, unit: Unit, target: Target, due_on: Date }
-pub data Outcome { key: Key, title: Title, unit: Unit, target: Target }
+// A part that's `by_site` is observed and judged at each site. Any other is project-wide.
+pub data Work {
+  key: Key,
+  title: Title,
+  unit: Unit,
+  target: Target,
+  due_on: Date,
+  by_site: Bool = false,
+}
+
+pub data Outcome { key: Key, title: Title, unit: Unit, target: Target, by_site: Bool = false }
 
 // A condition outside the project's control.
-pub data Assumption { key: Key, title: Title }
+pub data Assumption { key: Key, title: Title, by_site: Bool = false }
 
 type Required = List<Key> where 1 <= it.size <= 20
 type Assumed = List<Key> where it.size <= 20
@@ -36,18 +45,29 @@ pub data Link {
   assumes: Assumed = [],
 }
 
+// A place that the project serves. Its own targets and dates go by their results' keys.
+pub data Site {
+  key: Key,
+  title: Title,
+  targets: Map<Text, Target> = Map(),
+  due_on: Map<Text, Date> = Map(),
+}
+
 const max_parts = 200
+const max_sites = 50
 
 type WorkList = List<Work> where it.size <= max_parts
 type OutcomeList = List<Outcome> where it.size <= max_parts
 type AssumptionList = List<Assumption> where it.size <= max_parts
 type LinkList = List<Link> where it.size <= max_parts
+type SiteList = List<Site> where it.size <= max_sites
 
 pub data Chain {
   work: WorkList,
   outcomes: OutcomeList,
   assumptions: AssumptionList = [],
   links: LinkList,
+  sites: SiteList = [],
 }
 
 pub Chain is Json { is_saved = true }
@@ -74,6 +94,15 @@ pub fn Chain.subject(self, key: Str) -> Subject? {
   if @assumptions.any(each => each.key == key) { :assumption } else { none }
 }
 
+// The keys of the work, the outcomes and the assumptions that are by site.
+pub fn Chain.by_site_keys(self) -> Set<Key> {
+  Set.of(
+    @work.filter(work => work.by_site).map(work => work.key)
+      + @outcomes.filter(outcome => outcome.by_site).map(outcome => outcome.key)
+      + @assumptions.filter(assumption => assumption.by_site).map(assumption => assumption.key)
+  )
+}
+
 pub table Problem   | message: Literal {
   repeated_key      | "This key is used twice."
   not_a_result      | "This isn't the key of any work or outcome."
@@ -82,6 +111,9 @@ pub table Problem   | message: Literal {
   no_link           | "No link leads to this outcome."
   cycle             | "This outcome depends on itself."
   too_late          | "This outcome would be due after the year 9999."
+  no_sites          | "Something is by site, so there has to be a site."
+  not_by_site       | "A site can only have targets for by-site results, and dates for by-site work."
+  needs_site        | "This is by site, so the link's outcome has to be too."
 }
 
 // `field` is a path in the chain's JSON, such as links[2].requires[0].
@@ -106,8 +138,16 @@ pub spec fn Chain.links_lead_to_outcomes(self) -> Bool {
   }
 }
 
-// Returns the day on which each result is due if all of the work is on time. An outcome is due as
-// soon as its quickest link should have produced it. Fails with a Flaw if the chain makes no sense.
+// Fails with a Flaw if the chain makes no sense, as a whole or at any site.
+pub fn Chain.check(self) {
+  _ = @schedule()
+  @check_sites()
+  routes = @routes()
+  for site in @sites { _ = @due_days(routes, site.due_on) }
+}
+
+// Returns the day on which each result is due if all of the work is on time, by the chain's own
+// dates. Fails with a Flaw if its keys or its links make no sense.
 pub fn Chain.schedule(self) -> Map<Text, DayNumber> {
   claim if succeeds { @subjects_differ() and @links_lead_to_outcomes() }
   claim if succeeds {
@@ -116,14 +156,28 @@ pub fn Chain.schedule(self) -> Map<Text, DayNumber> {
 
   @check_keys_differ()
   @check_links()
+  @due_days(@routes(), Map())
+}
+
+// Like `schedule`, with some of the work's dates replaced. An outcome is due as soon as its
+// quickest link should have produced it.
+pub fn Chain.due_days(self, routes: [Routes], dates: Map<Text, Date>) -> Map<Text, DayNumber> {
+  claim if succeeds and @subjects_differ() {
+    every work in @work {
+      result.get(work.key) == some((dates.get(work.key) else work.due_on).day_number())
+    }
+  }
 
   var due = Map<Text, DayNumber>()
-  for work in @work { due[work.key] = work.due_on.day_number() }
-  for index in @outcome_order() {
-    key = @outcomes[index].key
-    routes = @links.filter(link => link.leads_to == key).map(link => link.planned_day(due))
-    quickest = routes.min() else fail Flaw { problem: :no_link, field: "outcomes[{index}]" }
-    due[key] = DayNumber.of(quickest)
+  for work in @work {
+    due[work.key] = (dates.get(work.key) else work.due_on).day_number()
+  }
+
+  for each in routes {
+    index = each.outcome
+    quickest = each.links.map(at => @links[at].planned_day(due)).min()
+      else fail Flaw { problem: :no_link, field: "outcomes[{index}]" }
+    due[@outcomes[index].key] = DayNumber.of(quickest)
       else fail Flaw { problem: :too_late, field: "outcomes[{index}]" }
   }
 
@@ -143,6 +197,7 @@ fn Chain.check_keys_differ(self) {
   add_new_keys(edit seen, "outcomes", @outcomes.map(outcome => outcome.key))
   add_new_keys(edit seen, "assumptions", @assumptions.map(assumption => assumption.key))
   add_new_keys(edit seen, "links", @links.map(link => link.key))
+  add_new_keys(edit seen, "sites", @sites.map(site => site.key))
 }
 
 fn add_new_keys(edit seen: Set<Text>, field: Str, keys: [Key]) {
@@ -185,16 +240,56 @@ fn check_references(field: Str, keys: [Key], known: Set<Key>, problem: Problem) 
   add_new_keys(edit seen, field, keys)
 }
 
-// Returns the outcomes' positions, each after those of the outcomes that it depends on.
-fn Chain.outcome_order(self) -> List<u32> {
-  dependencies = graph.Graph.of(@outcomes, (edges, outcome) => {
-    for link in @links {
-      if link.leads_to != outcome.key { continue }
-      edges.add_all(link.requires.filter_map(key => @outcomes.find_where(each => each.key == key)))
+fn Chain.check_sites(self) {
+  by_site = @by_site_keys()
+  if @sites.is_empty() and not by_site.is_empty() {
+    fail Flaw { problem: :no_sites, field: "sites" }
+  }
+
+  work = by_site.intersection(Set.of(@work.map(each => each.key)))
+  results = by_site.difference(Set.of(@assumptions.map(each => each.key)))
+  for index, site in @sites {
+    check_by_site("sites[{index}].targets", site.targets.keys(), results)
+    check_by_site("sites[{index}].due_on", site.due_on.keys(), work)
+  }
+
+  for index, link in @links {
+    if by_site.has(link.leads_to) { continue }
+    check_project_wide("links[{index}].requires", link.requires, by_site)
+    check_project_wide("links[{index}].assumes", link.assumes, by_site)
+  }
+}
+
+fn check_by_site(field: Str, keys: [Text], by_site: Set<Key>) {
+  if keys.first_where(key => not by_site.has(key)) is some(key) {
+    fail Flaw { problem: :not_by_site, field: "{field}.{key}" }
+  }
+}
+
+fn check_project_wide(field: Str, keys: [Key], by_site: Set<Key>) {
+  if keys.find_where(key => by_site.has(key)) is some(index) {
+    fail Flaw { problem: :needs_site, field: "{field}[{index}]" }
+  }
+}
+
+// The position of an outcome, and those of the links that lead to it.
+pub type Routes { outcome: Size, links: List<Size> }
+
+// Returns each outcome's routes, after those of the outcomes that it depends on.
+pub fn Chain.routes(self) -> List<Routes> {
+  var positions = Map<Text, Size>(), links_to = List.filled(@outcomes.size, List<Size>())
+  for at, outcome in @outcomes { positions[outcome.key] = at }
+  for at, link in @links { links_to[positions[link.leads_to]].push(at) }
+
+  dependencies = graph.Graph.of(links_to, (edges, links) => {
+    for at in links {
+      edges.add_all(@links[at].requires.filter_map(key => positions.get(key)))
     }
   })
 
-  dependencies.reverse_toposort() catch cycle {
+  order = dependencies.reverse_toposort() catch cycle {
     fail Flaw { problem: :cycle, field: "outcomes[{cycle.nodes[0]}]" }
   }
+
+  order.map(outcome => Routes { outcome, links: links_to[outcome] })
 }

@@ -10,7 +10,7 @@ import server/scenarios { Reply, TestClient, anonymous, as_user, kill, start, wa
 import server/test_db
 import server/two_worlds
 import ./model { Model }
-import ./samples { road, road_json }
+import ./samples { date, road, road_json, villages }
 
 with scenarios
 
@@ -54,6 +54,11 @@ fn add_member(manager: Person, project: Str, name: Str, role: Str) -> Person {
 
 fn put_chain(author: Person, project: Str, chain_json: Str, replaces: Int = 0) -> Reply {
   author.client.put("{project}/chain", "\{\"replaces\": {replaces}, \"chain\": {chain_json}}")
+}
+
+// Describes a refusal in a line, such as "409 has_evidence road".
+fn refusal_in(reply: Reply) -> Text {
+  "{reply.status()} {reply.text_at("code")} {reply.text_at("field")}"
 }
 
 // A project with the road's chain, and someone in each role.
@@ -266,6 +271,36 @@ test "a chain with a loop is refused" {
     expect refusal.status() == 400 and refusal.text_at("code") == "cycle"
     expect refusal.text_at("field") == "chain.outcomes[2]"
     expect ann.client.get("{project}/chain").status() == 404
+  })
+}
+
+test "a chain whose sites make no sense is refused, and a sound one is kept whole" {
+  with_server(() => {
+    ann = add_person("ann")
+    project = add_project(ann, "Valley road")
+    var chains = List.filled(5, villages())
+    chains[0].outcomes[2].by_site = false
+    chains[1].sites = []
+    chains[2].sites[0].key = "road"
+    chains[3].sites[0].targets["road"] = :at_least(30)
+    chains[4].sites[0].due_on["travel"] = date("2025-06-01")
+    refusals = chains.map(each => put_chain(ann, project, json.encode(each)))
+    expect refusals.map(reply => refusal_in(reply)) == [
+      "400 needs_site chain.links[2].requires[0]",
+      "400 no_sites chain.sites",
+      "400 repeated_key chain.sites[0]",
+      "400 not_by_site chain.sites[0].targets.road",
+      "400 not_by_site chain.sites[0].due_on.travel",
+    ]
+
+    sites = `[{"key":"lake","title":"Lake","targets":{"travel":{"at_most":70.0000}},`
+      + `"due_on":{"road":"2025-06-01"}}]`
+    sound = road_json
+      .replace(`"unit"`, `"by_site": true, "unit"`)
+      .replace(`"work"`, `"sites": ` + sites + `, "work"`)
+    expect put_chain(ann, project, sound).status() == 200
+    saved = ann.client.get("{project}/chain")
+    expect saved.json_at("chain.sites") == sites and saved.json_at("chain.work.0.by_site") == "true"
   })
 }
 

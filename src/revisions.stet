@@ -60,6 +60,7 @@ fn revise_chain(planner: Planner, edit tx: Tx, new: NewRevision) -> Saved {
   // The chain that's saved has passed its own checks, and any later one fits the evidence too.
   claim before Planner.add_revision(_, _, content) {
     content == new.chain
+      and Chain.check(new.chain) returned _
       and Chain.schedule(new.chain) returned _
       and last latest(_, _) returned stored
       and if stored is some(replaced) {
@@ -67,7 +68,7 @@ fn revise_chain(planner: Planner, edit tx: Tx, new: NewRevision) -> Saved {
       }
   }
 
-  _ = new.chain.schedule() catch flaw {
+  new.chain.check() catch flaw {
     fail error.with_field(
       error.bad_request("{flaw.problem.message}", code: "{flaw.problem}"),
       "chain.{flaw.field}",

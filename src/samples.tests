@@ -1,7 +1,7 @@
 // What several files' tests share.
 import json
 import time { Date }
-import ./chain { Amount, Chain }
+import ./chain { Amount, Chain, Site }
 import ./facts { Facts, Measurement, Observations }
 import ./history { Reading }
 
@@ -27,6 +27,14 @@ pub const road_json: Str = `
   `
 
 pub fn road() -> Chain { json.decode<Chain>(road_json) }
+
+// The road serves three villages, each with outcomes of its own.
+pub fn villages() -> Chain {
+  var chain = road()
+  for key in ["ford", "hill", "lake"] { chain.sites.push(Site { key, title: "By the {key}" }) }
+  for edit outcome in chain.outcomes { outcome.by_site = true }
+  chain
+}
 
 pub fn date(text: Str) -> Date { Date.read(text) else panic("a test's dates are valid") }
 

@@ -47,7 +47,7 @@ def key(letter, number):
 def largest_chain():
     """Each outcome depends on the ones just before it, so the last one's walk reaches them all."""
     title = "道" * 300
-    result = {"title": title, "unit": "u" * 60, "target": {"at_least": 1}}
+    result = {"title": title, "unit": "u" * 60, "target": {"at_least": 1}, "by_site": False}
     links = []
     for n in range(PARTS):
         earlier = [key("o", m) for m in range(max(0, n - FAN_IN + 1), n)]
@@ -62,8 +62,9 @@ def largest_chain():
     return {
         "work": [{**result, "key": key("w", n), "due_on": "2020-01-01"} for n in range(PARTS)],
         "outcomes": [{**result, "key": key("o", n)} for n in range(PARTS)],
-        "assumptions": [{"key": key("a", n), "title": title} for n in range(PARTS)],
+        "assumptions": [{"key": key("a", n), "title": title, "by_site": False} for n in range(PARTS)],
         "links": links,
+        "sites": [],
     }
 
 
