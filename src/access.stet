@@ -226,7 +226,7 @@ Evidence is tables.OfAuthor {
   name = "evidence"
   tenant_column = "project_id"
   author_column = "author_id"
-  fixed = ["subject", "observed_on", "value", "holds", "source", "recorded_at"]
+  fixed = ["subject", "site", "observed_on", "value", "holds", "source", "recorded_at"]
 }
 
 // This includes what has been withdrawn.

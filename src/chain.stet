@@ -83,16 +83,23 @@ pub fn Target.is_met_by(self, value: Amount) -> Bool {
 }
 
 // What a piece of evidence is about.
-pub type Subject = result(unit: Text) | assumption
+pub data Subject { kind: SubjectKind, by_site: Bool }
+pub type SubjectKind = result(unit: Text) | assumption
 
 pub fn Chain.subject(self, key: Str) -> Subject? {
-  if @work.first_where(each => each.key == key) is some(work) { return :result(work.unit) }
-  if @outcomes.first_where(each => each.key == key) is some(outcome) {
-    return :result(outcome.unit)
+  if @work.first_where(each => each.key == key) is some(work) {
+    return Subject { kind: :result(work.unit), by_site: work.by_site }
   }
 
-  if @assumptions.any(each => each.key == key) { :assumption } else { none }
+  if @outcomes.first_where(each => each.key == key) is some(outcome) {
+    return Subject { kind: :result(outcome.unit), by_site: outcome.by_site }
+  }
+
+  assumption = try @assumptions.first_where(each => each.key == key)
+  Subject { kind: :assumption, by_site: assumption.by_site }
 }
+
+pub fn Chain.site(self, key: Str) -> read Site? { @sites.first_where(site => site.key == key) }
 
 // The keys of the work, the outcomes and the assumptions that are by site.
 pub fn Chain.by_site_keys(self) -> Set<Key> {

@@ -119,5 +119,13 @@ pub Migrations is db.Schema {
       "evidence",
       "not exists (select 1 from project where id = old.project_id)",
     ),
+
+    // An older build would take every site's evidence for the whole project's, so it mustn't start.
+    db.step("add_evidence_site", "alter table evidence add column site text").block_rollback(),
+    db_rules.on_update(
+      "evidence_keeps_its_site",
+      "evidence",
+      "new.site is not distinct from old.site",
+    ),
   ]
 }

@@ -9,7 +9,7 @@ import server/owned
 import server/row
 import server/verbs { Verbs }
 import ./access { Evaluator, Evidence, Member }
-import ./chain { Amount, Key }
+import ./chain { Amount, Chain, Key }
 import ./facts { Measurement, Observations }
 import ./history { Reading }
 import ./revisions
@@ -24,9 +24,11 @@ pub fn add_routes(edit router: http.Router<Text>) {
 
 type Source = Text where 1 <= it.char_count() <= 1000
 
-// A measurement of a result has a `value`, and a check of an assumption has `holds`.
+// A measurement of a result has a `value`, and a check of an assumption has `holds`. It has a
+// `site` just if its subject is by site.
 data NewEntry is Json {
   subject: Key,
+  site: Key? = none,
   observed_on: Date,
   value: Amount? = none,
   holds: Bool? = none,
@@ -36,6 +38,7 @@ data NewEntry is Json {
 data Entry is Json, Row {
   id: Int,
   subject: Text,
+  site: Text?,
   observed_on: Date,
   value: Amount?,
   holds: Bool?,
@@ -54,6 +57,29 @@ pub fn check_not_future(field: Str, date: Date) {
   if date > time.date(Clock.now()) { fail invalid(field, "This day hasn't come yet, in UTC.") }
 }
 
+fn NewEntry.check_fits(self, chain: Chain) {
+  subject = chain.subject(@subject)
+    else fail invalid("subject", "This isn't the key of any work, outcome or assumption.")
+  match subject.kind {
+    :result(_) => if @value is none or @holds is not none {
+      fail invalid("value", "A result takes a value, and not holds.")
+    }
+    :assumption => if @holds is none or @value is not none {
+      fail invalid("holds", "An assumption takes holds, and not a value.")
+    }
+  }
+
+  if @site is some(key) {
+    if not subject.by_site {
+      fail invalid("site", "A project-wide subject takes no site.")
+    }
+
+    if chain.site(key) is none { fail invalid("site", "This isn't the key of a site.") }
+  } else if subject.by_site {
+    fail invalid("site", "A subject that's by site takes a site.")
+  }
+}
+
 // A change only gives its entry's id, and the reply is read afterward, for a retry too.
 type Changed = http.Noted<(), Int>
 
@@ -63,15 +89,7 @@ data Recorded is Row { count: Int, last_id: Int? }
 fn add_entry(evaluator: Evaluator, edit tx: Tx, new: NewEntry) -> Changed {
   check_not_future("observed_on", new.observed_on)
   current = revisions.required(edit tx, evaluator.member.revisions())
-  match current.chain.subject(new.subject) {
-    some(:result(_)) => if new.value is none or new.holds is not none {
-      fail invalid("value", "A result takes a value, and not holds.")
-    }
-    some(:assumption) => if new.holds is none or new.value is not none {
-      fail invalid("holds", "An assumption takes holds, and not a value.")
-    }
-    none => fail invalid("subject", "This isn't the key of any work, outcome or assumption.")
-  }
+  new.check_fits(current.chain)
 
   recorded = row.required(
     tx.one<Recorded>(
@@ -84,8 +102,9 @@ fn add_entry(evaluator: Evaluator, edit tx: Tx, new: NewEntry) -> Changed {
 
   id = (recorded.last_id else 0) + 1
   tx.execute("""
-    insert into {evaluator.own_evidence()} (id, subject, observed_on, value, holds, source)
-    values ({id}, {new.subject}, {new.observed_on}, {new.value}, {new.holds}, {new.source})
+    insert into {evaluator.own_evidence()} (id, subject, site, observed_on, value, holds, source)
+    values ({id}, {new.subject}, {new.site}, {new.observed_on}, {new.value}, {new.holds},
+      {new.source})
     """)
   Changed { note: (), reply: id }
 }
@@ -98,7 +117,7 @@ fn show_added(evaluator: Evaluator, edit tx: Tx, id: Int) -> Created<Entry>? {
   Created(try show_entry(evaluator, edit tx, id))
 }
 
-data Filter is http.Query { subject: Key? = none }
+data Filter is http.Query { subject: Key? = none, site: Key? = none }
 
 fn list_entries(
   member: Member,
@@ -108,6 +127,7 @@ fn list_entries(
 ) -> Page<Entry> {
   var rows = member.evidence()
   if filter.subject is some(subject) { rows = rows.where("subject = {subject}") }
+  if filter.site is some(site) { rows = rows.where("site = {site}") }
   tx.page<Entry>(rows, "id", paging.page())
 }
 

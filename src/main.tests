@@ -9,6 +9,7 @@ import server/db { Db, Schema }
 import server/scenarios { Reply, TestClient, anonymous, as_user, kill, start, wait }
 import server/test_db
 import server/two_worlds
+import ./chain { Chain, Site, Work }
 import ./model { Model }
 import ./samples { date, road, road_json, villages }
 
@@ -64,12 +65,12 @@ fn refusal_in(reply: Reply) -> Text {
 // A project with the road's chain, and someone in each role.
 data Road { path: Text, manager: Person, team: Person, evaluator: Person }
 
-fn add_road(name: Str) -> Road {
+fn add_road(name: Str, chain_json: Str = road_json) -> Road {
   manager = add_person(name)
   path = add_project(manager, "{name}'s road")
   team = add_member(manager, path, "{name}'s engineer", "team")
   evaluator = add_member(manager, path, "{name}'s evaluator", "evaluator")
-  expect put_chain(team, path, road_json).status() == 200
+  expect put_chain(team, path, chain_json).status() == 200
   Road { path, manager, team, evaluator }
 }
 
@@ -702,6 +703,100 @@ test "a manager's tallies take turns, and each is answered" {
   })
 }
 
+fn Road.measure_at(self, site: Str, subject: Str, day: Str, value: Int) -> Reply {
+  body = entry(subject, day).text("site", site).int("value", value).finish()
+  @evaluator.client.post("{@path}/evidence", body)
+}
+
+fn Road.evidence(self, query: Str) -> Reply { @team.client.get("{@path}/evidence{query}") }
+
+fn Road.revise(self, revised: Chain, replaces: Int) -> Reply {
+  put_chain(@team, @path, json.encode(revised), replaces)
+}
+
+// The road is built, and travel is faster in every village but the one by the lake.
+fn add_villages(name: Str) -> Road {
+  project = add_road(name, json.encode(villages()))
+  replies = [
+    project.measure("road", "2025-01-01", 41),
+    project.measure_at("ford", "travel", "2025-03-01", 40),
+    project.measure_at("hill", "travel", "2025-03-02", 38),
+    project.measure_at("lake", "travel", "2025-03-03", 60),
+  ]
+  expect replies.all(reply => reply.status() == 201)
+  project
+}
+
+fn Road.find_few_traders(self) {
+  expect @check("peace", "2025-09-01", true).status() == 201
+  for site in ["ford", "hill", "lake"] {
+    expect @measure_at(site, "traders", "2025-09-01", 3).text_at("site") == site
+  }
+}
+
+test "an entry names one of the chain's sites just if its subject is by site" {
+  with_server(() => {
+    project = add_villages("ann")
+    project.find_few_traders()
+    refusals = [
+      project.measure("travel", "2025-03-01", 40),
+      project.measure_at("town", "travel", "2025-03-01", 40),
+      project.measure_at("", "travel", "2025-03-01", 40),
+      project.measure_at("ford", "road", "2025-03-01", 40),
+    ]
+    expect refusals.all(reply => reply.status() == 400 and reply.text_at("field") == "site")
+
+    expect project.evidence("").int_at("items.size") == 8
+    expect project.evidence("?site=lake").int_at("items.size") == 2
+    travel = project.evidence("?site=lake&subject=travel")
+    expect travel.int_at("items.size") == 1 and travel.text_at("items.0.site") == "lake"
+    expect not project.evidence("?subject=road").body.contains(`"site"`)
+    expect refusal_of("update evidence set site = 'hill' where id = 2").contains("keeps_its_site")
+  })
+}
+
+test "a revision can't drop a site that has evidence, or change whether a measured key is by site" {
+  with_server(() => {
+    project = add_villages("ann")
+    project.find_few_traders()
+    var with_pass = villages(), without_hill = villages(), road_by_site = villages()
+    with_pass.sites.push(Site { key: "pass", title: "Over the pass" })
+    _ = without_hill.sites.remove(1)
+    road_by_site.work[0].by_site = true
+    none_by_site = Chain { ..road(), sites: villages().sites }
+
+    expect project.revise(with_pass, 1).status() == 200
+    expect refusal_in(project.revise(without_hill, 2)) == "409 has_evidence hill"
+    expect refusal_in(project.revise(road_by_site, 2)) == "409 has_evidence road"
+    expect refusal_in(project.revise(none_by_site, 2)) == "409 has_evidence traders"
+    expect project.revise(villages(), 2).status() == 200
+
+    at_hill = project.evidence("?site=hill")
+    _ = project.withdraw(at_hill.int_at("items.0.id"))
+    expect project.revise(without_hill, 3).status() == 409
+    _ = project.withdraw(at_hill.int_at("items.1.id"))
+    expect project.revise(without_hill, 3).status() == 200
+    expect project.evidence("?site=hill").int_at("items.size") == 2
+  })
+}
+
+test "when a site is surveyed just as it's dropped, only one of them happens" {
+  with_server(() => {
+    project = add_road("ann", json.encode(villages()))
+    var without_lake = villages()
+    _ = without_lake.sites.pop()
+    statuses = simulate(only: [], () => tasks.map_index(2, i => {
+      if i == 0 {
+        return project.measure_at("lake", "travel", "2025-03-01", 40).status()
+      }
+
+      project.revise(without_lake, 1).status()
+    }))
+
+    expect statuses == [201, 409] or statuses == [400, 200]
+  })
+}
+
 fn day_text(day: Int) -> Text { "{Date.from_day_number(day)}" }
 
 // Posts the model's evidence. Some entries are contradicted too, by one that's then withdrawn.
@@ -847,7 +942,11 @@ fn set_up_project(name: Str) -> Customer {
   _ = project.withdraw(project.measure("road", "2026-01-01", 0).int_at("id"))
   spare = add_member(manager, path, "{name}'s spare", "manager")
   _ = add_project(manager, "{name}'s well")
-  _ = put_chain(team, path, road_json.replace("Road paved", "{name}'s road paved"), 1)
+  var revised = Chain { ..road(), sites: villages().sites }
+  revised.work[0].title = "{name}'s road paved"
+  revised.work.push(Work { ..road().work[0], key: "spur", by_site: true })
+  _ = project.revise(revised, 1)
+  _ = project.measure_at("ford", "spur", "2026-01-01", 2)
 
   managing = "DELETE /projects/:project /projects/:project/members/*"
   id = path.trim_prefix("/projects/")

@@ -93,19 +93,28 @@ fn revise_chain(planner: Planner, edit tx: Tx, new: NewRevision) -> Saved {
   Saved { revision: last + 1 }
 }
 
-// Evidence names its subject by key. So a key that has some can't be dropped, and nor can the unit
-// that it was measured in change.
+// Evidence names its subject and its site by key. So a key that has some can't be dropped, and a
+// subject has to go on being measured in the same way.
 fn check_evidence_still_fits(edit tx: Tx, member: Member, before: Chain, after: Chain) {
-  subjects = tx.all<Text>(
-    "select distinct subject from {member.evidence()} where withdrawn_at is null order by subject"
-  )
-  if subjects.first_where(key => after.subject(key) != before.subject(key)) is some(key) {
-    fail error.with_field(
-      error.conflict(
-        "This key has evidence, so it has to stay, and keep its unit.",
-        code: "has_evidence",
-      ),
-      key,
-    )
+  counted = member.evidence().where("withdrawn_at is null")
+  subjects = tx.all<Text>("select distinct subject from {counted} order by subject")
+  for key in subjects {
+    (was, now) = (before.subject(key), after.subject(key))
+    if now?.kind != was?.kind {
+      fail has_evidence(key, "This key has evidence, so it has to stay, and keep its unit.")
+    }
+
+    if now?.by_site != was?.by_site {
+      fail has_evidence(key, "This key has evidence, so whether it's by site can't change.")
+    }
   }
+
+  sites = tx.all<Text>("select distinct site from {counted} where site is not null order by site")
+  if sites.first_where(key => after.site(key) is none) is some(key) {
+    fail has_evidence(key, "This site has evidence, so it has to stay.")
+  }
+}
+
+fn has_evidence(key: Str, message: Literal) -> error.Error {
+  error.with_field(error.conflict("{message}", code: "has_evidence"), key)
 }

@@ -26,7 +26,9 @@ pub const road_json: Str = `
   }
   `
 
-pub fn road() -> Chain { json.decode<Chain>(road_json) }
+pub fn road() -> Chain {
+  json.try_decode<Chain>(road_json) else panic("the sample is a chain")
+}
 
 // The road serves three villages, each with outcomes of its own.
 pub fn villages() -> Chain {
