@@ -14,6 +14,7 @@ pub type Unit = Text where 1 <= it.char_count() <= 60
 pub type Amount = Decimal(4)
 pub type Delay = Int where 0 <= it <= 36_500
 pub type Target = at_least(Amount) | at_most(Amount)
+pub type Targets = Map<Text, Target>
 
 // A result is either work, which the project delivers itself, or an outcome, which links lead to.
 // A part that's `by_site` is observed and judged at each site. Any other is project-wide.
@@ -46,12 +47,7 @@ pub data Link {
 }
 
 // A place that the project serves. Its own targets and dates go by their results' keys.
-pub data Site {
-  key: Key,
-  title: Title,
-  targets: Map<Text, Target> = Map(),
-  due_on: Map<Text, Date> = Map(),
-}
+pub data Site { key: Key, title: Title, targets: Targets = Map(), due_on: Map<Text, Date> = Map() }
 
 const max_parts = 200
 const max_sites = 50
@@ -102,12 +98,23 @@ pub fn Chain.subject(self, key: Str) -> Subject? {
 pub fn Chain.site(self, key: Str) -> read Site? { @sites.first_where(site => site.key == key) }
 
 // The keys of the work, the outcomes and the assumptions that are by site.
-pub fn Chain.by_site_keys(self) -> Set<Key> {
+fn Chain.by_site_keys(self) -> Set<Key> {
   Set.of(
     @work.filter(work => work.by_site).map(work => work.key)
       + @outcomes.filter(outcome => outcome.by_site).map(outcome => outcome.key)
       + @assumptions.filter(assumption => assumption.by_site).map(assumption => assumption.key)
   )
+}
+
+// Returns just what's by site, or just what's project-wide. A link is by site if its outcome is.
+pub fn Chain.only(self, by_site: Bool) -> Chain {
+  keys = @by_site_keys()
+  Chain {
+    work: @work.filter(work => work.by_site == by_site),
+    outcomes: @outcomes.filter(outcome => outcome.by_site == by_site),
+    assumptions: @assumptions.filter(assumption => assumption.by_site == by_site),
+    links: @links.filter(link => keys.has(link.leads_to) == by_site),
+  }
 }
 
 pub table Problem   | message: Literal {

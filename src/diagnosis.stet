@@ -1,4 +1,5 @@
 // The report on where one project stalled.
+import error
 import json { Json }
 import time { Date, DayNumber }
 import server/db { Tx }
@@ -8,7 +9,8 @@ import ./access { Member }
 import ./chain { Assumption, Chain, Link }
 import ./evidence
 import ./facts { Facts, Status }
-import ./revisions
+import ./revisions { Revision }
+import ./sites { Assessment }
 import ./verdicts { Verdict, has_no_explanation }
 import ./walk { Disappointment }
 
@@ -29,6 +31,7 @@ pub fn AsOf.date(self) -> Date {
 data Diagnosis is Json {
   revision: Int,
   as_of: Date,
+  site: Text? = none,
   disappointments: List<Disappointment>,
   unexplained_successes: List<Success>,
   results: List<ResultState>,
@@ -53,14 +56,24 @@ type AssumptionStatus = holds | broken | unknown
 data AssumptionState { key: Text, title: Text, status: AssumptionStatus }
 data LinkState { key: Text, kind: Text, verdict: Verdict, wait_ends_on: Date? }
 
-fn show_diagnosis(member: Member, edit tx: Tx, when: AsOf) -> Diagnosis {
+data Place is http.Query { site: Text? = none }
+
+fn show_diagnosis(member: Member, edit tx: Tx, when: AsOf, place: Place) -> Diagnosis {
   as_of = when.date()
-  current = revisions.required(edit tx, member.revisions())
-  chain = current.chain
-  facts = Facts(chain, evidence.observations(edit tx, member.evidence()), as_of.day_number())
+  Revision { revision, chain, .. } = revisions.required(edit tx, member.revisions())
+  assessed = Assessment(chain, evidence.surveys(edit tx, member.evidence()), as_of.day_number())
+  if place.site is some(key) {
+    site = assessed.chain.site(key) else fail error.not_found("This chain has no such site.")
+    return Diagnosis { ..diagnose(assessed.chain, assessed.at(site), revision), site: key }
+  }
+
+  diagnose(assessed.project_wide, assessed.facts, revision)
+}
+
+fn diagnose(chain: Chain, facts: Facts, revision: Int) -> Diagnosis {
   Diagnosis {
-    revision: current.revision,
-    as_of,
+    revision,
+    as_of: date_of(facts.as_of),
     disappointments: walk.disappointments(chain, facts),
     unexplained_successes: unexplained_successes(chain, facts),
     results: chain.work.map(work => result_state(facts, work.key, work.title))

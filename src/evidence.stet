@@ -13,6 +13,7 @@ import ./chain { Amount, Chain, Key }
 import ./facts { Measurement, Observations }
 import ./history { Reading }
 import ./revisions
+import ./sites { Surveys }
 
 const max_entries = 10_000
 
@@ -136,15 +137,21 @@ fn withdraw_entry(evaluator: Evaluator, edit tx: Tx, id: Int) -> Changed {
   Changed { note: (), reply: error.found(show_entry(evaluator, edit tx, id)).id }
 }
 
-data Observed is Row { subject: Text, observed_on: Date, value: Amount?, holds: Bool? }
+data Observed is Row { subject: Text, site: Text?, observed_on: Date, value: Amount?, holds: Bool? }
 
 // Returns those of `rows` that haven't been withdrawn. They have to be one project's.
-pub fn observations(edit tx: Tx, rows: sql.Rows<Evidence>) -> Observations {
-  var found = Observations {}
+pub fn surveys(edit tx: Tx, rows: sql.Rows<Evidence>) -> Surveys {
+  var all = Surveys {}
   entries = tx.all<Observed>(
-    "select subject, observed_on, value, holds from {rows} where withdrawn_at is null"
+    "select subject, site, observed_on, value, holds from {rows} where withdrawn_at is null"
   )
   for entry in entries {
+    edit found = if entry.site is some(site) {
+      all.by_site.get_or_insert(site, Observations {})
+    } else {
+      all.project_wide
+    }
+
     day = entry.observed_on.day_number()
     if entry.value is some(value) {
       found.measurements.get_or_insert(entry.subject, []).push(Measurement { day, value })
@@ -154,5 +161,5 @@ pub fn observations(edit tx: Tx, rows: sql.Rows<Evidence>) -> Observations {
     }
   }
 
-  found
+  all
 }

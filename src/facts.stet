@@ -1,13 +1,13 @@
 // A chain set against its evidence on one day: what each result's status is.
 import time { DayNumber }
-import ./chain { Amount, Chain, Link, Target }
+import ./chain { Amount, Chain, Link, Target, Targets }
 import ./decisions { is_judgment_day }
 import ./history { History, Reading, Standing, is_met_since, is_seen, is_short_since }
 import ./waits { Histories }
 
 pub data Measurement { day: DayNumber, value: Amount }
 
-// A project's evidence, by the key of its subject.
+// One site's evidence, or the project-wide evidence, by the key of its subject.
 pub data Observations {
   measurements: Map<Text, List<Measurement>> = Map(),
   checks: Map<Text, List<Reading>> = Map(),
@@ -64,10 +64,33 @@ pub fn Facts.new(chain: Chain, observed: Observations, as_of: DayNumber) -> Fact
   }
 
   planned = chain.schedule() catch _ { panic("a chain is checked before it's saved") }
-  histories = Histories { by_key: observed.histories(chain, as_of) }
+  histories = Histories { by_key: observed.histories(chain, Map(), as_of) }
   judged = decisions.judgment_days(chain, histories, as_of)
   var facts = Facts { as_of, histories, judged, due: Map() }
   facts.due = facts.due_days(chain.links, planned)
+  facts
+}
+
+// Judges `local`, which is the chain's by-site part, by one site's evidence, targets and planned
+// days. The other parts keep their histories and their due days.
+pub fn Facts.at_site(
+  self,
+  chain: Chain,
+  local: Chain,
+  observed: Observations,
+  targets: Targets,
+  planned: Map<Text, DayNumber>,
+) -> Facts {
+  own = observed.histories(local, targets, @as_of)
+  var histories = copy @histories
+  for key, past in own { histories.by_key[key] = past }
+
+  judged = decisions.judgment_days(chain, histories, @as_of)
+  var facts = Facts { as_of: @as_of, histories, judged, due: @due }
+  for key, day in facts.due_days(local.links, planned) {
+    if own.has(key) { facts.due[key] = day }
+  }
+
   facts
 }
 
@@ -91,19 +114,26 @@ fn Facts.due_days(self, links: [Link], planned: Map<Text, DayNumber>) -> Map<Tex
   due
 }
 
-fn Observations.histories(self, chain: Chain, as_of: DayNumber) -> Map<Text, History> {
+fn Observations.histories(
+  self,
+  chain: Chain,
+  targets: Targets,
+  as_of: DayNumber,
+) -> Map<Text, History> {
   proved require chain.subjects_differ()
   claim every _, past in result {
     every seen in past.readings { seen.day <= as_of }
   }
 
   claim every work in chain.work {
-    result.get(work.key) is some(past) and past.readings == @readings(work.key, work.target, as_of)
+    result.get(work.key) is some(past)
+      and past.readings == @readings(work.key, targets.get(work.key) else work.target, as_of)
   }
 
   claim every outcome in chain.outcomes {
     result.get(outcome.key) is some(past)
-      and past.readings == @readings(outcome.key, outcome.target, as_of)
+      and past.readings
+        == @readings(outcome.key, targets.get(outcome.key) else outcome.target, as_of)
   }
 
   claim every assumption in chain.assumptions {
@@ -113,11 +143,13 @@ fn Observations.histories(self, chain: Chain, as_of: DayNumber) -> Map<Text, His
 
   var histories = Map<Text, History>()
   for work in chain.work {
-    histories[work.key] = @result_history(work.key, work.target, as_of)
+    target = targets.get(work.key) else work.target
+    histories[work.key] = @result_history(work.key, target, as_of)
   }
 
   for outcome in chain.outcomes {
-    histories[outcome.key] = @result_history(outcome.key, outcome.target, as_of)
+    target = targets.get(outcome.key) else outcome.target
+    histories[outcome.key] = @result_history(outcome.key, target, as_of)
   }
 
   for assumption in chain.assumptions {

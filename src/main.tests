@@ -580,8 +580,8 @@ fn reasons_in(disappointment: json.Node) -> List<Text> {
 }
 
 // Describes each disappointment in a line, such as "traders: failed trade".
-fn Road.walked(self) -> List<Text> {
-  json.parse(@diagnosis().body)
+fn Road.walked(self, query: Str = "") -> List<Text> {
+  json.parse(@diagnosis(query).body)
     .at("disappointments")
     .items()
     .map(each => "{each.at("outcome").text()}: {reasons_in(each).join(", ")}")
@@ -794,6 +794,56 @@ test "when a site is surveyed just as it's dropped, only one of them happens" {
     }))
 
     expect statuses == [201, 409] or statuses == [400, 200]
+  })
+}
+
+// One field of each item in one of a reply's lists.
+fn listed_in(reply: Reply, list: Str, field: Str) -> List<Text> {
+  List.filled_by(reply.int_at("{list}.size"), at => reply.text_at("{list}.{at}.{field}"))
+}
+
+test "a site's diagnosis covers the whole chain, by its own evidence and the project's" {
+  with_server(() => {
+    project = add_villages("ann")
+    whole = project.diagnosis()
+    expect listed_in(whole, "results", "key") == ["road"]
+      and listed_in(whole, "assumptions", "key") == ["peace"]
+    expect whole.json_at("links") == "[]" and whole.json_at("disappointments") == "[]"
+
+    project.find_few_traders()
+    hill = project.diagnosis("?site=hill")
+    expect hill.text_at("site") == "hill" and hill.text_at("links.1.wait_ends_on") == "2025-05-31"
+    expect listed_in(hill, "results", "status") == ["achieved", "achieved", "missed", "unknown"]
+    expect project.walked("?site=hill") == ["traders: failed trade"]
+    expect project.walked("?site=lake") == ["travel: failed faster", "traders: failed faster"]
+    expect project.walked("?site=lake&as_of=2025-03-02").is_empty()
+    for other in ["town", "road", "Lake"] {
+      expect project.diagnosis("?site={other}").status() == 404
+    }
+  })
+}
+
+// The road is by site too, and is due later by the lake. It hasn't reached there or the ford.
+fn add_unreached_villages(name: Str) -> Road {
+  var staged = villages()
+  staged.work[0].by_site = true
+  staged.sites[2].due_on["road"] = date("2025-06-01")
+  project = add_road(name, json.encode(staged))
+  for (site, minutes) in [("ford", 40), ("lake", 100)] {
+    expect project.measure_at(site, "road", "2025-03-01", 0).status() == 201
+    expect project.measure_at(site, "travel", "2025-03-01", minutes).status() == 201
+  }
+
+  project
+}
+
+test "a site's own date for its work says when its outcomes are due" {
+  with_server(() => {
+    project = add_unreached_villages("ann")
+    lake = project.diagnosis("?site=lake&as_of=2025-04-01")
+    expect lake.text_at("results.1.status") == "not_due"
+    expect lake.text_at("results.1.due_on") == "2025-07-01"
+    expect project.diagnosis("?site=ford").text_at("results.1.due_on") == "2025-01-31"
   })
 }
 

@@ -9,8 +9,8 @@ import server/verbs { Verbs }
 import ./access { Project }
 import ./diagnosis { AsOf }
 import ./evidence
-import ./facts { Facts }
 import ./revisions
+import ./sites { Assessment }
 import ./tally { KindCount, Tally }
 
 // A tally can hold a connection for many seconds, so only a few run at once, and the rest wait.
@@ -45,9 +45,9 @@ fn link_failures(caller: SignedIn<Text>, edit tx: Tx, as_of: Date) -> LinkFailur
   for project in take managed {
     member = access.member_of(edit tx, caller, project.id)
     current = revisions.latest(edit tx, member.revisions()) else continue
-    observed = evidence.observations(edit tx, member.evidence())
-    facts = Facts(current.chain, observed, as_of.day_number())
-    tally.add_project(project.id.value, facts, current.chain.links)
+    surveys = evidence.surveys(edit tx, member.evidence())
+    assessed = Assessment(current.chain, surveys, as_of.day_number())
+    tally.add_project(project.id.value, assessed.facts, assessed.project_wide.links)
     projects.push(project)
   }
 
