@@ -6,7 +6,7 @@ import server/db { Tx }
 import server/http
 import server/verbs { Verbs }
 import ./access { Member }
-import ./chain { Assumption, Chain, Link }
+import ./chain { Assumption, Chain, Link, Site }
 import ./evidence
 import ./facts { Facts, Status }
 import ./revisions { Revision }
@@ -28,6 +28,8 @@ pub fn AsOf.date(self) -> Date {
   date
 }
 
+// A site's diagnosis has `site`. The project's covers what's project-wide, and has `sites` and
+// `site_links` as an overview of the rest.
 data Diagnosis is Json {
   revision: Int,
   as_of: Date,
@@ -37,6 +39,8 @@ data Diagnosis is Json {
   results: List<ResultState>,
   assumptions: List<AssumptionState>,
   links: List<LinkState>,
+  sites: List<SiteState>? = none,
+  site_links: List<SiteLink>? = none,
 }
 
 // `without` has the required results that the evidence shows were absent.
@@ -56,6 +60,11 @@ type AssumptionStatus = holds | broken | unknown
 data AssumptionState { key: Text, title: Text, status: AssumptionStatus }
 data LinkState { key: Text, kind: Text, verdict: Verdict, wait_ends_on: Date? }
 
+data SiteState { key: Text, title: Text, missed: List<Text>, unexplained: List<Text> }
+
+// `verdicts` has the keys of the sites where the link has each verdict, by the verdict's name.
+data SiteLink { key: Text, kind: Text, verdicts: Map<Text, List<Text>> = Map() }
+
 data Place is http.Query { site: Text? = none }
 
 fn show_diagnosis(member: Member, edit tx: Tx, when: AsOf, place: Place) -> Diagnosis {
@@ -67,7 +76,33 @@ fn show_diagnosis(member: Member, edit tx: Tx, when: AsOf, place: Place) -> Diag
     return Diagnosis { ..diagnose(assessed.chain, assessed.at(site), revision), site: key }
   }
 
-  diagnose(assessed.project_wide, assessed.facts, revision)
+  (sites, site_links) = overview(assessed)
+  Diagnosis { ..diagnose(assessed.project_wide, assessed.facts, revision), sites, site_links }
+}
+
+fn overview(assessed: Assessment) -> (List<SiteState>, List<SiteLink>) {
+  local = assessed.by_site
+  var states = List<SiteState>()
+  var links = local.links.map(link => SiteLink { key: link.key, kind: link.kind })
+  assessed.each_site((site, facts) => {
+    states.push(site_state(local, facts, site))
+    for at, link in local.links {
+      links[at].verdicts.get_or_insert(verdicts.verdict(facts, link).name, []).push(site.key)
+    }
+  })
+
+  (states, links)
+}
+
+fn site_state(local: Chain, facts: Facts, site: Site) -> SiteState {
+  outcomes = local.outcomes.map(outcome => outcome.key)
+  results = local.work.map(work => work.key) + outcomes
+  SiteState {
+    key: site.key,
+    title: site.title,
+    missed: results.filter(key => facts.status(key) is :missed),
+    unexplained: outcomes.filter(key => verdicts.is_unexplained(facts, local.links, key)),
+  }
 }
 
 fn diagnose(chain: Chain, facts: Facts, revision: Int) -> Diagnosis {

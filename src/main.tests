@@ -847,6 +847,77 @@ test "a site's own date for its work says when its outcomes are due" {
   })
 }
 
+// One list of each site in an overview, as JSON.
+fn at_each_site(overview: Reply, field: Str) -> List<Text> {
+  List.filled_by(overview.int_at("sites.size"), at => overview.json_at("sites.{at}.{field}"))
+}
+
+test "the overview shows which village missed out" {
+  with_server(() => {
+    project = add_villages("ann")
+    found = project.diagnosis()
+    expect found.json_at("site_links.0")
+      == `{"key":"faster","kind":"road-to-access",`
+        + `"verdicts":{"worked":["ford","hill"],"failed":["lake"]}}`
+    expect found.json_at("site_links.2.verdicts") == `{"unknown":["ford","hill","lake"]}`
+    expect at_each_site(found, "missed") == ["[]", "[]", `["travel"]`]
+    expect found.text_at("sites.2.title") == "By the lake"
+    expect project.diagnosis("?as_of=2025-03-02").json_at("site_links.0.verdicts.unknown")
+      == `["lake"]`
+
+    project.find_few_traders()
+    expect project.diagnosis().json_at("site_links.1.verdicts")
+      == `{"failed":["ford","hill"],"blocked":["lake"]}`
+  })
+}
+
+test "a revision can move one site's target, and add a site of which nothing is known" {
+  with_server(() => {
+    project = add_villages("ann")
+    project.find_few_traders()
+    var revised = villages()
+    revised.sites[2].targets["travel"] = :at_most(70)
+    revised.sites.push(Site { key: "pass", title: "Over the pass" })
+    expect project.revise(revised, 1).status() == 200
+
+    found = project.diagnosis()
+    expect [0, 1, 2].map(at => found.json_at("site_links.{at}.verdicts")) == [
+      `{"worked":["ford","hill","lake"],"unknown":["pass"]}`,
+      `{"failed":["ford","hill","lake"],"unknown":["pass"]}`,
+      `{"blocked":["ford","hill","lake"],"unknown":["pass"]}`,
+    ]
+
+    expect at_each_site(found, "missed") == [`["traders"]`, `["traders"]`, `["traders"]`, "[]"]
+  })
+}
+
+test "the overview shows where work was missed, and where a success is unexplained" {
+  with_server(() => {
+    found = add_unreached_villages("ann").diagnosis("?as_of=2025-04-01")
+    expect found.json_at("site_links.0.verdicts")
+      == `{"bypassed":["ford"],"unknown":["hill"],"waiting":["lake"]}`
+    expect at_each_site(found, "missed") == [`["road"]`, "[]", "[]"]
+    expect at_each_site(found, "unexplained") == [`["travel"]`, "[]", "[]"]
+  })
+}
+
+test "a chain that was stored before there were sites has an empty overview" {
+  with_server(() => {
+    project = add_road("ann")
+    expect refusal_of("""
+      insert into chain_revision (project_id, revision, author_id, chain)
+      select project_id, 2, author_id, {road_json}::jsonb from chain_revision
+      """)
+      == ""
+    project.stall_at_trade()
+
+    found = project.diagnosis()
+    expect found.int_at("revision") == 2 and found.text_at("links.1.verdict") == "failed"
+    expect found.json_at("sites") == "[]" and found.json_at("site_links") == "[]"
+    expect project.diagnosis("?site=ford").status() == 404
+  })
+}
+
 fn day_text(day: Int) -> Text { "{Date.from_day_number(day)}" }
 
 // Posts the model's evidence. Some entries are contradicted too, by one that's then withdrawn.

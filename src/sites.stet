@@ -1,4 +1,6 @@
 // Judges a project's project-wide parts once, and each of its sites on that site's own evidence.
+import error
+import tasks
 import time { DayNumber }
 import ./chain { Chain, Routes, Site }
 import ./facts { Facts, Observations }
@@ -39,4 +41,15 @@ pub fn Assessment.at(self, site: Site) -> Facts {
   }
 
   @facts.at_site(@chain, @by_site, @surveys.at(site.key), site.targets, planned)
+}
+
+// Fifty sites can take longer than a request may compute for at once, so this lets others run.
+pub fn Assessment.each_site(self, visit: fn(Site, Facts)) {
+  for site in @chain.sites {
+    if not tasks.yield_now() {
+      fail error.stopped("The report was stopped before it was done.")
+    }
+
+    visit(site, @at(site))
+  }
 }
