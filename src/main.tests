@@ -544,7 +544,8 @@ test "a link isn't counted as having worked on a survey from before the work was
     _ = project.measure("road", "2025-01-01", 40)
     expect project.diagnosis().text_at("links.0.verdict") == "unknown"
     expect project.manager.client.get("/link-failures").json_at("kinds.1")
-      == `{"kind":"road-to-access","projects":1,"failed":0,"worked":0,"undecided":1,"failed_in":[]}`
+      == `{"kind":"road-to-access","projects":1,"failed":0,"worked":0,"undecided":1,"failed_in":[],`
+        + `"sites":{"failed":0,"worked":0,"undecided":0}}`
 
     _ = project.measure("travel", "2025-01-01", 40)
     expect project.diagnosis().text_at("links.0.verdict") == "worked"
@@ -685,7 +686,8 @@ test "a manager's tally covers the projects that they manage, and no others" {
     expect report.int_at("kinds.0.failed") == 2
     expect "/projects/{report.text_at("kinds.0.failed_in.1")}" == shared_one.path
     expect report.json_at("kinds.1")
-      == `{"kind":"road-to-access","projects":2,"failed":0,"worked":2,"undecided":0,"failed_in":[]}`
+      == `{"kind":"road-to-access","projects":2,"failed":0,"worked":2,"undecided":0,"failed_in":[],`
+        + `"sites":{"failed":0,"worked":0,"undecided":0}}`
 
     expect ann.client.get("/link-failures?as_of=2025-12-31").int_at("kinds.0.failed") == 0
     expect own.team.client.get("/link-failures").json_at("kinds") == "[]"
@@ -915,6 +917,27 @@ test "a chain that was stored before there were sites has an empty overview" {
     expect found.int_at("revision") == 2 and found.text_at("links.1.verdict") == "failed"
     expect found.json_at("sites") == "[]" and found.json_at("site_links") == "[]"
     expect project.diagnosis("?site=ford").status() == 404
+  })
+}
+
+test "the tally counts a project once, and its sites apart" {
+  with_server(() => {
+    (project, other) = (add_villages("ann"), add_road("bo"))
+    project.find_few_traders()
+    _ = set_role(other.manager, other.path, project.manager, "manager")
+    _ = other.measure("road", "2025-01-01", 41)
+    _ = other.measure("travel", "2025-03-01", 40)
+
+    report = project.manager.client.get("/link-failures")
+    fields = "kind projects failed worked undecided sites.failed sites.worked sites.undecided"
+    lines = [0, 1, 2].map(
+      at => fields.words().map(field => report.json_at("kinds.{at}.{field}")).join(" ")
+    )
+    expect lines == [
+      `"access-to-trade" 2 1 0 1 2 0 1`,
+      `"road-to-access" 2 1 1 0 1 2 0`,
+      `"trade-to-income" 2 0 0 2 0 0 3`,
+    ]
   })
 }
 

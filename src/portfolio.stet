@@ -48,6 +48,9 @@ fn link_failures(caller: SignedIn<Text>, edit tx: Tx, as_of: Date) -> LinkFailur
     surveys = evidence.surveys(edit tx, member.evidence())
     assessed = Assessment(current.chain, surveys, as_of.day_number())
     tally.add_project(project.id.value, assessed.facts, assessed.project_wide.links)
+    assessed.each_site(
+      (_, facts) => tally.add_site(project.id.value, facts, assessed.by_site.links)
+    )
     projects.push(project)
   }
 

@@ -1,4 +1,4 @@
-// Counts the projects in which each kind of link has failed.
+// Counts the projects, and the sites, in which each kind of link has failed.
 import json { Json }
 import ./chain { Link }
 import ./facts { Facts }
@@ -7,7 +7,9 @@ import ./verdicts { Verdict, verdict }
 // These are sets of projects' ids, so a project can only be in each once.
 data Projects { using: Set<Text> = Set(), failed: Set<Text> = Set(), worked: Set<Text> = Set() }
 
-pub type Tally { by_kind: Map<Text, Projects> = Map() }
+pub data SiteCounts { failed: Int = 0, worked: Int = 0, undecided: Int = 0 }
+
+pub type Tally { by_kind: Map<Text, Projects> = Map(), sites: Map<Text, SiteCounts> = Map() }
   claim every _, projects in @by_kind { projects.is_consistent() }
 
 spec fn Projects.is_consistent(self) -> Bool {
@@ -61,6 +63,37 @@ pub fn Tally.add_project(edit self, project: Str, facts: Facts, links: [Link]) {
   for link in links { @add_link(project, link.kind, verdict(facts, link)) }
 }
 
+// Counts one of a project's sites by its by-site links, which count toward the project too.
+pub fn Tally.add_site(edit self, project: Str, facts: Facts, links: [Link]) {
+  for kind, found in telling_verdicts(facts, links) {
+    @add_link(project, kind, found)
+    @count_site(kind, found)
+  }
+}
+
+// For each kind, the verdict of a link that failed, or else of one that worked, or else of any.
+fn telling_verdicts(facts: Facts, links: [Link]) -> Map<Text, Verdict> {
+  var telling = Map<Text, Verdict>()
+  for link in links {
+    found = verdict(facts, link)
+    edit kept = telling.get_or_insert(link.kind, found)
+    if found is :failed | :worked and kept is not :failed { kept = found }
+  }
+
+  telling
+}
+
+fn Tally.count_site(edit self, kind: Str, found: Verdict) {
+  edit counts = @sites.get_or_insert(kind, SiteCounts {})
+  match found {
+    :failed => counts.failed += 1
+    :worked => counts.worked += 1
+    else => counts.undecided += 1
+  }
+}
+
+fn Tally.sites_of(self, kind: Str) -> SiteCounts { @sites.get(kind) else SiteCounts {} }
+
 fn Tally.add_link(edit self, project: Str, kind: Str, found: Verdict) {
   claim every each: Text, other: Text {
     spec is_this = each == kind and other == project
@@ -86,6 +119,7 @@ pub data KindCount is Json {
   worked: Int,
   undecided: Int,
   failed_in: List<Text>,
+  sites: SiteCounts,
 }
 
 // Each number counts the projects that use the kind and stand in that way.
@@ -123,13 +157,13 @@ pub fn Tally.counts(self) -> List<KindCount> {
 
   claim every at in 1..result.size { result[at - 1].failed >= result[at].failed }
 
-  var counts = @by_kind.map((kind, projects) => projects.count(kind))
+  var counts = @by_kind.map((kind, projects) => projects.count(kind, @sites_of(kind)))
   prove every kind, projects in @by_kind { @has_used(kind, projects.using.keys()[0]) }
   counts.sort_by(count => (-count.failed, count.kind[..]))
   counts
 }
 
-fn Projects.count(self, kind: Str) -> KindCount {
+fn Projects.count(self, kind: Str, sites: SiteCounts) -> KindCount {
   claim if @is_consistent() { @is_counted_by(result) }
   claim result.failed + result.worked + result.undecided == result.projects
   claim result.kind == kind and result.failed == @failed.size == result.failed_in.size
@@ -148,6 +182,7 @@ fn Projects.count(self, kind: Str) -> KindCount {
     worked,
     undecided: @using.size - @failed.size - worked,
     failed_in: @failed.keys(),
+    sites,
   }
 }
 

@@ -38,6 +38,7 @@ test "a project counts once, however many of its links of a kind failed or worke
       worked: 1,
       undecided: 2,
       failed_in: ["all failed", "mixed"],
+      sites: SiteCounts {},
     },
   ]
 }
@@ -47,4 +48,26 @@ test "a project counts once, however many outcomes depended on the link" {
   tally.add("valley", road(), [paved(), slow(), few_traders(), poor()])
   expect tally.counts().map(count => "{count.kind} {count.failed}")
     == ["road-to-access 1", "access-to-trade 0", "trade-to-income 0"]
+}
+
+test "a project counts once however many of its sites failed, and each site counts once" {
+  var tally = Tally()
+  surveys: List<(Text, List<Seen>)> = [
+    ("valley", [paved(), slow(), few_traders(), poor()]),
+    ("valley", [paved(), fast(), poor()]),
+    ("valley", [paved(), slow(), :measured("income", "2026-01-01", 900)]),
+    ("valley", [paved(), fast()]),
+    ("ridge", [paved(), fast()]),
+    ("ridge", []),
+  ]
+  for (project, evidence) in surveys {
+    tally.add_site(project, facts_of(fan(), evidence), fan().links)
+  }
+
+  tally.add("no sites", fan(), [paved(), slow()])
+
+  [count] = tally.counts() else panic("there's one kind")
+  expect (count.projects, count.failed, count.worked) == (3, 2, 1)
+  expect count.failed_in == ["valley", "no sites"]
+  expect count.sites == SiteCounts { failed: 3, worked: 2, undecided: 1 }
 }
