@@ -10,7 +10,7 @@ import server/scenarios { Reply, TestClient, anonymous, as_user, kill, start, wa
 import server/test_db
 import server/two_worlds
 import ./chain { Chain, Site, Work }
-import ./model { Model }
+import ./model { Model, SitedModel }
 import ./samples { date, road, road_json, villages }
 
 with scenarios
@@ -943,26 +943,33 @@ test "the tally counts a project once, and its sites apart" {
 
 fn day_text(day: Int) -> Text { "{Date.from_day_number(day)}" }
 
-// Posts the model's evidence. Some entries are contradicted too, by one that's then withdrawn.
-fn Road.record(self, plain: Model) {
-  for at, seen in plain.entries {
-    body = entry(seen.key, day_text(seen.day))
-    sent = if seen.value is some(value) {
-      body.put("value", value)
-    } else {
-      body.put("holds", seen.is_good)
-    }
+fn Road.post_entry(self, seen: model.Entry, site: Str?) -> Reply {
+  var body = entry(seen.key, day_text(seen.day))
+  if site is some(key) { body = body.text("site", key) }
+  sent = if seen.value is some(value) {
+    body.put("value", value)
+  } else {
+    body.put("holds", seen.is_good)
+  }
 
-    expect @evaluator.client.post("{@path}/evidence", sent.finish()).status() == 201
+  @evaluator.client.post("{@path}/evidence", sent.finish())
+}
+
+// Posts the model's evidence. Some entries are contradicted too, by one that's then withdrawn.
+fn Road.record(self, entries: [model.Entry], site: Str? = none) {
+  for at, seen in entries {
+    expect @post_entry(seen, site).status() == 201
     if at % 5 != 0 { continue }
 
-    mistakes = if seen.value is none {
-      [@check(seen.key, day_text(seen.day), not seen.is_good)].map(reply => reply.int_at("id"))
+    mistakes: List<model.Entry> = if seen.value is none {
+      [model.Entry { ..copy seen, is_good: not seen.is_good }]
     } else {
-      [-99, 99].map(value => @measure(seen.key, day_text(seen.day), value).int_at("id"))
+      [model.Entry { ..copy seen, value: -99 }, model.Entry { ..copy seen, value: 99 }]
     }
 
-    for id in mistakes { expect @withdraw(id).status() == 200 }
+    for mistake in mistakes {
+      expect @withdraw(@post_entry(mistake, site).int_at("id")).status() == 200
+    }
   }
 }
 
@@ -1004,15 +1011,41 @@ fn expect_diagnosis(found: json.Node, plain: Model) {
   }
 }
 
-fn expect_tally(found: json.Node, ids: [Text], models: [Model]) {
-  kinds = Set.of(models.flat_map(plain => plain.chain.links.map(link => link.kind)))
+fn expect_overview(found: json.Node, sited: SitedModel) {
+  whole = sited.whole.chain
+  outcomes = whole.outcomes.filter(each => each.by_site).map(each => each.key)
+  results = whole.work.filter(each => each.by_site).map(each => each.key) + outcomes
+  expect found.at("sites").items().map(each => each.at("key").text())
+    == whole.sites.map(site => site.key)
+  for at, site in whole.sites {
+    (state, plain) = (found.at("sites").item(at), sited.at(site))
+    expect texts_in(state.at("missed")) == results.filter(key => plain.is_missed(key))
+    expect texts_in(state.at("unexplained")) == outcomes.filter(key => plain.is_unexplained(key))
+  }
+
+  states = found.at("site_links").items().list()
+  expect states.map(each => each.at("key").text()) == sited.site_links().map(link => link.key)
+  for at, link in sited.site_links() {
+    var expected = Map<Text, List<Text>>()
+    for site in whole.sites {
+      expected.get_or_insert(sited.at(site).verdict(link), []).push(site.key)
+    }
+
+    expect states[at].at("verdicts").decode<Map<Text, List<Text>>>() == expected
+  }
+}
+
+fn expect_tally(found: json.Node, ids: [Text], models: [SitedModel]) {
+  kinds = Set.of(models.flat_map(plain => plain.whole.chain.links.map(link => link.kind)))
   counts = found.at("kinds").items().list()
   expect counts.map(count => count.at("kind").text()).sorted() == kinds.keys().sorted()
   for count in counts {
     places = models.map(plain => plain.tallied_as(count.at("kind").text()))
     expect count.at("projects").int() == places.count(place => place is not none)
+    site_places = models.flat_map(plain => plain.sites_tallied_as(count.at("kind").text()))
     for column in ["failed", "worked", "undecided"] {
       expect count.at(column).int() == places.count(place => place == column)
+      expect count.at("sites").at(column).int() == site_places.count(place => place == column)
     }
 
     var failed_in = List<Text>()
@@ -1025,31 +1058,47 @@ fn expect_tally(found: json.Node, ids: [Text], models: [Model]) {
 }
 
 // This covers what the proofs leave out: loading the evidence, and putting answers into replies.
+fn expect_reports(models: [SitedModel]) {
+  (ann, eve) = (add_person("ann"), add_person("eve"))
+  projects = models.map(sited => {
+    path = add_project(ann, "Random")
+    expect set_role(ann, path, eve, "evaluator").status() == 204
+    expect put_chain(ann, path, json.encode(sited.whole.chain)).status() == 200
+    project = Road { path, manager: ann, team: ann, evaluator: eve }
+    project.record(sited.whole.entries)
+    for site, entries in sited.entries_at { project.record(entries, site) }
+    project
+  })
+
+  for today in [2, 7, 13] {
+    query = "?as_of={day_text(today)}"
+    var then = copy models
+    for edit sited in then { sited.whole.today = today }
+    for at, project in projects {
+      found = json.parse(project.diagnosis(query).body)
+      expect_diagnosis(found.root(), then[at].project_wide())
+      expect_overview(found.root(), then[at])
+      for site in then[at].whole.chain.sites {
+        at_site = json.parse(project.diagnosis("{query}&site={site.key}").body)
+        expect_diagnosis(at_site.root(), then[at].at(site))
+      }
+    }
+
+    ids = projects.map(project => Text(project.path.trim_prefix("/projects/")))
+    expect_tally(json.parse(ann.client.get("/link-failures{query}").body).root(), ids, then)
+  }
+}
+
 test "the server's reports on random projects agree with a plain model" {
   set_time_limit(120s)
-  with_server(() => {
-    (ann, eve) = (add_person("ann"), add_person("eve"))
-    models = List.filled_by(20, seed => model.random_model(u64(seed)))
-    projects = models.map(plain => {
-      path = add_project(ann, "Random")
-      expect set_role(ann, path, eve, "evaluator").status() == 204
-      expect put_chain(ann, path, json.encode(plain.chain)).status() == 200
-      project = Road { path, manager: ann, team: ann, evaluator: eve }
-      project.record(plain)
-      project
-    })
+  models = List.filled_by(20, seed => SitedModel { whole: model.random_model(u64(seed)) })
+  with_server(() => expect_reports(models))
+}
 
-    for today in [2, 7, 13] {
-      query = "?as_of={day_text(today)}"
-      then = models.map(plain => Model { ..copy plain, today })
-      for at, project in projects {
-        expect_diagnosis(json.parse(project.diagnosis(query).body).root(), then[at])
-      }
-
-      ids = projects.map(project => Text(project.path.trim_prefix("/projects/")))
-      expect_tally(json.parse(ann.client.get("/link-failures{query}").body).root(), ids, then)
-    }
-  })
+test "the server's reports on random projects with sites agree with a plain model" {
+  set_time_limit(120s)
+  models = List.filled_by(8, seed => model.random_sited_model(u64(seed)))
+  with_server(() => expect_reports(models))
 }
 
 // Bo's project has the same keys and kinds of link as Ann's, and Eve evaluates both.

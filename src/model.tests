@@ -1,9 +1,10 @@
 // A slow, plain reading of the rules in README.md, which shares no logic with the service.
 import random
 import time { Date, DayNumber }
-import ./chain { Amount, Assumption, Chain, Key, Link, Outcome, Target, Work }
+import ./chain { Amount, Assumption, Chain, Key, Link, Outcome, Site, Target, Work }
 import ./facts { Measurement, Observations }
 import ./history { Reading }
+import ./sites { Surveys }
 
 // A measurement has a `value`, which is made to fit `is_good`. The model itself never reads that.
 pub data Entry { key: Text, day: DayNumber, is_good: Bool, value: Amount? }
@@ -46,13 +47,14 @@ pub fn random_model(seed: u64) -> Model {
   rng.shuffle(edit chain.outcomes)
   rng.shuffle(edit chain.links)
   keys = results + chain.assumptions.map(each => each.key)
-  entries = List.filled_by(rng.below(30), _ => {
-    (key, is_good) = (copy keys[rng.below(keys.size)], rng.below(5) < 3)
-    value = targets.get(key).map(target => random_value(edit rng, target, is_good))
-    Entry { key, day: rng.below(12), is_good, value }
-  })
-
+  entries = List.filled_by(rng.below(30), _ => random_entry(edit rng, keys, targets))
   Model { chain, entries, today: 4 + rng.below(10) }
+}
+
+fn random_entry(edit rng: random.Rng, keys: [Text], targets: Map<Text, Target>) -> Entry {
+  (key, is_good) = (copy keys[rng.below(keys.size)], rng.below(5) < 3)
+  value = targets.get(key).map(target => random_value(edit rng, target, is_good))
+  Entry { key, day: rng.below(12), is_good, value }
 }
 
 // Every link assumes three things, which are checked often, and mostly after the last measurement.
@@ -287,13 +289,6 @@ pub fn Model.absent_from(self, outcome: Str) -> Set<Text> {
   absent
 }
 
-// Where the project goes in a kind's tally, or none if it has no link of that kind.
-pub fn Model.tallied_as(self, kind: Str) -> Text? {
-  found = @chain.links.filter(link => link.kind == kind).map(link => @verdict(link))
-  if found.is_empty() { return none }
-  if found.has("failed") { "failed" } else if found.has("worked") { "worked" } else { "undecided" }
-}
-
 pub fn Model.is_unexplained(self, outcome: Str) -> Bool {
   since = @diary(outcome).good_since else return false
   @links_to(outcome).all(link => link.requires.any(key => @was_absent(link, key, since)))
@@ -310,4 +305,118 @@ fn Model.was_still_absent(self, key: Str, since: Int) -> Bool {
       and since <= entry.day <= @today
       and not Model { ..copy self, today: entry.day }.diary(key).was_good
   })
+}
+
+// A project that may have sites. `whole` has the chain and the project-wide entries.
+pub data SitedModel { whole: Model, entries_at: Map<Text, List<Entry>> = Map() }
+
+pub fn random_sited_model(seed: u64) -> SitedModel {
+  var whole = random_model(seed), rng = random.new(~seed)
+  var by_site = Set<Text>()
+  for key in ["w0", "w1", "a0", "a1", "o0", "o1", "o2", "o3"] {
+    needs_site =
+      whole.links_to(key).any(link => (link.requires + link.assumes).any(each => by_site.has(each)))
+    if needs_site or rng.below(4) == 0 { by_site.add(key) }
+  }
+
+  for edit work in whole.chain.work { work.by_site = by_site.has(work.key) }
+  for edit outcome in whole.chain.outcomes { outcome.by_site = by_site.has(outcome.key) }
+  for edit assumption in whole.chain.assumptions {
+    assumption.by_site = by_site.has(assumption.key)
+  }
+
+  whole.entries.retain(entry => not by_site.has(entry.key))
+
+  var sited = SitedModel { whole }
+  for at, key in ["s2", "s0", "s1"] {
+    sited.whole.chain.sites.push(Site { key, title: key })
+    sited.redraw_site(at, edit rng)
+  }
+
+  sited
+}
+
+// Gives one site new targets, dates and entries.
+pub fn SitedModel.redraw_site(edit self, at: Size, edit rng: random.Rng) {
+  var site = Site { ..copy @whole.chain.sites[at], targets: Map(), due_on: Map() }
+  var targets = Map<Text, Target>()
+  for work in @whole.chain.work.filter(each => each.by_site) {
+    targets[work.key] = work.target
+    if rng.below(2) == 0 { site.due_on[work.key] = Date.from_day_number(rng.below(8)) }
+  }
+
+  for outcome in @whole.chain.outcomes.filter(each => each.by_site) {
+    targets[outcome.key] = outcome.target
+  }
+
+  for key in targets.keys().filter(_ => rng.below(2) == 0) {
+    targets[key] = random_target(edit rng)
+    site.targets[key] = targets[key]
+  }
+
+  keys = targets.keys()
+    + @whole.chain.assumptions.filter(each => each.by_site).map(each => Text(each.key))
+  @entries_at[site.key] =
+    List.filled_by(rng.below(4 * keys.size + 1), _ => random_entry(edit rng, keys, targets))
+  @whole.chain.sites[at] = site
+}
+
+// The site as a project of its own, with its targets and dates, its entries and the project's.
+pub fn SitedModel.at(self, site: Site) -> Model {
+  var own = copy @whole
+  own.entries += @entries_at[site.key]
+  for edit work in own.chain.work {
+    work.target = site.targets.get(work.key) else work.target
+    work.due_on = site.due_on.get(work.key) else work.due_on
+  }
+
+  for edit outcome in own.chain.outcomes {
+    outcome.target = site.targets.get(outcome.key) else outcome.target
+  }
+
+  own
+}
+
+pub fn SitedModel.site_links(self) -> List<Link> {
+  @whole.chain.links.filter(
+    link => @whole.chain.outcomes.any(each => each.key == link.leads_to and each.by_site)
+  )
+}
+
+// The project as it would be if it had nothing by site.
+pub fn SitedModel.project_wide(self) -> Model {
+  var rest = copy @whole
+  rest.chain.work.retain(work => not work.by_site)
+  rest.chain.outcomes.retain(outcome => not outcome.by_site)
+  rest.chain.assumptions.retain(assumption => not assumption.by_site)
+  rest.chain.links.retain(link => not @site_links().has(link))
+  rest
+}
+
+pub fn SitedModel.surveys(self) -> Surveys {
+  var surveys = Surveys { project_wide: @whole.observations() }
+  for site, entries in @entries_at {
+    surveys.by_site[site] = Model { ..copy @whole, entries }.observations()
+  }
+
+  surveys
+}
+
+// Where the project goes in a kind's tally, or none if it has no link of that kind.
+pub fn SitedModel.tallied_as(self, kind: Str) -> Text? {
+  rest = @project_wide()
+  column_for(rest.verdicts_of(rest.chain.links, kind) + @sites_tallied_as(kind))
+}
+
+pub fn SitedModel.sites_tallied_as(self, kind: Str) -> List<Text> {
+  @whole.chain.sites.filter_map(site => column_for(@at(site).verdicts_of(@site_links(), kind)))
+}
+
+fn Model.verdicts_of(self, links: [Link], kind: Str) -> List<Text> {
+  links.filter(link => link.kind == kind).map(link => @verdict(link))
+}
+
+fn column_for(found: [Text]) -> Text? {
+  if found.is_empty() { return none }
+  if found.has("failed") { "failed" } else if found.has("worked") { "worked" } else { "undecided" }
 }
