@@ -6,7 +6,7 @@ in DATABASE_URL, and psql, which copies rows that would be slow to post.
 """
 import sys
 
-from served import PARTS, add_person, call, key, largest_chain, serve, sql
+from served import PARTS, add_person, call, copy_project, key, largest_chain, serve, sql
 
 PROJECTS = int(sys.argv[1]) if len(sys.argv) > 1 else 5
 ENTRIES = 10_000
@@ -20,20 +20,6 @@ def fill_evidence(project, evaluator_id):
           case when letter = 'a' then null when letter = 'w' and n % {PARTS} = 0 then 1 else 0 end,
           case when letter = 'a' then true end, 'Survey', {evaluator_id}
         from generate_series(0, {(ENTRIES - 1) // 3 - 1}) n, unnest(array['w', 'o', 'a']) letter""")
-
-
-def copy_project(project, manager_id):
-    """Each copy has kinds of link of its own, apart from the first, to make the longest tally."""
-    sql(f"""
-        insert into project (name) select n from generate_series(2, {PROJECTS}) n;
-        insert into membership select id, {manager_id}, 'manager' from project where id <> '{project}';
-        insert into chain_revision (project_id, revision, author_id, chain)
-        select id, 1, author_id, regexp_replace(chain::text, 'xxxk(?!0)', lpad(name, 3, 'x') || 'k', 'g')::jsonb
-        from project, chain_revision where id <> '{project}';
-        insert into evidence (project_id, subject, observed_on, value, holds, source, author_id)
-        select project.id, subject, observed_on, value, holds, source, author_id
-        from project, evidence where project.id <> '{project}' order by project.id;
-        analyze project, membership, chain_revision, evidence""")
 
 
 def run():
@@ -50,7 +36,7 @@ def run():
     call(evaluator, "POST", f"{path}/evidence", entry, 201)
     assert call(evaluator, "POST", f"{path}/evidence", entry, 409)["code"] == "over_quota"
     assert len(call(manager, "GET", f"{path}/evidence")["items"]) == 100
-    copy_project(project, manager_id)
+    copy_project(project, manager_id, PROJECTS)
     call(manager, "PUT", f"{path}/chain", {"replaces": 1, "chain": chain})
 
     last = call(manager, "GET", f"{path}/diagnosis")["disappointments"][-1]

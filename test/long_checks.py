@@ -7,7 +7,7 @@ project its manager has.
 import sys
 from datetime import date, timedelta
 
-from served import FAN_IN, PARTS, add_person, call, key, largest_chain, serve, sql
+from served import FAN_IN, PARTS, SITES, add_person, call, copy_project, key, largest_chain, serve, sql, with_sites
 
 PROJECTS = int(sys.argv[1]) if len(sys.argv) > 1 else 5
 CHECKS = 10_000 - 2 * PARTS
@@ -59,6 +59,32 @@ def add_projects(manager_id, manager, broken_before, checks):
     return f"/projects/{project}"
 
 
+def check_sites(source, verdict):
+    """Every link leads to one outcome, so that one entry for each site starts every search again."""
+    chain = with_sites(shared_chain(), ["outcomes"])
+    chain["outcomes"] = chain["outcomes"][:1]
+    for link in chain["links"]:
+        link["leads_to"] = key("o", 0)
+    manager_id, manager = add_person("bo")
+    project = call(manager, "POST", "/projects", {"name": "Many villages"}, 201)["id"]
+    call(manager, "PUT", f"/projects/{project}/chain", {"chain": chain})
+    sql(f"""
+        insert into evidence (project_id, author_id, source, subject, site, observed_on, value, holds)
+        select '{project}', {manager_id}, 'Survey', * from (
+          select subject, site, observed_on, value, holds from evidence
+          where project_id = '{source}' and subject not like '%o%'
+          union all
+          select '{key("o", 0)}', lpad('s' || n, 64, 'x'), date '1990-06-01' + n, 0, null
+          from generate_series(0, {SITES - 1}) n) entry""")
+    copy_project(project, manager_id, PROJECTS)
+
+    links = call(manager, "GET", f"/projects/{project}/diagnosis")["site_links"]
+    assert [len(link["verdicts"][verdict]) for link in links] == [SITES] * PARTS
+    kinds = call(manager, "GET", "/link-failures")["kinds"]
+    column = "failed" if verdict == "failed" else "undecided"
+    assert sum(kind["sites"][column] for kind in kinds) == PROJECTS * PARTS * SITES
+
+
 def run():
     for verdict, broken_before, checks in [
         ("failed", 0, one_unchecked()),
@@ -74,6 +100,7 @@ def run():
 
         kinds = call(manager, "GET", "/link-failures")["kinds"]
         assert [kind["failed"] for kind in kinds] == [PROJECTS if verdict == "failed" else 0] * PARTS
+        check_sites(project.removeprefix("/projects/"), verdict)
 
 
 serve(run)

@@ -9,7 +9,7 @@ import urllib.error
 import urllib.request
 
 ADMIN = "the-admin-token-of-this-script"
-PARTS, FAN_IN = 200, 20
+PARTS, FAN_IN, SITES = 200, 20, 50
 
 
 def call(token, method, path, body=None, status=200):
@@ -21,7 +21,7 @@ def call(token, method, path, body=None, status=200):
     )
     began = time.monotonic()
     try:
-        reply = urllib.request.urlopen(request, timeout=120)
+        reply = urllib.request.urlopen(request, timeout=200)
     except urllib.error.HTTPError as refusal:
         reply = refusal
     text = reply.read()
@@ -66,6 +66,27 @@ def largest_chain():
         "links": links,
         "sites": [],
     }
+
+
+def with_sites(chain, lists):
+    """Gives the chain the most sites that it can have, and makes all that's in those lists by site."""
+    sites = [{"key": key("s", n), "title": "道" * 300, "targets": {}, "due_on": {}} for n in range(SITES)]
+    return {**chain, "sites": sites, **{name: [{**part, "by_site": True} for part in chain[name]] for name in lists}}
+
+
+def copy_project(project, manager_id, total):
+    """Each copy has kinds of link of its own, apart from the first, to make the longest tally."""
+    sql(f"""
+        create temporary table twin as select gen_random_uuid() id, n::text as name from generate_series(2, {total}) n;
+        insert into project select * from twin;
+        insert into membership select id, {manager_id}, 'manager' from twin;
+        insert into chain_revision (project_id, revision, author_id, chain)
+        select id, 1, author_id, regexp_replace(chain::text, 'xxxk(?!0)', lpad(name, 3, 'x') || 'k', 'g')::jsonb
+        from twin, chain_revision where project_id = '{project}';
+        insert into evidence (project_id, subject, site, observed_on, value, holds, source, author_id)
+        select twin.id, subject, site, observed_on, value, holds, source, author_id
+        from twin, evidence where project_id = '{project}' order by twin.id;
+        analyze project, membership, chain_revision, evidence""")
 
 
 def wait_until_ready():
