@@ -13,6 +13,12 @@ pub fn Days.new(take days: List<DayNumber>) -> Days {
   Days { all: days }
 }
 
+pub fn Days.count_before(self, start: Int) -> Size {
+  claim result <= @all.size and every at, day in @all { (at < result) == (day < start) }
+
+  @all.partition_point(day => day < start)
+}
+
 pub fn Days.first_from(self, start: Int) -> DayNumber? {
   claim never panics
   claim if result is some(first) { @all.has(first) and first >= start }

@@ -2,12 +2,12 @@
 // measured is the one that stands.
 part proofs/decisions
 
+import bitset { BitSet }
 import time { DayNumber }
 import ./chain { Chain, Link }
+import ./days { Days }
 import ./history { History, is_absent_on }
-import ./spells {
-  Spell, are_spells_of, first_clear_break, has_break, has_recovery, is_covered, spells_of,
-}
+import ./spells { Spells, add_from, are_spells_of, spells_of }
 import ./waits { Histories }
 
 pub type Decision = worked | failed | assumption_broken
@@ -85,20 +85,31 @@ pub fn judgment_days(chain: Chain, past: Histories, as_of: DayNumber) -> Map<Lin
   proved require past.ends_by(as_of)
   claim every link, day in result { is_judgment_day(past, link, as_of, day) }
 
-  spells = Map.of(chain.assumptions, each => (Text(each.key), spells_of(past.of(each.key))))
-  Map.of(chain.links, link => (copy link, settled_on(past, spells, link, as_of) else as_of))
+  timeline = Timeline(chain, past)
+  Map.of(chain.links, link => (copy link, settled_on(past, timeline, link, as_of) else as_of))
 }
 
-type Spells = Map<Text, List<Spell>>
+// Each assumption's spells, on one calendar.
+type Timeline { calendar: Days, spells: Map<Text, Spells> }
 
-spec fn are_all_spells(spells: Spells, past: Histories) -> Bool {
-  every key, found in spells { are_spells_of(found, past.of(key)) }
+spec fn Timeline.follows(self, past: Histories) -> Bool {
+  past.fits(@calendar)
+    and every key, found in @spells { are_spells_of(found, @calendar, past.of(key)) }
+}
+
+fn Timeline.new(chain: Chain, past: Histories) -> Timeline {
+  claim result.follows(past)
+
+  calendar = past.calendar()
+  spells =
+    Map.of(chain.assumptions, each => (Text(each.key), spells_of(calendar, past.of(each.key))))
+  Timeline { calendar, spells }
 }
 
 // After the outcome's last measurement, only a check of an assumption can settle a link. There may
 // be thousands of those, so this finds the two days that could be the first, and tries just them.
-fn settled_on(past: Histories, spells: Spells, link: Link, as_of: DayNumber) -> DayNumber? {
-  proved require past.ends_by(as_of), are_all_spells(spells, past)
+fn settled_on(past: Histories, timeline: Timeline, link: Link, as_of: DayNumber) -> DayNumber? {
+  proved require past.ends_by(as_of), timeline.follows(past)
   claim if result is some(first) { first <= as_of and is_settled_on(past, link, first) }
   claim every day: DayNumber {
     if day <= as_of and is_settled_on(past, link, day) { result is some(first) and first <= day }
@@ -109,7 +120,7 @@ fn settled_on(past: Histories, spells: Spells, link: Link, as_of: DayNumber) -> 
   start = try past.started_on(link, measured)
   if decision_on(past, link, measured) is not none { return measured }
   held = all_held_by(past, link, start, measured)
-  excused = first_excuse(past, spells, link, start, measured)
+  excused = first_excuse(past, timeline, link, start, measured)
   proof two_days_suffice(past, link, start, measured, held, excused)
   [held, excused]
     .filter_map(day => day)
@@ -130,34 +141,75 @@ fn all_held_by(past: Histories, link: Link, start: DayNumber, measured: DayNumbe
 // none had recovered so late that it put the wait past `measured`.
 fn first_excuse(
   past: Histories,
-  spells: Spells,
+  timeline: Timeline,
   link: Link,
   start: DayNumber,
   measured: DayNumber,
 ) -> DayNumber? {
-  proved require are_all_spells(spells, past)
+  proved require timeline.follows(past), is_last_measured(past, link, measured)
   claim is_first_excuse(past, link, start, measured, result)
 
-  var telling = List<Spell>()
-  for at, key in link.assumes {
-    invariant every day: DayNumber {
-      is_covered(telling, true, day)
-        == any done in link.assumes[..at] { past.of(done).standing_from(start, day) is :short(_) }
-    }
-
-    invariant every day: DayNumber {
-      is_covered(telling, false, day)
-        == any done in link.assumes[..at] { restarts_wait(past, link, done, measured, day) }
-    }
-
-    found = spells[key].filter(spell => bears_on(spell, link, start, measured))
-    proof spells_tell(past, link, key, start, measured, spells[key])
-    telling.append(found)
-  }
-
-  first_clear_break(telling, measured)
+  calendar = timeline.calendar
+  var excused = broken_days(past, timeline, link, start)
+  excused.remove_all(restarted_days(past, timeline, link, measured))
+  proof excuse_begins_on_calendar(past, calendar, link, start, measured)
+  calendar.all[try excused.first_from(calendar.count_before(measured))]
 }
 
-fn bears_on(spell: Spell, link: Link, start: DayNumber, measured: DayNumber) -> Bool {
-  if spell.is_broken { spell.from >= start } else { spell.from + link.delay_days > measured }
+fn broken_days(past: Histories, timeline: Timeline, link: Link, start: DayNumber) -> BitSet {
+  proved require timeline.follows(past)
+  claim every at, day in timeline.calendar.all {
+    result.has(at)
+      == any key in link.assumes { past.of(key).standing_from(start, day) is :short(_) }
+  }
+
+  var found = BitSet.new()
+  for done, key in link.assumes {
+    invariant every at, day in timeline.calendar.all {
+      found.has(at)
+        == any each in link.assumes[..done] { past.of(each).standing_from(start, day) is :short(_) }
+    }
+
+    proof break_counts(past.of(key), start)
+    if past.of(key).short.first_from(start) is some(first) {
+      add_from(edit found, timeline.spells[key].broken, timeline.calendar, first)
+    }
+  }
+
+  found
+}
+
+fn restarted_days(past: Histories, timeline: Timeline, link: Link, measured: DayNumber) -> BitSet {
+  proved require timeline.follows(past)
+  claim every at, day in timeline.calendar.all {
+    result.has(at) == any key in link.assumes { restarts_wait(past, link, key, measured, day) }
+  }
+
+  var found = BitSet.new()
+  for done, key in link.assumes {
+    invariant every at, day in timeline.calendar.all {
+      found.has(at)
+        == any each in link.assumes[..done] { restarts_wait(past, link, each, measured, day) }
+    }
+
+    if first_unmet_from(past.of(key), measured - link.delay_days) is some(first) {
+      add_from(edit found, timeline.spells[key].recovered, timeline.calendar, first)
+    }
+  }
+
+  found
+}
+
+// The first day from `start` on which it didn't stand as met. Only a recovery after that is new.
+fn first_unmet_from(checks: History, start: Int) -> Int? {
+  claim every day: DayNumber {
+    if checks.recovered_on(day) is some(since) {
+      (since > start) == (result is some(first) and day >= first)
+    }
+  } by {
+    recovery_counts(checks, start, day)
+  }
+
+  if checks.standing_on(start) is not :met(_) { return start }
+  try checks.short.first_from(start)
 }

@@ -1,6 +1,7 @@
 // When a link started and when its wait ends, by the evidence up to a given day.
 import time { DayNumber }
 import ./chain { Link }
+import ./days { Days }
 import ./history { History, Standing }
 
 // The history of each of a project's results and assumptions.
@@ -15,6 +16,21 @@ pub spec fn Histories.ends_by(self, day: Int) -> Bool {
   every _, past in @by_key {
     every seen in past.readings { seen.day <= day }
   }
+}
+
+pub spec fn Histories.fits(self, calendar: Days) -> Bool {
+  every _, past in @by_key {
+    every seen in past.readings { calendar.all.has(seen.day) }
+  }
+}
+
+// Returns the days on which anything was observed.
+pub fn Histories.calendar(self) -> Days {
+  claim @fits(result)
+
+  var observed = List<DayNumber>()
+  for _, past in @by_key { observed.append(past.readings.map(seen => seen.day)) }
+  Days(observed)
 }
 
 // Returns the day by which the link's required results were all achieved, or none unless they all

@@ -192,34 +192,78 @@ proof fn excused_from_first(
   }
 }
 
-proof fn spells_tell(
+proof fn break_counts(checks: History, start: DayNumber) {
+  claim every day: DayNumber {
+    (checks.standing_from(start, day) is :short(_))
+      == (checks.standing_on(day) is :short(_)
+        and checks.short.first_from(start) is some(first)
+        and day >= first)
+  }
+}
+
+proof fn recovery_counts(checks: History, start: Int, day: DayNumber) {
+  claim if checks.standing_on(day) is :met(since) {
+    (since > start)
+      == if checks.standing_on(start) is :met(_) {
+        checks.short.first_from(start) is some(first) and day >= first
+      } else {
+        day >= start
+      }
+  }
+
+  history.met_throughout(checks, start, day)
+}
+
+// Nothing changes between the calendar's days, so an excuse begins on one of them.
+proof fn excuse_begins_on_calendar(
   past: Histories,
+  calendar: Days,
   link: Link,
-  key: Str,
   start: DayNumber,
   measured: DayNumber,
-  all: [Spell],
 ) {
-  require are_spells_of(all, past.of(key))
-
-  spec found = all.filter(spell => bears_on(spell, link, start, measured))
+  require past.fits(calendar), is_last_measured(past, link, measured)
   claim every day: DayNumber {
-    is_covered(found, true, day) == (past.of(key).standing_from(start, day) is :short(_))
+    if day >= measured and has_excuse(past, link, start, measured, day) {
+      calendar.last_by(day) is some(last)
+        and last >= measured
+        and has_excuse(past, link, start, measured, last)
+    }
+  } by {
+    excused_by_last_day(past, calendar, link, start, measured, day)
   }
+}
 
-  claim every day: DayNumber {
-    is_covered(found, false, day) == restarts_wait(past, link, key, measured, day)
-  }
+proof fn excused_by_last_day(
+  past: Histories,
+  calendar: Days,
+  link: Link,
+  start: DayNumber,
+  measured: DayNumber,
+  day: DayNumber,
+) {
+  require past.fits(calendar), is_last_measured(past, link, measured)
+  require day >= measured, has_excuse(past, link, start, measured, day)
+  claim calendar.last_by(day) is some(last)
+    and last >= measured
+    and has_excuse(past, link, start, measured, last)
 
-  prove every day: DayNumber {
-    if past.of(key).recovered_on(day) is some(since) { has_recovery(all, since, day) }
-  }
+  prove calendar.all.has(measured)
 
-  prove every spell in all {
-    every day: DayNumber {
-      if not spell.is_broken and spell.covers(day) {
-        has_recovery(all, spell.from, day) and past.of(key).recovered_on(day) == some(spell.from)
-      }
+  if calendar.last_by(day) is some(last) {
+    prove every key in link.assumes {
+      past.of(key).standing_from(start, last) == past.of(key).standing_from(start, day)
+        and past.of(key).recovered_on(last) == past.of(key).recovered_on(day)
+    } by {
+      unchanged_until(past.of(key), start, last, day)
     }
   }
+}
+
+proof fn unchanged_until(checks: History, start: DayNumber, last: DayNumber, day: DayNumber) {
+  require last <= day, every seen in checks.readings { seen.day <= last or seen.day > day }
+  claim checks.standing_from(start, last) == checks.standing_from(start, day)
+  claim checks.recovered_on(last) == checks.recovered_on(day)
+
+  history.same_standing(checks, last, checks, day)
 }
