@@ -16,6 +16,9 @@ pub fn Days.new(take days: List<DayNumber>) -> Days {
 pub fn Days.count_before(self, start: Int) -> Size {
   claim result <= @all.size and every at, day in @all { (at < result) == (day < start) }
 
+  // Most days that are asked about lie before all of these or after them, and need no search.
+  if @all.is_empty() or start <= @all[0] { return 0 }
+  if @all[@all.size - 1] < start { return @all.size }
   @all.partition_point(day => day < start)
 }
 
@@ -26,7 +29,7 @@ pub fn Days.first_from(self, start: Int) -> DayNumber? {
     if day >= start { result is some(first) and first <= day }
   }
 
-  @all.get(@all.partition_point(day => day < start))
+  @all.get(@count_before(start))
 }
 
 pub fn Days.last_by(self, end: Int) -> DayNumber? {
@@ -36,5 +39,6 @@ pub fn Days.last_by(self, end: Int) -> DayNumber? {
     if day <= end { result is some(last) and last >= day }
   }
 
-  @all.get(@all.partition_point(day => day <= end) - 1)
+  latest = try @all.last()
+  if latest <= end { latest } else { @all.get(@count_before(end + 1) - 1) }
 }

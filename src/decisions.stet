@@ -58,7 +58,7 @@ pub fn decision_on(past: Histories, link: Link, day: Int) -> Decision? {
       if is_late { none } else { :worked }
     }
     :short(on) => {
-      if on < try past.wait_ends(link, day) { return none }
+      if on < past.wait_from(link, start, day) { return none }
       assumed = link.assumes.map(key => past.of(key).standing_from(start, day))
       if assumed.any(each => each is :short(_)) { return :assumption_broken }
       if assumed.all(each => each is :met(_)) { :failed } else { none }
@@ -124,8 +124,8 @@ fn settled_on(past: Histories, timeline: Timeline, link: Link, as_of: DayNumber)
   proof two_days_suffice(past, link, start, measured, held, excused)
   [held, excused]
     .filter_map(day => day)
-    .filter(day => day <= as_of and decision_on(past, link, day) is not none)
-    .min()
+    .sorted()
+    .first_where(day => day <= as_of and decision_on(past, link, day) is not none)
 }
 
 // The first day from `measured` by which each assumption had been seen to hold since `start`.

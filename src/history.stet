@@ -150,7 +150,7 @@ pub fn History.recovered_on(self, day: Int) -> DayNumber? {
     == (@standing_on(day) is :met(_) and any reading in @seen_by(day) { not reading.is_met })
   claim if result is some(since) { @standing_on(day) == :met(since) }
 
-  if @standing_on(day) is :met(since) and @short.last_by(day) is not none { since } else { none }
+  if @short.last_by(day) is not none and @standing_on(day) is :met(since) { since } else { none }
 }
 
 // A result that had been met since some day stood the same way on each day from then.

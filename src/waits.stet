@@ -43,8 +43,21 @@ pub fn Histories.started_on(self, link: Link, day: Int) -> DayNumber? {
       and any key in link.requires { @standing(key, day) == :met(start) }
   }
 
-  if not link.requires.all(key => @standing(key, day) is :met(_)) { return none }
-  link.requires.filter_map(key => @standing(key, day).met_since()).max()
+  var latest: DayNumber? = none
+  for at, key in link.requires {
+    invariant every done in link.requires[..at] {
+      @standing(done, day) is :met(since) and latest is some(start) and since <= start
+    }
+
+    invariant if latest is some(start) {
+      any done in link.requires[..at] { @standing(done, day) == :met(start) }
+    }
+
+    since = try @standing(key, day).met_since()
+    latest = max(since, latest else since)
+  }
+
+  latest
 }
 
 // How an assumption stood for a link. A check from before the link started doesn't count.
@@ -88,7 +101,11 @@ pub fn Histories.wait_ends(self, link: Link, day: Int) -> Int? {
     }
   }
 
-  start = try @started_on(link, day)
+  @wait_from(link, try @started_on(link, day), day)
+}
+
+// The same, for a caller who already knows when the link started.
+pub fn Histories.wait_from(self, link: Link, start: DayNumber, day: Int) -> Int {
   recoveries = link.assumes.filter_map(key => @of(key).recovered_on(day))
   link.delay_days + max(start, recoveries.max() else start)
 }
