@@ -97,8 +97,21 @@ pub fn Chain.subject(self, key: Str) -> Subject? {
 
 pub fn Chain.site(self, key: Str) -> read Site? { @sites.first_where(site => site.key == key) }
 
-// The keys of the work, the outcomes and the assumptions that are by site.
+pub spec fn Chain.has_subject(self, key: Str) -> Bool {
+  (any work in @work { work.key == key })
+    or (any outcome in @outcomes { outcome.key == key })
+    or any assumption in @assumptions { assumption.key == key }
+}
+
+pub spec fn Chain.is_by_site(self, key: Str) -> Bool {
+  (any work in @work { work.by_site and work.key == key })
+    or (any outcome in @outcomes { outcome.by_site and outcome.key == key })
+    or any assumption in @assumptions { assumption.by_site and assumption.key == key }
+}
+
 fn Chain.by_site_keys(self) -> Set<Key> {
+  claim every key: Key { result.has(key) == @is_by_site(key) }
+
   Set.of(
     @work.filter(work => work.by_site).map(work => work.key)
       + @outcomes.filter(outcome => outcome.by_site).map(outcome => outcome.key)
@@ -106,8 +119,21 @@ fn Chain.by_site_keys(self) -> Set<Key> {
   )
 }
 
-// Returns just what's by site, or just what's project-wide. A link is by site if its outcome is.
+// It has just what's by site in `whole`, or just what's project-wide. A link is by site if its
+// outcome is.
+pub spec fn Chain.is_part_of(self, whole: Chain, by_site: Bool) -> Bool {
+  @work == whole.work.filter(work => work.by_site == by_site)
+    and @outcomes == whole.outcomes.filter(outcome => outcome.by_site == by_site)
+    and @assumptions == whole.assumptions.filter(assumption => assumption.by_site == by_site)
+    and @links == whole.links.filter(link => whole.is_by_site(link.leads_to) == by_site)
+}
+
 pub fn Chain.only(self, by_site: Bool) -> Chain {
+  claim result.is_part_of(self, by_site)
+  claim if @subjects_differ() and @links_lead_to_outcomes() {
+    result.subjects_differ() and result.links_lead_to_outcomes()
+  }
+
   keys = @by_site_keys()
   Chain {
     work: @work.filter(work => work.by_site == by_site),
@@ -152,8 +178,19 @@ pub spec fn Chain.links_lead_to_outcomes(self) -> Bool {
   }
 }
 
+// No project-wide link requires or assumes something by site.
+pub spec fn Chain.keeps_sites_apart(self) -> Bool {
+  every link in @links {
+    @is_by_site(link.leads_to)
+      or ((every key in link.requires { not @is_by_site(key) })
+        and every key in link.assumes { not @is_by_site(key) })
+  }
+}
+
 // Fails with a Flaw if the chain makes no sense, as a whole or at any site.
 pub fn Chain.check(self) {
+  claim if succeeds { @keeps_sites_apart() }
+
   _ = @schedule()
   @check_sites()
   routes = @routes()
@@ -255,6 +292,8 @@ fn check_references(field: Str, keys: [Key], known: Set<Key>, problem: Problem) 
 }
 
 fn Chain.check_sites(self) {
+  claim if succeeds { @keeps_sites_apart() }
+
   by_site = @by_site_keys()
   if @sites.is_empty() and not by_site.is_empty() {
     fail Flaw { problem: :no_sites, field: "sites" }

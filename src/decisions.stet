@@ -122,10 +122,15 @@ fn settled_on(past: Histories, timeline: Timeline, link: Link, as_of: DayNumber)
   held = all_held_by(past, link, start, measured)
   excused = first_excuse(past, timeline, link, start, measured)
   proof two_days_suffice(past, link, start, measured, held, excused)
-  [held, excused]
-    .filter_map(day => day)
-    .sorted()
-    .first_where(day => day <= as_of and decision_on(past, link, day) is not none)
+  is_held_first = held is some(one) and excused is some(other) and one <= other
+  candidates = if is_held_first { [held, excused] } else { [excused, held] }
+  for day in candidates {
+    if day is some(first) and first <= as_of and decision_on(past, link, first) is not none {
+      return first
+    }
+  }
+
+  none
 }
 
 // The first day from `measured` by which each assumption had been seen to hold since `start`.

@@ -28,7 +28,7 @@ pub type Facts {
   pub readonly as_of: DayNumber,
   pub readonly histories: Histories,
   judged: Map<Link, DayNumber>,
-  due: Map<Text, Int>,
+  pub readonly due: Map<Text, Int>,
 }
   // Nothing that was observed after `as_of` can bear on a report.
   claim @histories.ends_by(@as_of)
@@ -43,6 +43,7 @@ spec fn Observations.readings(self, key: Str, target: Target, as_of: Int) -> [Re
 
 // Leaves out whatever was observed after `as_of`.
 pub fn Facts.new(chain: Chain, observed: Observations, as_of: DayNumber) -> Facts {
+  claim chain.subjects_differ() and chain.links_lead_to_outcomes()
   claim result.as_of == as_of
   claim every work in chain.work {
     result.readings(work.key) == observed.readings(work.key, work.target, as_of)
@@ -71,6 +72,31 @@ pub fn Facts.new(chain: Chain, observed: Observations, as_of: DayNumber) -> Fact
   facts
 }
 
+pub spec fn Facts.are_from(self, observed: Observations, chain: Chain, targets: Targets) -> Bool {
+  (every work in chain.work {
+    @readings(work.key)
+      == observed.readings(work.key, targets.get(work.key) else work.target, @as_of)
+  })
+    and (every outcome in chain.outcomes {
+      @readings(outcome.key)
+        == observed.readings(outcome.key, targets.get(outcome.key) else outcome.target, @as_of)
+    })
+    and every assumption in chain.assumptions {
+      @readings(assumption.key)
+        == observed.checked(assumption.key).filter(check => check.day <= @as_of)
+    }
+}
+
+pub spec fn Facts.are_due_by_waits(self, links: [Link]) -> Bool {
+  every link in links {
+    if @wait(link) is some(end) { @due.get(link.leads_to) is some(due) and due <= end }
+  }
+}
+
+pub spec fn Facts.agree_on(self, other: Facts, key: Str) -> Bool {
+  @history(key) == other.history(key) and @due.get(key) == other.due.get(key)
+}
+
 // Judges `local`, which is the chain's by-site part, by one site's evidence, targets and planned
 // days. The other parts keep their histories and their due days.
 pub fn Facts.at_site(
@@ -81,17 +107,32 @@ pub fn Facts.at_site(
   targets: Targets,
   planned: Map<Text, DayNumber>,
 ) -> Facts {
-  own = observed.histories(local, targets, @as_of)
-  var histories = copy @histories
-  for key, past in own { histories.by_key[key] = past }
-
-  judged = decisions.judgment_days(chain, histories, @as_of)
-  var facts = Facts { as_of: @as_of, histories, judged, due: @due }
-  for key, day in facts.due_days(local.links, planned) {
-    if own.has(key) { facts.due[key] = day }
+  proved require local.subjects_differ(), local.links_lead_to_outcomes()
+  claim result.as_of == @as_of and result.are_from(observed, local, targets)
+  claim every work in local.work {
+    if planned.get(work.key) is some(day) { result.due.get(work.key) == some(day) }
   }
 
+  claim result.are_due_by_waits(local.links)
+  claim every key: Text { local.has_subject(key) or result.agree_on(self, key) }
+
+  own = observed.histories(local, targets, @as_of)
+  histories = Histories { by_key: overlaid(@histories.by_key, own) }
+  judged = decisions.judgment_days(chain, histories, @as_of)
+  var facts = Facts { as_of: @as_of, histories, judged, due: Map() }
+  due = facts.due_days(local.links, planned)
+  facts.due = overlaid(@due, due.filter((key, _) => own.has(key)))
   facts
+}
+
+// Returns `base`, with the entries of `newer` in place of any that have the same keys.
+fn overlaid<V: Copy + Equal>(take base: Map<Text, V>, newer: Map<Text, V>) -> Map<Text, V> {
+  claim every key: Text {
+    identical(result.get(key), if newer.has(key) { newer.get(key) } else { (old base).get(key) })
+  }
+
+  for key, value in newer { base[key] = value }
+  base
 }
 
 // Early delivery brings an outcome forward. Late delivery doesn't put it back, since an outcome
@@ -140,6 +181,8 @@ fn Observations.histories(
     result.get(assumption.key) is some(past)
       and past.readings == @checked(assumption.key).filter(check => check.day <= as_of)
   }
+
+  claim every key, _ in result { chain.has_subject(key) }
 
   var histories = Map<Text, History>()
   for work in chain.work {

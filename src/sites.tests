@@ -1,6 +1,6 @@
 import random
 import ./model { SitedModel }
-import ./verdicts { Verdict, verdict }
+import ./verdicts { Verdict }
 import ./walk
 
 fn assess(sited: SitedModel) -> Assessment {

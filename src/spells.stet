@@ -18,7 +18,9 @@ pub spec fn are_spells_of(spells: Spells, calendar: Days, past: History) -> Bool
 pub fn spells_of(calendar: Days, past: History) -> Spells {
   claim are_spells_of(result, calendar, past)
 
-  Spells { broken: mark(calendar, breaks_of(past)), recovered: mark(calendar, recoveries_of(past)) }
+  recoveries = recoveries_of(past)
+  proof recoveries_cover(past, recoveries)
+  Spells { broken: mark(calendar, breaks_of(past)), recovered: mark(calendar, recoveries) }
 }
 
 // `until` is the first day after the spell.
@@ -30,6 +32,10 @@ spec fn Spell.covers(self, day: Int) -> Bool { @from <= day < @until }
 
 spec fn is_covered(spells: [Spell], day: Int) -> Bool {
   any spell in spells { spell.covers(day) }
+}
+
+spec fn has_recovery(spells: [Spell], since: Int, day: Int) -> Bool {
+  any spell in spells { spell.from == since and spell.covers(day) }
 }
 
 fn mark(calendar: Days, spells: [Spell]) -> BitSet {
@@ -68,10 +74,10 @@ fn breaks_of(past: History) -> List<Spell> {
 }
 
 fn recoveries_of(past: History) -> List<Spell> {
-  claim every day: DayNumber {
-    is_covered(result, day) == (past.recovered_on(day) is not none)
+  claim every since: DayNumber, day: DayNumber {
+    has_recovery(result, since, day) == (past.recovered_on(day) == some(since))
   } by {
-    recovery_lasts(past, day)
+    recovery_lasts(past, since, day)
   }
 
   past.met.all
@@ -92,11 +98,31 @@ proof fn break_lasts(past: History, day: DayNumber) {
     == any from in past.short.all { break_from(past, from).covers(day) }
 }
 
-proof fn recovery_lasts(past: History, day: DayNumber) {
-  claim every since: DayNumber {
-    (past.recovered_on(day) == some(since))
-      == (past.met.all.has(since)
-        and past.recovered_on(since) == some(since)
-        and recovery_from(past, since).covers(day))
+proof fn recovery_lasts(past: History, since: DayNumber, day: DayNumber) {
+  claim (past.recovered_on(day) == some(since))
+    == (past.met.all.has(since)
+      and past.recovered_on(since) == some(since)
+      and recovery_from(past, since).covers(day))
+}
+
+proof fn recoveries_cover(past: History, recoveries: [Spell]) {
+  require every since: DayNumber, day: DayNumber {
+    has_recovery(recoveries, since, day) == (past.recovered_on(day) == some(since))
+  }
+
+  claim every day: DayNumber {
+    is_covered(recoveries, day) == (past.recovered_on(day) is not none)
+  }
+
+  prove every day: DayNumber {
+    if past.recovered_on(day) is some(since) { has_recovery(recoveries, since, day) }
+  }
+
+  prove every spell in recoveries {
+    every day: DayNumber {
+      if spell.covers(day) {
+        has_recovery(recoveries, spell.from, day) and past.recovered_on(day) == some(spell.from)
+      }
+    }
   }
 }

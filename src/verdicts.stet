@@ -179,6 +179,20 @@ pub proof fn verdict_stands(earlier: Facts, later: Facts, link: Link) {
   same_judgment(earlier, later, link)
 }
 
+// A link is judged only by its own outcome, required results and assumptions.
+pub proof fn verdict_is_local(one: Facts, other: Facts, link: Link) {
+  require one.as_of == other.as_of, one.agree_on(other, link.leads_to)
+  require every key in link.requires { one.agree_on(other, key) }
+  require every key in link.assumes { one.agree_on(other, key) }
+  claim if verdict(one, link) returns first {
+    if verdict(other, link) returns second {
+      first == second and one.wait(link) == other.wait(link)
+    }
+  }
+
+  same_decision(one, other, link)
+}
+
 fn undecided_verdict(facts: Facts, link: Link) -> Verdict {
   if facts.standing(link.leads_to) is :met(since) {
     is_bypassed = link.requires.any(key => was_absent(facts, link, key, since))

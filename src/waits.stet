@@ -29,7 +29,14 @@ pub fn Histories.calendar(self) -> Days {
   claim @fits(result)
 
   var observed = List<DayNumber>()
-  for _, past in @by_key { observed.append(past.readings.map(seen => seen.day)) }
+  for _, past in @by_key {
+    invariant every key, done in @by_key {
+      _rest.has(key) or every seen in done.readings { observed.has(seen.day) }
+    }
+
+    observed.append(past.readings.map(seen => seen.day))
+  }
+
   Days(observed)
 }
 

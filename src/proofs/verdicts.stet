@@ -111,8 +111,14 @@ proof fn same_history(earlier: History, later: History, end: Int, day: Int) {
   history.same_standing(earlier, day, later, day)
 }
 
+spec fn extends_for(later: Histories, earlier: Histories, link: Link, end: Int) -> Bool {
+  extends(later.of(link.leads_to), earlier.of(link.leads_to), end)
+    and (every key in link.requires { extends(later.of(key), earlier.of(key), end) })
+    and every key in link.assumes { extends(later.of(key), earlier.of(key), end) }
+}
+
 proof fn same_day(earlier: Histories, later: Histories, link: Link, end: Int, day: Int) {
-  require every key: Text { extends(later.of(key), earlier.of(key), end) }
+  require extends_for(later, earlier, link, end)
   require day <= end, every seen in later.of(link.leads_to).readings { seen.day <= end }
   claim earlier.wait_ends(link, day) == later.wait_ends(link, day)
   claim every key in link.assumes {
@@ -183,5 +189,26 @@ proof fn same_judgment(earlier: Facts, later: Facts, link: Link) {
   if day <= earlier.as_of { same_day(before, after, link, earlier.as_of, day) }
   if later.day_of(link) <= earlier.as_of {
     same_day(before, after, link, earlier.as_of, later.day_of(link))
+  }
+}
+
+proof fn same_decision(one: Facts, other: Facts, link: Link) {
+  require one.as_of == other.as_of, extends_for(other.histories, one.histories, link, one.as_of)
+
+  spec first = one.histories
+  spec second = other.histories
+  spec day = one.day_of(link)
+  claim if is_judgment_day(first, link, one.as_of, day)
+      and is_judgment_day(second, link, one.as_of, other.day_of(link)) {
+    other.day_of(link) == day
+      and had_failed(first, link, day) == had_failed(second, link, day)
+      and was_excused(first, link, day) == was_excused(second, link, day)
+      and had_worked(first, link, day) == had_worked(second, link, day)
+      and one.wait(link) == other.wait(link)
+  }
+
+  if day <= one.as_of { same_day(first, second, link, one.as_of, day) }
+  if other.day_of(link) <= one.as_of {
+    same_day(first, second, link, one.as_of, other.day_of(link))
   }
 }
