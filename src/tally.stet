@@ -1,8 +1,9 @@
 // Counts the projects, and the sites, in which each kind of link has failed.
 import json { Json }
 import ./chain { Link }
+import ./decisions { had_worked }
 import ./facts { Facts }
-import ./verdicts { Verdict, verdict }
+import ./verdicts { Verdict, is_blamed, verdict }
 
 // These are sets of projects' ids, so a project can only be in each once.
 data Projects { using: Set<Text> = Set(), failed: Set<Text> = Set(), worked: Set<Text> = Set() }
@@ -22,6 +23,10 @@ pub fn Tally.new() -> Tally {
   claim every kind: Text, project: Text { not result.has_failed(kind, project) }
   claim every kind: Text, project: Text {
     not result.has_used(kind, project) and not result.has_worked(kind, project)
+  }
+
+  claim every kind: Text {
+    result.sites_of(kind) == SiteCounts { failed: 0, worked: 0, undecided: 0 }
   }
 
   Tally {}
@@ -60,21 +65,84 @@ pub fn Tally.add_project(edit self, project: Str, facts: Facts, links: [Link]) {
         or (other == project and any link in links { link.kind == kind }))
   }
 
+  claim @sites == old @sites
+
   for link in links { @add_link(project, link.kind, verdict(facts, link)) }
 }
 
 // Counts one of a project's sites by its by-site links, which count toward the project too.
 pub fn Tally.add_site(edit self, project: Str, facts: Facts, links: [Link]) {
-  for kind, found in telling_verdicts(facts, links) {
-    @add_link(project, kind, found)
-    @count_site(kind, found)
+  claim every kind: Text, other: Text {
+    spec is_this = other == project
+    @has_used(kind, other)
+        == ((old self).has_used(kind, other) or (is_this and has_kind(links, kind)))
+      and @has_failed(kind, other)
+        == ((old self).has_failed(kind, other) or (is_this and any_failed(facts, links, kind)))
+      and (@has_failed(kind, other)
+        or @has_worked(kind, other)
+          == ((old self).has_worked(kind, other) or (is_this and any_worked(facts, links, kind))))
+  }
+
+  // The site adds one to just one count of each kind that it has, and nothing to any other.
+  claim every kind: Text {
+    spec failed = any_failed(facts, links, kind)
+    spec worked = not failed and any_worked(facts, links, kind)
+    @sites_of(kind).adds_to(
+      (old self).sites_of(kind),
+      failed,
+      worked,
+      has_kind(links, kind) and not failed and not worked,
+    )
+  }
+
+  telling = telling_verdicts(facts, links)
+  @add_kinds(project, telling)
+  count_site(edit @sites, telling)
+}
+
+spec fn has_kind(links: [Link], kind: Str) -> Bool {
+  any link in links { link.kind == kind }
+}
+
+spec fn any_failed(facts: Facts, links: [Link], kind: Str) -> Bool {
+  any link in links { link.kind == kind and is_blamed(facts, link) }
+}
+
+spec fn any_worked(facts: Facts, links: [Link], kind: Str) -> Bool {
+  any link in links {
+    link.kind == kind and had_worked(facts.histories, link, facts.day_of(link))
   }
 }
 
+spec fn SiteCounts.adds_to(
+  self,
+  before: SiteCounts,
+  failed: Bool,
+  worked: Bool,
+  undecided: Bool,
+) -> Bool {
+  @failed == before.failed + Int(failed)
+    and @worked == before.worked + Int(worked)
+    and @undecided == before.undecided + Int(undecided)
+}
+
 // For each kind, the verdict of a link that failed, or else of one that worked, or else of any.
+spec fn tells_of(telling: Map<Text, Verdict>, facts: Facts, links: [Link]) -> Bool {
+  every kind: Text {
+    telling.has(kind) == has_kind(links, kind)
+      and (telling.get(kind) is some(:failed)) == any_failed(facts, links, kind)
+      and (telling.get(kind) is some(:failed | :worked))
+        == (any_failed(facts, links, kind) or any_worked(facts, links, kind))
+  }
+}
+
 fn telling_verdicts(facts: Facts, links: [Link]) -> Map<Text, Verdict> {
+  claim tells_of(result, facts, links)
+
   var telling = Map<Text, Verdict>()
-  for link in links {
+  for at, link in links {
+    invariant tells_of(telling, facts, links[..at])
+
     found = verdict(facts, link)
     edit kept = telling.get_or_insert(link.kind, found)
     if found is :failed | :worked and kept is not :failed { kept = found }
@@ -83,12 +151,45 @@ fn telling_verdicts(facts: Facts, links: [Link]) -> Map<Text, Verdict> {
   telling
 }
 
-fn Tally.count_site(edit self, kind: Str, found: Verdict) {
-  edit counts = @sites.get_or_insert(kind, SiteCounts {})
-  match found {
-    :failed => counts.failed += 1
-    :worked => counts.worked += 1
-    else => counts.undecided += 1
+spec fn Tally.adds_to(self, before: Tally, kind: Str, project: Str, found: Verdict?) -> Bool {
+  @has_used(kind, project) == (before.has_used(kind, project) or found is not none)
+    and @has_failed(kind, project) == (before.has_failed(kind, project) or found is some(:failed))
+    and @has_worked(kind, project) == (before.has_worked(kind, project) or found is some(:worked))
+}
+
+fn Tally.add_kinds(edit self, project: Str, telling: Map<Text, Verdict>) {
+  claim every kind: Text, other: Text {
+    @adds_to(old self, kind, other, if other == project { telling.get(kind) } else { none })
+  }
+
+  for each, told in telling {
+    invariant every kind: Text, other: Text {
+      spec found = if other == project and not _rest.has(kind) { telling.get(kind) } else { none }
+      @adds_to(old self, kind, other, found)
+    }
+
+    @add_link(project, each, told)
+  }
+}
+
+fn count_site(edit sites: Map<Text, SiteCounts>, telling: Map<Text, Verdict>) {
+  claim every kind: Text {
+    spec found = telling.get(kind)
+    (sites.get(kind) else SiteCounts {}).adds_to(
+      (old sites).get(kind) else SiteCounts {},
+      found is some(:failed),
+      found is some(:worked),
+      found is some(other) and other is not :failed | :worked,
+    )
+  }
+
+  for kind, found in telling {
+    edit counts = sites.get_or_insert(kind, SiteCounts {})
+    match found {
+      :failed => counts.failed += 1
+      :worked => counts.worked += 1
+      else => counts.undecided += 1
+    }
   }
 }
 
@@ -155,6 +256,7 @@ pub fn Tally.counts(self) -> List<KindCount> {
     count.failed + count.worked + count.undecided == count.projects
   }
 
+  claim every count in result { count.sites == @sites_of(count.kind) }
   claim every at in 1..result.size { result[at - 1].failed >= result[at].failed }
 
   var counts = @by_kind.map((kind, projects) => projects.count(kind, @sites_of(kind)))
@@ -166,6 +268,7 @@ pub fn Tally.counts(self) -> List<KindCount> {
 fn Projects.count(self, kind: Str, sites: SiteCounts) -> KindCount {
   claim if @is_consistent() { @is_counted_by(result) }
   claim result.failed + result.worked + result.undecided == result.projects
+  claim result.sites == sites
   claim result.kind == kind and result.failed == @failed.size == result.failed_in.size
   claim every project: Text {
     result.failed_in.count(each => each == project) == if @failed.has(project) { 1 } else { 0 }
