@@ -11,7 +11,7 @@ PROJECTS = int(sys.argv[1]) if len(sys.argv) > 1 else 5
 OWN = 80  # Each site has this many dates and targets of its own, which is what a body has room for.
 
 
-# Each of these gives a chain, its evidence, and how many of its links fail at every site.
+# Each of these gives a chain, its evidence, and how many of its links fail at every site but the first.
 def all_by_site():
     chain = with_sites(largest_chain(), ["work", "outcomes", "assumptions"])
     seen = [("w", n, 1, "null") for n in range(89)] + [("o", n, 0, "null") for n in range(90)]
@@ -32,9 +32,11 @@ def all_under_way():
 
 
 def add_evidence(project, author_id, entries):
-    """The work is measured a year before anything else."""
+    """The work is measured a year before anything else. The first site meets every target."""
     rows = []
     for site, letter, n, value, holds in entries:
+        if site == 0 and letter == "o":
+            value = 2
         place = "null" if site is None else f"'{key('s', site)}'"
         rows.append(f"({place}, '{key(letter, n)}', date '{2021 + (letter != 'w')}-01-01', {value}, {holds})")
     sql(f"""
@@ -43,7 +45,7 @@ def add_evidence(project, author_id, entries):
 
 
 def run():
-    last = key("s", SITES - 1)
+    last, failing = key("s", SITES - 1), SITES - 1
     for chain, entries, failures in [all_by_site(), all_under_way()]:
         (manager_id, manager), (evaluator_id, evaluator) = add_person("ann"), add_person("eve")
         project = call(manager, "POST", "/projects", {"name": "Many villages"}, 201)["id"]
@@ -60,13 +62,13 @@ def run():
         call(manager, "PUT", f"{path}/chain", {"replaces": 1, "chain": chain})
 
         links = call(manager, "GET", f"{path}/diagnosis")["site_links"]
-        assert sum(len(link["verdicts"].get("failed", [])) for link in links) == failures * SITES
+        assert sum(len(link["verdicts"].get("failed", [])) for link in links) == failures * failing
         links = call(manager, "GET", f"{path}/diagnosis?site={last}")["links"]
         assert sum(link["verdict"] == "failed" for link in links) == failures
 
         kinds = call(manager, "GET", "/link-failures")["kinds"]
-        assert (kinds[0]["failed"], kinds[0]["sites"]["failed"]) == (PROJECTS, PROJECTS * SITES)
-        assert sum(kind["sites"]["failed"] for kind in kinds) == PROJECTS * SITES * failures
+        assert (kinds[0]["failed"], kinds[0]["sites"]["failed"]) == (PROJECTS, PROJECTS * failing)
+        assert sum(kind["sites"]["failed"] for kind in kinds) == PROJECTS * failing * failures
         assert len(kinds) == 1 + PROJECTS * (PARTS - 1)
 
 
