@@ -15,7 +15,11 @@ import ./verdicts { Verdict, has_no_explanation }
 import ./walk { Disappointment }
 
 pub fn add_routes(edit router: http.Router<Text>) {
-  router.query("GET /projects/:project/diagnosis", show_diagnosis)
+  // This is the usual limit. Stating it lets many long overviews run at once, where they'd
+  // otherwise be stopped for the CPU time that they use in all.
+  router.with(http.Options { time_limit: 30s }, group => {
+    group.query("GET /projects/:project/diagnosis", show_diagnosis)
+  })
 }
 
 // A report only uses the evidence that had been observed by its day, which is today unless it's

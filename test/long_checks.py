@@ -5,12 +5,14 @@ That's the longest search for the day that decides a link. The argument says how
 project its manager has.
 """
 import sys
+from concurrent.futures import ThreadPoolExecutor
 from datetime import date, timedelta
 
 from served import FAN_IN, PARTS, SITES, add_person, call, copy_project, key, largest_chain, serve, sql, with_sites
 
 PROJECTS = int(sys.argv[1]) if len(sys.argv) > 1 else 5
 CHECKS = 10_000 - 2 * PARTS
+CALLERS = 16
 FIRST_CHECK = date(1991, 1, 1)
 
 
@@ -78,8 +80,11 @@ def check_sites(source, verdict):
           from generate_series(0, {SITES - 1}) n) entry""")
     copy_project(project, manager_id, PROJECTS)
 
-    links = call(manager, "GET", f"/projects/{project}/diagnosis")["site_links"]
-    assert [len(link["verdicts"][verdict]) for link in links] == [SITES] * PARTS
+    # These are the slowest diagnoses, so a crowd of them is the likeliest to run out of CPU time.
+    with ThreadPoolExecutor(CALLERS) as threads:
+        for found in threads.map(lambda _: call(manager, "GET", f"/projects/{project}/diagnosis"), range(CALLERS)):
+            assert [len(link["verdicts"][verdict]) for link in found["site_links"]] == [SITES] * PARTS
+
     kinds = call(manager, "GET", "/link-failures")["kinds"]
     column = "failed" if verdict == "failed" else "undecided"
     assert sum(kind["sites"][column] for kind in kinds) == PROJECTS * PARTS * SITES
