@@ -3,7 +3,8 @@
 An HTTP service that follows a development project's expected chain of results, and uses field
 evidence to find the first links that failed. It separates work that was never delivered from steps
 that failed although everything before them succeeded, reports unexplained successes, and shows
-managers which kinds of link keep failing. It keeps its data in Postgres 14 or later.
+managers which kinds of link keep failing. A project that serves several sites can have each judged
+on its own evidence. It keeps its data in Postgres 14 or later.
 
 ## Running it
 
@@ -67,7 +68,8 @@ chance. The tally counts the project once.
     {"outcome":"income","undelivered_work":[],"lapsed_work":[],"failed_links":["trade"],
      "broken_assumptions":[],"waiting_links":[],"evidence_needed":[]}
 
-    {"kind":"access-to-trade","projects":1,"failed":1,"worked":0,"undecided":0,"failed_in":["…"]}
+    {"kind":"access-to-trade","projects":1,"failed":1,"worked":0,"undecided":0,"failed_in":["…"],
+     "sites":{"failed":0,"worked":0,"undecided":0}}
 
 ## Routes
 
@@ -85,10 +87,10 @@ Each takes a bearer token. A project's members are each a `manager`, on the `tea
 | `PUT` or `DELETE …/members/:account` | Manager | Gives someone a role, or removes them |
 | `PUT …/chain` | Manager, team | Saves a revision. After the first, `replaces` has to be the current one's number |
 | `GET …/chain?revision=` | Member | Shows the current revision, or an earlier one |
-| `POST …/evidence` | Evaluator | Adds a result's `value`, or whether an assumption `holds` |
+| `POST …/evidence` | Evaluator | Adds a result's `value`, or whether an assumption `holds`, with a `site` just if the subject is by site |
 | `POST …/evidence/:id/withdraw` | Evaluator | Stops an entry from counting, and keeps it on record |
-| `GET …/evidence?subject=` | Member | Lists the entries |
-| `GET …/diagnosis?as_of=` | Member | Reports the disappointments, the unexplained successes, and how each part stands |
+| `GET …/evidence?subject=&site=` | Member | Lists the entries |
+| `GET …/diagnosis?as_of=&site=` | Member | Reports the disappointments, the unexplained successes, and how each part stands |
 | `GET /link-failures?as_of=` | Anyone | Tallies each kind of link over the projects that they manage |
 | `GET /healthz` | No token | Says that the server is up |
 
@@ -135,6 +137,36 @@ ones, and at links that are `failed` or `assumption_broken`. Of all that it reac
 | `broken_assumptions` | The broken assumptions of each link that's `assumption_broken` |
 | `evidence_needed` | Each `unknown` result. For an `unknown` link whose wait is over, also its outcome unless that was short after the wait, and its unchecked or disputed assumptions |
 
+### Sites
+
+A chain may have up to 50 `sites`, and any work, outcome or assumption may have `"by_site": true`.
+A link is by site if its outcome is. Everything else is project-wide. A site may have its own
+`targets` for by-site results, and its own `due_on` for by-site work.
+
+    "sites": [{"key": "ford", "title": "Ford"},
+              {"key": "lake", "title": "Lake", "targets": {"travel": {"at_most": 70}},
+               "due_on": {"road": "2025-06-01"}}]
+
+| A chain gets 400 with | If |
+|-|-|
+| `repeated_key` | A site shares its key with another site or part |
+| `no_sites` | Something is by site, and there are no sites |
+| `not_by_site` | A site's target isn't for a by-site result, or its date isn't for by-site work |
+| `needs_site` | A project-wide link requires or assumes something by site |
+| `too_late` | An outcome would be due after the year 9999, at any site |
+
+With `?site=`, the diagnosis covers the whole chain as though that site were a project of its own,
+with its targets and dates, its entries and the project-wide entries. A site that isn't in the
+current chain gets 404. Without `site`, it covers the project-wide parts, and adds an overview:
+
+| List | What's in it, in the chain's order |
+|-|-|
+| `sites` | Each site's `key` and `title`, its `missed` by-site results and its `unexplained` by-site outcomes |
+| `site_links` | Each by-site link's `key`, `kind` and `verdicts`, such as `{"worked": ["ford"], "failed": ["lake"]}` |
+
+In the tally, a project counts once in a kind, by its links of that kind, project-wide and at every
+site. The kind's `sites` counts each site once, by just the by-site links of that kind.
+
 NOTES.md has the finer rules and the limits.
 
 ## What's proved, and what's tested
@@ -144,6 +176,7 @@ The numbers are those of the rules in NOTES.md.
 ### Proved
 
 These hold for any chain and any evidence, once those are loaded, in every call that doesn't panic.
+Those from Evidence to Successes hold at each site too (11).
 - **Evidence.** A result is judged by all of its own measurements up to `as_of`, each set against
   its target, and an assumption by all of its own checks up to then. Nothing later counts.
 - **Status (2).** A result is `achieved`, `missed` or `not_due` exactly as the table above says, and
@@ -173,9 +206,16 @@ These hold for any chain and any evidence, once those are loaded, in every call 
 - **Successes (4).** An achieved outcome is listed as unexplained exactly when each link to it
   requires a result that was absent. Such a result had never been seen met by the day of that
   success, and was seen short no more than that link's delay before it, or later.
+- **Sites (10).** At a site, what's by site is judged by just that site's entries, against its own
+  targets or else the chain's, and its work is due on its own date or else the chain's. What's
+  project-wide has the same evidence and due day there as it has without any site. A chain only
+  passes its checks if no project-wide link requires or assumes something by site, and each such link
+  then has the same verdict and wait at every site.
 - **The tally (5).** Each kind that a counted project uses is listed once, most failures first. Each
-  project that uses it counts once: as `failed` if any of its links of that kind failed, or else as
-  `worked` if any worked, or else as `undecided`. The three add up to `projects`.
+  project that uses it counts once: as `failed` if any of its links of that kind failed,
+  project-wide or at a counted site, or else as `worked` if any worked, or else as `undecided`. The
+  three add up to `projects`. Counting a site adds one to just one of the `sites` counts of each
+  kind that it has, chosen in the same way.
 - **Revisions (7).** A chain is only saved if it passed its checks, and `replaces` is the number of
   the latest revision that was read. It gets the next number.
 - **The admin (9).** Looking up a stored token never gives the admin's account, whatever the
@@ -190,22 +230,28 @@ projects.
 ### Only tested
 
 - **What feeds the proofs, and what uses their answers:** loading the chain and the evidence,
-  leaving out what's withdrawn, choosing a manager's projects, a success's `without`, and writing
-  replies. The server's diagnoses and tally are compared with a plain model on 20 random projects,
-  at three dates each.
+  leaving out what's withdrawn, sorting entries by site, choosing a manager's projects, counting
+  each of their sites once, a success's `without`, the overview, and writing replies. The server's
+  diagnoses and tally are compared with a plain model on 20 random projects without sites and 8
+  with them, at three dates each.
 - **The exact day that an outcome is due,** which says when a short one is missed, and that every
   disappointment is given some reason. These, the statuses, the verdicts and the walk are checked
-  against the model on 3,000 random projects.
+  against the model on 3,000 random projects. The due days, statuses and verdicts are also checked
+  at each site of 1,000 more.
+- **That one site changes nothing at another (10),** as a whole, which includes the days that its
+  outcomes are due. In 1,000 random projects, one site gets new evidence, targets and dates, and all
+  that's said of the other sites and of the project-wide parts has to stay the same.
 - **Who may do what (6).** Every route is tried by an outsider and by each role that it should
   refuse. Another test compares what staff and another project's manager are sent with and without a
   hidden project and its evidence. It doesn't compare how long a reply takes.
 - **Accounts (9):** that no token is issued for the admin's account, that `ADMIN_TOKEN` and the
   lookup are the only ways to sign in, and what `GET /accounts` shows, and to whom.
-- **Changes (7):** that a bad chain, or one that doesn't fit the evidence, fails its checks, and
-  that simultaneous changes and retries are safe.
+- **Changes (7):** that a bad chain, or one that doesn't fit the evidence, fails its checks, that
+  an entry's `site` fits its subject, and that simultaneous changes and retries are safe.
 
 test/largest.py runs the largest project through the built server, and slow/portfolio.sh tallies 500
-of them, which has taken 6 to 25 seconds, depending on the machine. test/long_checks.py runs
-projects whose links stay undecided through 9,600 daily checks, which can take two or three times as
-long to tally. test/crowd.py sends each read from 16 callers at once, and checks that one account's
-many tallies hold up nobody else.
+of them, which has taken 6 to 25 seconds, depending on the machine. test/many_sites.py and
+slow/sites.sh do the same with 50 sites in each, which has taken about 40 seconds.
+test/long_checks.py runs projects whose links stay undecided through 9,600 daily checks. With 50
+sites, those take about twice as long again to tally. test/crowd.py sends each read from 16 callers
+at once, and checks that one account's many tallies hold up nobody else.
