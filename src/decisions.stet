@@ -211,8 +211,6 @@ fn first_unmet_from(checks: History, start: Int) -> Int? {
     if checks.recovered_on(day) is some(since) {
       (since > start) == (result is some(first) and day >= first)
     }
-  } by {
-    recovery_counts(checks, start, day)
   }
 
   if checks.standing_on(start) is not :met(_) { return start }

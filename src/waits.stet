@@ -56,6 +56,7 @@ pub fn Histories.started_on(self, link: Link, day: Int) -> DayNumber? {
       @standing(done, day) is :met(since) and latest is some(start) and since <= start
     }
 
+    // It's one of those days, and not just a bound on them.
     invariant if latest is some(start) {
       any done in link.requires[..at] { @standing(done, day) == :met(start) }
     }

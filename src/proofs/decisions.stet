@@ -201,19 +201,6 @@ proof fn break_counts(checks: History, start: DayNumber) {
   }
 }
 
-proof fn recovery_counts(checks: History, start: Int, day: DayNumber) {
-  claim if checks.standing_on(day) is :met(since) {
-    (since > start)
-      == if checks.standing_on(start) is :met(_) {
-        checks.short.first_from(start) is some(first) and day >= first
-      } else {
-        day >= start
-      }
-  }
-
-  history.met_throughout(checks, start, day)
-}
-
 // Nothing changes between the calendar's days, so an excuse begins on one of them.
 proof fn excuse_begins_on_calendar(
   past: Histories,
