@@ -1,9 +1,7 @@
 # Notes
 
 ## Open questions about the spec
-- Should a chain's body be allowed past 2 MiB? The ticket keeps the other limits, so it isn't. The
-  largest chain fits with 50 sites, but if its keys are long, it can't also give every site its own
-  target and date for everything. That gets 413.
+None.
 
 ## Rules that must always hold
 1. No link is blamed unless its required results were all achieved, each assumption was seen to hold
@@ -13,7 +11,8 @@
    wasn't delivered is reported as that, and never as a failure of a link that requires it.
 4. A success is only called unexplained if the evidence rules out every link that leads to it.
 5. A project counts once in a kind of link's failure tally, however many outcomes depended on it,
-   and however many of its sites failed.
+   and however many of its sites failed. It counts once in a merged row too, however many of the
+   row's kinds it uses.
 6. Only a project's members see it, and only its evaluators add or withdraw its evidence.
 7. A change to a chain never loses evidence, or overwrites a revision that its author hadn't seen.
 8. A link that failed, worked or had a broken assumption keeps that verdict, whatever is observed on
@@ -23,6 +22,8 @@
     project-wide part.
 11. Rules 1 to 4 and 8 hold at each site. So a by-site link is only blamed where its required
     results were all achieved and its wait had passed.
+12. A merge never changes the row of a kind that it doesn't name.
+13. A merge never changes what's stored, or what any other request is told.
 
 ## Other rules
 - An unchecked assumption leaves a link unknown, and the diagnosis asks for it as evidence. If its
@@ -50,7 +51,9 @@
 - A link whose outcome was last measured before its required results were all achieved is unknown,
   even if only by a day. It has worked once the outcome is measured as met again.
 - A project with several links of one kind counts as failed if any failed, or else as worked if any
-  worked. Kinds are matched by their exact key, so teams have to agree on those.
+  worked. Kinds are matched by their exact key, unless the request merges them. A merged row treats
+  all of its kinds as one, for a project and for a site.
+- A `merge` is checked whatever the projects use. So `a:b,b:c` gets 400 even if nobody uses `a`.
 - A server works on four tallies at once, and on one for each account. Others wait their turn, and
   get 429 `busy` after a minute. A tally has three minutes in all.
 - Days are in UTC. Evidence and `as_of` can't be later than today.
@@ -75,6 +78,8 @@
   tally or fill its 500 places. It can leave, but can be added again.
 - A chain has at most 200 each of work, outcomes, assumptions and links. A link requires 1 to 20
   results, assumes at most 20 things, and waits at most 36,500 days. Values have up to 4 decimals.
+- A chain's body is at most 2 MiB, and a larger one gets 413. The largest chain fits with 50 sites,
+  but if its keys are long, it can't also give every site its own target and date for everything.
 - A project has at most 1,000 revisions and 10,000 entries of evidence, counting withdrawn ones and
   those of all its sites. An account belongs to at most 500 projects. Nothing else limits what it
   stores, or its rate of requests.
