@@ -1,0 +1,42 @@
+// The kinds of link that a manager wants counted in other kinds' rows, for one tally.
+import ./chain { Key }
+
+const max_pairs = 50
+
+// `into` has the `to` of each `from`.
+pub type Merge { into: Map<Text, Text> = Map() }
+  claim every _, to in @into { not @into.has(to) }
+
+// Merges nothing.
+pub fn Merge.new() -> Merge { Merge {} }
+
+pub table Problem | message: Literal {
+  not_a_pair      | "Each pair has to be two keys with one colon between them."
+  too_many_pairs  | "There can be at most 50 pairs."
+  repeated_from   | "A kind can only be merged once."
+  from_and_to     | "A kind can't both be merged and have kinds merged into it."
+}
+
+// Reads a list such as "a:c,b:c", or fails with a Problem.
+pub fn parse(text: Str) -> Merge {
+  pairs = text.split(',').list()
+  if pairs.size > max_pairs { fail Problem.too_many_pairs }
+
+  var into = Map<Text, Text>()
+  for pair in pairs {
+    (from, to) = parse_pair(pair) else fail Problem.not_a_pair
+    if into.has(from) { fail Problem.repeated_from }
+    into[from] = to
+  }
+
+  if into.any((_, to) => into.has(to)) { fail Problem.from_and_to }
+  Merge { into }
+}
+
+fn parse_pair(pair: Str) -> (Key, Key)? {
+  (from, to) = pair.cut(':')
+  (try Key.of(from), try Key.of(try to))
+}
+
+// The name of the row that covers the kind.
+pub fn Merge.row_of(self, kind: Str) -> Str { @into.get(kind) else kind }
