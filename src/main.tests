@@ -941,6 +941,120 @@ test "the tally counts a project once, and its sites apart" {
   })
 }
 
+fn with_trade_as(kind: Str, chain: Chain) -> Text {
+  json.encode(chain).replace("access-to-trade", kind)
+}
+
+// One manager's four projects, whose teams have three names for the kind of the link `trade`.
+data Portfolio { manager: Person, coast: Road }
+
+fn add_portfolio(name: Str) -> Portfolio {
+  (manager, evaluator) = (add_person(name), add_person("{name}'s evaluator"))
+  plans = [
+    ("Valley", with_trade_as("access-to-trade", road())),
+    ("Coast", with_trade_as("market-access", road())),
+    ("Upland", with_trade_as("more-traders", road())),
+    ("Delta", with_trade_as("market-access", villages())),
+  ]
+  [valley, coast, upland, delta] = plans.map(((title, chain_json)) => {
+    project = Road { path: add_project(manager, title), manager, team: manager, evaluator }
+    expect set_role(manager, project.path, evaluator, "evaluator").status() == 204
+    expect put_chain(manager, project.path, chain_json).status() == 200
+    expect project.measure("road", "2025-01-01", 41).status() == 201
+    expect project.check("peace", "2025-09-01", true).status() == 201
+    project
+  }) else panic("there are four")
+
+  for (project, traders) in [(valley, 3), (copy coast, 3), (upland, 15)] {
+    expect project.measure("travel", "2025-03-01", 40).status() == 201
+    expect project.measure("traders", "2025-09-01", traders).status() == 201
+  }
+
+  for (site, travel) in [("ford", 40), ("hill", 38), ("lake", 60)] {
+    expect delta.measure_at(site, "travel", "2025-03-01", travel).status() == 201
+    expect delta.measure_at(site, "traders", "2025-09-01", 3).status() == 201
+  }
+
+  Portfolio { manager, coast }
+}
+
+fn Portfolio.tally(self, query: Str = "") -> Reply { @manager.client.get("/link-failures{query}") }
+
+// A row's projects, those that failed, worked and are undecided, and then the same for its sites.
+fn numbers_in(tally: Reply, row: Int) -> List<Int> {
+  fields = "projects failed worked undecided sites.failed sites.worked sites.undecided"
+  fields.words().map(field => tally.int_at("kinds.{row}.{field}"))
+}
+
+const all_trade: Str = "?merge=market-access:access-to-trade,more-traders:access-to-trade"
+const trading: Str = "?merge=access-to-trade:trading,more-traders:trading"
+
+test "without a merge, each kind has its own row" {
+  with_server(() => {
+    tally = add_portfolio("ann").tally()
+    kinds = listed_in(tally, "kinds", "kind")
+    expect kinds
+      == ["market-access", "access-to-trade", "road-to-access", "more-traders", "trade-to-income"]
+    expect listed_in(tally, "kinds", "failed") == ["2", "1", "1", "0", "0"]
+  })
+}
+
+test "a merge gives several kinds one row, and leaves the others as they were" {
+  with_server(() => {
+    portfolio = add_portfolio("ann")
+    (plain, merged) = (portfolio.tally(), portfolio.tally(all_trade))
+    expect listed_in(merged, "kinds", "kind")
+      == ["access-to-trade", "road-to-access", "trade-to-income"]
+    expect numbers_in(merged, 0) == [4, 3, 1, 0, 2, 0, 1]
+    expect listed_in(merged, "projects", "name") == ["Coast", "Delta", "Upland", "Valley"]
+    expect merged.json_at("kinds.0.failed_in")
+      == json.encode([0, 1, 3].map(at => merged.text_at("projects.{at}.id")))
+    expect merged.json_at("kinds.1") == plain.json_at("kinds.2")
+    expect merged.json_at("kinds.2") == plain.json_at("kinds.4")
+  })
+}
+
+test "kinds can be merged under a new name, which then says where their row goes" {
+  with_server(() => {
+    merged = add_portfolio("ann").tally(trading)
+    expect listed_in(merged, "kinds", "kind")
+      == ["market-access", "road-to-access", "trading", "trade-to-income"]
+    expect numbers_in(merged, 2) == [2, 1, 1, 0, 0, 0, 0]
+  })
+}
+
+test "a merged tally can look back" {
+  with_server(() => {
+    merged = add_portfolio("ann").tally("{all_trade}&as_of=2025-08-31")
+    expect listed_in(merged, "kinds", "kind")
+      == ["road-to-access", "access-to-trade", "trade-to-income"]
+    expect numbers_in(merged, 1) == [4, 0, 0, 4, 0, 0, 3]
+  })
+}
+
+fn unused_pairs(count: Size) -> Text { List.filled_by(count, at => "k{at + 1}:z").join(",") }
+
+test "a merge of kinds that nobody uses changes nothing, and nor does an empty one" {
+  with_server(() => {
+    portfolio = add_portfolio("ann")
+    for merge in [Text("wells:water"), "wells:market-access", "", unused_pairs(50)] {
+      expect portfolio.tally("?merge={merge}").body == portfolio.tally().body
+    }
+  })
+}
+
+test "a merge that makes no sense is refused" {
+  with_server(() => {
+    ann = add_person("ann")
+    merges =
+      "market-access Market:trade a:b:c a:b, a:b,a:c a:b,a:b a:b,b:c a:a %20 %ff:a a:b&merge=c:d"
+    for merge in "{merges} {unused_pairs(51)}".words() {
+      reply = ann.client.get("/link-failures?merge={merge}")
+      expect reply.status() == 400 and reply.text_at("field") == "merge"
+    }
+  })
+}
+
 fn day_text(day: Int) -> Text { "{Date.from_day_number(day)}" }
 
 fn Road.post_entry(self, seen: model.Entry, site: Str?) -> Reply {
@@ -1140,6 +1254,7 @@ fn set_up_project(name: Str) -> Customer {
   revised.work.push(Work { ..road().work[0], key: "spur", by_site: true })
   _ = project.revise(revised, 1)
   _ = project.measure_at("ford", "spur", "2026-01-01", 2)
+  _ = manager.client.get("/link-failures{trading}")
 
   managing = "DELETE /projects/:project /projects/:project/members/*"
   id = path.trim_prefix("/projects/")

@@ -9,6 +9,7 @@ import server/verbs { Verbs }
 import ./access { Project }
 import ./diagnosis { AsOf }
 import ./evidence
+import ./merges { Merge }
 import ./revisions
 import ./sites { Assessment }
 import ./tally { KindCount, Tally }
@@ -27,21 +28,30 @@ pub fn add_routes(edit router: http.Router<Text>) {
 // `projects` are those that were counted, which leaves out any that have no chain yet.
 data LinkFailures is Json { as_of: Date, kinds: List<KindCount>, projects: List<Project> }
 
+data Merging is http.Query { merge: Text? = none }
+
+fn Merging.parsed(self) -> Merge {
+  text = @merge else return Merge()
+  merges.parse(text) catch problem {
+    fail error.with_field(error.bad_request("{problem.message}"), "merge")
+  }
+}
+
 // A caller waits without a connection, and one account's tallies run one at a time.
-fn show_link_failures(caller: SignedIn<Text>, when: AsOf) -> LinkFailures {
-  as_of = when.date()
+fn show_link_failures(caller: SignedIn<Text>, when: AsOf, merging: Merging) -> LinkFailures {
+  (as_of, merge) = (when.date(), merging.parsed())
   slots.run_when_free("tally", () => max_running, max_wait, max_per_tenant: 1, () => {
-    db.snapshot(tx => link_failures(caller, edit tx, as_of))
+    db.snapshot(tx => link_failures(caller, edit tx, as_of, merge))
   }) else fail error.new(429, "Too many tallies are waiting. Try again later.", code: "busy")
 }
 
 // This loads one project at a time, so that its memory doesn't grow with all of their evidence.
-fn link_failures(caller: SignedIn<Text>, edit tx: Tx, as_of: Date) -> LinkFailures {
+fn link_failures(caller: SignedIn<Text>, edit tx: Tx, as_of: Date, merge: Merge) -> LinkFailures {
   managed = tx.all<Project>(
     "select * from {access.projects_of(caller)} project where role = 'manager' order by name, id"
   )
 
-  var tally = Tally(), projects = List<Project>()
+  var tally = Tally(merge), projects = List<Project>()
   for project in take managed {
     member = access.member_of(edit tx, caller, project.id)
     current = revisions.latest(edit tx, member.revisions()) else continue

@@ -3,6 +3,7 @@ import json { Json }
 import ./chain { Link }
 import ./decisions { had_worked }
 import ./facts { Facts }
+import ./merges { Merge }
 import ./verdicts { Verdict, is_blamed, verdict }
 
 // These are sets of projects' ids, so a project can only be in each once.
@@ -10,7 +11,12 @@ data Projects { using: Set<Text> = Set(), failed: Set<Text> = Set(), worked: Set
 
 pub data SiteCounts { failed: Int = 0, worked: Int = 0, undecided: Int = 0 }
 
-pub type Tally { by_kind: Map<Text, Projects> = Map(), sites: Map<Text, SiteCounts> = Map() }
+// A link counts as the kind that `merge` puts it in, so the maps go by the names of the rows.
+pub type Tally {
+  merge: Merge,
+  by_kind: Map<Text, Projects> = Map(),
+  sites: Map<Text, SiteCounts> = Map(),
+}
   claim every _, projects in @by_kind { projects.is_consistent() }
 
 spec fn Projects.is_consistent(self) -> Bool {
@@ -19,7 +25,8 @@ spec fn Projects.is_consistent(self) -> Bool {
     and every project in @worked { @using.has(project) }
 }
 
-pub fn Tally.new() -> Tally {
+pub fn Tally.new(take merge: Merge = Merge()) -> Tally {
+  claim result.merge == old merge
   claim every kind: Text, project: Text { not result.has_failed(kind, project) }
   claim every kind: Text, project: Text {
     not result.has_used(kind, project) and not result.has_worked(kind, project)
@@ -29,7 +36,7 @@ pub fn Tally.new() -> Tally {
     result.sites_of(kind) == SiteCounts { failed: 0, worked: 0, undecided: 0 }
   }
 
-  Tally {}
+  Tally { merge }
 }
 
 spec fn Tally.has_failed(self, kind: Str, project: Str) -> Bool {
@@ -48,26 +55,29 @@ pub fn Tally.add_project(edit self, project: Str, facts: Facts, links: [Link]) {
   claim every kind: Text, other: Text {
     @has_failed(kind, other)
       == ((old self).has_failed(kind, other)
-        or (other == project
-          and any link in links { link.kind == kind and verdict(facts, link) is :failed }))
+        or (other == project and any link in links {
+          @merge.row_of(link.kind) == kind and verdict(facts, link) is :failed
+        }))
   }
 
   claim every kind: Text, other: Text {
     @has_worked(kind, other)
       == ((old self).has_worked(kind, other)
-        or (other == project
-          and any link in links { link.kind == kind and verdict(facts, link) is :worked }))
+        or (other == project and any link in links {
+          @merge.row_of(link.kind) == kind and verdict(facts, link) is :worked
+        }))
   }
 
   claim every kind: Text, other: Text {
     @has_used(kind, other)
-      == ((old self).has_used(kind, other)
-        or (other == project and any link in links { link.kind == kind }))
+      == ((old self).has_used(kind, other) or (other == project and has_kind(@merge, links, kind)))
   }
 
-  claim @sites == old @sites
+  claim @sites == old @sites and @merge == old @merge
 
-  for link in links { @add_link(project, link.kind, verdict(facts, link)) }
+  for link in links {
+    @add_link(project, copy @merge.row_of(link.kind), verdict(facts, link))
+  }
 }
 
 // Counts one of a project's sites by its by-site links, which count toward the project too.
@@ -75,42 +85,46 @@ pub fn Tally.add_site(edit self, project: Str, facts: Facts, links: [Link]) {
   claim every kind: Text, other: Text {
     spec is_this = other == project
     @has_used(kind, other)
-        == ((old self).has_used(kind, other) or (is_this and has_kind(links, kind)))
+        == ((old self).has_used(kind, other) or (is_this and has_kind(@merge, links, kind)))
       and @has_failed(kind, other)
-        == ((old self).has_failed(kind, other) or (is_this and any_failed(facts, links, kind)))
+        == ((old self).has_failed(kind, other)
+          or (is_this and any_failed(@merge, facts, links, kind)))
       and (@has_failed(kind, other)
         or @has_worked(kind, other)
-          == ((old self).has_worked(kind, other) or (is_this and any_worked(facts, links, kind))))
+          == ((old self).has_worked(kind, other)
+            or (is_this and any_worked(@merge, facts, links, kind))))
   }
 
   // The site adds one to just one count of each kind that it has, and nothing to any other.
   claim every kind: Text {
-    spec failed = any_failed(facts, links, kind)
-    spec worked = not failed and any_worked(facts, links, kind)
+    spec failed = any_failed(@merge, facts, links, kind)
+    spec worked = not failed and any_worked(@merge, facts, links, kind)
     @sites_of(kind).adds_to(
       (old self).sites_of(kind),
       failed,
       worked,
-      has_kind(links, kind) and not failed and not worked,
+      has_kind(@merge, links, kind) and not failed and not worked,
     )
   }
 
-  telling = telling_verdicts(facts, links)
+  claim @merge == old @merge
+
+  telling = telling_verdicts(@merge, facts, links)
   @add_kinds(project, telling)
   count_site(edit @sites, telling)
 }
 
-spec fn has_kind(links: [Link], kind: Str) -> Bool {
-  any link in links { link.kind == kind }
+spec fn has_kind(merge: Merge, links: [Link], kind: Str) -> Bool {
+  any link in links { merge.row_of(link.kind) == kind }
 }
 
-spec fn any_failed(facts: Facts, links: [Link], kind: Str) -> Bool {
-  any link in links { link.kind == kind and is_blamed(facts, link) }
+spec fn any_failed(merge: Merge, facts: Facts, links: [Link], kind: Str) -> Bool {
+  any link in links { merge.row_of(link.kind) == kind and is_blamed(facts, link) }
 }
 
-spec fn any_worked(facts: Facts, links: [Link], kind: Str) -> Bool {
+spec fn any_worked(merge: Merge, facts: Facts, links: [Link], kind: Str) -> Bool {
   any link in links {
-    link.kind == kind and had_worked(facts.histories, link, facts.day_of(link))
+    merge.row_of(link.kind) == kind and had_worked(facts.histories, link, facts.day_of(link))
   }
 }
 
@@ -127,24 +141,24 @@ spec fn SiteCounts.adds_to(
 }
 
 // For each kind, the verdict of a link that failed, or else of one that worked, or else of any.
-spec fn tells_of(telling: Map<Text, Verdict>, facts: Facts, links: [Link]) -> Bool {
+spec fn tells_of(telling: Map<Text, Verdict>, merge: Merge, facts: Facts, links: [Link]) -> Bool {
   every kind: Text {
-    telling.has(kind) == has_kind(links, kind)
-      and (telling.get(kind) is some(:failed)) == any_failed(facts, links, kind)
+    telling.has(kind) == has_kind(merge, links, kind)
+      and (telling.get(kind) is some(:failed)) == any_failed(merge, facts, links, kind)
       and (telling.get(kind) is some(:failed | :worked))
-        == (any_failed(facts, links, kind) or any_worked(facts, links, kind))
+        == (any_failed(merge, facts, links, kind) or any_worked(merge, facts, links, kind))
   }
 }
 
-fn telling_verdicts(facts: Facts, links: [Link]) -> Map<Text, Verdict> {
-  claim tells_of(result, facts, links)
+fn telling_verdicts(merge: Merge, facts: Facts, links: [Link]) -> Map<Text, Verdict> {
+  claim tells_of(result, merge, facts, links)
 
   var telling = Map<Text, Verdict>()
   for at, link in links {
-    invariant tells_of(telling, facts, links[..at])
+    invariant tells_of(telling, merge, facts, links[..at])
 
     found = verdict(facts, link)
-    edit kept = telling.get_or_insert(link.kind, found)
+    edit kept = telling.get_or_insert(merge.row_of(link.kind), found)
     if found is :failed | :worked and kept is not :failed { kept = found }
   }
 

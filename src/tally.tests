@@ -71,3 +71,31 @@ test "a project counts once however many of its sites failed, and each site coun
   expect count.failed_in == ["valley", "no sites"]
   expect count.sites == SiteCounts { failed: 3, worked: 2, undecided: 1 }
 }
+
+// The road leads straight to each outcome, by links of the kinds a, b and c.
+fn fan_of_three_kinds() -> Chain {
+  var chain = fan()
+  for at, kind in ["a", "b", "c"] { chain.links[at].kind = kind }
+  chain
+}
+
+test "a project or a site that has several of a merged row's kinds counts once in it" {
+  var tally = Tally(merges.parse("a:c,b:c"))
+  chain = fan_of_three_kinds()
+  tally.add("all failed", chain, [paved(), slow(), few_traders(), poor()])
+  tally.add("worked", chain, [paved(), fast()])
+  surveys: List<List<Seen>> = [
+    [paved(), slow(), poor()],
+    [paved(), fast(), poor()],
+    [paved(), fast()],
+    [],
+  ]
+  for evidence in surveys {
+    tally.add_site("valley", facts_of(chain, evidence), chain.links)
+  }
+
+  [count] = tally.counts() else panic("there's one row")
+  expect (count.projects, count.failed, count.worked, count.undecided) == (3, 2, 1, 0)
+  expect count.kind == "c" and count.failed_in == ["all failed", "valley"]
+  expect count.sites == SiteCounts { failed: 2, worked: 1, undecided: 1 }
+}
