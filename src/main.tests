@@ -545,7 +545,7 @@ test "a link isn't counted as having worked on a survey from before the work was
     expect project.diagnosis().text_at("links.0.verdict") == "unknown"
     expect project.manager.client.get("/link-failures").json_at("kinds.1")
       == `{"kind":"road-to-access","projects":1,"failed":0,"worked":0,"undecided":1,"failed_in":[],`
-        + `"sites":{"failed":0,"worked":0,"undecided":0}}`
+        + `"sites":{"failed":0,"worked":0,"undecided":0},"includes":["road-to-access"]}`
 
     _ = project.measure("travel", "2025-01-01", 40)
     expect project.diagnosis().text_at("links.0.verdict") == "worked"
@@ -687,7 +687,7 @@ test "a manager's tally covers the projects that they manage, and no others" {
     expect "/projects/{report.text_at("kinds.0.failed_in.1")}" == shared_one.path
     expect report.json_at("kinds.1")
       == `{"kind":"road-to-access","projects":2,"failed":0,"worked":2,"undecided":0,"failed_in":[],`
-        + `"sites":{"failed":0,"worked":0,"undecided":0}}`
+        + `"sites":{"failed":0,"worked":0,"undecided":0},"includes":["road-to-access"]}`
 
     expect ann.client.get("/link-failures?as_of=2025-12-31").int_at("kinds.0.failed") == 0
     expect own.team.client.get("/link-failures").json_at("kinds") == "[]"
@@ -996,6 +996,9 @@ test "without a merge, each kind has its own row" {
     expect kinds
       == ["market-access", "access-to-trade", "road-to-access", "more-traders", "trade-to-income"]
     expect listed_in(tally, "kinds", "failed") == ["2", "1", "1", "0", "0"]
+    for at, kind in kinds {
+      expect tally.json_at("kinds.{at}.includes") == "[\"{kind}\"]"
+    }
   })
 }
 
@@ -1006,6 +1009,8 @@ test "a merge gives several kinds one row, and leaves the others as they were" {
     expect listed_in(merged, "kinds", "kind")
       == ["access-to-trade", "road-to-access", "trade-to-income"]
     expect numbers_in(merged, 0) == [4, 3, 1, 0, 2, 0, 1]
+    expect merged.json_at("kinds.0.includes")
+      == `["access-to-trade","market-access","more-traders"]`
     expect listed_in(merged, "projects", "name") == ["Coast", "Delta", "Upland", "Valley"]
     expect merged.json_at("kinds.0.failed_in")
       == json.encode([0, 1, 3].map(at => merged.text_at("projects.{at}.id")))
@@ -1020,6 +1025,7 @@ test "kinds can be merged under a new name, which then says where their row goes
     expect listed_in(merged, "kinds", "kind")
       == ["market-access", "road-to-access", "trading", "trade-to-income"]
     expect numbers_in(merged, 2) == [2, 1, 1, 0, 0, 0, 0]
+    expect merged.json_at("kinds.2.includes") == `["access-to-trade","more-traders"]`
   })
 }
 

@@ -40,3 +40,13 @@ fn parse_pair(pair: Str) -> (Key, Key)? {
 
 // The name of the row that covers the kind.
 pub fn Merge.row_of(self, kind: Str) -> Str { @into.get(kind) else kind }
+
+// The kinds that a row covers, whether or not anybody uses them.
+pub fn Merge.kinds_in(self, row: Str) -> List<Text> {
+  claim every kind: Text { result.has(kind) == (@row_of(kind) == row) }
+  claim result.all_distinct(kind => kind)
+
+  var kinds = @into.filter_map((from, to) => if to == row { copy from } else { none })
+  if not @into.has(row) { kinds.push(row) }
+  kinds
+}

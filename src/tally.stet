@@ -12,10 +12,12 @@ data Projects { using: Set<Text> = Set(), failed: Set<Text> = Set(), worked: Set
 pub data SiteCounts { failed: Int = 0, worked: Int = 0, undecided: Int = 0 }
 
 // A link counts as the kind that `merge` puts it in, so the maps go by the names of the rows.
+// `own_kinds` has the kinds that the counted links have in their chains.
 pub type Tally {
   merge: Merge,
   by_kind: Map<Text, Projects> = Map(),
   sites: Map<Text, SiteCounts> = Map(),
+  own_kinds: Set<Text> = Set(),
 }
   claim every _, projects in @by_kind { projects.is_consistent() }
 
@@ -26,7 +28,7 @@ spec fn Projects.is_consistent(self) -> Bool {
 }
 
 pub fn Tally.new(take merge: Merge = Merge()) -> Tally {
-  claim result.merge == old merge
+  claim result.merge == old merge and result.own_kinds.is_empty()
   claim every kind: Text, project: Text { not result.has_failed(kind, project) }
   claim every kind: Text, project: Text {
     not result.has_used(kind, project) and not result.has_worked(kind, project)
@@ -73,8 +75,10 @@ pub fn Tally.add_project(edit self, project: Str, facts: Facts, links: [Link]) {
       == ((old self).has_used(kind, other) or (other == project and has_kind(@merge, links, kind)))
   }
 
+  claim @adds_own_kinds(old self, links)
   claim @sites == old @sites and @merge == old @merge
 
+  for link in links { @own_kinds.add(link.kind) }
   for link in links {
     @add_link(project, copy @merge.row_of(link.kind), verdict(facts, link))
   }
@@ -107,11 +111,19 @@ pub fn Tally.add_site(edit self, project: Str, facts: Facts, links: [Link]) {
     )
   }
 
+  claim @adds_own_kinds(old self, links)
   claim @merge == old @merge
 
+  for link in links { @own_kinds.add(link.kind) }
   telling = telling_verdicts(@merge, facts, links)
   @add_kinds(project, telling)
   count_site(edit @sites, telling)
+}
+
+spec fn Tally.adds_own_kinds(self, before: Tally, links: [Link]) -> Bool {
+  every kind: Text {
+    @own_kinds.has(kind) == (before.own_kinds.has(kind) or any link in links { link.kind == kind })
+  }
 }
 
 spec fn has_kind(merge: Merge, links: [Link], kind: Str) -> Bool {
@@ -226,7 +238,8 @@ fn Tally.add_link(edit self, project: Str, kind: Str, found: Verdict) {
 }
 
 // Each project that uses the kind is in one of `failed`, `worked` and `undecided`. If it has
-// several links of the kind, one failure is enough.
+// several links of the kind, one failure is enough. `includes` has the kinds in use that count as
+// this one.
 pub data KindCount is Json {
   kind: Text,
   projects: Int,
@@ -235,6 +248,7 @@ pub data KindCount is Json {
   undecided: Int,
   failed_in: List<Text>,
   sites: SiteCounts,
+  includes: List<Text>,
 }
 
 // Each number counts the projects that use the kind and stand in that way.
@@ -271,18 +285,33 @@ pub fn Tally.counts(self) -> List<KindCount> {
   }
 
   claim every count in result { count.sites == @sites_of(count.kind) }
+  claim every count in result { @is_included_by(count.kind, count.includes) }
   claim every at in 1..result.size { result[at - 1].failed >= result[at].failed }
 
-  var counts = @by_kind.map((kind, projects) => projects.count(kind, @sites_of(kind)))
+  var counts =
+    @by_kind.map((kind, projects) => projects.count(kind, @sites_of(kind), @includes(kind)))
   prove every kind, projects in @by_kind { @has_used(kind, projects.using.keys()[0]) }
   counts.sort_by(count => (-count.failed, count.kind[..]))
   counts
 }
 
-fn Projects.count(self, kind: Str, sites: SiteCounts) -> KindCount {
+// The list has each kind in use that the row covers, once, in the order of their keys.
+spec fn Tally.is_included_by(self, row: Str, kinds: [Text]) -> Bool {
+  (every kind: Text {
+    kinds.has(kind) == (@own_kinds.has(kind) and @merge.row_of(kind) == row)
+  }) and every at in 1..kinds.size { kinds[at - 1] < kinds[at] }
+}
+
+fn Tally.includes(self, row: Str) -> List<Text> {
+  claim @is_included_by(row, result)
+
+  @merge.kinds_in(row).filter(kind => @own_kinds.has(kind)).sorted()
+}
+
+fn Projects.count(self, kind: Str, sites: SiteCounts, take includes: List<Text>) -> KindCount {
   claim if @is_consistent() { @is_counted_by(result) }
   claim result.failed + result.worked + result.undecided == result.projects
-  claim result.sites == sites
+  claim result.sites == sites and result.includes == old includes
   claim result.kind == kind and result.failed == @failed.size == result.failed_in.size
   claim every project: Text {
     result.failed_in.count(each => each == project) == if @failed.has(project) { 1 } else { 0 }
@@ -300,6 +329,7 @@ fn Projects.count(self, kind: Str, sites: SiteCounts) -> KindCount {
     undecided: @using.size - @failed.size - worked,
     failed_in: @failed.keys(),
     sites,
+    includes,
   }
 }
 

@@ -39,6 +39,7 @@ test "a project counts once, however many of its links of a kind failed or worke
       undecided: 2,
       failed_in: ["all failed", "mixed"],
       sites: SiteCounts {},
+      includes: ["direct"],
     },
   ]
 }
@@ -98,4 +99,13 @@ test "a project or a site that has several of a merged row's kinds counts once i
   expect (count.projects, count.failed, count.worked, count.undecided) == (3, 2, 1, 0)
   expect count.kind == "c" and count.failed_in == ["all failed", "valley"]
   expect count.sites == SiteCounts { failed: 2, worked: 1, undecided: 1 }
+}
+
+test "a row includes the kinds in use that it covers, in order, even if only sites use them" {
+  var tally = Tally(merges.parse("c:b,unused:b,a:b,direct:new"))
+  chain = fan_of_three_kinds()
+  tally.add("valley", fan(), [])
+  tally.add_site("valley", facts_of(chain, []), chain.links.reversed())
+  expect tally.counts().map(count => "{count.kind}: {count.includes.join(" ")}")
+    == ["b: a b c", "new: direct"]
 }
