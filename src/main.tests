@@ -10,7 +10,7 @@ import server/scenarios { Reply, TestClient, anonymous, as_user, kill, start, wa
 import server/test_db
 import server/two_worlds
 import ./chain { Chain, Site, Work }
-import ./model { Model, SitedModel }
+import ./model { Model, Pair, SitedModel }
 import ./samples { date, road, road_json, villages }
 
 with scenarios
@@ -1155,14 +1155,19 @@ fn expect_overview(found: json.Node, sited: SitedModel) {
   }
 }
 
-fn expect_tally(found: json.Node, ids: [Text], models: [SitedModel]) {
-  kinds = Set.of(models.flat_map(plain => plain.whole.chain.links.map(link => link.kind)))
+fn expect_tally(found: json.Node, ids: [Text], models: [SitedModel], merge: [Pair]) {
+  rows = model.tally_rows(models, merge)
   counts = found.at("kinds").items().list()
-  expect counts.map(count => count.at("kind").text()).sorted() == kinds.keys().sorted()
+  expect counts.map(count => count.at("kind").text()).sorted() == rows.keys().sorted()
+  expect counts.map(count => (-count.at("failed").int(), count.at("kind").text())).is_sorted()
+  listed = found.at("projects").items().map(project => project.at("id").text())
+  expect listed.sorted() == ids.sorted()
   for count in counts {
-    places = models.map(plain => plain.tallied_as(count.at("kind").text()))
+    kinds = rows[count.at("kind").text()]
+    expect texts_in(count.at("includes")) == kinds.sorted()
+    places = models.map(plain => plain.tallied_as(kinds))
     expect count.at("projects").int() == places.count(place => place is not none)
-    site_places = models.flat_map(plain => plain.sites_tallied_as(count.at("kind").text()))
+    site_places = models.flat_map(plain => plain.sites_tallied_as(kinds))
     for column in ["failed", "worked", "undecided"] {
       expect count.at(column).int() == places.count(place => place == column)
       expect count.at("sites").at(column).int() == site_places.count(place => place == column)
@@ -1173,8 +1178,17 @@ fn expect_tally(found: json.Node, ids: [Text], models: [SitedModel]) {
       if places[at] == "failed" { failed_in.push(id) }
     }
 
-    expect texts_in(count.at("failed_in")).sorted() == failed_in.sorted()
+    expect texts_in(count.at("failed_in")) == listed.filter(id => failed_in.has(id))
   }
+}
+
+// The tally's rows for the kinds that the merge doesn't name, just as they were sent.
+fn rows_apart_from(merge: [Pair], found: json.Node) -> List<Text> {
+  named = merge.map(pair => pair.from) + merge.map(pair => pair.to)
+  found.at("kinds")
+    .items()
+    .filter(row => not named.has(row.at("kind").text()))
+    .map(row => row.json())
 }
 
 // This covers what the proofs leave out: loading the evidence, and putting answers into replies.
@@ -1205,7 +1219,15 @@ fn expect_reports(models: [SitedModel]) {
     }
 
     ids = projects.map(project => Text(project.path.trim_prefix("/projects/")))
-    expect_tally(json.parse(ann.client.get("/link-failures{query}").body).root(), ids, then)
+    unmerged = json.parse(ann.client.get("/link-failures{query}").body)
+    expect_tally(unmerged.root(), ids, then, [])
+    for seed in 3 * today..3 * today + 3 {
+      merge = model.random_merge(u64(seed))
+      pairs = merge.map(pair => "{pair.from}:{pair.to}").join(",")
+      merged = json.parse(ann.client.get("/link-failures{query}&merge={pairs}").body)
+      expect_tally(merged.root(), ids, then, merge)
+      expect rows_apart_from(merge, merged.root()) == rows_apart_from(merge, unmerged.root())
+    }
   }
 }
 

@@ -402,18 +402,39 @@ pub fn SitedModel.surveys(self) -> Surveys {
   surveys
 }
 
-// Where the project goes in a kind's tally, or none if it has no link of that kind.
-pub fn SitedModel.tallied_as(self, kind: Str) -> Text? {
+pub data Pair { from: Text, to: Text }
+
+// Each `from` and `to` may be a kind that random chains use, or one that they never do.
+pub fn random_merge(seed: u64) -> List<Pair> {
+  var rng = random.new(seed)
+  var kinds: List<Text> = ["o0-kind", "o1-kind", "o2-kind", "o3-kind", "rare", "new", "unused"]
+  rng.shuffle(edit kinds)
+  kinds[2..3 + rng.below(5)].map(from => Pair { from, to: kinds[rng.below(2)] })
+}
+
+// The kinds that each row of the tally includes, by the row's name.
+pub fn tally_rows(models: [SitedModel], merge: [Pair]) -> Map<Text, List<Text>> {
+  var rows = Map<Text, List<Text>>()
+  for link in models.flat_map(sited => sited.whole.chain.links) { rows[link.kind] = [link.kind] }
+  for pair in merge {
+    if rows.swap_remove(pair.from) is some(moved) { rows.get_or_insert(pair.to, []).append(moved) }
+  }
+
+  rows
+}
+
+// Where the project goes in the row that includes these kinds, or none if it uses none of them.
+pub fn SitedModel.tallied_as(self, kinds: [Text]) -> Text? {
   rest = @project_wide()
-  column_for(rest.verdicts_of(rest.chain.links, kind) + @sites_tallied_as(kind))
+  column_for(rest.verdicts_of(rest.chain.links, kinds) + @sites_tallied_as(kinds))
 }
 
-pub fn SitedModel.sites_tallied_as(self, kind: Str) -> List<Text> {
-  @whole.chain.sites.filter_map(site => column_for(@at(site).verdicts_of(@site_links(), kind)))
+pub fn SitedModel.sites_tallied_as(self, kinds: [Text]) -> List<Text> {
+  @whole.chain.sites.filter_map(site => column_for(@at(site).verdicts_of(@site_links(), kinds)))
 }
 
-fn Model.verdicts_of(self, links: [Link], kind: Str) -> List<Text> {
-  links.filter(link => link.kind == kind).map(link => @verdict(link))
+fn Model.verdicts_of(self, links: [Link], kinds: [Text]) -> List<Text> {
+  links.filter(link => kinds.has(link.kind)).map(link => @verdict(link))
 }
 
 fn column_for(found: [Text]) -> Text? {
