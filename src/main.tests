@@ -1038,6 +1038,46 @@ test "a merged tally can look back" {
   })
 }
 
+fn stored_projects() -> List<List<Text?>> {
+  test_db.rows("select * from project order by id")
+    + test_db.rows("select * from membership order by project_id, account_id")
+    + test_db.rows("select * from chain_revision order by project_id, revision")
+    + test_db.rows("select * from evidence order by project_id, id")
+}
+
+test "a merge changes nothing that's stored, and nothing that a later request is told" {
+  with_server(() => {
+    portfolio = add_portfolio("ann")
+    (stored, plain) = (stored_projects(), portfolio.tally())
+    for query in [Text(all_trade), trading, "{all_trade}&as_of=2025-08-31"] {
+      expect portfolio.tally(query).int_at("kinds.size") < plain.int_at("kinds.size")
+    }
+
+    expect portfolio.tally().body == plain.body
+    diagnosis = portfolio.coast.diagnosis()
+    expect diagnosis.text_at("links.1.key") == "trade"
+    expect diagnosis.text_at("links.1.kind") == "market-access"
+    expect stored_projects() == stored
+  })
+}
+
+test "tallies that are asked for at once each go by their own merge" {
+  with_server(() => {
+    (ann, bo) = (add_portfolio("ann"), add_portfolio("bo"))
+    asked = [
+      (copy ann, all_trade),
+      (copy bo, ""),
+      (copy ann, ""),
+      (copy bo, trading),
+      (ann, trading),
+      (bo, all_trade),
+    ]
+    alone = asked.map(((portfolio, query)) => portfolio.tally(query).body)
+    expect Set.of(alone).size == asked.size
+    expect tasks.map(asked, ((portfolio, query)) => portfolio.tally(query).body) == alone
+  })
+}
+
 fn unused_pairs(count: Size) -> Text { List.filled_by(count, at => "k{at + 1}:z").join(",") }
 
 test "a merge of kinds that nobody uses changes nothing, and nor does an empty one" {
