@@ -275,6 +275,15 @@ test "a chain with a loop is refused" {
   })
 }
 
+test "a chain's body can be 2 MiB, and no more" {
+  with_server(() => {
+    project = add_road("ann")
+    body = "\{\"replaces\": 1, \"chain\": {road_json}}"
+    expect project.team.client.put("{project.path}/chain", body.pad_end(2_097_153)).status() == 413
+    expect project.team.client.put("{project.path}/chain", body.pad_end(2_097_152)).status() == 200
+  })
+}
+
 test "a chain whose sites make no sense is refused, and a sound one is kept whole" {
   with_server(() => {
     ann = add_person("ann")
