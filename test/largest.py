@@ -6,7 +6,7 @@ in DATABASE_URL, and psql, which copies rows that would be slow to post.
 """
 import sys
 
-from served import PARTS, add_person, call, copy_project, key, largest_chain, serve, sql
+from served import PARTS, add_person, call, check_largest_merge, copy_project, key, largest_chain, serve, sql
 
 PROJECTS = int(sys.argv[1]) if len(sys.argv) > 1 else 5
 ENTRIES = 10_000
@@ -46,6 +46,7 @@ def run():
     kinds = call(manager, "GET", "/link-failures")["kinds"]
     assert (kinds[0]["kind"], kinds[0]["failed"], kinds[1]["failed"]) == (key("k", 0), PROJECTS, 0)
     assert len(kinds) == 1 + PROJECTS * (PARTS - 1)
+    check_largest_merge(manager, kinds)
 
     sql(f"""
         insert into chain_revision (project_id, revision, author_id, chain)

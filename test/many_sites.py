@@ -5,7 +5,8 @@ The argument says how many copies of each project its manager has.
 """
 import sys
 
-from served import FAN_IN, PARTS, SITES, add_person, call, copy_project, key, largest_chain, serve, sql, with_sites
+from served import (FAN_IN, PARTS, SITES, add_person, call, check_largest_merge, copy_project, key, largest_chain,
+                    serve, sql, with_sites)
 
 PROJECTS = int(sys.argv[1]) if len(sys.argv) > 1 else 5
 OWN = 80  # Each site has this many dates and targets of its own, which is what a body has room for.
@@ -70,6 +71,7 @@ def run():
         assert (kinds[0]["failed"], kinds[0]["sites"]["failed"]) == (PROJECTS, PROJECTS * failing)
         assert sum(kind["sites"]["failed"] for kind in kinds) == PROJECTS * failing * failures
         assert len(kinds) == 1 + PROJECTS * (PARTS - 1)
+        check_largest_merge(manager, kinds)
 
 
 serve(run)

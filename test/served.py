@@ -9,7 +9,7 @@ import urllib.error
 import urllib.request
 
 ADMIN = "the-admin-token-of-this-script"
-PARTS, FAN_IN, SITES = 200, 20, 50
+PARTS, FAN_IN, SITES, PAIRS = 200, 20, 50, 50
 
 
 def call(token, method, path, body=None, status=200):
@@ -25,7 +25,7 @@ def call(token, method, path, body=None, status=200):
     except urllib.error.HTTPError as refusal:
         reply = refusal
     text = reply.read()
-    print(f"{method} {path}: {reply.status}, {len(text)} bytes, {time.monotonic() - began:.2f} s")
+    print(f"{method} {path[:160]}: {reply.status}, {len(text)} bytes, {time.monotonic() - began:.2f} s")
     assert reply.status == status, text[:500]
     return json.loads(text) if text else None
 
@@ -72,6 +72,18 @@ def with_sites(chain, lists):
     """Gives the chain the most sites that it can have, and makes all that's in those lists by site."""
     sites = [{"key": key("s", n), "title": "道" * 300, "targets": {}, "due_on": {}} for n in range(SITES)]
     return {**chain, "sites": sites, **{name: [{**part, "by_site": True} for part in chain[name]] for name in lists}}
+
+
+def check_largest_merge(manager, kinds):
+    """Merges the most kinds, with the longest keys, into the first of `kinds`, which is the tally with no merge.
+
+    Only the original project uses those kinds, and it has already failed in that row wherever it can.
+    """
+    row, merged = key("k", 0), [key("k", n) for n in range(1, PAIRS + 1)]
+    pairs = "%2C".join(f"{kind}%3A{row}" for kind in merged)
+    first, *others = call(manager, "GET", f"/link-failures?merge={pairs}")["kinds"]
+    assert first == {**kinds[0], "includes": sorted([row] + merged)}
+    assert others == [other for other in kinds[1:] if other["kind"] not in merged]
 
 
 def copy_project(project, manager_id, total):
