@@ -8,7 +8,17 @@ pub type Merge { into: Map<Text, Text> = Map() }
   claim every _, to in @into { not @into.has(to) }
 
 // Merges nothing.
-pub fn Merge.new() -> Merge { Merge {} }
+pub fn Merge.new() -> Merge {
+  claim every kind: Text { not result.names(kind) }
+
+  Merge {}
+}
+
+pub spec fn Merge.is_from(self, kind: Str) -> Bool { @into.has(kind) }
+
+spec fn Merge.names(self, kind: Str) -> Bool {
+  any from, to in @into { from == kind or to == kind }
+}
 
 pub table Problem | message: Literal {
   not_a_pair      | "Each pair has to be two keys with one colon between them."
@@ -39,7 +49,20 @@ fn parse_pair(pair: Str) -> (Key, Key)? {
 }
 
 // The name of the row that covers the kind.
-pub fn Merge.row_of(self, kind: Str) -> Str { @into.get(kind) else kind }
+pub fn Merge.row_of(self, kind: Str) -> Str {
+  claim every from, to in @into {
+    if from == kind { result == to }
+  }
+
+  claim not @is_from(result)
+
+  // A kind that isn't named keeps its own row, and no other kind joins it there.
+  claim every row: Text {
+    if not @names(row) { (result == row) == (kind == row) }
+  }
+
+  @into.get(kind) else kind
+}
 
 // The kinds that a row covers, whether or not anybody uses them.
 pub fn Merge.kinds_in(self, row: Str) -> List<Text> {

@@ -20,6 +20,7 @@ pub type Tally {
   own_kinds: Set<Text> = Set(),
 }
   claim every _, projects in @by_kind { projects.is_consistent() }
+  claim every kind, _ in @by_kind { not @merge.is_from(kind) }
 
 spec fn Projects.is_consistent(self) -> Bool {
   not @using.is_empty()
@@ -184,6 +185,7 @@ spec fn Tally.adds_to(self, before: Tally, kind: Str, project: Str, found: Verdi
 }
 
 fn Tally.add_kinds(edit self, project: Str, telling: Map<Text, Verdict>) {
+  proved require every kind, _ in telling { not @merge.is_from(kind) }
   claim every kind: Text, other: Text {
     @adds_to(old self, kind, other, if other == project { telling.get(kind) } else { none })
   }
@@ -222,6 +224,7 @@ fn count_site(edit sites: Map<Text, SiteCounts>, telling: Map<Text, Verdict>) {
 fn Tally.sites_of(self, kind: Str) -> SiteCounts { @sites.get(kind) else SiteCounts {} }
 
 fn Tally.add_link(edit self, project: Str, kind: Str, found: Verdict) {
+  proved require not @merge.is_from(kind)
   claim every each: Text, other: Text {
     spec is_this = each == kind and other == project
     @has_used(each, other) == ((old self).has_used(each, other) or is_this)
@@ -286,6 +289,7 @@ pub fn Tally.counts(self) -> List<KindCount> {
 
   claim every count in result { count.sites == @sites_of(count.kind) }
   claim every count in result { @is_included_by(count.kind, count.includes) }
+  claim every count in result { not @merge.is_from(count.kind) }
   claim every at in 1..result.size { result[at - 1].failed >= result[at].failed }
 
   var counts =
