@@ -29,6 +29,14 @@ pub table Problem | message: Literal {
 
 // Reads a list such as "a:c,b:c", or fails with a Problem.
 pub fn parse(text: Str) -> Merge {
+  // The merge has each pair that was written, and no other.
+  claim if succeeds {
+    spec written = text.split(',').list()
+    result.into.size == written.size <= 50 and every pair in written {
+      parse_pair(pair) is some((from, to)) and result.into.get(from) == some(to)
+    }
+  }
+
   pairs = text.split(',').list()
   if pairs.size > max_pairs { fail Problem.too_many_pairs }
 
