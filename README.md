@@ -69,7 +69,7 @@ chance. The tally counts the project once.
      "broken_assumptions":[],"waiting_links":[],"evidence_needed":[]}
 
     {"kind":"access-to-trade","projects":1,"failed":1,"worked":0,"undecided":0,"failed_in":["…"],
-     "sites":{"failed":0,"worked":0,"undecided":0}}
+     "sites":{"failed":0,"worked":0,"undecided":0},"includes":["access-to-trade"]}
 
 ## Routes
 
@@ -91,7 +91,7 @@ Each takes a bearer token. A project's members are each a `manager`, on the `tea
 | `POST …/evidence/:id/withdraw` | Evaluator | Stops an entry from counting, and keeps it on record |
 | `GET …/evidence?subject=&site=` | Member | Lists the entries |
 | `GET …/diagnosis?as_of=&site=` | Member | Reports the disappointments, the unexplained successes, and how each part stands |
-| `GET /link-failures?as_of=` | Anyone | Tallies each kind of link over the projects that they manage |
+| `GET /link-failures?as_of=&merge=` | Anyone | Tallies each kind of link over the projects that they manage |
 | `GET /healthz` | No token | Says that the server is up |
 
 A list takes `limit`, and `after` with the last page's `next`. A write to a project can be retried
@@ -167,6 +167,21 @@ current chain gets 404. Without `site`, it covers the project-wide parts, and ad
 In the tally, a project counts once in a kind, by its links of that kind, project-wide and at every
 site. The kind's `sites` counts each site once, by just the by-site links of that kind.
 
+### Merging kinds in the tally
+
+Teams may have several names for one kind of link. `merge` takes up to 50 `from:to` pairs, and counts
+each `from` as its `to`, which can be a new name.
+
+    GET /link-failures?merge=market-access:access-to-trade,more-traders:access-to-trade
+
+A `from` then has no row, and a project or a site counts once in the row of its `to`. With or without
+a merge, a row's `includes` lists the kinds that it covers and that a counted project uses, in the
+order of their keys. Rows go by most failures and then by name, and `failed_in` is in the order of
+`projects`. A merge lasts for that request alone, and an empty one is the same as none.
+
+It gets 400, with the field `merge`, if a pair isn't two keys with one colon between them, there are
+more than 50 pairs, a `from` is given twice, or a kind is both a `from` and a `to`.
+
 NOTES.md has the finer rules and the limits.
 
 ## What's proved, and what's tested
@@ -215,7 +230,12 @@ Those from Evidence to Successes hold at each site too (11).
   project that uses it counts once: as `failed` if any of its links of that kind failed,
   project-wide or at a counted site, or else as `worked` if any worked, or else as `undecided`. The
   three add up to `projects`. Counting a site adds one to just one of the `sites` counts of each
-  kind that it has, chosen in the same way.
+  kind that it has, chosen in the same way. With a merge, all of that holds with each `from` read as
+  its `to`.
+- **Merges (12).** A merge that's accepted has just the pairs that were written, at most 50, with no
+  `from` twice and no kind on both sides. A `from` has no row. The row of a kind that isn't named
+  counts all the links of that kind, and no others. A row's `includes` has just the kinds of the
+  links that were counted in it, once each and in order.
 - **Revisions (7).** A chain is only saved if it passed its checks, and `replaces` is the number of
   the latest revision that was read. It gets the next number.
 - **The admin (9).** Looking up a stored token never gives the admin's account, whatever the
@@ -234,6 +254,10 @@ projects.
   each of their sites once, a success's `without`, the overview, and writing replies. The server's
   diagnoses and tally are compared with a plain model on 20 random projects without sites and 8
   with them, at three dates each.
+- **The rest of merging (12, 13):** that a sound `merge` is accepted, the order of `failed_in` and of
+  rows that tie, and that a row that isn't named is sent just as it is without the merge. Each of
+  those random tallies is also compared with the model under three random merges. Other tests check
+  that a merge changes nothing that's stored, and no later or simultaneous tally.
 - **The exact day that an outcome is due,** which says when a short one is missed, and that every
   disappointment is given some reason. These, the statuses, the verdicts and the walk are checked
   against the model on 3,000 random projects. The due days, statuses and verdicts are also checked
@@ -251,7 +275,8 @@ projects.
 
 test/largest.py runs the largest project through the built server, and slow/portfolio.sh tallies 500
 of them, which has taken 6 to 25 seconds, depending on the machine. test/many_sites.py and
-slow/sites.sh do the same with 50 sites in each, which has taken 36 to 50 seconds.
+slow/sites.sh do the same with 50 sites in each, which has taken 28 to 50 seconds, and up to two
+minutes on a busy machine. Each also tallies with the largest merge, which takes about as long.
 test/long_checks.py runs projects whose links stay undecided through 9,600 daily checks. With 50
 sites, those take about twice as long again to tally. test/crowd.py sends each read from 16 callers
 at once, and checks that one account's many tallies hold up nobody else.
