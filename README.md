@@ -254,10 +254,11 @@ projects.
   each of their sites once, a success's `without`, the overview, and writing replies. The server's
   diagnoses and tally are compared with a plain model on 20 random projects without sites and 8
   with them, at three dates each.
-- **The rest of merging (12, 13):** that a sound `merge` is accepted, the order of `failed_in` and of
-  rows that tie, and that a row that isn't named is sent just as it is without the merge. Each of
-  those random tallies is also compared with the model under three random merges. Other tests check
-  that a merge changes nothing that's stored, and no later or simultaneous tally.
+- **The rest of merging (12, 13):** reading each pair's two keys, that a sound `merge` is accepted,
+  the order of `failed_in` and of rows that tie, and that a row that isn't named is sent just as it
+  is without the merge. Each of those random tallies is also compared with the model under three
+  random merges. Other tests check that a merge changes nothing that's stored, and no later or
+  simultaneous tally.
 - **The exact day that an outcome is due,** which says when a short one is missed, and that every
   disappointment is given some reason. These, the statuses, the verdicts and the walk are checked
   against the model on 3,000 random projects. The due days, statuses and verdicts are also checked
