@@ -190,54 +190,56 @@ The numbers are those of the rules in NOTES.md.
 
 ### Proved
 
-These hold for any chain and any evidence, once those are loaded, in every call that doesn't panic.
-Those from Evidence to Successes hold at each site too (11).
+These hold for any chain and any evidence, once those are loaded. Loading them and writing the reply
+are only tested, and a request can still fail or run out of time. The points from Evidence to
+Successes hold at each site too (11).
 - **Evidence.** A result is judged by all of its own measurements up to `as_of`, each set against
   its target, and an assumption by all of its own checks up to then. Nothing later counts.
-- **Status (2).** A result is `achieved`, `missed` or `not_due` exactly as the table above says, and
-  one with no measurement is `unknown`. Work is due on its own date, and an outcome no later than
-  the end of any wait that leads to it.
-- **A verdict stands (8).** A link is judged by the evidence up to the first day that decides it
-  since its outcome was last measured, or else up to `as_of`. If it's `failed`, `assumption_broken`
-  or `worked`, then a later report that only adds evidence from later days, and none about its
-  outcome, has the same verdict, wait and broken assumptions. The next three points go by that day's
-  evidence.
+- **Status (2).** Given its due day, a result is `achieved`, `missed` or `not_due` exactly as the
+  table above says. One with no measurement is `unknown`. Work is due on its own date. An outcome is
+  due no later than the end of any wait that leads to it, but its exact day is only tested.
+- **A verdict stands (8).** A link that's `failed`, `assumption_broken` or `worked` keeps its
+  verdict, its wait and its broken assumptions, whatever is observed on later days, until its outcome
+  is measured again. It's judged by the evidence up to the first day that gave it such a verdict,
+  counting from its outcome's last measurement. Any other link is judged by the evidence up to
+  `as_of`. Waits, Blame and Credit, below, go by the evidence that the link is judged by.
 - **Waits (1).** A wait ends exactly one delay after the last required result was achieved, or after
-  an assumption was seen to hold again, if that's later.
-- **Blame (1, 2).** A link is only `failed` if its outcome was last seen short, every result that it
-  requires had been met for the whole wait by then and hadn't been short since, and each assumption
-  was last seen to hold, with those results in place. It always is then, unless a recovered
-  assumption put its wait back. It's only `assumption_broken` if an assumption was last seen broken,
-  with those results in place.
-- **Credit (2).** A link has only `worked` if its outcome was seen met on a day when every result
-  that it requires had been met, and none of those had been short since. Each of the other verdicts
-  has an exact condition too. A link is never `failed` or `worked` if its outcome or a required
-  result has no measurement.
-- **The walk (3).** The disappointments are the missed outcomes. Each of their six lists has all
-  that it should, once, and nothing else. So work that lies behind one, was missed and was never met
-  is always reported as undelivered. A link in `failed_links` was judged `failed`, lies behind that
-  outcome, and requires none of the undelivered work. If it requires lapsed work, that was seen
-  short after the day that decided the link.
+  a broken or disputed assumption was seen to hold again, if that's later.
+- **Blame (1, 2).** A link is `failed` exactly when all of these are true:
+  - Its required results are all achieved, and stayed so from the start of the wait.
+  - Its outcome was last measured at or after the end of the wait, and was short.
+  - Each assumption's last check found that it held, with the required results already achieved.
+
+  It's `assumption_broken` exactly when the first two are true, and such a check found one broken.
+- **Credit (2).** A link has only `worked` if its outcome was seen met on a day when its required
+  results were all achieved, and none of those had been short since. A link is never `failed` or
+  `worked` if its outcome or a required result has no measurement. It's `blocked` or `waiting` as the
+  table says, unless it keeps an earlier verdict, and `blocked` if both fit.
+- **The walk (3).** The disappointments are the missed outcomes. Each of their six lists has just
+  what the table above says, once. So work that the walk reaches is always reported as undelivered if
+  it was missed and never met. A link in `failed_links` was judged `failed`, was reached from that
+  outcome, and requires none of the undelivered work. If it requires lapsed work, that was seen short
+  after the day that decided the link.
 - **Successes (4).** An achieved outcome is listed as unexplained exactly when each link to it
-  requires a result that was absent. Such a result had never been seen met by the day of that
-  success, and was seen short no more than that link's delay before it, or later.
-- **Sites (10).** At a site, what's by site is judged by just that site's entries, against its own
-  targets or else the chain's, and its work is due on its own date or else the chain's. What's
-  project-wide has the same evidence and due day there as it has without any site. A chain only
-  passes its checks if no project-wide link requires or assumes something by site, and each such link
-  then has the same verdict and wait at every site.
-- **The tally (5).** Each kind that a counted project uses is listed once, most failures first. Each
-  project that uses it counts once: as `failed` if any of its links of that kind failed,
-  project-wide or at a counted site, or else as `worked` if any worked, or else as `undecided`. The
-  three add up to `projects`. Counting a site adds one to just one of the `sites` counts of each
-  kind that it has, chosen in the same way. With a merge, all of that holds with each `from` read as
-  its `to`.
-- **Merges (12).** A merge that's accepted has just the pairs that were written, at most 50, with no
-  `from` twice and no kind on both sides. A `from` has no row. The row of a kind that isn't named
-  counts all the links of that kind, and no others. A row's `includes` has just the kinds of the
-  links that were counted in it, once each and in order.
-- **Revisions (7).** A chain is only saved if it passed its checks, and `replaces` is the number of
-  the latest revision that was read. It gets the next number.
+  requires a result that was absent, as NOTES.md defines that. An absent result had never been seen
+  met by the day of the success. It was seen short on or after that day, or no more than the link's
+  delay before it.
+- **Sites (10).** At a site, what's by site is judged by just that site's entries, and by the site's
+  own targets and dates where it has them. What's project-wide has the same evidence and due day at
+  every site as in the project's own diagnosis, and a project-wide link has the same verdict and
+  wait. A chain is refused if a project-wide link requires or assumes something by site.
+- **The tally (5).** Of the links that the tally is given, each kind has one row, most failures
+  first. A project counts once in a row: as `failed` if any of its links there failed, project-wide
+  or at a site, or else as `worked` if any worked, or else as `undecided`. The three add up to
+  `projects`. Counting a site adds one to just one of the `sites` counts of each kind that it has,
+  chosen in the same way. With a merge, all of that holds with each `from` read as its `to`.
+- **Merges (12).** An accepted merge has at most 50 pairs, with no `from` twice and no kind on both
+  sides. No pair is dropped or added. A `from` has no row. The row of a kind that isn't named counts
+  all the links of that kind, and no others. A row's `includes` has just the kinds of the links that
+  were counted in it, once each and in order.
+- **Revisions (7).** A chain is only saved if its checks passed, and `replaces` is the number of the
+  latest revision that the server found. It gets the next number. That the checks keep a revision
+  from losing evidence is only tested.
 - **The admin (9).** Looking up a stored token never gives the admin's account, whatever the
   database holds.
 
@@ -249,16 +251,16 @@ projects.
 
 ### Only tested
 
-- **What feeds the proofs, and what uses their answers:** loading the chain and the evidence,
-  leaving out what's withdrawn, sorting entries by site, choosing a manager's projects, counting
-  each of their sites once, a success's `without`, the overview, and writing replies. The server's
-  diagnoses and tally are compared with a plain model on 20 random projects without sites and 8
-  with them, at three dates each.
-- **The rest of merging (12, 13):** reading each pair's two keys, that a sound `merge` is accepted,
-  the order of `failed_in` and of rows that tie, and that a row that isn't named is sent just as it
-  is without the merge. Each of those random tallies is also compared with the model under three
-  random merges. Other tests check that a merge changes nothing that's stored, and no later or
-  simultaneous tally.
+- **What feeds the proofs, and what uses their answers:** reading `as_of` and `site`, loading the
+  chain and the evidence, leaving out what's withdrawn, sorting entries by site, choosing a manager's
+  projects, giving the tally all of their links and each of their sites once, a success's `without`,
+  the overview, and writing replies. The server's diagnoses and tally are compared with a plain model
+  on 20 random projects without sites and 8 with them, at three dates each.
+- **The rest of merging (12, 13):** reading each pair's `from` and `to`, that a sound `merge` is
+  accepted and reaches the tally, the order of `failed_in` and of rows that tie, and that a row that
+  isn't named is sent just as it is without the merge. Each of those random tallies is also compared
+  with the model under three random merges. Other tests check that a merge changes nothing that's
+  stored, and no later or simultaneous tally.
 - **The exact day that an outcome is due,** which says when a short one is missed, and that every
   disappointment is given some reason. These, the statuses, the verdicts and the walk are checked
   against the model on 3,000 random projects. The due days, statuses and verdicts are also checked
