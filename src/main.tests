@@ -562,6 +562,60 @@ test "a link isn't counted as having worked on a survey from before the work was
   })
 }
 
+// Starts a project whose road is built on time, and whose travel meets its target two months later.
+fn add_finished_road(name: Str) -> Road {
+  project = add_road(name)
+  expect project.measure("road", "2025-01-01", 41).status() == 201
+  expect project.measure("travel", "2025-03-01", 44).status() == 201
+  project
+}
+
+fn Road.verdict_on_faster(self) -> Text { @diagnosis().text_at("links.0.verdict") }
+
+test "a link gets no credit for a target that's been met ever since an early baseline" {
+  with_server(() => {
+    project = add_finished_road("ann")
+    _ = project.measure("travel", "2023-01-01", 30)
+    expect project.verdict_on_faster() == "unknown"
+    expect project.diagnosis().json_at("unexplained_successes") == "[]"
+    tally = project.manager.client.get("/link-failures")
+    expect tally.text_at("kinds.1.kind") == "road-to-access"
+    expect tally.int_at("kinds.1.undecided") == 1 and tally.int_at("kinds.1.worked") == 0
+
+    relapse = project.measure("travel", "2024-06-01", 60).int_at("id")
+    expect project.verdict_on_faster() == "worked"
+
+    _ = project.withdraw(relapse)
+    _ = project.measure("road", "2023-01-01", 0)
+    expect project.verdict_on_faster() == "bypassed"
+    expect project.diagnosis().text_at("unexplained_successes.0.outcome") == "travel"
+  })
+}
+
+test "a link can have worked if its outcome was first seen no more than its delay before the work" {
+  with_server(() => {
+    project = add_finished_road("ann")
+    id = project.measure("travel", "2024-12-02", 30).int_at("id")
+    expect project.verdict_on_faster() == "worked"
+
+    _ = project.withdraw(id)
+    _ = project.measure("travel", "2024-12-01", 30)
+    expect project.verdict_on_faster() == "unknown"
+    _ = project.measure("road", "2024-12-31", 41)
+    expect project.verdict_on_faster() == "worked"
+  })
+}
+
+test "a link's credit goes by when its work was first delivered, and not by a later repair" {
+  with_server(() => {
+    project = add_finished_road("ann")
+    _ = project.measure("road", "2026-01-01", 30)
+    _ = project.measure("road", "2026-06-01", 41)
+    _ = project.measure("travel", "2026-07-01", 40)
+    expect project.verdict_on_faster() == "worked"
+  })
+}
+
 // Starts a project whose road is built and whose travel is faster, but where no traders come.
 fn add_road_without_traders(name: Str) -> Road {
   project = add_road(name)
