@@ -161,7 +161,10 @@ fn Model.when_judged(self, link: Link) -> Model {
 fn Model.decision_today(self, link: Link) -> Text? {
   if @diary(link.leads_to).good_since is some(since) {
     is_late = link.requires.any(key => @was_still_absent(key, since))
-    return if @was_seen_working(link) and not is_late { "worked" } else { none }
+    by_then = Model { ..copy self, today: min(@today, since + link.delay_days) }
+    was_already_true = link.requires.any(key => not by_then.diary(key).was_good)
+    has_worked = @was_seen_working(link) and not is_late and not was_already_true
+    return if has_worked { "worked" } else { none }
   }
 
   if not @has_had_time(link) { return none }

@@ -97,6 +97,16 @@ spec fn came_too_late(facts: Facts, link: Link, key: Str, day: Int) -> Bool {
     and every seen in facts.readings(key) { not seen.is_met or seen.day > day }
 }
 
+// The link's outcome has stood achieved since more than the link's delay before this result was
+// first seen met.
+spec fn was_already_true(facts: Facts, link: Link, key: Str) -> Bool {
+  any seen in facts.readings(link.leads_to) {
+    is_met_since(facts.readings(link.leads_to), seen.day) and every sign in facts.readings(key) {
+      not sign.is_met or sign.day - seen.day > link.delay_days
+    }
+  }
+}
+
 pub fn verdict(facts: Facts, link: Link) -> Verdict {
   // These say when each verdict is given. Any other link is unknown.
   claim (result is :failed) == is_blamed(facts, link)
@@ -129,6 +139,10 @@ pub fn verdict(facts: Facts, link: Link) -> Verdict {
   }
 
   claim if result is :worked { was_found(past, link, link.leads_to, true, day) }
+  claim if result is :worked {
+    every key in link.requires { not was_already_true(facts, link, key) }
+  }
+
   claim if result is :bypassed {
     facts.standing(link.leads_to) is :met(since)
       and any key in link.requires { came_too_late(facts, link, key, since) }
