@@ -20,10 +20,12 @@ None.
 9. Only `ADMIN_TOKEN` signs in as the admin.
 10. One site's evidence, targets and dates never change what's said of another site, or of a
     project-wide part.
-11. Rules 1 to 4 and 8 hold at each site. So a by-site link is only blamed where its required
+11. Rules 1 to 4, 8 and 14 hold at each site. So a by-site link is only blamed where its required
     results were all achieved and its wait had passed.
 12. A merge never changes the row of a kind that it doesn't name.
 13. A merge never changes what's stored, or what any other request is told.
+14. No link gets credit for an outcome that has stood achieved since more than the link's delay before
+    one of its required results was first seen met.
 
 ## Other rules
 - An unchecked assumption leaves a link unknown, and the diagnosis asks for it as evidence. If its
@@ -32,7 +34,8 @@ None.
 - A wait starts from the first measurement that shows a result achieved. If that was taken late,
   blame comes late too.
 - A disputed measurement counts as delivery, until the wrong entry is withdrawn. So work that's
-  missed afterward is lapsed, and can't make a later success unexplained.
+  missed afterward is lapsed, and can't make a later success unexplained. It also counts as the
+  result's first being seen met, for rule 14.
 - An outcome is due when its quickest route should have produced it, by the work's dates and the
   delays. Late delivery doesn't put that back. A result that's achieved early brings forward only the
   outcomes whose links require it, and not the ones after those.
@@ -49,7 +52,8 @@ None.
 - Apart from such an old miss, and a check from before a link's results were achieved, evidence
   doesn't expire. The latest stands until something newer replaces it.
 - A link whose outcome was last measured before its required results were all achieved is unknown,
-  even if only by a day. It has worked once the outcome is measured as met again.
+  even if only by a day. It has worked once the outcome is measured as met again, unless rule 14
+  stands in the way.
 - A project with several links of one kind counts as failed if any failed, or else as worked if any
   worked. Kinds are matched by their exact key, unless the request merges them. A merged row treats
   all of its kinds as one, for a project and for a site.

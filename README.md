@@ -118,9 +118,12 @@ required results were all achieved.
 | `assumption_broken` | It would have failed, but one of its assumptions is broken |
 | `blocked` | Its outcome isn't achieved, and a result that it requires was missed |
 | `waiting` | Its outcome isn't achieved, and a required result or its own wait has time left |
-| `worked` | All that it requires is achieved, and so is its outcome, by a measurement from then or later |
+| `worked` | All that it requires is achieved, and so is its outcome, by a measurement from then or later. Each required result was first seen met no more than the link's delay after the outcome's `achieved_since` |
 | `bypassed` | Its outcome came about while a required result was absent. If every link to an outcome is bypassed, that's an unexplained success |
 | `unknown` | The evidence doesn't say |
+
+So a target that's been met ever since an early baseline can't show that a link worked, even if the
+measurements have got better since. The link stays `unknown`, unless it's `bypassed`.
 
 Once the evidence observed up to some day makes a link `failed`, `assumption_broken` or `worked`,
 that verdict stands until its outcome is measured again, in the tally too. It keeps that day's
@@ -212,9 +215,11 @@ Successes hold at each site too (11).
 
   It's `assumption_broken` exactly when the first two are true, and such a check found one broken.
 - **Credit (2).** A link has only `worked` if its outcome was seen met on a day when its required
-  results were all achieved, and none of those had been short since. A link is never `failed` or
-  `worked` if its outcome or a required result has no measurement. It's `blocked` or `waiting` as the
-  table says, unless it keeps an earlier verdict, and `blocked` if both fit.
+  results were all achieved, and none of those had been short since. It never has if its outcome has
+  stood achieved since more than the link's delay before one of them was first seen met (14). A link
+  is never `failed` or `worked` if its outcome or a required result has no measurement. It's
+  `blocked` or `waiting` as the table says, unless it keeps an earlier verdict, and `blocked` if both
+  fit.
 - **The walk (3).** The disappointments are the missed outcomes. Each of their six lists has just
   what the table above says, once. So work that the walk reaches is always reported as undelivered if
   it was missed and never met. A link in `failed_links` was judged `failed`, was reached from that

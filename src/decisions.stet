@@ -29,12 +29,15 @@ pub spec fn was_excused(past: Histories, link: Link, day: Int) -> Bool {
     and any key in link.assumes { past.assumed(link, key, day) is :short(_) }
 }
 
-// The outcome was seen met once the link had started, and hadn't come about without it.
+// The outcome was seen met once the link had started, and hadn't come about without it, or more
+// than the link's delay before there was any sign of it.
 pub spec fn had_worked(past: Histories, link: Link, day: Int) -> Bool {
   past.standing(link.leads_to, day) is :met(since)
     and past.started_on(link, day) is some(start)
     and (any seen in past.of(link.leads_to).readings { seen.is_met and start <= seen.day <= day })
-    and every key in link.requires { not was_absent_from(past, key, since) }
+    and every key in link.requires {
+      not was_absent_from(past, key, since) and past.of(key).was_met_by(since + link.delay_days)
+    }
 }
 
 // On `day` or later, the result was seen short without ever having been met.
@@ -53,8 +56,12 @@ pub fn decision_on(past: Histories, link: Link, day: Int) -> Decision? {
   outcome = past.of(link.leads_to)
   match outcome.standing_from(start, day) {
     :met(since) => {
-      is_late =
-        link.requires.any(key => past.of(key).absent_until is some(until) and until >= since)
+      is_late = link.requires.any(key => {
+        required = past.of(key)
+        (required.absent_until is some(until) and until >= since)
+          or not required.was_met_by(since + link.delay_days)
+      })
+
       if is_late { none } else { :worked }
     }
     :short(on) => {

@@ -143,6 +143,14 @@ pub fn History.last_seen(self, day: Int) -> DayNumber? {
   max(met, @short.last_by(day) else met)
 }
 
+// Whether any reading up to `day` was met, whatever came of it afterward.
+pub fn History.was_met_by(self, day: Int) -> Bool {
+  claim never panics
+  claim result == any reading in @readings { reading.is_met and reading.day <= day }
+
+  @met.all.first() is some(first) and first <= day
+}
+
 // If it was met on `day` after having been seen short, returns the day that it had been met since.
 pub fn History.recovered_on(self, day: Int) -> DayNumber? {
   claim never panics

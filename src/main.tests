@@ -557,6 +557,9 @@ test "a link isn't counted as having worked on a survey from before the work was
         + `"sites":{"failed":0,"worked":0,"undecided":0},"includes":["road-to-access"]}`
 
     _ = project.measure("travel", "2025-01-01", 40)
+    expect project.diagnosis().text_at("links.0.verdict") == "unknown"
+
+    _ = project.measure("travel", "2024-01-01", 60)
     expect project.diagnosis().text_at("links.0.verdict") == "worked"
     expect project.manager.client.get("/link-failures").int_at("kinds.1.worked") == 1
   })

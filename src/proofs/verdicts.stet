@@ -147,6 +147,8 @@ proof fn same_day(earlier: Histories, later: Histories, link: Link, end: Int, da
     every since: DayNumber {
       if earlier.standing(key, day) is :met(_) {
         was_absent_from(earlier, key, since) == was_absent_from(later, key, since)
+          and earlier.of(key).was_met_by(since + link.delay_days)
+            == later.of(key).was_met_by(since + link.delay_days)
       }
     }
   } by {
@@ -156,10 +158,13 @@ proof fn same_day(earlier: Histories, later: Histories, link: Link, end: Int, da
   prove extends(later.of(link.leads_to), earlier.of(link.leads_to), end)
 }
 
-// Once a result has been met, no later reading can show that it was absent.
+// Once a result has been met, no later reading can show that it was absent, or met any sooner.
 proof fn same_absence(earlier: History, later: History, end: Int) {
   require extends(later, earlier, end)
   claim if earlier.was_ever_met { earlier.absent_until == later.absent_until }
+  claim every day: Int {
+    if earlier.was_ever_met { earlier.was_met_by(day) == later.was_met_by(day) }
+  }
 }
 
 proof fn same_judgment(earlier: Facts, later: Facts, link: Link) {
