@@ -6,7 +6,7 @@ import tasks
 import time { Date }
 import server/access_test { Customer }
 import server/db { Db, Schema }
-import server/scenarios { Reply, TestClient, anonymous, as_user, kill, start, wait }
+import server/scenarios { Reply, TestClient, anonymous, as_user, kill, move_clock, start, wait }
 import server/test_db
 import server/two_worlds
 import ./chain { Chain, Site, Work }
@@ -467,6 +467,35 @@ test "a retry doesn't record a measurement twice, even if a reply is lost" {
     _ = simulate(only: [:lost_reply], () => project.measure("road", "2025-01-01", 40))
     expect project.measure("road", "2025-01-01", 40).status() == 201
     expect project.team.client.get("{project.path}/evidence").int_at("items.size") == 1
+  })
+}
+
+// The same project, with an evaluator who sends this idempotency key.
+fn Road.under_key(self, key: Str) -> Road {
+  var keyed = copy self
+  keyed.evaluator.client = @evaluator.client.with_header("idempotency-key", key)
+  keyed
+}
+
+test "a late retry gets the first entry as it is by then, and adds nothing" {
+  with_server(() => {
+    project = add_road("ann")
+    eve = project.under_key("k1")
+    expect eve.measure("road", "2025-01-01", 41).int_at("id") == 1
+    withdrawn = project.withdraw(1)
+    kill()
+    move_clock(each(25h, 365 * 24h))
+    start([])
+
+    retried = eve.measure("road", "2025-01-01", 41)
+    expect retried.status() == 201 and retried.body == withdrawn.body
+    expect project.evidence("").int_at("items.size") == 1
+    changed = eve.measure("road", "2025-01-01", 42)
+    expect changed.status() == 409 and changed.text_at("code") == "key_reused"
+
+    fay = add_member(project.manager, project.path, "fay", "evaluator")
+    by_fay = Road { ..project, evaluator: fay }.under_key("k1").measure("road", "2025-01-01", 41)
+    expect by_fay.status() == 201 and by_fay.int_at("id") == 2
   })
 }
 
