@@ -1,6 +1,7 @@
 // These tests run the real server beside an empty database, on a simulated network and clock.
 import json
 import keys { FakeKeys }
+import random
 import sql { Sql }
 import tasks
 import time { Date }
@@ -496,6 +497,77 @@ test "a late retry gets the first entry as it is by then, and adds nothing" {
     fay = add_member(project.manager, project.path, "fay", "evaluator")
     by_fay = Road { ..project, evaluator: fay }.under_key("k1").measure("road", "2025-01-01", 41)
     expect by_fay.status() == 201 and by_fay.int_at("id") == 2
+  })
+}
+
+// What README.md says of retries, for two evaluators who each work on the same two projects.
+data Ledger {
+  sent: Map<(Int, Text, Text), (Int, Int)> = Map(),  // value and id, by author, project and key
+  entries: Map<Text, List<Text>> = Map(),            // how each of a project's entries is shown
+  used_today: Set<(Int, Text)> = Set(),
+}
+
+fn Ledger.post(edit self, project: Road, key: Str, value: Int) {
+  (author, path) = (project.evaluator.id, project.path)
+  reply = project.under_key(key).measure("road", "2025-01-01", value)
+  first = @sent.get((author, copy path, Text(key)))
+  is_refused = if first is some((earlier, _)) {
+    value != earlier
+  } else {
+    @used_today.has((author, Text(key)))
+  }
+
+  if is_refused {
+    expect reply.status() == 409 and reply.text_at("code") == "key_reused"
+    return
+  }
+
+  expect reply.status() == 201
+  @used_today.add((author, Text(key)))
+  if first is some((_, id)) {
+    expect reply.body == @entries[path][id - 1]
+  } else {
+    @entries[path].push(reply.body)
+    @sent[(author, copy path, Text(key))] = (value, @entries[path].size)
+    expect reply.int_at("id") == @entries[path].size
+  }
+}
+
+fn Ledger.write_elsewhere(edit self, author: Person, key: Str, name: Str) {
+  body = json.object().text("name", name).finish()
+  reply = author.client.with_header("idempotency-key", key).post("/projects", body)
+  expect reply.status() == if @used_today.add((author.id, Text(key))) { 201 } else { 409 }
+}
+
+test "no retry adds an entry, whatever has happened since and whatever else has used its key" {
+  with_server(() => {
+    var rng = random.new(u64(each(0..4))), ledger = Ledger {}
+    projects = [add_road("ann"), add_road("bo")]
+    for at, project in projects {
+      _ = set_role(project.manager, project.path, projects[1 - at].evaluator, "evaluator")
+      ledger.entries[project.path] = []
+    }
+
+    for step in 0..80 {
+      project = Road { ..copy projects[rng.below(2)], evaluator: projects[rng.below(2)].evaluator }
+      (key, count) = ("k{rng.below(2)}", ledger.entries[project.path].size)
+      match rng.below(10) {
+        0 => {
+          move_clock(25h * (1 + rng.below(400)))
+          ledger.used_today = Set()
+        }
+        1 => ledger.write_elsewhere(project.evaluator, key, "Project {step}")
+        2 if count > 0 => {
+          at = rng.below(count)
+          ledger.entries[project.path][at] = project.withdraw(at + 1).body
+        }
+        else => ledger.post(project, key, 41 + rng.below(4) / 3)
+      }
+    }
+
+    for project in projects {
+      expect project.evidence("").json_at("items") == "[{ledger.entries[project.path].join(",")}]"
+    }
   })
 }
 
