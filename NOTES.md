@@ -26,6 +26,7 @@ None.
 13. A merge never changes what's stored, or what any other request is told.
 14. No link gets credit for an outcome that has stood achieved since more than the link's delay before
     one of its required results was first seen met.
+15. A retry never adds a second entry of evidence, however late it comes.
 
 ## Other rules
 - An unchecked assumption leaves a link unknown, and the diagnosis asks for it as evidence. If its
@@ -74,6 +75,10 @@ None.
   leaves.
 - A new entry's id is one more than the highest in its project, so it says nothing of other
   projects. A retry of a write to evidence shows the entry as it is by then, which may be withdrawn.
+- A retry's body has to be the same byte for byte. It's answered even if the entry would no longer
+  fit the chain, but only while its sender is one of the project's evaluators.
+- For a day after a write, its sender's key gets 409 `key_reused` on any other write, even in another
+  project, unless that's a retry of an entry.
 - A person has one role in a project, and a manager's projects are those where they hold that role.
   Staff get no role in a project, though they can issue any member's token.
 - A member of staff is dismissed by replacing their token, since no route closes an account. Any

@@ -94,8 +94,15 @@ Each takes a bearer token. A project's members are each a `manager`, on the `tea
 | `GET /link-failures?as_of=&merge=` | Anyone | Tallies each kind of link over the projects that they manage |
 | `GET /healthz` | No token | Says that the server is up |
 
-A list takes `limit`, and `after` with the last page's `next`. A write to a project can be retried
-safely with an `idempotency-key` header. An error is `{"error": …}`, often with a `code` and a `field`.
+A list takes `limit`, and `after` with the last page's `next`. An error is `{"error": …}`, often with
+a `code` and a `field`.
+
+A write to a project can be retried safely with an `idempotency-key` header:
+- **An entry of evidence, however late.** A retry has the same evaluator, project, key and body. It
+  gets 201 with the first entry as it is by then, and adds nothing. With only the body different, it
+  gets 409 `key_reused`.
+- **Any other write, for a day.** After that it's done again. The same goes for an entry that was
+  saved by a build from before entries kept their keys.
 
 ## How a chain is judged
 
@@ -251,8 +258,9 @@ Successes hold at each site too (11).
 ### Checked by the database on each write
 
 A revision never changes, and an entry of evidence can only be withdrawn, once. Neither can be
-deleted while its project exists (7). A project keeps a manager, and an account has at most 500
-projects.
+deleted while its project exists (7). An entry keeps the key that it was sent under, and no two of
+one evaluator's entries in a project keep the same one (15). A project keeps a manager, and an
+account has at most 500 projects.
 
 ### Only tested
 
@@ -280,6 +288,8 @@ projects.
   lookup are the only ways to sign in, and what `GET /accounts` shows, and to whom.
 - **Changes (7):** that a bad chain, or one that doesn't fit the evidence, fails its checks, that
   an entry's `site` fits its subject, and that simultaneous changes and retries are safe.
+- **Late retries (15):** that an entry is saved with its key, and what a retry is told. Four random
+  histories of entries, retries, withdrawals, other writes and long gaps are checked against a ledger.
 
 test/largest.py runs the largest project through the built server, and slow/portfolio.sh tallies 500
 of them, which has taken 6 to 25 seconds, depending on the machine. test/many_sites.py and

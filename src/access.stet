@@ -127,7 +127,7 @@ fn account_id(caller: SignedIn<Text>) -> Int {
 
 // ## Callers of a project's routes
 
-data InProject { project: Uuid }  // This is the path's :project.
+pub data InProject { project: Uuid }  // This is the path's :project.
 
 // Fails with 404 for an outsider, and with 403 for a member in another role. In a change, it also
 // locks the project.
@@ -226,7 +226,10 @@ Evidence is tables.OfAuthor {
   name = "evidence"
   tenant_column = "project_id"
   author_column = "author_id"
-  fixed = ["subject", "site", "observed_on", "value", "holds", "source", "recorded_at"]
+  fixed = [
+    "subject", "site", "observed_on", "value", "holds", "source", "recorded_at", "key_hash",
+    "body_hash",
+  ]
 }
 
 // This includes what has been withdrawn.

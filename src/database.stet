@@ -127,5 +127,23 @@ pub Migrations is db.Schema {
       "evidence",
       "new.site is not distinct from old.site",
     ),
+
+    // An entry that was sent under an idempotency key keeps the SHA-256 of that and of its body.
+    db.step(
+      "add_evidence_key",
+      "alter table evidence add column key_hash bytea, add column body_hash bytea",
+    ),
+    db.step(
+      "index_evidence_by_key",
+      """
+        create unique index concurrently if not exists evidence_by_key
+          on evidence (project_id, author_id, key_hash) where key_hash is not null
+        """,
+    ),
+    db_rules.on_update(
+      "evidence_keeps_its_key",
+      "evidence",
+      "(new.key_hash, new.body_hash) is not distinct from (old.key_hash, old.body_hash)",
+    ),
   ]
 }

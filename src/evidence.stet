@@ -1,14 +1,16 @@
 // Evaluators measure results and check assumptions. A mistake is withdrawn, and stays on record.
 import error
 import json { Json }
+import sha256 { sha256 }
 import sql { Row }
 import time { Date }
 import server/db { Page, Tx }
-import server/http { Created }
+import server/http { Created, Reply, SignedIn }
 import server/owned
+import server/repeats
 import server/row
 import server/verbs { Verbs }
-import ./access { Evaluator, Evidence, Member }
+import ./access { Evaluator, Evidence, InProject, Member }
 import ./chain { Amount, Chain, Key }
 import ./facts { Measurement, Observations }
 import ./history { Reading }
@@ -18,7 +20,7 @@ import ./sites { Surveys }
 const max_entries = 10_000
 
 pub fn add_routes(edit router: http.Router<Text>) {
-  router.change_then("POST /projects/:project/evidence", add_entry, show_added)
+  router.writes(posting, post_entry, before_body: refuse_outsider)
   router.query("GET /projects/:project/evidence", list_entries)
   router.change_then("POST /projects/:project/evidence/:id/withdraw", withdraw_entry, show_entry)
 }
@@ -84,10 +86,88 @@ fn NewEntry.check_fits(self, chain: Chain) {
 // A change only gives its entry's id, and the reply is read afterward, for a retry too.
 type Changed = http.Noted<(), Int>
 
+type Posting = http.Call<SignedIn<Text>>
+data Posted { new: NewEntry }
+
+const posting = http.plan<http.Writes, Text, SignedIn<Text>>(
+  "POST /projects/:project/evidence",
+  Evaluator.checks,
+  http.taken_by<Posted>,
+  http.taken_by<InProject>,
+)
+
+// These are the steps of `change_then`, after a search for the entry that this may be a retry of.
+// That has to come first, since the library forgets a key after a day, and may then give it to
+// another write. The library still settles tries that come at once.
+fn post_entry(call: Posting) -> http.Response {
+  (key, sent) = (repeats.key_sent(call), hashes_of(call))
+  if sent is some(hashes) {
+    first = show_added(call, (evaluator, tx) => first_try(evaluator, edit tx, hashes))
+    if take first is some(reply) { return reply.as_repeat() }
+  }
+
+  saved = verbs.change_once<http.Router<Text>, Evaluator, Posted, Changed, error.Error>(
+    call,
+    key,
+    :optional,
+    (evaluator, tx) => add_entry(evaluator, edit tx, call.inputs<Posted>().new, sent),
+  )
+
+  id = json.decode<Int>(saved.bytes() else panic("a change replies with its entry's id"))
+  shown = show_added(call, (_, _) => id) catch failure { fail failure.as_partly_done() }
+  reply = take shown
+    else fail error.new_with_cause(409, "The entry was added.", :already_done, code: "already_done")
+  if saved.is_repeat { reply.as_repeat() } else { reply }
+}
+
+fn admit(call: Posting, edit tx: Tx) -> Evaluator {
+  Evaluator.admit(call.verified(), call.inputs<InProject>(), edit tx)
+}
+
+// As on the other routes, a caller who lacks access is told so before a large body is refused.
+fn refuse_outsider(call: Posting) {
+  db.snapshot(tx => { _ = admit(call, edit tx) })
+}
+
+// Returns none if no entry is found, or if the caller isn't one of the project's evaluators.
+fn show_added(
+  call: Posting,
+  find: fn(Evaluator, edit Tx) -> Int? fails error.Error,
+) -> http.Response? {
+  db.snapshot(tx => {
+    evaluator = admit(call, edit tx) catch error.Error { status: 403 | 404, .. } { return none }
+    Created(try show_entry(evaluator, edit tx, try find(evaluator, edit tx))).respond()
+  })
+}
+
+// What an entry keeps for good, if it's sent under an idempotency key.
+data Hashes { key: [u8; 32], body: [u8; 32] }
+
+fn hashes_of(call: Posting) -> Hashes? {
+  key = try call.request.header("idempotency-key")
+  Hashes { key: sha256(key), body: sha256(call.sent().body()) }
+}
+
+data FirstTry is Row { id: Int, body_hash: [u8; 32]? }
+
+// Returns the id of the evaluator's entry that has this key. Fails if it had another body.
+fn first_try(evaluator: Evaluator, edit tx: Tx, sent: Hashes) -> Int? {
+  first = try tx.one<FirstTry>(
+    "select id, body_hash from {evaluator.own_evidence()} where key_hash = {sent.key}"
+  )
+  if first.body_hash == sent.body { return first.id }
+  fail error.new_with_cause(
+    409,
+    "This key was used for a different entry.",
+    :key_conflict,
+    code: "key_reused",
+  )
+}
+
 data Recorded is Row { count: Int, last_id: Int? }
 
 // The project is locked, so no other entry can take the same id.
-fn add_entry(evaluator: Evaluator, edit tx: Tx, new: NewEntry) -> Changed {
+fn add_entry(evaluator: Evaluator, edit tx: Tx, new: NewEntry, sent: Hashes?) -> Changed {
   check_not_future("observed_on", new.observed_on)
   current = revisions.required(edit tx, evaluator.member.revisions())
   new.check_fits(current.chain)
@@ -103,19 +183,16 @@ fn add_entry(evaluator: Evaluator, edit tx: Tx, new: NewEntry) -> Changed {
 
   id = (recorded.last_id else 0) + 1
   tx.execute("""
-    insert into {evaluator.own_evidence()} (id, subject, site, observed_on, value, holds, source)
+    insert into {evaluator.own_evidence()}
+      (id, subject, site, observed_on, value, holds, source, key_hash, body_hash)
     values ({id}, {new.subject}, {new.site}, {new.observed_on}, {new.value}, {new.holds},
-      {new.source})
+      {new.source}, {sent?.key}, {sent?.body})
     """)
   Changed { note: (), reply: id }
 }
 
 fn show_entry(evaluator: Evaluator, edit tx: Tx, id: Int) -> Entry? {
   tx.one<Entry>("select * from {evaluator.member.evidence()} where id = {id}")
-}
-
-fn show_added(evaluator: Evaluator, edit tx: Tx, id: Int) -> Created<Entry>? {
-  Created(try show_entry(evaluator, edit tx, id))
 }
 
 data Filter is http.Query { subject: Key? = none, site: Key? = none }

@@ -500,6 +500,79 @@ test "a late retry gets the first entry as it is by then, and adds nothing" {
   })
 }
 
+test "a late retry needn't fit the chain any more, but has to be from an evaluator" {
+  with_server(() => {
+    project = add_road("ann")
+    eve = project.under_key("k1")
+    withdrawn = project.withdraw(eve.measure("road", "2025-01-01", 41).int_at("id"))
+    renamed = road_json.replace(`"road"`, `"highway"`)
+    expect put_chain(project.team, project.path, renamed, 1).status() == 200
+    move_clock(25h)
+    expect eve.measure("road", "2025-01-01", 41).body == withdrawn.body
+    expect eve.measure("road", "2999-01-01", 1 << 60).text_at("code") == "key_reused"
+
+    _ = set_role(project.manager, project.path, project.evaluator, "team")
+    expect eve.measure("road", "2025-01-01", 41).status() == 403
+    _ = project.manager.client.delete("{project.path}/members/{project.evaluator.id}")
+    expect eve.measure("road", "2025-01-01", 41).status() == 404
+    expect eve.evaluator.client.post("{project.path}/evidence", " ".repeat(70_000)).status() == 404
+  })
+}
+
+test "an entry and a retry that come at once make one entry, and so do late ones" {
+  with_server(() => {
+    eve = add_road("ann").under_key("k1")
+    for _ in 0..2 {
+      replies = tasks.map_index(3, _ => eve.measure("road", "2025-01-01", 41))
+      expect replies.all(reply => reply.status() == 201 and reply.int_at("id") == 1)
+      move_clock(25h)
+    }
+
+    expect eve.evidence("").int_at("items.size") == 1
+  })
+}
+
+test "an evaluator who's removed while adding an entry is told whether it was added" {
+  with_server(() => {
+    project = add_road("ann")
+    replies = simulate(only: [], () => tasks.map_index(2, i => {
+      if i == 0 {
+        return project.under_key("k1").measure("road", "2025-01-01", 41)
+      }
+
+      project.manager.client.delete("{project.path}/members/{project.evaluator.id}")
+    }))
+
+    if project.evidence("").int_at("items.size") == 0 {
+      expect replies[0].status() == 404
+    } else {
+      expect replies[0].status() == 201 or replies[0].text_at("code") == "already_done"
+    }
+  })
+}
+
+test "other writes, and entries that an earlier build saved, can be retried for a day" {
+  with_server(() => {
+    project = add_road("ann")
+    (eve, ann) =
+      (project.under_key("k1"), project.manager.client.with_header("idempotency-key", "k2"))
+    well = ann.post("/projects", `{"name":"Well"}`).text_at("id")
+    _ = eve.measure("road", "2025-01-01", 41)
+    expect refusal_of("update evidence set key_hash = null").contains("keeps_its_key")
+    expect refusal_of("alter table evidence disable trigger user") == ""
+    expect refusal_of("update evidence set key_hash = null, body_hash = null") == ""
+
+    move_clock(23h)
+    expect eve.measure("road", "2025-01-01", 41).int_at("id") == 1
+    expect eve.measure("road", "2025-01-01", 42).text_at("code") == "key_reused"
+    expect ann.post("/projects", `{"name":"Well"}`).text_at("id") == well
+
+    move_clock(2h)
+    expect eve.measure("road", "2025-01-01", 41).int_at("id") == 2
+    expect ann.post("/projects", `{"name":"Well"}`).text_at("id") != well
+  })
+}
+
 // What README.md says of retries, for two evaluators who each work on the same two projects.
 data Ledger {
   sent: Map<(Int, Text, Text), (Int, Int)> = Map(),  // value and id, by author, project and key
@@ -523,10 +596,10 @@ fn Ledger.post(edit self, project: Road, key: Str, value: Int) {
   }
 
   expect reply.status() == 201
-  @used_today.add((author, Text(key)))
   if first is some((_, id)) {
     expect reply.body == @entries[path][id - 1]
   } else {
+    @used_today.add((author, Text(key)))
     @entries[path].push(reply.body)
     @sent[(author, copy path, Text(key))] = (value, @entries[path].size)
     expect reply.int_at("id") == @entries[path].size
