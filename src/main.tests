@@ -12,7 +12,7 @@ import server/test_db
 import server/two_worlds
 import ./chain { Chain, Site, Work }
 import ./model { Model, Pair, SitedModel }
-import ./samples { date, road, road_json, villages }
+import ./samples { date, road, road_json, school_json, villages }
 
 with scenarios
 
@@ -840,6 +840,23 @@ test "a check from before a link's required results were achieved doesn't decide
   })
 }
 
+test "a disappointment isn't traced back past a result that isn't due" {
+  with_server(() => {
+    project = add_road("ann", school_json)
+    _ = project.measure("road", "2025-01-01", 41)
+    _ = project.measure("school", "2025-06-01", 1)
+    _ = project.measure("income", "2025-06-01", 500)
+    once_due: List<Text> = ["income: undelivered school, failed sell, needed skills"]
+    expect project.walked("?as_of=2025-12-31") == ["income: failed sell, needed skills"]
+    expect project.walked("?as_of=2026-01-01") == once_due
+
+    _ = project.measure("skills", "2025-06-01", 10)
+    expect project.walked("?as_of=2025-12-31") == ["income: failed sell, waiting earn"]
+    expect project.diagnosis("?as_of=2025-12-31").text_at("results.1.status") == "missed"
+    expect project.walked("?as_of=2026-01-01") == once_due
+  })
+}
+
 // A link's verdict and the end of its wait, such as "failed 2025-05-30".
 fn Road.judged(self, link: Int) -> Text {
   found = @diagnosis()
@@ -1086,6 +1103,25 @@ test "a site's own date for its work says when its outcomes are due" {
     expect lake.text_at("results.1.status") == "not_due"
     expect lake.text_at("results.1.due_on") == "2025-07-01"
     expect project.diagnosis("?site=ford").text_at("results.1.due_on") == "2025-01-31"
+  })
+}
+
+test "at a site, the walk stops at what isn't due there" {
+  with_server(() => {
+    var staged = json.decode<Chain>(school_json.replace(`"unit"`, `"by_site": true, "unit"`))
+    staged.sites = villages().sites
+    staged.sites[2].due_on["school"] = date("2025-03-01")
+    project = add_road("ann", json.encode(staged))
+    for site in ["ford", "lake"] {
+      _ = project.measure_at(site, "road", "2025-01-01", 41)
+      _ = project.measure_at(site, "school", "2025-06-01", 1)
+      _ = project.measure_at(site, "income", "2025-06-01", 500)
+    }
+
+    traced: List<Text> = ["income: undelivered school, failed sell, needed skills"]
+    expect project.walked("?site=ford&as_of=2026-02-28") == traced
+    expect project.walked("?site=lake&as_of=2026-02-28") == ["income: failed sell, needed skills"]
+    expect project.walked("?site=lake&as_of=2026-03-01") == traced
   })
 }
 

@@ -38,6 +38,25 @@ pub fn villages() -> Chain {
   chain
 }
 
+// Incomes should rise soon after the road, and again more than a year after the school.
+pub const school_json: Str = `
+  {
+    "work": [
+      {"key": "road", "title": "Road paved", "unit": "km", "target": {"at_least": 40}, "due_on": "2025-01-01"},
+      {"key": "school", "title": "School built", "unit": "rooms", "target": {"at_least": 4}, "due_on": "2025-01-01"}
+    ],
+    "outcomes": [
+      {"key": "skills", "title": "Skills grow", "unit": "score", "target": {"at_least": 50}},
+      {"key": "income", "title": "Incomes rise", "unit": "USD", "target": {"at_least": 900}}
+    ],
+    "links": [
+      {"key": "sell", "kind": "road-to-income", "requires": ["road"], "leads_to": "income", "delay_days": 30},
+      {"key": "learn", "kind": "school-to-skills", "requires": ["school"], "leads_to": "skills", "delay_days": 365},
+      {"key": "earn", "kind": "skills-to-income", "requires": ["skills"], "leads_to": "income", "delay_days": 30}
+    ]
+  }
+  `
+
 pub fn date(text: Str) -> Date { Date.read(text) else panic("a test's dates are valid") }
 
 // A measurement or a check, with its subject and its day.
