@@ -249,6 +249,8 @@ pub proof fn stands_as_of(facts: Facts, key: Str) {
   claim facts.histories.standing(key, facts.as_of) == facts.standing(key)
 }
 
+pub spec fn Facts.is_due(self, key: Str) -> Bool { @due.get(key) is some(due) and due <= @as_of }
+
 pub spec fn Facts.is_missed(self, key: Str) -> Bool {
   @standing(key) is :short(on) and @due.get(key) is some(due) and due <= on
 }

@@ -261,6 +261,7 @@ pub fn Model.add_reasons(self, key: Str, edit reasons: Set<Text>) {
     reasons.add(if diary.was_good { "lapsed {key}" } else { "undelivered {key}" })
   }
 
+  if @due(key) > @today { return }
   for link in @links_to(key) {
     found = @verdict(link)
     if found != "failed" and found != "assumption_broken" {

@@ -1,6 +1,6 @@
 // Walks back from each disappointing outcome to the first things that went wrong.
 import json { Json }
-import ./causes { Cause, Finding, causes_in, is_cause, lists_causes }
+import ./causes { Cause, Finding, causes_in, is_assumed, is_cause, lists_causes }
 import ./chain { Chain, Link }
 import ./facts { Facts }
 import ./trails { Trails, lies_behind }
@@ -66,6 +66,45 @@ spec fn Disappointment.reports_undelivered_work(self, chain: Chain, facts: Facts
   }
 }
 
+// At most `steps` links lead from `key` to `outcome`, and each leads to a result that's due.
+spec fn is_due_within(links: [Link], facts: Facts, outcome: Str, key: Str, steps: Int) -> Bool {
+  decreases steps
+
+  key == outcome
+    or (steps > 0 and any link in links {
+      facts.is_due(link.leads_to)
+        and (any required in link.requires { required == key })
+        and is_due_within(links, facts, outcome, link.leads_to, steps - 1)
+    })
+}
+
+// The result, link or assumption has a way to the outcome on which every later result is due.
+spec fn could_have_mattered(links: [Link], facts: Facts, outcome: Str, key: Str) -> Bool {
+  any steps: Int {
+    is_due_within(links, facts, outcome, key, steps) or any link in links {
+      (link.key == key or is_assumed(link, key))
+        and facts.is_due(link.leads_to)
+        and is_due_within(links, facts, outcome, link.leads_to, steps)
+    }
+  }
+}
+
+spec fn Disappointment.lists(self, key: Str) -> Bool {
+  @undelivered_work.has(key)
+    or @lapsed_work.has(key)
+    or @failed_links.has(key)
+    or @broken_assumptions.has(key)
+    or @waiting_links.has(key)
+    or @evidence_needed.has(key)
+}
+
+// Nothing is reported that only bears on the outcome through a result that isn't due.
+spec fn Disappointment.stops_at_what_is_not_due(self, chain: Chain, facts: Facts) -> Bool {
+  every key: Text {
+    if @lists(key) { could_have_mattered(chain.links, facts, @outcome, key) }
+  }
+}
+
 pub fn disappointments(chain: Chain, facts: Facts) -> List<Disappointment> {
   claim every found in result {
     facts.is_missed(found.outcome)
@@ -81,6 +120,7 @@ pub fn disappointments(chain: Chain, facts: Facts) -> List<Disappointment> {
   claim every found in result { found.is_traced(chain, facts) }
   claim every found in result { found.blames_fairly(chain, facts) }
   claim every found in result { found.reports_undelivered_work(chain, facts) }
+  claim every found in result { found.stops_at_what_is_not_due(chain, facts) }
 
   causes = causes_in(chain, facts)
   trails = Trails(chain.links, facts)
@@ -98,6 +138,7 @@ fn trace_back(
   proved require lists_causes(causes, chain, facts), trails.follows(chain.links, facts)
   claim result.outcome == outcome and result.is_traced(chain, facts)
   claim result.blames_fairly(chain, facts) and result.reports_undelivered_work(chain, facts)
+  claim result.stops_at_what_is_not_due(chain, facts)
 
   behind = trails.behind(chain.links, facts, outcome)
   found = Disappointment {
