@@ -20,13 +20,14 @@ None.
 9. Only `ADMIN_TOKEN` signs in as the admin.
 10. One site's evidence, targets and dates never change what's said of another site, or of a
     project-wide part.
-11. Rules 1 to 4, 8 and 14 hold at each site. So a by-site link is only blamed where its required
+11. Rules 1 to 4, 8, 14 and 16 hold at each site. So a by-site link is only blamed where its required
     results were all achieved and its wait had passed.
 12. A merge never changes the row of a kind that it doesn't name.
 13. A merge never changes what's stored, or what any other request is told.
 14. No link gets credit for an outcome that has stood achieved since more than the link's delay before
     one of its required results was first seen met.
 15. A retry never adds a second entry of evidence, however late it comes.
+16. No disappointment is traced back past a result that isn't due, and each still has some reason.
 
 ## Other rules
 - An unchecked assumption leaves a link unknown, and the diagnosis asks for it as evidence. If its

@@ -138,7 +138,9 @@ broken assumptions, and that day's `wait_ends_on`, which counts toward its outco
 Results and assumptions still show how they stand now.
 
 The walk goes back from each disappointment through missed and unknown results. It stops at achieved
-ones, and at links that are `failed` or `assumption_broken`. Of all that it reaches, it lists:
+ones, and at links that are `failed` or `assumption_broken`. It also stops at a result whose `due_on`
+is later than `as_of`, by the site's own days at a site. It reaches that result, but not the links to
+it or anything behind them, unless another way leads there. Of all that it reaches, it lists:
 
 | List | What's in it |
 |-|-|
@@ -231,7 +233,8 @@ Successes hold at each site too (11).
   what the table above says, once. So work that the walk reaches is always reported as undelivered if
   it was missed and never met. A link in `failed_links` was judged `failed`, was reached from that
   outcome, and requires none of the undelivered work. If it requires lapsed work, that was seen short
-  after the day that decided the link.
+  after the day that decided the link. Nothing is listed that only bears on the outcome through a
+  result that isn't due (16).
 - **Successes (4).** An achieved outcome is listed as unexplained exactly when each link to it
   requires a result that was absent, as NOTES.md defines that. An absent result had never been seen
   met by the day of the success. It was seen short on or after that day, or no more than the link's
@@ -275,7 +278,7 @@ account has at most 500 projects.
   with the model under three random merges. Other tests check that a merge changes nothing that's
   stored, and no later or simultaneous tally.
 - **The exact day that an outcome is due,** which says when a short one is missed, and that every
-  disappointment is given some reason. These, the statuses, the verdicts and the walk are checked
+  disappointment is given some reason (16). These, the statuses, the verdicts and the walk are checked
   against the model on 3,000 random projects. The due days, statuses and verdicts are also checked
   at each site of 1,000 more.
 - **That one site changes nothing at another (10),** as a whole, which includes the days that its

@@ -23,9 +23,9 @@ pub spec fn is_about_result(facts: Facts, finding: Finding, at: Str, is_work: Bo
   }
 }
 
-// Whether the link gives a reason to report `key` in this way.
+// Whether the link gives a reason to report `key` in this way. None does until its outcome is due.
 pub spec fn is_about_link(facts: Facts, finding: Finding, key: Str, link: Link) -> Bool {
-  match finding {
+  facts.is_due(link.leads_to) and match finding {
     :failed => key == link.key and is_blamed(facts, link)
     :waiting => key == link.key and is_waiting(facts, link)
     :broken =>
@@ -111,7 +111,7 @@ fn link_causes(facts: Facts, link: Link) -> List<Cause> {
   }
 
   at = link.leads_to
-  if facts.standing(at) is :met(_) { return [] }
+  if facts.standing(at) is :met(_) or facts.due_day(at) > facts.as_of { return [] }
   match verdict(facts, link) {
     :failed => [Cause { finding: :failed, key: link.key, at }]
     :waiting => [Cause { finding: :waiting, key: link.key, at }]

@@ -1,14 +1,17 @@
 // Finds the results that lie behind an outcome, by following its links back. A trail stops at an
 // achieved result, or a link that's at fault, since nothing before those can be what's missing. It
-// goes on through an unknown result, where an earlier failure is still worth knowing of.
+// also stops at a result that isn't due, since nothing before that could have mattered yet. It goes
+// on through any other unknown result, where an earlier failure is still worth knowing of.
 import graph
 import ./chain { Link }
 import ./facts { Facts }
 import ./verdicts { is_at_fault, verdict }
 
-// The link requires this result, which isn't achieved, and the link isn't itself at fault.
+// The link requires this result, which isn't achieved. Its outcome is due, and it isn't itself at
+// fault.
 pub spec fn is_lacking(facts: Facts, link: Link, key: Str) -> Bool {
-  not is_at_fault(facts, link)
+  facts.is_due(link.leads_to)
+    and not is_at_fault(facts, link)
     and facts.standing(key) is not :met(_)
     and any required in link.requires { required == key }
 }
@@ -45,6 +48,7 @@ pub fn Trails.new(links: [Link], facts: Facts) -> Trails {
   for at, link in links {
     invariant trails.follows(links[..at], facts)
 
+    if facts.due_day(link.leads_to) > facts.as_of { continue }
     if verdict(facts, link) is :failed | :assumption_broken { continue }
     lacking = link.requires.filter(key => facts.standing(key) is not :met(_))
     trails.lacks.get_or_insert(link.leads_to, []).append(lacking)

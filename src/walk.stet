@@ -3,7 +3,7 @@ import json { Json }
 import ./causes { Cause, Finding, causes_in, is_assumed, is_cause, lists_causes }
 import ./chain { Chain, Link }
 import ./facts { Facts }
-import ./trails { Trails, lies_behind }
+import ./trails { Trails, is_within, lies_behind }
 import ./verdicts { is_blamed }
 
 // An outcome that was missed, and the keys of whatever stands behind that.
@@ -153,6 +153,7 @@ fn trace_back(
 
   proof traced_blames_fairly(found, chain, facts)
   proof traced_reports_undelivered_work(found, chain, facts)
+  proof traced_stops_at_what_is_not_due(found, chain, facts)
   found
 }
 
@@ -194,6 +195,31 @@ proof fn traced_blames_fairly(found: Disappointment, chain: Chain, facts: Facts)
 proof fn traced_reports_undelivered_work(found: Disappointment, chain: Chain, facts: Facts) {
   require reports(found.undelivered_work, chain, facts, found.outcome, :undelivered)
   claim found.reports_undelivered_work(chain, facts)
+}
+
+proof fn traced_stops_at_what_is_not_due(found: Disappointment, chain: Chain, facts: Facts) {
+  require found.is_traced(chain, facts)
+  claim found.stops_at_what_is_not_due(chain, facts)
+
+  prove every key: Text, steps: Int {
+    if is_within(chain.links, facts, found.outcome, key, steps) {
+      is_due_within(chain.links, facts, found.outcome, key, steps)
+    }
+  } by {
+    trail_is_due(chain.links, facts, found.outcome, steps)
+  }
+}
+
+proof fn trail_is_due(links: [Link], facts: Facts, outcome: Str, steps: Int) {
+  claim every key: Text {
+    if is_within(links, facts, outcome, key, steps) {
+      is_due_within(links, facts, outcome, key, steps)
+    }
+  }
+
+  decreases steps
+
+  if steps > 0 { trail_is_due(links, facts, outcome, steps - 1) }
 }
 
 // The result had been met, and if it's missed now, that was only seen after `day`.
