@@ -1377,6 +1377,34 @@ test "a merge that makes no sense is refused" {
   })
 }
 
+test "a misspelt query is refused, once the caller is known to have access" {
+  with_server(() => {
+    project = add_road("ann")
+    (ann, path) = (project.manager.client, project.path)
+    misspelt: List<(Text, Text)> = [
+      ("{path}/diagnosis?asof=2025-01-01", "asof"),
+      ("{path}/diagnosis?sites=", "sites"),
+      ("{path}/chain?rev=1", "rev"),
+      ("{path}/evidence?subjects=road", "subjects"),
+      ("{path}/members?role=team", "role"),
+      ("/projects?name=a", "name"),
+      ("/link-failures?merges=a:b", "merges"),
+      ("/link-failures?site=ford", "site"),
+    ]
+    for (target, name) in misspelt {
+      reply = ann.get(target)
+      expect reply.status() == 400 and reply.text_at("field") == name
+    }
+
+    by_staff = admin().get("/accounts?limits=1")
+    expect by_staff.status() == 400 and by_staff.text_at("field") == "limits"
+    expect ann.get("/accounts?limits=1").status() == 403
+    expect add_person("bo").client.get("{path}/diagnosis?asof=2025-01-01").status() == 404
+    expect ann.get("{path}/evidence?subject=road&site=&limit=1&after=").status() == 200
+    expect anonymous().get("/healthz?x=1").status() == 200
+  })
+}
+
 fn day_text(day: Int) -> Text { "{Date.from_day_number(day)}" }
 
 fn Road.post_entry(self, seen: model.Entry, site: Str?) -> Reply {
