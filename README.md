@@ -95,7 +95,8 @@ Each takes a bearer token. A project's members are each a `manager`, on the `tea
 | `GET /healthz` | No token | Says that the server is up |
 
 A list takes `limit`, and `after` with the last page's `next`. An error is `{"error": …}`, often with
-a `code` and a `field`.
+a `code` and a `field`. Each `GET` but `/healthz` gives 400 for a query name that it doesn't take, even
+with an empty value, with that name as `field`. A 401, 403 or 404 for lack of access comes first.
 
 A write to a project can be retried safely with an `idempotency-key` header:
 - **An entry of evidence, however late.** A retry has the same evaluator, project, key and body. It
@@ -287,6 +288,7 @@ account has at most 500 projects.
 - **Who may do what (6).** Every route is tried by an outsider and by each role that it should
   refuse. Another test compares what staff and another project's manager are sent with and without a
   hidden project and its evidence. It doesn't compare how long a reply takes.
+- **Unknown query names.** Every `GET` route is tried with its own names, the others' and some odd ones.
 - **Accounts (9):** that no token is issued for the admin's account, that `ADMIN_TOKEN` and the
   lookup are the only ways to sign in, and what `GET /accounts` shows, and to whom.
 - **Changes (7):** that a bad chain, or one that doesn't fit the evidence, fails its checks, that

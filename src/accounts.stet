@@ -9,6 +9,7 @@ import server/owned
 import server/row
 import server/verbs { Verbs }
 import ./access { Role }
+import ./queries { Only }
 
 pub fn add_routes(edit router: http.Router<Text>) {
   router.change("POST /accounts", add_account)
@@ -32,7 +33,11 @@ fn add_account(staff: Staff<Text>, edit tx: Tx, new: NewAccount) -> Created<Adde
 
 data Account is Json, Row { id: Int, name: Text, role: Role }
 
-fn list_accounts(staff: Staff<Text>, paging: owned.Wanted<100>) -> Page<Account> {
+fn list_accounts(
+  staff: Staff<Text>,
+  _: Only<owned.Wanted<100>>,
+  paging: owned.Wanted<100>,
+) -> Page<Account> {
   db.page<Account>(access.accounts_for_staff(staff), "id", paging.page())
 }
 

@@ -9,6 +9,7 @@ import ./access { Member }
 import ./chain { Assumption, Chain, Link, Site }
 import ./evidence
 import ./facts { Facts, Status }
+import ./queries { Only }
 import ./revisions { Revision }
 import ./sites { Assessment }
 import ./verdicts { Verdict, has_no_explanation }
@@ -71,7 +72,13 @@ data SiteLink { key: Text, kind: Text, verdicts: Map<Text, List<Text>> = Map() }
 
 data Place is http.Query { site: Text? = none }
 
-fn show_diagnosis(member: Member, edit tx: Tx, when: AsOf, place: Place) -> Diagnosis {
+fn show_diagnosis(
+  member: Member,
+  edit tx: Tx,
+  _: Only<AsOf, Place>,
+  when: AsOf,
+  place: Place,
+) -> Diagnosis {
   as_of = when.date()
   Revision { revision, chain, .. } = revisions.required(edit tx, member.revisions())
   assessed = Assessment(chain, evidence.surveys(edit tx, member.evidence()), as_of.day_number())

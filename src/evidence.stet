@@ -14,6 +14,7 @@ import ./access { Evaluator, Evidence, InProject, Member }
 import ./chain { Amount, Chain, Key }
 import ./facts { Measurement, Observations }
 import ./history { Reading }
+import ./queries { Only }
 import ./revisions
 import ./sites { Surveys }
 
@@ -200,6 +201,7 @@ data Filter is http.Query { subject: Key? = none, site: Key? = none }
 fn list_entries(
   member: Member,
   edit tx: Tx,
+  _: Only<Filter, owned.Wanted<100>>,
   filter: Filter,
   paging: owned.Wanted<100>,
 ) -> Page<Entry> {

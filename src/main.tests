@@ -1431,7 +1431,7 @@ test "every GET route takes just its own query names" {
     })
 
     expect routes.size >= 7
-    odd: List<Text> = ["", "LIMIT", "limit[]", "as of", "project", "paging", "é"]
+    odd: List<Text> = ["LIMIT", "limit[]", "as of", "project", "paging", "é"]
     names = Set.of(routes.flat_map(route => query_names(route)) + odd)
     for route in routes {
       path = route.replace("/projects/:project", project.path)
@@ -1452,7 +1452,7 @@ test "every GET route takes just its own query names" {
       }
 
       expect sam.client.get("{path}?&").status() == 200
-      expect sam.client.get("{path}?%ff").status() == 400
+      for nameless in ["=1", "%ff"] { expect sam.client.get("{path}?{nameless}").status() == 400 }
       expect anonymous().get("{path}?x=1").status() == 401
       refusal = outsider.get(path).status()
       expect outsider.get("{path}?x=1").status() == if refusal == 200 { 400 } else { refusal }

@@ -10,6 +10,7 @@ import ./access { Project }
 import ./diagnosis { AsOf }
 import ./evidence
 import ./merges { Merge }
+import ./queries { Only }
 import ./revisions
 import ./sites { Assessment }
 import ./tally { KindCount, Tally }
@@ -38,7 +39,12 @@ fn Merging.parsed(self) -> Merge {
 }
 
 // A caller waits without a connection, and one account's tallies run one at a time.
-fn show_link_failures(caller: SignedIn<Text>, when: AsOf, merging: Merging) -> LinkFailures {
+fn show_link_failures(
+  caller: SignedIn<Text>,
+  _: Only<AsOf, Merging>,
+  when: AsOf,
+  merging: Merging,
+) -> LinkFailures {
   (as_of, merge) = (when.date(), merging.parsed())
   slots.run_when_free("tally", () => max_running, max_wait, max_per_tenant: 1, () => {
     db.snapshot(tx => link_failures(caller, edit tx, as_of, merge))

@@ -6,6 +6,7 @@ import server/http { Created, SignedIn }
 import server/owned
 import server/verbs { Verbs }
 import ./access { Manager, Member, NamedMember, Project, ProjectRole }
+import ./queries { Only }
 
 pub fn add_routes(edit router: http.Router<Text>) {
   router.change("POST /projects", create_project)
@@ -24,13 +25,22 @@ fn create_project(caller: SignedIn<Text>, edit tx: Tx, new: NewProject) -> Creat
   Created(access.create_project(edit tx, caller, new.name))
 }
 
-fn list_projects(caller: SignedIn<Text>, paging: owned.Wanted<100>) -> Page<Project> {
+fn list_projects(
+  caller: SignedIn<Text>,
+  _: Only<owned.Wanted<100>>,
+  paging: owned.Wanted<100>,
+) -> Page<Project> {
   db.page<Project>(access.projects_of(caller), "name, id", paging.page())
 }
 
 fn delete_project(manager: Manager, edit tx: Tx) { tx.must_change(manager.delete_project()) }
 
-fn list_members(member: Member, edit tx: Tx, paging: owned.Wanted<100>) -> Page<NamedMember> {
+fn list_members(
+  member: Member,
+  edit tx: Tx,
+  _: Only<owned.Wanted<100>>,
+  paging: owned.Wanted<100>,
+) -> Page<NamedMember> {
   tx.page<NamedMember>(member.members(), "account_id", paging.page())
 }
 

@@ -7,6 +7,7 @@ import server/http
 import server/verbs { Verbs }
 import ./access { Member, Planner }
 import ./chain { Chain }
+import ./queries { Only }
 
 const max_revisions = 1000
 
@@ -39,7 +40,7 @@ pub fn required(edit tx: Tx, rows: sql.Rows<access.Revisions>) -> Revision {
 
 data Which is http.Query { revision: Int? = none }
 
-fn show_chain(member: Member, edit tx: Tx, which: Which) -> Revision {
+fn show_chain(member: Member, edit tx: Tx, _: Only<Which>, which: Which) -> Revision {
   var rows = member.revisions()
   if which.revision is some(wanted) { rows = rows.where("revision = {wanted}") }
   error.found(latest(edit tx, rows))
