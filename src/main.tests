@@ -646,6 +646,44 @@ test "no retry adds an entry, whatever has happened since and whatever else has 
   })
 }
 
+// Gives a project with no evidence this many entries, of which the first are withdrawn.
+fn Road.fill(self, entries: Int, withdrawn: Int) {
+  (id, author) = (@path.trim_prefix("/projects/"), @evaluator.id)
+  expect refusal_of("""
+    insert into evidence
+      (id, project_id, subject, observed_on, value, source, author_id, withdrawn_by, withdrawn_at)
+    select n, {id}::uuid, 'road', '2025-01-01', 41, 'Survey', {author},
+      case when n <= {withdrawn} then {author} end, case when n <= {withdrawn} then now() end
+    from generate_series(1, {entries}) n
+    """)
+    == ""
+}
+
+fn is_over_quota(reply: Reply) -> Bool {
+  reply.status() == 409 and reply.text_at("code") == "over_quota"
+}
+
+test "a full project can replace an entry that's withdrawn, up to 20,000 in all" {
+  with_server(() => {
+    project = add_road("ann")
+    project.fill(10_000, withdrawn: 0)
+    eve = project.under_key("k1")
+    expect is_over_quota(eve.measure("road", "2025-01-02", 42))
+    expect project.withdraw(7).status() == 200
+    added = eve.measure("road", "2025-01-02", 42)
+    expect added.status() == 201 and added.int_at("id") == 10_001
+    expect is_over_quota(project.measure("road", "2025-01-03", 43))
+
+    move_clock(48h)
+    retried = eve.measure("road", "2025-01-02", 42)
+    expect retried.status() == 201 and retried.body == added.body
+
+    worn = add_road("bo")
+    worn.fill(20_000, withdrawn: 15_000)
+    expect is_over_quota(worn.measure("road", "2025-01-02", 42))
+  })
+}
+
 test "a diagnosis names the first link that failed, even after a restart" {
   with_server(() => {
     project = add_road("ann")
