@@ -684,6 +684,32 @@ test "a full project can replace an entry that's withdrawn, up to 20,000 in all"
   })
 }
 
+test "near either limit, just as many entries are added as there's room for, each with a new id" {
+  with_server(() => {
+    project = add_road("ann")
+    var entries = each(9_998, 15_000, 19_995), counted = 9_997, rng = random.new(u64(entries))
+    project.fill(entries, withdrawn: entries - counted)
+    var withdrawn = Set<Int>()
+    for _ in 0..20 {
+      for _ in 0..rng.below(3) {
+        id = entries - rng.below(6)  // It may have been withdrawn already.
+        expect project.withdraw(id).status() == 200
+        if withdrawn.add(id) { counted -= 1 }
+      }
+
+      replies = tasks.map_index(rng.below(4), _ => project.measure("road", "2025-01-02", 42))
+      room = min(replies.size, min(10_000 - counted, 20_000 - entries))
+      ids = replies.filter(reply => not is_over_quota(reply)).map(reply => reply.int_at("id"))
+      expect ids.sorted() == List.filled_by(room, at => entries + at + 1)
+      entries += room
+      counted += room
+    }
+
+    expect test_db.rows("select count(*), count(*) - count(withdrawn_at) from evidence")
+      == [["{entries}", "{counted}"]]
+  })
+}
+
 test "a diagnosis names the first link that failed, even after a restart" {
   with_server(() => {
     project = add_road("ann")
