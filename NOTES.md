@@ -74,8 +74,8 @@ None.
   be found. An empty `?site=` is the same as none, there and in the diagnosis.
 - Any of a project's evaluators can withdraw any entry, for good. Evidence stays when its author
   leaves.
-- A new entry's id is one more than the highest in its project, so it says nothing of other
-  projects. A retry of a write to evidence shows the entry as it is by then, which may be withdrawn.
+- A new entry's id is one more than the highest in its project, withdrawn or not, so it says nothing
+  of other projects. A retry of a withdrawal also shows the entry as it is by then.
 - A retry's body has to be the same byte for byte. It's answered even if the entry would no longer
   fit the chain, but only while its sender is one of the project's evaluators.
 - For a day after a write, its sender's key gets 409 `key_reused` on any other write, even in another
@@ -90,6 +90,6 @@ None.
   results, assumes at most 20 things, and waits at most 36,500 days. Values have up to 4 decimals.
 - A chain's body is at most 2 MiB, and a larger one gets 413. The largest chain fits with 50 sites,
   but if its keys are long, it can't also give every site its own target and date for everything.
-- A project has at most 1,000 revisions and 10,000 entries of evidence, counting withdrawn ones and
-  those of all its sites. An account belongs to at most 500 projects. Nothing else limits what it
-  stores, or its rate of requests.
+- A project has at most 1,000 revisions. Over all its sites, it has at most 10,000 entries of evidence
+  that aren't withdrawn, and 20,000 in all. Past any of those, a new one gets 409 `over_quota`. An
+  account belongs to at most 500 projects. Nothing else limits what it stores, or its rate of requests.

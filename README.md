@@ -292,7 +292,8 @@ account has at most 500 projects.
 - **Accounts (9):** that no token is issued for the admin's account, that `ADMIN_TOKEN` and the
   lookup are the only ways to sign in, and what `GET /accounts` shows, and to whom.
 - **Changes (7):** that a bad chain, or one that doesn't fit the evidence, fails its checks, that
-  an entry's `site` fits its subject, and that simultaneous changes and retries are safe.
+  an entry's `site` fits its subject, and that simultaneous changes and retries are safe, also at a
+  project's limits of 10,000 entries that aren't withdrawn and 20,000 in all.
 - **Late retries (15):** that an entry is saved with its key, and what a retry is told. Four random
   histories of entries, retries, withdrawals, other writes and long gaps are checked against a ledger.
 

@@ -18,7 +18,8 @@ import ./queries { Only }
 import ./revisions
 import ./sites { Surveys }
 
-const max_entries = 10_000
+const max_counted = 10_000  // entries that aren't withdrawn
+const max_entries = 20_000
 
 pub fn add_routes(edit router: http.Router<Text>) {
   router.writes(posting, post_entry, before_body: refuse_outsider)
@@ -165,7 +166,7 @@ fn first_try(evaluator: Evaluator, edit tx: Tx, sent: Hashes) -> Int? {
   )
 }
 
-data Recorded is Row { count: Int, last_id: Int? }
+data Recorded is Row { count: Int, counted: Int, last_id: Int? }
 
 // The project is locked, so no other entry can take the same id.
 fn add_entry(evaluator: Evaluator, edit tx: Tx, new: NewEntry, sent: Hashes?) -> Changed {
@@ -173,13 +174,15 @@ fn add_entry(evaluator: Evaluator, edit tx: Tx, new: NewEntry, sent: Hashes?) ->
   current = revisions.required(edit tx, evaluator.member.revisions())
   new.check_fits(current.chain)
 
-  recorded = row.required(
-    tx.one<Recorded>(
-      "select count(*) as count, max(id) as last_id from {evaluator.member.evidence()}"
+  recorded = row.required(tx.one<Recorded>("""
+    select count(*) as count, count(*) - count(withdrawn_at) as counted, max(id) as last_id
+    from {evaluator.member.evidence()}
+    """))
+  if recorded.count >= max_entries or recorded.counted >= max_counted {
+    fail error.conflict(
+      "A project can have {max_counted} entries that aren't withdrawn, and {max_entries} in all.",
+      code: "over_quota",
     )
-  )
-  if recorded.count >= max_entries {
-    fail error.conflict("A project can have at most {max_entries} entries.", code: "over_quota")
   }
 
   id = (recorded.last_id else 0) + 1
