@@ -6,7 +6,8 @@ in DATABASE_URL, and psql, which copies rows that would be slow to post.
 """
 import sys
 
-from served import PARTS, add_person, call, check_largest_merge, copy_project, key, largest_chain, serve, sql
+from served import (PARTS, add_person, add_withdrawn, call, check_largest_merge, copy_project, key, largest_chain,
+                    serve, sql)
 
 PROJECTS = int(sys.argv[1]) if len(sys.argv) > 1 else 5
 ENTRIES = 10_000
@@ -31,6 +32,7 @@ def run():
     call(manager, "PUT", f"{path}/chain", {"chain": chain})
     assert call(manager, "GET", f"{path}/chain")["chain"] == chain
 
+    add_withdrawn(project, evaluator_id)
     fill_evidence(project, evaluator_id)
     entry = {"subject": key("w", 0), "observed_on": "2022-01-01", "value": 1, "source": "s" * 1000}
     call(evaluator, "POST", f"{path}/evidence", entry, 201)

@@ -5,8 +5,8 @@ The argument says how many copies of each project its manager has.
 """
 import sys
 
-from served import (FAN_IN, PARTS, SITES, add_person, call, check_largest_merge, copy_project, key, largest_chain,
-                    serve, sql, with_sites)
+from served import (FAN_IN, PARTS, SITES, add_person, add_withdrawn, call, check_largest_merge, copy_project, key,
+                    largest_chain, serve, sql, with_sites)
 
 PROJECTS = int(sys.argv[1]) if len(sys.argv) > 1 else 5
 OWN = 80  # Each site has this many dates and targets of its own, which is what a body has room for.
@@ -55,6 +55,7 @@ def run():
         call(manager, "PUT", f"{path}/chain", {"chain": chain})
         assert call(manager, "GET", f"{path}/chain")["chain"] == chain
 
+        add_withdrawn(project, evaluator_id)
         add_evidence(project, evaluator_id, entries)
         entry = {"subject": key("o", 0), "site": last, "observed_on": "2023-01-01", "value": 0, "source": "s" * 1000}
         call(evaluator, "POST", f"{path}/evidence", entry, 201)

@@ -10,6 +10,7 @@ import urllib.request
 
 ADMIN = "the-admin-token-of-this-script"
 PARTS, FAN_IN, SITES, PAIRS = 200, 20, 50, 50
+WITHDRAWN = 10_000
 
 
 def call(token, method, path, body=None, status=200):
@@ -86,6 +87,14 @@ def check_largest_merge(manager, kinds):
     assert others == [other for other in kinds[1:] if other["kind"] not in merged]
 
 
+def add_withdrawn(project, author_id):
+    """Adds the most withdrawn entries that leave room for all of the others. Each would be a success."""
+    sql(f"""
+        insert into evidence (project_id, subject, observed_on, value, source, author_id, withdrawn_by, withdrawn_at)
+        select '{project}', lpad('o' || n % {PARTS}, 64, 'x'), date '2024-01-01', 9, 'Mistake', {author_id}, {author_id}, now()
+        from generate_series(1, {WITHDRAWN}) n""")
+
+
 def copy_project(project, manager_id, total):
     """Each copy has kinds of link of its own, apart from the first, to make the longest tally."""
     sql(f"""
@@ -95,8 +104,9 @@ def copy_project(project, manager_id, total):
         insert into chain_revision (project_id, revision, author_id, chain)
         select id, 1, author_id, regexp_replace(chain::text, 'xxxk(?!0)', lpad(name, 3, 'x') || 'k', 'g')::jsonb
         from twin, chain_revision where project_id = '{project}';
-        insert into evidence (project_id, subject, site, observed_on, value, holds, source, author_id)
-        select twin.id, subject, site, observed_on, value, holds, source, author_id
+        insert into evidence (project_id, subject, site, observed_on, value, holds, source, author_id,
+          withdrawn_by, withdrawn_at)
+        select twin.id, subject, site, observed_on, value, holds, source, author_id, withdrawn_by, withdrawn_at
         from twin, evidence where project_id = '{project}' order by twin.id;
         analyze project, membership, chain_revision, evidence""")
 
