@@ -281,7 +281,7 @@ account has at most 500 projects.
 - **The exact day that an outcome is due,** which says when a short one is missed, and that every
   disappointment is given some reason (16). These, the statuses, the verdicts and the walk are checked
   against the model on 3,000 random projects. The due days, statuses and verdicts are also checked
-  at each site of 1,000 more.
+  at each site of 1,000 more, and the walk at each site of 500 of those.
 - **That one site changes nothing at another (10),** as a whole, which includes the days that its
   outcomes are due. In 1,000 random projects, one site gets new evidence, targets and dates, and all
   that's said of the other sites and of the project-wide parts has to stay the same.

@@ -1,6 +1,7 @@
 import ./chain { Assumption, Link }
 import ./model
 import ./samples { Seen, date, facts_of, road }
+import ./sites { Assessment }
 
 fn Disappointment.reasons(self) -> List<Text> {
   @undelivered_work.map(key => "undelivered {key}")
@@ -132,4 +133,19 @@ test "a plain model finds the same, and no disappointment is left without a reas
   }
 
   expect kinds_seen.size == 7  // The random projects reach every kind of finding.
+}
+
+test "the plain model finds the same at each site, where every disappointment has a reason too" {
+  set_time_limit(120s)
+  for seed in 0..500 {
+    sited = model.random_sited_model(u64(seed))
+    chain = sited.whole.chain
+    Assessment(chain, sited.surveys(), sited.whole.today).each_site((site, facts) => {
+      for each in disappointments(chain, facts) {
+        var reasons = Set<Text>()
+        sited.at(site).add_reasons(each.outcome, edit reasons)
+        expect each.reasons().sorted() == reasons.keys().sorted() and not reasons.is_empty()
+      }
+    })
+  }
 }
