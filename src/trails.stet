@@ -65,6 +65,14 @@ pub fn Trails.behind(self, links: [Link], facts: Facts, outcome: Str) -> Set<Tex
 
   found = graph.reachable<Text>([outcome], key => @lacks.get(key) else [])
   proof all_found_lie_behind(links, facts, outcome, found.keys(), found.size)
+
+  // The search only stops once it has all that its results' links lack.
+  prove every link in links {
+    every key in link.requires {
+      if found.has(link.leads_to) and is_lacking(facts, link, key) { found.has(key) }
+    }
+  }
+
   prove every key: Text, steps: Int {
     if is_within(links, facts, outcome, key, steps) { found.has(key) }
   } by {

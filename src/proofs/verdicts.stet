@@ -19,9 +19,6 @@ proof fn judged_as_it_stands(facts: Facts, link: Link, day: DayNumber) {
 
   stands_as_of(facts, link.leads_to)
   history.same_standing(past.of(link.leads_to), day, past.of(link.leads_to), facts.as_of)
-  prove every key in link.requires { past.standing(key, facts.as_of) == facts.standing(key) } by {
-    stands_as_of(facts, key)
-  }
 }
 
 proof fn under_way_from_start(past: Histories, link: Link, by: Int) {
