@@ -299,8 +299,9 @@ account has at most 500 projects.
 
 test/largest.py runs the largest project through the built server, and slow/portfolio.sh tallies 500
 of them, which has taken 6 to 25 seconds, depending on the machine. test/many_sites.py and
-slow/sites.sh do the same with 50 sites in each, which has taken 28 to 50 seconds, and up to two
-minutes on a busy machine. Each also tallies with the largest merge, which takes about as long.
+slow/sites.sh do the same with 50 sites in each, which has taken 28 to 100 seconds, and up to two
+minutes on a busy machine. Each project has 10,000 withdrawn entries beside those that count. Each
+script also tallies with the largest merge, which takes about as long.
 test/long_checks.py runs projects whose links stay undecided through 9,600 daily checks. With 50
 sites, those take about twice as long again to tally. test/crowd.py sends each read from 16 callers
 at once, and checks that one account's many tallies hold up nobody else.

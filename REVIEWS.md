@@ -1,5 +1,7 @@
 # Reviews
 
+Points 7, 8, 11, 13 and 15 have since been fixed. The owner chose to leave the others as built.
+
 ## 2027-01-09, at 4ad2a93
 **No bug found.**
 
