@@ -16,7 +16,8 @@ That serves http://127.0.0.1:8080 on a development database. To use your own, se
 run `tmp/main`. `HOST` and `PORT` say where it listens, and `HOSTS` lists the names it answers to.
 
 Staff should give accounts only to trusted colleagues. Any account can add another to a project
-without asking, which can change their tally, and can store a great deal.
+without asking, which can change their tally. It can also store a great deal, and nothing limits its
+rate of requests.
 
 ## An example
 
@@ -98,20 +99,23 @@ A list takes `limit`, and `after` with the last page's `next`. An error is `{"er
 a `code` and a `field`. Each `GET` but `/healthz` gives 400 for a query name that it doesn't take, even
 with an empty value, with that name as `field`. A 401, 403 or 404 for lack of access comes first.
 
-A write to a project can be retried safely with an `idempotency-key` header:
-- **An entry of evidence, however late.** A retry has the same evaluator, project, key and body. It
-  gets 201 with the first entry as it is by then, and adds nothing. With only the body different, it
-  gets 409 `key_reused`.
-- **Any other write, for a day.** After that it's done again. The same goes for an entry that was
-  saved by a build from before entries kept their keys.
+A write to a project can be retried safely with an `idempotency-key` header. A retry has the same
+sender, path and key, and the same body byte for byte. Its reply has the header `x-already-done`.
+- **An entry of evidence can be retried however late.** The retry gets 201 with the first entry as it
+  is by then, and adds nothing. With only the body different, it gets 409 `key_reused`.
+- **Any other write can be retried for a day,** and after that it's done again. The same goes for an
+  entry that was saved by a build from before entries kept their keys. A retry of a withdrawal shows
+  the entry as it is by then.
+- **A key is taken for a day after a write.** Its sender gets 409 `key_reused` for any other write
+  under it, even in another project, unless that's a retry of an entry.
 
 ## How a chain is judged
 
 *Work* is what the project delivers itself, by a date. An *outcome* should follow through a *link*,
 within that link's delay, once all that the link requires is achieved. Several links to one outcome
-are separate routes to it. The latest day's evidence says how a result or an assumption stands.
-For a link, an assumption is unchecked until it's checked on or after the day that the link's
-required results were all achieved.
+are separate routes to it. The latest day's evidence says how a result or an assumption stands,
+however old that is. For a link, an assumption is unchecked until it's checked on or after the day
+that the link's required results were all achieved. An unchecked one neither holds nor is broken.
 
 | A result is | If |
 |-|-|
@@ -127,7 +131,7 @@ required results were all achieved.
 | `blocked` | Its outcome isn't achieved, and a result that it requires was missed |
 | `waiting` | Its outcome isn't achieved, and a required result or its own wait has time left |
 | `worked` | All that it requires is achieved, and so is its outcome, by a measurement from then or later. Each required result was first seen met no more than the link's delay after the outcome's `achieved_since` |
-| `bypassed` | Its outcome came about while a required result was absent. If every link to an outcome is bypassed, that's an unexplained success |
+| `bypassed` | Its outcome came about without a required result, by rule 4 in NOTES.md. If every link to an outcome is bypassed, that's an unexplained success |
 | `unknown` | The evidence doesn't say |
 
 So a target that's been met ever since an early baseline can't show that a link worked, even if the
@@ -177,10 +181,12 @@ current chain gets 404. Without `site`, it covers the project-wide parts, and ad
 | `sites` | Each site's `key` and `title`, its `missed` by-site results and its `unexplained` by-site outcomes |
 | `site_links` | Each by-site link's `key`, `kind` and `verdicts`, such as `{"worked": ["ford"], "failed": ["lake"]}` |
 
-In the tally, a project counts once in a kind, by its links of that kind, project-wide and at every
-site. The kind's `sites` counts each site once, by just the by-site links of that kind.
+### The tally
 
-### Merging kinds in the tally
+The tally has a row for each kind of link, and matches kinds by their exact key. A project counts
+once in a row, by all of its links there, project-wide and at every site. It's `failed` if any of
+those failed, or else `worked` if any worked, or else `undecided`. The row's `sites` counts each site
+once in the same way, by just the by-site links.
 
 Teams may have several names for one kind of link. `merge` takes up to 50 `from:to` pairs, and counts
 each `from` as its `to`, which can be a new name.
@@ -192,8 +198,9 @@ a merge, a row's `includes` lists the kinds that it covers and that a counted pr
 order of their keys. Rows go by most failures and then by name, and `failed_in` is in the order of
 `projects`. A merge lasts for that request alone, and an empty one is the same as none.
 
-It gets 400, with the field `merge`, if a pair isn't two keys with one colon between them, there are
-more than 50 pairs, a `from` is given twice, or a kind is both a `from` and a `to`.
+A merge gets 400, with the field `merge`, if a pair isn't two keys with one colon between them, there
+are more than 50 pairs, a `from` is given twice, or a kind is both a `from` and a `to`. That's so
+whether or not any project uses those kinds.
 
 NOTES.md has the finer rules and the limits.
 
@@ -237,7 +244,7 @@ Successes hold at each site too (11).
   after the day that decided the link. Nothing is listed that only bears on the outcome through a
   result that isn't due (16).
 - **Successes (4).** An achieved outcome is listed as unexplained exactly when each link to it
-  requires a result that was absent, as NOTES.md defines that. An absent result had never been seen
+  requires a result that's ruled out, as NOTES.md defines that. Such a result had never been seen
   met by the day of the success. It was seen short on or after that day, or no more than the link's
   delay before it.
 - **Sites (10).** At a site, what's by site is judged by just that site's entries, and by the site's
