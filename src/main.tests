@@ -2,7 +2,6 @@
 import json
 import keys { FakeKeys }
 import random
-import sql { Sql }
 import tasks
 import time { Date }
 import server/access_test { Customer }
@@ -14,107 +13,22 @@ import server/test_db
 import server/two_worlds
 import ./chain { Chain, Site, Work }
 import ./model { Model, Pair, SitedModel }
+import ./scenes/helpers {
+  Person, Project, add_member, add_person, add_project, add_villages, admin, create_project, entry,
+  listed_in, put_chain, reasons_in, refusal_in, refusal_of, run_sql, set_role, texts_in,
+}
 import ./samples { date, road, road_json, school_json, villages }
 
-with scenarios
+with scenarios, Keys, KeyChecks = secrets()
 
-const admin_token: Str = "the admin's token for tests"
+pub const admin_token: Str = "the admin's token for tests"
 
 // The test database accepts any client, so its password is empty.
-with Keys, KeyChecks =
+pub fn secrets() -> FakeKeys {
   FakeKeys.with_keys([("DATABASE_URL", "".bytes), ("ADMIN_TOKEN", admin_token.bytes)])
-
-fn with_server(scene: fn()) { test_db.run(main, database.Migrations.steps, scene) }
-
-fn with_token(name: Str, token: Str) -> TestClient {
-  as_user(name).with_header("authorization", "Bearer {token}")
 }
 
-fn admin() -> TestClient { with_token("admin", admin_token) }
-
-data Person { id: Int, client: TestClient }
-
-fn add_person(name: Str, role: Str = "member") -> Person {
-  body = json.object().text("name", name).text("role", role).finish()
-  id = admin().post("/accounts", body).int_at("id")
-  Person { id, client: with_token(name, admin().post("/accounts/{id}/token", "").text_at("token")) }
-}
-
-// Returns the new project's path.
-fn add_project(manager: Person, name: Str) -> Text {
-  reply = manager.client.post("/projects", json.object().text("name", name).finish())
-  "/projects/{reply.text_at("id")}"
-}
-
-fn set_role(manager: Person, project: Str, person: Person, role: Str) -> Reply {
-  manager.client.put("{project}/members/{person.id}", json.object().text("role", role).finish())
-}
-
-fn add_member(manager: Person, project: Str, name: Str, role: Str) -> Person {
-  person = add_person(name)
-  expect set_role(manager, project, person, role).status() == 204
-  person
-}
-
-fn put_chain(author: Person, project: Str, chain_json: Str, replaces: Int = 0) -> Reply {
-  author.client.put("{project}/chain", "\{\"replaces\": {replaces}, \"chain\": {chain_json}}")
-}
-
-// Describes a refusal in a line, such as "409 has_evidence road".
-fn refusal_in(reply: Reply) -> Text {
-  "{reply.status()} {reply.text_at("code")} {reply.text_at("field")}"
-}
-
-// A project with the road's chain, and someone in each role.
-data Road { path: Text, manager: Person, team: Person, evaluator: Person }
-
-fn add_road(name: Str, chain_json: Str = road_json) -> Road {
-  manager = add_person(name)
-  path = add_project(manager, "{name}'s road")
-  team = add_member(manager, path, "{name}'s engineer", "team")
-  evaluator = add_member(manager, path, "{name}'s evaluator", "evaluator")
-  expect put_chain(team, path, chain_json).status() == 200
-  Road { path, manager, team, evaluator }
-}
-
-fn entry(subject: Str, day: Str) -> json.Writer {
-  json.object().text("subject", subject).text("observed_on", day).text("source", "Field visit")
-}
-
-fn Road.measure(self, subject: Str, day: Str, value: Int) -> Reply {
-  @evaluator.client.post("{@path}/evidence", entry(subject, day).int("value", value).finish())
-}
-
-fn Road.check(self, subject: Str, day: Str, holds: Bool) -> Reply {
-  @evaluator.client.post("{@path}/evidence", entry(subject, day).put("holds", holds).finish())
-}
-
-fn Road.withdraw(self, id: Int) -> Reply {
-  @evaluator.client.post("{@path}/evidence/{id}/withdraw", "")
-}
-
-fn Road.diagnosis(self, query: Str = "") -> Reply { @team.client.get("{@path}/diagnosis{query}") }
-
-// The road is built and travel is faster, but no traders come, and so incomes stay low.
-fn Road.stall_at_trade(self) {
-  replies = [
-    @measure("road", "2025-01-01", 40),
-    @measure("travel", "2025-03-01", 40),
-    @check("peace", "2026-01-01", true),
-    @measure("traders", "2026-01-01", 3),
-    @measure("income", "2026-01-01", 600),
-  ]
-  expect replies.all(reply => reply.status() == 201)
-}
-
-// Sends a statement as another program could, and says why it was refused, or "" if it wasn't.
-fn refusal_of(statement: Sql) -> Text {
-  with Db = test_db.of_scene() {
-    _ = db.execute(db.unchecked(statement)) catch e { return "{e}" }
-  }
-
-  ""
-}
+pub fn with_server(scene: fn()) { test_db.run(main, database.Migrations.steps, scene) }
 
 test "only staff hand out tokens, and a new token ends the last one" {
   with_server(() => {
@@ -144,11 +58,10 @@ test "a token that an earlier build issued for the admin's account no longer wor
     expect sam.client.get("/projects").status() == 200
 
     // Sam's token becomes the admin's.
-    expect refusal_of("""
+    run_sql("""
       with taken as (delete from account where id = {sam.id} returning token_hash)
       update account set token_hash = (select token_hash from taken) where id = 1
       """)
-      == ""
     expect sam.client.get("/projects").status() == 401
     expect admin().get("/projects").status() == 200 and ann.client.get("/projects").status() == 200
   })
@@ -156,7 +69,7 @@ test "a token that an earlier build issued for the admin's account no longer wor
 
 test "only staff add accounts" {
   with_server(() => {
-    project = add_road("ann")
+    project = add_project("ann")
     mal = json.object().text("name", "mal").text("role", each("member", "staff")).finish()
     for person in [copy project.manager, copy project.team, copy project.evaluator] {
       expect person.client.post("/accounts", mal).status() == 403
@@ -171,7 +84,7 @@ test "only staff add accounts" {
 test "only staff list the accounts, in pages, with nothing about tokens or projects" {
   with_server(() => {
     (sam, ann) = (add_person("Sam", role: "staff"), add_person("Ann"))
-    _ = add_project(ann, "Valley road")
+    _ = create_project(ann, "Valley road")
     first = sam.client.get("/accounts?limit=2")
     expect first.json_at("items")
       == `[{"id":1,"name":"admin","role":"staff"},{"id":2,"name":"Sam","role":"staff"}]`
@@ -187,7 +100,7 @@ test "only staff list the accounts, in pages, with nothing about tokens or proje
 
 test "staff whom the admin added can add accounts, and get no role in any project" {
   with_server(() => {
-    project = add_road("ann")
+    project = add_project("ann")
     sam = add_person("sam", role: "staff")
     expect sam.client.post("/accounts", `{"name":"bo","role":"member"}`).status() == 201
     for staff in [admin(), copy sam.client] {
@@ -205,7 +118,7 @@ test "staff whom the admin added can add accounts, and get no role in any projec
 test "whoever creates a project manages it, and nobody else sees it" {
   with_server(() => {
     (ann, bo) = (add_person("ann"), add_person("bo"))
-    _ = add_project(ann, "Valley road")
+    _ = create_project(ann, "Valley road")
     listed = ann.client.get("/projects")
     expect listed.text_at("items.0.name") == "Valley road"
     expect listed.text_at("items.0.role") == "manager"
@@ -217,7 +130,7 @@ test "whoever creates a project manages it, and nobody else sees it" {
 test "only a manager changes who belongs to a project, but anyone may leave" {
   with_server(() => {
     ann = add_person("ann")
-    project = add_project(ann, "Valley road")
+    project = create_project(ann, "Valley road")
     bo = add_member(ann, project, "bo", "team")
     eve = add_member(ann, project, "eve", "evaluator")
     expect bo.client.get("{project}/members").text_at("items.2.name") == "eve"
@@ -239,7 +152,7 @@ test "only a manager changes who belongs to a project, but anyone may leave" {
 test "when two managers leave at once, one has to stay" {
   with_server(() => {
     ann = add_person("ann")
-    project = add_project(ann, "Valley road")
+    project = create_project(ann, "Valley road")
     expect set_role(ann, project, ann, "team").status() == 409
 
     managers = [copy ann, add_member(ann, project, "bo", "manager")]
@@ -251,7 +164,7 @@ test "when two managers leave at once, one has to stay" {
 test "a team revises its chain, and the earlier revisions are kept" {
   with_server(() => {
     ann = add_person("ann")
-    project = add_project(ann, "Valley road")
+    project = create_project(ann, "Valley road")
     bo = add_member(ann, project, "bo", "team")
     eve = add_member(ann, project, "eve", "evaluator")
     expect eve.client.get("{project}/chain").status() == 404
@@ -270,7 +183,7 @@ test "a team revises its chain, and the earlier revisions are kept" {
 test "a chain with a loop is refused" {
   with_server(() => {
     ann = add_person("ann")
-    project = add_project(ann, "Valley road")
+    project = create_project(ann, "Valley road")
     refusal = put_chain(ann, project, road_json.replace(`["traders"]`, `["income"]`))
     expect refusal.status() == 400 and refusal.text_at("code") == "cycle"
     expect refusal.text_at("field") == "chain.outcomes[2]"
@@ -280,7 +193,7 @@ test "a chain with a loop is refused" {
 
 test "a chain's body can be 2 MiB, and no more" {
   with_server(() => {
-    project = add_road("ann")
+    project = add_project("ann")
     body = "\{\"replaces\": 1, \"chain\": {road_json}}"
     expect project.team.client.put("{project.path}/chain", body.pad_end(2_097_153)).status() == 413
     expect project.team.client.put("{project.path}/chain", body.pad_end(2_097_152)).status() == 200
@@ -290,7 +203,7 @@ test "a chain's body can be 2 MiB, and no more" {
 test "a chain whose sites make no sense is refused, and a sound one is kept whole" {
   with_server(() => {
     ann = add_person("ann")
-    project = add_project(ann, "Valley road")
+    project = create_project(ann, "Valley road")
     var chains = List.filled(5, villages())
     chains[0].outcomes[2].by_site = false
     chains[1].sites = []
@@ -320,7 +233,7 @@ test "a chain whose sites make no sense is refused, and a sound one is kept whol
 test "when two people revise a chain at once, one is told to look again" {
   with_server(() => {
     ann = add_person("ann")
-    project = add_project(ann, "Valley road")
+    project = create_project(ann, "Valley road")
     authors = [copy ann, add_member(ann, project, "bo", "team")]
     replies = tasks.map_index(2, i => put_chain(authors[i], project, road_json))
     expect replies.map(reply => reply.status()).sorted() == [200, 409]
@@ -330,11 +243,11 @@ test "when two people revise a chain at once, one is told to look again" {
 
 test "only an evaluator adds or withdraws evidence, and what's withdrawn stays on record" {
   with_server(() => {
-    project = add_road("ann")
+    project = add_project("ann")
     id = project.measure("road", "2025-01-01", 40).int_at("id")
     expect project.check("peace", "2025-01-01", true).status() == 201
     for person in [copy project.manager, copy project.team] {
-      impostor = Road { ..copy project, evaluator: person }
+      impostor = Project { ..copy project, evaluator: person }
       expect impostor.measure("road", "2025-01-02", 40).status() == 403
       expect impostor.withdraw(id).status() == 403
     }
@@ -343,21 +256,21 @@ test "only an evaluator adds or withdraws evidence, and what's withdrawn stays o
     expect withdrawn.int_at("withdrawn_by") == project.evaluator.id
     wait(1m)
     expect project.withdraw(id).body == withdrawn.body
-    expect add_road("bo").withdraw(id).status() == 404
+    expect add_project("bo").withdraw(id).status() == 404
 
-    listed = project.team.client.get("{project.path}/evidence?subject=road")
+    listed = project.evidence("?subject=road")
     expect listed.int_at("items.size") == 1 and listed.json_at("items.0") == withdrawn.body
   })
 }
 
 test "each project numbers its own entries, even when several are added at once" {
   with_server(() => {
-    projects = [add_road("ann"), add_road("bo")]
+    projects = [add_project("ann"), add_project("bo")]
     ids = tasks.map_index(6, i => projects[i % 2].measure("road", "2025-01-01", i).int_at("id"))
     expect ids.sorted() == [1, 1, 2, 2, 3, 3]
 
     expect projects[0].withdraw(3).int_at("withdrawn_by") == projects[0].evaluator.id
-    expect not projects[1].team.client.get("{projects[1].path}/evidence").contains("withdrawn_by")
+    expect not projects[1].evidence().contains("withdrawn_by")
     expect projects[0].measure("road", "2025-01-02", 40).int_at("id") == 4
   })
 }
@@ -365,7 +278,7 @@ test "each project numbers its own entries, even when several are added at once"
 // The clock starts on 2027-03-01.
 test "evidence has to fit its subject, and can't be from the future" {
   with_server(() => {
-    project = add_road("ann")
+    project = add_project("ann")
     expect project.measure("road", "2027-03-01", 40).status() == 201
     expect project.measure("road", "2027-03-02", 40).text_at("field") == "observed_on"
     expect project.measure("road", "0000-01-01", 40).status() == 400
@@ -373,13 +286,13 @@ test "evidence has to fit its subject, and can't be from the future" {
     expect project.measure("faster", "2025-01-01", 40).text_at("field") == "subject"
     expect project.measure("peace", "2025-01-01", 1).text_at("field") == "holds"
     expect project.check("road", "2025-01-01", true).text_at("field") == "value"
-    expect project.team.client.get("{project.path}/evidence").int_at("items.size") == 1
+    expect project.evidence().int_at("items.size") == 1
   })
 }
 
 test "a revision can't drop a measured result or change its unit" {
   with_server(() => {
-    project = add_road("ann")
+    project = add_project("ann")
     id = project.measure("road", "2025-01-01", 40).int_at("id")
     in_miles = road_json.replace(`"km"`, `"miles"`)
     for changed in [copy in_miles, road_json.replace(`"road"`, `"highway"`)] {
@@ -394,7 +307,7 @@ test "a revision can't drop a measured result or change its unit" {
 
 test "a revision can't turn what has evidence into something else" {
   with_server(() => {
-    project = add_road("ann")
+    project = add_project("ann")
     project.stall_at_trade()
     unassumed = road_json.replace(`, "assumes": ["peace"]`, "")
     changes = [
@@ -413,13 +326,13 @@ test "a revision can't turn what has evidence into something else" {
     }
 
     expect put_chain(project.team, project.path, unassumed, 1).int_at("revision") == 2
-    expect project.team.client.get("{project.path}/evidence").int_at("items.size") == 5
+    expect project.evidence().int_at("items.size") == 5
   })
 }
 
 test "a revision has to replace the current one, and no earlier or later one" {
   with_server(() => {
-    project = add_road("ann")
+    project = add_project("ann")
     expect put_chain(project.team, project.path, road_json, 1).int_at("revision") == 2
     for replaces in [-1, 0, 1, 3, Int.max_value()] {
       expect put_chain(project.team, project.path, road_json, replaces).text_at("code")
@@ -432,7 +345,7 @@ test "a revision has to replace the current one, and no earlier or later one" {
 
 test "the database keeps revisions and evidence as they are, until their project is deleted" {
   with_server(() => {
-    project = add_road("ann")
+    project = add_project("ann")
     _ = project.measure("road", "2025-01-01", 40)
     _ = project.withdraw(project.check("peace", "2025-01-01", true).int_at("id"))
     expect refusal_of("update chain_revision set revision = 2").contains("revision_is_final")
@@ -441,8 +354,7 @@ test "the database keeps revisions and evidence as they are, until their project
     expect refusal_of("update evidence set value = 0 where id = 1").contains("only_withdrawn")
     expect refusal_of("update evidence set withdrawn_by = null, withdrawn_at = null where id = 2")
       .contains("only_withdrawn")
-    expect refusal_of("update evidence set withdrawn_by = 1, withdrawn_at = now() where id = 1")
-      == ""
+    run_sql("update evidence set withdrawn_by = 1, withdrawn_at = now() where id = 1")
 
     expect project.manager.client.delete(project.path).status() == 204
     expect test_db.rows("select id from evidence").is_empty()
@@ -452,7 +364,7 @@ test "the database keeps revisions and evidence as they are, until their project
 
 test "when a result is measured just as it's dropped, only one of them happens" {
   with_server(() => {
-    project = add_road("ann")
+    project = add_project("ann")
     renamed = road_json.replace(`"road"`, `"highway"`)
     statuses = simulate(only: [], () => tasks.map_index(2, i => {
       if i == 0 { return project.measure("road", "2025-01-01", 40).status() }
@@ -465,24 +377,17 @@ test "when a result is measured just as it's dropped, only one of them happens" 
 
 test "a retry doesn't record a measurement twice, even if a reply is lost" {
   with_server(() => {
-    var project = add_road("ann")
+    var project = add_project("ann")
     project.evaluator.client = project.evaluator.client.with_header("idempotency-key", "k")
     _ = simulate(only: [:lost_reply], () => project.measure("road", "2025-01-01", 40))
     expect project.measure("road", "2025-01-01", 40).status() == 201
-    expect project.team.client.get("{project.path}/evidence").int_at("items.size") == 1
+    expect project.evidence().int_at("items.size") == 1
   })
-}
-
-// The same project, with an evaluator who sends this idempotency key.
-fn Road.under_key(self, key: Str) -> Road {
-  var keyed = copy self
-  keyed.evaluator.client = @evaluator.client.with_header("idempotency-key", key)
-  keyed
 }
 
 test "a late retry gets the first entry as it is by then, and adds nothing" {
   with_server(() => {
-    project = add_road("ann")
+    project = add_project("ann")
     eve = project.under_key("k1")
     expect eve.measure("road", "2025-01-01", 41).int_at("id") == 1
     withdrawn = project.withdraw(1)
@@ -492,19 +397,19 @@ test "a late retry gets the first entry as it is by then, and adds nothing" {
 
     retried = eve.measure("road", "2025-01-01", 41)
     expect retried.status() == 201 and retried.body == withdrawn.body
-    expect project.evidence("").int_at("items.size") == 1
+    expect project.evidence().int_at("items.size") == 1
     changed = eve.measure("road", "2025-01-01", 42)
     expect changed.status() == 409 and changed.text_at("code") == "key_reused"
 
     fay = add_member(project.manager, project.path, "fay", "evaluator")
-    by_fay = Road { ..project, evaluator: fay }.under_key("k1").measure("road", "2025-01-01", 41)
+    by_fay = Project { ..project, evaluator: fay }.under_key("k1").measure("road", "2025-01-01", 41)
     expect by_fay.status() == 201 and by_fay.int_at("id") == 2
   })
 }
 
 test "a late retry needn't fit the chain any more, but has to be from an evaluator" {
   with_server(() => {
-    project = add_road("ann")
+    project = add_project("ann")
     eve = project.under_key("k1")
     withdrawn = project.withdraw(eve.measure("road", "2025-01-01", 41).int_at("id"))
     renamed = road_json.replace(`"road"`, `"highway"`)
@@ -523,20 +428,20 @@ test "a late retry needn't fit the chain any more, but has to be from an evaluat
 
 test "an entry and a retry that come at once make one entry, and so do late ones" {
   with_server(() => {
-    eve = add_road("ann").under_key("k1")
+    eve = add_project("ann").under_key("k1")
     for _ in 0..2 {
       replies = tasks.map_index(3, _ => eve.measure("road", "2025-01-01", 41))
       expect replies.all(reply => reply.status() == 201 and reply.int_at("id") == 1)
       move_clock(25h)
     }
 
-    expect eve.evidence("").int_at("items.size") == 1
+    expect eve.evidence().int_at("items.size") == 1
   })
 }
 
 test "an evaluator who's removed while adding an entry is told whether it was added" {
   with_server(() => {
-    project = add_road("ann")
+    project = add_project("ann")
     replies = simulate(only: [], () => tasks.map_index(2, i => {
       if i == 0 {
         return project.under_key("k1").measure("road", "2025-01-01", 41)
@@ -545,7 +450,7 @@ test "an evaluator who's removed while adding an entry is told whether it was ad
       project.manager.client.delete("{project.path}/members/{project.evaluator.id}")
     }))
 
-    if project.evidence("").int_at("items.size") == 0 {
+    if project.evidence().int_at("items.size") == 0 {
       expect replies[0].status() == 404
     } else {
       expect replies[0].status() == 201 or replies[0].text_at("code") == "already_done"
@@ -555,14 +460,14 @@ test "an evaluator who's removed while adding an entry is told whether it was ad
 
 test "other writes, and entries that an earlier build saved, can be retried for a day" {
   with_server(() => {
-    project = add_road("ann")
+    project = add_project("ann")
     (eve, ann) =
       (project.under_key("k1"), project.manager.client.with_header("idempotency-key", "k2"))
     well = ann.post("/projects", `{"name":"Well"}`).text_at("id")
     _ = eve.measure("road", "2025-01-01", 41)
     expect refusal_of("update evidence set key_hash = null").contains("keeps_its_key")
-    expect refusal_of("alter table evidence disable trigger user") == ""
-    expect refusal_of("update evidence set key_hash = null, body_hash = null") == ""
+    run_sql("alter table evidence disable trigger user")
+    run_sql("update evidence set key_hash = null, body_hash = null")
 
     move_clock(23h)
     expect eve.measure("road", "2025-01-01", 41).int_at("id") == 1
@@ -582,7 +487,7 @@ data Ledger {
   used_today: Set<(Int, Text)> = Set(),
 }
 
-fn Ledger.post(edit self, project: Road, key: Str, value: Int) {
+fn Ledger.post(edit self, project: Project, key: Str, value: Int) {
   (author, path) = (project.evaluator.id, project.path)
   reply = project.under_key(key).measure("road", "2025-01-01", value)
   first = @sent.get((author, copy path, Text(key)))
@@ -617,14 +522,18 @@ fn Ledger.write_elsewhere(edit self, author: Person, key: Str, name: Str) {
 test "no retry adds an entry, whatever has happened since and whatever else has used its key" {
   with_server(() => {
     var rng = random.new(u64(each(0..4))), ledger = Ledger {}
-    projects = [add_road("ann"), add_road("bo")]
+    projects = [add_project("ann"), add_project("bo")]
     for at, project in projects {
       _ = set_role(project.manager, project.path, projects[1 - at].evaluator, "evaluator")
       ledger.entries[project.path] = []
     }
 
     for step in 0..80 {
-      project = Road { ..copy projects[rng.below(2)], evaluator: projects[rng.below(2)].evaluator }
+      project = Project {
+        ..copy projects[rng.below(2)],
+        evaluator: projects[rng.below(2)].evaluator,
+      }
+
       (key, count) = ("k{rng.below(2)}", ledger.entries[project.path].size)
       match rng.below(10) {
         0 => {
@@ -641,22 +550,21 @@ test "no retry adds an entry, whatever has happened since and whatever else has 
     }
 
     for project in projects {
-      expect project.evidence("").json_at("items") == "[{ledger.entries[project.path].join(",")}]"
+      expect project.evidence().json_at("items") == "[{ledger.entries[project.path].join(",")}]"
     }
   })
 }
 
 // Gives a project with no evidence this many entries, of which the first are withdrawn.
-fn Road.fill(self, entries: Int, withdrawn: Int) {
+fn Project.fill(self, entries: Int, withdrawn: Int) {
   (id, author) = (@path.trim_prefix("/projects/"), @evaluator.id)
-  expect refusal_of("""
+  run_sql("""
     insert into evidence
       (id, project_id, subject, observed_on, value, source, author_id, withdrawn_by, withdrawn_at)
     select n, {id}::uuid, 'road', '2025-01-01', 41, 'Survey', {author},
       case when n <= {withdrawn} then {author} end, case when n <= {withdrawn} then now() end
     from generate_series(1, {entries}) n
     """)
-    == ""
 }
 
 fn is_over_quota(reply: Reply) -> Bool {
@@ -665,7 +573,7 @@ fn is_over_quota(reply: Reply) -> Bool {
 
 test "a full project can replace an entry that's withdrawn, up to 20,000 in all" {
   with_server(() => {
-    project = add_road("ann")
+    project = add_project("ann")
     project.fill(10_000, withdrawn: 0)
     eve = project.under_key("k1")
     expect is_over_quota(eve.measure("road", "2025-01-02", 42))
@@ -678,7 +586,7 @@ test "a full project can replace an entry that's withdrawn, up to 20,000 in all"
     retried = eve.measure("road", "2025-01-02", 42)
     expect retried.status() == 201 and retried.body == added.body
 
-    worn = add_road("bo")
+    worn = add_project("bo")
     worn.fill(20_000, withdrawn: 15_000)
     expect is_over_quota(worn.measure("road", "2025-01-02", 42))
   })
@@ -686,7 +594,7 @@ test "a full project can replace an entry that's withdrawn, up to 20,000 in all"
 
 test "near either limit, just as many entries are added as there's room for, each with a new id" {
   with_server(() => {
-    project = add_road("ann")
+    project = add_project("ann")
     var entries = each(9_998, 15_000, 19_995), counted = 9_997, rng = random.new(u64(entries))
     project.fill(entries, withdrawn: entries - counted)
     var withdrawn = Set<Int>()
@@ -712,7 +620,7 @@ test "near either limit, just as many entries are added as there's room for, eac
 
 test "a diagnosis names the first link that failed, even after a restart" {
   with_server(() => {
-    project = add_road("ann")
+    project = add_project("ann")
     project.stall_at_trade()
     kill()
     start([])
@@ -733,13 +641,13 @@ test "a diagnosis names the first link that failed, even after a restart" {
 
 test "a diagnosis can look back, but not ahead" {
   with_server(() => {
-    project = add_road("ann")
+    project = add_project("ann")
     project.stall_at_trade()
     earlier = project.diagnosis("?as_of=2025-04-01")
     expect earlier.json_at("disappointments") == "[]"
     expect earlier.text_at("links.1.verdict") == "waiting"
     expect project.diagnosis("?as_of=2027-03-02").text_at("field") == "as_of"
-    expect project.manager.client.get("{add_project(project.manager, "New")}/diagnosis")
+    expect project.manager.client.get("{create_project(project.manager, "New")}/diagnosis")
         .text_at("code")
       == "no_chain"
   })
@@ -747,7 +655,7 @@ test "a diagnosis can look back, but not ahead" {
 
 test "a success is unexplained until the evidence against its cause is withdrawn" {
   with_server(() => {
-    project = add_road("ann")
+    project = add_project("ann")
     id = project.measure("road", "2025-06-01", 0).int_at("id")
     _ = project.measure("travel", "2025-06-01", 40)
     _ = project.measure("traders", "2026-01-01", 20)
@@ -762,7 +670,7 @@ test "a success is unexplained until the evidence against its cause is withdrawn
 
 test "work that was last seen short long before a success doesn't make it unexplained" {
   with_server(() => {
-    project = add_road("ann")
+    project = add_project("ann")
     _ = project.measure("road", "2025-01-01", 35)
     id = project.measure("travel", "2025-02-01", 40).int_at("id")
     expect project.diagnosis().text_at("links.0.verdict") == "unknown"
@@ -778,7 +686,7 @@ test "work that was last seen short long before a success doesn't make it unexpl
 
 test "evidence is judged by the chain's current targets" {
   with_server(() => {
-    project = add_road("ann")
+    project = add_project("ann")
     project.stall_at_trade()
     _ = put_chain(project.team, project.path, road_json.replace("12}", "3}"), 1)
     expect project.diagnosis().int_at("revision") == 2
@@ -788,11 +696,11 @@ test "evidence is judged by the chain's current targets" {
 
 test "a link isn't counted as having worked on a survey from before the work was delivered" {
   with_server(() => {
-    project = add_road("ann")
+    project = add_project("ann")
     _ = project.measure("travel", "2020-01-01", 40)
     _ = project.measure("road", "2025-01-01", 40)
     expect project.diagnosis().text_at("links.0.verdict") == "unknown"
-    expect project.manager.client.get("/link-failures").json_at("kinds.1")
+    expect project.manager.tally().json_at("kinds.1")
       == `{"kind":"road-to-access","projects":1,"failed":0,"worked":0,"undecided":1,"failed_in":[],`
         + `"sites":{"failed":0,"worked":0,"undecided":0},"includes":["road-to-access"]}`
 
@@ -801,19 +709,19 @@ test "a link isn't counted as having worked on a survey from before the work was
 
     _ = project.measure("travel", "2024-01-01", 60)
     expect project.diagnosis().text_at("links.0.verdict") == "worked"
-    expect project.manager.client.get("/link-failures").int_at("kinds.1.worked") == 1
+    expect project.manager.tally().int_at("kinds.1.worked") == 1
   })
 }
 
 // Starts a project whose road is built on time, and whose travel meets its target two months later.
-fn add_finished_road(name: Str) -> Road {
-  project = add_road(name)
+fn add_finished_road(name: Str) -> Project {
+  project = add_project(name)
   expect project.measure("road", "2025-01-01", 41).status() == 201
   expect project.measure("travel", "2025-03-01", 44).status() == 201
   project
 }
 
-fn Road.verdict_on_faster(self) -> Text { @diagnosis().text_at("links.0.verdict") }
+fn Project.verdict_on_faster(self) -> Text { @diagnosis().text_at("links.0.verdict") }
 
 test "a link gets no credit for a target that's been met ever since an early baseline" {
   with_server(() => {
@@ -821,7 +729,7 @@ test "a link gets no credit for a target that's been met ever since an early bas
     _ = project.measure("travel", "2023-01-01", 30)
     expect project.verdict_on_faster() == "unknown"
     expect project.diagnosis().json_at("unexplained_successes") == "[]"
-    tally = project.manager.client.get("/link-failures")
+    tally = project.manager.tally()
     expect tally.text_at("kinds.1.kind") == "road-to-access"
     expect tally.int_at("kinds.1.undecided") == 1 and tally.int_at("kinds.1.worked") == 0
 
@@ -860,8 +768,8 @@ test "a link's credit goes by when its work was first delivered, and not by a la
 }
 
 // Starts a project whose road is built and whose travel is faster, but where no traders come.
-fn add_road_without_traders(name: Str) -> Road {
-  project = add_road(name)
+fn add_road_without_traders(name: Str) -> Project {
+  project = add_project(name)
   replies = [
     project.measure("road", "2025-01-01", 41),
     project.measure("travel", "2025-03-01", 40),
@@ -869,29 +777,6 @@ fn add_road_without_traders(name: Str) -> Road {
   ]
   expect replies.all(reply => reply.status() == 201)
   project
-}
-
-const reason_lists: List<(Text, Text)> = [
-  ("undelivered", "undelivered_work"),
-  ("lapsed", "lapsed_work"),
-  ("failed", "failed_links"),
-  ("broken", "broken_assumptions"),
-  ("waiting", "waiting_links"),
-  ("needed", "evidence_needed"),
-]
-
-fn reasons_in(disappointment: json.Node) -> List<Text> {
-  reason_lists.flat_map(((word, field)) => {
-    texts_in(disappointment.at(field)).map(key => "{word} {key}")
-  })
-}
-
-// Describes each disappointment in a line, such as "traders: failed trade".
-fn Road.walked(self, query: Str = "") -> List<Text> {
-  json.parse(@diagnosis(query).body)
-    .at("disappointments")
-    .items()
-    .map(each => "{each.at("outcome").text()}: {reasons_in(each).join(", ")}")
 }
 
 test "a check from before a link's required results were achieved doesn't decide it" {
@@ -908,7 +793,7 @@ test "a check from before a link's required results were achieved doesn't decide
 
 test "a disappointment isn't traced back past a result that isn't due" {
   with_server(() => {
-    project = add_road("ann", school_json)
+    project = add_project("ann", school_json)
     _ = project.measure("road", "2025-01-01", 41)
     _ = project.measure("school", "2025-06-01", 1)
     _ = project.measure("income", "2025-06-01", 500)
@@ -924,7 +809,7 @@ test "a disappointment isn't traced back past a result that isn't due" {
 }
 
 // A link's verdict and the end of its wait, such as "failed 2025-05-30".
-fn Road.judged(self, link: Int) -> Text {
+fn Project.judged(self, link: Int) -> Text {
   found = @diagnosis()
   "{found.text_at("links.{link}.verdict")} {found.text_at("links.{link}.wait_ends_on")}"
 }
@@ -937,7 +822,7 @@ test "a link that failed stays so when its assumption breaks, until its outcome 
     expect project.judged(1) == "failed 2025-05-30"
     expect project.walked() == ["traders: failed trade"]
     expect project.diagnosis().text_at("assumptions.0.status") == "broken"
-    tally = project.manager.client.get("/link-failures")
+    tally = project.manager.tally()
     expect tally.text_at("kinds.0.kind") == "access-to-trade"
       and tally.int_at("kinds.0.failed") == 1
 
@@ -969,7 +854,7 @@ test "a broken assumption is still the cause after it recovers" {
 
 test "a link that failed stays so when its road washes out, unless the delivery is withdrawn" {
   with_server(() => {
-    project = add_road("ann")
+    project = add_project("ann")
     id = project.measure("road", "2025-01-01", 41).int_at("id")
     _ = project.measure("travel", "2025-03-01", 100)
     _ = project.measure("road", "2026-06-01", 30)
@@ -985,7 +870,7 @@ test "a link that failed stays so when its road washes out, unless the delivery 
 
 test "a link that worked stays so when its road washes out" {
   with_server(() => {
-    project = add_road("ann")
+    project = add_project("ann")
     _ = project.measure("road", "2025-01-01", 41)
     _ = project.measure("travel", "2025-03-01", 40)
     _ = project.measure("road", "2026-06-01", 30)
@@ -996,14 +881,14 @@ test "a link that worked stays so when its road washes out" {
 
 test "a manager's tally covers the projects that they manage, and no others" {
   with_server(() => {
-    (own, shared_one, observed) = (add_road("ann"), add_road("bo"), add_road("cy"))
+    (own, shared_one, observed) = (add_project("ann"), add_project("bo"), add_project("cy"))
     for project in [copy own, copy shared_one, copy observed] { project.stall_at_trade() }
     ann = own.manager
     _ = set_role(shared_one.manager, shared_one.path, ann, "manager")
     _ = set_role(observed.manager, observed.path, ann, "team")
-    _ = add_project(ann, "No chain yet")
+    _ = create_project(ann, "No chain yet")
 
-    report = ann.client.get("/link-failures")
+    report = ann.tally()
     expect report.int_at("projects.size") == 2
     expect report.text_at("kinds.0.kind") == "access-to-trade"
     expect report.int_at("kinds.0.failed") == 2
@@ -1012,51 +897,20 @@ test "a manager's tally covers the projects that they manage, and no others" {
       == `{"kind":"road-to-access","projects":2,"failed":0,"worked":2,"undecided":0,"failed_in":[],`
         + `"sites":{"failed":0,"worked":0,"undecided":0},"includes":["road-to-access"]}`
 
-    expect ann.client.get("/link-failures?as_of=2025-12-31").int_at("kinds.0.failed") == 0
-    expect own.team.client.get("/link-failures").json_at("kinds") == "[]"
+    expect ann.tally("?as_of=2025-12-31").int_at("kinds.0.failed") == 0
+    expect own.team.tally().json_at("kinds") == "[]"
     expect ann.client.delete(shared_one.path).status() == 204
-    expect ann.client.get("/link-failures").int_at("kinds.0.failed") == 1
+    expect ann.tally().int_at("kinds.0.failed") == 1
   })
 }
 
 test "a manager's tallies take turns, and each is answered" {
   with_server(() => {
-    project = add_road("ann")
+    project = add_project("ann")
     project.stall_at_trade()
-    replies = tasks.map_index(6, _ => project.manager.client.get("/link-failures"))
+    replies = tasks.map_index(6, _ => project.manager.tally())
     expect replies.all(reply => reply.int_at("kinds.0.failed") == 1)
   })
-}
-
-fn Road.measure_at(self, site: Str, subject: Str, day: Str, value: Int) -> Reply {
-  body = entry(subject, day).text("site", site).int("value", value).finish()
-  @evaluator.client.post("{@path}/evidence", body)
-}
-
-fn Road.evidence(self, query: Str) -> Reply { @team.client.get("{@path}/evidence{query}") }
-
-fn Road.revise(self, revised: Chain, replaces: Int) -> Reply {
-  put_chain(@team, @path, json.encode(revised), replaces)
-}
-
-// The road is built, and travel is faster in every village but the one by the lake.
-fn add_villages(name: Str) -> Road {
-  project = add_road(name, json.encode(villages()))
-  replies = [
-    project.measure("road", "2025-01-01", 41),
-    project.measure_at("ford", "travel", "2025-03-01", 40),
-    project.measure_at("hill", "travel", "2025-03-02", 38),
-    project.measure_at("lake", "travel", "2025-03-03", 60),
-  ]
-  expect replies.all(reply => reply.status() == 201)
-  project
-}
-
-fn Road.find_few_traders(self) {
-  expect @check("peace", "2025-09-01", true).status() == 201
-  for site in ["ford", "hill", "lake"] {
-    expect @measure_at(site, "traders", "2025-09-01", 3).text_at("site") == site
-  }
 }
 
 test "an entry names one of the chain's sites just if its subject is by site" {
@@ -1071,7 +925,7 @@ test "an entry names one of the chain's sites just if its subject is by site" {
     ]
     expect refusals.all(reply => reply.status() == 400 and reply.text_at("field") == "site")
 
-    expect project.evidence("").int_at("items.size") == 8
+    expect project.evidence().int_at("items.size") == 8
     expect project.evidence("?site=lake").int_at("items.size") == 2
     travel = project.evidence("?site=lake&subject=travel")
     expect travel.int_at("items.size") == 1 and travel.text_at("items.0.site") == "lake"
@@ -1107,7 +961,7 @@ test "a revision can't drop a site that has evidence, or change whether a measur
 
 test "when a site is surveyed just as it's dropped, only one of them happens" {
   with_server(() => {
-    project = add_road("ann", json.encode(villages()))
+    project = add_project("ann", json.encode(villages()))
     var without_lake = villages()
     _ = without_lake.sites.pop()
     statuses = simulate(only: [], () => tasks.map_index(2, i => {
@@ -1120,11 +974,6 @@ test "when a site is surveyed just as it's dropped, only one of them happens" {
 
     expect statuses == [201, 409] or statuses == [400, 200]
   })
-}
-
-// One field of each item in one of a reply's lists.
-fn listed_in(reply: Reply, list: Str, field: Str) -> List<Text> {
-  List.filled_by(reply.int_at("{list}.size"), at => reply.text_at("{list}.{at}.{field}"))
 }
 
 test "a site's diagnosis covers the whole chain, by its own evidence and the project's" {
@@ -1149,11 +998,11 @@ test "a site's diagnosis covers the whole chain, by its own evidence and the pro
 }
 
 // The road is by site too, and is due later by the lake. It hasn't reached there or the ford.
-fn add_unreached_villages(name: Str) -> Road {
+fn add_unreached_villages(name: Str) -> Project {
   var staged = villages()
   staged.work[0].by_site = true
   staged.sites[2].due_on["road"] = date("2025-06-01")
-  project = add_road(name, json.encode(staged))
+  project = add_project(name, json.encode(staged))
   for (site, minutes) in [("ford", 40), ("lake", 100)] {
     expect project.measure_at(site, "road", "2025-03-01", 0).status() == 201
     expect project.measure_at(site, "travel", "2025-03-01", minutes).status() == 201
@@ -1177,7 +1026,7 @@ test "at a site, the walk stops at what isn't due there" {
     var staged = json.decode<Chain>(school_json.replace(`"unit"`, `"by_site": true, "unit"`))
     staged.sites = villages().sites
     staged.sites[2].due_on["school"] = date("2025-03-01")
-    project = add_road("ann", json.encode(staged))
+    project = add_project("ann", json.encode(staged))
     for site in ["ford", "lake"] {
       _ = project.measure_at(site, "road", "2025-01-01", 41)
       _ = project.measure_at(site, "school", "2025-06-01", 1)
@@ -1247,12 +1096,11 @@ test "the overview shows where work was missed, and where a success is unexplain
 
 test "a chain that was stored before there were sites has an empty overview" {
   with_server(() => {
-    project = add_road("ann")
-    expect refusal_of("""
+    project = add_project("ann")
+    run_sql("""
       insert into chain_revision (project_id, revision, author_id, chain)
       select project_id, 2, author_id, {road_json}::jsonb from chain_revision
       """)
-      == ""
     project.stall_at_trade()
 
     found = project.diagnosis()
@@ -1264,13 +1112,13 @@ test "a chain that was stored before there were sites has an empty overview" {
 
 test "the tally counts a project once, and its sites apart" {
   with_server(() => {
-    (project, other) = (add_villages("ann"), add_road("bo"))
+    (project, other) = (add_villages("ann"), add_project("bo"))
     project.find_few_traders()
     _ = set_role(other.manager, other.path, project.manager, "manager")
     _ = other.measure("road", "2025-01-01", 41)
     _ = other.measure("travel", "2025-03-01", 40)
 
-    report = project.manager.client.get("/link-failures")
+    report = project.manager.tally()
     fields = "kind projects failed worked undecided sites.failed sites.worked sites.undecided"
     lines = [0, 1, 2].map(
       at => fields.words().map(field => report.json_at("kinds.{at}.{field}")).join(" ")
@@ -1288,7 +1136,7 @@ fn with_trade_as(kind: Str, chain: Chain) -> Text {
 }
 
 // One manager's four projects, whose teams have three names for the kind of the link `trade`.
-data Portfolio { manager: Person, coast: Road }
+data Portfolio { manager: Person, coast: Project }
 
 fn add_portfolio(name: Str) -> Portfolio {
   (manager, evaluator) = (add_person(name), add_person("{name}'s evaluator"))
@@ -1299,7 +1147,7 @@ fn add_portfolio(name: Str) -> Portfolio {
     ("Delta", with_trade_as("market-access", villages())),
   ]
   [valley, coast, upland, delta] = plans.map(((title, chain_json)) => {
-    project = Road { path: add_project(manager, title), manager, team: manager, evaluator }
+    project = Project { path: create_project(manager, title), manager, team: manager, evaluator }
     expect set_role(manager, project.path, evaluator, "evaluator").status() == 204
     expect put_chain(manager, project.path, chain_json).status() == 200
     expect project.measure("road", "2025-01-01", 41).status() == 201
@@ -1320,7 +1168,7 @@ fn add_portfolio(name: Str) -> Portfolio {
   Portfolio { manager, coast }
 }
 
-fn Portfolio.tally(self, query: Str = "") -> Reply { @manager.client.get("/link-failures{query}") }
+fn Portfolio.tally(self, query: Str = "") -> Reply { @manager.tally(query) }
 
 // A row's projects, those that failed, worked and are undecided, and then the same for its sites.
 fn numbers_in(tally: Reply, row: Int) -> List<Int> {
@@ -1437,7 +1285,7 @@ test "a merge that makes no sense is refused" {
     merges =
       "market-access Market:trade a:b:c a:b, a:b,a:c a:b,a:b a:b,b:c a:a %20 %ff:a a:b&merge=c:d"
     for merge in "{merges} {unused_pairs(51)}".words() {
-      reply = ann.client.get("/link-failures?merge={merge}")
+      reply = ann.tally("?merge={merge}")
       expect reply.status() == 400 and reply.text_at("field") == "merge"
     }
   })
@@ -1445,7 +1293,7 @@ test "a merge that makes no sense is refused" {
 
 test "a misspelt query is refused, once the caller is known to have access" {
   with_server(() => {
-    project = add_road("ann")
+    project = add_project("ann")
     (ann, path) = (project.manager.client, project.path)
     misspelt: List<(Text, Text)> = [
       ("{path}/diagnosis?asof=2025-01-01", "asof"),
@@ -1486,7 +1334,7 @@ fn query_names(route: Str) -> List<Text> {
 // This finds each route by itself, so it covers those that are added later.
 test "every GET route takes just its own query names" {
   with_server(() => {
-    project = add_road("ann")
+    project = add_project("ann")
     sam = add_person("sam", role: "staff")
     _ = set_role(project.manager, project.path, sam, "manager")
     outsider = add_person("bo").client
@@ -1526,7 +1374,7 @@ test "every GET route takes just its own query names" {
 
 fn day_text(day: Int) -> Text { "{Date.from_day_number(day)}" }
 
-fn Road.post_entry(self, seen: model.Entry, site: Str?) -> Reply {
+fn Project.post_entry(self, seen: model.Entry, site: Str?) -> Reply {
   var body = entry(seen.key, day_text(seen.day))
   if site is some(key) { body = body.text("site", key) }
   sent = if seen.value is some(value) {
@@ -1539,7 +1387,7 @@ fn Road.post_entry(self, seen: model.Entry, site: Str?) -> Reply {
 }
 
 // Posts the model's evidence. Some entries are contradicted too, by one that's then withdrawn.
-fn Road.record(self, entries: [model.Entry], site: Str? = none) {
+fn Project.record(self, entries: [model.Entry], site: Str? = none) {
   for at, seen in entries {
     expect @post_entry(seen, site).status() == 201
     if at % 5 != 0 { continue }
@@ -1555,8 +1403,6 @@ fn Road.record(self, entries: [model.Entry], site: Str? = none) {
     }
   }
 }
-
-fn texts_in(list: json.Node) -> List<Text> { list.items().map(item => item.text()) }
 
 fn expect_diagnosis(found: json.Node, plain: Model) {
   outcomes = plain.chain.outcomes.map(outcome => outcome.key)
@@ -1658,10 +1504,10 @@ fn rows_apart_from(merge: [Pair], found: json.Node) -> List<Text> {
 fn expect_reports(models: [SitedModel]) {
   (ann, eve) = (add_person("ann"), add_person("eve"))
   projects = models.map(sited => {
-    path = add_project(ann, "Random")
+    path = create_project(ann, "Random")
     expect set_role(ann, path, eve, "evaluator").status() == 204
     expect put_chain(ann, path, json.encode(sited.whole.chain)).status() == 200
-    project = Road { path, manager: ann, team: ann, evaluator: eve }
+    project = Project { path, manager: ann, team: ann, evaluator: eve }
     project.record(sited.whole.entries)
     for site, entries in sited.entries_at { project.record(entries, site) }
     project
@@ -1682,12 +1528,12 @@ fn expect_reports(models: [SitedModel]) {
     }
 
     ids = projects.map(project => Text(project.path.trim_prefix("/projects/")))
-    unmerged = json.parse(ann.client.get("/link-failures{query}").body)
+    unmerged = json.parse(ann.tally(query).body)
     expect_tally(unmerged.root(), ids, then, [])
     for seed in 3 * today..3 * today + 3 {
       merge = model.random_merge(u64(seed))
       pairs = merge.map(pair => "{pair.from}:{pair.to}").join(",")
-      merged = json.parse(ann.client.get("/link-failures{query}&merge={pairs}").body)
+      merged = json.parse(ann.tally("{query}&merge={pairs}").body)
       expect_tally(merged.root(), ids, then, merge)
       expect rows_apart_from(merge, merged.root()) == rows_apart_from(merge, unmerged.root())
     }
@@ -1710,11 +1556,11 @@ test "the server's reports on random projects with sites agree with a plain mode
 test "neither staff nor another project's manager can tell that a project or its evidence exists" {
   set_time_limit(10m)
   two_worlds.run(with_server, worlds => {
-    (ann, other) = (add_person("ann"), add_road("bo"))
+    (ann, other) = (add_person("ann"), add_project("bo"))
     outsiders = [copy other.manager.client, admin()]
     secret = worlds.secretly(owner: ann.client, outsiders, () => {
       created = ann.client.post("/projects", `{"name":"Valley road"}`)
-      hidden = Road { ..copy other, path: "/projects/{created.text_at("id")}" }
+      hidden = Project { ..copy other, path: "/projects/{created.text_at("id")}" }
       expect set_role(ann, hidden.path, hidden.evaluator, "evaluator").status() == 204
       expect put_chain(ann, hidden.path, road_json).status() == 200
       hidden.stall_at_trade()
@@ -1733,19 +1579,19 @@ fn set_up_project(name: Str) -> Customer {
   _ = add_person("{name}'s visitor")
 
   // Another evaluator adds the evidence, so that this one is free to try saving the first chain.
-  var project = add_road(name)
-  Road { path, manager, team, evaluator } = copy project
+  var project = add_project(name)
+  Project { path, manager, team, evaluator } = copy project
   project.evaluator = add_member(manager, path, "{name}'s surveyor", "evaluator")
   project.stall_at_trade()
   _ = project.withdraw(project.measure("road", "2026-01-01", 0).int_at("id"))
   spare = add_member(manager, path, "{name}'s spare", "manager")
-  _ = add_project(manager, "{name}'s well")
+  _ = create_project(manager, "{name}'s well")
   var revised = Chain { ..road(), sites: villages().sites }
   revised.work[0].title = "{name}'s road paved"
   revised.work.push(Work { ..road().work[0], key: "spur", by_site: true })
   _ = project.revise(revised, 1)
   _ = project.measure_at("ford", "spur", "2026-01-01", 2)
-  _ = manager.client.get("/link-failures{trading}")
+  _ = manager.tally(trading)
 
   managing = "DELETE /projects/:project /projects/:project/members/*"
   id = path.trim_prefix("/projects/")

@@ -1,0 +1,188 @@
+// What the scenes of several subjects share. Any other helper is in its subject's file.
+import json
+import sql { Sql }
+import server/db { Db }
+import server/scenarios { Reply, TestClient, as_user }
+import server/test_db
+import ../chain { Chain }
+import ../main { admin_token }
+import ../samples { road_json, villages }
+
+// ## People
+
+pub data Person { id: Int, client: TestClient }
+
+fn with_token(name: Str, token: Str) -> TestClient {
+  as_user(name).with_header("authorization", "Bearer {token}")
+}
+
+pub fn admin() -> TestClient { with_token("admin", admin_token) }
+
+pub fn add_person(name: Str, role: Str = "member") -> Person {
+  body = json.object().text("name", name).text("role", role).finish()
+  id = admin().post("/accounts", body).int_at("id")
+  Person { id, client: with_token(name, admin().post("/accounts/{id}/token", "").text_at("token")) }
+}
+
+pub fn Person.tally(self, query: Str = "") -> Reply { @client.get("/link-failures{query}") }
+
+// ## Projects
+
+// Returns the path of a new project, which has no chain and no other member.
+pub fn create_project(manager: Person, name: Str) -> Text {
+  reply = manager.client.post("/projects", json.object().text("name", name).finish())
+  "/projects/{reply.text_at("id")}"
+}
+
+pub fn set_role(manager: Person, project: Str, person: Person, role: Str) -> Reply {
+  manager.client.put("{project}/members/{person.id}", json.object().text("role", role).finish())
+}
+
+pub fn add_member(manager: Person, project: Str, name: Str, role: Str) -> Person {
+  person = add_person(name)
+  expect set_role(manager, project, person, role).status() == 204
+  person
+}
+
+pub fn put_chain(author: Person, project: Str, chain_json: Str, replaces: Int = 0) -> Reply {
+  author.client.put("{project}/chain", "\{\"replaces\": {replaces}, \"chain\": {chain_json}}")
+}
+
+// A project with a chain, and someone in each role.
+pub data Project { path: Text, manager: Person, team: Person, evaluator: Person }
+
+pub fn add_project(name: Str, chain_json: Str = road_json) -> Project {
+  manager = add_person(name)
+  path = create_project(manager, "{name}'s project")
+  team = add_member(manager, path, "{name}'s engineer", "team")
+  evaluator = add_member(manager, path, "{name}'s evaluator", "evaluator")
+  expect put_chain(team, path, chain_json).status() == 200
+  Project { path, manager, team, evaluator }
+}
+
+pub fn Project.revise(self, revised: Chain, replaces: Int) -> Reply {
+  put_chain(@team, @path, json.encode(revised), replaces)
+}
+
+// ## Evidence
+
+pub fn entry(subject: Str, day: Str) -> json.Writer {
+  json.object().text("subject", subject).text("observed_on", day).text("source", "Field visit")
+}
+
+pub fn Project.measure(self, subject: Str, day: Str, value: Int) -> Reply {
+  @evaluator.client.post("{@path}/evidence", entry(subject, day).int("value", value).finish())
+}
+
+pub fn Project.measure_at(self, site: Str, subject: Str, day: Str, value: Int) -> Reply {
+  body = entry(subject, day).text("site", site).int("value", value).finish()
+  @evaluator.client.post("{@path}/evidence", body)
+}
+
+pub fn Project.check(self, subject: Str, day: Str, holds: Bool) -> Reply {
+  @evaluator.client.post("{@path}/evidence", entry(subject, day).put("holds", holds).finish())
+}
+
+pub fn Project.withdraw(self, id: Int) -> Reply {
+  @evaluator.client.post("{@path}/evidence/{id}/withdraw", "")
+}
+
+pub fn Project.evidence(self, query: Str = "") -> Reply {
+  @team.client.get("{@path}/evidence{query}")
+}
+
+// The same project, with an evaluator who sends this idempotency key.
+pub fn Project.under_key(self, key: Str) -> Project {
+  var keyed = copy self
+  keyed.evaluator.client = @evaluator.client.with_header("idempotency-key", key)
+  keyed
+}
+
+// ## Stories
+
+// The road is built and travel is faster, but no traders come, and so incomes stay low.
+pub fn Project.stall_at_trade(self) {
+  replies = [
+    @measure("road", "2025-01-01", 40),
+    @measure("travel", "2025-03-01", 40),
+    @check("peace", "2026-01-01", true),
+    @measure("traders", "2026-01-01", 3),
+    @measure("income", "2026-01-01", 600),
+  ]
+  expect replies.all(reply => reply.status() == 201)
+}
+
+// The road is built, and travel is faster in every village but the one by the lake.
+pub fn add_villages(name: Str) -> Project {
+  project = add_project(name, json.encode(villages()))
+  replies = [
+    project.measure("road", "2025-01-01", 41),
+    project.measure_at("ford", "travel", "2025-03-01", 40),
+    project.measure_at("hill", "travel", "2025-03-02", 38),
+    project.measure_at("lake", "travel", "2025-03-03", 60),
+  ]
+  expect replies.all(reply => reply.status() == 201)
+  project
+}
+
+// The district stays safe, but few traders come to any of the villages.
+pub fn Project.find_few_traders(self) {
+  expect @check("peace", "2025-09-01", true).status() == 201
+  for site in ["ford", "hill", "lake"] {
+    expect @measure_at(site, "traders", "2025-09-01", 3).text_at("site") == site
+  }
+}
+
+// ## Replies
+
+// Describes a refusal in a line, such as "409 has_evidence road".
+pub fn refusal_in(reply: Reply) -> Text {
+  "{reply.status()} {reply.text_at("code")} {reply.text_at("field")}"
+}
+
+// One field of each item in one of a reply's lists.
+pub fn listed_in(reply: Reply, list: Str, field: Str) -> List<Text> {
+  List.filled_by(reply.int_at("{list}.size"), at => reply.text_at("{list}.{at}.{field}"))
+}
+
+pub fn texts_in(list: json.Node) -> List<Text> { list.items().map(item => item.text()) }
+
+const reason_lists: List<(Text, Text)> = [
+  ("undelivered", "undelivered_work"),
+  ("lapsed", "lapsed_work"),
+  ("failed", "failed_links"),
+  ("broken", "broken_assumptions"),
+  ("waiting", "waiting_links"),
+  ("needed", "evidence_needed"),
+]
+
+pub fn reasons_in(disappointment: json.Node) -> List<Text> {
+  reason_lists.flat_map(((word, field)) => {
+    texts_in(disappointment.at(field)).map(key => "{word} {key}")
+  })
+}
+
+pub fn Project.diagnosis(self, query: Str = "") -> Reply {
+  @team.client.get("{@path}/diagnosis{query}")
+}
+
+// Describes each disappointment in a line, such as "traders: failed trade".
+pub fn Project.walked(self, query: Str = "") -> List<Text> {
+  json.parse(@diagnosis(query).body)
+    .at("disappointments")
+    .items()
+    .map(each => "{each.at("outcome").text()}: {reasons_in(each).join(", ")}")
+}
+
+// ## The database
+
+// Sends a statement as another program could, and fails if it's refused.
+pub fn run_sql(statement: Sql) {
+  with Db = test_db.of_scene() { _ = db.execute(db.unchecked(statement)) }
+}
+
+// Says why the database refused a statement, or returns "" if it didn't.
+pub fn refusal_of(statement: Sql) -> Text {
+  run_sql(statement) catch e { return "{e}" }
+  ""
+}
