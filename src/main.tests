@@ -14,8 +14,9 @@ import server/two_worlds
 import ./chain { Chain, Site, Work }
 import ./model { Model, Pair, SitedModel }
 import ./scenes/helpers {
-  Person, Project, add_member, add_person, add_project, add_villages, admin, create_project, entry,
-  listed_in, put_chain, reasons_in, refusal_in, refusal_of, run_sql, set_role, texts_in,
+  Person, Project, add_member, add_person, add_project, add_villages, admin, checked,
+  create_project, listed_in, measured, put_chain, reasons_in, refusal_in, refusal_of, run_sql,
+  set_role, texts_in,
 }
 import ./samples { date, road, road_json, school_json, villages }
 
@@ -244,11 +245,11 @@ test "when two people revise a chain at once, one is told to look again" {
 test "only an evaluator adds or withdraws evidence, and what's withdrawn stays on record" {
   with_server(() => {
     project = add_project("ann")
-    id = project.measure("road", "2025-01-01", 40).int_at("id")
-    expect project.check("peace", "2025-01-01", true).status() == 201
+    id = project.post(measured("road", "2025-01-01", 40)).int_at("id")
+    expect project.post(checked("peace", "2025-01-01", true)).status() == 201
     for person in [copy project.manager, copy project.team] {
       impostor = Project { ..copy project, evaluator: person }
-      expect impostor.measure("road", "2025-01-02", 40).status() == 403
+      expect impostor.post(measured("road", "2025-01-02", 40)).status() == 403
       expect impostor.withdraw(id).status() == 403
     }
 
@@ -266,12 +267,15 @@ test "only an evaluator adds or withdraws evidence, and what's withdrawn stays o
 test "each project numbers its own entries, even when several are added at once" {
   with_server(() => {
     projects = [add_project("ann"), add_project("bo")]
-    ids = tasks.map_index(6, i => projects[i % 2].measure("road", "2025-01-01", i).int_at("id"))
+    ids = tasks.map_index(
+      6,
+      i => projects[i % 2].post(measured("road", "2025-01-01", i)).int_at("id"),
+    )
     expect ids.sorted() == [1, 1, 2, 2, 3, 3]
 
     expect projects[0].withdraw(3).int_at("withdrawn_by") == projects[0].evaluator.id
     expect not projects[1].evidence().contains("withdrawn_by")
-    expect projects[0].measure("road", "2025-01-02", 40).int_at("id") == 4
+    expect projects[0].post(measured("road", "2025-01-02", 40)).int_at("id") == 4
   })
 }
 
@@ -279,13 +283,13 @@ test "each project numbers its own entries, even when several are added at once"
 test "evidence has to fit its subject, and can't be from the future" {
   with_server(() => {
     project = add_project("ann")
-    expect project.measure("road", "2027-03-01", 40).status() == 201
-    expect project.measure("road", "2027-03-02", 40).text_at("field") == "observed_on"
-    expect project.measure("road", "0000-01-01", 40).status() == 400
-    expect project.measure("road", "2025-01-01", 1 << 60).text_at("field") == "value"
-    expect project.measure("faster", "2025-01-01", 40).text_at("field") == "subject"
-    expect project.measure("peace", "2025-01-01", 1).text_at("field") == "holds"
-    expect project.check("road", "2025-01-01", true).text_at("field") == "value"
+    expect project.post(measured("road", "2027-03-01", 40)).status() == 201
+    expect project.post(measured("road", "2027-03-02", 40)).text_at("field") == "observed_on"
+    expect project.post(measured("road", "0000-01-01", 40)).status() == 400
+    expect project.post(measured("road", "2025-01-01", 1 << 60)).text_at("field") == "value"
+    expect project.post(measured("faster", "2025-01-01", 40)).text_at("field") == "subject"
+    expect project.post(measured("peace", "2025-01-01", 1)).text_at("field") == "holds"
+    expect project.post(checked("road", "2025-01-01", true)).text_at("field") == "value"
     expect project.evidence().int_at("items.size") == 1
   })
 }
@@ -293,7 +297,7 @@ test "evidence has to fit its subject, and can't be from the future" {
 test "a revision can't drop a measured result or change its unit" {
   with_server(() => {
     project = add_project("ann")
-    id = project.measure("road", "2025-01-01", 40).int_at("id")
+    id = project.post(measured("road", "2025-01-01", 40)).int_at("id")
     in_miles = road_json.replace(`"km"`, `"miles"`)
     for changed in [copy in_miles, road_json.replace(`"road"`, `"highway"`)] {
       refusal = put_chain(project.team, project.path, changed, 1)
@@ -346,8 +350,8 @@ test "a revision has to replace the current one, and no earlier or later one" {
 test "the database keeps revisions and evidence as they are, until their project is deleted" {
   with_server(() => {
     project = add_project("ann")
-    _ = project.measure("road", "2025-01-01", 40)
-    _ = project.withdraw(project.check("peace", "2025-01-01", true).int_at("id"))
+    project.record([measured("road", "2025-01-01", 40)])
+    _ = project.withdraw(project.post(checked("peace", "2025-01-01", true)).int_at("id"))
     expect refusal_of("update chain_revision set revision = 2").contains("revision_is_final")
     expect refusal_of("delete from chain_revision").contains("revision_is_kept")
     expect refusal_of("delete from evidence where id = 2").contains("evidence_is_kept")
@@ -367,7 +371,10 @@ test "when a result is measured just as it's dropped, only one of them happens" 
     project = add_project("ann")
     renamed = road_json.replace(`"road"`, `"highway"`)
     statuses = simulate(only: [], () => tasks.map_index(2, i => {
-      if i == 0 { return project.measure("road", "2025-01-01", 40).status() }
+      if i == 0 {
+        return project.post(measured("road", "2025-01-01", 40)).status()
+      }
+
       put_chain(project.team, project.path, renamed, 1).status()
     }))
 
@@ -379,8 +386,8 @@ test "a retry doesn't record a measurement twice, even if a reply is lost" {
   with_server(() => {
     var project = add_project("ann")
     project.evaluator.client = project.evaluator.client.with_header("idempotency-key", "k")
-    _ = simulate(only: [:lost_reply], () => project.measure("road", "2025-01-01", 40))
-    expect project.measure("road", "2025-01-01", 40).status() == 201
+    _ = simulate(only: [:lost_reply], () => project.post(measured("road", "2025-01-01", 40)))
+    expect project.post(measured("road", "2025-01-01", 40)).status() == 201
     expect project.evidence().int_at("items.size") == 1
   })
 }
@@ -389,20 +396,21 @@ test "a late retry gets the first entry as it is by then, and adds nothing" {
   with_server(() => {
     project = add_project("ann")
     eve = project.under_key("k1")
-    expect eve.measure("road", "2025-01-01", 41).int_at("id") == 1
+    expect eve.post(measured("road", "2025-01-01", 41)).int_at("id") == 1
     withdrawn = project.withdraw(1)
     kill()
     move_clock(each(25h, 365 * 24h))
     start([])
 
-    retried = eve.measure("road", "2025-01-01", 41)
+    retried = eve.post(measured("road", "2025-01-01", 41))
     expect retried.status() == 201 and retried.body == withdrawn.body
     expect project.evidence().int_at("items.size") == 1
-    changed = eve.measure("road", "2025-01-01", 42)
+    changed = eve.post(measured("road", "2025-01-01", 42))
     expect changed.status() == 409 and changed.text_at("code") == "key_reused"
 
     fay = add_member(project.manager, project.path, "fay", "evaluator")
-    by_fay = Project { ..project, evaluator: fay }.under_key("k1").measure("road", "2025-01-01", 41)
+    by_fay =
+      Project { ..project, evaluator: fay }.under_key("k1").post(measured("road", "2025-01-01", 41))
     expect by_fay.status() == 201 and by_fay.int_at("id") == 2
   })
 }
@@ -411,18 +419,18 @@ test "a late retry needn't fit the chain any more, but has to be from an evaluat
   with_server(() => {
     project = add_project("ann")
     eve = project.under_key("k1")
-    withdrawn = project.withdraw(eve.measure("road", "2025-01-01", 41).int_at("id"))
+    withdrawn = project.withdraw(eve.post(measured("road", "2025-01-01", 41)).int_at("id"))
     renamed = road_json.replace(`"road"`, `"highway"`)
     expect put_chain(project.team, project.path, renamed, 1).status() == 200
     move_clock(25h)
-    expect eve.measure("road", "2025-01-01", 41).body == withdrawn.body
-    expect eve.measure("road", "2999-01-01", 1 << 60).text_at("code") == "key_reused"
+    expect eve.post(measured("road", "2025-01-01", 41)).body == withdrawn.body
+    expect eve.post(measured("road", "2999-01-01", 1 << 60)).text_at("code") == "key_reused"
 
     _ = set_role(project.manager, project.path, project.evaluator, "team")
-    expect eve.measure("road", "2025-01-01", 41).status() == 403
+    expect eve.post(measured("road", "2025-01-01", 41)).status() == 403
     _ = project.manager.client.delete("{project.path}/members/{project.evaluator.id}")
-    expect eve.measure("road", "2025-01-01", 41).status() == 404
-    expect eve.evaluator.client.post("{project.path}/evidence", " ".repeat(70_000)).status() == 404
+    expect eve.post(measured("road", "2025-01-01", 41)).status() == 404
+    expect eve.post(" ".repeat(70_000)).status() == 404
   })
 }
 
@@ -430,7 +438,7 @@ test "an entry and a retry that come at once make one entry, and so do late ones
   with_server(() => {
     eve = add_project("ann").under_key("k1")
     for _ in 0..2 {
-      replies = tasks.map_index(3, _ => eve.measure("road", "2025-01-01", 41))
+      replies = tasks.map_index(3, _ => eve.post(measured("road", "2025-01-01", 41)))
       expect replies.all(reply => reply.status() == 201 and reply.int_at("id") == 1)
       move_clock(25h)
     }
@@ -444,7 +452,7 @@ test "an evaluator who's removed while adding an entry is told whether it was ad
     project = add_project("ann")
     replies = simulate(only: [], () => tasks.map_index(2, i => {
       if i == 0 {
-        return project.under_key("k1").measure("road", "2025-01-01", 41)
+        return project.under_key("k1").post(measured("road", "2025-01-01", 41))
       }
 
       project.manager.client.delete("{project.path}/members/{project.evaluator.id}")
@@ -464,18 +472,18 @@ test "other writes, and entries that an earlier build saved, can be retried for 
     (eve, ann) =
       (project.under_key("k1"), project.manager.client.with_header("idempotency-key", "k2"))
     well = ann.post("/projects", `{"name":"Well"}`).text_at("id")
-    _ = eve.measure("road", "2025-01-01", 41)
+    eve.record([measured("road", "2025-01-01", 41)])
     expect refusal_of("update evidence set key_hash = null").contains("keeps_its_key")
     run_sql("alter table evidence disable trigger user")
     run_sql("update evidence set key_hash = null, body_hash = null")
 
     move_clock(23h)
-    expect eve.measure("road", "2025-01-01", 41).int_at("id") == 1
-    expect eve.measure("road", "2025-01-01", 42).text_at("code") == "key_reused"
+    expect eve.post(measured("road", "2025-01-01", 41)).int_at("id") == 1
+    expect eve.post(measured("road", "2025-01-01", 42)).text_at("code") == "key_reused"
     expect ann.post("/projects", `{"name":"Well"}`).text_at("id") == well
 
     move_clock(2h)
-    expect eve.measure("road", "2025-01-01", 41).int_at("id") == 2
+    expect eve.post(measured("road", "2025-01-01", 41)).int_at("id") == 2
     expect ann.post("/projects", `{"name":"Well"}`).text_at("id") != well
   })
 }
@@ -489,7 +497,7 @@ data Ledger {
 
 fn Ledger.post(edit self, project: Project, key: Str, value: Int) {
   (author, path) = (project.evaluator.id, project.path)
-  reply = project.under_key(key).measure("road", "2025-01-01", value)
+  reply = project.under_key(key).post(measured("road", "2025-01-01", value))
   first = @sent.get((author, copy path, Text(key)))
   is_refused = if first is some((earlier, _)) {
     value != earlier
@@ -576,19 +584,19 @@ test "a full project can replace an entry that's withdrawn, up to 20,000 in all"
     project = add_project("ann")
     project.fill(10_000, withdrawn: 0)
     eve = project.under_key("k1")
-    expect is_over_quota(eve.measure("road", "2025-01-02", 42))
+    expect is_over_quota(eve.post(measured("road", "2025-01-02", 42)))
     expect project.withdraw(7).status() == 200
-    added = eve.measure("road", "2025-01-02", 42)
+    added = eve.post(measured("road", "2025-01-02", 42))
     expect added.status() == 201 and added.int_at("id") == 10_001
-    expect is_over_quota(project.measure("road", "2025-01-03", 43))
+    expect is_over_quota(project.post(measured("road", "2025-01-03", 43)))
 
     move_clock(48h)
-    retried = eve.measure("road", "2025-01-02", 42)
+    retried = eve.post(measured("road", "2025-01-02", 42))
     expect retried.status() == 201 and retried.body == added.body
 
     worn = add_project("bo")
     worn.fill(20_000, withdrawn: 15_000)
-    expect is_over_quota(worn.measure("road", "2025-01-02", 42))
+    expect is_over_quota(worn.post(measured("road", "2025-01-02", 42)))
   })
 }
 
@@ -605,7 +613,7 @@ test "near either limit, just as many entries are added as there's room for, eac
         if withdrawn.add(id) { counted -= 1 }
       }
 
-      replies = tasks.map_index(rng.below(4), _ => project.measure("road", "2025-01-02", 42))
+      replies = tasks.map_index(rng.below(4), _ => project.post(measured("road", "2025-01-02", 42)))
       room = min(replies.size, min(10_000 - counted, 20_000 - entries))
       ids = replies.filter(reply => not is_over_quota(reply)).map(reply => reply.int_at("id"))
       expect ids.sorted() == List.filled_by(room, at => entries + at + 1)
@@ -656,9 +664,8 @@ test "a diagnosis can look back, but not ahead" {
 test "a success is unexplained until the evidence against its cause is withdrawn" {
   with_server(() => {
     project = add_project("ann")
-    id = project.measure("road", "2025-06-01", 0).int_at("id")
-    _ = project.measure("travel", "2025-06-01", 40)
-    _ = project.measure("traders", "2026-01-01", 20)
+    id = project.post(measured("road", "2025-06-01", 0)).int_at("id")
+    project.record([measured("travel", "2025-06-01", 40), measured("traders", "2026-01-01", 20)])
     expect project.diagnosis().json_at("unexplained_successes")
       == `[{"outcome":"travel","without":["road"]}]`
 
@@ -671,13 +678,13 @@ test "a success is unexplained until the evidence against its cause is withdrawn
 test "work that was last seen short long before a success doesn't make it unexplained" {
   with_server(() => {
     project = add_project("ann")
-    _ = project.measure("road", "2025-01-01", 35)
-    id = project.measure("travel", "2025-02-01", 40).int_at("id")
+    project.record([measured("road", "2025-01-01", 35)])
+    id = project.post(measured("travel", "2025-02-01", 40)).int_at("id")
     expect project.diagnosis().text_at("links.0.verdict") == "unknown"
     expect project.diagnosis().json_at("unexplained_successes") == "[]"
 
     _ = project.withdraw(id)
-    _ = project.measure("travel", "2025-01-31", 40)
+    project.record([measured("travel", "2025-01-31", 40)])
     expect project.diagnosis().text_at("links.0.verdict") == "bypassed"
     expect project.diagnosis().json_at("unexplained_successes")
       == `[{"outcome":"travel","without":["road"]}]`
@@ -697,17 +704,16 @@ test "evidence is judged by the chain's current targets" {
 test "a link isn't counted as having worked on a survey from before the work was delivered" {
   with_server(() => {
     project = add_project("ann")
-    _ = project.measure("travel", "2020-01-01", 40)
-    _ = project.measure("road", "2025-01-01", 40)
+    project.record([measured("travel", "2020-01-01", 40), measured("road", "2025-01-01", 40)])
     expect project.diagnosis().text_at("links.0.verdict") == "unknown"
     expect project.manager.tally().json_at("kinds.1")
       == `{"kind":"road-to-access","projects":1,"failed":0,"worked":0,"undecided":1,"failed_in":[],`
         + `"sites":{"failed":0,"worked":0,"undecided":0},"includes":["road-to-access"]}`
 
-    _ = project.measure("travel", "2025-01-01", 40)
+    project.record([measured("travel", "2025-01-01", 40)])
     expect project.diagnosis().text_at("links.0.verdict") == "unknown"
 
-    _ = project.measure("travel", "2024-01-01", 60)
+    project.record([measured("travel", "2024-01-01", 60)])
     expect project.diagnosis().text_at("links.0.verdict") == "worked"
     expect project.manager.tally().int_at("kinds.1.worked") == 1
   })
@@ -716,8 +722,7 @@ test "a link isn't counted as having worked on a survey from before the work was
 // Starts a project whose road is built on time, and whose travel meets its target two months later.
 fn add_finished_road(name: Str) -> Project {
   project = add_project(name)
-  expect project.measure("road", "2025-01-01", 41).status() == 201
-  expect project.measure("travel", "2025-03-01", 44).status() == 201
+  project.record([measured("road", "2025-01-01", 41), measured("travel", "2025-03-01", 44)])
   project
 }
 
@@ -726,18 +731,18 @@ fn Project.verdict_on_faster(self) -> Text { @diagnosis().text_at("links.0.verdi
 test "a link gets no credit for a target that's been met ever since an early baseline" {
   with_server(() => {
     project = add_finished_road("ann")
-    _ = project.measure("travel", "2023-01-01", 30)
+    project.record([measured("travel", "2023-01-01", 30)])
     expect project.verdict_on_faster() == "unknown"
     expect project.diagnosis().json_at("unexplained_successes") == "[]"
     tally = project.manager.tally()
     expect tally.text_at("kinds.1.kind") == "road-to-access"
     expect tally.int_at("kinds.1.undecided") == 1 and tally.int_at("kinds.1.worked") == 0
 
-    relapse = project.measure("travel", "2024-06-01", 60).int_at("id")
+    relapse = project.post(measured("travel", "2024-06-01", 60)).int_at("id")
     expect project.verdict_on_faster() == "worked"
 
     _ = project.withdraw(relapse)
-    _ = project.measure("road", "2023-01-01", 0)
+    project.record([measured("road", "2023-01-01", 0)])
     expect project.verdict_on_faster() == "bypassed"
     expect project.diagnosis().text_at("unexplained_successes.0.outcome") == "travel"
   })
@@ -746,13 +751,13 @@ test "a link gets no credit for a target that's been met ever since an early bas
 test "a link can have worked if its outcome was first seen no more than its delay before the work" {
   with_server(() => {
     project = add_finished_road("ann")
-    id = project.measure("travel", "2024-12-02", 30).int_at("id")
+    id = project.post(measured("travel", "2024-12-02", 30)).int_at("id")
     expect project.verdict_on_faster() == "worked"
 
     _ = project.withdraw(id)
-    _ = project.measure("travel", "2024-12-01", 30)
+    project.record([measured("travel", "2024-12-01", 30)])
     expect project.verdict_on_faster() == "unknown"
-    _ = project.measure("road", "2024-12-31", 41)
+    project.record([measured("road", "2024-12-31", 41)])
     expect project.verdict_on_faster() == "worked"
   })
 }
@@ -760,9 +765,11 @@ test "a link can have worked if its outcome was first seen no more than its dela
 test "a link's credit goes by when its work was first delivered, and not by a later repair" {
   with_server(() => {
     project = add_finished_road("ann")
-    _ = project.measure("road", "2026-01-01", 30)
-    _ = project.measure("road", "2026-06-01", 41)
-    _ = project.measure("travel", "2026-07-01", 40)
+    project.record([
+      measured("road", "2026-01-01", 30),
+      measured("road", "2026-06-01", 41),
+      measured("travel", "2026-07-01", 40),
+    ])
     expect project.verdict_on_faster() == "worked"
   })
 }
@@ -770,23 +777,22 @@ test "a link's credit goes by when its work was first delivered, and not by a la
 // Starts a project whose road is built and whose travel is faster, but where no traders come.
 fn add_road_without_traders(name: Str) -> Project {
   project = add_project(name)
-  replies = [
-    project.measure("road", "2025-01-01", 41),
-    project.measure("travel", "2025-03-01", 40),
-    project.measure("traders", "2025-09-01", 3),
-  ]
-  expect replies.all(reply => reply.status() == 201)
+  project.record([
+    measured("road", "2025-01-01", 41),
+    measured("travel", "2025-03-01", 40),
+    measured("traders", "2025-09-01", 3),
+  ])
   project
 }
 
 test "a check from before a link's required results were achieved doesn't decide it" {
   with_server(() => {
     project = add_road_without_traders("ann")
-    _ = project.check("peace", "2025-02-28", each(true, false))
+    project.record([checked("peace", "2025-02-28", each(true, false))])
     expect project.diagnosis().text_at("links.1.verdict") == "unknown"
     expect project.walked() == ["traders: needed peace"]
 
-    _ = project.check("peace", "2025-03-01", true)
+    project.record([checked("peace", "2025-03-01", true)])
     expect project.diagnosis().text_at("links.1.verdict") == "failed"
   })
 }
@@ -794,14 +800,16 @@ test "a check from before a link's required results were achieved doesn't decide
 test "a disappointment isn't traced back past a result that isn't due" {
   with_server(() => {
     project = add_project("ann", school_json)
-    _ = project.measure("road", "2025-01-01", 41)
-    _ = project.measure("school", "2025-06-01", 1)
-    _ = project.measure("income", "2025-06-01", 500)
+    project.record([
+      measured("road", "2025-01-01", 41),
+      measured("school", "2025-06-01", 1),
+      measured("income", "2025-06-01", 500),
+    ])
     once_due: List<Text> = ["income: undelivered school, failed sell, needed skills"]
     expect project.walked("?as_of=2025-12-31") == ["income: failed sell, needed skills"]
     expect project.walked("?as_of=2026-01-01") == once_due
 
-    _ = project.measure("skills", "2025-06-01", 10)
+    project.record([measured("skills", "2025-06-01", 10)])
     expect project.walked("?as_of=2025-12-31") == ["income: failed sell, waiting earn"]
     expect project.diagnosis("?as_of=2025-12-31").text_at("results.1.status") == "missed"
     expect project.walked("?as_of=2026-01-01") == once_due
@@ -817,8 +825,7 @@ fn Project.judged(self, link: Int) -> Text {
 test "a link that failed stays so when its assumption breaks, until its outcome is measured again" {
   with_server(() => {
     project = add_road_without_traders("ann")
-    _ = project.check("peace", "2025-09-01", true)
-    _ = project.check("peace", "2026-06-01", false)
+    project.record([checked("peace", "2025-09-01", true), checked("peace", "2026-06-01", false)])
     expect project.judged(1) == "failed 2025-05-30"
     expect project.walked() == ["traders: failed trade"]
     expect project.diagnosis().text_at("assumptions.0.status") == "broken"
@@ -826,7 +833,7 @@ test "a link that failed stays so when its assumption breaks, until its outcome 
     expect tally.text_at("kinds.0.kind") == "access-to-trade"
       and tally.int_at("kinds.0.failed") == 1
 
-    _ = project.measure("traders", "2026-07-01", 3)
+    project.record([measured("traders", "2026-07-01", 3)])
     expect project.judged(1) == "assumption_broken 2025-05-30"
   })
 }
@@ -834,8 +841,7 @@ test "a link that failed stays so when its assumption breaks, until its outcome 
 test "a link is decided on the first day that its assumption is checked" {
   with_server(() => {
     project = add_road_without_traders("ann")
-    _ = project.check("peace", "2025-09-03", true)
-    _ = project.check("peace", "2026-06-01", false)
+    project.record([checked("peace", "2025-09-03", true), checked("peace", "2026-06-01", false)])
     expect project.diagnosis("?as_of=2025-09-02").text_at("links.1.verdict") == "unknown"
     expect project.judged(1) == "failed 2025-05-30"
   })
@@ -844,8 +850,7 @@ test "a link is decided on the first day that its assumption is checked" {
 test "a broken assumption is still the cause after it recovers" {
   with_server(() => {
     project = add_road_without_traders("ann")
-    _ = project.check("peace", "2025-09-01", false)
-    _ = project.check("peace", "2026-06-01", true)
+    project.record([checked("peace", "2025-09-01", false), checked("peace", "2026-06-01", true)])
     expect project.judged(1) == "assumption_broken 2025-05-30"
     expect project.walked() == ["traders: broken peace"]
     expect project.diagnosis().text_at("assumptions.0.status") == "holds"
@@ -855,9 +860,8 @@ test "a broken assumption is still the cause after it recovers" {
 test "a link that failed stays so when its road washes out, unless the delivery is withdrawn" {
   with_server(() => {
     project = add_project("ann")
-    id = project.measure("road", "2025-01-01", 41).int_at("id")
-    _ = project.measure("travel", "2025-03-01", 100)
-    _ = project.measure("road", "2026-06-01", 30)
+    id = project.post(measured("road", "2025-01-01", 41)).int_at("id")
+    project.record([measured("travel", "2025-03-01", 100), measured("road", "2026-06-01", 30)])
     expect project.judged(0) == "failed 2025-01-31"
     expect project.diagnosis().text_at("results.0.status") == "missed"
     expect project.walked() == ["travel: failed faster"]
@@ -871,9 +875,11 @@ test "a link that failed stays so when its road washes out, unless the delivery 
 test "a link that worked stays so when its road washes out" {
   with_server(() => {
     project = add_project("ann")
-    _ = project.measure("road", "2025-01-01", 41)
-    _ = project.measure("travel", "2025-03-01", 40)
-    _ = project.measure("road", "2026-06-01", 30)
+    project.record([
+      measured("road", "2025-01-01", 41),
+      measured("travel", "2025-03-01", 40),
+      measured("road", "2026-06-01", 30),
+    ])
     expect project.diagnosis().text_at("links.0.verdict") == "worked"
     expect project.judged(0) == "worked 2025-01-31"
   })
@@ -918,10 +924,10 @@ test "an entry names one of the chain's sites just if its subject is by site" {
     project = add_villages("ann")
     project.find_few_traders()
     refusals = [
-      project.measure("travel", "2025-03-01", 40),
-      project.measure_at("town", "travel", "2025-03-01", 40),
-      project.measure_at("", "travel", "2025-03-01", 40),
-      project.measure_at("ford", "road", "2025-03-01", 40),
+      project.post(measured("travel", "2025-03-01", 40)),
+      project.post(measured("travel", "2025-03-01", 40, site: "town")),
+      project.post(measured("travel", "2025-03-01", 40, site: "")),
+      project.post(measured("road", "2025-03-01", 40, site: "ford")),
     ]
     expect refusals.all(reply => reply.status() == 400 and reply.text_at("field") == "site")
 
@@ -966,7 +972,7 @@ test "when a site is surveyed just as it's dropped, only one of them happens" {
     _ = without_lake.sites.pop()
     statuses = simulate(only: [], () => tasks.map_index(2, i => {
       if i == 0 {
-        return project.measure_at("lake", "travel", "2025-03-01", 40).status()
+        return project.post(measured("travel", "2025-03-01", 40, site: "lake")).status()
       }
 
       project.revise(without_lake, 1).status()
@@ -1004,8 +1010,10 @@ fn add_unreached_villages(name: Str) -> Project {
   staged.sites[2].due_on["road"] = date("2025-06-01")
   project = add_project(name, json.encode(staged))
   for (site, minutes) in [("ford", 40), ("lake", 100)] {
-    expect project.measure_at(site, "road", "2025-03-01", 0).status() == 201
-    expect project.measure_at(site, "travel", "2025-03-01", minutes).status() == 201
+    project.record([
+      measured("road", "2025-03-01", 0, site),
+      measured("travel", "2025-03-01", minutes, site),
+    ])
   }
 
   project
@@ -1028,9 +1036,11 @@ test "at a site, the walk stops at what isn't due there" {
     staged.sites[2].due_on["school"] = date("2025-03-01")
     project = add_project("ann", json.encode(staged))
     for site in ["ford", "lake"] {
-      _ = project.measure_at(site, "road", "2025-01-01", 41)
-      _ = project.measure_at(site, "school", "2025-06-01", 1)
-      _ = project.measure_at(site, "income", "2025-06-01", 500)
+      project.record([
+        measured("road", "2025-01-01", 41, site),
+        measured("school", "2025-06-01", 1, site),
+        measured("income", "2025-06-01", 500, site),
+      ])
     }
 
     traced: List<Text> = ["income: undelivered school, failed sell, needed skills"]
@@ -1115,8 +1125,7 @@ test "the tally counts a project once, and its sites apart" {
     (project, other) = (add_villages("ann"), add_project("bo"))
     project.find_few_traders()
     _ = set_role(other.manager, other.path, project.manager, "manager")
-    _ = other.measure("road", "2025-01-01", 41)
-    _ = other.measure("travel", "2025-03-01", 40)
+    other.record([measured("road", "2025-01-01", 41), measured("travel", "2025-03-01", 40)])
 
     report = project.manager.tally()
     fields = "kind projects failed worked undecided sites.failed sites.worked sites.undecided"
@@ -1150,19 +1159,22 @@ fn add_portfolio(name: Str) -> Portfolio {
     project = Project { path: create_project(manager, title), manager, team: manager, evaluator }
     expect set_role(manager, project.path, evaluator, "evaluator").status() == 204
     expect put_chain(manager, project.path, chain_json).status() == 200
-    expect project.measure("road", "2025-01-01", 41).status() == 201
-    expect project.check("peace", "2025-09-01", true).status() == 201
+    project.record([measured("road", "2025-01-01", 41), checked("peace", "2025-09-01", true)])
     project
   }) else panic("there are four")
 
   for (project, traders) in [(valley, 3), (copy coast, 3), (upland, 15)] {
-    expect project.measure("travel", "2025-03-01", 40).status() == 201
-    expect project.measure("traders", "2025-09-01", traders).status() == 201
+    project.record([
+      measured("travel", "2025-03-01", 40),
+      measured("traders", "2025-09-01", traders),
+    ])
   }
 
   for (site, travel) in [("ford", 40), ("hill", 38), ("lake", 60)] {
-    expect delta.measure_at(site, "travel", "2025-03-01", travel).status() == 201
-    expect delta.measure_at(site, "traders", "2025-09-01", 3).status() == 201
+    delta.record([
+      measured("travel", "2025-03-01", travel, site),
+      measured("traders", "2025-09-01", 3, site),
+    ])
   }
 
   Portfolio { manager, coast }
@@ -1374,22 +1386,16 @@ test "every GET route takes just its own query names" {
 
 fn day_text(day: Int) -> Text { "{Date.from_day_number(day)}" }
 
-fn Project.post_entry(self, seen: model.Entry, site: Str?) -> Reply {
-  var body = entry(seen.key, day_text(seen.day))
-  if site is some(key) { body = body.text("site", key) }
-  sent = if seen.value is some(value) {
-    body.put("value", value)
-  } else {
-    body.put("holds", seen.is_good)
-  }
-
-  @evaluator.client.post("{@path}/evidence", sent.finish())
+fn body_of(seen: model.Entry, site: Str?) -> Text {
+  day = day_text(seen.day)
+  value = seen.value else return checked(seen.key, day, seen.is_good, site)
+  measured(seen.key, day, value, site)
 }
 
 // Posts the model's evidence. Some entries are contradicted too, by one that's then withdrawn.
-fn Project.record(self, entries: [model.Entry], site: Str? = none) {
+fn Project.record_with_mistakes(self, entries: [model.Entry], site: Str? = none) {
   for at, seen in entries {
-    expect @post_entry(seen, site).status() == 201
+    @record([body_of(seen, site)])
     if at % 5 != 0 { continue }
 
     mistakes: List<model.Entry> = if seen.value is none {
@@ -1399,7 +1405,7 @@ fn Project.record(self, entries: [model.Entry], site: Str? = none) {
     }
 
     for mistake in mistakes {
-      expect @withdraw(@post_entry(mistake, site).int_at("id")).status() == 200
+      expect @withdraw(@post(body_of(mistake, site)).int_at("id")).status() == 200
     }
   }
 }
@@ -1508,8 +1514,8 @@ fn expect_reports(models: [SitedModel]) {
     expect set_role(ann, path, eve, "evaluator").status() == 204
     expect put_chain(ann, path, json.encode(sited.whole.chain)).status() == 200
     project = Project { path, manager: ann, team: ann, evaluator: eve }
-    project.record(sited.whole.entries)
-    for site, entries in sited.entries_at { project.record(entries, site) }
+    project.record_with_mistakes(sited.whole.entries)
+    for site, entries in sited.entries_at { project.record_with_mistakes(entries, site) }
     project
   })
 
@@ -1567,7 +1573,7 @@ test "neither staff nor another project's manager can tell that a project or its
       created
     })
 
-    expect other.measure("road", "2025-01-01", 40).status() == 201
+    expect other.post(measured("road", "2025-01-01", 40)).status() == 201
     for outsider in outsiders {
       expect outsider.post("/projects/{secret.text_at("id")}/leave", "").status() == 404
     }
@@ -1583,14 +1589,14 @@ fn set_up_project(name: Str) -> Customer {
   Project { path, manager, team, evaluator } = copy project
   project.evaluator = add_member(manager, path, "{name}'s surveyor", "evaluator")
   project.stall_at_trade()
-  _ = project.withdraw(project.measure("road", "2026-01-01", 0).int_at("id"))
+  _ = project.withdraw(project.post(measured("road", "2026-01-01", 0)).int_at("id"))
   spare = add_member(manager, path, "{name}'s spare", "manager")
   _ = create_project(manager, "{name}'s well")
   var revised = Chain { ..road(), sites: villages().sites }
   revised.work[0].title = "{name}'s road paved"
   revised.work.push(Work { ..road().work[0], key: "spur", by_site: true })
   _ = project.revise(revised, 1)
-  _ = project.measure_at("ford", "spur", "2026-01-01", 2)
+  project.record([measured("spur", "2026-01-01", 2, site: "ford")])
   _ = manager.tally(trading)
 
   managing = "DELETE /projects/:project /projects/:project/members/*"

@@ -1,5 +1,5 @@
 // What the scenes of several subjects share. Any other helper is in its subject's file.
-import json
+import json { Json }
 import sql { Sql }
 import server/db { Db }
 import server/scenarios { Reply, TestClient, as_user }
@@ -66,21 +66,26 @@ pub fn Project.revise(self, revised: Chain, replaces: Int) -> Reply {
 
 // ## Evidence
 
-pub fn entry(subject: Str, day: Str) -> json.Writer {
-  json.object().text("subject", subject).text("observed_on", day).text("source", "Field visit")
+// The body of an entry that measures a result.
+pub fn measured<V: Json>(subject: Str, day: Str, value: V, site: Str? = none) -> Text {
+  entry(subject, day, site).put("value", value).finish()
 }
 
-pub fn Project.measure(self, subject: Str, day: Str, value: Int) -> Reply {
-  @evaluator.client.post("{@path}/evidence", entry(subject, day).int("value", value).finish())
+// The body of an entry that checks an assumption.
+pub fn checked(subject: Str, day: Str, holds: Bool, site: Str? = none) -> Text {
+  entry(subject, day, site).put("holds", holds).finish()
 }
 
-pub fn Project.measure_at(self, site: Str, subject: Str, day: Str, value: Int) -> Reply {
-  body = entry(subject, day).text("site", site).int("value", value).finish()
-  @evaluator.client.post("{@path}/evidence", body)
+fn entry(subject: Str, day: Str, site: Str?) -> json.Writer {
+  body = json.object().text("subject", subject).text("observed_on", day).text("source", "Visit")
+  if site is some(key) { body.text("site", key) } else { body }
 }
 
-pub fn Project.check(self, subject: Str, day: Str, holds: Bool) -> Reply {
-  @evaluator.client.post("{@path}/evidence", entry(subject, day).put("holds", holds).finish())
+pub fn Project.post(self, body: Str) -> Reply { @evaluator.client.post("{@path}/evidence", body) }
+
+// Each of these entries has to be accepted.
+pub fn Project.record(self, bodies: [Text]) {
+  for body in bodies { expect @post(body).status() == 201 }
 }
 
 pub fn Project.withdraw(self, id: Int) -> Reply {
@@ -102,34 +107,32 @@ pub fn Project.under_key(self, key: Str) -> Project {
 
 // The road is built and travel is faster, but no traders come, and so incomes stay low.
 pub fn Project.stall_at_trade(self) {
-  replies = [
-    @measure("road", "2025-01-01", 40),
-    @measure("travel", "2025-03-01", 40),
-    @check("peace", "2026-01-01", true),
-    @measure("traders", "2026-01-01", 3),
-    @measure("income", "2026-01-01", 600),
-  ]
-  expect replies.all(reply => reply.status() == 201)
+  @record([
+    measured("road", "2025-01-01", 40),
+    measured("travel", "2025-03-01", 40),
+    checked("peace", "2026-01-01", true),
+    measured("traders", "2026-01-01", 3),
+    measured("income", "2026-01-01", 600),
+  ])
 }
 
 // The road is built, and travel is faster in every village but the one by the lake.
 pub fn add_villages(name: Str) -> Project {
   project = add_project(name, json.encode(villages()))
-  replies = [
-    project.measure("road", "2025-01-01", 41),
-    project.measure_at("ford", "travel", "2025-03-01", 40),
-    project.measure_at("hill", "travel", "2025-03-02", 38),
-    project.measure_at("lake", "travel", "2025-03-03", 60),
-  ]
-  expect replies.all(reply => reply.status() == 201)
+  project.record([
+    measured("road", "2025-01-01", 41),
+    measured("travel", "2025-03-01", 40, site: "ford"),
+    measured("travel", "2025-03-02", 38, site: "hill"),
+    measured("travel", "2025-03-03", 60, site: "lake"),
+  ])
   project
 }
 
 // The district stays safe, but few traders come to any of the villages.
 pub fn Project.find_few_traders(self) {
-  expect @check("peace", "2025-09-01", true).status() == 201
+  @record([checked("peace", "2025-09-01", true)])
   for site in ["ford", "hill", "lake"] {
-    expect @measure_at(site, "traders", "2025-09-01", 3).text_at("site") == site
+    expect @post(measured("traders", "2025-09-01", 3, site)).text_at("site") == site
   }
 }
 
