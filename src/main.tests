@@ -14,9 +14,9 @@ import server/two_worlds
 import ./chain { Chain, Site, Work }
 import ./model { Model, Pair, SitedModel }
 import ./scenes/helpers {
-  Person, Project, add_member, add_person, add_project, add_villages, admin, checked,
-  create_project, listed_in, measured, put_chain, reasons_in, refusal_in, refusal_of, run_sql,
-  set_role, texts_in,
+  Crew, Person, Project, add_crew, add_member, add_person, add_project, add_villages, admin,
+  checked, create_project, listed_in, measured, put_chain, reasons_in, refusal_in, refusal_of,
+  run_sql, set_role, texts_in,
 }
 import ./samples { date, road, road_json, school_json, villages }
 
@@ -565,7 +565,7 @@ test "no retry adds an entry, whatever has happened since and whatever else has 
 
 // Gives a project with no evidence this many entries, of which the first are withdrawn.
 fn Project.fill(self, entries: Int, withdrawn: Int) {
-  (id, author) = (@path.trim_prefix("/projects/"), @evaluator.id)
+  (id, author) = (@id, @evaluator.id)
   run_sql("""
     insert into evidence
       (id, project_id, subject, observed_on, value, source, author_id, withdrawn_by, withdrawn_at)
@@ -898,7 +898,7 @@ test "a manager's tally covers the projects that they manage, and no others" {
     expect report.int_at("projects.size") == 2
     expect report.text_at("kinds.0.kind") == "access-to-trade"
     expect report.int_at("kinds.0.failed") == 2
-    expect "/projects/{report.text_at("kinds.0.failed_in.1")}" == shared_one.path
+    expect report.text_at("kinds.0.failed_in.1") == shared_one.id
     expect report.json_at("kinds.1")
       == `{"kind":"road-to-access","projects":2,"failed":0,"worked":2,"undecided":0,"failed_in":[],`
         + `"sites":{"failed":0,"worked":0,"undecided":0},"includes":["road-to-access"]}`
@@ -1148,28 +1148,22 @@ fn with_trade_as(kind: Str, chain: Chain) -> Text {
 data Portfolio { manager: Person, coast: Project }
 
 fn add_portfolio(name: Str) -> Portfolio {
-  (manager, evaluator) = (add_person(name), add_person("{name}'s evaluator"))
-  plans = [
-    ("Valley", with_trade_as("access-to-trade", road())),
-    ("Coast", with_trade_as("market-access", road())),
-    ("Upland", with_trade_as("more-traders", road())),
-    ("Delta", with_trade_as("market-access", villages())),
-  ]
-  [valley, coast, upland, delta] = plans.map(((title, chain_json)) => {
-    project = Project { path: create_project(manager, title), manager, team: manager, evaluator }
-    expect set_role(manager, project.path, evaluator, "evaluator").status() == 204
-    expect put_chain(manager, project.path, chain_json).status() == 200
-    project.record([measured("road", "2025-01-01", 41), checked("peace", "2025-09-01", true)])
-    project
-  }) else panic("there are four")
+  crew = add_crew(name)
+  valley = crew.add_project("Valley", with_trade_as("access-to-trade", road()))
+  coast = crew.add_project("Coast", with_trade_as("market-access", road()))
+  upland = crew.add_project("Upland", with_trade_as("more-traders", road()))
+  delta = crew.add_project("Delta", with_trade_as("market-access", villages()))
 
+  groundwork = [measured("road", "2025-01-01", 41), checked("peace", "2025-09-01", true)]
   for (project, traders) in [(valley, 3), (copy coast, 3), (upland, 15)] {
+    project.record(groundwork)
     project.record([
       measured("travel", "2025-03-01", 40),
       measured("traders", "2025-09-01", traders),
     ])
   }
 
+  delta.record(groundwork)
   for (site, travel) in [("ford", 40), ("hill", 38), ("lake", 60)] {
     delta.record([
       measured("travel", "2025-03-01", travel, site),
@@ -1177,7 +1171,7 @@ fn add_portfolio(name: Str) -> Portfolio {
     ])
   }
 
-  Portfolio { manager, coast }
+  Portfolio { manager: crew.manager, coast }
 }
 
 fn Portfolio.tally(self, query: Str = "") -> Reply { @manager.tally(query) }
@@ -1508,12 +1502,9 @@ fn rows_apart_from(merge: [Pair], found: json.Node) -> List<Text> {
 
 // This covers what the proofs leave out: loading the evidence, and putting answers into replies.
 fn expect_reports(models: [SitedModel]) {
-  (ann, eve) = (add_person("ann"), add_person("eve"))
+  crew = add_crew("ann")
   projects = models.map(sited => {
-    path = create_project(ann, "Random")
-    expect set_role(ann, path, eve, "evaluator").status() == 204
-    expect put_chain(ann, path, json.encode(sited.whole.chain)).status() == 200
-    project = Project { path, manager: ann, team: ann, evaluator: eve }
+    project = crew.add_project("Random", json.encode(sited.whole.chain))
     project.record_with_mistakes(sited.whole.entries)
     for site, entries in sited.entries_at { project.record_with_mistakes(entries, site) }
     project
@@ -1533,13 +1524,13 @@ fn expect_reports(models: [SitedModel]) {
       }
     }
 
-    ids = projects.map(project => Text(project.path.trim_prefix("/projects/")))
-    unmerged = json.parse(ann.tally(query).body)
+    ids = projects.map(project => project.id)
+    unmerged = json.parse(crew.manager.tally(query).body)
     expect_tally(unmerged.root(), ids, then, [])
     for seed in 3 * today..3 * today + 3 {
       merge = model.random_merge(u64(seed))
       pairs = merge.map(pair => "{pair.from}:{pair.to}").join(",")
-      merged = json.parse(ann.tally("{query}&merge={pairs}").body)
+      merged = json.parse(crew.manager.tally("{query}&merge={pairs}").body)
       expect_tally(merged.root(), ids, then, merge)
       expect rows_apart_from(merge, merged.root()) == rows_apart_from(merge, unmerged.root())
     }
@@ -1558,7 +1549,7 @@ test "the server's reports on random projects with sites agree with a plain mode
   with_server(() => expect_reports(models))
 }
 
-// Bo's project has the same keys and kinds of link as Ann's, and Eve evaluates both.
+// Bo's project has the same keys and kinds of link as Ann's, and the same team and evaluator.
 test "neither staff nor another project's manager can tell that a project or its evidence exists" {
   set_time_limit(10m)
   two_worlds.run(with_server, worlds => {
@@ -1566,9 +1557,8 @@ test "neither staff nor another project's manager can tell that a project or its
     outsiders = [copy other.manager.client, admin()]
     secret = worlds.secretly(owner: ann.client, outsiders, () => {
       created = ann.client.post("/projects", `{"name":"Valley road"}`)
-      hidden = Project { ..copy other, path: "/projects/{created.text_at("id")}" }
-      expect set_role(ann, hidden.path, hidden.evaluator, "evaluator").status() == 204
-      expect put_chain(ann, hidden.path, road_json).status() == 200
+      crew = Crew { manager: ann, team: other.team, evaluator: other.evaluator }
+      hidden = crew.set_up("/projects/{created.text_at("id")}", road_json)
       hidden.stall_at_trade()
       created
     })
@@ -1586,7 +1576,7 @@ fn set_up_project(name: Str) -> Customer {
 
   // Another evaluator adds the evidence, so that this one is free to try saving the first chain.
   var project = add_project(name)
-  Project { path, manager, team, evaluator } = copy project
+  Project { id, path, manager, team, evaluator } = copy project
   project.evaluator = add_member(manager, path, "{name}'s surveyor", "evaluator")
   project.stall_at_trade()
   _ = project.withdraw(project.post(measured("road", "2026-01-01", 0)).int_at("id"))
@@ -1600,7 +1590,6 @@ fn set_up_project(name: Str) -> Customer {
   _ = manager.tally(trading)
 
   managing = "DELETE /projects/:project /projects/:project/members/*"
-  id = path.trim_prefix("/projects/")
   Customer {
     people: [manager.client, team.client, evaluator.client],
     staff: [admin()],

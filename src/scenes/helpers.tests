@@ -48,16 +48,36 @@ pub fn put_chain(author: Person, project: Str, chain_json: Str, replaces: Int = 
   author.client.put("{project}/chain", "\{\"replaces\": {replaces}, \"chain\": {chain_json}}")
 }
 
-// A project with a chain, and someone in each role.
-pub data Project { path: Text, manager: Person, team: Person, evaluator: Person }
+// Someone for each role, who may work on several projects together.
+pub data Crew { manager: Person, team: Person, evaluator: Person }
 
+pub fn add_crew(name: Str) -> Crew {
+  Crew {
+    manager: add_person(name),
+    team: add_person("{name}'s engineer"),
+    evaluator: add_person("{name}'s evaluator"),
+  }
+}
+
+// A project with a chain, and someone in each role.
+pub data Project { id: Text, path: Text, manager: Person, team: Person, evaluator: Person }
+
+// Gives the manager's new project its other members and its first chain.
+pub fn Crew.set_up(self, path: Str, chain_json: Str) -> Project {
+  expect set_role(@manager, path, @team, "team").status() == 204
+  expect set_role(@manager, path, @evaluator, "evaluator").status() == 204
+  expect put_chain(@team, path, chain_json).status() == 200
+  id = path.trim_prefix("/projects/")
+  Project { id, path, manager: @manager, team: @team, evaluator: @evaluator }
+}
+
+pub fn Crew.add_project(self, title: Str, chain_json: Str) -> Project {
+  @set_up(create_project(@manager, title), chain_json)
+}
+
+// Adds a project with a crew of its own, whose manager has this name.
 pub fn add_project(name: Str, chain_json: Str = road_json) -> Project {
-  manager = add_person(name)
-  path = create_project(manager, "{name}'s project")
-  team = add_member(manager, path, "{name}'s engineer", "team")
-  evaluator = add_member(manager, path, "{name}'s evaluator", "evaluator")
-  expect put_chain(team, path, chain_json).status() == 200
-  Project { path, manager, team, evaluator }
+  add_crew(name).add_project("{name}'s project", chain_json)
 }
 
 pub fn Project.revise(self, revised: Chain, replaces: Int) -> Reply {
