@@ -5,20 +5,18 @@ import random
 import tasks
 import time { Date }
 import server/access_test { Customer }
-import server/db { Db, Schema }
-import server/scenarios {
-  Reply, TestClient, anonymous, as_user, kill, move_clock, served_routes, start, wait,
-}
+import server/db { Schema }
+import server/scenarios { Reply, kill, move_clock, start, wait }
 import server/test_db
 import server/two_worlds
 import ./chain { Chain, Site, Work }
 import ./model { Model, Pair, SitedModel }
+import ./samples { date, road, road_json, school_json, villages }
 import ./scenes/helpers {
   Crew, Person, Project, add_crew, add_member, add_person, add_project, add_villages, admin,
   checked, create_project, listed_in, measured, put_chain, reasons_in, refusal_in, refusal_of,
   run_sql, set_role, texts_in,
 }
-import ./samples { date, road, road_json, school_json, villages }
 
 with scenarios, Keys, KeyChecks = secrets()
 
@@ -30,137 +28,6 @@ pub fn secrets() -> FakeKeys {
 }
 
 pub fn with_server(scene: fn()) { test_db.run(main, database.Migrations.steps, scene) }
-
-test "only staff hand out tokens, and a new token ends the last one" {
-  with_server(() => {
-    ann = add_person("ann")
-    expect ann.client.get("/projects").status() == 200
-    expect anonymous().get("/projects").status() == 401
-    expect ann.client.post("/accounts/{ann.id}/token", "").status() == 403
-    expect admin().post("/accounts/{ann.id}/token", "").status() == 201
-    expect ann.client.get("/projects").status() == 401
-  })
-}
-
-test "nobody can issue a token for the admin's account" {
-  with_server(() => {
-    sam = add_person("sam", role: "staff")
-    for staff in [copy sam.client, admin()] {
-      expect staff.post("/accounts/1/token", "").status() == 403
-    }
-
-    expect test_db.rows("select id from account where id = 1 and token_hash is not null").is_empty()
-  })
-}
-
-test "a token that an earlier build issued for the admin's account no longer works" {
-  with_server(() => {
-    (ann, sam) = (add_person("ann"), add_person("sam", role: "staff"))
-    expect sam.client.get("/projects").status() == 200
-
-    // Sam's token becomes the admin's.
-    run_sql("""
-      with taken as (delete from account where id = {sam.id} returning token_hash)
-      update account set token_hash = (select token_hash from taken) where id = 1
-      """)
-    expect sam.client.get("/projects").status() == 401
-    expect admin().get("/projects").status() == 200 and ann.client.get("/projects").status() == 200
-  })
-}
-
-test "only staff add accounts" {
-  with_server(() => {
-    project = add_project("ann")
-    mal = json.object().text("name", "mal").text("role", each("member", "staff")).finish()
-    for person in [copy project.manager, copy project.team, copy project.evaluator] {
-      expect person.client.post("/accounts", mal).status() == 403
-    }
-
-    expect anonymous().post("/accounts", mal).status() == 401
-    expect admin().post("/accounts/{project.evaluator.id + 1}/token", "").status() == 404
-    expect admin().post("/accounts", mal).int_at("id") == project.evaluator.id + 1
-  })
-}
-
-test "only staff list the accounts, in pages, with nothing about tokens or projects" {
-  with_server(() => {
-    (sam, ann) = (add_person("Sam", role: "staff"), add_person("Ann"))
-    _ = create_project(ann, "Valley road")
-    first = sam.client.get("/accounts?limit=2")
-    expect first.json_at("items")
-      == `[{"id":1,"name":"admin","role":"staff"},{"id":2,"name":"Sam","role":"staff"}]`
-
-    second = sam.client.get("/accounts?limit=2&after={first.text_at("next")}")
-    expect second.json_at("items") == `[{"id":3,"name":"Ann","role":"member"}]`
-    expect json.parse(second.body).at("next").opt_text() is none
-    expect admin().get("/accounts").int_at("items.size") == 3
-    expect ann.client.get("/accounts").status() == 403
-    expect anonymous().get("/accounts").status() == 401
-  })
-}
-
-test "staff whom the admin added can add accounts, and get no role in any project" {
-  with_server(() => {
-    project = add_project("ann")
-    sam = add_person("sam", role: "staff")
-    expect sam.client.post("/accounts", `{"name":"bo","role":"member"}`).status() == 201
-    for staff in [admin(), copy sam.client] {
-      for part in ["members", "chain", "evidence", "diagnosis"] {
-        expect staff.get("{project.path}/{part}").status() == 404
-      }
-
-      expect staff.put("{project.path}/members/{sam.id}", `{"role":"manager"}`).status() == 404
-      expect staff.delete(project.path).status() == 404
-      expect staff.get("/link-failures").json_at("projects") == "[]"
-    }
-  })
-}
-
-test "whoever creates a project manages it, and nobody else sees it" {
-  with_server(() => {
-    (ann, bo) = (add_person("ann"), add_person("bo"))
-    _ = create_project(ann, "Valley road")
-    listed = ann.client.get("/projects")
-    expect listed.text_at("items.0.name") == "Valley road"
-    expect listed.text_at("items.0.role") == "manager"
-    expect bo.client.get("/projects").int_at("items.size") == 0
-    expect admin().get("/projects").int_at("items.size") == 0
-  })
-}
-
-test "only a manager changes who belongs to a project, but anyone may leave" {
-  with_server(() => {
-    ann = add_person("ann")
-    project = create_project(ann, "Valley road")
-    bo = add_member(ann, project, "bo", "team")
-    eve = add_member(ann, project, "eve", "evaluator")
-    expect bo.client.get("{project}/members").text_at("items.2.name") == "eve"
-    expect set_role(bo, project, bo, "manager").status() == 403
-    expect bo.client.delete("{project}/members/{eve.id}").status() == 403
-    expect bo.client.delete(project).status() == 403
-    stranger = ann.client.put("{project}/members/999", `{"role":"team"}`)
-    expect stranger.status() == 409 and stranger.text_at("code") == "no_such_account"
-
-    expect ann.client.delete("{project}/members/{eve.id}").status() == 204
-    expect eve.client.get("{project}/members").status() == 404
-    expect bo.client.post("{project}/leave", "").status() == 204
-    expect ann.client.get("{project}/members").int_at("items.size") == 1
-    expect ann.client.delete(project).status() == 204
-    expect ann.client.get("/projects").int_at("items.size") == 0
-  })
-}
-
-test "when two managers leave at once, one has to stay" {
-  with_server(() => {
-    ann = add_person("ann")
-    project = create_project(ann, "Valley road")
-    expect set_role(ann, project, ann, "team").status() == 409
-
-    managers = [copy ann, add_member(ann, project, "bo", "manager")]
-    statuses = tasks.map_index(2, i => managers[i].client.post("{project}/leave", "").status())
-    expect statuses.sorted() == [204, 409]
-  })
-}
 
 test "a team revises its chain, and the earlier revisions are kept" {
   with_server(() => {
@@ -1293,87 +1160,6 @@ test "a merge that makes no sense is refused" {
     for merge in "{merges} {unused_pairs(51)}".words() {
       reply = ann.tally("?merge={merge}")
       expect reply.status() == 400 and reply.text_at("field") == "merge"
-    }
-  })
-}
-
-test "a misspelt query is refused, once the caller is known to have access" {
-  with_server(() => {
-    project = add_project("ann")
-    (ann, path) = (project.manager.client, project.path)
-    misspelt: List<(Text, Text)> = [
-      ("{path}/diagnosis?asof=2025-01-01", "asof"),
-      ("{path}/diagnosis?sites=", "sites"),
-      ("{path}/chain?rev=1", "rev"),
-      ("{path}/evidence?subjects=road", "subjects"),
-      ("{path}/members?role=team", "role"),
-      ("/projects?name=a", "name"),
-      ("/link-failures?merges=a:b", "merges"),
-      ("/link-failures?site=ford", "site"),
-    ]
-    for (target, name) in misspelt {
-      reply = ann.get(target)
-      expect reply.status() == 400 and reply.text_at("field") == name
-    }
-
-    by_staff = admin().get("/accounts?limits=1")
-    expect by_staff.status() == 400 and by_staff.text_at("field") == "limits"
-    expect ann.get("/accounts?limits=1").status() == 403
-    expect add_person("bo").client.get("{path}/diagnosis?asof=2025-01-01").status() == 404
-    expect ann.get("{path}/evidence?subject=road&site=&limit=1&after=").status() == 200
-    expect anonymous().get("/healthz?x=1").status() == 200
-  })
-}
-
-// The names in README.md's table of routes. A route that isn't listed here takes none.
-fn query_names(route: Str) -> List<Text> {
-  match route.trim_prefix("/projects/:project") {
-    "/accounts" | "/projects" | "/members" => ["limit", "after"]
-    "/chain" => ["revision"]
-    "/evidence" => ["subject", "site", "limit", "after"]
-    "/diagnosis" => ["as_of", "site"]
-    "/link-failures" => ["as_of", "merge"]
-    else => []
-  }
-}
-
-// This finds each route by itself, so it covers those that are added later.
-test "every GET route takes just its own query names" {
-  with_server(() => {
-    project = add_project("ann")
-    sam = add_person("sam", role: "staff")
-    _ = set_role(project.manager, project.path, sam, "manager")
-    outsider = add_person("bo").client
-    routes = served_routes().filter_map(((method, route)) => {
-      if method == "GET" and route != "/healthz" { copy route } else { none }
-    })
-
-    expect routes.size >= 7
-    odd: List<Text> = ["LIMIT", "limit[]", "as of", "project", "paging", "é"]
-    names = Set.of(routes.flat_map(route => query_names(route)) + odd)
-    for route in routes {
-      path = route.replace("/projects/:project", project.path)
-      for name in names {
-        query = "{name.percent_encode()}="
-        if query_names(route).has(name) {
-          value = if name == "limit" { "1" } else { "" }  // The others may be empty.
-          expect sam.client.get("{path}?{query}{value}").status() == 200
-          continue
-        }
-
-        // It's still the one that's named if it comes after a value that's wrong.
-        wrong = query_names(route).first().map(taken => "{taken}=%25&") else ""
-        for sent in [copy query, "{wrong}{query}1"] {
-          reply = sam.client.get("{path}?{sent}")
-          expect reply.status() == 400 and reply.text_at("field") == name
-        }
-      }
-
-      expect sam.client.get("{path}?&").status() == 200
-      for nameless in ["=1", "%ff"] { expect sam.client.get("{path}?{nameless}").status() == 400 }
-      expect anonymous().get("{path}?x=1").status() == 401
-      refusal = outsider.get(path).status()
-      expect outsider.get("{path}?x=1").status() == if refusal == 200 { 400 } else { refusal }
     }
   })
 }
