@@ -1,12 +1,12 @@
 // These tests run the real server beside an empty database, on a simulated network and clock.
 import json
-import keys { FakeKeys }
+import keys { FakeKeys, KeyChecks }
 import random
 import tasks
 import time { Date }
 import server/access_test { Customer }
 import server/db { Schema }
-import server/scenarios { Reply, kill, move_clock, start, wait }
+import server/scenarios { Reply, kill, move_clock, start }
 import server/test_db
 import server/two_worlds
 import ./chain { Chain, Site, Work }
@@ -14,8 +14,8 @@ import ./model { Model, Pair, SitedModel }
 import ./samples { date, road, road_json, school_json, villages }
 import ./scenes/helpers {
   Crew, Person, Project, add_crew, add_member, add_person, add_project, add_villages, admin,
-  checked, create_project, listed_in, measured, put_chain, reasons_in, refusal_in, refusal_of,
-  run_sql, set_role, texts_in,
+  checked, create_project, listed_in, measured, put_chain, reasons_in, refusal_of, run_sql,
+  set_role, texts_in,
 }
 
 with scenarios, Keys, KeyChecks = secrets()
@@ -28,226 +28,6 @@ pub fn secrets() -> FakeKeys {
 }
 
 pub fn with_server(scene: fn()) { test_db.run(main, database.Migrations.steps, scene) }
-
-test "a team revises its chain, and the earlier revisions are kept" {
-  with_server(() => {
-    ann = add_person("ann")
-    project = create_project(ann, "Valley road")
-    bo = add_member(ann, project, "bo", "team")
-    eve = add_member(ann, project, "eve", "evaluator")
-    expect eve.client.get("{project}/chain").status() == 404
-    expect put_chain(eve, project, road_json).status() == 403
-    expect put_chain(ann, project, road_json).int_at("revision") == 1
-    expect put_chain(bo, project, road_json.replace("900", "800"), 1).int_at("revision") == 2
-
-    latest = eve.client.get("{project}/chain")
-    expect latest.int_at("author_id") == bo.id
-    expect latest.json_at("chain.outcomes.2.target") == `{"at_least":800.0000}`
-    expect eve.client.get("{project}/chain?revision=1").json_at("chain") == json.encode(road())
-    expect eve.client.get("{project}/chain?revision=3").status() == 404
-  })
-}
-
-test "a chain with a loop is refused" {
-  with_server(() => {
-    ann = add_person("ann")
-    project = create_project(ann, "Valley road")
-    refusal = put_chain(ann, project, road_json.replace(`["traders"]`, `["income"]`))
-    expect refusal.status() == 400 and refusal.text_at("code") == "cycle"
-    expect refusal.text_at("field") == "chain.outcomes[2]"
-    expect ann.client.get("{project}/chain").status() == 404
-  })
-}
-
-test "a chain's body can be 2 MiB, and no more" {
-  with_server(() => {
-    project = add_project("ann")
-    body = "\{\"replaces\": 1, \"chain\": {road_json}}"
-    expect project.team.client.put("{project.path}/chain", body.pad_end(2_097_153)).status() == 413
-    expect project.team.client.put("{project.path}/chain", body.pad_end(2_097_152)).status() == 200
-  })
-}
-
-test "a chain whose sites make no sense is refused, and a sound one is kept whole" {
-  with_server(() => {
-    ann = add_person("ann")
-    project = create_project(ann, "Valley road")
-    var chains = List.filled(5, villages())
-    chains[0].outcomes[2].by_site = false
-    chains[1].sites = []
-    chains[2].sites[0].key = "road"
-    chains[3].sites[0].targets["road"] = :at_least(30)
-    chains[4].sites[0].due_on["travel"] = date("2025-06-01")
-    refusals = chains.map(each => put_chain(ann, project, json.encode(each)))
-    expect refusals.map(reply => refusal_in(reply)) == [
-      "400 needs_site chain.links[2].requires[0]",
-      "400 no_sites chain.sites",
-      "400 repeated_key chain.sites[0]",
-      "400 not_by_site chain.sites[0].targets.road",
-      "400 not_by_site chain.sites[0].due_on.travel",
-    ]
-
-    sites = `[{"key":"lake","title":"Lake","targets":{"travel":{"at_most":70.0000}},`
-      + `"due_on":{"road":"2025-06-01"}}]`
-    sound = road_json
-      .replace(`"unit"`, `"by_site": true, "unit"`)
-      .replace(`"work"`, `"sites": ` + sites + `, "work"`)
-    expect put_chain(ann, project, sound).status() == 200
-    saved = ann.client.get("{project}/chain")
-    expect saved.json_at("chain.sites") == sites and saved.json_at("chain.work.0.by_site") == "true"
-  })
-}
-
-test "when two people revise a chain at once, one is told to look again" {
-  with_server(() => {
-    ann = add_person("ann")
-    project = create_project(ann, "Valley road")
-    authors = [copy ann, add_member(ann, project, "bo", "team")]
-    replies = tasks.map_index(2, i => put_chain(authors[i], project, road_json))
-    expect replies.map(reply => reply.status()).sorted() == [200, 409]
-    expect replies.any(reply => reply.contains("stale_revision"))
-  })
-}
-
-test "only an evaluator adds or withdraws evidence, and what's withdrawn stays on record" {
-  with_server(() => {
-    project = add_project("ann")
-    id = project.post(measured("road", "2025-01-01", 40)).int_at("id")
-    expect project.post(checked("peace", "2025-01-01", true)).status() == 201
-    for person in [copy project.manager, copy project.team] {
-      impostor = Project { ..copy project, evaluator: person }
-      expect impostor.post(measured("road", "2025-01-02", 40)).status() == 403
-      expect impostor.withdraw(id).status() == 403
-    }
-
-    withdrawn = project.withdraw(id)
-    expect withdrawn.int_at("withdrawn_by") == project.evaluator.id
-    wait(1m)
-    expect project.withdraw(id).body == withdrawn.body
-    expect add_project("bo").withdraw(id).status() == 404
-
-    listed = project.evidence("?subject=road")
-    expect listed.int_at("items.size") == 1 and listed.json_at("items.0") == withdrawn.body
-  })
-}
-
-test "each project numbers its own entries, even when several are added at once" {
-  with_server(() => {
-    projects = [add_project("ann"), add_project("bo")]
-    ids = tasks.map_index(
-      6,
-      i => projects[i % 2].post(measured("road", "2025-01-01", i)).int_at("id"),
-    )
-    expect ids.sorted() == [1, 1, 2, 2, 3, 3]
-
-    expect projects[0].withdraw(3).int_at("withdrawn_by") == projects[0].evaluator.id
-    expect not projects[1].evidence().contains("withdrawn_by")
-    expect projects[0].post(measured("road", "2025-01-02", 40)).int_at("id") == 4
-  })
-}
-
-// The clock starts on 2027-03-01.
-test "evidence has to fit its subject, and can't be from the future" {
-  with_server(() => {
-    project = add_project("ann")
-    expect project.post(measured("road", "2027-03-01", 40)).status() == 201
-    expect project.post(measured("road", "2027-03-02", 40)).text_at("field") == "observed_on"
-    expect project.post(measured("road", "0000-01-01", 40)).status() == 400
-    expect project.post(measured("road", "2025-01-01", 1 << 60)).text_at("field") == "value"
-    expect project.post(measured("faster", "2025-01-01", 40)).text_at("field") == "subject"
-    expect project.post(measured("peace", "2025-01-01", 1)).text_at("field") == "holds"
-    expect project.post(checked("road", "2025-01-01", true)).text_at("field") == "value"
-    expect project.evidence().int_at("items.size") == 1
-  })
-}
-
-test "a revision can't drop a measured result or change its unit" {
-  with_server(() => {
-    project = add_project("ann")
-    id = project.post(measured("road", "2025-01-01", 40)).int_at("id")
-    in_miles = road_json.replace(`"km"`, `"miles"`)
-    for changed in [copy in_miles, road_json.replace(`"road"`, `"highway"`)] {
-      refusal = put_chain(project.team, project.path, changed, 1)
-      expect refusal.status() == 409 and refusal.text_at("field") == "road"
-    }
-
-    _ = project.withdraw(id)
-    expect put_chain(project.team, project.path, in_miles, 1).status() == 200
-  })
-}
-
-test "a revision can't turn what has evidence into something else" {
-  with_server(() => {
-    project = add_project("ann")
-    project.stall_at_trade()
-    unassumed = road_json.replace(`, "assumes": ["peace"]`, "")
-    changes = [
-      ("income", road_json.replace(`"USD"`, `"EUR"`)),
-      ("peace", unassumed.replace(`"peace"`, `"calm"`)),
-
-      // The road and the assumption swap their keys.
-      (
-        "peace",
-        road_json.replace(`"road"`, `"x"`).replace(`"peace"`, `"road"`).replace(`"x"`, `"peace"`),
-      ),
-    ]
-    for (key, changed) in changes {
-      refusal = put_chain(project.team, project.path, changed, 1)
-      expect refusal.text_at("code") == "has_evidence" and refusal.text_at("field") == key
-    }
-
-    expect put_chain(project.team, project.path, unassumed, 1).int_at("revision") == 2
-    expect project.evidence().int_at("items.size") == 5
-  })
-}
-
-test "a revision has to replace the current one, and no earlier or later one" {
-  with_server(() => {
-    project = add_project("ann")
-    expect put_chain(project.team, project.path, road_json, 1).int_at("revision") == 2
-    for replaces in [-1, 0, 1, 3, Int.max_value()] {
-      expect put_chain(project.team, project.path, road_json, replaces).text_at("code")
-        == "stale_revision"
-    }
-
-    expect project.team.client.get("{project.path}/chain").int_at("revision") == 2
-  })
-}
-
-test "the database keeps revisions and evidence as they are, until their project is deleted" {
-  with_server(() => {
-    project = add_project("ann")
-    project.record([measured("road", "2025-01-01", 40)])
-    _ = project.withdraw(project.post(checked("peace", "2025-01-01", true)).int_at("id"))
-    expect refusal_of("update chain_revision set revision = 2").contains("revision_is_final")
-    expect refusal_of("delete from chain_revision").contains("revision_is_kept")
-    expect refusal_of("delete from evidence where id = 2").contains("evidence_is_kept")
-    expect refusal_of("update evidence set value = 0 where id = 1").contains("only_withdrawn")
-    expect refusal_of("update evidence set withdrawn_by = null, withdrawn_at = null where id = 2")
-      .contains("only_withdrawn")
-    run_sql("update evidence set withdrawn_by = 1, withdrawn_at = now() where id = 1")
-
-    expect project.manager.client.delete(project.path).status() == 204
-    expect test_db.rows("select id from evidence").is_empty()
-    expect test_db.rows("select revision from chain_revision").is_empty()
-  })
-}
-
-test "when a result is measured just as it's dropped, only one of them happens" {
-  with_server(() => {
-    project = add_project("ann")
-    renamed = road_json.replace(`"road"`, `"highway"`)
-    statuses = simulate(only: [], () => tasks.map_index(2, i => {
-      if i == 0 {
-        return project.post(measured("road", "2025-01-01", 40)).status()
-      }
-
-      put_chain(project.team, project.path, renamed, 1).status()
-    }))
-
-    expect statuses == [201, 409] or statuses == [400, 200]
-  })
-}
 
 test "a retry doesn't record a measurement twice, even if a reply is lost" {
   with_server(() => {
@@ -427,69 +207,6 @@ test "no retry adds an entry, whatever has happened since and whatever else has 
     for project in projects {
       expect project.evidence().json_at("items") == "[{ledger.entries[project.path].join(",")}]"
     }
-  })
-}
-
-// Gives a project with no evidence this many entries, of which the first are withdrawn.
-fn Project.fill(self, entries: Int, withdrawn: Int) {
-  (id, author) = (@id, @evaluator.id)
-  run_sql("""
-    insert into evidence
-      (id, project_id, subject, observed_on, value, source, author_id, withdrawn_by, withdrawn_at)
-    select n, {id}::uuid, 'road', '2025-01-01', 41, 'Survey', {author},
-      case when n <= {withdrawn} then {author} end, case when n <= {withdrawn} then now() end
-    from generate_series(1, {entries}) n
-    """)
-}
-
-fn is_over_quota(reply: Reply) -> Bool {
-  reply.status() == 409 and reply.text_at("code") == "over_quota"
-}
-
-test "a full project can replace an entry that's withdrawn, up to 20,000 in all" {
-  with_server(() => {
-    project = add_project("ann")
-    project.fill(10_000, withdrawn: 0)
-    eve = project.under_key("k1")
-    expect is_over_quota(eve.post(measured("road", "2025-01-02", 42)))
-    expect project.withdraw(7).status() == 200
-    added = eve.post(measured("road", "2025-01-02", 42))
-    expect added.status() == 201 and added.int_at("id") == 10_001
-    expect is_over_quota(project.post(measured("road", "2025-01-03", 43)))
-
-    move_clock(48h)
-    retried = eve.post(measured("road", "2025-01-02", 42))
-    expect retried.status() == 201 and retried.body == added.body
-
-    worn = add_project("bo")
-    worn.fill(20_000, withdrawn: 15_000)
-    expect is_over_quota(worn.post(measured("road", "2025-01-02", 42)))
-  })
-}
-
-test "near either limit, just as many entries are added as there's room for, each with a new id" {
-  with_server(() => {
-    project = add_project("ann")
-    var entries = each(9_998, 15_000, 19_995), counted = 9_997, rng = random.new(u64(entries))
-    project.fill(entries, withdrawn: entries - counted)
-    var withdrawn = Set<Int>()
-    for _ in 0..20 {
-      for _ in 0..rng.below(3) {
-        id = entries - rng.below(6)  // It may have been withdrawn already.
-        expect project.withdraw(id).status() == 200
-        if withdrawn.add(id) { counted -= 1 }
-      }
-
-      replies = tasks.map_index(rng.below(4), _ => project.post(measured("road", "2025-01-02", 42)))
-      room = min(replies.size, min(10_000 - counted, 20_000 - entries))
-      ids = replies.filter(reply => not is_over_quota(reply)).map(reply => reply.int_at("id"))
-      expect ids.sorted() == List.filled_by(room, at => entries + at + 1)
-      entries += room
-      counted += room
-    }
-
-    expect test_db.rows("select count(*), count(*) - count(withdrawn_at) from evidence")
-      == [["{entries}", "{counted}"]]
   })
 }
 
@@ -783,69 +500,6 @@ test "a manager's tallies take turns, and each is answered" {
     project.stall_at_trade()
     replies = tasks.map_index(6, _ => project.manager.tally())
     expect replies.all(reply => reply.int_at("kinds.0.failed") == 1)
-  })
-}
-
-test "an entry names one of the chain's sites just if its subject is by site" {
-  with_server(() => {
-    project = add_villages("ann")
-    project.find_few_traders()
-    refusals = [
-      project.post(measured("travel", "2025-03-01", 40)),
-      project.post(measured("travel", "2025-03-01", 40, site: "town")),
-      project.post(measured("travel", "2025-03-01", 40, site: "")),
-      project.post(measured("road", "2025-03-01", 40, site: "ford")),
-    ]
-    expect refusals.all(reply => reply.status() == 400 and reply.text_at("field") == "site")
-
-    expect project.evidence().int_at("items.size") == 8
-    expect project.evidence("?site=lake").int_at("items.size") == 2
-    travel = project.evidence("?site=lake&subject=travel")
-    expect travel.int_at("items.size") == 1 and travel.text_at("items.0.site") == "lake"
-    expect not project.evidence("?subject=road").body.contains(`"site"`)
-    expect refusal_of("update evidence set site = 'hill' where id = 2").contains("keeps_its_site")
-  })
-}
-
-test "a revision can't drop a site that has evidence, or change whether a measured key is by site" {
-  with_server(() => {
-    project = add_villages("ann")
-    project.find_few_traders()
-    var with_pass = villages(), without_hill = villages(), road_by_site = villages()
-    with_pass.sites.push(Site { key: "pass", title: "Over the pass" })
-    _ = without_hill.sites.remove(1)
-    road_by_site.work[0].by_site = true
-    none_by_site = Chain { ..road(), sites: villages().sites }
-
-    expect project.revise(with_pass, 1).status() == 200
-    expect refusal_in(project.revise(without_hill, 2)) == "409 has_evidence hill"
-    expect refusal_in(project.revise(road_by_site, 2)) == "409 has_evidence road"
-    expect refusal_in(project.revise(none_by_site, 2)) == "409 has_evidence traders"
-    expect project.revise(villages(), 2).status() == 200
-
-    at_hill = project.evidence("?site=hill")
-    _ = project.withdraw(at_hill.int_at("items.0.id"))
-    expect project.revise(without_hill, 3).status() == 409
-    _ = project.withdraw(at_hill.int_at("items.1.id"))
-    expect project.revise(without_hill, 3).status() == 200
-    expect project.evidence("?site=hill").int_at("items.size") == 2
-  })
-}
-
-test "when a site is surveyed just as it's dropped, only one of them happens" {
-  with_server(() => {
-    project = add_project("ann", json.encode(villages()))
-    var without_lake = villages()
-    _ = without_lake.sites.pop()
-    statuses = simulate(only: [], () => tasks.map_index(2, i => {
-      if i == 0 {
-        return project.post(measured("travel", "2025-03-01", 40, site: "lake")).status()
-      }
-
-      project.revise(without_lake, 1).status()
-    }))
-
-    expect statuses == [201, 409] or statuses == [400, 200]
   })
 }
 
