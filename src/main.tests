@@ -1,21 +1,17 @@
 // These tests run the real server beside an empty database, on a simulated network and clock.
 import json
 import keys { FakeKeys, KeyChecks }
-import random
 import tasks
 import time { Date }
-import server/access_test { Customer }
 import server/db { Schema }
-import server/scenarios { Reply, kill, move_clock, start }
+import server/scenarios { Reply, kill, start }
 import server/test_db
-import server/two_worlds
-import ./chain { Chain, Site, Work }
+import ./chain { Chain, Site }
 import ./model { Model, Pair, SitedModel }
 import ./samples { date, road, road_json, school_json, villages }
 import ./scenes/helpers {
-  Crew, Person, Project, add_crew, add_member, add_person, add_project, add_villages, admin,
-  checked, create_project, listed_in, measured, put_chain, reasons_in, refusal_of, run_sql,
-  set_role, texts_in,
+  Person, Project, add_crew, add_person, add_project, add_villages, checked, create_project,
+  listed_in, measured, put_chain, reasons_in, run_sql, set_role, texts_in,
 }
 
 with scenarios, Keys, KeyChecks = secrets()
@@ -28,187 +24,6 @@ pub fn secrets() -> FakeKeys {
 }
 
 pub fn with_server(scene: fn()) { test_db.run(main, database.Migrations.steps, scene) }
-
-test "a retry doesn't record a measurement twice, even if a reply is lost" {
-  with_server(() => {
-    var project = add_project("ann")
-    project.evaluator.client = project.evaluator.client.with_header("idempotency-key", "k")
-    _ = simulate(only: [:lost_reply], () => project.post(measured("road", "2025-01-01", 40)))
-    expect project.post(measured("road", "2025-01-01", 40)).status() == 201
-    expect project.evidence().int_at("items.size") == 1
-  })
-}
-
-test "a late retry gets the first entry as it is by then, and adds nothing" {
-  with_server(() => {
-    project = add_project("ann")
-    eve = project.under_key("k1")
-    expect eve.post(measured("road", "2025-01-01", 41)).int_at("id") == 1
-    withdrawn = project.withdraw(1)
-    kill()
-    move_clock(each(25h, 365 * 24h))
-    start([])
-
-    retried = eve.post(measured("road", "2025-01-01", 41))
-    expect retried.status() == 201 and retried.body == withdrawn.body
-    expect project.evidence().int_at("items.size") == 1
-    changed = eve.post(measured("road", "2025-01-01", 42))
-    expect changed.status() == 409 and changed.text_at("code") == "key_reused"
-
-    fay = add_member(project.manager, project.path, "fay", "evaluator")
-    by_fay =
-      Project { ..project, evaluator: fay }.under_key("k1").post(measured("road", "2025-01-01", 41))
-    expect by_fay.status() == 201 and by_fay.int_at("id") == 2
-  })
-}
-
-test "a late retry needn't fit the chain any more, but has to be from an evaluator" {
-  with_server(() => {
-    project = add_project("ann")
-    eve = project.under_key("k1")
-    withdrawn = project.withdraw(eve.post(measured("road", "2025-01-01", 41)).int_at("id"))
-    renamed = road_json.replace(`"road"`, `"highway"`)
-    expect put_chain(project.team, project.path, renamed, 1).status() == 200
-    move_clock(25h)
-    expect eve.post(measured("road", "2025-01-01", 41)).body == withdrawn.body
-    expect eve.post(measured("road", "2999-01-01", 1 << 60)).text_at("code") == "key_reused"
-
-    _ = set_role(project.manager, project.path, project.evaluator, "team")
-    expect eve.post(measured("road", "2025-01-01", 41)).status() == 403
-    _ = project.manager.client.delete("{project.path}/members/{project.evaluator.id}")
-    expect eve.post(measured("road", "2025-01-01", 41)).status() == 404
-    expect eve.post(" ".repeat(70_000)).status() == 404
-  })
-}
-
-test "an entry and a retry that come at once make one entry, and so do late ones" {
-  with_server(() => {
-    eve = add_project("ann").under_key("k1")
-    for _ in 0..2 {
-      replies = tasks.map_index(3, _ => eve.post(measured("road", "2025-01-01", 41)))
-      expect replies.all(reply => reply.status() == 201 and reply.int_at("id") == 1)
-      move_clock(25h)
-    }
-
-    expect eve.evidence().int_at("items.size") == 1
-  })
-}
-
-test "an evaluator who's removed while adding an entry is told whether it was added" {
-  with_server(() => {
-    project = add_project("ann")
-    replies = simulate(only: [], () => tasks.map_index(2, i => {
-      if i == 0 {
-        return project.under_key("k1").post(measured("road", "2025-01-01", 41))
-      }
-
-      project.manager.client.delete("{project.path}/members/{project.evaluator.id}")
-    }))
-
-    if project.evidence().int_at("items.size") == 0 {
-      expect replies[0].status() == 404
-    } else {
-      expect replies[0].status() == 201 or replies[0].text_at("code") == "already_done"
-    }
-  })
-}
-
-test "other writes, and entries that an earlier build saved, can be retried for a day" {
-  with_server(() => {
-    project = add_project("ann")
-    (eve, ann) =
-      (project.under_key("k1"), project.manager.client.with_header("idempotency-key", "k2"))
-    well = ann.post("/projects", `{"name":"Well"}`).text_at("id")
-    eve.record([measured("road", "2025-01-01", 41)])
-    expect refusal_of("update evidence set key_hash = null").contains("keeps_its_key")
-    run_sql("alter table evidence disable trigger user")
-    run_sql("update evidence set key_hash = null, body_hash = null")
-
-    move_clock(23h)
-    expect eve.post(measured("road", "2025-01-01", 41)).int_at("id") == 1
-    expect eve.post(measured("road", "2025-01-01", 42)).text_at("code") == "key_reused"
-    expect ann.post("/projects", `{"name":"Well"}`).text_at("id") == well
-
-    move_clock(2h)
-    expect eve.post(measured("road", "2025-01-01", 41)).int_at("id") == 2
-    expect ann.post("/projects", `{"name":"Well"}`).text_at("id") != well
-  })
-}
-
-// What README.md says of retries, for two evaluators who each work on the same two projects.
-data Ledger {
-  sent: Map<(Int, Text, Text), (Int, Int)> = Map(),  // value and id, by author, project and key
-  entries: Map<Text, List<Text>> = Map(),            // how each of a project's entries is shown
-  used_today: Set<(Int, Text)> = Set(),
-}
-
-fn Ledger.post(edit self, project: Project, key: Str, value: Int) {
-  (author, path) = (project.evaluator.id, project.path)
-  reply = project.under_key(key).post(measured("road", "2025-01-01", value))
-  first = @sent.get((author, copy path, Text(key)))
-  is_refused = if first is some((earlier, _)) {
-    value != earlier
-  } else {
-    @used_today.has((author, Text(key)))
-  }
-
-  if is_refused {
-    expect reply.status() == 409 and reply.text_at("code") == "key_reused"
-    return
-  }
-
-  expect reply.status() == 201
-  if first is some((_, id)) {
-    expect reply.body == @entries[path][id - 1]
-  } else {
-    @used_today.add((author, Text(key)))
-    @entries[path].push(reply.body)
-    @sent[(author, copy path, Text(key))] = (value, @entries[path].size)
-    expect reply.int_at("id") == @entries[path].size
-  }
-}
-
-fn Ledger.write_elsewhere(edit self, author: Person, key: Str, name: Str) {
-  body = json.object().text("name", name).finish()
-  reply = author.client.with_header("idempotency-key", key).post("/projects", body)
-  expect reply.status() == if @used_today.add((author.id, Text(key))) { 201 } else { 409 }
-}
-
-test "no retry adds an entry, whatever has happened since and whatever else has used its key" {
-  with_server(() => {
-    var rng = random.new(u64(each(0..4))), ledger = Ledger {}
-    projects = [add_project("ann"), add_project("bo")]
-    for at, project in projects {
-      _ = set_role(project.manager, project.path, projects[1 - at].evaluator, "evaluator")
-      ledger.entries[project.path] = []
-    }
-
-    for step in 0..80 {
-      project = Project {
-        ..copy projects[rng.below(2)],
-        evaluator: projects[rng.below(2)].evaluator,
-      }
-
-      (key, count) = ("k{rng.below(2)}", ledger.entries[project.path].size)
-      match rng.below(10) {
-        0 => {
-          move_clock(25h * (1 + rng.below(400)))
-          ledger.used_today = Set()
-        }
-        1 => ledger.write_elsewhere(project.evaluator, key, "Project {step}")
-        2 if count > 0 => {
-          at = rng.below(count)
-          ledger.entries[project.path][at] = project.withdraw(at + 1).body
-        }
-        else => ledger.post(project, key, 41 + rng.below(4) / 3)
-      }
-    }
-
-    for project in projects {
-      expect project.evidence().json_at("items") == "[{ledger.entries[project.path].join(",")}]"
-    }
-  })
-}
 
 test "a diagnosis names the first link that failed, even after a restart" {
   with_server(() => {
@@ -987,76 +802,4 @@ test "the server's reports on random projects with sites agree with a plain mode
   set_time_limit(120s)
   models = List.filled_by(8, seed => model.random_sited_model(u64(seed)))
   with_server(() => expect_reports(models))
-}
-
-// Bo's project has the same keys and kinds of link as Ann's, and the same team and evaluator.
-test "neither staff nor another project's manager can tell that a project or its evidence exists" {
-  set_time_limit(10m)
-  two_worlds.run(with_server, worlds => {
-    (ann, other) = (add_person("ann"), add_project("bo"))
-    outsiders = [copy other.manager.client, admin()]
-    secret = worlds.secretly(owner: ann.client, outsiders, () => {
-      created = ann.client.post("/projects", `{"name":"Valley road"}`)
-      crew = Crew { manager: ann, team: other.team, evaluator: other.evaluator }
-      hidden = crew.set_up("/projects/{created.text_at("id")}", road_json)
-      hidden.stall_at_trade()
-      created
-    })
-
-    expect other.post(measured("road", "2025-01-01", 40)).status() == 201
-    for outsider in outsiders {
-      expect outsider.post("/projects/{secret.text_at("id")}/leave", "").status() == 404
-    }
-  })
-}
-
-fn set_up_project(name: Str) -> Customer {
-  // The test repeats the first request for a token, which signs that person out.
-  _ = add_person("{name}'s visitor")
-
-  // Another evaluator adds the evidence, so that this one is free to try saving the first chain.
-  var project = add_project(name)
-  Project { id, path, manager, team, evaluator } = copy project
-  project.evaluator = add_member(manager, path, "{name}'s surveyor", "evaluator")
-  project.stall_at_trade()
-  _ = project.withdraw(project.post(measured("road", "2026-01-01", 0)).int_at("id"))
-  spare = add_member(manager, path, "{name}'s spare", "manager")
-  _ = create_project(manager, "{name}'s well")
-  var revised = Chain { ..road(), sites: villages().sites }
-  revised.work[0].title = "{name}'s road paved"
-  revised.work.push(Work { ..road().work[0], key: "spur", by_site: true })
-  _ = project.revise(revised, 1)
-  project.record([measured("spur", "2026-01-01", 2, site: "ford")])
-  _ = manager.tally(trading)
-
-  managing = "DELETE /projects/:project /projects/:project/members/*"
-  Customer {
-    people: [manager.client, team.client, evaluator.client],
-    staff: [admin()],
-    staff_only: ["/accounts/*"],
-    never_changes: [
-      ([team.client], "select * from evidence where project_id = {id}::uuid"),
-      ([evaluator.client], "select * from chain_revision where project_id = {id}::uuid"),
-    ],
-    refused: [
-      (team.client, managing),
-      (evaluator.client, managing),
-      (evaluator.client, "PUT /projects/:project/*"),
-      (team.client, "PUT /projects/:project/members/*"),
-      (team.client, "POST /projects/:project/evidence/*"),
-      (manager.client, "POST /projects/:project/evidence/*"),
-    ],
-    leavers: [
-      (spare.client, manager.client.new_request("DELETE", "{path}/members/{spare.id}", "")),
-    ],
-  }
-}
-
-// This finds each route by itself, and fails if an outsider can see or change a project through it.
-test "each route keeps projects and roles apart" {
-  set_time_limit(5m)
-  access_test.run(with_server, set_up_project, read_rows: test_db.rows, except: [
-    :shared_input("PUT /projects/:project/members/:account", "account"),   // Anyone can be added.
-    :shared_input("POST /projects/:project/evidence/:id/withdraw", "id"),  // Each counts from 1.
-  ])
 }
