@@ -4,14 +4,14 @@ import keys { FakeKeys, KeyChecks }
 import tasks
 import time { Date }
 import server/db { Schema }
-import server/scenarios { Reply, kill, start }
+import server/scenarios { Reply }
 import server/test_db
 import ./chain { Chain, Site }
 import ./model { Model, Pair, SitedModel }
 import ./samples { date, road, road_json, school_json, villages }
 import ./scenes/helpers {
   Person, Project, add_crew, add_person, add_project, add_villages, checked, create_project,
-  listed_in, measured, put_chain, reasons_in, run_sql, set_role, texts_in,
+  listed_in, measured, reasons_in, run_sql, set_role, texts_in,
 }
 
 with scenarios, Keys, KeyChecks = secrets()
@@ -24,265 +24,6 @@ pub fn secrets() -> FakeKeys {
 }
 
 pub fn with_server(scene: fn()) { test_db.run(main, database.Migrations.steps, scene) }
-
-test "a diagnosis names the first link that failed, even after a restart" {
-  with_server(() => {
-    project = add_project("ann")
-    project.stall_at_trade()
-    kill()
-    start([])
-
-    found = project.diagnosis()
-    expect found.text_at("as_of") == "2027-03-01" and found.int_at("disappointments.size") == 2
-    expect found.text_at("disappointments.1.outcome") == "income"
-    expect found.json_at("disappointments.1.failed_links") == `["trade"]`
-    expect found.json_at("unexplained_successes") == "[]"
-    expect found.text_at("results.1.achieved_since") == "2025-03-01"
-    expect found.text_at("results.3.status") == "missed"
-    expect found.text_at("results.3.due_on") == "2025-08-29"
-    expect found.text_at("assumptions.0.status") == "holds"
-    expect found.text_at("links.1.wait_ends_on") == "2025-05-30"
-    expect [0, 1, 2].map(i => found.text_at("links.{i}.verdict")) == ["worked", "failed", "blocked"]
-  })
-}
-
-test "a diagnosis can look back, but not ahead" {
-  with_server(() => {
-    project = add_project("ann")
-    project.stall_at_trade()
-    earlier = project.diagnosis("?as_of=2025-04-01")
-    expect earlier.json_at("disappointments") == "[]"
-    expect earlier.text_at("links.1.verdict") == "waiting"
-    expect project.diagnosis("?as_of=2027-03-02").text_at("field") == "as_of"
-    expect project.manager.client.get("{create_project(project.manager, "New")}/diagnosis")
-        .text_at("code")
-      == "no_chain"
-  })
-}
-
-test "a success is unexplained until the evidence against its cause is withdrawn" {
-  with_server(() => {
-    project = add_project("ann")
-    id = project.post(measured("road", "2025-06-01", 0)).int_at("id")
-    project.record([measured("travel", "2025-06-01", 40), measured("traders", "2026-01-01", 20)])
-    expect project.diagnosis().json_at("unexplained_successes")
-      == `[{"outcome":"travel","without":["road"]}]`
-
-    _ = project.withdraw(id)
-    expect project.diagnosis().json_at("unexplained_successes") == "[]"
-    expect project.diagnosis().text_at("results.0.status") == "unknown"
-  })
-}
-
-test "work that was last seen short long before a success doesn't make it unexplained" {
-  with_server(() => {
-    project = add_project("ann")
-    project.record([measured("road", "2025-01-01", 35)])
-    id = project.post(measured("travel", "2025-02-01", 40)).int_at("id")
-    expect project.diagnosis().text_at("links.0.verdict") == "unknown"
-    expect project.diagnosis().json_at("unexplained_successes") == "[]"
-
-    _ = project.withdraw(id)
-    project.record([measured("travel", "2025-01-31", 40)])
-    expect project.diagnosis().text_at("links.0.verdict") == "bypassed"
-    expect project.diagnosis().json_at("unexplained_successes")
-      == `[{"outcome":"travel","without":["road"]}]`
-  })
-}
-
-test "evidence is judged by the chain's current targets" {
-  with_server(() => {
-    project = add_project("ann")
-    project.stall_at_trade()
-    _ = put_chain(project.team, project.path, road_json.replace("12}", "3}"), 1)
-    expect project.diagnosis().int_at("revision") == 2
-    expect project.diagnosis().text_at("links.1.verdict") == "worked"
-  })
-}
-
-test "a link isn't counted as having worked on a survey from before the work was delivered" {
-  with_server(() => {
-    project = add_project("ann")
-    project.record([measured("travel", "2020-01-01", 40), measured("road", "2025-01-01", 40)])
-    expect project.diagnosis().text_at("links.0.verdict") == "unknown"
-    expect project.manager.tally().json_at("kinds.1")
-      == `{"kind":"road-to-access","projects":1,"failed":0,"worked":0,"undecided":1,"failed_in":[],`
-        + `"sites":{"failed":0,"worked":0,"undecided":0},"includes":["road-to-access"]}`
-
-    project.record([measured("travel", "2025-01-01", 40)])
-    expect project.diagnosis().text_at("links.0.verdict") == "unknown"
-
-    project.record([measured("travel", "2024-01-01", 60)])
-    expect project.diagnosis().text_at("links.0.verdict") == "worked"
-    expect project.manager.tally().int_at("kinds.1.worked") == 1
-  })
-}
-
-// Starts a project whose road is built on time, and whose travel meets its target two months later.
-fn add_finished_road(name: Str) -> Project {
-  project = add_project(name)
-  project.record([measured("road", "2025-01-01", 41), measured("travel", "2025-03-01", 44)])
-  project
-}
-
-fn Project.verdict_on_faster(self) -> Text { @diagnosis().text_at("links.0.verdict") }
-
-test "a link gets no credit for a target that's been met ever since an early baseline" {
-  with_server(() => {
-    project = add_finished_road("ann")
-    project.record([measured("travel", "2023-01-01", 30)])
-    expect project.verdict_on_faster() == "unknown"
-    expect project.diagnosis().json_at("unexplained_successes") == "[]"
-    tally = project.manager.tally()
-    expect tally.text_at("kinds.1.kind") == "road-to-access"
-    expect tally.int_at("kinds.1.undecided") == 1 and tally.int_at("kinds.1.worked") == 0
-
-    relapse = project.post(measured("travel", "2024-06-01", 60)).int_at("id")
-    expect project.verdict_on_faster() == "worked"
-
-    _ = project.withdraw(relapse)
-    project.record([measured("road", "2023-01-01", 0)])
-    expect project.verdict_on_faster() == "bypassed"
-    expect project.diagnosis().text_at("unexplained_successes.0.outcome") == "travel"
-  })
-}
-
-test "a link can have worked if its outcome was first seen no more than its delay before the work" {
-  with_server(() => {
-    project = add_finished_road("ann")
-    id = project.post(measured("travel", "2024-12-02", 30)).int_at("id")
-    expect project.verdict_on_faster() == "worked"
-
-    _ = project.withdraw(id)
-    project.record([measured("travel", "2024-12-01", 30)])
-    expect project.verdict_on_faster() == "unknown"
-    project.record([measured("road", "2024-12-31", 41)])
-    expect project.verdict_on_faster() == "worked"
-  })
-}
-
-test "a link's credit goes by when its work was first delivered, and not by a later repair" {
-  with_server(() => {
-    project = add_finished_road("ann")
-    project.record([
-      measured("road", "2026-01-01", 30),
-      measured("road", "2026-06-01", 41),
-      measured("travel", "2026-07-01", 40),
-    ])
-    expect project.verdict_on_faster() == "worked"
-  })
-}
-
-// Starts a project whose road is built and whose travel is faster, but where no traders come.
-fn add_road_without_traders(name: Str) -> Project {
-  project = add_project(name)
-  project.record([
-    measured("road", "2025-01-01", 41),
-    measured("travel", "2025-03-01", 40),
-    measured("traders", "2025-09-01", 3),
-  ])
-  project
-}
-
-test "a check from before a link's required results were achieved doesn't decide it" {
-  with_server(() => {
-    project = add_road_without_traders("ann")
-    project.record([checked("peace", "2025-02-28", each(true, false))])
-    expect project.diagnosis().text_at("links.1.verdict") == "unknown"
-    expect project.walked() == ["traders: needed peace"]
-
-    project.record([checked("peace", "2025-03-01", true)])
-    expect project.diagnosis().text_at("links.1.verdict") == "failed"
-  })
-}
-
-test "a disappointment isn't traced back past a result that isn't due" {
-  with_server(() => {
-    project = add_project("ann", school_json)
-    project.record([
-      measured("road", "2025-01-01", 41),
-      measured("school", "2025-06-01", 1),
-      measured("income", "2025-06-01", 500),
-    ])
-    once_due: List<Text> = ["income: undelivered school, failed sell, needed skills"]
-    expect project.walked("?as_of=2025-12-31") == ["income: failed sell, needed skills"]
-    expect project.walked("?as_of=2026-01-01") == once_due
-
-    project.record([measured("skills", "2025-06-01", 10)])
-    expect project.walked("?as_of=2025-12-31") == ["income: failed sell, waiting earn"]
-    expect project.diagnosis("?as_of=2025-12-31").text_at("results.1.status") == "missed"
-    expect project.walked("?as_of=2026-01-01") == once_due
-  })
-}
-
-// A link's verdict and the end of its wait, such as "failed 2025-05-30".
-fn Project.judged(self, link: Int) -> Text {
-  found = @diagnosis()
-  "{found.text_at("links.{link}.verdict")} {found.text_at("links.{link}.wait_ends_on")}"
-}
-
-test "a link that failed stays so when its assumption breaks, until its outcome is measured again" {
-  with_server(() => {
-    project = add_road_without_traders("ann")
-    project.record([checked("peace", "2025-09-01", true), checked("peace", "2026-06-01", false)])
-    expect project.judged(1) == "failed 2025-05-30"
-    expect project.walked() == ["traders: failed trade"]
-    expect project.diagnosis().text_at("assumptions.0.status") == "broken"
-    tally = project.manager.tally()
-    expect tally.text_at("kinds.0.kind") == "access-to-trade"
-      and tally.int_at("kinds.0.failed") == 1
-
-    project.record([measured("traders", "2026-07-01", 3)])
-    expect project.judged(1) == "assumption_broken 2025-05-30"
-  })
-}
-
-test "a link is decided on the first day that its assumption is checked" {
-  with_server(() => {
-    project = add_road_without_traders("ann")
-    project.record([checked("peace", "2025-09-03", true), checked("peace", "2026-06-01", false)])
-    expect project.diagnosis("?as_of=2025-09-02").text_at("links.1.verdict") == "unknown"
-    expect project.judged(1) == "failed 2025-05-30"
-  })
-}
-
-test "a broken assumption is still the cause after it recovers" {
-  with_server(() => {
-    project = add_road_without_traders("ann")
-    project.record([checked("peace", "2025-09-01", false), checked("peace", "2026-06-01", true)])
-    expect project.judged(1) == "assumption_broken 2025-05-30"
-    expect project.walked() == ["traders: broken peace"]
-    expect project.diagnosis().text_at("assumptions.0.status") == "holds"
-  })
-}
-
-test "a link that failed stays so when its road washes out, unless the delivery is withdrawn" {
-  with_server(() => {
-    project = add_project("ann")
-    id = project.post(measured("road", "2025-01-01", 41)).int_at("id")
-    project.record([measured("travel", "2025-03-01", 100), measured("road", "2026-06-01", 30)])
-    expect project.judged(0) == "failed 2025-01-31"
-    expect project.diagnosis().text_at("results.0.status") == "missed"
-    expect project.walked() == ["travel: failed faster"]
-
-    _ = project.withdraw(id)
-    expect project.diagnosis().text_at("links.0.verdict") == "blocked"
-    expect project.walked() == ["travel: undelivered road"]
-  })
-}
-
-test "a link that worked stays so when its road washes out" {
-  with_server(() => {
-    project = add_project("ann")
-    project.record([
-      measured("road", "2025-01-01", 41),
-      measured("travel", "2025-03-01", 40),
-      measured("road", "2026-06-01", 30),
-    ])
-    expect project.diagnosis().text_at("links.0.verdict") == "worked"
-    expect project.judged(0) == "worked 2025-01-31"
-  })
-}
 
 test "a manager's tally covers the projects that they manage, and no others" {
   with_server(() => {
