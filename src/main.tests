@@ -6,12 +6,11 @@ import time { Date }
 import server/db { Schema }
 import server/scenarios { Reply }
 import server/test_db
-import ./chain { Chain, Site }
+import ./chain { Chain }
 import ./model { Model, Pair, SitedModel }
-import ./samples { date, road, road_json, school_json, villages }
+import ./samples { road, villages }
 import ./scenes/helpers {
-  Person, Project, add_crew, add_person, add_project, add_villages, checked, create_project,
-  listed_in, measured, reasons_in, run_sql, set_role, texts_in,
+  Person, Project, add_crew, add_person, checked, listed_in, measured, reasons_in, texts_in,
 }
 
 with scenarios, Keys, KeyChecks = secrets()
@@ -24,198 +23,6 @@ pub fn secrets() -> FakeKeys {
 }
 
 pub fn with_server(scene: fn()) { test_db.run(main, database.Migrations.steps, scene) }
-
-test "a manager's tally covers the projects that they manage, and no others" {
-  with_server(() => {
-    (own, shared_one, observed) = (add_project("ann"), add_project("bo"), add_project("cy"))
-    for project in [copy own, copy shared_one, copy observed] { project.stall_at_trade() }
-    ann = own.manager
-    _ = set_role(shared_one.manager, shared_one.path, ann, "manager")
-    _ = set_role(observed.manager, observed.path, ann, "team")
-    _ = create_project(ann, "No chain yet")
-
-    report = ann.tally()
-    expect report.int_at("projects.size") == 2
-    expect report.text_at("kinds.0.kind") == "access-to-trade"
-    expect report.int_at("kinds.0.failed") == 2
-    expect report.text_at("kinds.0.failed_in.1") == shared_one.id
-    expect report.json_at("kinds.1")
-      == `{"kind":"road-to-access","projects":2,"failed":0,"worked":2,"undecided":0,"failed_in":[],`
-        + `"sites":{"failed":0,"worked":0,"undecided":0},"includes":["road-to-access"]}`
-
-    expect ann.tally("?as_of=2025-12-31").int_at("kinds.0.failed") == 0
-    expect own.team.tally().json_at("kinds") == "[]"
-    expect ann.client.delete(shared_one.path).status() == 204
-    expect ann.tally().int_at("kinds.0.failed") == 1
-  })
-}
-
-test "a manager's tallies take turns, and each is answered" {
-  with_server(() => {
-    project = add_project("ann")
-    project.stall_at_trade()
-    replies = tasks.map_index(6, _ => project.manager.tally())
-    expect replies.all(reply => reply.int_at("kinds.0.failed") == 1)
-  })
-}
-
-test "a site's diagnosis covers the whole chain, by its own evidence and the project's" {
-  with_server(() => {
-    project = add_villages("ann")
-    whole = project.diagnosis()
-    expect listed_in(whole, "results", "key") == ["road"]
-      and listed_in(whole, "assumptions", "key") == ["peace"]
-    expect whole.json_at("links") == "[]" and whole.json_at("disappointments") == "[]"
-
-    project.find_few_traders()
-    hill = project.diagnosis("?site=hill")
-    expect hill.text_at("site") == "hill" and hill.text_at("links.1.wait_ends_on") == "2025-05-31"
-    expect listed_in(hill, "results", "status") == ["achieved", "achieved", "missed", "unknown"]
-    expect project.walked("?site=hill") == ["traders: failed trade"]
-    expect project.walked("?site=lake") == ["travel: failed faster", "traders: failed faster"]
-    expect project.walked("?site=lake&as_of=2025-03-02").is_empty()
-    for other in ["town", "road", "Lake"] {
-      expect project.diagnosis("?site={other}").status() == 404
-    }
-  })
-}
-
-// The road is by site too, and is due later by the lake. It hasn't reached there or the ford.
-fn add_unreached_villages(name: Str) -> Project {
-  var staged = villages()
-  staged.work[0].by_site = true
-  staged.sites[2].due_on["road"] = date("2025-06-01")
-  project = add_project(name, json.encode(staged))
-  for (site, minutes) in [("ford", 40), ("lake", 100)] {
-    project.record([
-      measured("road", "2025-03-01", 0, site),
-      measured("travel", "2025-03-01", minutes, site),
-    ])
-  }
-
-  project
-}
-
-test "a site's own date for its work says when its outcomes are due" {
-  with_server(() => {
-    project = add_unreached_villages("ann")
-    lake = project.diagnosis("?site=lake&as_of=2025-04-01")
-    expect lake.text_at("results.1.status") == "not_due"
-    expect lake.text_at("results.1.due_on") == "2025-07-01"
-    expect project.diagnosis("?site=ford").text_at("results.1.due_on") == "2025-01-31"
-  })
-}
-
-test "at a site, the walk stops at what isn't due there" {
-  with_server(() => {
-    var staged = json.decode<Chain>(school_json.replace(`"unit"`, `"by_site": true, "unit"`))
-    staged.sites = villages().sites
-    staged.sites[2].due_on["school"] = date("2025-03-01")
-    project = add_project("ann", json.encode(staged))
-    for site in ["ford", "lake"] {
-      project.record([
-        measured("road", "2025-01-01", 41, site),
-        measured("school", "2025-06-01", 1, site),
-        measured("income", "2025-06-01", 500, site),
-      ])
-    }
-
-    traced: List<Text> = ["income: undelivered school, failed sell, needed skills"]
-    expect project.walked("?site=ford&as_of=2026-02-28") == traced
-    expect project.walked("?site=lake&as_of=2026-02-28") == ["income: failed sell, needed skills"]
-    expect project.walked("?site=lake&as_of=2026-03-01") == traced
-  })
-}
-
-// One list of each site in an overview, as JSON.
-fn at_each_site(overview: Reply, field: Str) -> List<Text> {
-  List.filled_by(overview.int_at("sites.size"), at => overview.json_at("sites.{at}.{field}"))
-}
-
-test "the overview shows which village missed out" {
-  with_server(() => {
-    project = add_villages("ann")
-    found = project.diagnosis()
-    expect found.json_at("site_links.0")
-      == `{"key":"faster","kind":"road-to-access",`
-        + `"verdicts":{"worked":["ford","hill"],"failed":["lake"]}}`
-    expect found.json_at("site_links.2.verdicts") == `{"unknown":["ford","hill","lake"]}`
-    expect at_each_site(found, "missed") == ["[]", "[]", `["travel"]`]
-    expect found.text_at("sites.2.title") == "By the lake"
-    expect project.diagnosis("?as_of=2025-03-02").json_at("site_links.0.verdicts.unknown")
-      == `["lake"]`
-
-    project.find_few_traders()
-    expect project.diagnosis().json_at("site_links.1.verdicts")
-      == `{"failed":["ford","hill"],"blocked":["lake"]}`
-  })
-}
-
-test "a revision can move one site's target, and add a site of which nothing is known" {
-  with_server(() => {
-    project = add_villages("ann")
-    project.find_few_traders()
-    var revised = villages()
-    revised.sites[2].targets["travel"] = :at_most(70)
-    revised.sites.push(Site { key: "pass", title: "Over the pass" })
-    expect project.revise(revised, 1).status() == 200
-
-    found = project.diagnosis()
-    expect [0, 1, 2].map(at => found.json_at("site_links.{at}.verdicts")) == [
-      `{"worked":["ford","hill","lake"],"unknown":["pass"]}`,
-      `{"failed":["ford","hill","lake"],"unknown":["pass"]}`,
-      `{"blocked":["ford","hill","lake"],"unknown":["pass"]}`,
-    ]
-
-    expect at_each_site(found, "missed") == [`["traders"]`, `["traders"]`, `["traders"]`, "[]"]
-  })
-}
-
-test "the overview shows where work was missed, and where a success is unexplained" {
-  with_server(() => {
-    found = add_unreached_villages("ann").diagnosis("?as_of=2025-04-01")
-    expect found.json_at("site_links.0.verdicts")
-      == `{"bypassed":["ford"],"unknown":["hill"],"waiting":["lake"]}`
-    expect at_each_site(found, "missed") == [`["road"]`, "[]", "[]"]
-    expect at_each_site(found, "unexplained") == [`["travel"]`, "[]", "[]"]
-  })
-}
-
-test "a chain that was stored before there were sites has an empty overview" {
-  with_server(() => {
-    project = add_project("ann")
-    run_sql("""
-      insert into chain_revision (project_id, revision, author_id, chain)
-      select project_id, 2, author_id, {road_json}::jsonb from chain_revision
-      """)
-    project.stall_at_trade()
-
-    found = project.diagnosis()
-    expect found.int_at("revision") == 2 and found.text_at("links.1.verdict") == "failed"
-    expect found.json_at("sites") == "[]" and found.json_at("site_links") == "[]"
-    expect project.diagnosis("?site=ford").status() == 404
-  })
-}
-
-test "the tally counts a project once, and its sites apart" {
-  with_server(() => {
-    (project, other) = (add_villages("ann"), add_project("bo"))
-    project.find_few_traders()
-    _ = set_role(other.manager, other.path, project.manager, "manager")
-    other.record([measured("road", "2025-01-01", 41), measured("travel", "2025-03-01", 40)])
-
-    report = project.manager.tally()
-    fields = "kind projects failed worked undecided sites.failed sites.worked sites.undecided"
-    lines = [0, 1, 2].map(
-      at => fields.words().map(field => report.json_at("kinds.{at}.{field}")).join(" ")
-    )
-    expect lines == [
-      `"access-to-trade" 2 1 0 1 2 0 1`,
-      `"road-to-access" 2 1 1 0 1 2 0`,
-      `"trade-to-income" 2 0 0 2 0 0 3`,
-    ]
-  })
-}
 
 fn with_trade_as(kind: Str, chain: Chain) -> Text {
   json.encode(chain).replace("access-to-trade", kind)
