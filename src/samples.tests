@@ -57,6 +57,8 @@ pub const school_json: Str = `
   }
   `
 
+pub const empty_json: Str = `{"work": [], "outcomes": [], "links": []}`
+
 pub fn date(text: Str) -> Date { Date.read(text) else panic("a test's dates are valid") }
 
 // A measurement or a check, with its subject and its day.

@@ -59,24 +59,24 @@ pub fn add_crew(name: Str) -> Crew {
   }
 }
 
-// A project with a chain, and someone in each role.
+// A project with someone in each role.
 pub data Project { id: Text, path: Text, manager: Person, team: Person, evaluator: Person }
 
-// Gives the manager's new project its other members and its first chain.
-pub fn Crew.set_up(self, path: Str, chain_json: Str) -> Project {
+// Gives the manager's new project its other members, and its first chain if there is one.
+pub fn Crew.set_up(self, path: Str, chain_json: Str?) -> Project {
   expect set_role(@manager, path, @team, "team").status() == 204
   expect set_role(@manager, path, @evaluator, "evaluator").status() == 204
-  expect put_chain(@team, path, chain_json).status() == 200
+  if chain_json is some(first) { expect put_chain(@team, path, first).status() == 200 }
   id = path.trim_prefix("/projects/")
   Project { id, path, manager: @manager, team: @team, evaluator: @evaluator }
 }
 
-pub fn Crew.add_project(self, title: Str, chain_json: Str) -> Project {
+pub fn Crew.add_project(self, title: Str, chain_json: Str?) -> Project {
   @set_up(create_project(@manager, title), chain_json)
 }
 
 // Adds a project with a crew of its own, whose manager has this name.
-pub fn add_project(name: Str, chain_json: Str = road_json) -> Project {
+pub fn add_project(name: Str, chain_json: Str? = road_json) -> Project {
   add_crew(name).add_project("{name}'s project", chain_json)
 }
 

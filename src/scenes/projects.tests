@@ -41,6 +41,27 @@ test "only a manager changes who belongs to a project, but a team member may lea
   })
 }
 
+test "a project's last manager can't leave, or remove themself, until there's another" {
+  with_server(() => {
+    ann = add_person("ann")
+    project = create_project(ann, "Valley road")
+    bob = add_member(ann, project, "bob", "manager")
+    expect ann.client.post("{project}/leave", "").status() == 204
+
+    refusals = [
+      bob.client.post("{project}/leave", ""),
+      bob.client.delete("{project}/members/{bob.id}"),
+    ]
+    for refusal in refusals {
+      expect refusal.status() == 409
+      expect refusal.text_at("error") == "A project has to keep at least one manager."
+    }
+
+    _ = add_member(bob, project, "eve", "manager")
+    expect bob.client.post("{project}/leave", "").status() == 204
+  })
+}
+
 test "when two managers leave at once, one has to stay" {
   with_server(() => {
     ann = add_person("ann")

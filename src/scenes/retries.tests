@@ -3,19 +3,71 @@ import json
 import keys { KeyChecks }
 import random
 import tasks
-import server/scenarios { kill, move_clock, start }
+import server/scenarios { Reply, kill, move_clock, start }
 import ../main { secrets, with_server }
-import ../samples { road_json }
+import ../samples { empty_json, road, road_json }
 import ./helpers {
-  Person, Project, add_member, add_project, measured, put_chain, refusal_of, run_sql, set_role,
+  Person, Project, add_member, add_project, measured, put_chain, refusal_in, refusal_of, run_sql,
+  set_role,
 }
 
 with scenarios, Keys, KeyChecks = secrets()
 
+fn is_marked_as_retry(reply: Reply) -> Bool { reply.header_text.contains("x-already-done") }
+
+test "a retry is marked as one, and its key is refused for any other body or write" {
+  with_server(() => {
+    eve = add_project("ann").under_key("k1")
+    paved = measured("road", "2025-01-01", 41)
+    first = eve.post(paved)
+    expect first.status() == 201 and first.int_at("id") == 1 and not is_marked_as_retry(first)
+    retried = eve.post(paved)
+    expect retried.status() == 201 and retried.body == first.body
+    expect retried.header("x-already-done") == "1"
+
+    for refusal in [eve.post("{paved} "), eve.post(`{`), eve.withdraw(1)] {
+      expect refusal.status() == 409 and refusal.text_at("code") == "key_reused"
+      expect refusal.header("x-key-conflict") == "key_reused"
+    }
+  })
+}
+
+test "a bad body leaves its key free, a withdrawal can be retried, and a key can't be empty" {
+  with_server(() => {
+    project = add_project("ann")
+    paved = measured("road", "2025-01-01", 41)
+    project.under_key("k1").record([copy paved])
+    expect project.under_key("k2").post(`{`).status() == 400
+    expect project.under_key("k2").post(paved).int_at("id") == 2
+
+    withdrawn = project.under_key("k3").withdraw(1)
+    expect withdrawn.status() == 200 and not is_marked_as_retry(withdrawn)
+    retried = project.under_key("k3").withdraw(1)
+    expect retried.status() == 200 and retried.body == withdrawn.body
+    expect retried.header("x-already-done") == "1"
+
+    // The client would leave out an empty header. HTTP trims this one to nothing.
+    expect refusal_in(project.under_key(" ").post(paved)) == "400 odd_key idempotency-key"
+  })
+}
+
+test "an entry that was refused for lack of a chain can be sent again under its key" {
+  with_server(() => {
+    project = add_project("ann", chain_json: none)
+    (eve, paved) = (project.under_key("k5"), measured("road", "2025-01-01", 41))
+    refusal = eve.post(paved)
+    expect refusal.status() == 409 and refusal.text_at("code") == "no_chain"
+
+    expect put_chain(project.manager, project.path, empty_json).int_at("revision") == 1
+    expect project.revise(road(), 1).int_at("revision") == 2
+    added = eve.post(paved)
+    expect added.status() == 201 and added.int_at("id") == 1
+  })
+}
+
 test "a retry doesn't record a measurement twice, even if a reply is lost" {
   with_server(() => {
-    var project = add_project("ann")
-    project.evaluator.client = project.evaluator.client.with_header("idempotency-key", "k")
+    project = add_project("ann").under_key("k")
     _ = simulate(only: [:lost_reply], () => project.post(measured("road", "2025-01-01", 40)))
     expect project.post(measured("road", "2025-01-01", 40)).status() == 201
     expect project.evidence().int_at("items.size") == 1
