@@ -13,7 +13,7 @@ import ./merges { Merge }
 import ./queries { Only }
 import ./revisions
 import ./sites { Assessment }
-import ./tally { KindCount, Tally }
+import ./tally { TallyRow, Tally }
 
 // A tally can hold a connection for many seconds, so only a few run at once, and the rest wait.
 const max_running = 4
@@ -27,7 +27,7 @@ pub fn add_routes(edit router: http.Router<Text>) {
 }
 
 // `projects` are those that were counted, which leaves out any that have no chain yet.
-data LinkFailures is Json { as_of: Date, kinds: List<KindCount>, projects: List<Project> }
+data LinkFailures is Json { as_of: Date, kinds: List<TallyRow>, projects: List<Project> }
 
 data Merging is http.Query { merge: Text? = none }
 
@@ -70,5 +70,5 @@ fn link_failures(caller: SignedIn<Text>, edit tx: Tx, as_of: Date, merge: Merge)
     projects.push(project)
   }
 
-  LinkFailures { as_of, kinds: tally.counts(), projects }
+  LinkFailures { as_of, kinds: tally.rows(), projects }
 }

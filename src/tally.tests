@@ -30,9 +30,9 @@ test "a project counts once, however many of its links of a kind failed or worke
   tally.add("worked", fan(), [paved(), fast()])
   tally.add("no evidence", fan(), [])
   tally.add("never built", fan(), [:measured("road", "2025-01-01", 0), slow(), poor()])
-  expect tally.counts() == [
-    KindCount {
-      kind: "direct",
+  expect tally.rows() == [
+    TallyRow {
+      name: "direct",
       projects: 5,
       failed: 2,
       worked: 1,
@@ -47,7 +47,7 @@ test "a project counts once, however many of its links of a kind failed or worke
 test "a project counts once, however many outcomes depended on the link" {
   var tally = Tally()
   tally.add("valley", road(), [paved(), slow(), few_traders(), poor()])
-  expect tally.counts().map(count => "{count.kind} {count.failed}")
+  expect tally.rows().map(row => "{row.name} {row.failed}")
     == ["road-to-access 1", "access-to-trade 0", "trade-to-income 0"]
 }
 
@@ -67,10 +67,10 @@ test "a project counts once however many of its sites failed, and each site coun
 
   tally.add("no sites", fan(), [paved(), slow()])
 
-  [count] = tally.counts() else panic("there's one kind")
-  expect (count.projects, count.failed, count.worked) == (3, 2, 1)
-  expect count.failed_in == ["valley", "no sites"]
-  expect count.sites == SiteCounts { failed: 3, worked: 2, undecided: 1 }
+  [row] = tally.rows() else panic("there's one row")
+  expect (row.projects, row.failed, row.worked) == (3, 2, 1)
+  expect row.failed_in == ["valley", "no sites"]
+  expect row.sites == SiteCounts { failed: 3, worked: 2, undecided: 1 }
 }
 
 // The road leads straight to each outcome, by links of the kinds a, b and c.
@@ -95,10 +95,10 @@ test "a project or a site that has several of a merged row's kinds counts once i
     tally.add_site("valley", facts_of(chain, evidence), chain.links)
   }
 
-  [count] = tally.counts() else panic("there's one row")
-  expect (count.projects, count.failed, count.worked, count.undecided) == (3, 2, 1, 0)
-  expect count.kind == "c" and count.failed_in == ["all failed", "valley"]
-  expect count.sites == SiteCounts { failed: 2, worked: 1, undecided: 1 }
+  [row] = tally.rows() else panic("there's one row")
+  expect (row.projects, row.failed, row.worked, row.undecided) == (3, 2, 1, 0)
+  expect row.name == "c" and row.failed_in == ["all failed", "valley"]
+  expect row.sites == SiteCounts { failed: 2, worked: 1, undecided: 1 }
 }
 
 test "a row includes the kinds in use that it covers, in order, even if only sites use them" {
@@ -106,6 +106,6 @@ test "a row includes the kinds in use that it covers, in order, even if only sit
   chain = fan_of_three_kinds()
   tally.add("valley", fan(), [])
   tally.add_site("valley", facts_of(chain, []), chain.links.reversed())
-  expect tally.counts().map(count => "{count.kind}: {count.includes.join(" ")}")
+  expect tally.rows().map(row => "{row.name}: {row.includes.join(" ")}")
     == ["b: a b c", "new: direct"]
 }
