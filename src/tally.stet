@@ -4,7 +4,7 @@ import ./chain { Link }
 import ./decisions { had_worked }
 import ./facts { Facts }
 import ./merges { Merge }
-import ./verdicts { Verdict, is_blamed, verdict }
+import ./verdicts { is_blamed, verdict }
 
 // These are sets of projects' ids, so a project can only be in each once.
 data Projects { using: Set<Text> = Set(), failed: Set<Text> = Set(), worked: Set<Text> = Set() }
@@ -12,12 +12,12 @@ data Projects { using: Set<Text> = Set(), failed: Set<Text> = Set(), worked: Set
 pub data SiteCounts { failed: Int = 0, worked: Int = 0, undecided: Int = 0 }
 
 // A link's `kind` is the one in its chain. It counts in the `row` that `merge` gives that kind, and
-// the maps go by those rows' names. `kinds` has the kind of each link that's been counted.
+// the maps go by those rows' names. `kinds_in_use` has the kind of each link that's been counted.
 pub type Tally {
   merge: Merge,
   by_row: Map<Text, Projects> = Map(),
   sites: Map<Text, SiteCounts> = Map(),
-  kinds: Set<Text> = Set(),
+  kinds_in_use: Set<Text> = Set(),
 }
   claim every _, projects in @by_row { projects.is_consistent() }
   claim every row, _ in @by_row { not @merge.is_from(row) }
@@ -29,7 +29,7 @@ spec fn Projects.is_consistent(self) -> Bool {
 }
 
 pub fn Tally.new(take merge: Merge = Merge()) -> Tally {
-  claim result.merge == old merge and result.kinds.is_empty()
+  claim result.merge == old merge and result.kinds_in_use.is_empty()
   claim every row: Text, project: Text { not result.has_failed(row, project) }
   claim every row: Text, project: Text {
     not result.has_used(row, project) and not result.has_worked(row, project)
@@ -54,190 +54,115 @@ spec fn Tally.has_used(self, row: Str, project: Str) -> Bool {
   @by_row.get(row) is some(projects) and projects.using.has(project)
 }
 
+fn Tally.sites_of(self, row: Str) -> SiteCounts { @sites.get(row) else SiteCounts {} }
+
+// Counts a project by its project-wide links.
 pub fn Tally.add_project(edit self, project: Str, facts: Facts, links: [Link]) {
-  claim every row: Text, other: Text {
-    @has_failed(row, other)
-      == ((old self).has_failed(row, other)
-        or (other == project and any link in links {
-          @merge.row_of(link.kind) == row and verdict(facts, link) is :failed
-        }))
-  }
+  claim @adds_links(old self, project, facts, links)
+  claim @sites == old @sites
 
-  claim every row: Text, other: Text {
-    @has_worked(row, other)
-      == ((old self).has_worked(row, other)
-        or (other == project and any link in links {
-          @merge.row_of(link.kind) == row and verdict(facts, link) is :worked
-        }))
-  }
-
-  claim every row: Text, other: Text {
-    @has_used(row, other)
-      == ((old self).has_used(row, other) or (other == project and has_row(@merge, links, row)))
-  }
-
-  claim @adds_kinds(old self, links)
-  claim @sites == old @sites and @merge == old @merge
-
-  for link in links { @kinds.add(link.kind) }
-  for link in links {
-    @add_link(project, copy @merge.row_of(link.kind), verdict(facts, link))
-  }
+  _ = @add_links(project, facts, links)
 }
 
 // Counts one of a project's sites by its by-site links, which count toward the project too.
 pub fn Tally.add_site(edit self, project: Str, facts: Facts, links: [Link]) {
-  claim every row: Text, other: Text {
-    spec is_this = other == project
-    @has_used(row, other)
-        == ((old self).has_used(row, other) or (is_this and has_row(@merge, links, row)))
-      and @has_failed(row, other)
-        == ((old self).has_failed(row, other)
-          or (is_this and any_failed(@merge, facts, links, row)))
-      and (@has_failed(row, other)
-        or @has_worked(row, other)
-          == ((old self).has_worked(row, other)
-            or (is_this and any_worked(@merge, facts, links, row))))
-  }
-
-  // The site adds one to just one count of each row that it has, and nothing to any other.
+  claim @adds_links(old self, project, facts, links)
   claim every row: Text {
-    spec failed = any_failed(@merge, facts, links, row)
-    spec worked = not failed and any_worked(@merge, facts, links, row)
-    @sites_of(row).adds_to(
-      (old self).sites_of(row),
-      failed,
-      worked,
-      has_row(@merge, links, row) and not failed and not worked,
-    )
+    @sites_of(row).adds_site((old self).sites_of(row), showing_in(@merge, facts, links, row))
   }
 
-  claim @adds_kinds(old self, links)
-  claim @merge == old @merge
-
-  for link in links { @kinds.add(link.kind) }
-  telling = telling_verdicts(@merge, facts, links)
-  @add_rows(project, telling)
-  count_site(edit @sites, telling)
-}
-
-spec fn Tally.adds_kinds(self, before: Tally, links: [Link]) -> Bool {
-  every kind: Text {
-    @kinds.has(kind) == (before.kinds.has(kind) or any link in links { link.kind == kind })
+  showings = @add_links(project, facts, links)
+  for row, showing in showings {
+    edit counts = @sites.get_or_insert(row, SiteCounts {})
+    if showing.any_failed {
+      counts.failed += 1
+    } else if showing.any_worked {
+      counts.worked += 1
+    } else {
+      counts.undecided += 1
+    }
   }
 }
 
-spec fn has_row(merge: Merge, links: [Link], row: Str) -> Bool {
-  any link in links { merge.row_of(link.kind) == row }
-}
+// How some links that share a row have done.
+data Showing { any_failed: Bool = false, any_worked: Bool = false }
 
-spec fn any_failed(merge: Merge, facts: Facts, links: [Link], row: Str) -> Bool {
-  any link in links { merge.row_of(link.kind) == row and is_blamed(facts, link) }
-}
-
-spec fn any_worked(merge: Merge, facts: Facts, links: [Link], row: Str) -> Bool {
-  any link in links {
-    merge.row_of(link.kind) == row and had_worked(facts.histories, link, facts.day_of(link))
+// It's none if no link is in the row.
+spec fn showing_in(merge: Merge, facts: Facts, links: [Link], row: Str) -> Showing? {
+  if not any link in links { merge.row_of(link.kind) == row } { return none }
+  Showing {
+    any_failed: any link in links { merge.row_of(link.kind) == row and is_blamed(facts, link) },
+    any_worked: any link in links {
+      merge.row_of(link.kind) == row and had_worked(facts.histories, link, facts.day_of(link))
+    },
   }
 }
 
-spec fn SiteCounts.adds_to(
-  self,
-  before: SiteCounts,
-  failed: Bool,
-  worked: Bool,
-  undecided: Bool,
-) -> Bool {
-  @failed == before.failed + Int(failed)
-    and @worked == before.worked + Int(worked)
-    and @undecided == before.undecided + Int(undecided)
+// The tally has gained these links' kinds, and their showing in each row, for this project alone.
+spec fn Tally.adds_links(self, before: Tally, project: Str, facts: Facts, links: [Link]) -> Bool {
+  @merge == before.merge
+    and (every kind: Text {
+      @kinds_in_use.has(kind)
+        == (before.kinds_in_use.has(kind) or any link in links { link.kind == kind })
+    })
+    and every row: Text, other: Text {
+      added = if other == project { showing_in(@merge, facts, links, row) } else { none }
+      @adds_showing(before, row, other, added)
+    }
 }
 
-// For each row, the verdict of a link that failed, or else of one that worked, or else of any.
-spec fn tells_of(telling: Map<Text, Verdict>, merge: Merge, facts: Facts, links: [Link]) -> Bool {
-  every row: Text {
-    telling.has(row) == has_row(merge, links, row)
-      and (telling.get(row) is some(:failed)) == any_failed(merge, facts, links, row)
-      and (telling.get(row) is some(:failed | :worked))
-        == (any_failed(merge, facts, links, row) or any_worked(merge, facts, links, row))
+spec fn Tally.adds_showing(self, before: Tally, row: Str, project: Str, added: Showing?) -> Bool {
+  @has_used(row, project) == (before.has_used(row, project) or added is not none)
+    and @has_failed(row, project) == (before.has_failed(row, project) or added?.any_failed == true)
+    and @has_worked(row, project) == (before.has_worked(row, project) or added?.any_worked == true)
+}
+
+// A site adds one to just one count of each row that it has links in, and nothing to any other.
+spec fn SiteCounts.adds_site(self, before: SiteCounts, added: Showing?) -> Bool {
+  showing = added else return self == before
+  @failed == before.failed + Int(showing.any_failed)
+    and @worked == before.worked + Int(showing.any_worked and not showing.any_failed)
+    and @undecided == before.undecided + Int(not showing.any_worked and not showing.any_failed)
+}
+
+// Returns the links' showing in each of their rows.
+fn Tally.add_links(edit self, project: Str, facts: Facts, links: [Link]) -> Map<Text, Showing> {
+  claim @adds_links(old self, project, facts, links) and @sites == old @sites
+  claim every row: Text { result.get(row) == showing_in(@merge, facts, links, row) }
+
+  for link in links { @kinds_in_use.add(link.kind) }
+  showings = showings_by_row(@merge, facts, links)
+  for row, showing in showings {
+    invariant every each: Text, other: Text {
+      spec added = if other == project and not _rest.has(each) { showings.get(each) } else { none }
+      @adds_showing(old self, each, other, added)
+    }
+
+    edit projects = @by_row.get_or_insert(row, Projects {})
+    projects.using.add(project)
+    if showing.any_failed { projects.failed.add(project) }
+    if showing.any_worked { projects.worked.add(project) }
   }
+
+  showings
 }
 
-fn telling_verdicts(merge: Merge, facts: Facts, links: [Link]) -> Map<Text, Verdict> {
-  claim tells_of(result, merge, facts, links)
+fn showings_by_row(merge: Merge, facts: Facts, links: [Link]) -> Map<Text, Showing> {
+  claim every row: Text { result.get(row) == showing_in(merge, facts, links, row) }
 
-  var telling = Map<Text, Verdict>()
+  var showings = Map<Text, Showing>()
   for at, link in links {
-    invariant tells_of(telling, merge, facts, links[..at])
+    invariant every row: Text {
+      showings.get(row) == showing_in(merge, facts, links[..at], row)
+    }
 
     found = verdict(facts, link)
-    edit kept = telling.get_or_insert(merge.row_of(link.kind), found)
-    if found is :failed | :worked and kept is not :failed { kept = found }
+    edit showing = showings.get_or_insert(merge.row_of(link.kind), Showing {})
+    if found is :failed { showing.any_failed = true }
+    if found is :worked { showing.any_worked = true }
   }
 
-  telling
-}
-
-spec fn Tally.adds_to(self, before: Tally, row: Str, project: Str, found: Verdict?) -> Bool {
-  @has_used(row, project) == (before.has_used(row, project) or found is not none)
-    and @has_failed(row, project) == (before.has_failed(row, project) or found is some(:failed))
-    and @has_worked(row, project) == (before.has_worked(row, project) or found is some(:worked))
-}
-
-fn Tally.add_rows(edit self, project: Str, telling: Map<Text, Verdict>) {
-  proved require every row, _ in telling { not @merge.is_from(row) }
-  claim every row: Text, other: Text {
-    @adds_to(old self, row, other, if other == project { telling.get(row) } else { none })
-  }
-
-  for each, told in telling {
-    invariant every row: Text, other: Text {
-      spec found = if other == project and not _rest.has(row) { telling.get(row) } else { none }
-      @adds_to(old self, row, other, found)
-    }
-
-    @add_link(project, each, told)
-  }
-}
-
-fn count_site(edit sites: Map<Text, SiteCounts>, telling: Map<Text, Verdict>) {
-  claim every row: Text {
-    spec found = telling.get(row)
-    (sites.get(row) else SiteCounts {}).adds_to(
-      (old sites).get(row) else SiteCounts {},
-      found is some(:failed),
-      found is some(:worked),
-      found is some(other) and other is not :failed | :worked,
-    )
-  }
-
-  for row, found in telling {
-    edit counts = sites.get_or_insert(row, SiteCounts {})
-    match found {
-      :failed => counts.failed += 1
-      :worked => counts.worked += 1
-      else => counts.undecided += 1
-    }
-  }
-}
-
-fn Tally.sites_of(self, row: Str) -> SiteCounts { @sites.get(row) else SiteCounts {} }
-
-fn Tally.add_link(edit self, project: Str, row: Str, found: Verdict) {
-  proved require not @merge.is_from(row)
-  claim every each: Text, other: Text {
-    spec is_this = each == row and other == project
-    @has_used(each, other) == ((old self).has_used(each, other) or is_this)
-      and @has_failed(each, other)
-        == ((old self).has_failed(each, other) or (is_this and found is :failed))
-      and @has_worked(each, other)
-        == ((old self).has_worked(each, other) or (is_this and found is :worked))
-  }
-
-  edit projects = @by_row.get_or_insert(row, Projects {})
-  projects.using.add(project)
-  if found is :failed { projects.failed.add(project) }
-  if found is :worked { projects.worked.add(project) }
+  showings
 }
 
 // Each project that has a link in the row is in one of `failed`, `worked` and `undecided`. If it
@@ -285,7 +210,6 @@ pub fn Tally.rows(self) -> List<TallyRow> {
   }
 
   claim every row in result { row.failed + row.worked + row.undecided == row.projects }
-
   claim every row in result { row.sites == @sites_of(row.name) }
   claim every row in result { @is_included_by(row.name, row.includes) }
   claim every row in result { not @merge.is_from(row.name) }
@@ -300,14 +224,14 @@ pub fn Tally.rows(self) -> List<TallyRow> {
 // The list has each kind in use that the row covers, once, in the order of their keys.
 spec fn Tally.is_included_by(self, row: Str, kinds: [Text]) -> Bool {
   (every kind: Text {
-    kinds.has(kind) == (@kinds.has(kind) and @merge.row_of(kind) == row)
+    kinds.has(kind) == (@kinds_in_use.has(kind) and @merge.row_of(kind) == row)
   }) and every at in 1..kinds.size { kinds[at - 1] < kinds[at] }
 }
 
 fn Tally.includes(self, row: Str) -> List<Text> {
   claim @is_included_by(row, result)
 
-  @merge.kinds_in(row).filter(kind => @kinds.has(kind)).sorted()
+  @merge.kinds_in(row).filter(kind => @kinds_in_use.has(kind)).sorted()
 }
 
 fn Projects.row(self, name: Str, sites: SiteCounts, take includes: List<Text>) -> TallyRow {
