@@ -7,11 +7,12 @@ import server/http
 import server/verbs { Verbs }
 import ./access { Member }
 import ./chain { Assumption, Chain, Link, Site }
-import ./evidence
 import ./facts { Facts, Status }
 import ./queries { Only }
 import ./revisions { Revision }
 import ./sites { Assessment }
+import ./surveys
+import ./today { AsOf }
 import ./verdicts { Verdict, has_no_explanation }
 import ./walk { Disappointment }
 
@@ -21,16 +22,6 @@ pub fn add_routes(edit router: http.Router<Text>) {
   router.with(http.Options { time_limit: 30s }, group => {
     group.query("GET /projects/:project/diagnosis", show_diagnosis)
   })
-}
-
-// A report only uses the evidence that had been observed by its day, which is today unless it's
-// given.
-pub data AsOf is http.Query { as_of: Date? = none }
-
-pub fn AsOf.date(self) -> Date {
-  date = @as_of else return time.date(Clock.now())
-  evidence.check_not_future("as_of", date)
-  date
 }
 
 // A site's diagnosis has `site`. The project's covers what's project-wide, and has `sites` and
@@ -81,7 +72,7 @@ fn show_diagnosis(
 ) -> Diagnosis {
   as_of = when.date()
   Revision { revision, chain, .. } = revisions.required(edit tx, member.revisions())
-  assessed = Assessment(chain, evidence.surveys(edit tx, member.evidence()), as_of.day_number())
+  assessed = Assessment(chain, surveys.load(edit tx, member.evidence()), as_of.day_number())
   if place.site is some(key) {
     site = assessed.chain.site(key) else fail error.not_found("This chain has no such site.")
     return Diagnosis { ..diagnose(assessed.chain, assessed.at(site), revision), site: key }

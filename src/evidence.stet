@@ -10,13 +10,11 @@ import server/owned
 import server/repeats
 import server/row
 import server/verbs { Verbs }
-import ./access { Evaluator, Evidence, InProject, Member }
+import ./access { Evaluator, InProject, Member }
 import ./chain { Amount, Chain, Key }
-import ./facts { Measurement, Observations }
-import ./history { Reading }
 import ./queries { Only }
 import ./revisions
-import ./sites { Surveys }
+import ./today
 
 const max_counted = 10_000  // entries that aren't withdrawn
 const max_entries = 20_000
@@ -56,10 +54,6 @@ data Entry is Json, Row {
 
 fn invalid(field: Str, message: Literal) -> error.Error {
   error.with_field(error.bad_request("{message}"), field)
-}
-
-pub fn check_not_future(field: Str, date: Date) {
-  if date > time.date(Clock.now()) { fail invalid(field, "This day hasn't come yet, in UTC.") }
 }
 
 fn NewEntry.check_fits(self, chain: Chain) {
@@ -170,7 +164,7 @@ data Recorded is Row { count: Int, counted: Int, last_id: Int? }
 
 // The project is locked, so no other entry can take the same id.
 fn add_entry(evaluator: Evaluator, edit tx: Tx, new: NewEntry, sent: Hashes?) -> Changed {
-  check_not_future("observed_on", new.observed_on)
+  today.check_not_future("observed_on", new.observed_on)
   current = revisions.required(edit tx, evaluator.member.revisions())
   new.check_fits(current.chain)
 
@@ -217,31 +211,4 @@ fn list_entries(
 fn withdraw_entry(evaluator: Evaluator, edit tx: Tx, id: Int) -> Changed {
   tx.execute(evaluator.withdraw(id))
   Changed { note: (), reply: error.found(show_entry(evaluator, edit tx, id)).id }
-}
-
-data Observed is Row { subject: Text, site: Text?, observed_on: Date, value: Amount?, holds: Bool? }
-
-// Returns those of `rows` that haven't been withdrawn. They have to be one project's.
-pub fn surveys(edit tx: Tx, rows: sql.Rows<Evidence>) -> Surveys {
-  var all = Surveys {}
-  entries = tx.all<Observed>(
-    "select subject, site, observed_on, value, holds from {rows} where withdrawn_at is null"
-  )
-  for entry in entries {
-    edit found = if entry.site is some(site) {
-      all.by_site.get_or_insert(site, Observations {})
-    } else {
-      all.project_wide
-    }
-
-    day = entry.observed_on.day_number()
-    if entry.value is some(value) {
-      found.measurements.get_or_insert(entry.subject, []).push(Measurement { day, value })
-    } else {
-      is_met = entry.holds else panic("the table requires a value or holds")
-      found.checks.get_or_insert(entry.subject, []).push(Reading { day, is_met })
-    }
-  }
-
-  all
 }

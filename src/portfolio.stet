@@ -7,13 +7,13 @@ import server/http { SignedIn }
 import server/slots
 import server/verbs { Verbs }
 import ./access { Project }
-import ./diagnosis { AsOf }
-import ./evidence
 import ./merges { Merge }
 import ./queries { Only }
 import ./revisions
 import ./sites { Assessment }
-import ./tally { TallyRow, Tally }
+import ./surveys
+import ./tally { Tally, TallyRow }
+import ./today { AsOf }
 
 // A tally can hold a connection for many seconds, so only a few run at once, and the rest wait.
 const max_running = 4
@@ -61,8 +61,8 @@ fn link_failures(caller: SignedIn<Text>, edit tx: Tx, as_of: Date, merge: Merge)
   for project in take managed {
     member = access.member_of(edit tx, caller, project.id)
     current = revisions.latest(edit tx, member.revisions()) else continue
-    surveys = evidence.surveys(edit tx, member.evidence())
-    assessed = Assessment(current.chain, surveys, as_of.day_number())
+    evidence = surveys.load(edit tx, member.evidence())
+    assessed = Assessment(current.chain, evidence, as_of.day_number())
     tally.add_project(project.id.value, assessed.facts, assessed.project_wide.links)
     assessed.each_site(
       (_, facts) => tally.add_site(project.id.value, facts, assessed.by_site.links)
