@@ -2,7 +2,7 @@
 import time { DayNumber }
 import ./chain { Amount, Chain, Link, Target, Targets }
 import ./decisions { is_judgment_day }
-import ./history { History, Reading, Standing, is_met_since, is_seen, is_short_since }
+import ./history { History, Reading, Standing, is_met_since, is_short_since }
 import ./waits { Histories }
 
 pub data Measurement { day: DayNumber, value: Amount }
@@ -41,37 +41,8 @@ spec fn Observations.readings(self, key: Str, target: Target, as_of: Int) -> [Re
     .map(each => Reading { day: each.day, is_met: target.is_met_by(each.value) })
 }
 
-// Leaves out whatever was observed after `as_of`.
-pub fn Facts.new(chain: Chain, observed: Observations, as_of: DayNumber) -> Facts {
-  claim chain.subjects_differ() and chain.links_lead_to_outcomes()
-  claim result.as_of == as_of
-  claim every work in chain.work {
-    result.readings(work.key) == observed.readings(work.key, work.target, as_of)
-  }
-
-  claim every outcome in chain.outcomes {
-    result.readings(outcome.key) == observed.readings(outcome.key, outcome.target, as_of)
-  }
-
-  claim every assumption in chain.assumptions {
-    result.readings(assumption.key)
-      == observed.checked(assumption.key).filter(check => check.day <= as_of)
-  }
-
-  // Work is due on its own date, and an outcome by the end of any wait that leads to it.
-  claim every work in chain.work { result.due.get(work.key) == some(work.due_on.day_number()) }
-  claim every link in chain.links {
-    if result.wait(link) is some(end) { result.due.get(link.leads_to) is some(due) and due <= end }
-  }
-
-  planned = chain.schedule() catch _ { panic("a chain is checked before it's saved") }
-  histories = Histories { by_key: observed.histories(chain, Map(), as_of) }
-  judged = decisions.judgment_days(chain, histories, as_of)
-  var facts = Facts { as_of, histories, judged, due: Map() }
-  facts.due = facts.due_days(chain.links, planned)
-  facts
-}
-
+// Each part of the chain has just these observations up to `as_of`. A result goes by its target in
+// `targets`, or else by the chain's.
 pub spec fn Facts.are_from(self, observed: Observations, chain: Chain, targets: Targets) -> Bool {
   (every work in chain.work {
     @readings(work.key)
@@ -87,6 +58,7 @@ pub spec fn Facts.are_from(self, observed: Observations, chain: Chain, targets: 
     }
 }
 
+// An outcome is due by the end of any wait that leads to it.
 pub spec fn Facts.are_due_by_waits(self, links: [Link]) -> Bool {
   every link in links {
     if @wait(link) is some(end) { @due.get(link.leads_to) is some(due) and due <= end }
@@ -97,8 +69,22 @@ pub spec fn Facts.agree_on(self, other: Facts, key: Str) -> Bool {
   @history(key) == other.history(key) and @due.get(key) == other.due.get(key)
 }
 
-// Judges `local`, which is the chain's by-site part, by one site's evidence, targets and planned
-// days. The other parts keep their histories and their due days.
+// Leaves out whatever was observed after `as_of`.
+pub fn Facts.new(chain: Chain, observed: Observations, as_of: DayNumber) -> Facts {
+  claim chain.subjects_differ() and chain.links_lead_to_outcomes()
+  claim result.as_of == as_of and result.are_from(observed, chain, Map())
+  claim every work in chain.work { result.due.get(work.key) == some(work.due_on.day_number()) }
+  claim result.are_due_by_waits(chain.links)
+
+  planned = chain.schedule() catch _ { panic("a chain is checked before it's saved") }
+  histories = Histories { by_key: observed.histories(chain, Map(), as_of) }
+  judge(chain, histories, as_of, planned, chain.links)
+}
+
+// The facts about the whole chain at one site. `local`, which is its by-site part, takes that
+// site's evidence, targets and planned days, and the other parts keep their histories and their due
+// days. Every link is then judged afresh. sites.no_site_sways shows that this changes no
+// project-wide one.
 pub fn Facts.at_site(
   self,
   chain: Chain,
@@ -118,10 +104,36 @@ pub fn Facts.at_site(
 
   own = observed.histories(local, targets, @as_of)
   histories = Histories { by_key: overlaid(@histories.by_key, own) }
-  judged = decisions.judgment_days(chain, histories, @as_of)
-  var facts = Facts { as_of: @as_of, histories, judged, due: Map() }
-  due = facts.due_days(local.links, planned)
-  facts.due = overlaid(@due, due.filter((key, _) => own.has(key)))
+  var facts = judge(chain, histories, @as_of, planned, local.links)
+  facts.due = overlaid(@due, facts.due.filter((key, _) => own.has(key)))
+  facts
+}
+
+// Judges all of the chain's links by these histories. A result is due on its planned day, or at the
+// end of the wait of one of `links` if that's sooner. So early delivery brings an outcome forward.
+// Late delivery doesn't put it back, since an outcome that slipped is a disappointment to explain.
+fn judge(
+  chain: Chain,
+  take histories: Histories,
+  as_of: DayNumber,
+  planned: Map<Text, DayNumber>,
+  links: [Link],
+) -> Facts {
+  proved require histories.ends_by(as_of)
+  claim result.as_of == as_of and identical(result.histories, old histories)
+  claim result.are_due_by_waits(links)
+  claim every key, day in planned {
+    if every link in links { link.leads_to != key } { result.due.get(key) == some(day) }
+  }
+
+  judged = decisions.judgment_days(chain, histories, as_of)
+  var facts = Facts { as_of, histories, judged, due: Map() }
+  for key, day in planned { facts.due[key] = day }
+  for link in links {
+    end = facts.wait_ends(link) else continue
+    facts.due[link.leads_to] = min(end, facts.due[link.leads_to])
+  }
+
   facts
 }
 
@@ -133,26 +145,6 @@ fn overlaid<V: Copy + Equal>(take base: Map<Text, V>, newer: Map<Text, V>) -> Ma
 
   for key, value in newer { base[key] = value }
   base
-}
-
-// Early delivery brings an outcome forward. Late delivery doesn't put it back, since an outcome
-// that slipped is a disappointment to be explained.
-fn Facts.due_days(self, links: [Link], planned: Map<Text, DayNumber>) -> Map<Text, Int> {
-  claim every key, day in planned {
-    if every link in links { link.leads_to != key } { result.get(key) == some(day) }
-  }
-
-  claim every link in links {
-    if @wait(link) is some(end) { result.get(link.leads_to) is some(due) and due <= end }
-  }
-
-  var due = Map<Text, Int>()
-  for key, day in planned { due[key] = day }
-  for link in links {
-    if @wait_ends(link) is some(day) { due[link.leads_to] = min(day, due[link.leads_to]) }
-  }
-
-  due
 }
 
 fn Observations.histories(
