@@ -30,7 +30,7 @@ pub spec fn is_about_link(facts: Facts, finding: Finding, key: Str, link: Link) 
     :waiting => key == link.key and is_waiting(facts, link)
     :broken =>
       is_assumed(link, key) and facts.assumed(link, key) is :short(_) and is_excused(facts, link)
-    :needed => awaits_evidence(facts, link) and is_unsettled(facts, link, key)
+    :needed => awaits_evidence(facts, link) and is_needed_to_judge(facts, link, key)
     :undelivered | :lapsed => false
   }
 }
@@ -39,8 +39,9 @@ pub spec fn is_assumed(link: Link, key: Str) -> Bool {
   any assumed in link.assumes { assumed == key }
 }
 
-// It's the link's outcome, and wasn't short after the wait, or an assumption with no clear answer.
-pub spec fn is_unsettled(facts: Facts, link: Link, key: Str) -> Bool {
+// The link can't be judged without more evidence of `key`. That's its outcome, if that wasn't short
+// after the wait, or an assumption with no clear answer.
+pub spec fn is_needed_to_judge(facts: Facts, link: Link, key: Str) -> Bool {
   (key == link.leads_to and not fell_short(facts.histories, link, facts.day_of(link)))
     or (is_assumed(link, key) and facts.assumed(link, key) is :unmeasured | :disputed(_))
 }
@@ -142,7 +143,7 @@ fn broken_assumptions(facts: Facts, link: Link) -> List<Text> {
 // walk goes on to them instead.
 fn evidence_to_judge(facts: Facts, link: Link) -> List<Text> {
   claim every key: Text {
-    result.has(key) == (facts.wait(link) is not none and is_unsettled(facts, link, key))
+    result.has(key) == (facts.wait(link) is not none and is_needed_to_judge(facts, link, key))
   }
 
   wait_ends = facts.wait_ends(link) else return []

@@ -56,13 +56,12 @@ pub fn decision_on(past: Histories, link: Link, day: Int) -> Decision? {
   outcome = past.of(link.leads_to)
   match outcome.standing_from(start, day) {
     :met(since) => {
-      is_late = link.requires.any(key => {
+      earns_credit = link.requires.all(key => {
         required = past.of(key)
-        (required.absent_until is some(until) and until >= since)
-          or not required.was_met_by(since + link.delay_days)
+        not was_still_absent(required, since) and was_met_within_delay(required, link, since)
       })
 
-      if is_late { none } else { :worked }
+      if earns_credit { :worked } else { none }
     }
     :short(on) => {
       if on < past.wait_from(link, start, day) { return none }
@@ -72,6 +71,18 @@ pub fn decision_on(past: Histories, link: Link, day: Int) -> Decision? {
     }
     :disputed(_) | :unmeasured => none
   }
+}
+
+// The outcome came about on `since` without this result, which was seen short then or later and had
+// never been met.
+fn was_still_absent(required: History, since: DayNumber) -> Bool {
+  required.absent_until is some(until) and until >= since
+}
+
+// The result was first seen met no more than the link's delay after its outcome came about on
+// `since`. If it came any later, the outcome was already true.
+fn was_met_within_delay(required: History, link: Link, since: DayNumber) -> Bool {
+  required.was_met_by(since + link.delay_days)
 }
 
 // The evidence up to `day` decides the link, and its outcome hasn't been measured since.

@@ -39,7 +39,7 @@ data Diagnosis is Json {
   site_links: List<SiteLink>? = none,
 }
 
-// `without` has the required results that the evidence shows were absent.
+// `without` has the required results that the evidence rules out.
 data Success { outcome: Text, without: List<Text> }
 
 data ResultState {
@@ -139,7 +139,7 @@ fn success(chain: Chain, facts: Facts, outcome: Str) -> Success {
   since = facts.standing(outcome).met_since() else panic("an unexplained success is achieved")
   absent = chain.links
     .filter(link => link.leads_to == outcome)
-    .flat_map(link => link.requires.filter(key => verdicts.was_absent(facts, link, key, since)))
+    .flat_map(link => link.requires.filter(key => verdicts.rules_out(facts, link, key, since)))
   Success { outcome, without: Set.of(absent).keys() }
 }
 

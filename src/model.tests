@@ -160,10 +160,10 @@ fn Model.when_judged(self, link: Link) -> Model {
 
 fn Model.decision_today(self, link: Link) -> Text? {
   if @diary(link.leads_to).good_since is some(since) {
-    is_late = link.requires.any(key => @was_still_absent(key, since))
+    came_without = link.requires.any(key => @was_still_absent(key, since))
     by_then = Model { ..copy self, today: min(@today, since + link.delay_days) }
     was_already_true = link.requires.any(key => not by_then.diary(key).was_good)
-    has_worked = @was_seen_working(link) and not is_late and not was_already_true
+    has_worked = @was_seen_working(link) and not came_without and not was_already_true
     return if has_worked { "worked" } else { none }
   }
 
@@ -239,7 +239,7 @@ fn Model.assumption_for(self, link: Link, key: Str) -> Text {
 pub fn Model.verdict(self, link: Link) -> Text {
   if @when_judged(link).decision_today(link) is some(decision) { return decision }
   if @diary(link.leads_to).good_since is some(since) {
-    return if link.requires.any(key => @was_absent(link, key, since)) {
+    return if link.requires.any(key => @rules_out(link, key, since)) {
       "bypassed"
     } else {
       "unknown"
@@ -286,7 +286,7 @@ pub fn Model.absent_from(self, outcome: Str) -> Set<Text> {
   since = @diary(outcome).good_since else return absent
   for link in @links_to(outcome) {
     for key in link.requires {
-      if @was_absent(link, key, since) { absent.add(key) }
+      if @rules_out(link, key, since) { absent.add(key) }
     }
   }
 
@@ -295,10 +295,10 @@ pub fn Model.absent_from(self, outcome: Str) -> Set<Text> {
 
 pub fn Model.is_unexplained(self, outcome: Str) -> Bool {
   since = @diary(outcome).good_since else return false
-  @links_to(outcome).all(link => link.requires.any(key => @was_absent(link, key, since)))
+  @links_to(outcome).all(link => link.requires.any(key => @rules_out(link, key, since)))
 }
 
-fn Model.was_absent(self, link: Link, key: Str, since: Int) -> Bool {
+fn Model.rules_out(self, link: Link, key: Str, since: Int) -> Bool {
   was_just_short = @diary(key).bad_on is some(day) and since - day <= link.delay_days
   (@is_missed(key) and not @diary(key).was_good and was_just_short) or @was_still_absent(key, since)
 }

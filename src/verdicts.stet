@@ -11,7 +11,9 @@ import ./history { History, is_met_since, is_short_since }
 import ./waits { Histories }
 
 pub type Verdict =
-  | worked  // Its outcome was seen to be met once all that it requires was achieved.
+  // Its outcome was seen to be met once all that it requires was achieved, and hadn't stood
+  // achieved since more than the link's delay before one of those was first seen met.
+  | worked
   | bypassed  // Its outcome came about without a result that it requires.
   | failed  // It had all that it needed, and its outcome didn't follow. Only this is blame.
   | assumption_broken  // Its outcome didn't follow, but something that it assumes didn't hold.
@@ -209,7 +211,7 @@ pub proof fn verdict_is_local(one: Facts, other: Facts, link: Link) {
 
 fn undecided_verdict(facts: Facts, link: Link) -> Verdict {
   if facts.standing(link.leads_to) is :met(since) {
-    is_bypassed = link.requires.any(key => was_absent(facts, link, key, since))
+    is_bypassed = link.requires.any(key => rules_out(facts, link, key, since))
     return if is_bypassed { :bypassed } else { :unknown }
   }
 
@@ -223,7 +225,7 @@ fn undecided_verdict(facts: Facts, link: Link) -> Verdict {
 
 // Whether the evidence shows that this result can't account, through the link, for a success first
 // seen on `day`.
-pub fn was_absent(facts: Facts, link: Link, key: Str, day: DayNumber) -> Bool {
+pub fn rules_out(facts: Facts, link: Link, key: Str, day: DayNumber) -> Bool {
   claim result == is_ruled_out(facts, link, key, day)
   claim if result { came_too_late(facts, link, key, day) }
 
@@ -244,7 +246,6 @@ pub spec fn has_no_explanation(facts: Facts, links: [Link], outcome: Str) -> Boo
 
 pub fn is_unexplained(facts: Facts, links: [Link], outcome: Str) -> Bool {
   claim result == has_no_explanation(facts, links, outcome)
-  claim if result { facts.standing(outcome) is :met(_) }
   claim if result and facts.standing(outcome) is :met(since) {
     every link in links {
       if link.leads_to == outcome {
