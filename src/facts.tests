@@ -1,4 +1,4 @@
-import ./samples { date, facts_of, road }
+import ./samples { date, facts_of, paved, road }
 
 test "a result that nobody has measured is unknown, however late it is" {
   expect facts_of(road(), [], as_of: "9000-01-01").status(each("road", "income")) == :unknown
@@ -12,9 +12,8 @@ test "a result is only missed if it's short on or after the day that it's due" {
 }
 
 test "evidence counts from the day that it was observed" {
-  paved: List<samples.Seen> = [:measured("road", "2025-01-01", 40)]
-  expect facts_of(road(), paved, as_of: "2024-12-31").status("road") == :unknown
-  expect facts_of(road(), paved, as_of: "2025-01-01").status("road") == :achieved
+  expect facts_of(road(), [paved()], as_of: "2024-12-31").status("road") == :unknown
+  expect facts_of(road(), [paved()], as_of: "2025-01-01").status("road") == :achieved
 }
 
 test "early delivery brings an outcome forward, and late delivery doesn't put it back" {

@@ -101,6 +101,9 @@ pub fn Model.observations(self) -> Observations {
   observed
 }
 
+pub fn Model.outcome_keys(self) -> List<Text> { @chain.outcomes.map(outcome => outcome.key) }
+pub fn Model.result_keys(self) -> List<Text> { @chain.work.map(work => work.key) + @outcome_keys() }
+
 data Diary {
   good_since: Int? = none,
   bad_on: Int? = none,

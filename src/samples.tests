@@ -64,6 +64,14 @@ pub fn date(text: Str) -> Date { Date.read(text) else panic("a test's dates are 
 // A measurement or a check, with its subject and its day.
 pub type Seen = measured(Text, Text, Amount) | held(Text, Text) | broke(Text, Text)
 
+// Some findings about the road's chain. Only `paved` and `fast` meet their targets.
+pub fn paved() -> Seen { :measured("road", "2025-01-01", 40) }
+pub fn unpaved() -> Seen { :measured("road", "2025-06-01", 12) }
+pub fn fast() -> Seen { :measured("travel", "2025-03-01", 40) }
+pub fn slow() -> Seen { :measured("travel", "2026-01-01", 120) }
+pub fn few_traders() -> Seen { :measured("traders", "2026-01-01", 3) }
+pub fn poor() -> Seen { :measured("income", "2026-01-01", 600) }
+
 pub fn facts_of(chain: Chain, evidence: [Seen], as_of: Str = "2027-01-01") -> Facts {
   var observed = Observations {}
   for seen in evidence {

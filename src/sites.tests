@@ -1,6 +1,6 @@
 import random
 import ./model { SitedModel }
-import ./verdicts { Verdict }
+import ./verdicts { Verdict, expect_judged_as }
 import ./walk
 
 fn assess(sited: SitedModel) -> Assessment {
@@ -12,19 +12,9 @@ test "a plain model judges each site in the same way, as a project of its own" {
   var verdicts_seen = Set<Text>()
   for seed in 0..1000 {
     sited = model.random_sited_model(u64(seed))
-    whole = sited.whole.chain
-    whole.check()
+    sited.whole.chain.check()
     assess(sited).each_site((site, found) => {
-      plain = sited.at(site)
-      for key in result_keys(whole) {
-        expect found.due_day(key) == plain.due(key) and found.status(key).name == plain.status(key)
-      }
-
-      for link in whole.links {
-        expect verdict(found, link).name == plain.verdict(link)
-        expect found.wait_ends(link) == plain.wait_ends(link)
-      }
-
+      expect_judged_as(sited.at(site), found)
       for link in sited.site_links() { verdicts_seen.add(verdict(found, link).name) }
     })
   }
@@ -32,13 +22,10 @@ test "a plain model judges each site in the same way, as a project of its own" {
   expect verdicts_seen.size == Verdict.all.size
 }
 
-fn result_keys(parts: Chain) -> List<Text> {
-  parts.work.map(work => work.key) + parts.outcomes.map(outcome => outcome.key)
-}
-
 // All that a report can say of these parts.
 fn said_of(parts: Chain, found: Facts) -> List<Text> {
-  result_keys(parts).map(key => "{found.standing(key)} {found.status(key)} {found.due_day(key)}")
+  results = parts.work.map(work => work.key) + parts.outcomes.map(outcome => outcome.key)
+  results.map(key => "{found.standing(key)} {found.status(key)} {found.due_day(key)}")
     + parts.outcomes.map(outcome => "{verdicts.is_unexplained(found, parts.links, outcome.key)}")
     + parts.assumptions.map(assumption => "{found.standing(assumption.key)}")
     + parts.links.map(link => "{verdict(found, link)} {found.wait_ends(link) else -1}")

@@ -1,5 +1,5 @@
 import ./chain { Chain }
-import ./samples { Seen, facts_of, road }
+import ./samples { Seen, facts_of, fast, few_traders, paved, poor, road, slow }
 
 // The road leads straight to each outcome, by three links of one kind.
 fn fan() -> Chain {
@@ -16,12 +16,6 @@ fn fan() -> Chain {
 fn Tally.add(edit self, project: Str, chain: Chain, evidence: [Seen]) {
   @add_project(project, facts_of(chain, evidence), chain.links)
 }
-
-fn paved() -> Seen { :measured("road", "2025-01-01", 40) }
-fn fast() -> Seen { :measured("travel", "2026-01-01", 40) }
-fn slow() -> Seen { :measured("travel", "2026-01-01", 120) }
-fn few_traders() -> Seen { :measured("traders", "2026-01-01", 3) }
-fn poor() -> Seen { :measured("income", "2026-01-01", 600) }
 
 test "a project counts once, however many of its links of a kind failed or worked" {
   var tally = Tally()

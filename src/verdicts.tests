@@ -1,4 +1,4 @@
-import ./model
+import ./model { Model }
 import ./samples { Seen, facts_of, road }
 
 // The link from travel time to traders, which waits 90 days and assumes peace.
@@ -104,24 +104,28 @@ test "a success isn't unexplained while another route might account for it" {
   expect is_unexplained(unbuilt, chain.links, "traders")
 }
 
+// Each result and each link has the same days and the same judgment as in the plain model.
+pub fn expect_judged_as(plain: Model, facts: Facts) {
+  for key in plain.result_keys() {
+    expect facts.due_day(key) == plain.due(key)
+    expect facts.status(key).name == plain.status(key)
+  }
+
+  for link in plain.chain.links {
+    expect facts.wait_ends(link) == plain.wait_ends(link)
+    expect verdict(facts, link).name == plain.verdict(link)
+  }
+}
+
 test "a plain model gives each result and each link the same days and the same judgment" {
   set_time_limit(120s)
   var statuses_seen = Set<Text>(), verdicts_seen = Set<Text>()
   for seed in 0..3000 {
     plain = model.random_model(u64(seed))
-    chain = plain.chain
-    facts = Facts(chain, plain.observations(), plain.today)
-    for key in chain.work.map(work => work.key) + chain.outcomes.map(outcome => outcome.key) {
-      expect facts.due_day(key) == plain.due(key)
-      expect facts.status(key).name == plain.status(key)
-      statuses_seen.add(plain.status(key))
-    }
-
-    for link in chain.links {
-      expect facts.wait_ends(link) == plain.wait_ends(link)
-      expect verdict(facts, link).name == plain.verdict(link)
-      verdicts_seen.add(plain.verdict(link))
-    }
+    facts = Facts(plain.chain, plain.observations(), plain.today)
+    expect_judged_as(plain, facts)
+    for key in plain.result_keys() { statuses_seen.add(facts.status(key).name) }
+    for link in plain.chain.links { verdicts_seen.add(verdict(facts, link).name) }
   }
 
   expect statuses_seen.size == 4 and verdicts_seen.size == Verdict.all.size
@@ -154,9 +158,8 @@ test "the plain model agrees on links that are decided by a check after the last
   for seed in 0..2000 {
     plain = model.much_checked_model(u64(seed))
     facts = Facts(plain.chain, plain.observations(), plain.today)
+    expect_judged_as(plain, facts)
     for link in plain.chain.links {
-      expect verdict(facts, link).name == plain.verdict(link)
-      expect facts.wait_ends(link) == plain.wait_ends(link)
       if 5 < facts.judged_on(link) < plain.today { verdicts_seen.add(plain.verdict(link)) }
     }
   }

@@ -1,6 +1,6 @@
 import ./chain { Assumption, Link }
-import ./model
-import ./samples { Seen, date, facts_of, road }
+import ./model { Model }
+import ./samples { Seen, date, facts_of, fast, few_traders, paved, poor, road, slow, unpaved }
 import ./sites { Assessment }
 
 fn Disappointment.reasons(self) -> List<Text> {
@@ -17,13 +17,6 @@ fn walked(chain: Chain, evidence: [Seen], as_of: Str = "2027-01-01") -> List<Tex
   disappointments(chain, facts_of(chain, evidence, as_of))
     .map(found => "{found.outcome}: {found.reasons().join(", ")}")
 }
-
-fn paved() -> Seen { :measured("road", "2025-01-01", 40) }
-fn unpaved() -> Seen { :measured("road", "2025-06-01", 12) }
-fn fast() -> Seen { :measured("travel", "2025-03-01", 40) }
-fn slow() -> Seen { :measured("travel", "2026-01-01", 120) }
-fn few_traders() -> Seen { :measured("traders", "2026-01-01", 3) }
-fn poor() -> Seen { :measured("income", "2026-01-01", 600) }
 
 test "work that was never delivered takes no link down with it" {
   expect walked(road(), [unpaved(), slow(), few_traders(), poor()])
@@ -108,28 +101,33 @@ test "work that lapsed after one link failed is still reported for another that 
     == ["travel: lapsed road"]
 }
 
+// The disappointments, their reasons and the unexplained successes are the plain model's, and each
+// disappointment has some reason. Returns the kinds of finding that there were.
+fn expect_walked_as(plain: Model, facts: Facts) -> Set<Text> {
+  var kinds = Set<Text>()
+  (outcomes, found) = (plain.outcome_keys(), disappointments(plain.chain, facts))
+  expect found.map(each => each.outcome) == outcomes.filter(key => plain.is_missed(key))
+  for each in found {
+    var reasons = Set<Text>()
+    plain.add_reasons(each.outcome, edit reasons)
+    expect each.reasons().sorted() == reasons.keys().sorted()
+    expect not each.reasons().is_empty()
+    for reason in each.reasons() { kinds.add(reason.cut(' ').0) }
+  }
+
+  unexplained = outcomes.filter(key => verdicts.is_unexplained(facts, plain.chain.links, key))
+  expect unexplained == outcomes.filter(key => plain.is_unexplained(key))
+  if not unexplained.is_empty() { kinds.add("unexplained") }
+  kinds
+}
+
 test "a plain model finds the same, and no disappointment is left without a reason" {
   set_time_limit(120s)
   var kinds_seen = Set<Text>()
   for seed in 0..3000 {
     plain = model.random_model(u64(seed))
-    chain = plain.chain
-    facts = Facts(chain, plain.observations(), plain.today)
-    found = disappointments(chain, facts)
-    outcomes = chain.outcomes.map(outcome => outcome.key)
-    expect found.map(each => each.outcome) == outcomes.filter(key => plain.is_missed(key))
-
-    for each in found {
-      var reasons = Set<Text>()
-      plain.add_reasons(each.outcome, edit reasons)
-      expect each.reasons().sorted() == reasons.keys().sorted()
-      expect not each.reasons().is_empty()
-      for reason in each.reasons() { kinds_seen.add(reason.cut(' ').0) }
-    }
-
-    unexplained = outcomes.filter(key => verdicts.is_unexplained(facts, chain.links, key))
-    expect unexplained == outcomes.filter(key => plain.is_unexplained(key))
-    if not unexplained.is_empty() { kinds_seen.add("unexplained") }
+    facts = Facts(plain.chain, plain.observations(), plain.today)
+    kinds_seen.add_all(expect_walked_as(plain, facts))
   }
 
   expect kinds_seen.size == 7  // The random projects reach every kind of finding.
@@ -139,13 +137,7 @@ test "the plain model finds the same at each site, where every disappointment ha
   set_time_limit(120s)
   for seed in 0..500 {
     sited = model.random_sited_model(u64(seed))
-    chain = sited.whole.chain
-    Assessment(chain, sited.surveys(), sited.whole.today).each_site((site, facts) => {
-      for each in disappointments(chain, facts) {
-        var reasons = Set<Text>()
-        sited.at(site).add_reasons(each.outcome, edit reasons)
-        expect each.reasons().sorted() == reasons.keys().sorted() and not reasons.is_empty()
-      }
-    })
+    Assessment(sited.whole.chain, sited.surveys(), sited.whole.today)
+      .each_site((site, facts) => { _ = expect_walked_as(sited.at(site), facts) })
   }
 }

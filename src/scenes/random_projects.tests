@@ -36,7 +36,7 @@ fn Project.record_with_mistakes(self, entries: [model.Entry], site: Str? = none)
 }
 
 fn expect_diagnosis(found: json.Node, plain: Model) {
-  outcomes = plain.chain.outcomes.map(outcome => outcome.key)
+  outcomes = plain.outcome_keys()
   disappointments = found.at("disappointments").items().list()
   expect disappointments.map(each => each.at("outcome").text())
     == outcomes.filter(key => plain.is_missed(key))
@@ -53,7 +53,7 @@ fn expect_diagnosis(found: json.Node, plain: Model) {
       .filter(key => plain.is_unexplained(key))
       .map(key => (Text(key), plain.absent_from(key).keys().sorted()))
 
-  for at, key in plain.chain.work.map(work => work.key) + outcomes {
+  for at, key in plain.result_keys() {
     state = found.at("results").item(at)
     expect state.at("key").text() == key and state.at("status").text() == plain.status(key)
     expect state.at("due_on").text() == day_text(plain.due(key))
