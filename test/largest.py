@@ -5,40 +5,35 @@ The argument says how many such projects one manager has. It needs PROGRAM, PORT
 in DATABASE_URL, and psql, which copies rows that would be slow to post.
 """
 import sys
+from datetime import date, timedelta
 
-from served import (PARTS, add_person, add_withdrawn, call, check_largest_merge, copy_project, key, largest_chain,
-                    serve, sql)
+from served import (COUNTED, PARTS, Entry, add_entries, add_project, add_withdrawn, call, check_largest_merge,
+                    copy_project, key, largest_chain, serve, sql)
 
 PROJECTS = int(sys.argv[1]) if len(sys.argv) > 1 else 5
-ENTRIES = 10_000
 
 
-def fill_evidence(project, evaluator_id):
+def all_but_one_entry():
     """Only the first piece of work is delivered, every assumption holds, and every outcome is short."""
-    sql(f"""
-        insert into evidence (project_id, subject, observed_on, value, holds, source, author_id)
-        select '{project}', lpad(letter || n % {PARTS}, 64, 'x'), date '2021-01-01' + n / {PARTS},
-          case when letter = 'a' then null when letter = 'w' and n % {PARTS} = 0 then 1 else 0 end,
-          case when letter = 'a' then true end, 'Survey', {evaluator_id}
-        from generate_series(0, {(ENTRIES - 1) // 3 - 1}) n, unnest(array['w', 'o', 'a']) letter""")
+    entries = []
+    for turn in range((COUNTED - 1) // 3):
+        n, day = turn % PARTS, date(2021, 1, 1) + timedelta(turn // PARTS)
+        entries += [Entry(key("w", n), day, int(n == 0)), Entry(key("o", n), day, 0)]
+        entries.append(Entry(key("a", n), day, holds=True))
+    return entries
 
 
 def run():
-    (manager_id, manager), (evaluator_id, evaluator) = add_person("ann"), add_person("eve")
-    project = call(manager, "POST", "/projects", {"name": "Largest"}, 201)["id"]
-    path = f"/projects/{project}"
-    call(manager, "PUT", f"{path}/members/{evaluator_id}", {"role": "evaluator"}, 204)
     chain = largest_chain()
-    call(manager, "PUT", f"{path}/chain", {"chain": chain})
-    assert call(manager, "GET", f"{path}/chain")["chain"] == chain
-
-    add_withdrawn(project, evaluator_id)
-    fill_evidence(project, evaluator_id)
+    project = add_project(chain)
+    path, manager, evaluator = project.path, project.manager.token, project.evaluator.token
+    add_withdrawn(project)
+    add_entries(project, all_but_one_entry())
     entry = {"subject": key("w", 0), "observed_on": "2022-01-01", "value": 1, "source": "s" * 1000}
     call(evaluator, "POST", f"{path}/evidence", entry, 201)
     assert call(evaluator, "POST", f"{path}/evidence", entry, 409)["code"] == "over_quota"
     assert len(call(manager, "GET", f"{path}/evidence")["items"]) == 100
-    copy_project(project, manager_id, PROJECTS)
+    copy_project(project, PROJECTS, own_kinds=True)
     call(manager, "PUT", f"{path}/chain", {"replaces": 1, "chain": chain})
 
     last = call(manager, "GET", f"{path}/diagnosis")["disappointments"][-1]
@@ -53,13 +48,12 @@ def run():
     sql(f"""
         insert into chain_revision (project_id, revision, author_id, chain)
         select project_id, 1000, author_id, chain from chain_revision
-        where project_id = '{project}' and revision = 2""")
+        where project_id = '{project.id}' and revision = 2""")
     refusal = call(manager, "PUT", f"{path}/chain", {"replaces": 1000, "chain": chain}, 409)
     assert refusal["code"] == "over_quota"
 
-    sql(f"""
-        with added as (insert into project (name) select n from generate_series({PROJECTS + 1}, 500) n returning id)
-        insert into membership select id, {manager_id}, 'manager' from added""")
+    for _ in range(PROJECTS, 500):
+        call(manager, "POST", "/projects", {"name": "Empty"}, 201)
     call(manager, "POST", "/projects", {"name": "One too many"}, 409)
     call(manager, "DELETE", path, status=204)
     call(manager, "POST", "/projects", {"name": "Room for one"}, 201)

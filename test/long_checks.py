@@ -8,10 +8,11 @@ import sys
 from concurrent.futures import ThreadPoolExecutor
 from datetime import date, timedelta
 
-from served import FAN_IN, PARTS, SITES, add_person, call, copy_project, key, largest_chain, serve, sql, with_sites
+from served import (COUNTED, FAN_IN, PARTS, SITES, Entry, add_entries, add_project, call, copy_project, key,
+                    largest_chain, serve, with_sites)
 
 PROJECTS = int(sys.argv[1]) if len(sys.argv) > 1 else 5
-CHECKS = 10_000 - 2 * PARTS
+CHECKS = COUNTED - 2 * PARTS
 CALLERS = 16
 FIRST_CHECK = date(1991, 1, 1)
 
@@ -44,45 +45,44 @@ def shared_chain():
     return chain
 
 
-def add_projects(manager_id, manager, broken_before, checks):
-    """The work was delivered in 1990, and the outcomes were short later that year."""
-    entries = [(key("w", n), "1990-02-01", 1, "null") for n in range(PARTS)]
-    entries += [(key("o", n), "1990-06-01", 0, "null") for n in range(PARTS)]
-    entries += [(key("a", n), "1990-01-01", "null", False) for n in range(broken_before)]
-    entries += [(key("a", n), FIRST_CHECK + timedelta(day), "null", holds) for day, (n, holds) in enumerate(checks)]
-    rows = ",".join("('{}', date '{}', {}, {})".format(*entry) for entry in entries)
-    for _ in range(PROJECTS):
-        project = call(manager, "POST", "/projects", {"name": "Checked daily"}, 201)["id"]
-        call(manager, "PUT", f"/projects/{project}/chain", {"chain": shared_chain()})
-        sql(f"""
-            insert into evidence (project_id, author_id, source, subject, observed_on, value, holds)
-            select '{project}', {manager_id}, 'Survey', * from (values {rows}) entry""")
-    sql("analyze evidence")
-    return f"/projects/{project}"
+def groundwork(broken_before, checks):
+    """The work was delivered in 1990, some assumptions had broken before that, and the checks came later."""
+    entries = [Entry(key("w", n), "1990-02-01", 1) for n in range(PARTS)]
+    entries += [Entry(key("a", n), "1990-01-01", holds=False) for n in range(broken_before)]
+    entries += [Entry(key("a", n), FIRST_CHECK + timedelta(day), holds=holds) for day, (n, holds) in enumerate(checks)]
+    return entries
 
 
-def check_sites(source, verdict):
+def check_project_wide(entries, last_check, verdict):
+    """Every outcome was short in 1990, and hasn't been measured since."""
+    project = add_project(shared_chain())
+    add_entries(project, entries + [Entry(key("o", n), "1990-06-01", 0) for n in range(PARTS)])
+    copy_project(project, PROJECTS, own_kinds=False)
+
+    manager = project.manager.token
+    for query, expected in [("", verdict), (f"?as_of={last_check - timedelta(1)}", "unknown")]:
+        links = call(manager, "GET", f"{project.path}/diagnosis{query}")["links"]
+        assert [link["verdict"] for link in links] == [expected] * PARTS
+
+    kinds = call(manager, "GET", "/link-failures")["kinds"]
+    assert [kind["failed"] for kind in kinds] == [PROJECTS if verdict == "failed" else 0] * PARTS
+
+
+def check_sites(entries, verdict):
     """Every link leads to one outcome, so that one entry for each site starts every search again."""
     chain = with_sites(shared_chain(), ["outcomes"])
     chain["outcomes"] = chain["outcomes"][:1]
     for link in chain["links"]:
         link["leads_to"] = key("o", 0)
-    manager_id, manager = add_person("bo")
-    project = call(manager, "POST", "/projects", {"name": "Many villages"}, 201)["id"]
-    call(manager, "PUT", f"/projects/{project}/chain", {"chain": chain})
-    sql(f"""
-        insert into evidence (project_id, author_id, source, subject, site, observed_on, value, holds)
-        select '{project}', {manager_id}, 'Survey', * from (
-          select subject, site, observed_on, value, holds from evidence
-          where project_id = '{source}' and subject not like '%o%'
-          union all
-          select '{key("o", 0)}', lpad('s' || n, 64, 'x'), date '1990-06-01' + n, 0, null
-          from generate_series(0, {SITES - 1}) n) entry""")
-    copy_project(project, manager_id, PROJECTS)
+    project = add_project(chain)
+    surveys = [Entry(key("o", 0), date(1990, 6, 1) + timedelta(n), 0, site=key("s", n)) for n in range(SITES)]
+    add_entries(project, entries + surveys)
+    copy_project(project, PROJECTS, own_kinds=True)
 
     # These are the slowest diagnoses, so a crowd of them is the likeliest to run out of CPU time.
+    manager = project.manager.token
     with ThreadPoolExecutor(CALLERS) as threads:
-        for found in threads.map(lambda _: call(manager, "GET", f"/projects/{project}/diagnosis"), range(CALLERS)):
+        for found in threads.map(lambda _: call(manager, "GET", f"{project.path}/diagnosis"), range(CALLERS)):
             assert [len(link["verdicts"][verdict]) for link in found["site_links"]] == [SITES] * PARTS
 
     kinds = call(manager, "GET", "/link-failures")["kinds"]
@@ -96,16 +96,9 @@ def run():
         ("assumption_broken", 1, one_recovered()),
         ("assumption_broken", FAN_IN, recovering_in_turn()),
     ]:
-        manager_id, manager = add_person("ann")
-        project = add_projects(manager_id, manager, broken_before, checks)
-        day_before_last = FIRST_CHECK + timedelta(len(checks) - 2)
-        for query, expected in [("", verdict), (f"?as_of={day_before_last}", "unknown")]:
-            links = call(manager, "GET", f"{project}/diagnosis{query}")["links"]
-            assert [link["verdict"] for link in links] == [expected] * PARTS
-
-        kinds = call(manager, "GET", "/link-failures")["kinds"]
-        assert [kind["failed"] for kind in kinds] == [PROJECTS if verdict == "failed" else 0] * PARTS
-        check_sites(project.removeprefix("/projects/"), verdict)
+        entries = groundwork(broken_before, checks)
+        check_project_wide(entries, FIRST_CHECK + timedelta(len(checks) - 1), verdict)
+        check_sites(entries, verdict)
 
 
 serve(run)

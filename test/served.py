@@ -1,4 +1,4 @@
-"""What the scripts share: starting the built server, calling it, and the largest chain."""
+"""What the scripts share: starting the built server, calling it, and filling it with the largest projects."""
 import json
 import os
 import shutil
@@ -7,10 +7,15 @@ import sys
 import time
 import urllib.error
 import urllib.request
+from collections import namedtuple
 
 ADMIN = "the-admin-token-of-this-script"
 PARTS, FAN_IN, SITES, PAIRS = 200, 20, 50, 50
-WITHDRAWN = 10_000
+COUNTED, WITHDRAWN = 10_000, 10_000  # Together, these are the most entries that a project can have.
+
+Person = namedtuple("Person", "id token")
+Project = namedtuple("Project", "id path manager evaluator")
+Entry = namedtuple("Entry", "subject observed_on value holds site", defaults=[None, None, None])
 
 
 def call(token, method, path, body=None, status=200):
@@ -38,10 +43,11 @@ def sql(statement):
 
 def add_person(name):
     account = call(ADMIN, "POST", "/accounts", {"name": name, "role": "member"}, 201)["id"]
-    return account, call(ADMIN, "POST", f"/accounts/{account}/token", status=201)["token"]
+    return Person(account, call(ADMIN, "POST", f"/accounts/{account}/token", status=201)["token"])
 
 
 def key(letter, number):
+    """The longest key that's allowed, such as xxx…xw7 for the work numbered 7."""
     return f"{letter}{number}".rjust(64, "x")
 
 
@@ -87,27 +93,57 @@ def check_largest_merge(manager, kinds):
     assert others == [other for other in kinds[1:] if other["kind"] not in merged]
 
 
-def add_withdrawn(project, author_id):
-    """Adds the most withdrawn entries that leave room for all of the others. Each would be a success."""
+def add_member(project, person, role):
+    call(project.manager.token, "PUT", f"{project.path}/members/{person.id}", {"role": role}, 204)
+
+
+def add_project(chain):
+    """Adds a project with this chain, and with a manager and an evaluator of its own."""
+    manager, evaluator = add_person("ann"), add_person("eve")
+    created = call(manager.token, "POST", "/projects", {"name": "Original"}, 201)["id"]
+    project = Project(created, f"/projects/{created}", manager, evaluator)
+    add_member(project, evaluator, "evaluator")
+    call(manager.token, "PUT", f"{project.path}/chain", {"chain": chain})
+    assert call(manager.token, "GET", f"{project.path}/chain")["chain"] == chain
+    return project
+
+
+def add_entries(project, entries, withdrawn=False):
+    """Writes straight to the database, since posting this many would be slow."""
+    author = project.evaluator.id
+    withdrawal = (author, "now") if withdrawn else (None, None)
+    rows = [(project.id, author, "Survey", *withdrawal, *entry) for entry in entries]
+    values = ",".join("(" + ",".join("null" if cell is None else f"'{cell}'" for cell in row) + ")" for row in rows)
     sql(f"""
-        insert into evidence (project_id, subject, observed_on, value, source, author_id, withdrawn_by, withdrawn_at)
-        select '{project}', lpad('o' || n % {PARTS}, 64, 'x'), date '2024-01-01', 9, 'Mistake', {author_id}, {author_id}, now()
-        from generate_series(1, {WITHDRAWN}) n""")
+        insert into evidence (project_id, author_id, source, withdrawn_by, withdrawn_at, {", ".join(Entry._fields)})
+        values {values}""")
 
 
-def copy_project(project, manager_id, total):
-    """Each copy has kinds of link of its own, apart from the first, to make the longest tally."""
+def add_withdrawn(project):
+    """Adds the most withdrawn entries that leave room for all of the others. Each would be a success."""
+    add_entries(project, [Entry(key("o", n % PARTS), "2024-01-01", 9) for n in range(WITHDRAWN)], withdrawn=True)
+
+
+def copy_project(project, total, own_kinds):
+    """Copies a project that has one revision, with its evidence, until its managers have `total` of them.
+
+    With `own_kinds`, the copies share only their first kind of link, which makes the longest tally.
+    """
+    # Only a kind has a k after its padding, and (?!0) leaves out the first. A copy writes its number
+    # over the end of that padding, so kind 7 of copy 12 ends in x12k7.
+    renamed = "regexp_replace(chain::text, 'xxxk(?!0)', lpad(name, 3, 'x') || 'k', 'g')::jsonb"
     sql(f"""
         create temporary table twin as select gen_random_uuid() id, n::text as name from generate_series(2, {total}) n;
         insert into project select * from twin;
-        insert into membership select id, {manager_id}, 'manager' from twin;
+        insert into membership select id, account_id, role
+        from twin, membership where project_id = '{project.id}' and role = 'manager';
         insert into chain_revision (project_id, revision, author_id, chain)
-        select id, 1, author_id, regexp_replace(chain::text, 'xxxk(?!0)', lpad(name, 3, 'x') || 'k', 'g')::jsonb
-        from twin, chain_revision where project_id = '{project}';
+        select id, 1, author_id, {renamed if own_kinds else "chain"}
+        from twin, chain_revision where project_id = '{project.id}';
         insert into evidence (project_id, subject, site, observed_on, value, holds, source, author_id,
           withdrawn_by, withdrawn_at)
         select twin.id, subject, site, observed_on, value, holds, source, author_id, withdrawn_by, withdrawn_at
-        from twin, evidence where project_id = '{project}' order by twin.id;
+        from twin, evidence where project_id = '{project.id}' order by twin.id;
         analyze project, membership, chain_revision, evidence""")
 
 
