@@ -1,32 +1,44 @@
 # Where the Project Stalled
 
-An HTTP service that follows a development project's expected chain of results, and uses field
-evidence to find the first links that failed. It separates work that was never delivered from steps
-that failed although everything before them succeeded, reports unexplained successes, and shows
-managers which kinds of link keep failing. A project that serves several sites can have each judged
-on its own evidence. It keeps its data in Postgres 14 or later.
+A rural road is supposed to cut travel time, bring in traders and eventually raise incomes. When
+incomes don't rise, this HTTP service helps to find where the project stalled. The team records the
+chain of results that it expects, and evaluators add evidence from the field. The service then walks
+back from each disappointing outcome, and separates work that was never delivered from steps that
+failed although everything before them succeeded.
+
+It also reports unexplained successes, and shows managers which kinds of link keep failing across
+their projects. A project that serves several sites can have each judged on its own evidence.
 
 ## Running it
 
-    stet build
-    export ADMIN_TOKEN=$(openssl rand -hex 16)
-    kit/bin/with-database tmp/main &
+You need Stet and Postgres 14 or later. These commands build the server, start it on a development
+database, and wait until it answers at http://127.0.0.1:8080. Its log goes to server.log, and
+`kill %1` stops it.
 
-That serves http://127.0.0.1:8080 on a development database. To use your own, set `DATABASE_URL` and
-run `tmp/main`. `HOST` and `PORT` say where it listens, and `HOSTS` lists the names it answers to.
+```sh
+stet build
+export ADMIN_TOKEN=$(openssl rand -hex 16)
+kit/bin/with-database tmp/main > server.log 2>&1 &
+curl -fs -o /dev/null --retry 60 --retry-delay 1 --retry-all-errors 127.0.0.1:8080/healthz
+```
 
 Staff should give accounts only to trusted colleagues. Any account can add another to a project
 without asking, which can change their tally. It can also store a great deal, and nothing limits its
 rate of requests.
 
+To use your own database, set `DATABASE_URL` and run `tmp/main`. `HOST` and `PORT` say where it
+listens, and `HOSTS` lists the names that it answers to.
+
 ## An example
 
-The admin adds two people. Ann creates a project and records its chain, and Eve evaluates it.
+The admin adds two people. Ann creates a project and records its chain, and Eve evaluates it. Paste
+this into the same shell. It needs Python 3, and curl 7.82 or later.
 
 ```sh
-api() { who=$1 method=$2 path=$3; shift 3
-  curl -s -X "$method" "127.0.0.1:8080$path" -H "Authorization: Bearer $who" ${1:+--json "$1"}; }
+api() { curl -sS -X "$2" "127.0.0.1:8080$3" -H "Authorization: Bearer $1" --json "${4-}"; }
 field() { python3 -c "import json, sys; print(json.load(sys.stdin)['$1'])"; }
+show() { python3 -c "import json, sys
+for item in json.load(sys.stdin)['$1']: print(json.dumps({k: item[k] for k in '$2'.split()}))"; }
 
 ann_id=$(api "$ADMIN_TOKEN" POST /accounts '{"name": "Ann", "role": "member"}' | field id)
 eve_id=$(api "$ADMIN_TOKEN" POST /accounts '{"name": "Eve", "role": "member"}' | field id)
@@ -49,28 +61,37 @@ api "$ann" PUT "$project/chain" '{"chain": {
     {"key": "trade", "kind": "access-to-trade", "requires": ["travel"], "leads_to": "traders",
      "delay_days": 90, "assumes": ["peace"]},
     {"key": "earn", "kind": "trade-to-income", "requires": ["traders"], "leads_to": "income",
-     "delay_days": 120}]}}'
+     "delay_days": 120}]}}' > /dev/null
 
 for seen in '"subject": "road", "observed_on": "2025-01-01", "value": 41.5' \
             '"subject": "travel", "observed_on": "2025-03-01", "value": 40' \
             '"subject": "peace", "observed_on": "2026-01-01", "holds": true' \
             '"subject": "income", "observed_on": "2026-01-01", "value": 600' \
             '"subject": "traders", "observed_on": "2026-01-01", "value": 3'; do
-  api "$eve" POST "$project/evidence" "{$seen, \"source\": \"Field visit\"}"
+  api "$eve" POST "$project/evidence" "{$seen, \"source\": \"Field visit\"}" > /dev/null
 done
 
-api "$ann" GET "$project/diagnosis"
-api "$ann" GET /link-failures
+api "$ann" GET "$project/diagnosis" | show disappointments "outcome undelivered_work failed_links"
+api "$ann" GET "$project/diagnosis" | show links "key verdict"
+api "$ann" GET /link-failures | show kinds "kind projects failed worked undecided"
 ```
 
-The diagnosis traces both disappointments to `trade`, and doesn't blame `earn`, which never had its
-chance. The tally counts the project once.
+`show` picks a few fields from one list in a reply, so this is all that the example prints:
 
-    {"outcome":"income","undelivered_work":[],"lapsed_work":[],"failed_links":["trade"],
-     "broken_assumptions":[],"waiting_links":[],"evidence_needed":[]}
+```
+{"outcome": "traders", "undelivered_work": [], "failed_links": ["trade"]}
+{"outcome": "income", "undelivered_work": [], "failed_links": ["trade"]}
+{"key": "faster", "verdict": "worked"}
+{"key": "trade", "verdict": "failed"}
+{"key": "earn", "verdict": "blocked"}
+{"kind": "access-to-trade", "projects": 1, "failed": 1, "worked": 0, "undecided": 0}
+{"kind": "road-to-access", "projects": 1, "failed": 0, "worked": 1, "undecided": 0}
+{"kind": "trade-to-income", "projects": 1, "failed": 0, "worked": 0, "undecided": 1}
+```
 
-    {"kind":"access-to-trade","projects":1,"failed":1,"worked":0,"undecided":0,"failed_in":["…"],
-     "sites":{"failed":0,"worked":0,"undecided":0},"includes":["access-to-trade"]}
+The road was built and travel got faster, but the traders didn't come. So the diagnosis traces both
+disappointments to `trade`, and doesn't blame `earn`, which never had its chance. The tally counts
+the project once for that failure, though two outcomes depended on it.
 
 ## Routes
 
