@@ -39,9 +39,9 @@ None.
 ## Other rules
 
 ### Judging
-- A wait starts from the first measurement that shows a result achieved, so if that was taken late,
-  blame comes late too. It starts over when a result that relapsed is achieved again, or when one of
-  the link's assumptions is seen to hold again after it broke.
+- A wait starts from the first measurement that shows the last of a link's required results achieved,
+  so if that was taken late, blame comes late too. It starts over when a result that relapsed is
+  achieved again, or when an assumption is seen to hold again after it was broken or disputed.
 - An outcome is due when its quickest route should have produced it, by the work's dates and the
   delays. Late delivery doesn't put that back. A result that's achieved early brings forward only the
   outcomes whose links require it, and not the ones after those.

@@ -22,10 +22,6 @@ kit/bin/with-database tmp/main > server.log 2>&1 &
 curl -fs -o /dev/null --retry 60 --retry-delay 1 --retry-all-errors 127.0.0.1:8080/healthz
 ```
 
-Staff should give accounts only to trusted colleagues. Any account can add another to a project
-without asking, which can change their tally. It can also store a great deal, and nothing limits its
-rate of requests.
-
 To use your own database, set `DATABASE_URL` and run `tmp/main`. `HOST` and `PORT` say where it
 listens, and `HOSTS` lists the names that it answers to.
 
@@ -93,6 +89,72 @@ The road was built and travel got faster, but the traders didn't come. So the di
 disappointments to `trade`, and doesn't blame `earn`, which never had its chance. The tally counts
 the project once for that failure, though two outcomes depended on it.
 
+## What you can rely on
+
+A link is blamed only when all that it requires was achieved and its waiting period has passed.
+Missing evidence stays unknown, and a project counts once in a tally. Those three rules are proved of
+the code that judges a project, for any chain and any evidence. The code around it, which loads the
+data, checks who's asking and writes the reply, is only tested. A request can still fail or run out
+of time.
+
+The numbers below are those of the rules in NOTES.md.
+
+### Proved
+
+- **Blame is fair (1, 3).** A link has failed only if its required results stayed achieved through
+  the wait, its assumptions were seen to hold, and its outcome was short afterward. It's never listed
+  as failed if it requires work that's listed as undelivered.
+- **Missing evidence decides nothing (2).** A result with no measurement is unknown, and no link that
+  requires it or leads to it has failed or worked. Nothing observed after `as_of` counts.
+- **Credit is earned (14).** A link hasn't worked if its outcome has stood achieved since more than
+  the link's delay before one of its required results was first seen met.
+- **A verdict stands (8).** A link that failed, worked or had a broken assumption stays so, whatever
+  is observed on later days, until its outcome is measured again.
+- **The diagnosis leaves nothing out, and adds nothing (4, 16).** Each missed outcome is listed with
+  just the reasons that the walk finds, as described below. A success is listed as unexplained just
+  when every link to it requires a result that the evidence rules out.
+- **Each site is judged in the same way (10, 11),** by its own evidence, targets and dates. No site
+  changes the verdict on a project-wide link.
+- **The tally counts a project once in a row (5, 12),** however many of its links or sites failed.
+  A merge never changes which links count in the row of a kind that it doesn't name.
+- **A chain is only saved (7)** if its checks passed and it replaces the latest revision that the
+  server found.
+- **No stored token signs in as the admin (9).**
+
+The database also checks each write. It keeps revisions and evidence unchanged until their project
+is deleted, apart from an entry's withdrawal (7). It refuses an evaluator's second entry in a project
+under the same key (15), the loss of a project's last manager, and an account's 501st project.
+
+### Only tested
+
+- **The exact day that an outcome is due** says when a short one is missed, so much of the above
+  depends on it. It's compared with a plain model on thousands of random projects, which also show
+  that every disappointment gets some reason (16), and that one site changes nothing at another (10).
+- **The reports as they're sent** are compared with that model on 28 random projects. That covers
+  leaving out withdrawn entries, sorting entries by site, a success's `without`, the overview, the
+  reading of `merge`, and giving the tally each link and each site once.
+- **Access (6, 9)** is tested by trying each route as an outsider and in each role that it should
+  refuse. Other tests cover signing in, and which projects are in a manager's tally.
+- **Writes (7, 15)** are tested for bad input, revisions that would lose evidence, late retries and
+  the quotas, also with several callers at once. So is the rule that a merge changes nothing else (13).
+- **The largest projects** go through the built server in the scripts in test/. Those in slow/ tally
+  500 of them, which has taken 6 to 25 seconds, or 28 seconds to two minutes with 50 sites in each.
+  Links that stay undecided through years of daily checks can double the latter.
+
+## Known limits
+
+- **Stop every older server before you upgrade.** One that's left running goes on serving. If it's
+  from before there were sites, it pools their evidence, and drops them from any chain that it saves.
+  If it's from before entries kept their keys, its entries can only be retried for a day.
+- **A project's last manager can't leave,** even if they were made its manager without being asked.
+  They have to appoint another, or delete the project with its evidence.
+- **A manager can withdraw the evidence against their own project,** by appointing another manager
+  and then becoming an evaluator. The entry shows who withdrew it, but no route shows who changed a
+  role.
+- **Give accounts only to trusted colleagues.** Any account can add another to a project without
+  asking, which can change their tally. It can also store a great deal, and nothing limits its rate
+  of requests.
+
 ## Routes
 
 Each takes a bearer token. A project's members are each a `manager`, on the `team` or an
@@ -150,7 +212,7 @@ that the link's required results were all achieved. An unchecked one neither hol
 | `failed` | All that it requires is achieved, its assumptions hold, and its outcome was short after the wait. Only this is blame |
 | `assumption_broken` | It would have failed, but one of its assumptions is broken |
 | `blocked` | Its outcome isn't achieved, and a result that it requires was missed |
-| `waiting` | Its outcome isn't achieved, and a required result or its own wait has time left |
+| `waiting` | Its outcome isn't achieved and it isn't blocked, and a required result or its own wait has time left |
 | `worked` | All that it requires is achieved, and so is its outcome, by a measurement from then or later. Each required result was first seen met no more than the link's delay after the outcome's `achieved_since` |
 | `bypassed` | Its outcome came about without a required result, by rule 4 in NOTES.md. If every link to an outcome is bypassed, that's an unexplained success |
 | `unknown` | The evidence doesn't say |
@@ -224,112 +286,3 @@ are more than 50 pairs, a `from` is given twice, or a kind is both a `from` and 
 whether or not any project uses those kinds.
 
 NOTES.md has the finer rules and the limits.
-
-## What's proved, and what's tested
-
-The numbers are those of the rules in NOTES.md.
-
-### Proved
-
-These hold for any chain and any evidence, once those are loaded. Loading them and writing the reply
-are only tested, and a request can still fail or run out of time. The points from Evidence to
-Successes hold at each site too (11).
-- **Evidence.** A result is judged by all of its own measurements up to `as_of`, each set against
-  its target, and an assumption by all of its own checks up to then. Nothing later counts.
-- **Status (2).** Given its due day, a result is `achieved`, `missed` or `not_due` exactly as the
-  table above says. One with no measurement is `unknown`. Work is due on its own date. An outcome is
-  due no later than the end of any wait that leads to it, but its exact day is only tested.
-- **A verdict stands (8).** A link that's `failed`, `assumption_broken` or `worked` keeps its
-  verdict, its wait and its broken assumptions, whatever is observed on later days, until its outcome
-  is measured again. It's judged by the evidence up to the first day that gave it such a verdict,
-  counting from its outcome's last measurement. Any other link is judged by the evidence up to
-  `as_of`. Waits, Blame and Credit, below, go by the evidence that the link is judged by.
-- **Waits (1).** A wait ends exactly one delay after the last required result was achieved, or after
-  a broken or disputed assumption was seen to hold again, if that's later.
-- **Blame (1, 2).** A link is `failed` exactly when all of these are true:
-  - Its required results are all achieved, and stayed so from the start of the wait.
-  - Its outcome was last measured at or after the end of the wait, and was short.
-  - Each assumption's last check found that it held, with the required results already achieved.
-
-  It's `assumption_broken` exactly when the first two are true, and such a check found one broken.
-- **Credit (2).** A link has only `worked` if its outcome was seen met on a day when its required
-  results were all achieved, and none of those had been short since. It never has if its outcome has
-  stood achieved since more than the link's delay before one of them was first seen met (14). A link
-  is never `failed` or `worked` if its outcome or a required result has no measurement. It's
-  `blocked` or `waiting` as the table says, unless it keeps an earlier verdict, and `blocked` if both
-  fit.
-- **The walk (3).** The disappointments are the missed outcomes. Each of their six lists has just
-  what the table above says, once. So work that the walk reaches is always reported as undelivered if
-  it was missed and never met. A link in `failed_links` was judged `failed`, was reached from that
-  outcome, and requires none of the undelivered work. If it requires lapsed work, that was seen short
-  after the day that decided the link. Nothing is listed that only bears on the outcome through a
-  result that isn't due (16).
-- **Successes (4).** An achieved outcome is listed as unexplained exactly when each link to it
-  requires a result that's ruled out, as NOTES.md defines that. Such a result had never been seen
-  met by the day of the success. It was seen short on or after that day, or no more than the link's
-  delay before it.
-- **Sites (10).** At a site, what's by site is judged by just that site's entries, and by the site's
-  own targets and dates where it has them. What's project-wide has the same evidence and due day at
-  every site as in the project's own diagnosis, and a project-wide link has the same verdict and
-  wait. A chain is refused if a project-wide link requires or assumes something by site.
-- **The tally (5).** Of the links that the tally is given, each kind has one row, most failures
-  first. A project counts once in a row: as `failed` if any of its links there failed, project-wide
-  or at a site, or else as `worked` if any worked, or else as `undecided`. The three add up to
-  `projects`. Counting a site adds one to just one of the `sites` counts of each kind that it has,
-  chosen in the same way. With a merge, all of that holds with each `from` read as its `to`.
-- **Merges (12).** An accepted merge has at most 50 pairs, with no `from` twice and no kind on both
-  sides. No pair is dropped or added. A `from` has no row. The row of a kind that isn't named counts
-  all the links of that kind, and no others. A row's `includes` has just the kinds of the links that
-  were counted in it, once each and in order.
-- **Revisions (7).** A chain is only saved if its checks passed, and `replaces` is the number of the
-  latest revision that the server found. It gets the next number. That the checks keep a revision
-  from losing evidence is only tested.
-- **The admin (9).** Looking up a stored token never gives the admin's account, whatever the
-  database holds.
-
-### Checked by the database on each write
-
-A revision never changes, and an entry of evidence can only be withdrawn, once. Neither can be
-deleted while its project exists (7). An entry keeps the key that it was sent under, and no two of
-one evaluator's entries in a project keep the same one (15). A project keeps a manager, and an
-account has at most 500 projects.
-
-### Only tested
-
-- **What feeds the proofs, and what uses their answers:** reading `as_of` and `site`, loading the
-  chain and the evidence, leaving out what's withdrawn, sorting entries by site, choosing a manager's
-  projects, giving the tally all of their links and each of their sites once, a success's `without`,
-  the overview, and writing replies. The server's diagnoses and tally are compared with a plain model
-  on 20 random projects without sites and 8 with them, at three dates each.
-- **The rest of merging (12, 13):** reading each pair's `from` and `to`, that a sound `merge` is
-  accepted and reaches the tally, the order of `failed_in` and of rows that tie, and that a row that
-  isn't named is sent just as it is without the merge. Each of those random tallies is also compared
-  with the model under three random merges. Other tests check that a merge changes nothing that's
-  stored, and no later or simultaneous tally.
-- **The exact day that an outcome is due,** which says when a short one is missed, and that every
-  disappointment is given some reason (16). These, the statuses, the verdicts and the walk are checked
-  against the model on 3,000 random projects. The due days, statuses and verdicts are also checked
-  at each site of 1,000 more, and the walk at each site of 500 of those.
-- **That one site changes nothing at another (10),** as a whole, which includes the days that its
-  outcomes are due. In 1,000 random projects, one site gets new evidence, targets and dates, and all
-  that's said of the other sites and of the project-wide parts has to stay the same.
-- **Who may do what (6).** Every route is tried by an outsider and by each role that it should
-  refuse. Another test compares what staff and another project's manager are sent with and without a
-  hidden project and its evidence. It doesn't compare how long a reply takes.
-- **Unknown query names.** Every `GET` route is tried with its own names, the others' and some odd ones.
-- **Accounts (9):** that no token is issued for the admin's account, that `ADMIN_TOKEN` and the
-  lookup are the only ways to sign in, and what `GET /accounts` shows, and to whom.
-- **Changes (7):** that a bad chain, or one that doesn't fit the evidence, fails its checks, that
-  an entry's `site` fits its subject, and that simultaneous changes and retries are safe, also at a
-  project's limits of 10,000 entries that aren't withdrawn and 20,000 in all.
-- **Late retries (15):** that an entry is saved with its key, and what a retry is told. Four random
-  histories of entries, retries, withdrawals, other writes and long gaps are checked against a ledger.
-
-test/largest.py runs the largest project through the built server, and slow/portfolio.sh tallies 500
-of them, which has taken 6 to 25 seconds, depending on the machine. test/many_sites.py and
-slow/sites.sh do the same with 50 sites in each, which has taken 28 to 100 seconds, and up to two
-minutes on a busy machine. Each project has 10,000 withdrawn entries beside those that count. Each
-script also tallies with the largest merge, which takes about as long.
-test/long_checks.py runs projects whose links stay undecided through 9,600 daily checks. With 50
-sites, those take about twice as long again to tally. test/crowd.py sends each read from 16 callers
-at once, and checks that one account's many tallies hold up nobody else.
