@@ -21,7 +21,8 @@ const max_wait = 1m
 
 pub fn add_routes(edit router: http.Router<Text>) {
   // With a time limit of its own, a request isn't stopped for the CPU time that it uses in all.
-  router.with(http.Options { time_limit: 3m }, group => {
+  // The largest tally makes and sorts 100,000 rows in one go, which can take over the usual 250 ms.
+  router.with(http.Options { time_limit: 3m, cpu: 1s }, group => {
     group.read("GET /link-failures", show_link_failures)
   })
 }
