@@ -110,9 +110,10 @@ The numbers below are those of the rules in NOTES.md.
   the link's delay before one of its required results was first seen met.
 - **A verdict stands (8).** A link that failed, worked or had a broken assumption stays so, whatever
   is observed on later days, until its outcome is measured again.
-- **The diagnosis leaves nothing out, and adds nothing (4, 16).** Each missed outcome is listed with
-  just the reasons that the walk finds, as described below. A success is listed as unexplained just
-  when every link to it requires a result that the evidence rules out.
+- **Each missed outcome is traced back (16),** and gets just the reasons that "How a chain is judged"
+  describes, with none from behind a result that isn't due.
+- **A success is called unexplained (4)** just when every link to it requires a result that the
+  evidence rules out.
 - **Each site is judged in the same way (10, 11),** by its own evidence, targets and dates. No site
   changes the verdict on a project-wide link.
 - **The tally counts a project once in a row (5, 12),** however many of its links or sites failed.
